@@ -70,37 +70,48 @@ pub fn Outline.margins(self, local: Point) -> Margins {
   Margins { end: to_mm(min(local.x, size.x - local.x)), side: to_mm(size.y / 2 - local.y.abs()) }
 }
 
-pub fn Outline.covers(self, at: Point) -> Bool {
-  margins = @margins(@to_local(at))
-  margins.end >= 0 and margins.side >= 0
+pub fn Outline.rect(self) -> Rect {
+  start = point(@along, @across)
+  size = point(@length, @width)
+  Rect {
+    angle: @angle,
+    least: Point { x: start.x, y: start.y - size.y / 2 },
+    most: Point { x: start.x + size.x, y: start.y + size.y / 2 },
+  }
 }
 
-// This is 0 for a point that the outline covers.
-pub fn Outline.distance_to(self, at: Point) -> Mm {
-  local = @to_local(at)
-  size = point(@length, @width)
-  nearest = Point { x: local.x.clamp(0, size.x), y: local.y.clamp(-size.y / 2, size.y / 2) }
-  distance(local, nearest)
+// The rectangle between two corners, once it's been turned about the work point.
+pub data Rect { angle: Degrees, least: Point, most: Point }
+
+// This is 0 for a point on the rectangle.
+pub fn Rect.distance_to(self, at: Point) -> Mm {
+  unturned = at.turned(-@angle)
+  nearest = Point {
+    x: max(@least.x, min(unturned.x, @most.x)),
+    y: max(@least.y, min(unturned.y, @most.y)),
+  }
+
+  distance(unturned, nearest)
 }
+
+pub fn Rect.covers(self, at: Point) -> Bool { @distance_to(at) == 0 }
 
 // The corners in the plan, anticlockwise.
-pub fn Outline.corners(self) -> List<Point> {
-  size = point(@length, @width)
-  half = size.y / 2
-  [(0, -half), (size.x, -half), (size.x, half), (0, half)].map(((x, y)) => @to_plan(Point { x, y }))
+pub fn Rect.corners(self) -> List<Point> {
+  unturned = [@least, Point { x: @most.x, y: @least.y }, @most, Point { x: @least.x, y: @most.y }]
+  unturned.map(corner => corner.turned(@angle))
 }
 
-// Outlines that only touch don't overlap. Two rectangles are apart just when one of them is wholly
-// beyond an edge of the other.
-pub fn Outline.overlaps(self, other: Outline) -> Bool {
+// Rectangles that only touch don't overlap. Two are apart just when one of them is wholly beyond an
+// edge of the other.
+pub fn Rect.overlaps(self, other: Rect) -> Bool {
   not @has_beyond_an_edge(other) and not other.has_beyond_an_edge(self)
 }
 
-fn Outline.has_beyond_an_edge(self, other: Outline) -> Bool {
-  size = point(@length, @width)
-  corners = other.corners().map(corner => @to_local(corner))
-  corners.all(it => to_mm(it.x) <= 0)
-    or corners.all(it => to_mm(it.x - size.x) >= 0)
-    or corners.all(it => to_mm(it.y + size.y / 2) <= 0)
-    or corners.all(it => to_mm(it.y - size.y / 2) >= 0)
+fn Rect.has_beyond_an_edge(self, other: Rect) -> Bool {
+  corners = other.corners().map(corner => corner.turned(-@angle))
+  corners.all(it => to_mm(it.x - @least.x) <= 0)
+    or corners.all(it => to_mm(it.x - @most.x) >= 0)
+    or corners.all(it => to_mm(it.y - @least.y) <= 0)
+    or corners.all(it => to_mm(it.y - @most.y) >= 0)
 }

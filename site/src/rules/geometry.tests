@@ -1,5 +1,7 @@
 const diagonal = Outline { length: 400, width: 100, angle: 90, along: 50, across: 10 }
 
+fn overlap(a: Outline, b: Outline) -> Bool { a.rect().overlaps(b.rect()) }
+
 test "distances are rounded to the nearest tenth" {
   expect distance(point(1, 2), point(31, 42)) == 50
   expect distance(point(0, 0), point(1, 1)) == 1.4
@@ -9,20 +11,21 @@ test "distances are rounded to the nearest tenth" {
 }
 
 test "an outline is offset along its work line and to the left of it" {
-  expect diagonal.corners() == [point(40, 50), point(40, 450), point(-60, 450), point(-60, 50)]
+  expect diagonal.rect().corners()
+    == [point(40, 50), point(40, 450), point(-60, 450), point(-60, 50)]
   expect diagonal.margins(point(370, -20)) == Margins { end: 30, side: 30 }
 }
 
 test "an outline covers its edge, and nothing past it" {
-  expect diagonal.covers(point(40, 450))
-  expect not diagonal.covers(point(40.1, 100))
-  expect not diagonal.covers(point(0, 49.9))
+  expect diagonal.rect().covers(point(40, 450))
+  expect not diagonal.rect().covers(point(40.1, 100))
+  expect not diagonal.rect().covers(point(0, 49.9))
 }
 
 test "the distance to an outline is to its nearest edge or corner" {
-  expect diagonal.distance_to(point(0, 100)) == 0
-  expect diagonal.distance_to(point(-72, 100)) == 12
-  expect diagonal.distance_to(point(70, 490)) == 50
+  expect diagonal.rect().distance_to(point(0, 100)) == 0
+  expect diagonal.rect().distance_to(point(-72, 100)) == 12
+  expect diagonal.rect().distance_to(point(70, 490)) == 50
 }
 
 test "turning a plate changes nothing that's measured on it" (
@@ -39,19 +42,19 @@ test "turning a plate changes nothing that's measured on it" (
 
 test "plates that butt don't overlap, at any angle" (outline: Outline) {
   first = Outline { ..outline, along: 0, length: 200 }
-  expect not first.overlaps(Outline { ..first, along: 200 })
-  expect first.overlaps(Outline { ..first, along: 199.8 })
+  expect not overlap(first, Outline { ..first, along: 200 })
+  expect overlap(first, Outline { ..first, along: 199.8 })
 }
 
 test "plates overlap when they cross, though neither covers a corner of the other" {
   flat = Outline { length: 400, width: 50, along: -200 }
-  expect flat.overlaps(Outline { ..flat, angle: 90 })
-  expect flat.overlaps(flat)
+  expect overlap(flat, Outline { ..flat, angle: 90 })
+  expect overlap(flat, flat)
 }
 
 test "a diagonal that clears a corner doesn't overlap, though their bounding boxes do" {
   square = Outline { length: 100, width: 100, across: 50 }
   brace = Outline { length: 20, width: 300, angle: 45, along: 142 }
-  expect not square.overlaps(brace)
-  expect square.overlaps(Outline { ..brace, along: 141 })
+  expect not overlap(square, brace)
+  expect overlap(square, Outline { ..brace, along: 141 })
 }

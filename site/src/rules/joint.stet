@@ -1,0 +1,116 @@
+// A joint as the detailer enters it. Nothing here is worked out or checked.
+import json { Json }
+import ./geometry { Outline }
+import ./shop { BoltSize, WasherCount }
+import ./units { Allowance, Angle, Offset, Span, Thickness }
+
+// Every joint has a base plate, which is usually its gusset. The rest are stacked out from that.
+pub const base_id = 0
+
+pub type Name = Text where it.char_count() <= 60, "Use 60 characters at most."
+pub type RowCount = Int where 1 <= it <= 12, "Enter 1 to 12."
+
+pub table Side | label: Str {
+  near         | "Near side"
+  far          | "Far side"
+}
+
+pub Side is Json
+
+pub fn Side.opposite(self) -> Side {
+  if self == :near { :far } else { :near }
+}
+
+pub table Grade | label: Str {
+  g8_8          | "8.8"
+  g10_9         | "10.9"
+}
+
+pub Grade is Json
+
+// Which way round a bolt goes, and the washers that it's given.
+pub data Fitting {
+  nut_side: Side = :near,
+  head_washers: WasherCount = 0,
+  nut_washers: WasherCount = 1,
+}
+
+pub Fitting is Json
+
+// A place in a pattern. Rows are counted along it and lines across it, both from 0.
+pub data Spot { row: Int, line: Int }
+pub Spot is Json
+
+pub data OwnFitting { spot: Spot, fitting: Fitting }
+pub OwnFitting is Json
+
+// A grid of holes. `along` and `across` place the middle of its first row, from the middle of the
+// plate's starting end, and `angle` turns it about that point.
+pub data Pattern {
+  size: BoltSize = :m20,
+  along: Offset,
+  across: Offset = 0,
+  angle: Angle = 0,
+  rows: RowCount = 1,
+  lines: RowCount = 1,
+  pitch: Span = 70,
+  gauge: Span = 70,
+  undrilled: List<Spot> = [],
+  fittings: List<OwnFitting> = [],
+}
+
+pub Pattern is Json
+
+// A rolled section is a plate with legs along its sides, which stand away from the base plate.
+pub table Section | label: Str                | has_left_leg: Bool | has_right_leg: Bool {
+  flat            | "Flat plate"              | false              | false
+  angle_left      | "Angle, leg on the left"  | true               | false
+  angle_right     | "Angle, leg on the right" | false              | true
+  channel         | "Channel"                 | true               | true
+}
+
+pub Section is Json
+
+pub data Plate {
+  key id: Int,
+  name: Name,
+  thickness: Thickness,
+  outline: Outline,
+  section: Section = :flat,
+  // How far a leg stands out from the plate's outer face.
+  leg: Span = 80,
+  patterns: List<Pattern> = [],
+}
+
+pub Plate is Json
+
+// Anything else that a wrench could hit. It begins `gap` from the base plate's face on its side.
+pub data Obstruction {
+  key id: Int,
+  name: Name,
+  outline: Outline,
+  side: Side = :near,
+  gap: Allowance = 0,
+  depth: Span = 100,
+}
+
+pub Obstruction is Json
+
+pub data Joint {
+  mark: Name,
+  title: Name = "",
+  grade: Grade = :g8_8,
+  // This is for each bolt that doesn't have a fitting of its own.
+  fitting: Fitting = Fitting {},
+  // These are in order from the near side to the far side.
+  plates: List<Plate>,
+  obstructions: List<Obstruction> = [],
+}
+
+pub Joint is Json
+
+pub fn Pattern.spots(self) -> List<Spot> {
+  List.filled_by(@rows * @lines, i => Spot { row: i / @lines, line: i % @lines })
+}
+
+pub fn Pattern.is_drilled(self, spot: Spot) -> Bool { not @undrilled.has(spot) }

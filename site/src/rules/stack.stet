@@ -1,0 +1,146 @@
+// Places a joint's plates and holes in space. Levels are measured toward the near side, from the
+// far face of the base plate.
+import ./geometry { Margins, Point, Rect, point }
+import ./joint { Fitting, Joint, Obstruction, Pattern, Plate, Side, Spot, base_id }
+import ./shop { BoltSize }
+import ./units { Mm }
+
+pub data Hole {
+  // The position of its pattern among the plate's, and its place in that.
+  pattern: Size,
+  spot: Spot,
+  size: BoltSize,
+  at: Point,
+  margins: Margins,
+  fitting: Fitting?,
+}
+
+pub data Layer { plate: Plate, rect: Rect, holes: List<Hole>, low: Mm, side: Side }
+
+pub fn Layer.high(self) -> Mm { @low + @plate.thickness }
+
+pub fn lay_out(plates: [Plate]) -> List<Layer> {
+  claim result.size == plates.size
+  claim every i in 0..plates.size {
+    result[i].plate == plates[i]
+      and result[i].rect == plates[i].outline.rect()
+      and result[i].holes == holes_in(plates[i])
+  }
+
+  base = base_position(plates)
+  lows = levels(plates, base)
+  List.filled_by(plates.size, i => Layer {
+    plate: plates[i],
+    rect: plates[i].outline.rect(),
+    holes: holes_in(plates[i]),
+    low: lows[i],
+    side: if i <= base { :near } else { :far },
+  })
+}
+
+pub fn base_position(plates: [Plate]) -> Size {
+  plates.find_where(plate => plate.id == base_id) else 0
+}
+
+// Each plate lies against the outermost of those that it overlaps on the way in to the base plate.
+// So two members on one face of a gusset both lie against it, whatever their order.
+fn levels(plates: [Plate], base: Size) -> List<Mm> {
+  rects = plates.map(plate => plate.outline.rect())
+  var lows = List.filled(plates.size, Mm(0))
+  for i in reverse 0..base {
+    lows[i] = plates[base].thickness
+    for inner in i + 1..base {
+      if rects[i].overlaps(rects[inner]) {
+        lows[i] = max(lows[i], lows[inner] + plates[inner].thickness)
+      }
+    }
+  }
+
+  for i in base + 1..plates.size {
+    var high = Mm(0)
+    for inner in base + 1..i {
+      if rects[i].overlaps(rects[inner]) { high = min(high, lows[inner]) }
+    }
+
+    lows[i] = high - plates[i].thickness
+  }
+
+  lows
+}
+
+pub fn holes_in(plate: Plate) -> List<Hole> {
+  var holes = List<Hole>()
+  for index, pattern in plate.patterns {
+    for spot in pattern.spots() {
+      if not pattern.is_drilled(spot) { continue }
+      local = place_of(pattern, spot)
+      holes.push(Hole {
+        pattern: index,
+        spot,
+        size: pattern.size,
+        at: plate.outline.to_plan(local),
+        margins: plate.outline.margins(local),
+        fitting: pattern.fittings.first_where(own => own.spot == spot)?.fitting,
+      })
+    }
+  }
+
+  holes
+}
+
+// Where a spot is on its plate. The lines are spread evenly to each side of the pattern's middle.
+pub fn place_of(pattern: Pattern, spot: Spot) -> Point {
+  step = point(pattern.pitch, pattern.gauge)
+  in_grid = Point { x: step.x * spot.row, y: step.y * (pattern.lines - 1 - 2 * spot.line) / 2 }
+  in_grid.turned(pattern.angle).plus(point(pattern.along, pattern.across))
+}
+
+pub type SolidKind = plate | leg | obstruction
+
+// A block of steel. `owner` is the id of the plate or the obstruction that it belongs to.
+pub data Solid { owner: Int, kind: SolidKind, rect: Rect, low: Mm, high: Mm }
+
+pub fn solids_of(joint: Joint, layers: [Layer]) -> List<Solid> {
+  near_face = joint.plates.get(base_position(joint.plates))?.thickness else Mm(0)
+  layers.map(flat_of)
+    + layers.flat_map(legs_of)
+    + joint.obstructions.map(obstruction => solid_of(obstruction, near_face))
+}
+
+pub fn flat_of(layer: Layer) -> Solid {
+  Solid {
+    owner: layer.plate.id,
+    kind: :plate,
+    rect: layer.rect,
+    low: layer.low,
+    high: layer.high(),
+  }
+}
+
+pub fn legs_of(layer: Layer) -> List<Solid> {
+  (plate, rect) = (layer.plate, layer.rect)
+  low = if layer.side == :near { layer.high() } else { layer.low - plate.leg }
+  thickness = point(0, plate.thickness).y
+  var strips = List<Rect>()
+  if plate.section.has_left_leg {
+    strips.push(Rect { ..rect, least: Point { ..rect.least, y: rect.most.y - thickness } })
+  }
+
+  if plate.section.has_right_leg {
+    strips.push(Rect { ..rect, most: Point { ..rect.most, y: rect.least.y + thickness } })
+  }
+
+  strips.map(strip => Solid {
+    owner: plate.id,
+    kind: :leg,
+    rect: strip,
+    low,
+    high: low + plate.leg,
+  })
+}
+
+fn solid_of(obstruction: Obstruction, near_face: Mm) -> Solid {
+  Obstruction { id, outline, side, gap, depth, .. } = obstruction
+  low = if side == :near { near_face + gap } else { -gap - depth }
+  Solid { owner: id, kind: :obstruction, rect: outline.rect(), low, high: low + depth }
+}
