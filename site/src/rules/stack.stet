@@ -38,9 +38,7 @@ pub fn lay_out(plates: [Plate]) -> List<Layer> {
   })
 }
 
-pub fn base_position(plates: [Plate]) -> Size {
-  plates.find_where(plate => plate.id == base_id) else 0
-}
+fn base_position(plates: [Plate]) -> Size { plates.find_where(plate => plate.id == base_id) else 0 }
 
 // Each plate lies against the outermost of those that it overlaps on the way in to the base plate.
 // So two members on one face of a gusset both lie against it, whatever their order.

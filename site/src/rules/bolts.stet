@@ -1,0 +1,96 @@
+// Finds a joint's bolts. Nobody enters those: there's one wherever any plate has a hole, and it has
+// to pass through every plate that lies over that point, drilled or not.
+import ./geometry { Point, distance }
+import ./joint { Fitting, base_id }
+import ./length { Choice, choose }
+import ./shop { BoltSize, Shop }
+import ./stack { Hole, Layer }
+import ./units { Mm }
+
+// A plate that a bolt has to pass through, and the hole that it has for that, if it has one.
+pub data Ply { plate: Int, thickness: Mm, low: Mm, hole: Hole? }
+
+pub fn Ply.high(self) -> Mm { @low + @thickness }
+
+pub data Bolt {
+  key number: Int,
+  at: Point,
+  size: BoltSize,
+  // These are in order from the near side to the far side.
+  plies: List<Ply>,
+  grip: Mm,
+  fitting: Fitting,
+  // This is none if nothing in stock fits.
+  choice: Choice?,
+}
+
+pub fn Bolt.mark(self) -> Text { "B{@number}" }
+
+pub fn Bolt.packing(self) -> Int { @choice?.packing else 0 }
+
+pub fn Bolt.washers(self) -> Int { @fitting.head_washers + @fitting.nut_washers + @packing() }
+
+// The levels of the faces that the bolt clamps.
+pub fn Bolt.near_face(self) -> Mm { @plies.first()?.high() else 0 }
+
+pub fn Bolt.far_face(self) -> Mm { @plies.last()?.low else 0 }
+
+// The bolt goes through just the layers that cover it, and its length is chosen for just those.
+pub spec fn is_made_up(bolt: Bolt, layers: [Layer], shop: Shop) -> Bool {
+  passed = layers.filter(layer => layer.rect.covers(bolt.at))
+  washers = bolt.fitting.head_washers + bolt.fitting.nut_washers
+  bolt.plies == passed.map(layer => ply_at(layer, bolt.at, bolt.size))
+    and bolt.grip == passed.sum(layer => layer.plate.thickness)
+    and bolt.choice == choose(shop.table_for(bolt.size), bolt.grip, washers, shop.most_packing)
+}
+
+pub fn find_bolts(layers: [Layer], usual: Fitting, shop: Shop) -> List<Bolt> {
+  claim every bolt in result { is_made_up(bolt, layers, shop) }
+
+  var bolts = List<Bolt>()
+  for hole in leading_holes(layers) {
+    bolts.push(bolt_through(hole, bolts.size + 1, layers, usual, shop))
+  }
+
+  bolts
+}
+
+// One hole for each bolt, which sets its axis and its size. The base plate's holes come first, so a
+// member that's out of place is the one that's blamed.
+fn leading_holes(layers: [Layer]) -> List<Hole> {
+  var leaders = List<Hole>()
+  for layer in layers.sorted_by(it => it.plate.id != base_id) {
+    for hole in layer.holes {
+      is_taken = leaders.any(leader => is_meant_for(hole, leader.at, leader.size))
+      if not is_taken and layer.rect.covers(hole.at) { leaders.push(hole) }
+    }
+  }
+
+  leaders
+}
+
+// A hole that's less than a bolt's width from it is taken to be that bolt's, however badly placed.
+fn is_meant_for(hole: Hole, axis: Point, size: BoltSize) -> Bool {
+  distance(hole.at, axis) < size.diameter
+}
+
+fn bolt_through(leader: Hole, number: Int, layers: [Layer], usual: Fitting, shop: Shop) -> Bolt {
+  claim is_made_up(result, layers, shop)
+
+  Hole { at, size, .. } = leader
+  passed = layers.filter(layer => layer.rect.covers(at))
+  plies = passed.map(layer => ply_at(layer, at, size))
+  grip = passed.sum(layer => layer.plate.thickness)
+  fitting = plies.filter_map(ply => ply.hole?.fitting).first() else usual
+  washers = fitting.head_washers + fitting.nut_washers
+  choice = choose(shop.table_for(size), grip, washers, shop.most_packing)
+  Bolt { number, at, size, plies, grip, fitting, choice }
+}
+
+pub fn ply_at(layer: Layer, axis: Point, size: BoltSize) -> Ply {
+  claim if result.hole is some(hole) { layer.holes.has(hole) }
+
+  candidates = layer.holes.filter(hole => is_meant_for(hole, axis, size))
+  hole = candidates.min_by(hole => distance(hole.at, axis))
+  Ply { plate: layer.plate.id, thickness: layer.plate.thickness, low: layer.low, hole }
+}

@@ -1,0 +1,35 @@
+// A small joint for tests to spoil in one way at a time.
+import ./geometry { Outline }
+import ./joint { Joint, Pattern, Plate }
+
+// Two M20s, at x = 100 and x = 170, join a 10 mm strap to the near side of a 12 mm gusset.
+pub fn lap_joint() -> Joint {
+  strap = Plate {
+    id: 1,
+    name: "Strap",
+    thickness: 10,
+    outline: Outline { length: 400, width: 80, along: 60 },
+    patterns: [Pattern { along: 40, rows: 2 }],
+  }
+
+  gusset = Plate {
+    id: 0,
+    name: "Gusset",
+    thickness: 12,
+    outline: Outline { length: 220, width: 200 },
+    patterns: [Pattern { along: 100, rows: 2 }],
+  }
+
+  Joint { mark: "T1", plates: [strap, gusset] }
+}
+
+// An 8 mm plate that lies over the lap joint's second bolt alone, and is drilled for it.
+pub fn doubler() -> Plate {
+  Plate {
+    id: 2,
+    name: "Doubler",
+    thickness: 8,
+    outline: Outline { length: 80, width: 80, along: 135 },
+    patterns: [Pattern { along: 35 }],
+  }
+}
