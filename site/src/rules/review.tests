@@ -1,0 +1,85 @@
+import ./geometry { Outline }
+import ./joint { Obstruction, Pattern, Plate, Spot }
+import ./samples { doubler, lap_joint }
+import ./shop { typical_shop }
+
+fn findings(joint: Joint) -> List<Finding> { review(joint, typical_shop()).findings }
+
+fn faults(joint: Joint) -> List<Fault> { findings(joint).map(finding => finding.fault) }
+
+test "a sound joint is clear" {
+  var joint = lap_joint()
+  expect findings(joint) == []
+  joint.plates.push(doubler())
+  expect findings(joint) == []
+}
+
+test "a hole that's missing from any layer is found" {
+  for layer in 0..3 {
+    var joint = lap_joint()
+    joint.plates.push(doubler())
+    edit plate = joint.plates[layer]
+    plate.patterns[0].undrilled = [Spot { row: plate.patterns[0].rows - 1, line: 0 }]
+    expected = Finding { fault: :missing_hole(plate.id), bolt: 2 }
+    expect findings(joint) == [expected]
+  }
+}
+
+test "a hole may be out by the tolerance, and no more" {
+  var joint = lap_joint()
+  joint.plates.push(doubler())
+  joint.plates[2].outline.across = 1
+  expect findings(joint) == []
+  joint.plates[2].outline.across = 1.1
+  reading = Reading { check: :alignment, subject: :part(2), measured: 1.1, limit: 1 }
+  expect findings(joint) == [Finding { fault: :out_of_limits(reading), bolt: 2 }]
+}
+
+test "a hole for another size of bolt is found" {
+  var joint = lap_joint()
+  joint.plates[0].patterns[0].size = :m24
+  expect faults(joint) == [:wrong_size(1, :m24), :wrong_size(1, :m24)]
+}
+
+test "a hole needs a second plate, and has to be on its own plate, once" {
+  var joint = lap_joint()
+  joint.plates[0].patterns.push(Pattern { along: 300 })
+  expect faults(joint) == [:single_ply(1)]
+  joint.plates[0].patterns[1].along = 401
+  expect faults(joint) == [:stray_hole(1, false)]
+  joint.plates[0].patterns[1].along = 40
+  expect faults(joint) == [:stray_hole(1, true)]
+}
+
+test "a plate that's lifted off its neighbour leaves a gap" {
+  var joint = lap_joint()
+  joint.plates.push(doubler())
+  joint.plates.push(Plate { ..joint.plates[0], id: 3 })
+  expect findings(joint).has(Finding { fault: :gap(0, 3, 8), bolt: 1 })
+  expect findings(joint).count(finding => finding.fault is :gap(..)) == 1
+}
+
+test "a grip that's too long for the stock is found" {
+  var joint = lap_joint()
+  joint.plates[0].thickness = 102
+  expect findings(joint) == []
+  joint.plates[0].thickness = 102.1
+  expect faults(joint) == [:no_length(:m20, 140.1), :no_length(:m20, 140.1)]
+}
+
+test "a plate with no bolts is found, and so is a joint with none" {
+  var joint = lap_joint()
+  joint.plates.push(Plate { ..doubler(), outline: Outline { length: 50, width: 50 }, patterns: [] })
+  expect faults(joint) == [:unbolted(2)]
+  for edit plate in joint.plates { plate.patterns.clear() }
+  expect faults(joint) == [:no_bolts]
+  expect faults(Joint { ..joint, plates: [] }) == [:no_bolts]
+}
+
+test "a plate can't run through an obstruction, but obstructions can overlap" {
+  block = Obstruction { id: 8, name: "", outline: Outline { length: 20, width: 20, along: 300 } }
+  var joint = Joint { ..lap_joint(), obstructions: [block] }
+  expect faults(joint) == [:clash(:part(1), :part(8))]
+  joint.obstructions = [Obstruction { ..block, gap: 10 }, Obstruction { ..block, id: 9, gap: 10 }]
+  expect faults(joint) == []
+}
