@@ -32,13 +32,13 @@ pub fn Point.turned(self, angle: Degrees) -> Point {
   Point { x: nearest_int(x * cos - y * sin), y: nearest_int(x * sin + y * cos) }
 }
 
-fn nearest_int(number: F64) -> Int {
-  number.round().to_int() else panic("a joint is only a few metres across")
-}
+// The measures' types keep a joint within 200 m of its work point, so this never clamps. It's
+// written so that it can't panic, which lets the promises measure any two points.
+fn nearest_int(number: F64) -> Int { number.round().to_int_clamped(-(1 << 53), 1 << 53) }
 
 pub fn distance(a: Point, b: Point) -> Mm {
-  apart = a.minus(b)
-  to_mm((apart.x * apart.x + apart.y * apart.y).isqrt())
+  (x, y) = (F64(a.x) - F64(b.x), F64(a.y) - F64(b.y))
+  Mm.units(nearest_int((x * x + y * y).sqrt() / F64(microns_per_tenth)))
 }
 
 // A rectangle that lies on a work line. It starts `along` that line from the work point, and its
@@ -81,7 +81,7 @@ pub fn Outline.rect(self) -> Rect {
 }
 
 // The rectangle between two corners, once it's been turned about the work point.
-pub data Rect { angle: Degrees, least: Point, most: Point }
+pub data Rect { angle: Angle, least: Point, most: Point }
 
 // This is 0 for a point on the rectangle.
 pub fn Rect.distance_to(self, at: Point) -> Mm {

@@ -2,7 +2,9 @@
 // a figure that's shown as passing is the one that passed.
 import ./bolts { Bolt, Ply }
 import ./geometry { distance }
+import ./joint { Side }
 import ./length { needed_length }
+import ./promises
 import ./shop { Shop }
 import ./stack { Hole, Solid }
 import ./units { Mm }
@@ -30,7 +32,13 @@ pub fn Reading.slack(self) -> Mm {
 
 pub fn Reading.passes(self) -> Bool { @slack() >= 0 }
 
-pub fn hole_readings(bolt: Bolt, plate: Int, hole: Hole, shop: Shop) -> List<Reading> {
+pub spec fn all_pass(readings: [Reading]) -> Bool {
+  every reading in readings { reading.passes() }
+}
+
+fn hole_readings(bolt: Bolt, plate: Int, hole: Hole, shop: Shop) -> List<Reading> {
+  claim if hole.size == bolt.size and all_pass(result) { promises.takes(hole, bolt, shop) }
+
   entries = shop.table_for(bolt.size)
   subject = Subject.part(plate)
   offset = distance(hole.at, bolt.at)
@@ -52,9 +60,14 @@ pub fn hole_readings(bolt: Bolt, plate: Int, hole: Hole, shop: Shop) -> List<Rea
 }
 
 // The tightest of the distances to the other bolts, or none for a bolt by itself.
-pub fn spacing_reading(bolt: Bolt, bolts: [Bolt], shop: Shop) -> Reading? {
+fn spacing_reading(bolt: Bolt, bolts: [Bolt], shop: Shop) -> Reading? {
+  claim (result?.passes() else true) == promises.is_spaced(bolt, bolts, shop)
+
   var tightest: Reading? = none
-  for other in bolts {
+  for at, other in bolts {
+    invariant if tightest is some(so_far) { so_far.check == :spacing }
+    invariant (tightest?.passes() else true) == promises.is_spaced(bolt, bolts[..at], shop)
+
     if other.number == bolt.number { continue }
     measured = distance(bolt.at, other.at)
     limit = shop.least_spacing(bolt.size, other.size)
@@ -68,39 +81,54 @@ pub fn spacing_reading(bolt: Bolt, bolts: [Bolt], shop: Shop) -> Reading? {
 // A cylinder on a bolt's axis that has to be free of steel.
 pub data Envelope { check: Check, radius: Mm, low: Mm, high: Mm }
 
-// The wrench stands on the nut's face, and the spanner on the head's. To go in at all, the bolt has
-// to stand at its full length outside the head's face.
-pub fn envelopes(bolt: Bolt, shop: Shop) -> List<Envelope> {
-  (size, entries) = (bolt.size, shop.table_for(bolt.size))
-  length = bolt.choice?.length else needed_length(entries, bolt.grip, bolt.washers())
-  head = size.head_height + entries.washer * bolt.fitting.head_washers
-  is_nut_near = bolt.fitting.nut_side == :near
-  [
-    standing(
-      bolt,
-      :wrench,
-      is_nut_near,
-      entries.socket_diameter,
-      max(entries.wrench_length, length - bolt.grip),
-    ),
-    standing(bolt, :spanner, not is_nut_near, entries.spanner_diameter, head),
-    standing(bolt, :entry, not is_nut_near, size.washer_diameter, length + size.head_height),
-    Envelope {
-      check: :shank,
-      radius: shop.hole_diameter(size).div(2, :up),
-      low: bolt.far_face(),
-      high: bolt.near_face(),
-    },
-  ]
+// The wrench stands on the nut's face, and has to go over the end of the bolt.
+pub fn wrench_envelope(bolt: Bolt, shop: Shop) -> Envelope {
+  entries = shop.table_for(bolt.size)
+  height = max(entries.wrench_length, length_of(bolt, shop) - bolt.grip)
+  standing(bolt, :wrench, bolt.fitting.nut_side, entries.socket_diameter, height)
 }
 
-fn standing(bolt: Bolt, check: Check, is_near: Bool, diameter: Mm, height: Mm) -> Envelope {
-  low = if is_near { bolt.near_face() } else { bolt.far_face() - height }
+pub fn spanner_envelope(bolt: Bolt, shop: Shop) -> Envelope {
+  entries = shop.table_for(bolt.size)
+  height = bolt.size.head_height + entries.washer * bolt.fitting.head_washers
+  standing(bolt, :spanner, bolt.fitting.nut_side.opposite(), entries.spanner_diameter, height)
+}
+
+// To go in at all, a bolt has to stand at its full length outside the face that its head will be
+// on.
+pub fn entry_envelope(bolt: Bolt, shop: Shop) -> Envelope {
+  height = length_of(bolt, shop) + bolt.size.head_height
+  standing(bolt, :entry, bolt.fitting.nut_side.opposite(), bolt.size.washer_diameter, height)
+}
+
+fn shank_envelope(bolt: Bolt, shop: Shop) -> Envelope {
+  radius = shop.hole_diameter(bolt.size).div(2, :up)
+  Envelope { check: :shank, radius, low: bolt.far_face(), high: bolt.near_face() }
+}
+
+// If nothing in stock fits, this is the length that would.
+pub fn length_of(bolt: Bolt, shop: Shop) -> Mm {
+  bolt.choice?.length else needed_length(shop.table_for(bolt.size), bolt.grip, bolt.washers())
+}
+
+fn standing(bolt: Bolt, check: Check, side: Side, diameter: Mm, height: Mm) -> Envelope {
+  low = if side == :near { bolt.near_face() } else { bolt.far_face() - height }
   Envelope { check, radius: diameter.div(2, :up), low, high: low + height }
 }
 
 // One reading for each solid that's level with the envelope, but for the bolt's own plies.
-pub fn room_readings(bolt: Bolt, envelope: Envelope, solids: [Solid]) -> List<Reading> {
+fn room_readings(bolt: Bolt, envelope: Envelope, solids: [Solid]) -> List<Reading> {
+  require not envelope.check.is_ceiling
+  claim if all_pass(result) {
+    promises.is_free(
+      bolt,
+      solids,
+      envelope.radius.units * 2,
+      envelope.low.units,
+      envelope.high.units,
+    )
+  }
+
   solids
     .filter(solid => is_level_with(solid, envelope) and not is_ply(solid, bolt.plies))
     .map(solid => Reading {
@@ -124,12 +152,41 @@ pub fn subject_of(solid: Solid) -> Subject {
 }
 
 pub fn readings_of(bolt: Bolt, bolts: [Bolt], solids: [Solid], shop: Shop) -> List<Reading> {
+  claim if all_pass(result) {
+    has_good_holes(bolt, bolt.plies, shop)
+      and promises.is_spaced(bolt, bolts, shop)
+      and promises.can_be_reached(bolt, solids, shop)
+  }
+
+  var readings = ply_readings(bolt, shop)
+  if spacing_reading(bolt, bolts, shop) is some(reading) { readings.push(reading) }
+  readings + tool_readings(bolt, solids, shop)
+}
+
+pub spec fn has_good_holes(bolt: Bolt, plies: [Ply], shop: Shop) -> Bool {
+  every ply in plies {
+    if ply.hole is some(hole) and hole.size == bolt.size { promises.takes(hole, bolt, shop) }
+  }
+}
+
+fn ply_readings(bolt: Bolt, shop: Shop) -> List<Reading> {
+  claim if all_pass(result) { has_good_holes(bolt, bolt.plies, shop) }
+
   var readings = List<Reading>()
-  for ply in bolt.plies {
+  for at, ply in bolt.plies {
+    invariant if all_pass(readings) { has_good_holes(bolt, bolt.plies[..at], shop) }
+
     if ply.hole is some(hole) { readings.append(hole_readings(bolt, ply.plate, hole, shop)) }
   }
 
-  if spacing_reading(bolt, bolts, shop) is some(reading) { readings.push(reading) }
-  for envelope in envelopes(bolt, shop) { readings.append(room_readings(bolt, envelope, solids)) }
   readings
+}
+
+fn tool_readings(bolt: Bolt, solids: [Solid], shop: Shop) -> List<Reading> {
+  claim if all_pass(result) { promises.can_be_reached(bolt, solids, shop) }
+
+  wrench = room_readings(bolt, wrench_envelope(bolt, shop), solids)
+  spanner = room_readings(bolt, spanner_envelope(bolt, shop), solids)
+  entry = room_readings(bolt, entry_envelope(bolt, shop), solids)
+  wrench + spanner + entry + room_readings(bolt, shank_envelope(bolt, shop), solids)
 }

@@ -1,8 +1,9 @@
 // Works a joint out, and lists everything that would stop it from being assembled.
 import ./bolts { Bolt, Ply, find_bolts }
 import ./joint { Joint }
-import ./length { needed_length }
-import ./readings { Reading, Subject, readings_of, subject_of }
+import ./lemmas
+import ./promises
+import ./readings { Reading, Subject, length_of, readings_of, subject_of }
 import ./shop { BoltSize, Shop }
 import ./stack { Hole, Layer, Solid, lay_out, solids_of }
 import ./units { Mm }
@@ -12,7 +13,7 @@ pub type Fault =
   | wrong_size(plate: Int, size: BoltSize)
   | out_of_limits(Reading)
   | gap(nearer: Int, farther: Int, width: Mm)
-  | single_ply(plate: Int)
+  | single_ply
   | no_length(size: BoltSize, needed: Mm)
   | stray_hole(plate: Int, is_on_plate: Bool)
   | unbolted(plate: Int)
@@ -32,43 +33,76 @@ pub data Review {
 pub fn Review.is_clear(self) -> Bool { @findings.is_empty() }
 
 pub fn review(joint: Joint, shop: Shop) -> Review {
+  claim every bolt in result.bolts { promises.has_true_grip(bolt, joint) }
+  claim if result.is_clear() {
+    promises.can_be_assembled(joint, result.bolts, result.solids, shop)
+  }
+
   layers = lay_out(joint.plates)
   solids = solids_of(joint, layers)
   bolts = find_bolts(layers, joint.fitting, shop)
-  var findings = List<Finding>()
-  for bolt in bolts {
-    for fault in faults_of(bolt, bolts, solids, shop) {
-      findings.push(Finding { fault, bolt: bolt.number })
-    }
+  findings = bolt_findings(bolts, solids, shop)
+    + joint_faults(layers, bolts, solids).map(fault => Finding { fault })
+  prove every bolt in bolts { promises.has_true_grip(bolt, joint) } by {
+    lemmas.grip_is_the_plates(bolt, layers, joint.plates)
   }
 
-  for fault in joint_faults(layers, bolts, solids) { findings.push(Finding { fault }) }
+  proof if findings.is_empty() {
+    lemmas.sound_bolts_assemble(joint, layers, bolts, solids, shop)
+  }
+
   Review { layers, solids, bolts, findings }
 }
 
-fn faults_of(bolt: Bolt, bolts: [Bolt], solids: [Solid], shop: Shop) -> List<Fault> {
-  var faults = bolt.plies.filter_map(ply => hole_fault(ply, bolt.size)) + gaps(bolt.plies)
-  if bolt.plies.size == 1 { faults.push(:single_ply(bolt.plies[0].plate)) }
-  for reading in readings_of(bolt, bolts, solids, shop) {
-    if not reading.passes() { faults.push(:out_of_limits(reading)) }
+fn bolt_findings(bolts: [Bolt], solids: [Solid], shop: Shop) -> List<Finding> {
+  claim if result.is_empty() {
+    every bolt in bolts { lemmas.is_sound(bolt, bolts, solids, shop) }
   }
 
-  if bolt.choice is none {
-    faults.push(
-      :no_length(bolt.size, needed_length(shop.table_for(bolt.size), bolt.grip, bolt.washers()))
-    )
+  var findings = List<Finding>()
+  for at, bolt in bolts {
+    invariant if findings.is_empty() {
+      every done in bolts[..at] { lemmas.is_sound(done, bolts, solids, shop) }
+    }
+
+    findings.append(faults_of(bolt, bolts, solids, shop)
+      .map(fault => Finding { fault, bolt: bolt.number }))
+  }
+
+  findings
+}
+
+fn faults_of(bolt: Bolt, bolts: [Bolt], solids: [Solid], shop: Shop) -> List<Fault> {
+  claim if result.is_empty() { lemmas.is_sound(bolt, bolts, solids, shop) }
+
+  failed = readings_of(bolt, bolts, solids, shop).filter(reading => not reading.passes())
+  var faults =
+    hole_faults(bolt) + gaps(bolt.plies) + failed.map(reading => Fault.out_of_limits(reading))
+  if bolt.plies.size < 2 { faults.push(:single_ply) }
+  if bolt.choice is none { faults.push(:no_length(bolt.size, length_of(bolt, shop))) }
+
+  faults
+}
+
+fn hole_faults(bolt: Bolt) -> List<Fault> {
+  claim result.is_empty()
+    == every ply in bolt.plies { ply.hole is some(hole) and hole.size == bolt.size }
+
+  var faults = List<Fault>()
+  for ply in bolt.plies {
+    match ply.hole {
+      none => faults.push(:missing_hole(ply.plate))
+      some(hole) => if hole.size != bolt.size { faults.push(:wrong_size(ply.plate, hole.size)) }
+    }
   }
 
   faults
 }
 
-fn hole_fault(ply: Ply, size: BoltSize) -> Fault? {
-  hole = ply.hole else return :missing_hole(ply.plate)
-  if hole.size != size { :wrong_size(ply.plate, hole.size) } else { none }
-}
-
 // A bolt's length has no allowance for air, so any gap has to be packed.
 fn gaps(plies: [Ply]) -> List<Fault> {
+  claim result.is_empty() == every i in 1..plies.size { plies[i - 1].low == plies[i].high() }
+
   var faults = List<Fault>()
   for i in 1..plies.size {
     width = plies[i - 1].low - plies[i].high()
@@ -81,12 +115,19 @@ fn gaps(plies: [Ply]) -> List<Fault> {
 }
 
 fn joint_faults(layers: [Layer], bolts: [Bolt], solids: [Solid]) -> List<Fault> {
-  var faults = layers.flat_map(layer => layer_faults(layer, bolts)) + clashes(solids)
+  claim if result.is_empty() {
+    bolts.size > 0 and every layer in layers { lemmas.is_filled(layer, bolts) }
+  }
+
+  var faults = clashes(solids)
+  for layer in layers { faults.append(layer_faults(layer, bolts)) }
   if bolts.is_empty() { faults.push(:no_bolts) }
   faults
 }
 
 fn layer_faults(layer: Layer, bolts: [Bolt]) -> List<Fault> {
+  claim if result.is_empty() { lemmas.is_filled(layer, bolts) }
+
   id = layer.plate.id
   var faults = List<Fault>()
   for hole in layer.holes {

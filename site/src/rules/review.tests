@@ -44,7 +44,7 @@ test "a hole for another size of bolt is found" {
 test "a hole needs a second plate, and has to be on its own plate, once" {
   var joint = lap_joint()
   joint.plates[0].patterns.push(Pattern { along: 300 })
-  expect faults(joint) == [:single_ply(1)]
+  expect faults(joint) == [:single_ply]
   joint.plates[0].patterns[1].along = 401
   expect faults(joint) == [:stray_hole(1, false)]
   joint.plates[0].patterns[1].along = 40

@@ -1,0 +1,124 @@
+// What a review promises, in terms of the joint as it was entered. These are only for proofs.
+import ./bolts { Bolt }
+import ./geometry { distance }
+import ./joint { Joint, Plate }
+import ./length { fits }
+import ./shop { Shop }
+import ./stack { Hole, Solid, holes_in }
+
+pub spec fn passes_through(bolt: Bolt, plate: Plate) -> Bool {
+  plate.outline.rect().covers(bolt.at)
+}
+
+// The grip is the plates that lie over the bolt, each counted once, and nothing else.
+pub spec fn has_true_grip(bolt: Bolt, joint: Joint) -> Bool {
+  bolt.grip
+    == joint.plates.filter(plate => passes_through(bolt, plate)).sum(plate => plate.thickness)
+}
+
+// The bolt is in stock, and fits its grip with all of its washers on.
+pub spec fn has_right_length(bolt: Bolt, shop: Shop) -> Bool {
+  choice = bolt.choice else return false
+  entries = shop.table_for(bolt.size)
+  washers = bolt.fitting.head_washers + bolt.fitting.nut_washers + choice.packing
+  entries.stock.has(choice.length) and fits(entries, bolt.grip, washers, choice.length)
+}
+
+// The hole is the right size, on the bolt's axis, and far enough in from its plate's edges. Apart
+// from what the tolerance says, the bolt's shank is wholly inside it.
+pub spec fn takes(hole: Hole, bolt: Bolt, shop: Shop) -> Bool {
+  entries = shop.table_for(bolt.size)
+  offset = distance(hole.at, bolt.at)
+  hole.size == bolt.size
+    and offset <= shop.tolerance
+    and offset.units * 2 <= entries.clearance.units
+    and hole.margins.end >= entries.end_distance
+    and hole.margins.side >= entries.edge_distance
+}
+
+pub spec fn is_drilled_through(bolt: Bolt, joint: Joint, shop: Shop) -> Bool {
+  every plate in joint.plates {
+    if passes_through(bolt, plate) {
+      any hole in holes_in(plate) { takes(hole, bolt, shop) }
+    }
+  }
+}
+
+pub spec fn has_no_empty_hole(plate: Plate, bolts: [Bolt], shop: Shop) -> Bool {
+  every hole in holes_in(plate) {
+    any bolt in bolts { takes(hole, bolt, shop) }
+  }
+}
+
+// The bolt joins two plates or more, and each lies hard against the next.
+pub spec fn clamps_solid_steel(bolt: Bolt) -> Bool {
+  bolt.plies.size >= 2 and every i in 1..bolt.plies.size {
+    bolt.plies[i - 1].low == bolt.plies[i].low + bolt.plies[i].thickness
+  }
+}
+
+pub spec fn is_spaced(bolt: Bolt, bolts: [Bolt], shop: Shop) -> Bool {
+  every other in bolts {
+    other.number == bolt.number
+      or distance(bolt.at, other.at) >= shop.least_spacing(bolt.size, other.size)
+  }
+}
+
+// No steel but the bolt's own plies is in the way of the wrench on the nut's side, of the spanner
+// on the head's side, or of the bolt as it's slid in.
+pub spec fn can_be_reached(bolt: Bolt, solids: [Solid], shop: Shop) -> Bool {
+  (size, entries) = (bolt.size, shop.table_for(bolt.size))
+  is_nut_near = bolt.fitting.nut_side == :near
+  choice = bolt.choice else return true
+  has_room(bolt, solids, is_nut_near, entries.socket_diameter.units, entries.wrench_length.units)
+    and has_room(
+      bolt,
+      solids,
+      not is_nut_near,
+      entries.spanner_diameter.units,
+      size.head_height.units,
+    )
+    and has_room(
+      bolt,
+      solids,
+      not is_nut_near,
+      size.washer_diameter.units,
+      choice.length.units + size.head_height.units,
+    )
+}
+
+// A cylinder that stands on one of the bolt's faces is free. Its measures are in tenths.
+pub spec fn has_room(
+  bolt: Bolt,
+  solids: [Solid],
+  is_near: Bool,
+  diameter: Int,
+  height: Int,
+) -> Bool {
+  if bolt.plies.is_empty() { return true }
+  (first, last) = (bolt.plies[0], bolt.plies[bolt.plies.size - 1])
+  low = if is_near { first.low.units + first.thickness.units } else { last.low.units - height }
+  is_free(bolt, solids, diameter, low, low + height)
+}
+
+pub spec fn is_free(bolt: Bolt, solids: [Solid], diameter: Int, low: Int, high: Int) -> Bool {
+  every solid in solids {
+    solid.high.units <= low
+      or solid.low.units >= high
+      or solid.rect.distance_to(bolt.at).units * 2 >= diameter
+      or (solid.kind == :plate and any ply in bolt.plies { ply.plate == solid.owner })
+  }
+}
+
+pub spec fn can_be_assembled(joint: Joint, bolts: [Bolt], solids: [Solid], shop: Shop) -> Bool {
+  bolts.size > 0
+    and (every plate in joint.plates { has_no_empty_hole(plate, bolts, shop) })
+    and every bolt in bolts {
+      has_true_grip(bolt, joint)
+        and has_right_length(bolt, shop)
+        and is_drilled_through(bolt, joint, shop)
+        and clamps_solid_steel(bolt)
+        and is_spaced(bolt, bolts, shop)
+        and can_be_reached(bolt, solids, shop)
+    }
+}
