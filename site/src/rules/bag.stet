@@ -1,0 +1,78 @@
+// The bag list: what the erection crew needs for a joint, and the spares that go with it.
+import ./bolts { Bolt }
+import ./shop { BoltSize, Percent }
+import ./units { Mm }
+
+pub type Item = bolt(size: BoltSize, length: Mm) | nut(size: BoltSize) | washer(size: BoltSize)
+
+pub data Line { item: Item, count: Int }
+
+pub data Bag { needed: List<Line>, spares: List<Line> }
+
+// How many of an item go into one hole.
+pub spec fn used_by(bolt: Bolt, item: Item) -> Int {
+  match item {
+    :bolt(size, length) => if size == bolt.size and bolt.choice?.length == length { 1 } else { 0 }
+    :nut(size) => if size == bolt.size { 1 } else { 0 }
+    :washer(size) => if size == bolt.size { bolt.washers() } else { 0 }
+  }
+}
+
+spec fn count_of(lines: [Line], item: Item) -> Int {
+  lines.sum(line => if line.item == item { line.count } else { 0 })
+}
+
+pub spec fn bolt_count(lines: [Line]) -> Int {
+  lines.sum(line => if line.item is :bolt(..) { line.count } else { 0 })
+}
+
+// What's needed is just what goes into the holes, whatever share of spares is asked for.
+pub spec fn matches(lines: [Line], bolts: [Bolt]) -> Bool {
+  (every item: Item {
+    count_of(lines, item) == bolts.sum(bolt => used_by(bolt, item))
+  }) and bolt_count(lines) == bolts.count(bolt => bolt.choice is not none)
+}
+
+pub fn pack(bolts: [Bolt], spare_percent: Percent) -> Bag {
+  claim matches(result.needed, bolts)
+
+  var needed = List<Line>()
+  for at, bolt in bolts {
+    invariant matches(needed, bolts[..at])
+
+    if bolt.choice is some(choice) { add(edit needed, :bolt(bolt.size, choice.length), 1) }
+    add(edit needed, :nut(bolt.size), 1)
+    if bolt.washers() > 0 { add(edit needed, :washer(bolt.size), bolt.washers()) }
+  }
+
+  needed.sort_by(line => order_of(line.item))
+  spares = spares_for(needed, spare_percent)
+  Bag { needed, spares }
+}
+
+fn add(edit lines: List<Line>, item: Item, count: Int) {
+  claim every other: Item {
+    count_of(lines, other) == count_of(old lines, other) + if other == item { count } else { 0 }
+  }
+
+  claim bolt_count(lines) == bolt_count(old lines) + if item is :bolt(..) { count } else { 0 }
+
+  match lines.find_where(line => line.item == item) {
+    some(at) => lines[at].count += count
+    none => lines.push(Line { item, count })
+  }
+}
+
+// Each item's share is rounded up, so even a single bolt has a spare.
+fn spares_for(needed: [Line], percent: Percent) -> List<Line> {
+  if percent == 0 { return [] }
+  needed.map(line => Line { item: line.item, count: (line.count * percent).ceil_div(100) })
+}
+
+fn order_of(item: Item) -> (Int, Int, Int) {
+  match item {
+    :bolt(size, length) => (Int(size), 0, length.units)
+    :nut(size) => (Int(size), 1, 0)
+    :washer(size) => (Int(size), 2, 0)
+  }
+}

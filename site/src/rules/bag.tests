@@ -1,0 +1,41 @@
+import ./geometry { point }
+import ./joint { Fitting }
+import ./length { Choice }
+
+fn sample(size: BoltSize, choice: Choice?) -> Bolt {
+  Bolt { number: 1, at: point(0, 0), size, plies: [], grip: 20, fitting: Fitting {}, choice }
+}
+
+fn counts(lines: [Line]) -> List<(Item, Int)> { lines.map(line => (line.item, line.count)) }
+
+test "like items share a line, in order of size, and packing washers are counted" {
+  long = sample(:m20, Choice { length: 100, packing: 2 })
+  short = sample(:m20, Choice { length: 55, packing: 0 })
+  small = sample(:m16, Choice { length: 55, packing: 0 })
+  expect counts(pack([long, short, small, short], 5).needed) == [
+    (:bolt(:m16, 55), 1),
+    (:nut(:m16), 1),
+    (:washer(:m16), 1),
+    (:bolt(:m20, 55), 2),
+    (:bolt(:m20, 100), 1),
+    (:nut(:m20), 3),
+    (:washer(:m20), 5),
+  ]
+}
+
+test "spares are rounded up, and there are none at 0%" {
+  bolt = sample(:m20, Choice { length: 55, packing: 0 })
+  expect pack(List.filled(20, bolt), 5).spares.map(line => line.count) == [1, 1, 1]
+  expect pack(List.filled(21, bolt), 5).spares.map(line => line.count) == [2, 2, 2]
+  expect pack([bolt], 0).spares == []
+  expect pack([], 5) == Bag { needed: [], spares: [] }
+}
+
+test "a bolt with no washers puts none in the bag" {
+  bare = Bolt {
+    ..sample(:m20, Choice { length: 55, packing: 0 }),
+    fitting: Fitting { nut_washers: 0 },
+  }
+
+  expect counts(pack([bare], 5).needed) == [(:bolt(:m20, 55), 1), (:nut(:m20), 1)]
+}

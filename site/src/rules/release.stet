@@ -1,0 +1,64 @@
+// Releasing a joint. A release is for the very joint and tables that were checked, so a change to
+// either takes the stamp off the sheet.
+import json { Json }
+import time
+import ./bag { Bag, bolt_count, matches, pack }
+import ./joint { Joint, Name }
+import ./promises { can_be_assembled }
+import ./review { Review, review }
+import ./shop { Shop }
+
+pub data Signature { by: Name, on: time.Date }
+pub Signature is Json
+
+pub data Checked { joint: Joint, shop: Shop }
+pub Checked is Json
+
+// A joint's releases. Revision 1 has the first signature, and `latest` is what the last one signed.
+pub data Releases { signatures: List<Signature> = [], latest: Checked? = none }
+pub Releases is Json
+
+pub type Status = held | ready | released
+
+pub data Sheet { review: Review, bag: Bag, status: Status }
+
+// Every sheet comes from here. The joint is checked afresh, even if it has a release, since that
+// may have come from a file.
+pub fn sheet_for(joint: Joint, shop: Shop, releases: Releases) -> Sheet {
+  claim if result.status != :held {
+    can_be_assembled(joint, result.review.bolts, result.review.solids, shop)
+  }
+
+  claim (result.status == :held) == not result.review.is_clear()
+  claim if result.status == :released { releases.latest == Checked { joint, shop } }
+  claim matches(result.bag.needed, result.review.bolts)
+  claim if result.status != :held { bolt_count(result.bag.needed) == result.review.bolts.size }
+
+  checked = review(joint, shop)
+  bag = pack(checked.bolts, shop.spare_percent)
+  is_signed = releases.latest == Checked { joint, shop } and not releases.signatures.is_empty()
+  status: Status = if not checked.is_clear() {
+    :held
+  } else if is_signed {
+    :released
+  } else {
+    :ready
+  }
+
+  Sheet { review: checked, bag, status }
+}
+
+// Returns false, and changes nothing, if the joint is held or is already released as it stands.
+pub fn Releases.sign(edit self, joint: Joint, shop: Shop, signature: Signature) -> Bool {
+  claim result == (sheet_for(joint, shop, old self).status == :ready)
+  claim if result {
+    @signatures == old @signatures + [signature]
+  } else {
+    identical(self, old self)
+  }
+
+  if sheet_for(joint, shop, self).status != :ready { return false }
+  @signatures.push(signature)
+  @latest = Checked { joint, shop }
+  true
+}
