@@ -114,3 +114,11 @@ pub fn Pattern.spots(self) -> List<Spot> {
 }
 
 pub fn Pattern.is_drilled(self, spot: Spot) -> Bool { not @undrilled.has(spot) }
+
+// The name of a plate or an obstruction.
+pub fn Joint.name_of(self, id: Int) -> Text {
+  name = @plates.first_where(it => it.id == id)?.name
+    else @obstructions.first_where(it => it.id == id)?.name
+    else ""
+  if name.is_blank() { "Unnamed part" } else { name }
+}

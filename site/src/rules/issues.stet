@@ -1,0 +1,104 @@
+// Puts a review's findings into words. Bolts that have the same fault share one issue.
+import ./joint { Joint }
+import ./readings { Reading, Subject }
+import ./review { Fault, Finding }
+import ./units { figure }
+
+pub data Issue { fault: Fault, bolts: List<Int> }
+
+pub fn issues_of(findings: [Finding]) -> List<Issue> {
+  var bolts_by_fault = Map<Fault, List<Int>>()
+  for finding in findings {
+    edit bolts = bolts_by_fault.get_or_insert(finding.fault, [])
+    if finding.bolt is some(number) { bolts.push(number) }
+  }
+
+  bolts_by_fault.map((fault, bolts) => Issue { fault, bolts })
+}
+
+// Writes bolts' numbers, which are in order, as in "B1–B3, B7".
+pub fn marks_of(numbers: [Int]) -> Text {
+  var runs = List<(Int, Int)>()
+  for number in numbers {
+    if edit runs.last() is some(run) and run.1 + 1 == number {
+      run.1 = number
+    } else {
+      runs.push((number, number))
+    }
+  }
+
+  runs
+    .map(((first, last)) => if first == last { "B{first}" } else { "B{first}–B{last}" })
+    .join(", ")
+}
+
+pub fn headline(fault: Fault) -> Str {
+  match fault {
+    :missing_hole(_) => "Hole missing"
+    :wrong_size(..) => "Hole sizes differ"
+    :out_of_limits(reading) => match reading.check {
+      :alignment => "Holes don't line up"
+      :end_distance => "Too near the end"
+      :edge_distance => "Too near the edge"
+      :spacing => "Bolts too close"
+      :wrench => "Wrench can't reach"
+      :spanner => "Spanner won't fit"
+      :entry => "Bolt can't go in"
+      :shank => "Bolt hits steel"
+    }
+    :gap(..) => "Gap in the stack"
+    :single_ply => "Nothing to bolt to"
+    :no_length(..) => "No stock length"
+    :stray_hole(..) => "Stray hole"
+    :unbolted(_) => "Plate isn't bolted"
+    :clash(..) => "Parts clash"
+    :no_bolts => "No bolts yet"
+  }
+}
+
+pub fn explain(fault: Fault, joint: Joint) -> Text {
+  match fault {
+    :missing_hole(plate) => "{joint.name_of(plate)} is in the way, and isn't drilled here."
+    :wrong_size(plate, size) => "{joint.name_of(plate)} is drilled for an {size.label} here."
+    :out_of_limits(reading) => explain_reading(reading, name_of(reading.subject, joint))
+    :gap(nearer, farther, width) => "There's {figure(width)} mm of air between {joint.name_of(nearer)} and {joint.name_of(farther)}."
+    :single_ply => "Only one plate lies over this hole."
+    :no_length(size, needed) =>
+      "No {size.label} in stock fits. It needs to be {figure(needed)} mm long, or a little over."
+    :stray_hole(plate, true) => "A hole in {joint.name_of(plate)} runs into another hole."
+    :stray_hole(plate, false) => "A hole in {joint.name_of(plate)} is off the edge of the plate."
+    :unbolted(plate) => "No bolt passes through {joint.name_of(plate)}."
+    :clash(a, b) => "{name_of(a, joint)} runs through {name_of(b, joint)}."
+    :no_bolts => "Overlap two plates, and give them holes."
+  }
+}
+
+fn explain_reading(reading: Reading, name: Str) -> Text {
+  (measured, limit) = (figure(reading.measured), figure(reading.limit))
+  place = if reading.measured == 0 {
+    "on the bolt's axis"
+  } else {
+    "{measured} mm from the bolt's axis"
+  }
+
+  match reading.check {
+    :alignment => "The hole in {name} is {measured} mm out. The most allowed is {limit}."
+    :end_distance =>
+      "The hole is {measured} mm from the end of {name}. The least allowed is {limit}."
+    :edge_distance =>
+      "The hole is {measured} mm from the edge of {name}. The least allowed is {limit}."
+    :spacing => "The next bolt is {measured} mm away. The least allowed is {limit}."
+    :wrench => "{name} is {place}. The wrench needs {limit} mm clear all round."
+    :spanner => "{name} is {place}. The spanner needs {limit} mm clear all round."
+    :entry => "{name} is {place}. Sliding the bolt in needs {limit} mm clear all round."
+    :shank => "{name} is {place}. The hole needs {limit} mm clear all round."
+  }
+}
+
+pub fn name_of(subject: Subject, joint: Joint) -> Text {
+  match subject {
+    :part(id) => joint.name_of(id)
+    :leg_of(id) => "{joint.name_of(id)}'s leg"
+    :next_bolt => ""
+  }
+}
