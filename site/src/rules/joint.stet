@@ -122,3 +122,8 @@ pub fn Joint.name_of(self, id: Int) -> Text {
     else ""
   if name.is_blank() { "Unnamed part" } else { name }
 }
+
+pub fn Joint.outline_of(self, id: Int) -> Outline? {
+  if @plates.first_where(it => it.id == id) is some(plate) { return plate.outline }
+  @obstructions.first_where(it => it.id == id)?.outline
+}

@@ -32,6 +32,8 @@ pub data Review {
 
 pub fn Review.is_clear(self) -> Bool { @findings.is_empty() }
 
+pub fn Review.is_faulty(self, bolt: Bolt) -> Bool { @findings.any(it => it.bolt == bolt.number) }
+
 pub fn review(joint: Joint, shop: Shop) -> Review {
   claim every bolt in result.bolts { promises.has_true_grip(bolt, joint) }
   claim if result.is_clear() {
