@@ -70,6 +70,18 @@ pub fn Outline.margins(self, local: Point) -> Margins {
   Margins { end: to_mm(min(local.x, size.x - local.x)), side: to_mm(size.y / 2 - local.y.abs()) }
 }
 
+// Moves an outline in the plan, by a whole number of `step`s each way. It's none if that's too far.
+pub fn Outline.moved(self, by: Point, step: Mm = 0.1) -> Outline? {
+  shift = by.turned(-@angle)
+  along = try Offset.of(@along + in_steps(to_mm(shift.x), step))
+  across = try Offset.of(@across + in_steps(to_mm(shift.y), step))
+  Outline { ..self, along, across }
+}
+
+fn in_steps(measure: Mm, step: Mm) -> Mm {
+  step * (measure.units * 2 + step.units).floor_div(step.units * 2)
+}
+
 pub fn Outline.rect(self) -> Rect {
   start = point(@along, @across)
   size = point(@length, @width)

@@ -58,3 +58,9 @@ test "a diagonal that clears a corner doesn't overlap, though their bounding box
   expect not overlap(square, brace)
   expect overlap(square, Outline { ..brace, along: 141 })
 }
+
+test "an outline moves along its own work line, in steps" {
+  upright = Outline { length: 100, width: 50, angle: 90, along: 3 }
+  expect upright.moved(point(12, 8), step: 5) == Outline { ..upright, along: 13, across: -10 }
+  expect upright.moved(point(0, 4997.1)) is none
+}

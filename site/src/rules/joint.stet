@@ -115,15 +115,53 @@ pub fn Pattern.spots(self) -> List<Spot> {
 
 pub fn Pattern.is_drilled(self, spot: Spot) -> Bool { not @undrilled.has(spot) }
 
+pub fn Pattern.toggle(edit self, spot: Spot) {
+  if @is_drilled(spot) { @undrilled.push(spot) } else { @undrilled.retain(it => it != spot) }
+}
+
+// These keep the checks quick enough to run at every edit.
+pub const most_parts = 30
+pub const most_holes = 800
+
+pub fn Joint.is_too_large(self) -> Bool {
+  holes = @plates.sum(plate => plate.patterns.sum(pattern => pattern.rows * pattern.lines))
+  @plates.size + @obstructions.size > most_parts or holes > most_holes
+}
+
+pub fn Joint.ids(self) -> List<Int> { @plates.map(it => it.id) + @obstructions.map(it => it.id) }
+
+// Anything that's saved or opened has to be one of these.
+pub type WellFormed = Joint where is_well_formed(it)
+
+pub fn is_well_formed(joint: Joint) -> Bool {
+  ids = joint.ids()
+  not joint.is_too_large()
+    and joint.plates.any(plate => plate.id == base_id)
+    and Set.of(ids).size == ids.size
+    and ids.all(id => 0 <= id <= most_parts)
+}
+
+pub fn Joint.free_id(self) -> Int {
+  ids = @ids()
+  var id = base_id + 1
+  while ids.has(id) { id += 1 }
+  id
+}
+
+pub fn Joint.plate(self, id: Int) -> edit Plate? { @plates.first_where(it => it.id == id) }
+
+pub fn Joint.obstruction(self, id: Int) -> edit Obstruction? {
+  @obstructions.first_where(it => it.id == id)
+}
+
+pub fn Joint.position_of(self, id: Int) -> Size? { @plates.find_where(it => it.id == id) }
+
 // The name of a plate or an obstruction.
 pub fn Joint.name_of(self, id: Int) -> Text {
-  name = @plates.first_where(it => it.id == id)?.name
-    else @obstructions.first_where(it => it.id == id)?.name
-    else ""
+  name = @plate(id)?.name else @obstruction(id)?.name else ""
   if name.is_blank() { "Unnamed part" } else { name }
 }
 
 pub fn Joint.outline_of(self, id: Int) -> Outline? {
-  if @plates.first_where(it => it.id == id) is some(plate) { return plate.outline }
-  @obstructions.first_where(it => it.id == id)?.outline
+  if @plate(id) is some(plate) { plate.outline } else { @obstruction(id)?.outline }
 }

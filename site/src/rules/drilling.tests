@@ -1,0 +1,35 @@
+import ./examples { truss_node }
+import ./joint { Spot }
+import ./review { Review, review }
+import ./samples { lap_joint }
+import ./shop { typical_shop }
+
+fn reviewed(joint: Joint) -> Review { review(joint, typical_shop()) }
+
+test "drilling uses a plate's own pattern where it can" {
+  var joint = truss_node("N4")
+  drill_for(edit joint, 0, reviewed(joint).bolts)
+  expect joint.plates[4].patterns.map(it => it.undrilled.size) == [0, 0, 0, 0]
+}
+
+test "a gusset that's drilled to match lines up with a member at any angle" (
+  angle: Angle,
+  turn: Angle,
+) {
+  var joint = lap_joint()
+  joint.plates[0].outline.angle = angle
+  joint.plates[1].outline = Outline { length: 600, width: 600, along: -300, angle: turn }
+  joint.plates[1].patterns.clear()
+  drill_for(edit joint, 0, reviewed(joint).bolts)
+  expect reviewed(joint).findings == []
+  expect reviewed(joint).bolts.size == 2
+}
+
+test "drilling leaves out the holes that would miss the plate" {
+  var joint = lap_joint()
+  joint.plates[0].outline.along = 130
+  joint.plates[0].patterns.clear()
+  drill_for(edit joint, 1, reviewed(joint).bolts)
+  undrilled: List<Spot> = [Spot { row: 0, line: 0 }]
+  expect joint.plates[0].patterns == [Pattern { along: -30, rows: 2, undrilled }]
+}

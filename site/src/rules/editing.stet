@@ -1,0 +1,49 @@
+// The changes that a detailer makes to a joint, beyond typing a figure.
+import ./bolts { Bolt }
+import ./geometry { Outline }
+import ./joint { Fitting, Joint, Name, Obstruction, OwnFitting, Plate, base_id }
+
+pub fn add_plate(edit joint: Joint) {
+  id = joint.free_id()
+  outline = Outline { length: 400, width: 100, along: 40 }
+  joint.plates.insert(0, Plate { id, name: "Plate {id}", thickness: 10, outline })
+}
+
+pub fn add_obstruction(edit joint: Joint) {
+  id = joint.free_id()
+  outline = Outline { length: 100, width: 100, along: -50 }
+  joint.obstructions.push(Obstruction { id, name: "Obstruction {id}", outline, gap: 60 })
+}
+
+// Members often come in pairs, back to back. The twin goes outermost on the other side.
+pub fn add_twin(edit joint: Joint, id: Int) {
+  position = joint.position_of(id) else return
+  is_near = position <= (joint.position_of(base_id) else 0)
+  name = Name.of("{joint.plates[position].name} twin") else joint.plates[position].name
+  twin = Plate { ..joint.plates[position], id: joint.free_id(), name }
+  if is_near { joint.plates.push(twin) } else { joint.plates.insert(0, twin) }
+}
+
+// The base plate stays, since everything else is placed from it.
+pub fn remove(edit joint: Joint, id: Int) {
+  if id == base_id { return }
+  joint.plates.retain(it => it.id != id)
+  joint.obstructions.retain(it => it.id != id)
+}
+
+pub fn set_outline(edit joint: Joint, id: Int, outline: Outline) {
+  if edit joint.plate(id) is some(plate) { plate.outline = outline }
+  if edit joint.obstruction(id) is some(obstruction) { obstruction.outline = outline }
+}
+
+// A bolt's own fitting is kept with each of its holes, so it lasts as long as any of them does.
+// With none, the bolt goes back to the joint's.
+pub fn set_fitting(edit joint: Joint, bolt: Bolt, fitting: Fitting?) {
+  for ply in bolt.plies {
+    hole = ply.hole else continue
+    edit plate = joint.plate(ply.plate) else continue
+    edit fittings = plate.patterns[hole.pattern].fittings
+    fittings.retain(it => it.spot != hole.spot)
+    if fitting is some(own) { fittings.push(OwnFitting { spot: hole.spot, fitting: own }) }
+  }
+}

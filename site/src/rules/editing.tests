@@ -1,0 +1,39 @@
+import ./joint { Pattern, is_well_formed }
+import ./review { Review, review }
+import ./samples { lap_joint }
+import ./shop { typical_shop }
+
+fn reviewed(joint: Joint) -> Review { review(joint, typical_shop()) }
+
+test "a twin goes on the other side, and the base plate can't be removed" {
+  var joint = lap_joint()
+  add_twin(edit joint, 1)
+  add_twin(edit joint, 2)
+  expect joint.plates.map(it => it.id) == [3, 1, 0, 2]
+  remove(edit joint, 0)
+  remove(edit joint, 1)
+  add_obstruction(edit joint)
+  expect joint.ids() == [3, 0, 2, 1]
+}
+
+test "a joint needs its base plate, distinct ids and a limited size" {
+  joint = lap_joint()
+  (strap, gusset) = (joint.plates[0], joint.plates[1])
+  expect is_well_formed(joint)
+  expect not is_well_formed(Joint { ..joint, plates: [strap] })
+  expect not is_well_formed(Joint { ..joint, plates: [strap, strap, gusset] })
+  patterns = List.filled(8, Pattern { along: 0, rows: 10, lines: 10 })
+  expect is_well_formed(Joint { ..joint, plates: [Plate { ..gusset, patterns }] })
+  expect not is_well_formed(Joint { ..joint, plates: [strap, Plate { ..gusset, patterns }] })
+}
+
+test "a bolt keeps its own fitting when a plate is removed, until that's cleared" {
+  var joint = lap_joint()
+  add_twin(edit joint, 1)
+  own = Fitting { nut_side: :far }
+  set_fitting(edit joint, reviewed(joint).bolts[1], own)
+  remove(edit joint, 1)
+  expect reviewed(joint).bolts.map(it => it.fitting) == [joint.fitting, own]
+  set_fitting(edit joint, reviewed(joint).bolts[1], none)
+  expect reviewed(joint).bolts.all(it => it.fitting == joint.fitting)
+}
