@@ -1,0 +1,49 @@
+import ./examples { chord_splice, truss_node }
+import ./issues { issues_of }
+import ./joint { Obstruction }
+import ./samples { lap_joint }
+import ./shop { typical_shop }
+
+fn remedies(joint: Joint) -> List<Remedy> {
+  before = review(joint, typical_shop())
+  issues_of(before.findings).filter_map(issue => remedy_for(issue, joint, before, typical_shop()))
+}
+
+test "the truss node's three remedies clear it" {
+  var joint = truss_node("N4")
+  expect remedies(joint).map(it => it.label)
+    == ["Turn the bolts round", "Move the plate 3 mm", "Drill the hole"]
+  for _ in 0..3 { joint = remedies(joint)[0].joint }
+  expect review(joint, typical_shop()).is_clear()
+}
+
+test "a packer fills the gap on either side, and adds to the grip" {
+  for is_reversed in [false, true] {
+    var joint = chord_splice("S1")
+    if is_reversed { joint.plates.reverse() }
+    [remedy] = remedies(joint) else panic("there's one issue")
+    expect remedy.label == "Add a 5 mm packer"
+    after = review(remedy.joint, typical_shop())
+    expect after.is_clear() and after.bolts.size == 12
+    expect after.bolts.all(bolt => bolt.grip == 49)
+  }
+}
+
+test "turning a bolt isn't offered if it then couldn't go in" {
+  outline = Outline { length: 40, width: 40, along: 80 }
+  var joint = Joint {
+    ..lap_joint(),
+    obstructions: [Obstruction { id: 9, name: "", outline, gap: 72.5 }],
+  }
+
+  expect remedies(joint).size == 1
+  joint.obstructions[0].gap = 72.4
+  expect remedies(joint).is_empty()
+}
+
+test "moving a plate isn't offered if that would put its other holes out" {
+  var joint = lap_joint()
+  joint.plates[0].patterns[0].pitch = 75
+  expect not review(joint, typical_shop()).is_clear()
+  expect remedies(joint).is_empty()
+}
