@@ -43,6 +43,7 @@ h1, h2, h3, p { margin: 0 }
 
 .top-bar { display: flex; flex-wrap: wrap; align-items: center; gap: 0.4rem 1rem; padding: 0.45rem 1rem; border-bottom: 1px solid var(--border); background: var(--card) }
 .top-bar h1 { display: flex; align-items: center; gap: 0.45rem; font-size: 1.1rem; color: var(--primary-text) }
+.top-bar .tools { display: flex; gap: 0.25rem; margin-inline-start: auto }
 
 .workbench { display: grid; grid-template-columns: minmax(0, 1fr); grid-template-areas: "board" "checks" "bolt" "form" }
 .board { grid-area: board; position: relative; height: min(85vw, 60dvh) }
@@ -50,10 +51,11 @@ h1, h2, h3, p { margin: 0 }
 
 /* On a wide screen the workbench fills the window, and each of its panels scrolls by itself. */
 @media screen and (min-width: 1100px) and (min-height: 620px) {
-  .app { display: grid; grid-template-rows: auto minmax(0, 1fr); height: 100dvh }
+  .app { display: flex; flex-direction: column; height: 100dvh }
 
   .workbench {
-    height: 100%;
+    flex: 1;
+    min-height: 0;
     grid-template:
       "form board checks" minmax(0, 1fr)
       "form bolt bolt" auto / 22.5rem minmax(0, 1fr) 21rem;

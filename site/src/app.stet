@@ -1,16 +1,27 @@
 // A steel detailer's form that checks a bolted joint, and releases it for erection.
-import icons { Icon }
+import widgets/shortcuts
+import widgets/toasts
+import widgets/tooltips
+import ./desk
 import ./panels/board { Board }
 import ./panels/checks { Checks }
+import ./top_bar { TopBar, commands, run }
 
 view Page() {
-  <div class="app">
-    <header class="top-bar">
-      <h1><Icon name={icons.bolt}/>"Joint Release"</h1>
-    </header>
+  var listener = shortcuts.Listener()
+
+  <div class="app" on.keydown={if @listener.press(event, commands) is some(id) { run(id) }}>
+    <TopBar/>
+    if desk.is_save_unreadable {
+      <p class="alert warning" role="alert">
+        "The joints saved in this browser couldn't be read, so this is the example."
+      </p>
+    }
     <main class="workbench">
       <Board/>
       <Checks/>
     </main>
+    <toasts.ToastList/>
+    <tooltips.Tooltips/>
   </div>
 }

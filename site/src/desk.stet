@@ -1,20 +1,42 @@
-// The joint on the desk, and what's selected in it.
+// The joint on the desk, and what's selected in it. Every change is saved as it's made.
+import storage
+import extra/undo { History }
+import widgets/toasts
 import ./rules/bolts { Bolt }
-import ./rules/examples
+import ./rules/drawer { first_drawer }
 import ./rules/geometry { Point, distance }
 import ./rules/issues { issues_of }
-import ./rules/joint { base_id }
-import ./rules/release { Releases, sheet_for }
-import ./rules/shop { typical_shop }
+import ./rules/joint { Joint, WellFormed, base_id, most_holes, most_parts }
+import ./rules/release { sheet_for }
+import ./rules/shop { Shop }
 
-pub live joint = examples.truss_node("N4")
-pub live shop = typical_shop()
-pub live sheet = sheet_for(@joint, @shop, Releases {})
+// What Undo goes back over. Releases aren't part of it, since a sheet that's gone out can't be
+// unsent.
+data Version { joint: WellFormed, shop: Shop }
+
+var history = History<Version>.new(max_steps: 200)
+
+// Undo mustn't erase what another tab has done.
+live store = storage.slot("drawer", first_drawer(), on.outside_change: @history.clear())
+
+var open_id = @store.value.last_opened
+
+pub live folder = @store.value.folder(@open_id)
+pub live joint: Joint = @folder.joint
+pub live shop = @store.value.shop
+pub live sheet = sheet_for(@joint, @shop, @folder.releases)
 pub live review = @sheet.review
 pub live issues = issues_of(@review.findings)
+pub live can_undo = @history.can_undo()
+pub live can_redo = @history.can_redo()
+pub live is_save_unreadable = @store.is_unreadable
 
-// The id of the plate or the obstruction that's selected.
-pub var part = base_id
+live version = Version { joint: @folder.joint, shop: @shop }
+
+var chosen_part = base_id
+
+// The id of the plate or the obstruction that's selected. Undo may have taken the chosen one away.
+pub live part = if @joint.outline_of(@chosen_part) is none { base_id } else { @chosen_part }
 
 // A bolt is remembered by where it is, since an edit can renumber the bolts.
 var bolt_place: Point? = none
@@ -25,8 +47,45 @@ pub live bolt: Bolt? = match @bolt_place {
   none => @review.bolts.min_by(it => not @review.is_faulty(it))
 }
 
-pub fn select_part(id: Int) { @part = id }
+pub fn select_part(id: Int) { @chosen_part = id }
 
 pub fn select_bolt(number: Int) {
   @bolt_place = @review.bolts.first_where(it => it.number == number)?.at
+}
+
+pub fn change(make_change: fn(edit Joint)) {
+  var changed = copy @joint
+  make_change(edit changed)
+  if WellFormed.of(changed) is some(valid) {
+    step_to(Version { ..@version, joint: valid })
+  } else {
+    toasts.show(
+      "A joint can have {most_parts} parts and {most_holes} holes at most.",
+      kind: :warning,
+    )
+  }
+}
+
+fn step_to(next: Version) {
+  if next == @version { return }
+  @history.record(@version)
+  save(next)
+}
+
+pub fn undo() {
+  var earlier = copy @version
+  if @history.undo(edit earlier) { save(earlier) }
+}
+
+pub fn redo() {
+  var later = copy @version
+  if @history.redo(edit later) { save(later) }
+}
+
+fn save(next: Version) {
+  id = @folder.id
+  @store.change(drawer => {
+    drawer.set_joint(id, next.joint)
+    drawer.shop = next.shop
+  })
 }

@@ -8,3 +8,4 @@ ul { display: grid; gap: 0.55rem; margin: 0; padding: 0; list-style: none; outli
 .issue h3 { font-size: 0.95rem; white-space: nowrap }
 .issue p { margin: 0; font-size: 0.9rem; color: var(--muted-foreground); overflow-wrap: anywhere }
 .marks { font-family: var(--figures); font-size: 0.85rem; text-align: end; white-space: normal }
+.remedy { justify-self: start }

@@ -2,6 +2,10 @@
 import icons { Icon }
 import ../desk
 import ../rules/issues { Issue, explain, headline, marks_of }
+import ../rules/remedies { remedy_for }
+
+// Each remedy costs a review of its own, so only the first few issues are given one.
+const most_remedies = 4
 
 pub view Checks() {
   <section class="checks" aria-label="Checks">
@@ -13,13 +17,27 @@ pub view Checks() {
         "Held by {desk.issues.size.with_noun("issue", "issues")}"
       </h2>
       <ul tabindex="-1">
-        for i, issue in desk.issues key i { <IssueCard issue={issue}/> }
+        for i, issue in desk.issues key i {
+          <IssueCard issue={issue} seeks_remedy={i < most_remedies}/>
+        }
       </ul>
     }
   </section>
 }
 
-view IssueCard(issue: Issue) {
+view IssueCard(issue: Issue, seeks_remedy: Bool) {
+  live remedy = if seeks_remedy {
+    remedy_for(issue, desk.joint, desk.review, desk.shop)
+  } else {
+    none
+  }
+
+  fn apply() {
+    found = @remedy else return
+    if issue.bolts.first() is some(first) { desk.select_bolt(first) }
+    desk.change(joint => joint = found.joint)
+  }
+
   <li class="issue" class.current={desk.bolt is some(bolt) and issue.bolts.has(bolt.number)}>
     <header>
       <h3>{headline(issue.fault)}</h3>
@@ -30,5 +48,12 @@ view IssueCard(issue: Issue) {
       }
     </header>
     <p>{explain(issue.fault, desk.joint)}</p>
+    if @remedy is some(remedy) {
+      // The next issue moves up into this one's place, where a double click would land on it.
+      <button class="small remedy" on.click={if event.click_count < 2 { apply() }}>
+        <Icon name={icons.wrench}/>
+        {remedy.label}
+      </button>
+    }
   </li>
 }

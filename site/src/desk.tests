@@ -1,0 +1,47 @@
+import test_tabs { open_tab }
+import ./helpers { issues, open_cleared }
+
+with test_tabs
+
+test "the remedies clear the example, and that's saved" {
+  tab = open_cleared()
+  expect tab.is_visible("Every check passes")
+  tab.reload()
+  expect tab.is_visible("Every check passes")
+}
+
+test "a change can be undone and redone, by the buttons or the keys" {
+  tab = open_tab("/")
+  expect tab.is_disabled("Undo") and tab.is_disabled("Redo")
+  tab.click("Drill the hole")
+  expect issues(tab).size == 2
+  tab.click("Undo")
+  expect issues(tab).size == 3 and tab.is_disabled("Undo")
+  tab.press("ctrl+shift+z")
+  expect issues(tab).size == 2
+  tab.press("ctrl+z")
+  expect issues(tab).size == 3
+}
+
+test "a double click applies one remedy, and not the one that takes its place" {
+  tab = open_tab("/")
+  tab.double_click("Turn the bolts round")
+  expect issues(tab) == ["Holes don't line up", "Hole missing"]
+}
+
+test "two tabs keep each other's changes, and neither can undo the other's" {
+  (first, second) = (open_tab("/"), open_tab("/"))
+  first.click("Drill the hole")
+  second.click("Move the plate 3 mm")
+  expect issues(first) == ["Wrench can't reach"] and issues(second) == ["Wrench can't reach"]
+  expect first.is_disabled("Undo")
+}
+
+test "a save that can't be read is reported" {
+  tab = open_tab("/")
+  tab.store(:local, "drawer", `{"folders": []}`)
+  tab.reload()
+  expect tab.is_visible(
+    "The joints saved in this browser couldn't be read, so this is the example."
+  )
+}

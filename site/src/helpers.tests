@@ -1,0 +1,14 @@
+// Steps and questions that the page tests share.
+import test_tabs { BrowserTab, css, open_tab }
+
+pub fn issues(tab: BrowserTab) -> List<Text> { tab.texts(css(".issue h3")) }
+
+// The example joint, with its three mistakes put right.
+pub fn open_cleared() -> BrowserTab {
+  tab = open_tab("/")
+  for remedy in ["Turn the bolts round", "Move the plate 3 mm", "Drill the hole"] {
+    tab.click(remedy)
+  }
+
+  tab
+}

@@ -1,0 +1,45 @@
+// The bar along the top, and the commands that it shares with the keyboard.
+import icons { Icon }
+import widgets/shortcuts { Command }
+import ./desk
+
+pub type Action = undo | redo
+
+pub const commands: List<Command<Action>> = [
+  Command { id: :undo, label: "Undo", keys: "mod+z" },
+  Command { id: :redo, label: "Redo", keys: "mod+shift+z" },
+  Command { id: :redo, label: "Redo", keys: "mod+y" },
+]
+
+pub fn run(action: Action) {
+  match action {
+    :undo => desk.undo()
+    :redo => desk.redo()
+  }
+}
+
+pub view TopBar() {
+  <header class="top-bar">
+    <h1><Icon name={icons.bolt}/>"Joint Release"</h1>
+    <div class="tools">
+      <button
+        class="ghost icon"
+        aria-label="Undo"
+        data-tip="Undo"
+        disabled={not desk.can_undo}
+        on.click={run(:undo)}
+      >
+        <Icon name={icons.undo_2}/>
+      </button>
+      <button
+        class="ghost icon"
+        aria-label="Redo"
+        data-tip="Redo"
+        disabled={not desk.can_redo}
+        on.click={run(:redo)}
+      >
+        <Icon name={icons.redo_2}/>
+      </button>
+    </div>
+  </header>
+}
