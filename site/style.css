@@ -49,6 +49,41 @@ h1, h2, h3, p { margin: 0 }
 .board { grid-area: board; position: relative; height: min(85vw, 60dvh) }
 .board .zoomable-frame { background: none; border-radius: 0 }
 
+/* The form. */
+.form { grid-area: form; border-inline-end: 1px solid var(--border); background: var(--card) }
+.form > * { margin: 0; padding: 0.7rem 1rem; border: 0; border-bottom: 1px solid var(--border); border-radius: 0 }
+.form > :last-child { border: 0 }
+.form section { display: grid; grid-template-columns: minmax(0, 1fr); gap: 0.5rem }
+.form header { display: flex; align-items: center; gap: 0.15rem; min-height: 1.75rem }
+.form h2 { flex: 1; font-size: 0.95rem; overflow-wrap: anywhere }
+.form h2 small { font-size: 0.78rem; font-weight: 400; color: var(--muted-foreground) }
+.form summary { padding: 0; font-size: 0.95rem; font-weight: 600 }
+.form details .fields { margin-top: 0.6rem }
+
+.fields { display: grid; grid-template-columns: repeat(3, minmax(0, 1fr)); gap: 0.5rem; align-items: end }
+.field { display: grid; grid-template-columns: minmax(0, 1fr); gap: 0.15rem; font-size: 0.78rem; font-weight: 500; color: var(--muted-foreground) }
+.field.wide { grid-column: span 2 }
+.field:has(.whole-row) { grid-column: 1 / -1 }
+.field :is(input, select) { width: 100%; min-width: 0; font-size: 0.875rem; color: var(--foreground) }
+.measure, .figure { font-family: var(--figures); font-variant-numeric: tabular-nums }
+.with-unit { position: relative; display: block }
+.with-unit input { padding-inline-end: 1.9rem }
+.with-unit::after { content: attr(data-unit); position: absolute; inset-inline-end: 0.5rem; top: 50%; translate: 0 -50%; font-weight: 400; pointer-events: none }
+.hint { font-size: 0.78rem; line-height: 1.3; color: var(--muted-foreground) }
+.fields .hint { font-size: 0.7rem; line-height: 1.2 }
+.swatch { display: inline-block; flex: none; width: 0.7rem; height: 0.7rem; border-radius: 2px; background: var(--tint) }
+
+.form .parts { gap: 0 }
+.parts header { margin-bottom: 0.3rem }
+.parts ul { gap: 0 }
+.parts li { gap: 0; min-height: 0; padding: 0; border: 0; background: none; box-shadow: none }
+.part { display: flex; flex: 1; align-items: center; gap: 0.5rem; min-width: 0; padding: 0.25rem 0.5rem; border-radius: var(--radius); text-align: start }
+.part:hover { background: var(--muted) }
+.part[aria-pressed="true"] { background: color-mix(in srgb, var(--tint) 18%, transparent); font-weight: 600 }
+.part .name { flex: 1; overflow: hidden; text-overflow: ellipsis; white-space: nowrap }
+.part small { color: var(--muted-foreground) }
+.part.obstruction { --tint: var(--obstruction); margin-inline-start: 2rem }
+
 /* On a wide screen the workbench fills the window, and each of its panels scrolls by itself. */
 @media screen and (min-width: 1100px) and (min-height: 620px) {
   .app { display: flex; flex-direction: column; height: 100dvh }

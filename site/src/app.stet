@@ -3,6 +3,7 @@ import widgets/shortcuts
 import widgets/toasts
 import widgets/tooltips
 import ./desk
+import ./form/form { Form }
 import ./panels/board { Board }
 import ./panels/checks { Checks }
 import ./top_bar { TopBar, commands, run }
@@ -18,6 +19,7 @@ view Page() {
       </p>
     }
     <main class="workbench">
+      <Form/>
       <Board/>
       <Checks/>
     </main>

@@ -6,7 +6,7 @@ import ./rules/bolts { Bolt }
 import ./rules/drawer { first_drawer }
 import ./rules/geometry { Point, distance }
 import ./rules/issues { issues_of }
-import ./rules/joint { Joint, WellFormed, base_id, most_holes, most_parts }
+import ./rules/joint { Joint, Plate, WellFormed, base_id, most_holes, most_parts }
 import ./rules/release { sheet_for }
 import ./rules/shop { Shop }
 
@@ -64,6 +64,10 @@ pub fn change(make_change: fn(edit Joint)) {
       kind: :warning,
     )
   }
+}
+
+pub fn change_plate(id: Int, make_change: fn(edit Plate)) {
+  change(joint => if edit joint.plate(id) is some(plate) { make_change(edit plate) })
 }
 
 fn step_to(next: Version) {

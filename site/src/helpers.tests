@@ -12,3 +12,8 @@ pub fn open_cleared() -> BrowserTab {
 
   tab
 }
+
+pub fn enter(tab: BrowserTab, field: Str, text: Str) {
+  tab.type(field, text)
+  tab.press("enter")
+}

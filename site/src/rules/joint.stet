@@ -7,8 +7,10 @@ import ./units { Allowance, Angle, Offset, Span, Thickness }
 // Every joint has a base plate, which is usually its gusset. The rest are stacked out from that.
 pub const base_id = 0
 
-pub type Name = Text where it.char_count() <= 60, "Use 60 characters at most."
-pub type RowCount = Int where 1 <= it <= 12, "Enter 1 to 12."
+pub const longest_name = 60
+
+pub type Name = Text where it.char_count() <= longest_name
+pub type RowCount = Int where 1 <= it <= 12
 
 pub table Side | label: Str {
   near         | "Near side"

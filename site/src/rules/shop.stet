@@ -15,8 +15,8 @@ pub table BoltSize | label: Str | diameter: Mm | head_height: Mm | across_flats:
 
 pub BoltSize is Json
 
-pub type WasherCount = Int where 0 <= it <= 4, "Enter 0 to 4."
-pub type Percent = Int where 0 <= it <= 100, "Enter 0 to 100."
+pub type WasherCount = Int where 0 <= it <= 4
+pub type Percent = Int where 0 <= it <= 100
 
 // The tables' entries for one size of bolt.
 pub data SizeTable {

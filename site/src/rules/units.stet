@@ -4,11 +4,11 @@
 pub type Mm = Decimal(1)
 pub type Degrees = Decimal(1)
 
-pub type Span = Mm where 1 <= it <= 5000, "Enter 1 to 5000 mm."
-pub type Offset = Mm where -5000 <= it <= 5000, "Enter -5000 to 5000 mm."
-pub type Allowance = Mm where 0 <= it <= 1000, "Enter 0 to 1000 mm."
-pub type Thickness = Mm where 0.1 <= it <= 200, "Enter 0.1 to 200 mm."
-pub type Angle = Degrees where -360 <= it <= 360, "Enter -360 to 360 degrees."
+pub type Span = Mm where 1 <= it <= 5000
+pub type Offset = Mm where -5000 <= it <= 5000
+pub type Allowance = Mm where 0 <= it <= 1000
+pub type Thickness = Mm where 0.1 <= it <= 200
+pub type Angle = Degrees where -360 <= it <= 360
 
 // Writes a measure as it would be on a drawing, so 12.0 is "12".
 pub fn figure(measure: Mm) -> Text {
@@ -18,3 +18,35 @@ pub fn figure(measure: Mm) -> Text {
 
 expect figure(120) == "120"
 expect figure(-0.5) == "-0.5"
+
+// What a field accepts for each of the types above.
+pub table Range | least: Mm | most: Mm | unit: Str {
+  span          | 1         | 5000     | "mm"
+  offset        | -5000     | 5000     | "mm"
+  allowance     | 0         | 1000     | "mm"
+  thickness     | 0.1       | 200      | "mm"
+  angle         | -360      | 360      | "°"
+}
+
+pub fn Range.read(self, typed: Str) -> Mm? {
+  claim if result is some(measure) {
+    match self {
+      :span => Span.of(measure) is not none
+      :offset => Offset.of(measure) is not none
+      :allowance => Allowance.of(measure) is not none
+      :thickness => Thickness.of(measure) is not none
+      :angle => Angle.of(Degrees.units(measure.units)) is not none
+    }
+  }
+
+  measure = try Mm.read(typed.trim())
+  if @least <= measure <= @most { measure } else { none }
+}
+
+test "a measure is read exactly, or not at all" {
+  expect [" 12 ", "0.1", "200"].map(typed => Range.thickness.read(typed))
+    == [some(12), some(0.1), some(200)]
+  for typed in ["", "0", "200.1", "1.25", "1,000", "ten"] {
+    expect Range.thickness.read(typed) is none
+  }
+}

@@ -1,0 +1,69 @@
+// The form, down the left of the workbench.
+import ../desk
+import ../rules/joint { Fitting, Grade }
+import ./inputs { CountField, NameField, SideField }
+import ./part_editor { PartEditor }
+import ./parts { Parts }
+
+pub view Form() {
+  <div class="form">
+    <JointFields/>
+    <Parts/>
+    <PartEditor key={desk.part} id={desk.part}/>
+  </div>
+}
+
+view JointFields() {
+  <details>
+    <summary>"Mark, bolt grade and washers"</summary>
+    <div class="fields">
+      <NameField
+        label="Joint mark"
+        name={desk.joint.mark}
+        on.change={desk.change(it => it.mark = value)}
+      />
+      <label class="field">
+        "Bolt grade"
+        <select
+          aria-label="Bolt grade"
+          value={desk.joint.grade}
+          on.change={desk.change(it => it.grade = value)}
+        >
+          for grade in Grade.all { <option value={grade.name}>{grade.label}</option> }
+        </select>
+      </label>
+      <NameField
+        label="Description"
+        class="whole-row"
+        name={desk.joint.title}
+        on.change={desk.change(it => it.title = value)}
+      />
+      <FittingFields
+        fitting={desk.joint.fitting}
+        on.change={desk.change(it => it.fitting = value)}
+      />
+    </div>
+  </details>
+}
+
+pub view FittingFields(fitting: Fitting, on.change: Fitting) {
+  <SideField
+    label="Nut on"
+    side={fitting.nut_side}
+    on.change={on.change(Fitting { ..fitting, nut_side: value })}
+  />
+  <CountField
+    label="Head washers"
+    count={fitting.head_washers}
+    least={0}
+    most={4}
+    on.change={on.change(Fitting { ..fitting, head_washers: value })}
+  />
+  <CountField
+    label="Nut washers"
+    count={fitting.nut_washers}
+    least={0}
+    most={4}
+    on.change={on.change(Fitting { ..fitting, nut_washers: value })}
+  />
+}

@@ -1,0 +1,90 @@
+// The form's fields. Each takes effect when it's left or Enter is pressed. An entry that can't be
+// used is put back to what it was, so a field never shows one figure while the checks use another.
+import widgets/toasts
+import ../rules/joint { Name, Side, longest_name }
+import ../rules/units { Angle, Degrees, Mm, Range, figure }
+
+pub view MeasureField(label: Str, measure: Mm, range: Range, on.change: Mm) {
+  <label class="field">
+    {label}
+    <span class="with-unit" data-unit={range.unit}>
+      <MeasureInput label={label} measure={measure} range={range} on.change={on.change(value)}/>
+    </span>
+  </label>
+}
+
+pub view AngleField(label: Str, angle: Angle, on.change: Angle) {
+  <MeasureField
+    label={label}
+    measure={Mm.units(angle.units)}
+    range={:angle}
+    on.change={on.change(Degrees.units(value.units))}
+  />
+}
+
+// The up and down keys step it by 1, or by 10 with Shift.
+pub view MeasureInput(label: Str, measure: Mm, range: Range, on.change: Mm) {
+  fn enter(typed: Str) {
+    match range.read(typed) {
+      some(entered) => on.change(entered)
+      none =>
+        refuse("{label} takes {figure(range.least)} to {figure(range.most)}, to one decimal place.")
+    }
+  }
+
+  fn step(key: KeyEvent, typed: Str) {
+    direction = match key.key {
+      "ArrowUp" => 1
+      "ArrowDown" => -1
+      else => return
+    }
+
+    key.prevent_default()
+    stepped = (range.read(typed) else measure) + Mm(direction * if key.shift { 10 } else { 1 })
+    if range.least <= stepped <= range.most { on.change(stepped) }
+  }
+
+  <input
+    class="measure"
+    aria-label={label}
+    inputmode={if range.least < 0 { "text" } else { "decimal" }}
+    autocomplete="off"
+    value={figure(measure)}
+    on.change={enter(value)}
+    on.keydown={step(event, value)}
+  />
+}
+
+pub view CountField(label: Str, count: Int, least: Int, most: Int, on.change: Int) {
+  <label class="field">
+    {label}
+    <select aria-label={label} value={count} on.change={on.change(value)}>
+      for choice in least..=most { <option value={choice}>"{choice}"</option> }
+    </select>
+  </label>
+}
+
+pub view NameField(label: Str, name: Str, on.change: Name, ...input) {
+  fn enter(typed: Str) {
+    match Name.of(typed.trim()) {
+      some(entered) => on.change(entered)
+      none => refuse("{label} takes {longest_name} characters at most.")
+    }
+  }
+
+  <label class="field wide">
+    {label}
+    <input autocomplete="off" value={name} on.change={enter(value)} .../>
+  </label>
+}
+
+pub view SideField(label: Str, side: Side, on.change: Side) {
+  <label class="field">
+    {label}
+    <select aria-label={label} value={side} on.change={on.change(value)}>
+      for choice in Side.all { <option value={choice.name}>{choice.label}</option> }
+    </select>
+  </label>
+}
+
+pub fn refuse(reason: Str) { toasts.show("Not changed. {reason}", kind: :error) }
