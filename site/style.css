@@ -47,6 +47,7 @@ h1, h2, h3, p { margin: 0 }
 
 .workbench { display: grid; grid-template-columns: minmax(0, 1fr); grid-template-areas: "board" "checks" "bolt" "form" }
 .board { grid-area: board; position: relative; height: min(85vw, 60dvh) }
+.board .ring { fill: none; stroke: var(--highlight); stroke-dasharray: 2 2; pointer-events: none }
 .board .zoomable-frame { background: none; border-radius: 0 }
 
 /* The form. */
@@ -83,6 +84,14 @@ h1, h2, h3, p { margin: 0 }
 .part .name { flex: 1; overflow: hidden; text-overflow: ellipsis; white-space: nowrap }
 .part small { color: var(--muted-foreground) }
 .part.obstruction { --tint: var(--obstruction); margin-inline-start: 2rem }
+
+.patterns [role="tablist"] { margin: 0 }
+.patterns [role="tabpanel"] { display: grid; gap: 0.6rem; padding: 0 }
+.drill-map { display: flex; flex-wrap: wrap; justify-content: space-between; align-items: end; gap: 0.5rem }
+.drill-map fieldset { display: grid; gap: 0.3rem; margin: 0; padding: 0; border: 0 }
+.drill-map legend { margin-bottom: 0.3rem; font-weight: 400 }
+.drill-map fieldset div { display: flex; gap: 0.3rem }
+.drill-map input { margin: 0 }
 
 /* On a wide screen the workbench fills the window, and each of its panels scrolls by itself. */
 @media screen and (min-width: 1100px) and (min-height: 620px) {

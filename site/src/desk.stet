@@ -38,6 +38,11 @@ var chosen_part = base_id
 // The id of the plate or the obstruction that's selected. Undo may have taken the chosen one away.
 pub live part = if @joint.outline_of(@chosen_part) is none { base_id } else { @chosen_part }
 
+var chosen_pattern = 0
+
+// The position of the selected plate's pattern that's shown in the form.
+pub live pattern = max(0, min(@chosen_pattern, (@joint.plate(@part)?.patterns.size else 0) - 1))
+
 // A bolt is remembered by where it is, since an edit can renumber the bolts.
 var bolt_place: Point? = none
 
@@ -47,7 +52,12 @@ pub live bolt: Bolt? = match @bolt_place {
   none => @review.bolts.min_by(it => not @review.is_faulty(it))
 }
 
-pub fn select_part(id: Int) { @chosen_part = id }
+pub fn select_part(id: Int) {
+  if id != @part { @chosen_pattern = 0 }
+  @chosen_part = id
+}
+
+pub fn select_pattern(position: Int) { @chosen_pattern = position }
 
 pub fn select_bolt(number: Int) {
   @bolt_place = @review.bolts.first_where(it => it.number == number)?.at

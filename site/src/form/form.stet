@@ -4,12 +4,14 @@ import ../rules/joint { Fitting, Grade }
 import ./inputs { CountField, NameField, SideField }
 import ./part_editor { PartEditor }
 import ./parts { Parts }
+import ./patterns { Patterns }
 
 pub view Form() {
   <div class="form">
     <JointFields/>
     <Parts/>
     <PartEditor key={desk.part} id={desk.part}/>
+    if desk.joint.plate(desk.part) is some(plate) { <Patterns key={plate.id} plate={plate}/> }
   </div>
 }
 

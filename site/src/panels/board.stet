@@ -1,6 +1,7 @@
 // The drawing board, in the middle of the workbench.
 import extra/zoomable { Zoomable }
 import ../desk
+import ../drawings/pen { dot }
 import ../drawings/plan { Plan, plan_frame }
 
 pub view Board() {
@@ -17,7 +18,19 @@ pub view Board() {
         bolt={desk.bolt?.number}
         on.part={desk.select_part(value)}
         on.bolt={desk.select_bolt(value)}
-      />
+      >
+        <PatternRings/>
+      </Plan>
     </Zoomable>
   </section>
+}
+
+// Rings the holes of the pattern that's open in the form.
+view PatternRings() {
+  layer = desk.review.layers.first_where(it => it.plate.id == desk.part) else return
+
+  for i, hole in layer.holes.filter(it => it.pattern == desk.pattern) key i {
+    centre = dot(hole.at)
+    <circle class="ring" cx={centre.x} cy={centre.y} r={F64(hole.size.diameter) * 1.1}/>
+  }
 }
