@@ -5,6 +5,7 @@ import widgets/tooltips
 import ./desk
 import ./form/form { Form }
 import ./panels/board { Board }
+import ./panels/bolt { BoltPanel }
 import ./panels/checks { Checks }
 import ./top_bar { TopBar, commands, run }
 
@@ -22,6 +23,7 @@ view Page() {
       <Form/>
       <Board/>
       <Checks/>
+      <BoltPanel/>
     </main>
     <toasts.ToastList/>
     <tooltips.Tooltips/>

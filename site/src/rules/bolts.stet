@@ -5,7 +5,7 @@ import ./joint { Fitting, base_id }
 import ./length { Choice, choose }
 import ./shop { BoltSize, Shop }
 import ./stack { Hole, Layer }
-import ./units { Mm }
+import ./units { Mm, figure }
 
 // A plate that a bolt has to pass through, and the hole that it has for that, if it has one.
 pub data Ply { plate: Int, thickness: Mm, low: Mm, hole: Hole? }
@@ -25,6 +25,11 @@ pub data Bolt {
 }
 
 pub fn Bolt.mark(self) -> Text { "B{@number}" }
+
+pub fn Bolt.description(self) -> Text {
+  choice = @choice else return "{@size.label}, none in stock"
+  "{@size.label} × {figure(choice.length)}"
+}
 
 pub fn Bolt.packing(self) -> Int { @choice?.packing else 0 }
 

@@ -99,6 +99,6 @@ pub fn name_of(subject: Subject, joint: Joint) -> Text {
   match subject {
     :part(id) => joint.name_of(id)
     :leg_of(id) => "{joint.name_of(id)}'s leg"
-    :next_bolt => ""
+    :next_bolt => "The next bolt"
   }
 }

@@ -139,11 +139,15 @@ fn room_readings(bolt: Bolt, envelope: Envelope, solids: [Solid]) -> List<Readin
     })
 }
 
+pub fn is_blocked(bolt: Bolt, envelope: Envelope, solids: [Solid]) -> Bool {
+  room_readings(bolt, envelope, solids).any(reading => not reading.passes())
+}
+
 fn is_level_with(solid: Solid, envelope: Envelope) -> Bool {
   solid.low < envelope.high and envelope.low < solid.high
 }
 
-fn is_ply(solid: Solid, plies: [Ply]) -> Bool {
+pub fn is_ply(solid: Solid, plies: [Ply]) -> Bool {
   solid.kind == :plate and plies.any(ply => ply.plate == solid.owner)
 }
 

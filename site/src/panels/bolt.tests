@@ -1,0 +1,90 @@
+import test_tabs { BrowserTab, css, open_tab }
+import ../helpers { enter, issues, open_cleared }
+
+with test_tabs
+
+fn heading(tab: BrowserTab) -> Text { tab.texts(css(".bolt-panel h2")).join("") }
+
+fn lines(tab: BrowserTab, list: Str) -> List<Text> {
+  figures = tab.texts(css("{list} dd"))
+  names = tab.texts(css("{list} dt"))
+  List.filled_by(names.size, i => "{names[i]}: {figures[i]}")
+}
+
+// The left edge and the width of a shape in the section.
+fn extent(tab: BrowserTab, shape: Str) -> List<Text> {
+  ["x", "width"].map(name => tab.attribute(css(".section {shape}"), name) else "")
+}
+
+test "the ledger adds up just what the bolt passes through" {
+  tab = open_tab("/")
+  expect heading(tab) == "Bolt B4 M20 × 65"
+  expect lines(tab, ".ledger") == [
+    "Chord near: 12",
+    "Gusset: 12",
+    "Chord far: 12",
+    "1 washer: 3",
+    "Nut: 18",
+    "Thread past the nut: 5",
+    "Least length, mm: 62",
+  ]
+  tab.click("Bolt B14")
+  expect heading(tab) == "Bolt B14 M16 × 45"
+  expect lines(tab, ".ledger") == [
+    "Vertical V1: 8",
+    "Gusset: 12",
+    "1 washer: 3",
+    "Nut: 14.8",
+    "Thread past the nut: 4",
+    "Least length, mm: 41.8",
+  ]
+}
+
+test "the readings are the tightest of each kind" {
+  tab = open_tab("/")
+  expect lines(tab, ".readings") == [
+    "Plates drilled: 3 of 3",
+    "Hole offset: 0 max 1",
+    "End distance: 265 min 34",
+    "Edge distance: 33 min 26",
+    "Next bolt: 60 min 50",
+    "Wrench room: 0 min 27",
+    "Spanner room: 105 min 23",
+    "Room to insert: 105 min 18.5",
+  ]
+  expect lines(tab, ".readings .fails") == ["Wrench room: 0 min 27"]
+  tab.click("B17")
+  expect lines(tab, ".readings .fails") == ["Plates drilled: 2 of 3"]
+  expect extent(tab, ".undrilled") == ["-12", "12"]
+}
+
+test "the section draws the bolt to scale, and the way round that it goes" {
+  tab = open_tab("/")
+  expect extent(tab, ".shank") == ["-53", "65"] and extent(tab, ".washer") == ["-27", "3"]
+  expect extent(tab, ".nut rect:first-child") == ["-45", "18"]
+  expect extent(tab, ".room.blocked rect") == ["-184", "160"]
+  tab.click("Turn the bolts round")
+  expect extent(tab, ".shank") == ["-24", "65"] and extent(tab, ".washer") == ["12", "3"]
+  expect tab.count(css(".room.blocked")) == 0
+  expect tab.texts(css(".section .note")) == ["length 65", "grip 36"]
+}
+
+test "washers on one bolt lengthen that bolt alone" {
+  tab = open_cleared()
+  tab.click("Bolt B2")
+  tab.type(css(".own-fitting [aria-label='Head washers']"), "2")
+  expect heading(tab) == "Bolt B2 M20 × 70"
+  tab.click("Previous bolt")
+  expect heading(tab) == "Bolt B1 M20 × 65"
+  tab.click("Previous bolt")
+  expect heading(tab) == "Bolt B17 M16 × 45"
+}
+
+test "a thick stack shows its packing, and one too thick shows that nothing fits" {
+  tab = open_cleared()
+  enter(tab, "Thickness", "51")
+  expect heading(tab) == "Bolt B1 M20 × 120"
+  expect lines(tab, ".ledger").has("3 washers, 2 as packing: 9")
+  enter(tab, "Thickness", "95")
+  expect heading(tab) == "Bolt B1 M20, none in stock" and issues(tab).has("No stock length")
+}
