@@ -43,6 +43,8 @@ h1, h2, h3, p { margin: 0 }
 
 .top-bar { display: flex; flex-wrap: wrap; align-items: center; gap: 0.4rem 1rem; padding: 0.45rem 1rem; border-bottom: 1px solid var(--border); background: var(--card) }
 .top-bar h1 { display: flex; align-items: center; gap: 0.45rem; font-size: 1.1rem; color: var(--primary-text) }
+.top-bar [role="tablist"] { margin: 0; border: 0; box-shadow: none }
+.screen { margin: 0; padding: 0 }
 .top-bar .tools { display: flex; gap: 0.25rem; margin-inline-start: auto }
 
 .workbench { display: grid; grid-template-columns: minmax(0, 1fr); grid-template-areas: "board" "checks" "bolt" "form" }
@@ -97,9 +99,11 @@ h1, h2, h3, p { margin: 0 }
 @media screen and (min-width: 1100px) and (min-height: 620px) {
   .app { display: flex; flex-direction: column; height: 100dvh }
 
+  .app > main { flex: 1; min-height: 0; overflow: auto }
+  .screen { height: 100% }
+
   .workbench {
-    flex: 1;
-    min-height: 0;
+    height: 100%;
     grid-template:
       "form board checks" minmax(0, 1fr)
       "form bolt bolt" auto / 22.5rem minmax(0, 1fr) 21rem;

@@ -1,5 +1,6 @@
 // A steel detailer's form that checks a bolted joint, and releases it for erection.
 import widgets/shortcuts
+import widgets/tabs
 import widgets/toasts
 import widgets/tooltips
 import ./desk
@@ -7,6 +8,7 @@ import ./form/form { Form }
 import ./panels/board { Board }
 import ./panels/bolt { BoltPanel }
 import ./panels/checks { Checks }
+import ./tables/shop_tables { ShopTables }
 import ./top_bar { TopBar, commands, run }
 
 view Page() {
@@ -19,13 +21,24 @@ view Page() {
         "The joints saved in this browser couldn't be read, so this is the example."
       </p>
     }
-    <main class="workbench">
-      <Form/>
-      <Board/>
-      <Checks/>
-      <BoltPanel/>
+    <main>
+      <tabs.Panel id="screens" class="screen">
+        match desk.screen {
+          :joint => <Workbench/>
+          :tables => <ShopTables/>
+        }
+      </tabs.Panel>
     </main>
     <toasts.ToastList/>
     <tooltips.Tooltips/>
+  </div>
+}
+
+view Workbench() {
+  <div class="workbench">
+    <Form/>
+    <Board/>
+    <Checks/>
+    <BoltPanel/>
   </div>
 }

@@ -14,6 +14,13 @@ import ./rules/shop { Shop }
 // unsent.
 data Version { joint: WellFormed, shop: Shop }
 
+pub table Screen | label: Str {
+  joint          | "Joint"
+  tables         | "Shop tables"
+}
+
+pub var screen = Screen.joint
+
 var history = History<Version>.new(max_steps: 200)
 
 // Undo mustn't erase what another tab has done.
@@ -52,6 +59,8 @@ pub live bolt: Bolt? = match @bolt_place {
   none => @review.bolts.min_by(it => not @review.is_faulty(it))
 }
 
+pub fn show(screen: Screen) { @screen = screen }
+
 pub fn select_part(id: Int) {
   if id != @part { @chosen_pattern = 0 }
   @chosen_part = id
@@ -78,6 +87,12 @@ pub fn change(make_change: fn(edit Joint)) {
 
 pub fn change_plate(id: Int, make_change: fn(edit Plate)) {
   change(joint => if edit joint.plate(id) is some(plate) { make_change(edit plate) })
+}
+
+pub fn change_shop(make_change: fn(edit Shop)) {
+  var next = copy @version
+  make_change(edit next.shop)
+  step_to(next)
 }
 
 fn step_to(next: Version) {

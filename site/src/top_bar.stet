@@ -1,7 +1,8 @@
 // The bar along the top, and the commands that it shares with the keyboard.
 import icons { Icon }
 import widgets/shortcuts { Command }
-import ./desk
+import widgets/tabs
+import ./desk { Screen }
 
 pub type Action = undo | redo
 
@@ -21,6 +22,15 @@ pub fn run(action: Action) {
 pub view TopBar() {
   <header class="top-bar">
     <h1><Icon name={icons.bolt}/>"Joint Release"</h1>
+    <tabs.Tabs
+      id="screens"
+      aria-label="Screens"
+      items={Screen.all}
+      selected={desk.screen}
+      on.select={desk.show(value)}
+    >
+      view label(screen) { {screen.label} }
+    </tabs.Tabs>
     <div class="tools">
       <button
         class="ghost icon"

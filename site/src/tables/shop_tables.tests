@@ -1,0 +1,48 @@
+import test_tabs { BrowserTab, css }
+import ../helpers { enter, issues, open_cleared }
+
+with test_tabs
+
+fn set_entry(tab: BrowserTab, field: Str, text: Str) {
+  tab.click("Shop tables")
+  enter(tab, field, text)
+  tab.click("Joint")
+}
+
+test "the joint is checked against the tables as they're changed" {
+  tab = open_cleared()
+  set_entry(tab, "Edge distance, M20", "33")
+  expect issues(tab).is_empty()
+  set_entry(tab, "Edge distance, M20", "33.1")
+  expect issues(tab) == ["Too near the edge", "Too near the edge"]
+  tab.click("Undo")
+  set_entry(tab, "Socket diameter, M16", "77")
+  expect tab.texts(css(".issue p")) == [
+    "Vertical V1's leg is 38 mm from the bolt's axis. The wrench needs 38.5 mm clear all round.",
+  ]
+}
+
+test "a length that's out of stock isn't chosen" {
+  tab = open_cleared()
+  set_entry(tab, "M20 lengths in stock", "70 55 50")
+  expect tab.texts(css(".bolt-panel h2")) == ["Bolt B1 M20 × 70"]
+  set_entry(tab, "M20 lengths in stock", "")
+  expect issues(tab) == ["No stock length", "No stock length", "No stock length"]
+}
+
+test "a mistyped entry is put back, and the tables are saved and can be reset" {
+  tab = open_cleared()
+  tab.click("Shop tables")
+  expect tab.is_disabled("Reset to typical")
+  enter(tab, "M12 lengths in stock", "40, 4S")
+  enter(tab, "Spares", "101")
+  expect tab.value("M12 lengths in stock") == "35, 40, 45, 50, 55, 60, 70, 80, 100"
+  expect tab.value("Spares") == "5"
+  enter(tab, "Hole tolerance", "0.5")
+  tab.type("Packing washers", "1")
+  tab.reload()
+  tab.click("Shop tables")
+  expect (tab.value("Hole tolerance"), tab.value("Packing washers")) == ("0.5", "1")
+  tab.click("Reset to typical")
+  expect tab.value("Hole tolerance") == "1"
+}
