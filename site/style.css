@@ -112,3 +112,7 @@ h1, h2, h3, p { margin: 0 }
   .workbench > * { overflow: auto }
   .board { height: auto }
 }
+
+@media print {
+  .top-bar { display: none }
+}

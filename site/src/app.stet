@@ -8,6 +8,7 @@ import ./form/form { Form }
 import ./panels/board { Board }
 import ./panels/bolt { BoltPanel }
 import ./panels/checks { Checks }
+import ./sheet/release_screen { ReleaseScreen }
 import ./tables/shop_tables { ShopTables }
 import ./top_bar { TopBar, commands, run }
 
@@ -26,6 +27,7 @@ view Page() {
         match desk.screen {
           :joint => <Workbench/>
           :tables => <ShopTables/>
+          :sheet => <ReleaseScreen/>
         }
       </tabs.Panel>
     </main>

@@ -1,4 +1,5 @@
 // The joint on the desk, and what's selected in it. Every change is saved as it's made.
+import locale
 import storage
 import extra/undo { History }
 import widgets/toasts
@@ -6,8 +7,8 @@ import ./rules/bolts { Bolt }
 import ./rules/drawer { first_drawer }
 import ./rules/geometry { Point, distance }
 import ./rules/issues { issues_of }
-import ./rules/joint { Joint, Plate, WellFormed, base_id, most_holes, most_parts }
-import ./rules/release { sheet_for }
+import ./rules/joint { Joint, Name, Plate, WellFormed, base_id, most_holes, most_parts }
+import ./rules/release { Signature, sheet_for }
 import ./rules/shop { Shop }
 
 // What Undo goes back over. Releases aren't part of it, since a sheet that's gone out can't be
@@ -17,6 +18,7 @@ data Version { joint: WellFormed, shop: Shop }
 pub table Screen | label: Str {
   joint          | "Joint"
   tables         | "Shop tables"
+  sheet          | "Release sheet"
 }
 
 pub var screen = Screen.joint
@@ -109,6 +111,16 @@ pub fn undo() {
 pub fn redo() {
   var later = copy @version
   if @history.redo(edit later) { save(later) }
+}
+
+// The signature is for what's on this screen. If another tab has just changed the joint, the
+// release won't match that, and so it won't be stamped.
+pub fn release(by: Name) {
+  (id, seen) = (@folder.id, @version)
+  today = locale.local_date(Clock.now()) else panic("the clock is outside the calendar")
+  signature = Signature { by, on: today }
+  @store.change(drawer => drawer.sign(id, seen.joint, seen.shop, signature))
+  Window.focus("released")
 }
 
 fn save(next: Version) {

@@ -1,4 +1,4 @@
-import test_tabs { open_tab }
+import test_tabs { css, open_tab }
 import ./helpers { issues, open_cleared }
 
 with test_tabs
@@ -7,7 +7,9 @@ test "the remedies clear the example, and that's saved" {
   tab = open_cleared()
   expect tab.is_visible("Every check passes")
   tab.reload()
-  expect tab.is_visible("Every check passes")
+  expect tab.texts(css(".checks .bolts .figure"))
+    == ["M16 × 45", "M20 × 50", "M20 × 55", "M20 × 65"]
+  expect tab.has_text(css(".checks .bolts li:last-child"), "8 bolts")
 }
 
 test "a change can be undone and redone, by the buttons or the keys" {

@@ -17,3 +17,16 @@ pub fn enter(tab: BrowserTab, field: Str, text: Str) {
   tab.type(field, text)
   tab.press("enter")
 }
+
+pub fn release(tab: BrowserTab, revision: Int) {
+  tab.click("Release sheet")
+  tab.type("Checked by", "Ines")
+  tab.click("Release as Rev {revision}")
+}
+
+// The rows of one of the papers' tables, with bars between their cells.
+pub fn rows(tab: BrowserTab, table: Str) -> List<Text> {
+  section = "section[aria-label='{table}']"
+  cells = tab.texts(css("{section} tbody :is(th, td)"))
+  cells.chunks(tab.count(css("{section} thead th"))).map(row => row.join(" | "))
+}

@@ -8,10 +8,10 @@ import ../rules/stack { Layer, legs_of }
 import ../rules/units { Mm, figure }
 import ./pen { Dot, Frame, dot, frame_round, hexagon, points, tint_of }
 
-pub fn plan_frame(review: Review) -> Frame {
+pub fn plan_frame(review: Review, aspect: F64 = 1.45) -> Frame {
   corners = review.solids.flat_map(solid => solid.rect.corners())
   holes = review.layers.flat_map(layer => layer.holes.map(hole => hole.at))
-  frame_round((corners + holes).map(dot), 1.45)
+  frame_round((corners + holes).map(dot), aspect)
 }
 
 // `part` and `bolt` are what's selected, if anything is.

@@ -9,3 +9,6 @@ ul { display: grid; gap: 0.55rem; margin: 0; padding: 0; list-style: none; outli
 .issue p { margin: 0; font-size: 0.9rem; color: var(--muted-foreground); overflow-wrap: anywhere }
 .marks { font-family: var(--figures); font-size: 0.85rem; text-align: end; white-space: normal }
 .remedy { justify-self: start }
+
+.bolts { gap: 0 }
+.bolts li { display: flex; justify-content: space-between; padding-block: 0.3rem; border-bottom: 1px solid var(--border) }

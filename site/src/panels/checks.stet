@@ -3,6 +3,7 @@ import icons { Icon }
 import ../desk
 import ../rules/issues { Issue, explain, headline, marks_of }
 import ../rules/remedies { remedy_for }
+import ../rules/units { figure }
 
 // Each remedy costs a review of its own, so only the first few issues are given one.
 const most_remedies = 4
@@ -11,6 +12,7 @@ pub view Checks() {
   <section class="checks" aria-label="Checks">
     if desk.issues.is_empty() {
       <h2 class="success"><Icon name={icons.circle_check}/>"Every check passes"</h2>
+      <Cleared/>
     } else {
       <h2 class="danger">
         <Icon name={icons.octagon_alert}/>
@@ -23,6 +25,25 @@ pub view Checks() {
       </ul>
     }
   </section>
+}
+
+view Cleared() {
+  is_released = desk.sheet.status == :released
+
+  <p class="muted">"The holes line up, each bolt is in stock, and the tools can reach them all."</p>
+  <ul class="bolts">
+    for line in desk.sheet.bag.needed key line.item {
+      if line.item is :bolt(size, length) {
+        <li>
+          <span class="figure">"{size.label} × {figure(length)}"</span>
+          {line.count.with_noun("bolt", "bolts")}
+        </li>
+      }
+    }
+  </ul>
+  <button class.primary={not is_released} on.click={desk.show(:sheet)}>
+    if is_released { "See Rev {desk.folder.releases.signatures.size}" } else { "Go to release" }
+  </button>
 }
 
 view IssueCard(issue: Issue, seeks_remedy: Bool) {

@@ -1,8 +1,8 @@
 // Everything that the page saves: the shop's tables, and a folder for each joint.
 import json { Json }
 import ./examples { truss_node }
-import ./joint { WellFormed }
-import ./release { Releases }
+import ./joint { Joint, WellFormed }
+import ./release { Releases, Signature }
 import ./shop { Shop, typical_shop }
 
 pub data Folder { key id: Int, joint: WellFormed, releases: Releases = Releases {} }
@@ -28,4 +28,8 @@ fn Drawer.position_of(self, id: Int) -> Size? { @folders.find_where(it => it.id 
 
 pub fn Drawer.set_joint(edit self, id: Int, joint: WellFormed) {
   if @position_of(id) is some(at) { @folders[at].joint = joint }
+}
+
+pub fn Drawer.sign(edit self, id: Int, joint: Joint, shop: Shop, signature: Signature) {
+  if @position_of(id) is some(at) { _ = @folders[at].releases.sign(joint, shop, signature) }
 }

@@ -1,0 +1,142 @@
+// The two papers that go to site: the release sheet and the bag list.
+import fields
+import extra/data_table { Column, Query }
+import ../desk
+import ../drawings/pen { tint_of }
+import ../drawings/plan { Plan, plan_frame }
+import ../rules/issues { explain, headline, marks_of }
+import ../rules/units { figure }
+import ./rows { bag_rows, bolts_in, schedule }
+
+pub view ReleaseSheet() {
+  <article class="paper light" id="release-sheet">
+    <TitleBlock heading="Release sheet"/>
+    if not desk.issues.is_empty() { <Holds/> }
+    <figure>
+      <Plan
+        joint={desk.joint}
+        review={desk.review}
+        shop={desk.shop}
+        frame={plan_frame(desk.review, aspect: 1.7)}
+      />
+      <Legend/>
+    </figure>
+    <Listing
+      label="Bolt schedule"
+      rows={schedule(desk.review.bolts, desk.joint)}
+      id={row => row.marks}
+      columns={[
+        words("marks", "Holes"),
+        number("count", "Qty"),
+        words("bolt", "Bolt"),
+        words("through", "Through, from the near side"),
+        number("grip", "Grip"),
+        number("head_washers", "Head washers"),
+        number("nut_washers", "Nut washers"),
+        words("nut_side", "Nut on"),
+      ]}
+    />
+    <footer>
+      "The checks are for fit alone: hole alignment within {figure(desk.shop.tolerance)} mm, edge and end distances, spacing, tool room and bolt length. They say nothing about the joint's strength."
+    </footer>
+  </article>
+}
+
+pub view BagList() {
+  bag = desk.sheet.bag
+  holes = desk.review.bolts.size
+
+  <article class="paper light" id="bag-list">
+    <TitleBlock heading="Bag list"/>
+    <Listing
+      label="For the joint"
+      rows={bag_rows(bag.needed, desk.review.bolts, desk.joint)}
+      id={row => row.item}
+      columns={[number("count", "Qty"), words("item", "Item"), words("marks", "Holes")]}
+    />
+    <p class="tally">
+      "{bolts_in(bag.needed).with_noun("bolt", "bolts")} for {holes.with_noun("hole", "holes")}"
+    </p>
+    <Listing
+      label="Spares, bagged separately"
+      rows={bag_rows(bag.spares, [], desk.joint)}
+      id={row => row.item}
+      columns={[number("count", "Qty"), words("item", "Item")]}
+    />
+    <p class="tally">
+      "{bolts_in(bag.spares).with_noun("spare bolt", "spare bolts")}, at {desk.shop.spare_percent}% of each item rounded up"
+    </p>
+  </article>
+}
+
+view TitleBlock(heading: Str) {
+  <header>
+    <hgroup>
+      <h2>{heading}</h2>
+      <p class="mark">"Joint {desk.joint.mark}"</p>
+      <p>{desk.joint.title}</p>
+      <p>"{desk.review.bolts.size.with_noun("bolt", "bolts")}, grade {desk.joint.grade.label}"</p>
+    </hgroup>
+    <Stamp/>
+  </header>
+}
+
+view Legend() {
+  <figcaption>
+    <ul class="legend">
+      for plate in desk.joint.plates {
+        <li><span class="swatch" data-tint={tint_of(plate.id)}></span>{desk.joint.name_of(plate.id)}</li>
+      }
+      for obstruction in desk.joint.obstructions {
+        <li><span class="swatch"></span>{desk.joint.name_of(obstruction.id)}</li>
+      }
+    </ul>
+    "Seen from the near side. Dashed parts are on the far side. Sizes are in millimetres."
+  </figcaption>
+}
+
+view Stamp() {
+  signatures = desk.folder.releases.signatures
+
+  <p class="stamp" data-status={desk.sheet.status}>
+    if desk.sheet.status == :released and signatures.last() is some(signature) {
+      <strong>"Released"</strong>
+      <span>"Rev {signatures.size} · {signature.by} · {signature.on}"</span>
+    } else {
+      <strong>
+        if desk.sheet.status == :held { "Held" } else { "Unsigned" }
+      </strong>
+      <span>"Not for erection"</span>
+    }
+  </p>
+}
+
+view Holds() {
+  <ul class="holds">
+    for i, issue in desk.issues key i {
+      where = if issue.bolts.is_empty() { "" } else { " at {marks_of(issue.bolts)}" }
+      <li><b>"{headline(issue.fault)}{where}. "</b>{explain(issue.fault, desk.joint)}</li>
+    }
+  </ul>
+}
+
+fn words(field: Str, label: Str) -> Column { data_table.column(field, label, sortable: false) }
+
+fn number(field: Str, label: Str) -> Column {
+  data_table.column(field, label, sortable: false, numeric: true)
+}
+
+// A paper shows all of its rows, so they go on one page that's larger than any joint could fill.
+view Listing<T: fields.Fields + Owned + Copy>(
+  label: Str,
+  rows: List<T>,
+  id: fn(T) -> Text,
+  columns: [Column],
+) {
+  live table = data_table.table(rows, id, columns, Query { page_size: 1000 })
+
+  <section aria-label={label}>
+    <h3>{label}</h3>
+    <data_table.Table table={@table} label={label} empty="None" cards={false}/>
+  </section>
+}

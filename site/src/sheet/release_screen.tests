@@ -1,0 +1,100 @@
+import test_tabs { BrowserTab, css, open_tab }
+import ../helpers { enter, open_cleared, release, rows }
+
+with test_tabs
+
+fn stamps(tab: BrowserTab) -> List<Text> { tab.texts(css(".stamp strong")) }
+
+test "a held joint can't be released, and both papers say so" {
+  tab = open_tab("/")
+  tab.click("Release sheet")
+  expect stamps(tab) == ["Held", "Held"]
+  expect tab.texts(css(".holds b")).last() == "Hole missing at B17."
+  expect tab.count(css(".holds li")) == 3 and not tab.is_visible("Release as Rev 1")
+  tab.click("Go to the issues")
+  expect tab.is_visible("Held by 3 issues")
+}
+
+test "a release needs a name, stamps both papers, and is saved" {
+  tab = open_cleared()
+  tab.click("Go to release")
+  expect stamps(tab) == ["Unsigned", "Unsigned"]
+  tab.type("Checked by", "  ")
+  expect tab.is_disabled("Release as Rev 1")
+  release(tab, 1)
+  tab.reload()
+  tab.click("Release sheet")
+  expect stamps(tab) == ["Released", "Released"]
+  expect tab.texts(css("#bag-list .stamp span"))[0].starts_with("Rev 1 · Ines · 20")
+}
+
+test "a change takes the stamp off, until it's undone or released in its turn" {
+  tab = open_cleared()
+  release(tab, 1)
+  tab.click("Joint")
+  enter(tab, "Thickness", "15")
+  tab.click("Release sheet")
+  expect stamps(tab) == ["Unsigned", "Unsigned"]
+  tab.click("Undo")
+  expect stamps(tab) == ["Released", "Released"]
+  tab.click("Shop tables")
+  enter(tab, "Spares", "10")
+  release(tab, 2)
+  expect tab.texts(css(".revisions b")) == ["Rev 1", "Rev 2"]
+}
+
+test "a joint that another tab has spoiled can't be released from this one" {
+  first = open_cleared()
+  first.click("Release sheet")
+  first.type("Checked by", "Ines")
+  second = open_tab("/")
+  second.click("Row 1, line 1")
+  expect stamps(first) == ["Held", "Held"] and not first.is_visible("Release as Rev 1")
+}
+
+test "the schedule gives each hole its bolt" {
+  tab = open_cleared()
+  tab.click("Release sheet")
+  chord = "M20 × 65 | Chord near (12) + Gusset (12) + Chord far (12) | 36 | 0 | 1"
+  expect rows(tab, "Bolt schedule") == [
+    "B1–B4, B7–B8 | 6 | {chord} | Near side",
+    "B5–B6 | 2 | {chord} | Far side",
+    "B9–B11 | 3 | M20 × 55 | Diagonal D1 near (8) + Gusset (12) + Diagonal D1 far (8) | 28 | 0 | 1 | Near side",
+    "B12–B14 | 3 | M20 × 50 | Diagonal D2 (8) + Gusset (12) | 20 | 0 | 1 | Near side",
+    "B15–B17 | 3 | M16 × 45 | Vertical V1 (8) + Gusset (12) | 20 | 0 | 1 | Near side",
+  ]
+}
+
+test "the bag has a bolt for each hole, and its spares are apart" {
+  tab = open_cleared()
+  tab.click("Mark, bolt grade and washers")
+  tab.type("Bolt grade", "10.9")
+  tab.type(css("details [aria-label='Head washers']"), "1")
+  tab.click("Release sheet")
+
+  // B5 and B6 were turned round before this, and so they keep their own washers.
+  expect rows(tab, "For the joint") == [
+    "3 | Bolt M16 × 45, grade 10.9 | B15–B17",
+    "3 | Nut M16 | ",
+    "6 | Washer M16 | ",
+    "3 | Bolt M20 × 50, grade 10.9 | B12–B14",
+    "3 | Bolt M20 × 60, grade 10.9 | B9–B11",
+    "8 | Bolt M20 × 65, grade 10.9 | B1–B8",
+    "14 | Nut M20 | ",
+    "26 | Washer M20 | ",
+  ]
+  expect rows(tab, "Spares, bagged separately").map(row => row.first_bytes(1)).join("")
+    == "11111112"
+  expect tab.texts(css(".tally"))
+    == ["17 bolts for 17 holes", "4 spare bolts, at 5% of each item rounded up"]
+}
+
+test "packing washers are in the schedule, and a bolt that's not in stock is missing from the tally" {
+  tab = open_cleared()
+  enter(tab, "Thickness", "51")
+  tab.click("Shop tables")
+  enter(tab, "M16 lengths in stock", "")
+  tab.click("Release sheet")
+  expect rows(tab, "Bolt schedule")[0].ends_with("| 75 | 0 | 3 | Near side")
+  expect tab.texts(css(".tally")).first() == "14 bolts for 17 holes"
+}
