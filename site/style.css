@@ -45,7 +45,10 @@ h1, h2, h3, p { margin: 0 }
 .top-bar h1 { display: flex; align-items: center; gap: 0.45rem; font-size: 1.1rem; color: var(--primary-text) }
 .top-bar [role="tablist"] { margin: 0; border: 0; box-shadow: none }
 .screen { margin: 0; padding: 0 }
-.top-bar .tools { display: flex; gap: 0.25rem; margin-inline-start: auto }
+.top-bar .tools { display: flex; flex: 1 1 15rem; justify-content: end; gap: 0.25rem; min-width: 0 }
+.joint-menu { flex: 0 1 auto; min-width: 0; max-width: 26rem; margin-inline-end: 0.5rem }
+.joint-menu :is(b, span) { overflow: hidden; text-overflow: ellipsis; white-space: nowrap }
+.joint-menu b { flex: none; max-width: 8rem }
 
 .workbench { display: grid; grid-template-columns: minmax(0, 1fr); grid-template-areas: "board" "checks" "bolt" "form" }
 .board { grid-area: board; position: relative; height: min(85vw, 60dvh) }

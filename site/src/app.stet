@@ -1,4 +1,5 @@
 // A steel detailer's form that checks a bolted joint, and releases it for erection.
+import widgets/dialog
 import widgets/shortcuts
 import widgets/tabs
 import widgets/toasts
@@ -11,6 +12,9 @@ import ./panels/checks { Checks }
 import ./sheet/release_screen { ReleaseScreen }
 import ./tables/shop_tables { ShopTables }
 import ./top_bar { TopBar, commands, run }
+
+// A deleted joint is gone for good, so that always takes a yes.
+claim before desk.delete_joint(_) { dialog.confirm returned true }
 
 view Page() {
   var listener = shortcuts.Listener()
@@ -31,6 +35,7 @@ view Page() {
         }
       </tabs.Panel>
     </main>
+    <dialog.ConfirmDialog/>
     <toasts.ToastList/>
     <tooltips.Tooltips/>
   </div>

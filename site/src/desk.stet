@@ -8,7 +8,7 @@ import ./rules/drawer { first_drawer }
 import ./rules/geometry { Point, distance }
 import ./rules/issues { issues_of }
 import ./rules/joint { Joint, Name, Plate, WellFormed, base_id, most_holes, most_parts }
-import ./rules/release { Signature, sheet_for }
+import ./rules/release { Releases, Signature, sheet_for }
 import ./rules/shop { Shop }
 
 // What Undo goes back over. Releases aren't part of it, since a sheet that's gone out can't be
@@ -30,6 +30,7 @@ live store = storage.slot("drawer", first_drawer(), on.outside_change: @history.
 
 var open_id = @store.value.last_opened
 
+pub live folders = @store.value.folders
 pub live folder = @store.value.folder(@open_id)
 pub live joint: Joint = @folder.joint
 pub live shop = @store.value.shop
@@ -72,6 +73,32 @@ pub fn select_pattern(position: Int) { @chosen_pattern = position }
 
 pub fn select_bolt(number: Int) {
   @bolt_place = @review.bolts.first_where(it => it.number == number)?.at
+}
+
+pub fn open(id: Int) {
+  if id != @folder.id {
+    @history.clear()
+    (@chosen_part, @chosen_pattern, @bolt_place) = (base_id, 0, none)
+  }
+
+  @open_id = id
+  @store.change(drawer => drawer.last_opened = id)
+}
+
+pub fn add_joint(joint: WellFormed, releases: Releases = Releases {}) {
+  open(@store.change(drawer => drawer.add(joint, releases)))
+  @screen = :joint
+}
+
+pub fn add_copy() {
+  add_joint(Joint { ..@folder.joint, mark: free_mark("{@joint.mark}-") })
+}
+
+pub fn free_mark(prefix: Str) -> Name { @store.value.free_mark(prefix) }
+
+pub fn delete_joint(id: Int) {
+  @store.change(drawer => drawer.delete(id))
+  @history.clear()
 }
 
 pub fn change(make_change: fn(edit Joint)) {

@@ -30,3 +30,8 @@ pub fn rows(tab: BrowserTab, table: Str) -> List<Text> {
   cells = tab.texts(css("{section} tbody :is(th, td)"))
   cells.chunks(tab.count(css("{section} thead th"))).map(row => row.join(" | "))
 }
+
+pub fn pick(tab: BrowserTab, item: Str) {
+  tab.click("Joints")
+  tab.click(item)
+}

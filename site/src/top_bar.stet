@@ -1,8 +1,11 @@
 // The bar along the top, and the commands that it shares with the keyboard.
 import icons { Icon }
+import uploads
 import widgets/shortcuts { Command }
 import widgets/tabs
 import ./desk { Screen }
+import ./files
+import ./joint_menu { JointMenu }
 
 pub type Action = undo | redo
 
@@ -32,6 +35,16 @@ pub view TopBar() {
       view label(screen) { {screen.label} }
     </tabs.Tabs>
     <div class="tools">
+      <JointMenu/>
+      <uploads.FileButton
+        class="ghost icon"
+        aria-label="Open a file"
+        data-tip="Open a joint or shop tables"
+        accept=".json"
+        on.files={for file in value { files.open_file(file) }}
+      >
+        <Icon name={icons.folder_open}/>
+      </uploads.FileButton>
       <button
         class="ghost icon"
         aria-label="Undo"

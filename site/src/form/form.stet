@@ -1,7 +1,7 @@
 // The form, down the left of the workbench.
 import ../desk
-import ../rules/joint { Fitting, Grade }
-import ./inputs { CountField, NameField, SideField }
+import ../rules/joint { Fitting, Grade, Name }
+import ./inputs { CountField, NameField, SideField, refuse }
 import ./part_editor { PartEditor }
 import ./parts { Parts }
 import ./patterns { Patterns }
@@ -16,14 +16,15 @@ pub view Form() {
 }
 
 view JointFields() {
+  fn set_mark(mark: Name) {
+    if mark.is_empty() { return refuse("The crew needs a mark to find the joint by.") }
+    desk.change(it => it.mark = copy mark)
+  }
+
   <details>
     <summary>"Mark, bolt grade and washers"</summary>
     <div class="fields">
-      <NameField
-        label="Joint mark"
-        name={desk.joint.mark}
-        on.change={desk.change(it => it.mark = value)}
-      />
+      <NameField label="Joint mark" name={desk.joint.mark} on.change={set_mark(value)}/>
       <label class="field">
         "Bolt grade"
         <select

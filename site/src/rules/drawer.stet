@@ -1,7 +1,7 @@
 // Everything that the page saves: the shop's tables, and a folder for each joint.
 import json { Json }
-import ./examples { truss_node }
-import ./joint { Joint, WellFormed }
+import ./examples { blank_joint, truss_node }
+import ./joint { Joint, Name, WellFormed }
 import ./release { Releases, Signature }
 import ./shop { Shop, typical_shop }
 
@@ -10,7 +10,7 @@ pub Folder is Json
 
 pub type Folders = List<Folder> where not it.is_empty()
 
-pub data Drawer { shop: Shop, folders: Folders, last_opened: Int }
+pub data Drawer { shop: Shop, folders: Folders, last_opened: Int, next_id: Int }
 pub Drawer is Json
 
 pub fn first_drawer() -> Drawer {
@@ -18,6 +18,7 @@ pub fn first_drawer() -> Drawer {
     shop: typical_shop(),
     folders: [Folder { id: 1, joint: truss_node("N4") }],
     last_opened: 1,
+    next_id: 2,
   }
 }
 
@@ -32,4 +33,28 @@ pub fn Drawer.set_joint(edit self, id: Int, joint: WellFormed) {
 
 pub fn Drawer.sign(edit self, id: Int, joint: Joint, shop: Shop, signature: Signature) {
   if @position_of(id) is some(at) { _ = @folders[at].releases.sign(joint, shop, signature) }
+}
+
+// Returns the new folder's id.
+pub fn Drawer.add(edit self, joint: WellFormed, releases: Releases) -> Int {
+  id = @next_id
+  @next_id += 1
+  @folders.push(Folder { id, joint, releases })
+  id
+}
+
+// There's always a joint to show, so deleting the last one leaves a blank one.
+pub fn Drawer.delete(edit self, id: Int) {
+  at = @position_of(id) else return
+  if @folders.size == 1 { _ = @add(blank_joint("J1"), Releases {}) }
+  _ = @folders.remove(at)
+}
+
+// The first of "J1", "J2" and so on that no joint has.
+pub fn Drawer.free_mark(self, prefix: Str) -> Name {
+  // This leaves room in a Name for the number.
+  stem = prefix.first_bytes(50)
+  var number = 1
+  while @folders.any(it => it.joint.mark == "{stem}{number}") { number += 1 }
+  "{stem}{number}"
 }

@@ -85,7 +85,9 @@ view Legend() {
   <figcaption>
     <ul class="legend">
       for plate in desk.joint.plates {
-        <li><span class="swatch" data-tint={tint_of(plate.id)}></span>{desk.joint.name_of(plate.id)}</li>
+        <li>
+          <span class="swatch" data-tint={tint_of(plate.id)}></span>{desk.joint.name_of(plate.id)}
+        </li>
       }
       for obstruction in desk.joint.obstructions {
         <li><span class="swatch"></span>{desk.joint.name_of(obstruction.id)}</li>

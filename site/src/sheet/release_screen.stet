@@ -1,6 +1,7 @@
 // The screen where a joint is signed off and printed.
 import icons { Icon }
 import ../desk
+import ../files
 import ../rules/joint { Name, longest_name }
 import ./papers { BagList, ReleaseSheet }
 
@@ -55,6 +56,7 @@ view Released() {
   <button class="primary" on.click={Window.print()}>
     <Icon name={icons.printer}/>"Print both sheets"
   </button>
+  <button on.click={files.save_bag_list()}><Icon name={icons.download}/>"Bag list as CSV"</button>
 }
 
 view Revisions() {

@@ -2,6 +2,7 @@
 import fields
 import extra/data_table
 import ../desk
+import ../files
 import ../form/inputs { CountField, MeasureField, MeasureInput, refuse }
 import ../rules/shop { BoltSize, Percent, typical_shop }
 import ./entries { Entry, read_stock, stock_text }
@@ -21,6 +22,7 @@ pub view ShopTables() {
       >
         "Reset to typical"
       </button>
+      <button on.click={files.save_tables()}>"Save as a file"</button>
     </header>
     <SizeTables/>
     <section>

@@ -1,0 +1,52 @@
+// Saving to files and opening them, which is how a joint or a shop's tables get to another desk.
+import browser
+import json { Json }
+import widgets/toasts
+import ./desk
+import ./rules/joint { WellFormed }
+import ./rules/release { Releases }
+import ./rules/shop { Shop }
+import ./sheet/bag_file { bag_csv }
+
+data JointFile { joint: WellFormed, releases: Releases = Releases {} }
+JointFile is Json
+
+type Contents = bolted_joint(JointFile) | shop_tables(Shop)
+Contents is Json { is_saved = true }
+
+pub fn save_joint() {
+  contents =
+    Contents.bolted_joint(JointFile { joint: desk.folder.joint, releases: desk.folder.releases })
+  download(json.encode(contents), "joint {desk.joint.mark}.json")
+}
+
+pub fn save_tables() {
+  download(json.encode(Contents.shop_tables(desk.shop)), "shop tables.json")
+}
+
+// The file has no stamp to show that it's held, so there's only one for a released joint.
+pub fn save_bag_list() {
+  if desk.sheet.status != :released { return }
+  revision = desk.folder.releases.signatures.size
+  download(
+    bag_csv(desk.joint, desk.sheet, revision),
+    "bag list {desk.joint.mark} rev {revision}.csv",
+  )
+}
+
+fn download(text: Str, name: Str) { Files.download(File([text], name)) }
+
+pub action open_file(file: File) {
+  queue if running
+
+  text = (await Files.read_text(file)) else ""
+  match json.try_decode<Contents>(text) {
+    some(:bolted_joint(saved)) => desk.add_joint(saved.joint, saved.releases)
+    some(:shop_tables(shop)) => {
+      desk.change_shop(it => it = copy shop)
+      desk.show(:tables)
+      toasts.show("The shop's tables were replaced. Undo brings back the old ones.")
+    }
+    none => toasts.show("That file isn't a joint or a set of tables from this page.", kind: :error)
+  }
+}

@@ -1,0 +1,75 @@
+import test_tabs { BrowserTab, css, open_tab }
+import ./helpers { enter, open_cleared, pick, release }
+
+with test_tabs
+
+fn open_text(tab: BrowserTab, text: Str) {
+  tab.add_file("file.json", "application/json", text.bytes)
+  tab.type(css("input[type=file]"), "file.json")
+}
+
+fn saved_release() -> Text {
+  tab = open_cleared()
+  release(tab, 1)
+  pick(tab, "Save this joint as a file")
+  expect tab.downloads()[0].name == "joint N4.json"
+  tab.downloads()[0].text()
+}
+
+test "a joint's file brings its release to another desk" {
+  other = open_tab("/", browser: "other")
+  open_text(other, saved_release())
+  expect other.is_visible("See Rev 1")
+}
+
+test "a file that was changed after its release is checked like any other joint" {
+  other = open_tab("/", browser: "other")
+  open_text(other, saved_release().replace(`"along":45.0`, `"along":49.0`))
+  other.click("Release sheet")
+  expect other.texts(css(".stamp strong")) == ["Held", "Held"]
+}
+
+test "a file that isn't a usable joint changes nothing" {
+  text = saved_release()
+  other = open_tab("/", browser: "other")
+  for spoiled in [
+    "",
+    "[1]",
+    text.replace(`"id":5`, `"id":4`),
+    text.replace(`"thickness":8.0`, `"thickness":-8`),
+  ] {
+    open_text(other, spoiled)
+    expect other.is_visible("Held by 3 issues")
+  }
+
+  expect other.has_text(
+    css(".toasts"),
+    "That file isn't a joint or a set of tables from this page.",
+  )
+}
+
+test "the shop's tables go to another desk, where they can be undone" {
+  tab = open_tab("/")
+  tab.click("Shop tables")
+  enter(tab, "Spares", "12")
+  tab.click("Save as a file")
+  other = open_tab("/", browser: "other")
+  open_text(other, tab.downloads()[0].text())
+  expect other.value("Spares") == "12"
+  other.click("Undo")
+  expect other.value("Spares") == "5"
+}
+
+test "the bag list's file keeps the spares apart" {
+  tab = open_cleared()
+  tab.click("Release sheet")
+  expect not tab.is_visible("Bag list as CSV")
+  release(tab, 1)
+  tab.click("Bag list as CSV")
+  file = tab.downloads()[0]
+  expect file.name == "bag list N4 rev 1.csv"
+  lines = file.text().replace(`"`, "").lines().map(line => Text(line.trim()))
+  expect lines.size == 17
+  expect lines.has("N4,1,Joint,8,Bolt M20 × 65, grade 8.8,B1–B8")
+  expect lines.has("N4,1,Spares,1,Bolt M20 × 65, grade 8.8,")
+}

@@ -1,0 +1,73 @@
+import test_tabs { BrowserTab, css, open_tab }
+import ./helpers { enter, issues, open_cleared, pick, release, rows }
+
+with test_tabs
+
+fn mark(tab: BrowserTab) -> Text { tab.texts(css(".joint-menu b")).join("") }
+
+test "a joint can be built from nothing, and released" {
+  tab = open_tab("/")
+  pick(tab, "New joint")
+  expect mark(tab) == "J1" and issues(tab) == ["No bolts yet"]
+  tab.click("Release sheet")
+  expect tab.texts(css(".tally")).first() == "0 bolts for 0 holes"
+  tab.click("Joint")
+  tab.click("Add a plate")
+  tab.click("Add a pattern")
+  tab.click("Drill the holes")
+  release(tab, 1)
+  expect rows(tab, "Bolt schedule")
+    == ["B1–B2 | 2 | M20 × 50 | Plate 1 (10) + Gusset (12) | 22 | 0 | 1 | Near side"]
+}
+
+test "the splice is cleared by a packer" {
+  tab = open_tab("/")
+  pick(tab, "Example: chord splice")
+  tab.click("Add a 5 mm packer")
+  tab.click("Release sheet")
+  expect rows(tab, "For the joint")
+    == ["12 | Bolt M24 × 90, grade 10.9 | B1–B12", "12 | Nut M24 | ", "24 | Washer M24 | "]
+}
+
+test "a copy isn't released, and Undo doesn't carry from one joint to another" {
+  tab = open_cleared()
+  release(tab, 1)
+  pick(tab, "Copy this joint")
+  expect mark(tab) == "N4-1" and tab.is_visible("Go to release") and tab.is_disabled("Undo")
+  enter(tab, "Thickness", "20")
+  pick(tab, "Joint N4")
+  expect tab.value("Thickness") == "12" and tab.is_visible("See Rev 1") and tab.is_disabled("Undo")
+  pick(tab, "Joint N4-1")
+  tab.reload()
+  expect tab.value("Thickness") == "20"
+}
+
+test "a joint is only deleted after a yes, and the last leaves a blank one" {
+  tab = open_tab("/")
+  pick(tab, "Delete this joint…")
+  tab.click("Cancel")
+  expect mark(tab) == "N4"
+  pick(tab, "Delete this joint…")
+  tab.click("Delete")
+  expect mark(tab) == "J1" and issues(tab) == ["No bolts yet"]
+}
+
+test "a tab whose joint is deleted in another goes to one that's left" {
+  first = open_tab("/")
+  pick(first, "New joint")
+  second = open_tab("/")
+  pick(second, "Delete this joint…")
+  second.click("Delete")
+  expect mark(first) == "N4"
+  pick(second, "Example: chord splice")
+  expect mark(first) == "N4"
+}
+
+test "a joint has to have a mark" {
+  tab = open_tab("/")
+  tab.click("Mark, bolt grade and washers")
+  enter(tab, "Joint mark", " ")
+  expect tab.value("Joint mark") == "N4"
+  enter(tab, "Joint mark", "N5")
+  expect mark(tab) == "N5"
+}
