@@ -51,7 +51,12 @@ h1, h2, h3, p { margin: 0 }
 .joint-menu b { flex: none; max-width: 8rem }
 
 .workbench { display: grid; grid-template-columns: minmax(0, 1fr); grid-template-areas: "board" "checks" "bolt" "form" }
-.board { grid-area: board; position: relative; height: min(85vw, 60dvh) }
+.board { grid-area: board; display: grid; grid-template: auto minmax(0, 1fr) / minmax(0, 1fr); height: min(95vw, 65dvh) }
+.board > header { display: flex; align-items: center; gap: 1rem; padding: 0.2rem 1rem 0 }
+.board [role="tablist"] { flex: none; margin: 0 auto 0 0; border: 0; box-shadow: none }
+.board [role="tabpanel"] { position: relative; margin: 0; padding: 0 }
+.board label { display: flex; flex-direction: row; align-items: center; gap: 0.4rem; min-width: 0; font-size: 0.78rem }
+.board input { width: 7rem; min-width: 0 }
 .board .ring { fill: none; stroke: var(--highlight); stroke-dasharray: 2 2; pointer-events: none }
 .board .zoomable-frame { background: none; border-radius: 0 }
 

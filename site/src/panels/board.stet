@@ -1,36 +1,58 @@
 // The drawing board, in the middle of the workbench.
 import extra/zoomable { Zoomable }
+import widgets/tabs
 import ../desk
-import ../drawings/pen { dot }
-import ../drawings/plan { Plan, plan_frame }
+import ../drawings/exploded { Camera, Exploded }
+import ./plan_editor { PlanEditor }
+
+table Drawing | label: Str {
+  plan        | "Plan"
+  stack       | "Stack"
+}
+
+var drawing = Drawing.plan
+var turn = 20
+var spread = 170
 
 pub view Board() {
-  live frame = plan_frame(desk.review)
-
   <section class="board blueprint dark" aria-label="Drawing">
-    <Zoomable label="Drawing of the joint" fills={true}>
-      <Plan
-        joint={desk.joint}
-        review={desk.review}
-        shop={desk.shop}
-        frame={@frame}
-        part={desk.part}
-        bolt={desk.bolt?.number}
-        on.part={desk.select_part(value)}
-        on.bolt={desk.select_bolt(value)}
+    <header>
+      <tabs.Tabs
+        id="drawings"
+        aria-label="Drawings"
+        items={Drawing.all}
+        selected={@drawing}
+        on.select={@drawing = value}
       >
-        <PatternRings/>
-      </Plan>
-    </Zoomable>
+        view label(drawing) { {drawing.label} }
+      </tabs.Tabs>
+      if @drawing == :stack {
+        <label>"Turn" <input type="range" min="-180" max="180" value={edit @turn}/></label>
+        <label>"Spread" <input type="range" min="0" max="300" value={edit @spread}/></label>
+      } else {
+        <p class="hint">"Click a bolt or a part."</p>
+      }
+    </header>
+    <tabs.Panel id="drawings">
+      <Zoomable key={(desk.folder.id, @drawing)} label="Drawing of the joint" fills={true}>
+        match @drawing {
+          :plan => <PlanEditor/>
+          :stack => <Stack/>
+        }
+      </Zoomable>
+    </tabs.Panel>
   </section>
 }
 
-// Rings the holes of the pattern that's open in the form.
-view PatternRings() {
-  layer = desk.review.layers.first_where(it => it.plate.id == desk.part) else return
-
-  for i, hole in layer.holes.filter(it => it.pattern == desk.pattern) key i {
-    centre = dot(hole.at)
-    <circle class="ring" cx={centre.x} cy={centre.y} r={F64(hole.size.diameter) * 1.1}/>
-  }
+view Stack() {
+  <Exploded
+    joint={desk.joint}
+    review={desk.review}
+    shop={desk.shop}
+    camera={Camera { turn: F64(@turn), spread: F64(@spread) }}
+    part={desk.part}
+    bolt={desk.bolt?.number}
+    on.part={desk.select_part(value)}
+    on.bolt={desk.select_bolt(value)}
+  />
 }
