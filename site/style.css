@@ -57,7 +57,6 @@ h1, h2, h3, p { margin: 0 }
 .board [role="tabpanel"] { position: relative; margin: 0; padding: 0 }
 .board label { display: flex; flex-direction: row; align-items: center; gap: 0.4rem; min-width: 0; font-size: 0.78rem }
 .board input { width: 7rem; min-width: 0 }
-.board .ring { fill: none; stroke: var(--highlight); stroke-dasharray: 2 2; pointer-events: none }
 .board .zoomable-frame { background: none; border-radius: 0 }
 
 /* The form. */

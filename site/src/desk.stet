@@ -5,7 +5,8 @@ import extra/undo { History }
 import widgets/toasts
 import ./rules/bolts { Bolt }
 import ./rules/drawer { first_drawer }
-import ./rules/geometry { Point, distance }
+import ./rules/editing { with_outline }
+import ./rules/geometry { Outline, Point, distance }
 import ./rules/issues { issues_of }
 import ./rules/joint { Joint, Name, Plate, WellFormed, base_id, most_holes, most_parts }
 import ./rules/release { Releases, Signature, sheet_for }
@@ -30,9 +31,20 @@ live store = storage.slot("drawer", first_drawer(), on.outside_change: @history.
 
 var open_id = @store.value.last_opened
 
+// The part that's being dragged, and where it has got to. That's checked and drawn, but it isn't
+// saved until it's dropped.
+var dragged: (Int, Outline)? = none
+
 pub live folders = @store.value.folders
 pub live folder = @store.value.folder(@open_id)
-pub live joint: Joint = @folder.joint
+
+pub live joint: Joint = if @dragged is some((id, outline)) {
+  with_outline(@folder.joint, id, outline)
+} else {
+  @folder.joint
+}
+
+pub live is_dragging = @dragged is not none
 pub live shop = @store.value.shop
 pub live sheet = sheet_for(@joint, @shop, @folder.releases)
 pub live review = @sheet.review
@@ -62,7 +74,10 @@ pub live bolt: Bolt? = match @bolt_place {
   none => @review.bolts.min_by(it => not @review.is_faulty(it))
 }
 
-pub fn show(screen: Screen) { @screen = screen }
+pub fn show(screen: Screen) {
+  cancel_drag()
+  @screen = screen
+}
 
 pub fn select_part(id: Int) {
   if id != @part { @chosen_pattern = 0 }
@@ -77,6 +92,7 @@ pub fn select_bolt(number: Int) {
 
 pub fn open(id: Int) {
   if id != @folder.id {
+    cancel_drag()
     @history.clear()
     (@chosen_part, @chosen_pattern, @bolt_place) = (base_id, 0, none)
   }
@@ -102,7 +118,7 @@ pub fn delete_joint(id: Int) {
 }
 
 pub fn change(make_change: fn(edit Joint)) {
-  var changed = copy @joint
+  var changed: Joint = copy @folder.joint
   make_change(edit changed)
   if WellFormed.of(changed) is some(valid) {
     step_to(Version { ..@version, joint: valid })
@@ -122,6 +138,15 @@ pub fn change_shop(make_change: fn(edit Shop)) {
   var next = copy @version
   make_change(edit next.shop)
   step_to(next)
+}
+
+pub fn drag_to(part: Int, outline: Outline) { @dragged = (part, outline) }
+
+pub fn cancel_drag() { @dragged = none }
+
+pub fn drop() {
+  (id, outline) = @dragged.take() else return
+  change(joint => joint = with_outline(joint, id, outline))
 }
 
 fn step_to(next: Version) {

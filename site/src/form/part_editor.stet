@@ -107,7 +107,7 @@ view OutlineFields(id: Int, outline: Outline) {
   fn change(make_change: fn(edit Outline)) {
     var changed = desk.joint.outline_of(id) else return
     make_change(edit changed)
-    desk.change(joint => editing.set_outline(edit joint, id, changed))
+    desk.change(joint => joint = editing.with_outline(joint, id, changed))
   }
 
   <MeasureField

@@ -14,6 +14,11 @@ var drawing = Drawing.plan
 var turn = 20
 var spread = 170
 
+fn choose(drawing: Drawing) {
+  desk.cancel_drag()
+  @drawing = drawing
+}
+
 pub view Board() {
   <section class="board blueprint dark" aria-label="Drawing">
     <header>
@@ -22,7 +27,7 @@ pub view Board() {
         aria-label="Drawings"
         items={Drawing.all}
         selected={@drawing}
-        on.select={@drawing = value}
+        on.select={choose(value)}
       >
         view label(drawing) { {drawing.label} }
       </tabs.Tabs>
@@ -30,7 +35,7 @@ pub view Board() {
         <label>"Turn" <input type="range" min="-180" max="180" value={edit @turn}/></label>
         <label>"Spread" <input type="range" min="0" max="300" value={edit @spread}/></label>
       } else {
-        <p class="hint">"Click a bolt or a part."</p>
+        <p class="hint">"Click a bolt or a part, and drag the handle to move it."</p>
       }
     </header>
     <tabs.Panel id="drawings">

@@ -20,7 +20,7 @@ pub view Checks() {
       </h2>
       <ul tabindex="-1">
         for i, issue in desk.issues key i {
-          <IssueCard issue={issue} seeks_remedy={i < most_remedies}/>
+          <IssueCard issue={issue} seeks_remedy={i < most_remedies and not desk.is_dragging}/>
         }
       </ul>
     }

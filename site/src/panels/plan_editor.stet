@@ -1,21 +1,88 @@
-// The plan as it's shown on the board, where things can be selected in it.
+// The plan as it's shown on the board, where parts can be selected and dragged.
+import page
+import extra/sortable/dragging
 import ../desk
-import ../drawings/pen { dot }
+import ../drawings/pen { Frame, dot }
 import ../drawings/plan { Plan, plan_frame }
+import ../rules/geometry { Outline, Point }
+import ../rules/units { Mm }
+
+const drag_step: Mm = 5
+
+// A drag that may be under way. It keeps the frame that it began in, or the drawing would slide
+// about under the pointer.
+data Grab { part: Int, outline: Outline, x: F64, y: F64, frame: Frame, microns_per_pixel: F64 }
 
 pub view PlanEditor() {
+  var grab: Grab? = none
+  live drag =
+    dragging.drag<Int>(on.follow: follow(), on.drop: desk.drop(), on.cancel: desk.cancel_drag())
+  live frame = if desk.is_dragging and @grab is some(held) {
+    held.frame
+  } else {
+    plan_frame(desk.review)
+  }
+
+  fn press(outline: Outline, event: PointerEvent) {
+    // The drawing is fitted inside its box, so the tighter of the two sides sets its scale.
+    box = page.rect(".board .plan") else return
+    microns_per_pixel = 1000.0 * max(@frame.width / box.width, @frame.height / box.height)
+    @grab = Grab {
+      part: desk.part,
+      outline,
+      x: event.client_x,
+      y: event.client_y,
+      frame: @frame,
+      microns_per_pixel,
+    }
+
+    @drag.begin(desk.part, event.handle, on_handle: true)
+    event.stop_propagation()
+  }
+
+  fn follow() {
+    held = @grab else return
+    x = ((@drag.pointer.x - held.x) * held.microns_per_pixel).to_int() else return
+    y = ((held.y - @drag.pointer.y) * held.microns_per_pixel).to_int() else return
+    if held.outline.moved(Point { x, y }, step: drag_step) is some(moved) {
+      desk.drag_to(held.part, moved)
+    }
+  }
+
+  task cancel_on_escape {
+    run while @drag.is_lifted
+
+    await Window.wait_for_key("Escape")
+    desk.cancel_drag()
+    @drag.stop()
+  }
+
   <Plan
     joint={desk.joint}
     review={desk.review}
     shop={desk.shop}
-    frame={plan_frame(desk.review)}
+    frame={@frame}
     part={desk.part}
     bolt={desk.bolt?.number}
     on.part={desk.select_part(value)}
     on.bolt={desk.select_bolt(value)}
   >
     <PatternRings/>
+    if desk.joint.outline_of(desk.part) is some(outline) {
+      <Handle outline={outline} unit={@frame.unit()} on.pointerdown={press(outline, event)}/>
+    }
   </Plan>
+}
+
+// The handle is on a corner, where it can't cover a bolt.
+view Handle(outline: Outline, unit: F64, ...g) {
+  corner = dot(outline.rect().corners()[2])
+
+  <g class="handle" transform="translate({corner.x} {corner.y}) scale({unit * 0.18})" ...>
+    <title>"Drag to move this part"</title>
+    <circle r="10"/>
+    <path d="M-7 0h14M0 -7v14M-5 -2l-2 2 2 2M5 -2l2 2 -2 2M-2 -5l2 -2 2 2M-2 5l2 2 2 -2"/>
+  </g>
 }
 
 // Rings the holes of the pattern that's open in the form.

@@ -31,9 +31,10 @@ pub fn remove(edit joint: Joint, id: Int) {
   joint.obstructions.retain(it => it.id != id)
 }
 
-pub fn set_outline(edit joint: Joint, id: Int, outline: Outline) {
+pub fn with_outline(take joint: Joint, id: Int, outline: Outline) -> Joint {
   if edit joint.plate(id) is some(plate) { plate.outline = outline }
   if edit joint.obstruction(id) is some(obstruction) { obstruction.outline = outline }
+  joint
 }
 
 // A bolt's own fitting is kept with each of its holes, so it lasts as long as any of them does.
