@@ -25,3 +25,17 @@ test "the plan draws a plate and its holes where they were entered" {
   tab.click(css(".plan .steel[data-tint='3'] .leg"))
   expect tab.texts(css(".dimensions text")) == ["300", "80"]
 }
+
+test "every screen fits a phone" {
+  tab = open_tab("/")
+  tab.resize(360, 740)
+  for screen in ["Stack", "Shop tables", "Release sheet"] {
+    tab.click(screen)
+    expect not tab.overflows_horizontally(css("html"))
+  }
+}
+
+test "the page survives someone who presses anything" {
+  set_time_limit(120s)
+  open_tab("/").run_random_steps(150)
+}

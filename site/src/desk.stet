@@ -157,12 +157,18 @@ fn step_to(next: Version) {
 
 pub fn undo() {
   var earlier = copy @version
-  if @history.undo(edit earlier) { save(earlier) }
+  if @history.undo(edit earlier) { go_back_to(earlier) }
 }
 
 pub fn redo() {
   var later = copy @version
-  if @history.redo(edit later) { save(later) }
+  if @history.redo(edit later) { go_back_to(later) }
+}
+
+// The tables are every joint's, so they mustn't change out of sight.
+fn go_back_to(version: Version) {
+  if version.shop != @shop and @screen != :tables { toasts.show("That changed the shop's tables.") }
+  save(version)
 }
 
 // The signature is for what's on this screen. If another tab has just changed the joint, the

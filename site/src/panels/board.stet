@@ -35,7 +35,7 @@ pub view Board() {
         <label>"Turn" <input type="range" min="-180" max="180" value={edit @turn}/></label>
         <label>"Spread" <input type="range" min="0" max="300" value={edit @spread}/></label>
       } else {
-        <p class="hint">"Click a bolt or a part, and drag the handle to move it."</p>
+        <p class="hint wide-only">"Click a bolt or a part, and drag the handle to move it."</p>
       }
     </header>
     <tabs.Panel id="drawings">

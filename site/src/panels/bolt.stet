@@ -79,11 +79,15 @@ view Entry(measure: Mm, children: view(), ...div) {
 view Readings(bolt: Bolt) {
   readings = readings_of(bolt, desk.review.bolts, desk.review.solids, desk.shop)
   drilled = bolt.plies.count(ply => ply.hole?.size == bolt.size)
+  air = bolt.near_face() - bolt.far_face() - bolt.grip
 
   <dl class="readings">
-    <Verdict label="Plates drilled" passes={drilled == bolt.plies.size}>
+    <Verdict label="Plates drilled" passes={drilled == bolt.plies.size and drilled >= 2}>
       "{drilled} of {bolt.plies.size}"
     </Verdict>
+    if air != 0 {
+      <Verdict label="Gap in the stack" passes={false}>{figure(air)}</Verdict>
+    }
     for check in Check.all {
       tightest = readings.filter(it => it.check == check).min_by(it => it.slack())
       // The shank's room is only worth a line when there isn't enough of it.

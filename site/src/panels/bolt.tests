@@ -1,5 +1,5 @@
 import test_tabs { BrowserTab, css, open_tab }
-import ../helpers { enter, issues, open_cleared }
+import ../helpers { enter, issues, open_cleared, pick }
 
 with test_tabs
 
@@ -87,4 +87,10 @@ test "a thick stack shows its packing, and one too thick shows that nothing fits
   expect lines(tab, ".ledger").has("3 washers, 2 as packing: 9")
   enter(tab, "Thickness", "95")
   expect heading(tab) == "Bolt B1 M20, none in stock" and issues(tab).has("No stock length")
+}
+
+test "a bolt over a gap doesn't read as passing" {
+  tab = open_tab("/")
+  pick(tab, "Example: chord splice")
+  expect lines(tab, ".readings .fails") == ["Gap in the stack: 5"]
 }

@@ -139,6 +139,6 @@ view Listing<T: fields.Fields + Owned + Copy>(
 
   <section aria-label={label}>
     <h3>{label}</h3>
-    <data_table.Table table={@table} label={label} empty="None" cards={false}/>
+    <data_table.Table table={@table} label={label} empty="None" cards={columns.size > 3}/>
   </section>
 }

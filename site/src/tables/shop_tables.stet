@@ -52,12 +52,12 @@ view SizeTables() {
   live table =
     data_table.table(Entry.all.map(entry => Row { entry }), row => row.entry.name, @columns)
 
-  <data_table.Table table={@table} label="Limits and dimensions" cards={false}>
+  <data_table.Table table={@table} label="Limits and dimensions" cards={false} class="pin-first">
     view cell(row, field) {
       match BoltSize.from_name(field) {
         some(size) => <SizeEntry entry={row.entry} size={size}/>
         none => <span class="meaning">
-          <b>{row.entry.label}</b><small>{row.entry.meaning}</small>
+          <b>{row.entry.label}</b><small class="wide-only">{row.entry.meaning}</small>
         </span>
       }
     }

@@ -16,6 +16,7 @@ test "the joint is checked against the tables as they're changed" {
   set_entry(tab, "Edge distance, M20", "33.1")
   expect issues(tab) == ["Too near the edge", "Too near the edge"]
   tab.click("Undo")
+  expect tab.is_visible("That changed the shop's tables.")
   set_entry(tab, "Socket diameter, M16", "77")
   expect tab.texts(css(".issue p")) == [
     "Vertical V1's leg is 38 mm from the bolt's axis. The wrench needs 38.5 mm clear all round.",
