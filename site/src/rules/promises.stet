@@ -24,8 +24,8 @@ pub spec fn has_right_length(bolt: Bolt, shop: Shop) -> Bool {
   entries.stock.has(choice.length) and fits(entries, bolt.grip, washers, choice.length)
 }
 
-// The hole is the right size, on the bolt's axis, and far enough in from its plate's edges. Apart
-// from what the tolerance says, the bolt's shank is wholly inside it.
+// The hole is the right size, on the bolt's axis, and far enough in from its plate's edges. However
+// lax the tables are, the shank is wholly inside the hole, and the hole inside its plate.
 pub spec fn takes(hole: Hole, bolt: Bolt, shop: Shop) -> Bool {
   entries = shop.table_for(bolt.size)
   offset = distance(hole.at, bolt.at)
@@ -34,6 +34,8 @@ pub spec fn takes(hole: Hole, bolt: Bolt, shop: Shop) -> Bool {
     and offset.units * 2 <= entries.clearance.units
     and hole.margins.end >= entries.end_distance
     and hole.margins.side >= entries.edge_distance
+    and min(hole.margins.end, hole.margins.side).units * 2
+      >= bolt.size.diameter.units + entries.clearance.units
 }
 
 pub spec fn is_drilled_through(bolt: Bolt, joint: Joint, shop: Shop) -> Bool {

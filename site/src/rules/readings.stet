@@ -42,19 +42,22 @@ fn hole_readings(bolt: Bolt, plate: Int, hole: Hole, shop: Shop) -> List<Reading
   entries = shop.table_for(bolt.size)
   subject = Subject.part(plate)
   offset = distance(hole.at, bolt.at)
+
+  // Whatever the tables allow, a hole mustn't break out of its plate.
+  radius = shop.hole_diameter(bolt.size).div(2, :up)
   [
     Reading { check: :alignment, subject, measured: offset, limit: shop.most_offset(bolt.size) },
     Reading {
       check: :end_distance,
       subject,
       measured: hole.margins.end,
-      limit: entries.end_distance,
+      limit: max(entries.end_distance, radius),
     },
     Reading {
       check: :edge_distance,
       subject,
       measured: hole.margins.side,
-      limit: entries.edge_distance,
+      limit: max(entries.edge_distance, radius),
     },
   ]
 }

@@ -83,3 +83,16 @@ test "a plate can't run through an obstruction, but obstructions can overlap" {
   joint.obstructions = [Obstruction { ..block, gap: 10 }, Obstruction { ..block, id: 9, gap: 10 }]
   expect faults(joint) == []
 }
+
+test "lax tables don't pass a hole that breaks out, or a bolt that can't go through" {
+  var shop = Shop { ..typical_shop(), tolerance: 10 }
+  shop.m20.edge_distance = 1
+  var joint = lap_joint()
+  joint.plates[0].outline.width = 22
+  expect review(joint, shop).is_clear()
+  joint.plates[0].outline.width = 21.8
+  expect not review(joint, shop).is_clear()
+  joint = lap_joint()
+  joint.plates[0].outline.across = 1.1
+  expect not review(joint, shop).is_clear()
+}
