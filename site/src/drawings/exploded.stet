@@ -31,7 +31,7 @@ fn Camera.face(self, solid: Solid, level: Mm, tier: Int) -> List<Dot> {
 // obstruction moves with the outermost plates on its side.
 fn tier_of(part: Int, joint: Joint, layers: [Layer]) -> Int {
   if part == base_id { return 0 }
-  layer = layers.first_where(it => it.plate.id == part)
+  layer: read Layer? = layers.first_where(it => it.plate.id == part)
   side = layer?.side else joint.obstruction(part)?.side else Side.near
   seats = layers.filter(it => it.side == side and it.plate.id != base_id).map(seat_of)
   reached = if layer is some(own) { seats.filter(seat => seat <= seat_of(own)) } else { seats }
@@ -75,7 +75,7 @@ pub view Exploded(
   <svg
     class="drawing exploded"
     viewBox="{frame.left} {frame.top} {frame.width} {frame.height}"
-    role="group"
+    role="img"
     aria-label="The stack of joint {joint.mark}, pulled apart"
   >
     for i, piece in pieces key i {
@@ -124,6 +124,7 @@ view Block(piece: Piece, camera: Camera, ...g) {
 
   <g
     class="solid {solid.kind}"
+    role="presentation"
     data-tint={if solid.kind == :obstruction { none } else { tint_of(solid.owner) }}
     ...
   >
@@ -185,7 +186,7 @@ view Tag(bolt: Bolt, foot: Dot, lift: F64, ...g) {
   diameter = F64(bolt.size.diameter)
   centre = foot.moved(0.0, -diameter - lift)
 
-  <g class="stem tag" ...>
+  <g class="stem tag" role="presentation" ...>
     <polyline points={points([foot, centre])}/>
     <polygon points={points(hexagon(centre, diameter * 1.6))}/>
     <text x={centre.x} y={centre.y} font-size={diameter}>"{bolt.number}"</text>

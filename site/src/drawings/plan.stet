@@ -14,7 +14,8 @@ pub fn plan_frame(review: Review, aspect: F64 = 1.45) -> Frame {
   frame_round((corners + holes).map(dot), aspect)
 }
 
-// `part` and `bolt` are what's selected, if anything is.
+// `part` and `bolt` are what's selected, if anything is. A click on one is only a shortcut, since
+// the form and the bolt's panel can select them by the keyboard.
 pub view Plan(
   joint: Joint,
   review: Review,
@@ -31,7 +32,7 @@ pub view Plan(
   <svg
     class="drawing plan"
     viewBox="{frame.left} {frame.top} {frame.width} {frame.height}"
-    role="group"
+    role="img"
     aria-label="Plan of joint {joint.mark}"
     font-size={unit * 1.9}
   >
@@ -64,6 +65,7 @@ pub view Plan(
 view Steel(layer: Layer, on.click) {
   <g
     class="steel"
+    role="presentation"
     class.far={layer.side == :far}
     data-tint={tint_of(layer.plate.id)}
     on.click={on.click()}
@@ -79,7 +81,7 @@ view Steel(layer: Layer, on.click) {
 view Block(obstruction: Obstruction, on.click) {
   corners = obstruction.outline.rect().corners().map(dot)
 
-  <g class="block" class.far={obstruction.side == :far} on.click={on.click()}>
+  <g class="block" role="presentation" class.far={obstruction.side == :far} on.click={on.click()}>
     <title>{obstruction.name}</title>
     <polygon points={points(corners)}/>
     <polyline points={points([corners[0], corners[2], corners[1], corners[3]])}/>
@@ -110,7 +112,13 @@ view BoltMark(bolt: Bolt, is_faulty: Bool, socket: Mm?, on.click) {
   centre = dot(bolt.at)
   across_flats = F64(bolt.size.across_flats)
 
-  <g class="bolt" class.faulty={is_faulty} aria-label="Bolt {bolt.mark()}" on.click={on.click()}>
+  <g
+    class="bolt"
+    class.faulty={is_faulty}
+    role="presentation"
+    data-bolt={bolt.number}
+    on.click={on.click()}
+  >
     if socket is some(diameter) {
       <circle class="socket" cx={centre.x} cy={centre.y} r={F64(diameter) / 2.0}/>
     }

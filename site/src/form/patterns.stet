@@ -40,7 +40,9 @@ pub view Patterns(plate: Plate) {
         selected={desk.pattern}
         on.select={desk.select_pattern(value)}
       >
-        view label(i) { {plate.patterns.get(i).map(title_of) else ""} }
+        view label(i) {
+          if plate.patterns.get(i) is some(each) { {title_of(each)} }
+        }
       </tabs.Tabs>
       <tabs.Panel id="patterns">
         <PatternFields

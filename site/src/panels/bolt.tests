@@ -28,7 +28,7 @@ test "the ledger adds up just what the bolt passes through" {
     "Thread past the nut: 5",
     "Least length, mm: 62",
   ]
-  tab.click("Bolt B14")
+  tab.click(css("[data-bolt='14']"))
   expect heading(tab) == "Bolt B14 M16 × 45"
   expect lines(tab, ".ledger") == [
     "Vertical V1: 8",
@@ -71,7 +71,7 @@ test "the section draws the bolt to scale, and the way round that it goes" {
 
 test "washers on one bolt lengthen that bolt alone" {
   tab = open_cleared()
-  tab.click("Bolt B2")
+  tab.click(css("[data-bolt='2']"))
   tab.type(css(".own-fitting [aria-label='Head washers']"), "2")
   expect heading(tab) == "Bolt B2 M20 × 70"
   tab.click("Previous bolt")
