@@ -1,6 +1,10 @@
-import ./joint { Spot }
+import ./geometry { Outline }
+import ./joint { Fitting, Pattern, Plate, Spot, is_well_formed }
+import ./issues { explain, issues_of }
+import ./remedies { remedy_for }
 import ./samples { lap_joint }
-import ./shop { typical_shop }
+import ./shop { WasherCount, typical_shop }
+import ./units { Angle, Mm }
 
 fn signature() -> Signature {
   Signature { by: "Ines", on: time.Date.of(2027, 1, 9) else panic("that's a date") }
@@ -32,4 +36,83 @@ test "a missing hole blocks release, even if a file says that it was signed" {
   expect not releases.sign(joint, shop, signature())
   forged = Releases { signatures: [signature()], latest: Checked { joint, shop } }
   expect sheet_for(joint, shop, forged).status == :held
+}
+
+type Bay = Int where 0 <= it <= 4
+type Gauge = Int where 3 <= it <= 30
+
+// A strip covers the bays from one to another, and has a hole in the middle of each.
+data Strip { from: Bay, to: Bay, thickness: Gauge }
+
+fn Strip.covers(self, bay: Int) -> Bool { min(@from, @to) <= bay <= max(@from, @to) }
+
+fn Strip.plate(self, id: Int, angle: Angle) -> Plate {
+  (first, bays) = (min(@from, @to), (@to - @from).abs() + 1)
+  Plate {
+    id,
+    name: "",
+    thickness: Mm(@thickness),
+    outline: Outline { length: Mm(bays * 100), width: 90, angle, along: Mm(first * 100) },
+    patterns: [Pattern { along: 50, rows: bays, pitch: 100 }],
+  }
+}
+
+// Tries every packing and every M20 in stock, in whole millimetres.
+fn model_length(grip: Int, washers: Int) -> Mm? {
+  for packing in 0..=2 {
+    for length in [45, 50, 55, 60, 65, 70, 80, 90, 100, 120, 140] {
+      past_the_washers = length - grip - 3 * (washers + packing)
+      if 18 + 5 <= past_the_washers <= 36 { return Mm(length) }
+    }
+  }
+
+  none
+}
+
+// Three strips lie on one side of a base plate, so a bay is solid just when each strip over it lies
+// on the one before. The model stacks them bay by bay, and has no geometry.
+test "strips at any angle agree with a plain model" (
+  strips: [Strip; 3],
+  angle: Angle,
+  is_near: Bool,
+  washers: WasherCount,
+) {
+  stack = [Strip { from: 0, to: 4, thickness: 12 }, strips[0], strips[1], strips[2]]
+  var tops = [0; 5], grips = [0; 5], plies = [0; 5]
+  for strip in stack {
+    bays = [0, 1, 2, 3, 4].filter(bay => strip.covers(bay))
+    seat = bays.map(bay => tops[bay]).max() else 0
+    for bay in bays {
+      tops[bay] = seat + strip.thickness
+      grips[bay] += strip.thickness
+      plies[bay] += 1
+    }
+  }
+
+  var plates = List.filled_by(4, id => stack[id].plate(id, angle))
+  if is_near { plates.reverse() }
+  joint = Joint { mark: "", plates, fitting: Fitting { nut_washers: washers } }
+  sheet = sheet_for(joint, typical_shop(), Releases {})
+  lengths = grips.map(grip => model_length(grip, washers))
+  is_sound = tops == grips and plies.all(count => count >= 2) and lengths.all(it => it is not none)
+  expect sheet.review.bolts.map(bolt => bolt.grip) == grips.map(grip => Mm(grip))
+  expect sheet.review.bolts.map(bolt => bolt.choice.map(it => Mm.units(it.length.units))) == lengths
+  expect (sheet.status == :ready) == is_sound
+}
+
+test "any joint that could be entered is reviewed and explained, under any tables" (
+  plates: List<Plate>,
+  shop: Shop,
+) {
+  joint = Joint {
+    mark: "",
+    plates: List.filled_by(min(plates.size, 4), id => Plate { ..plates[id], id }),
+  }
+
+  if not is_well_formed(joint) { return }
+  sheet = sheet_for(joint, shop, Releases {})
+  for i, issue in issues_of(sheet.review.findings) {
+    expect not explain(issue.fault, joint).is_empty()
+    if i < 2 { _ = remedy_for(issue, joint, sheet.review, shop) }
+  }
 }
