@@ -113,7 +113,7 @@ h1, h2, h3, p { margin: 0 }
     height: 100%;
     grid-template:
       "form board checks" minmax(0, 1fr)
-      "form bolt bolt" auto / 22.5rem minmax(0, 1fr) 21rem;
+      "form bolt bolt" fit-content(45%) / 22.5rem minmax(0, 1fr) 21rem;
   }
 
   .workbench > * { overflow: auto }

@@ -1,8 +1,9 @@
 // The stack seen from an angle and pulled apart, with the near side on top. Each bolt is a line
 // through the holes that it has to pass.
 import ../rules/bolts { Bolt }
-import ../rules/geometry { Point, distance }
+import ../rules/geometry { Point }
 import ../rules/joint { Joint, Side, base_id }
+import ../rules/readings { is_misaligned }
 import ../rules/review { Review }
 import ../rules/shop { Shop }
 import ../rules/stack { Layer, Solid }
@@ -160,7 +161,7 @@ view Stem(
   ply = bolt.plies[position]
   foot = camera.project(bolt.at, ply.high(), tier)
   radius = F64(bolt.size.diameter)
-  is_out = ply.hole is some(hole) and distance(hole.at, bolt.at) > shop.most_offset(bolt.size)
+  is_out = is_misaligned(ply, bolt, shop)
 
   <g class="stem" ...>
     if ply.hole is none or is_out {

@@ -1,6 +1,7 @@
 .ply .steel { fill: color-mix(in srgb, var(--tint) 55%, var(--paper)); stroke: var(--tint) }
 .ply .hole { fill: var(--paper); stroke: var(--tint) }
 .undrilled { fill: var(--fault); stroke: var(--fault) }
+.misaligned { fill: var(--fault); fill-opacity: 0.45; stroke: var(--fault) }
 .nearby { fill: var(--tint, var(--obstruction)); fill-opacity: 0.3; stroke: var(--tint, var(--obstruction)) }
 
 .room { --color: var(--ink) }

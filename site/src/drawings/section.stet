@@ -3,7 +3,8 @@
 import ../rules/bolts { Bolt, Ply }
 import ../rules/geometry { distance }
 import ../rules/readings {
-  Envelope, entry_envelope, is_blocked, is_ply, length_of, spanner_envelope, wrench_envelope,
+  Envelope, entry_envelope, is_blocked, is_misaligned, is_ply, length_of, spanner_envelope,
+  wrench_envelope,
 }
 import ../rules/shop { Shop }
 import ../rules/stack { Solid }
@@ -44,6 +45,8 @@ pub view Section(bolt: Bolt, solids: [Solid], shop: Shop) {
     for ply in bolt.plies key ply.plate {
       if ply.hole is none {
         <Band class="undrilled" from={ply.low} to={ply.high()} diameter={bolt.size.diameter}/>
+      } else if is_misaligned(ply, bolt, shop) {
+        <Band class="misaligned" from={ply.low} to={ply.high()} diameter={bolt.size.diameter}/>
       }
     }
     <text class="note" x={x_of(bolt.near_face() + bolt.far_face()) / 2.0} y={-reach * 1.25}>

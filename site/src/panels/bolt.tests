@@ -56,6 +56,9 @@ test "the readings are the tightest of each kind" {
   tab.click("B17")
   expect lines(tab, ".readings .fails") == ["Plates drilled: 2 of 3"]
   expect extent(tab, ".undrilled") == ["-12", "12"]
+  tab.click("B11–B13")
+  expect lines(tab, ".readings .fails") == ["Hole offset: 3 max 1"]
+  expect extent(tab, ".misaligned") == ["-20", "8"]
 }
 
 test "the section draws the bolt to scale, and the way round that it goes" {

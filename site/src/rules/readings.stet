@@ -62,6 +62,11 @@ fn hole_readings(bolt: Bolt, plate: Int, hole: Hole, shop: Shop) -> List<Reading
   ]
 }
 
+pub fn is_misaligned(ply: Ply, bolt: Bolt, shop: Shop) -> Bool {
+  hole = ply.hole else return false
+  hole_readings(bolt, ply.plate, hole, shop).any(it => it.check == :alignment and not it.passes())
+}
+
 // The tightest of the distances to the other bolts, or none for a bolt by itself.
 fn spacing_reading(bolt: Bolt, bolts: [Bolt], shop: Shop) -> Reading? {
   claim (result?.passes() else true) == promises.is_spaced(bolt, bolts, shop)

@@ -25,7 +25,8 @@ figcaption { text-align: center }
 #bag-list :global(:is(th, td):first-child) { width: 3.5rem; padding-inline-end: 1.25rem; font-weight: 700 }
 
 @media print {
-  .paper { display: block; padding: 0; border: 0; box-shadow: none }
+  .paper { display: block; padding: 0.6rem; border: 0; box-shadow: none }
   .paper > * + * { margin-top: 0.9rem }
+  .paper > .tally { margin-top: 0.4rem }
   #bag-list { break-before: page }
 }
