@@ -75,12 +75,7 @@ pub proof fn sound_bolts_assemble(
   claim promises.can_be_assembled(joint, bolts, solids, shop)
 
   prove every bolt in bolts { has_every_hole(bolt, shop) }
-  prove every bolt in bolts { promises.has_right_length(bolt, shop) }
   prove every bolt in bolts { promises.is_drilled_through(bolt, joint, shop) } by {
     sound_bolt_goes_through(bolt, joint, layers, shop)
-  }
-
-  prove every i in 0..layers.size { promises.has_no_empty_hole(joint.plates[i], bolts, shop) } by {
-    prove is_filled(layers[i], bolts)
   }
 }

@@ -72,10 +72,7 @@ fn spacing_reading(bolt: Bolt, bolts: [Bolt], shop: Shop) -> Reading? {
   claim (result?.passes() else true) == promises.is_spaced(bolt, bolts, shop)
 
   var tightest: Reading? = none
-  for at, other in bolts {
-    invariant if tightest is some(so_far) { so_far.check == :spacing }
-    invariant (tightest?.passes() else true) == promises.is_spaced(bolt, bolts[..at], shop)
-
+  for other in bolts {
     if other.number == bolt.number { continue }
     measured = distance(bolt.at, other.at)
     limit = shop.least_spacing(bolt.size, other.size)

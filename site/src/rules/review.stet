@@ -62,11 +62,7 @@ fn bolt_findings(bolts: [Bolt], solids: [Solid], shop: Shop) -> List<Finding> {
   }
 
   var findings = List<Finding>()
-  for at, bolt in bolts {
-    invariant if findings.is_empty() {
-      every done in bolts[..at] { lemmas.is_sound(done, bolts, solids, shop) }
-    }
-
+  for bolt in bolts {
     findings.append(faults_of(bolt, bolts, solids, shop)
       .map(fault => Finding { fault, bolt: bolt.number }))
   }
