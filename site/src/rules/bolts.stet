@@ -3,6 +3,7 @@
 import ./geometry { Point, distance }
 import ./joint { Fitting, base_id }
 import ./length { Choice, choose }
+import ./promises { are_numbered }
 import ./shop { BoltSize, Shop }
 import ./stack { Hole, Layer }
 import ./units { Mm, figure }
@@ -51,6 +52,7 @@ pub spec fn is_made_up(bolt: Bolt, layers: [Layer], shop: Shop) -> Bool {
 
 pub fn find_bolts(layers: [Layer], usual: Fitting, shop: Shop) -> List<Bolt> {
   claim every bolt in result { is_made_up(bolt, layers, shop) }
+  claim are_numbered(result)
 
   var bolts = List<Bolt>()
   for hole in leading_holes(layers) {
@@ -80,7 +82,7 @@ fn is_meant_for(hole: Hole, axis: Point, size: BoltSize) -> Bool {
 }
 
 fn bolt_through(leader: Hole, number: Int, layers: [Layer], usual: Fitting, shop: Shop) -> Bolt {
-  claim is_made_up(result, layers, shop)
+  claim is_made_up(result, layers, shop) and result.number == number
 
   Hole { at, size, .. } = leader
   passed = layers.filter(layer => layer.rect.covers(at))

@@ -59,6 +59,11 @@ pub spec fn clamps_solid_steel(bolt: Bolt) -> Bool {
   }
 }
 
+// No two bolts share a number, so the spacing below also means that no hole is counted twice.
+pub spec fn are_numbered(bolts: [Bolt]) -> Bool {
+  every i in 0..bolts.size { bolts[i].number == i + 1 }
+}
+
 pub spec fn is_spaced(bolt: Bolt, bolts: [Bolt], shop: Shop) -> Bool {
   every other in bolts {
     other.number == bolt.number
@@ -72,21 +77,11 @@ pub spec fn can_be_reached(bolt: Bolt, solids: [Solid], shop: Shop) -> Bool {
   (size, entries) = (bolt.size, shop.table_for(bolt.size))
   is_nut_near = bolt.fitting.nut_side == :near
   choice = bolt.choice else return true
+  head = size.head_height.units
+  whole_bolt = choice.length.units + head
   has_room(bolt, solids, is_nut_near, entries.socket_diameter.units, entries.wrench_length.units)
-    and has_room(
-      bolt,
-      solids,
-      not is_nut_near,
-      entries.spanner_diameter.units,
-      size.head_height.units,
-    )
-    and has_room(
-      bolt,
-      solids,
-      not is_nut_near,
-      size.washer_diameter.units,
-      choice.length.units + size.head_height.units,
-    )
+    and has_room(bolt, solids, not is_nut_near, entries.spanner_diameter.units, head)
+    and has_room(bolt, solids, not is_nut_near, size.washer_diameter.units, whole_bolt)
 }
 
 // A cylinder that stands on one of the bolt's faces is free. Its measures are in tenths.
@@ -114,6 +109,7 @@ pub spec fn is_free(bolt: Bolt, solids: [Solid], diameter: Int, low: Int, high: 
 
 pub spec fn can_be_assembled(joint: Joint, bolts: [Bolt], solids: [Solid], shop: Shop) -> Bool {
   bolts.size > 0
+    and are_numbered(bolts)
     and (every plate in joint.plates { has_no_empty_hole(plate, bolts, shop) })
     and every bolt in bolts {
       has_true_grip(bolt, joint)
