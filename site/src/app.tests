@@ -13,6 +13,7 @@ test "the first visit shows a joint that's held, and says why" {
 test "the plan has every bolt, and marks just the faulty ones" {
   tab = open_tab("/")
   expect tab.count(css(".plan .bolt")) == 17
+  expect tab.attribute(css("[data-bolt='4'] .socket"), "r") == "27"
   expect tab.texts(css(".plan .bolt.faulty")) == ["4", "5", "11", "12", "13", "17"]
 }
 

@@ -25,6 +25,9 @@ test "the splice is cleared by a packer" {
   pick(tab, "Example: chord splice")
   tab.click("Add a 5 mm packer")
   tab.click("Release sheet")
+  through = "Near cover (12) + Right chord (20) + Packer (5) + Far cover (12)"
+  expect rows(tab, "Bolt schedule")[1]
+    == "B7–B12 | 6 | M24 × 90 | {through} | 49 | 1 | 1 | Near side"
   expect rows(tab, "For the joint")
     == ["12 | Bolt M24 × 90, grade 10.9 | B1–B12", "12 | Nut M24 | ", "24 | Washer M24 | "]
 }

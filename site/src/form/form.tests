@@ -95,3 +95,28 @@ test "a joint that's full refuses another part" {
   expect tab.count(css(".part")) == 30
   expect tab.is_visible("A joint can have 30 parts and 800 holes at most.")
 }
+
+test "an obstruction's side, stand-off and depth place it in the section" {
+  tab = open_tab("/")
+  tab.click("B4–B5")
+  tab.click("Edit Tie beam flange")
+  tab.type("Side", "Far side")
+  for (label, text) in [("Stand-off", "30"), ("Depth", "25"), ("Offset along", "95")] {
+    enter(tab, label, text)
+  }
+
+  // It starts 20 mm from the bolt's axis, which is at 0 in the section.
+  shape = ["x", "width", "y", "height"].map(
+    name => tab.attribute(css(".nearby"), name)?.to_float() else 0.0
+  )
+  expect shape[..2] == [30.0, 25.0] and (shape[2] + shape[3]).round() == -20.0
+}
+
+test "a channel has a leg along each side" {
+  tab = open_cleared()
+  tab.click("Edit Chord near")
+  tab.type("Section", "Channel")
+  expect tab.count(css(".steel[data-tint='4'] .leg")) == 2
+  expect tab.texts(css(".issue p"))
+    .has("Chord near's leg is 21 mm from the bolt's axis. The wrench needs 27 mm clear all round.")
+}

@@ -88,6 +88,7 @@ test "a thick stack shows its packing, and one too thick shows that nothing fits
   enter(tab, "Thickness", "51")
   expect heading(tab) == "Bolt B1 M20 × 120"
   expect lines(tab, ".ledger").has("3 washers, 2 as packing: 9")
+  expect tab.count(css(".section .washer")) == 3
   enter(tab, "Thickness", "95")
   expect heading(tab) == "Bolt B1 M20, none in stock" and issues(tab).has("No stock length")
 }
@@ -96,4 +97,15 @@ test "a bolt over a gap doesn't read as passing" {
   tab = open_tab("/")
   pick(tab, "Example: chord splice")
   expect lines(tab, ".readings .fails") == ["Gap in the stack: 5"]
+}
+
+test "a bolt that's set back to the joint's washers follows those again" {
+  tab = open_cleared()
+  for count in ["2", "1"] {
+    tab.type(css(".own-fitting [aria-label='Nut washers']"), count)
+  }
+
+  tab.click("Mark, bolt grade and washers")
+  tab.type(css("details [aria-label='Nut washers']"), "3")
+  expect lines(tab, ".ledger").has("3 washers: 9")
 }

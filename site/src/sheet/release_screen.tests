@@ -41,6 +41,7 @@ test "a change takes the stamp off, until it's undone or released in its turn" {
   enter(tab, "Spares", "10")
   release(tab, 2)
   expect tab.texts(css(".revisions b")) == ["Rev 1", "Rev 2"]
+  expect tab.texts(css(".stamp span")).map(line => line.first_bytes(5)) == ["Rev 2", "Rev 2"]
 }
 
 test "a joint that another tab has spoiled can't be released from this one" {

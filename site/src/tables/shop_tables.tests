@@ -14,7 +14,10 @@ test "the joint is checked against the tables as they're changed" {
   set_entry(tab, "Edge distance, M20", "33")
   expect issues(tab).is_empty()
   set_entry(tab, "Edge distance, M20", "33.1")
-  expect issues(tab) == ["Too near the edge", "Too near the edge"]
+  expect tab.texts(css(".issue p")) == [
+    "The hole is 33 mm from the edge of Chord near. The least allowed is 33.1.",
+    "The hole is 33 mm from the edge of Chord far. The least allowed is 33.1.",
+  ]
   tab.click("Undo")
   expect tab.is_visible("That changed the shop's tables.")
   set_entry(tab, "Socket diameter, M16", "77")
