@@ -19,10 +19,15 @@ figcaption { text-align: center }
 .legend .swatch { margin-inline-end: 0.3rem; print-color-adjust: exact }
 .tally { margin-top: -0.5rem; font-weight: 700 }
 
-.paper :global(:is(th, td)) { height: auto; padding: 0.35rem 0.5rem; font-size: 0.85rem; white-space: normal }
+.paper :global(:is(th, td)) { font-size: 0.85rem }
 .paper :global(table) { --row-background: white }
-#release-sheet :global(td:is(:nth-child(3), :last-child)) { white-space: nowrap }
 #bag-list :global(:is(th, td):first-child) { width: 3.5rem; padding-inline-end: 1.25rem; font-weight: 700 }
+
+/* On a narrow screen the schedule's rows are cards, which have a layout of their own. */
+@media print, (min-width: 900px) {
+  .paper :global(:is(th, td)) { height: auto; padding: 0.35rem 0.5rem; white-space: normal }
+  #release-sheet :global(td:is(:nth-child(3), :last-child)) { white-space: nowrap }
+}
 
 @media print {
   .paper { display: block; padding: 0.6rem; border: 0; box-shadow: none }
