@@ -29,6 +29,16 @@ test "a file that was changed after its release is checked like any other joint"
   expect other.texts(css(".stamp strong")) == ["Held", "Held"]
 }
 
+test "a file whose signatures were taken out isn't released" {
+  (start, rest) = saved_release().cut_text(`"signatures":[`)
+  (_, end) = (rest else panic("the file has its signatures")).cut(']')
+  other = open_tab("/", browser: "other")
+  open_text(other, "{start}\"signatures\":[]{end else ""}")
+  other.click("Release sheet")
+  expect other.texts(css(".stamp strong")) == ["Unsigned", "Unsigned"]
+  expect other.is_visible("Release as Rev 1") and not other.is_visible("Bag list as CSV")
+}
+
 test "a file that isn't a usable joint changes nothing" {
   text = saved_release()
   other = open_tab("/", browser: "other")

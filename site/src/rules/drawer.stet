@@ -2,7 +2,7 @@
 import json { Json }
 import ./examples { blank_joint, truss_node }
 import ./joint { Joint, Name, WellFormed }
-import ./release { Releases, Signature }
+import ./release { Checked, Releases, Signature }
 import ./shop { Shop, typical_shop }
 
 pub data Folder { key id: Int, joint: WellFormed, releases: Releases = Releases {} }
@@ -32,6 +32,17 @@ pub fn Drawer.set_joint(edit self, id: Int, joint: WellFormed) {
 }
 
 pub fn Drawer.sign(edit self, id: Int, joint: Joint, shop: Shop, signature: Signature) {
+  // A folder either stays as it was, or is the one that's named and records just what was signed.
+  claim @shop == old @shop and @folders.size == old @folders.size
+  claim every at, before in old @folders {
+    signed = @folders[at].releases
+    @folders[at] == before
+      or (@folders[at] == Folder { id, joint: before.joint, releases: signed }
+        and before.id == id
+        and signed.signatures == before.releases.signatures + [signature]
+        and signed.latest == Checked { joint, shop })
+  }
+
   if @position_of(id) is some(at) { _ = @folders[at].releases.sign(joint, shop, signature) }
 }
 

@@ -30,7 +30,10 @@ pub fn sheet_for(joint: Joint, shop: Shop, releases: Releases) -> Sheet {
   }
 
   claim (result.status == :held) == not result.review.is_clear()
-  claim if result.status == :released { releases.latest == Checked { joint, shop } }
+  claim (result.status == :released)
+    == (result.review.is_clear()
+      and releases.signatures.size > 0
+      and releases.latest == Checked { joint, shop })
   claim matches(result.bag.needed, result.review.bolts)
   claim if result.status != :held { bolt_count(result.bag.needed) == result.review.bolts.size }
 
@@ -52,10 +55,12 @@ pub fn sheet_for(joint: Joint, shop: Shop, releases: Releases) -> Sheet {
 pub fn Releases.sign(edit self, joint: Joint, shop: Shop, signature: Signature) -> Bool {
   claim result == (sheet_for(joint, shop, old self).status == :ready)
   claim if result {
-    @signatures == old @signatures + [signature]
+    @signatures == old @signatures + [signature] and @latest == Checked { joint, shop }
   } else {
     identical(self, old self)
   }
+
+  claim if result { sheet_for(joint, shop, self).status == :released }
 
   if sheet_for(joint, shop, self).status != :ready { return false }
   @signatures.push(signature)

@@ -38,6 +38,29 @@ test "a missing hole blocks release, even if a file says that it was signed" {
   expect sheet_for(joint, shop, forged).status == :held
 }
 
+test "a release takes both a signature and a record of what was signed" {
+  (joint, shop) = (lap_joint(), typical_shop())
+  for partial in [
+    Releases { latest: Checked { joint, shop } },
+    Releases { signatures: [signature()] },
+  ] {
+    var releases = copy partial
+    expect sheet_for(joint, shop, releases).status == :ready
+    expect releases.sign(joint, shop, signature())
+    expect releases.latest == Checked { joint, shop }
+    expect sheet_for(joint, shop, releases).status == :released
+  }
+}
+
+test "a new revision takes the stamp off the one before" {
+  (first, shop) = (lap_joint(), typical_shop())
+  second = Joint { ..first, grade: :g10_9 }
+  var releases = Releases {}
+  expect releases.sign(first, shop, signature()) and releases.sign(second, shop, signature())
+  expect [first, second].map(joint => sheet_for(joint, shop, releases).status)
+    == [:ready, :released]
+}
+
 type Bay = Int where 0 <= it <= 4
 type Gauge = Int where 3 <= it <= 30
 
