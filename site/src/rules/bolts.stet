@@ -1,9 +1,10 @@
 // Finds a joint's bolts. Nobody enters those: there's one wherever any plate has a hole, and it has
 // to pass through every plate that lies over that point, drilled or not.
+import ./entered { has_entered_fitting, has_true_plies, is_ply_of }
 import ./geometry { Point, distance }
 import ./joint { Fitting, base_id }
 import ./length { Choice, choose }
-import ./promises { are_numbered }
+import ./promises { are_numbered, has_best_length }
 import ./shop { BoltSize, Shop }
 import ./stack { Hole, Layer }
 import ./units { Mm, figure }
@@ -52,6 +53,12 @@ pub spec fn is_made_up(bolt: Bolt, layers: [Layer], shop: Shop) -> Bool {
 
 pub fn find_bolts(layers: [Layer], usual: Fitting, shop: Shop) -> List<Bolt> {
   claim every bolt in result { is_made_up(bolt, layers, shop) }
+  claim every bolt in result {
+    has_true_plies(bolt, layers)
+      and has_entered_fitting(bolt, usual)
+      and has_best_length(bolt, shop)
+  }
+
   claim are_numbered(result)
 
   var bolts = List<Bolt>()
@@ -83,6 +90,8 @@ fn is_meant_for(hole: Hole, axis: Point, size: BoltSize) -> Bool {
 
 fn bolt_through(leader: Hole, number: Int, layers: [Layer], usual: Fitting, shop: Shop) -> Bolt {
   claim is_made_up(result, layers, shop) and result.number == number
+  claim has_true_plies(result, layers) and has_entered_fitting(result, usual)
+  claim has_best_length(result, shop)
 
   Hole { at, size, .. } = leader
   passed = layers.filter(layer => layer.rect.covers(at))
@@ -95,7 +104,7 @@ fn bolt_through(leader: Hole, number: Int, layers: [Layer], usual: Fitting, shop
 }
 
 pub fn ply_at(layer: Layer, axis: Point, size: BoltSize) -> Ply {
-  claim if result.hole is some(hole) { layer.holes.has(hole) }
+  claim is_ply_of(result, layer, axis, size)
 
   candidates = layer.holes.filter(hole => is_meant_for(hole, axis, size))
   hole = candidates.min_by(hole => distance(hole.at, axis))

@@ -41,3 +41,28 @@ test "a bolt's own washers lengthen that bolt alone" {
   expect bolts_of(joint).map(bolt => (bolt.washers(), bolt.choice?.length else 0))
     == [(1, 50), (4, 60)]
 }
+
+test "the joint's washers and direction go to every bolt that has none of its own" {
+  var joint = Joint {
+    ..lap_joint(),
+    fitting: Fitting { nut_side: :far, head_washers: 3, nut_washers: 2 },
+  }
+
+  bare = Fitting { nut_washers: 0 }
+  joint.plates[1].patterns[0].fittings = [
+    OwnFitting { spot: Spot { row: 0, line: 0 }, fitting: bare },
+  ]
+  expect bolts_of(joint).map(bolt => (bolt.fitting, bolt.choice?.length else 0))
+    == [(bare, 45), (joint.fitting, 60)]
+}
+
+test "where a bolt's holes disagree about its washers, the nearest to the near side counts" {
+  var joint = lap_joint()
+  for position, head_washers in [2, 4] {
+    joint.plates[position].patterns[0].fittings = [
+      OwnFitting { spot: Spot { row: 0, line: 0 }, fitting: Fitting { head_washers } },
+    ]
+  }
+
+  expect bolts_of(joint).map(bolt => bolt.fitting.head_washers) == [2, 0]
+}

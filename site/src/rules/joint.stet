@@ -112,7 +112,28 @@ pub data Joint {
 pub Joint is Json
 
 pub fn Pattern.spots(self) -> List<Spot> {
-  List.filled_by(@rows * @lines, i => Spot { row: i / @lines, line: i % @lines })
+  claim every spot: Spot {
+    result.has(spot) == (0 <= spot.row < @rows and 0 <= spot.line < @lines)
+  }
+
+  var spots = List<Spot>()
+  for row in 0..@rows {
+    invariant every spot: Spot {
+      spots.has(spot) == (0 <= spot.row < row and 0 <= spot.line < @lines)
+    }
+
+    for line in 0..@lines {
+      invariant every spot: Spot {
+        spots.has(spot)
+          == (0 <= spot.row < row and 0 <= spot.line < @lines
+            or spot.row == row and 0 <= spot.line < line)
+      }
+
+      spots.push(Spot { row, line })
+    }
+  }
+
+  spots
 }
 
 pub fn Pattern.is_drilled(self, spot: Spot) -> Bool { not @undrilled.has(spot) }

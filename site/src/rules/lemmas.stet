@@ -1,9 +1,10 @@
 // The steps from "no fault was found" to the promises. A reader can skip these.
 import ./bolts { Bolt, is_made_up, ply_at }
+import ./entered { is_laid_out }
 import ./joint { Joint, Plate }
 import ./promises
 import ./shop { Shop }
-import ./stack { Layer, Solid, holes_in }
+import ./stack { Layer, Solid }
 
 // What's known of a bolt that has no faults.
 pub spec fn is_sound(bolt: Bolt, bolts: [Bolt], solids: [Solid], shop: Shop) -> Bool {
@@ -24,14 +25,6 @@ pub spec fn is_filled(layer: Layer, bolts: [Bolt]) -> Bool {
     any bolt in bolts {
       any ply in bolt.plies { ply.hole == hole }
     }
-  }
-}
-
-spec fn is_laid_out(layers: [Layer], plates: [Plate]) -> Bool {
-  layers.size == plates.size and every i in 0..plates.size {
-    layers[i].plate == plates[i]
-      and layers[i].rect == plates[i].outline.rect()
-      and layers[i].holes == holes_in(plates[i])
   }
 }
 

@@ -24,6 +24,22 @@ pub spec fn has_right_length(bolt: Bolt, shop: Shop) -> Bool {
   entries.stock.has(choice.length) and fits(entries, bolt.grip, washers, choice.length)
 }
 
+// No length in stock fits with fewer packing washers, and no shorter one with as few. A bolt only
+// goes without a length if none fits with the packing that the shop allows.
+pub spec fn has_best_length(bolt: Bolt, shop: Shop) -> Bool {
+  opaque
+  entries = shop.table_for(bolt.size)
+  washers = bolt.fitting.head_washers + bolt.fitting.nut_washers
+  (bolt.choice?.packing else 0) <= shop.most_packing and every packing in 0..=shop.most_packing {
+    every length in entries.stock {
+      if fits(entries, bolt.grip, washers + packing, length) {
+        bolt.choice is some(choice)
+          and (choice.packing < packing or (choice.packing == packing and choice.length <= length))
+      }
+    }
+  }
+}
+
 // The hole is the right size, on the bolt's axis, and far enough in from its plate's edges. However
 // lax the tables are, the shank is wholly inside the hole, and the hole inside its plate.
 pub spec fn takes(hole: Hole, bolt: Bolt, shop: Shop) -> Bool {

@@ -3,8 +3,9 @@
 import json { Json }
 import time
 import ./bag { Bag, bolt_count, matches, pack }
+import ./entered { is_true_to }
 import ./joint { Joint, Name }
-import ./promises { can_be_assembled }
+import ./promises { can_be_assembled, has_best_length, has_true_grip }
 import ./review { Review, review }
 import ./shop { Shop }
 
@@ -25,6 +26,11 @@ pub data Sheet { review: Review, bag: Bag, status: Status }
 // Every sheet comes from here. The joint is checked afresh, even if it has a release, since that
 // may have come from a file.
 pub fn sheet_for(joint: Joint, shop: Shop, releases: Releases) -> Sheet {
+  claim is_true_to(result.review, joint)
+  claim every bolt in result.review.bolts {
+    has_true_grip(bolt, joint) and has_best_length(bolt, shop)
+  }
+
   claim if result.status != :held {
     can_be_assembled(joint, result.review.bolts, result.review.solids, shop)
   }

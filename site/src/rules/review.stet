@@ -1,5 +1,6 @@
 // Works a joint out, and lists everything that would stop it from being assembled.
 import ./bolts { Bolt, Ply, find_bolts }
+import ./entered
 import ./joint { Joint }
 import ./lemmas
 import ./promises
@@ -35,7 +36,11 @@ pub fn Review.is_clear(self) -> Bool { @findings.is_empty() }
 pub fn Review.is_faulty(self, bolt: Bolt) -> Bool { @findings.any(it => it.bolt == bolt.number) }
 
 pub fn review(joint: Joint, shop: Shop) -> Review {
-  claim every bolt in result.bolts { promises.has_true_grip(bolt, joint) }
+  claim entered.is_true_to(result, joint)
+  claim every bolt in result.bolts {
+    promises.has_true_grip(bolt, joint) and promises.has_best_length(bolt, shop)
+  }
+
   claim if result.is_clear() {
     promises.can_be_assembled(joint, result.bolts, result.solids, shop)
   }

@@ -1,5 +1,6 @@
 // Places a joint's plates and holes in space. Levels are measured toward the near side, from the
 // far face of the base plate.
+import ./entered
 import ./geometry { Margins, Point, Rect, point }
 import ./joint { Fitting, Joint, Obstruction, Pattern, Plate, Side, Spot, base_id }
 import ./shop { BoltSize }
@@ -20,12 +21,7 @@ pub data Layer { plate: Plate, rect: Rect, holes: List<Hole>, low: Mm, side: Sid
 pub fn Layer.high(self) -> Mm { @low + @plate.thickness }
 
 pub fn lay_out(plates: [Plate]) -> List<Layer> {
-  claim result.size == plates.size
-  claim every i in 0..plates.size {
-    result[i].plate == plates[i]
-      and result[i].rect == plates[i].outline.rect()
-      and result[i].holes == holes_in(plates[i])
-  }
+  claim entered.is_laid_out(result, plates)
 
   base = base_position(plates)
   lows = levels(plates, base)
@@ -67,9 +63,20 @@ fn levels(plates: [Plate], base: Size) -> List<Mm> {
 }
 
 pub fn holes_in(plate: Plate) -> List<Hole> {
+  claim entered.are_the_holes(result, plate)
+
   var holes = List<Hole>()
   for index, pattern in plate.patterns {
-    for spot in pattern.spots() {
+    invariant every done in 0..index { entered.has_each_spot(holes, done, plate.patterns[done]) }
+
+    spots = pattern.spots()
+    for at, spot in spots {
+      invariant every done in 0..index { entered.has_each_spot(holes, done, plate.patterns[done]) }
+      invariant every done in spots[..at] {
+        pattern.undrilled.has(done)
+          or any hole in holes { hole.pattern == index and hole.spot == done }
+      }
+
       if not pattern.is_drilled(spot) { continue }
       local = place_of(pattern, spot)
       holes.push(Hole {
