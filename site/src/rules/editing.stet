@@ -40,11 +40,26 @@ pub fn with_outline(take joint: Joint, id: Int, outline: Outline) -> Joint {
 // A bolt's own fitting is kept with each of its holes, so it lasts as long as any of them does.
 // With none, the bolt goes back to the joint's.
 pub fn set_fitting(edit joint: Joint, bolt: Bolt, fitting: Fitting?) {
+  forget_undrilled_fittings(edit joint)
   for ply in bolt.plies {
     hole = ply.hole else continue
     edit plate = joint.plate(ply.plate) else continue
     edit fittings = plate.patterns[hole.pattern].fittings
     fittings.retain(it => it.spot != hole.spot)
     if fitting is some(own) { fittings.push(OwnFitting { spot: hole.spot, fitting: own }) }
+  }
+}
+
+// A fitting that's left at a spot with no hole would miss this change, and then overrule it if the
+// hole were drilled again.
+fn forget_undrilled_fittings(edit joint: Joint) {
+  for edit plate in joint.plates {
+    for edit pattern in plate.patterns {
+      pattern.fittings.retain(it => {
+        it.spot.row < pattern.rows
+          and it.spot.line < pattern.lines
+          and not pattern.undrilled.has(it.spot)
+      })
+    }
   }
 }

@@ -1,4 +1,4 @@
-import ./joint { Pattern, is_well_formed }
+import ./joint { Pattern, Spot, is_well_formed }
 import ./review { Review, review }
 import ./samples { lap_joint }
 import ./shop { typical_shop }
@@ -36,4 +36,26 @@ test "a bolt keeps its own fitting when a plate is removed, until that's cleared
   expect reviewed(joint).bolts.map(it => it.fitting) == [joint.fitting, own]
   set_fitting(edit joint, reviewed(joint).bolts[1], none)
   expect reviewed(joint).bolts.all(it => it.fitting == joint.fitting)
+}
+
+test "a hole that's drilled again doesn't bring back washers that its bolt has since given up" {
+  (earlier, later) = (Fitting { head_washers: 4 }, Fitting { nut_washers: 2 })
+  for choice in [some(later), none] {
+    // The strap loses its second hole by having it unticked, or by losing a row.
+    for is_unticked in [true, false] {
+      var joint = lap_joint()
+      set_fitting(edit joint, reviewed(joint).bolts[1], earlier)
+      if is_unticked {
+        joint.plates[0].patterns[0].toggle(Spot { row: 1, line: 0 })
+      } else {
+        joint.plates[0].patterns[0].rows = 1
+      }
+
+      set_fitting(edit joint, reviewed(joint).bolts[1], choice)
+      joint.plates[0].patterns[0].undrilled = []
+      joint.plates[0].patterns[0].rows = 2
+      expect reviewed(joint).bolts.map(it => it.fitting)
+        == [joint.fitting, choice else joint.fitting]
+    }
+  }
 }
