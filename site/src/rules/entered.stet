@@ -2,15 +2,18 @@
 // or not, and they're only for proofs. They share nothing with the code but the plane geometry.
 import ./bolts { Bolt, Ply }
 import ./geometry { Point, distance }
-import ./joint { Fitting, Joint, Pattern, Plate, Spot }
+import ./joint { Fitting, Joint, Pattern, Plate, Spot, base_id }
 import ./review { Review }
 import ./shop { BoltSize }
 import ./stack { Hole, Layer, holes_in, place_of }
+import ./units { Mm }
 
 pub spec fn is_true_to(review: Review, joint: Joint) -> Bool {
-  is_laid_out(review.layers, joint.plates) and every bolt in review.bolts {
-    has_true_plies(bolt, review.layers) and has_entered_fitting(bolt, joint.fitting)
-  }
+  is_laid_out(review.layers, joint.plates)
+    and is_stacked(review.layers, joint.plates)
+    and every bolt in review.bolts {
+      has_true_plies(bolt, review.layers) and has_entered_fitting(bolt, joint.fitting)
+    }
 }
 
 pub spec fn is_laid_out(layers: [Layer], plates: [Plate]) -> Bool {
@@ -20,6 +23,82 @@ pub spec fn is_laid_out(layers: [Layer], plates: [Plate]) -> Bool {
       and layers[i].holes == holes_in(plates[i])
   }
 }
+
+// Only a joint that can't be saved or opened has no base plate, and then the first stands in.
+spec fn base_of(plates: [Plate]) -> Int { plates.find_where(plate => plate.id == base_id) else 0 }
+
+// The base plate's far face is at 0, and the others are stacked out from it on each side.
+pub spec fn is_stacked(layers: [Layer], plates: [Plate]) -> Bool {
+  opaque
+  base = base_of(plates)
+  lows = layers.map(layer => layer.low)
+  layers.size == plates.size and every i in 0..plates.size {
+    (layers[i].side == :near) == (i <= base) and is_seated(plates, lows, base, i)
+  }
+}
+
+// A plate is outside all of those that it overlaps on the way in to the base plate, and lies hard
+// against one of them or on the base plate's level.
+pub spec fn is_seated(plates: [Plate], lows: [Mm], base: Int, i: Int) -> Bool {
+  if not (0 <= base < plates.size and 0 <= i < plates.size and lows.size == plates.size) {
+    return false
+  }
+
+  if i == base { return lows[i] == 0 }
+  if i < base {
+    return is_near_seat(lows[i].units, plates, lows, base, i, base)
+  }
+
+  is_far_seat(lows[i].units + plates[i].thickness.units, plates, lows, base, i, i)
+}
+
+// `seat` is the level of plate i's inner face, in tenths, given the plates before `end`.
+pub spec fn is_near_seat(
+  seat: Int,
+  plates: [Plate],
+  lows: [Mm],
+  base: Int,
+  i: Int,
+  end: Int,
+) -> Bool {
+  require 0 <= i < end <= base < plates.size, lows.size == plates.size
+
+  face = plates[base].thickness.units
+  is_outside = every inner in i + 1..end {
+    if overlap(plates[i], plates[inner]) {
+      seat >= lows[inner].units + plates[inner].thickness.units
+    }
+  }
+
+  is_touching = any inner in i + 1..end {
+    overlap(plates[i], plates[inner]) and seat == lows[inner].units + plates[inner].thickness.units
+  }
+
+  seat >= face and is_outside and (seat == face or is_touching)
+}
+
+pub spec fn is_far_seat(
+  seat: Int,
+  plates: [Plate],
+  lows: [Mm],
+  base: Int,
+  i: Int,
+  end: Int,
+) -> Bool {
+  require 0 <= base < end <= i < plates.size, lows.size == plates.size
+
+  is_outside = every inner in base + 1..end {
+    if overlap(plates[i], plates[inner]) { seat <= lows[inner].units }
+  }
+
+  is_touching = any inner in base + 1..end {
+    overlap(plates[i], plates[inner]) and seat == lows[inner].units
+  }
+
+  seat <= 0 and is_outside and (seat == 0 or is_touching)
+}
+
+spec fn overlap(a: Plate, b: Plate) -> Bool { a.outline.rect().overlaps(b.outline.rect()) }
 
 spec fn is_drilled(pattern: Pattern, spot: Spot) -> Bool {
   0 <= spot.row < pattern.rows

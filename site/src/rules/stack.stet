@@ -21,7 +21,7 @@ pub data Layer { plate: Plate, rect: Rect, holes: List<Hole>, low: Mm, side: Sid
 pub fn Layer.high(self) -> Mm { @low + @plate.thickness }
 
 pub fn lay_out(plates: [Plate]) -> List<Layer> {
-  claim entered.is_laid_out(result, plates)
+  claim entered.is_laid_out(result, plates) and entered.is_stacked(result, plates)
 
   base = base_position(plates)
   lows = levels(plates, base)
@@ -39,20 +39,34 @@ fn base_position(plates: [Plate]) -> Size { plates.find_where(plate => plate.id 
 // Each plate lies against the outermost of those that it overlaps on the way in to the base plate.
 // So two members on one face of a gusset both lie against it, whatever their order.
 fn levels(plates: [Plate], base: Size) -> List<Mm> {
+  require base < plates.size or base == 0
+  claim result.size == plates.size
+  claim every i in 0..plates.size { entered.is_seated(plates, result, base, i) }
+
   rects = plates.map(plate => plate.outline.rect())
   var lows = List.filled(plates.size, Mm(0))
   for i in reverse 0..base {
-    lows[i] = plates[base].thickness
-    for inner in i + 1..base {
-      if rects[i].overlaps(rects[inner]) {
-        lows[i] = max(lows[i], lows[inner] + plates[inner].thickness)
-      }
+    invariant every done in i..min(base + 1, plates.size) {
+      entered.is_seated(plates, lows, base, done)
     }
+
+    var low: Mm = plates[base].thickness
+    for inner in i + 1..base {
+      invariant entered.is_near_seat(low.units, plates, lows, base, i, inner)
+
+      if rects[i].overlaps(rects[inner]) { low = max(low, lows[inner] + plates[inner].thickness) }
+    }
+
+    lows[i] = low
   }
 
   for i in base + 1..plates.size {
+    invariant every done in 0..min(i, plates.size) { entered.is_seated(plates, lows, base, done) }
+
     var high = Mm(0)
     for inner in base + 1..i {
+      invariant entered.is_far_seat(high.units, plates, lows, base, i, inner)
+
       if rects[i].overlaps(rects[inner]) { high = min(high, lows[inner]) }
     }
 
