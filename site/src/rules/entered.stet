@@ -2,15 +2,16 @@
 // or not, and they're only for proofs. They share nothing with the code but the plane geometry.
 import ./bolts { Bolt, Ply }
 import ./geometry { Point, distance }
-import ./joint { Fitting, Joint, Pattern, Plate, Spot, base_id }
+import ./joint { Fitting, Joint, Obstruction, Pattern, Plate, Spot, base_id }
 import ./review { Review }
 import ./shop { BoltSize }
-import ./stack { Hole, Layer, holes_in, place_of }
+import ./stack { Hole, Layer, Solid, holes_in, place_of }
 import ./units { Mm }
 
 pub spec fn is_true_to(review: Review, joint: Joint) -> Bool {
   is_laid_out(review.layers, joint.plates)
     and is_stacked(review.layers, joint.plates)
+    and is_all_the_steel(review.solids, review.layers, joint)
     and every bolt in review.bolts {
       has_true_plies(bolt, review.layers) and has_entered_fitting(bolt, joint.fitting)
     }
@@ -99,6 +100,83 @@ pub spec fn is_far_seat(
 }
 
 spec fn overlap(a: Plate, b: Plate) -> Bool { a.outline.rect().overlaps(b.outline.rect()) }
+
+// There's a solid for each plate, each leg and each obstruction, and for nothing else.
+pub spec fn is_all_the_steel(solids: [Solid], layers: [Layer], joint: Joint) -> Bool {
+  opaque
+  face = joint.plates.get(base_of(joint.plates))?.thickness.units else 0
+  (every layer in layers { has_flat(solids, layer) and has_legs(solids, layer) })
+    and (every obstruction in joint.obstructions {
+      any solid in solids { is_obstruction(solid, obstruction, face) }
+    })
+    and every solid in solids {
+      (any layer in layers { is_flat(solid, layer) or is_leg(solid, layer) })
+        or any obstruction in joint.obstructions { is_obstruction(solid, obstruction, face) }
+    }
+}
+
+spec fn has_flat(solids: [Solid], layer: Layer) -> Bool {
+  any solid in solids { is_flat(solid, layer) }
+}
+
+spec fn is_flat(solid: Solid, layer: Layer) -> Bool {
+  solid.kind == :plate
+    and solid.owner == layer.plate.id
+    and solid.rect == layer.rect
+    and solid.low == layer.low
+    and solid.high.units == layer.low.units + layer.plate.thickness.units
+}
+
+pub spec fn has_legs(solids: [Solid], layer: Layer) -> Bool {
+  section = layer.plate.section
+  (if section is :angle_left | :channel {
+    any solid in solids { is_leg_on(true, solid, layer) }
+  })
+    and if section is :angle_right | :channel {
+      any solid in solids { is_leg_on(false, solid, layer) }
+    }
+}
+
+pub spec fn is_leg(solid: Solid, layer: Layer) -> Bool {
+  section = layer.plate.section
+  (section is :angle_left | :channel and is_leg_on(true, solid, layer))
+    or (section is :angle_right | :channel and is_leg_on(false, solid, layer))
+}
+
+// A leg runs the whole length of one side, is as thick as its plate, and stands on the outer face.
+spec fn is_leg_on(is_left: Bool, solid: Solid, layer: Layer) -> Bool {
+  (plate, whole, strip) = (layer.plate, layer.rect, solid.rect)
+  microns = plate.thickness.units * 100
+  is_at_the_side = if is_left {
+    strip.most.y == whole.most.y
+  } else {
+    strip.least.y == whole.least.y
+  }
+
+  is_on_the_face = if layer.side == :near {
+    solid.low.units == layer.low.units + plate.thickness.units
+  } else {
+    solid.high == layer.low
+  }
+
+  solid.kind == :leg
+    and solid.owner == plate.id
+    and (strip.angle, strip.least.x, strip.most.x) == (whole.angle, whole.least.x, whole.most.x)
+    and strip.most.y - strip.least.y == microns
+    and solid.high.units - solid.low.units == plate.leg.units
+    and is_at_the_side
+    and is_on_the_face
+}
+
+// `near_face` is the level of the base plate's near face, in tenths.
+spec fn is_obstruction(solid: Solid, obstruction: Obstruction, near_face: Int) -> Bool {
+  gap = if obstruction.side == :near { solid.low.units - near_face } else { 0 - solid.high.units }
+  solid.kind == :obstruction
+    and solid.owner == obstruction.id
+    and solid.rect == obstruction.outline.rect()
+    and gap == obstruction.gap.units
+    and solid.high.units - solid.low.units == obstruction.depth.units
+}
 
 spec fn is_drilled(pattern: Pattern, spot: Spot) -> Bool {
   0 <= spot.row < pattern.rows

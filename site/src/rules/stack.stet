@@ -120,6 +120,8 @@ pub type SolidKind = plate | leg | obstruction
 pub data Solid { owner: Int, kind: SolidKind, rect: Rect, low: Mm, high: Mm }
 
 pub fn solids_of(joint: Joint, layers: [Layer]) -> List<Solid> {
+  claim entered.is_all_the_steel(result, layers, joint)
+
   near_face = joint.plates.get(base_position(joint.plates))?.thickness else Mm(0)
   layers.map(flat_of)
     + layers.flat_map(legs_of)
@@ -137,6 +139,8 @@ pub fn flat_of(layer: Layer) -> Solid {
 }
 
 pub fn legs_of(layer: Layer) -> List<Solid> {
+  claim entered.has_legs(result, layer) and every solid in result { entered.is_leg(solid, layer) }
+
   (plate, rect) = (layer.plate, layer.rect)
   low = if layer.side == :near { layer.high() } else { layer.low - plate.leg }
   thickness = point(0, plate.thickness).y
