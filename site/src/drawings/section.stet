@@ -33,7 +33,7 @@ pub view Section(bolt: Bolt, solids: [Solid], shop: Shop) {
     font-size={frame.unit() * 3.0}
   >
     for i, solid in solids key i {
-      if not is_ply(solid, bolt.plies) { <NearbySteel solid={solid} bolt={bolt} reach={reach}/> }
+      if not is_ply(solid, bolt) { <NearbySteel solid={solid} bolt={bolt} reach={reach}/> }
     }
     <Room envelope={wrench} label="wrench" bolt={bolt} solids={solids}/>
     <Room envelope={entry} label="way in" bolt={bolt} solids={solids}/>

@@ -61,6 +61,7 @@ pub proof fn sound_bolts_assemble(
   shop: Shop,
 ) {
   require is_laid_out(layers, joint.plates), bolts.size > 0, promises.are_numbered(bolts)
+  require promises.has_no_clash(solids)
   require every layer in layers { is_filled(layer, bolts) }
   require every bolt in bolts { is_made_up(bolt, layers, shop) }
   require every bolt in bolts { promises.has_true_grip(bolt, joint) }

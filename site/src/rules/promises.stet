@@ -81,23 +81,39 @@ pub spec fn are_numbered(bolts: [Bolt]) -> Bool {
 }
 
 pub spec fn is_spaced(bolt: Bolt, bolts: [Bolt], shop: Shop) -> Bool {
-  every other in bolts {
-    other.number == bolt.number
-      or distance(bolt.at, other.at) >= shop.least_spacing(bolt.size, other.size)
-  }
+  every other in bolts { other.number == bolt.number or are_apart(bolt, other, shop) }
 }
 
-// No steel but the bolt's own plies is in the way of the wrench on the nut's side, of the spanner
-// on the head's side, or of the bolt as it's slid in.
+// However close the shop's spacing is, each of a bolt's tools has to clear the other's washer.
+spec fn are_apart(bolt: Bolt, other: Bolt, shop: Shop) -> Bool {
+  entries = shop.table_for(bolt.size)
+  apart = distance(bolt.at, other.at).units
+  to_washer = apart * 2 - other.size.washer_diameter.units
+  apart >= entries.spacing.units
+    and to_washer >= entries.socket_diameter.units
+    and to_washer >= entries.spanner_diameter.units
+}
+
+// No steel but the bolt's own plies is in the way of the wrench on the nut's side, which has to go
+// over the bolt's end, of the spanner on the head and its washers, of the bolt as it's slid in, or
+// of its shank.
 pub spec fn can_be_reached(bolt: Bolt, solids: [Solid], shop: Shop) -> Bool {
   (size, entries) = (bolt.size, shop.table_for(bolt.size))
   is_nut_near = bolt.fitting.nut_side == :near
   choice = bolt.choice else return true
-  head = size.head_height.units
-  whole_bolt = choice.length.units + head
-  has_room(bolt, solids, is_nut_near, entries.socket_diameter.units, entries.wrench_length.units)
+  wrench = max(entries.wrench_length.units, choice.length.units - bolt.grip.units)
+  head = size.head_height.units + entries.washer.units * bolt.fitting.head_washers
+  whole_bolt = choice.length.units + size.head_height.units
+  has_room(bolt, solids, is_nut_near, entries.socket_diameter.units, wrench)
     and has_room(bolt, solids, not is_nut_near, entries.spanner_diameter.units, head)
     and has_room(bolt, solids, not is_nut_near, size.washer_diameter.units, whole_bolt)
+    and has_shank_room(bolt, solids, size.diameter.units + entries.clearance.units)
+}
+
+spec fn has_shank_room(bolt: Bolt, solids: [Solid], diameter: Int) -> Bool {
+  if bolt.plies.is_empty() { return true }
+  (first, last) = (bolt.plies[0], bolt.plies[bolt.plies.size - 1])
+  is_free(bolt, solids, diameter, last.low.units, first.low.units + first.thickness.units)
 }
 
 // A cylinder that stands on one of the bolt's faces is free. Its measures are in tenths.
@@ -119,13 +135,30 @@ pub spec fn is_free(bolt: Bolt, solids: [Solid], diameter: Int, low: Int, high: 
     solid.high.units <= low
       or solid.low.units >= high
       or solid.rect.distance_to(bolt.at).units * 2 >= diameter
-      or (solid.kind == :plate and any ply in bolt.plies { ply.plate == solid.owner })
+      or (solid.kind == :plate and solid.rect.covers(bolt.at))
   }
+}
+
+// No two parts run through each other, though an obstruction may be entered as blocks that overlap.
+pub spec fn has_no_clash(solids: [Solid]) -> Bool {
+  opaque
+  every i, a in solids {
+    every j in i + 1..solids.size { are_clear(a, solids[j]) }
+  }
+}
+
+pub spec fn are_clear(a: Solid, b: Solid) -> Bool {
+  a.owner == b.owner
+    or (a.kind == :obstruction and b.kind == :obstruction)
+    or a.high <= b.low
+    or b.high <= a.low
+    or not a.rect.overlaps(b.rect)
 }
 
 pub spec fn can_be_assembled(joint: Joint, bolts: [Bolt], solids: [Solid], shop: Shop) -> Bool {
   bolts.size > 0
     and are_numbered(bolts)
+    and has_no_clash(solids)
     and (every plate in joint.plates { has_no_empty_hole(plate, bolts, shop) })
     and every bolt in bolts {
       has_true_grip(bolt, joint)
@@ -135,4 +168,12 @@ pub spec fn can_be_assembled(joint: Joint, bolts: [Bolt], solids: [Solid], shop:
         and is_spaced(bolt, bolts, shop)
         and can_be_reached(bolt, solids, shop)
     }
+}
+
+// The code and the promises both look a bolt's figures up by `table_for`, so neither would notice a
+// slip in it.
+pub proof fn each_size_has_its_own_table(shop: Shop) {
+  claim shop.table_for(:m12) == shop.m12 and shop.table_for(:m16) == shop.m16
+  claim shop.table_for(:m20) == shop.m20 and shop.table_for(:m24) == shop.m24
+  claim shop.table_for(:m27) == shop.m27 and shop.table_for(:m30) == shop.m30
 }

@@ -135,7 +135,7 @@ fn room_readings(bolt: Bolt, envelope: Envelope, solids: [Solid]) -> List<Readin
   }
 
   solids
-    .filter(solid => is_level_with(solid, envelope) and not is_ply(solid, bolt.plies))
+    .filter(solid => is_level_with(solid, envelope) and not is_ply(solid, bolt))
     .map(solid => Reading {
       check: envelope.check,
       subject: subject_of(solid),
@@ -152,8 +152,8 @@ fn is_level_with(solid: Solid, envelope: Envelope) -> Bool {
   solid.low < envelope.high and envelope.low < solid.high
 }
 
-pub fn is_ply(solid: Solid, plies: [Ply]) -> Bool {
-  solid.kind == :plate and plies.any(ply => ply.plate == solid.owner)
+pub fn is_ply(solid: Solid, bolt: Bolt) -> Bool {
+  solid.kind == :plate and solid.rect.covers(bolt.at)
 }
 
 pub fn subject_of(solid: Solid) -> Subject {

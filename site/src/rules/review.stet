@@ -119,7 +119,9 @@ fn gaps(plies: [Ply]) -> List<Fault> {
 
 fn joint_faults(layers: [Layer], bolts: [Bolt], solids: [Solid]) -> List<Fault> {
   claim if result.is_empty() {
-    bolts.size > 0 and every layer in layers { lemmas.is_filled(layer, bolts) }
+    bolts.size > 0
+      and promises.has_no_clash(solids)
+      and every layer in layers { lemmas.is_filled(layer, bolts) }
   }
 
   var faults = clashes(solids)
@@ -150,6 +152,8 @@ fn fills(bolt: Bolt, plate: Int, hole: Hole) -> Bool {
 
 // Obstructions may overlap each other, since one shape is often entered as several blocks.
 fn clashes(solids: [Solid]) -> List<Fault> {
+  claim if result.is_empty() { promises.has_no_clash(solids) }
+
   var faults = List<Fault>()
   for i, a in solids {
     for b in solids[i + 1..] {
