@@ -11,10 +11,11 @@ pub data Bag { needed: List<Line>, spares: List<Line> }
 
 // How many of an item go into one hole.
 pub spec fn used_by(bolt: Bolt, item: Item) -> Int {
+  washers = bolt.fitting.head_washers + bolt.fitting.nut_washers + (bolt.choice?.packing else 0)
   match item {
     :bolt(size, length) => if size == bolt.size and bolt.choice?.length == length { 1 } else { 0 }
     :nut(size) => if size == bolt.size { 1 } else { 0 }
-    :washer(size) => if size == bolt.size { bolt.washers() } else { 0 }
+    :washer(size) => if size == bolt.size { washers } else { 0 }
   }
 }
 
@@ -33,12 +34,29 @@ pub spec fn matches(lines: [Line], bolts: [Bolt]) -> Bool {
   }) and bolt_count(lines) == bolts.count(bolt => bolt.choice is not none)
 }
 
+// Each item has one line, so that line gives its whole count, and no line is for nothing.
+pub spec fn is_tidy(lines: [Line]) -> Bool {
+  (every line in lines { line.count > 0 })
+    and every item: Item { lines.count(line => line.item == item) <= 1 }
+}
+
+// Each line that's needed has a line of spares, with the least whole number that makes up the
+// shop's share. If that share is 0, there are none.
+pub spec fn has_its_spares(needed: [Line], spares: [Line], percent: Percent) -> Bool {
+  if percent == 0 { return spares.is_empty() }
+  spares.size == needed.size and every i, line in needed {
+    spares[i].item == line.item and 0 <= spares[i].count * 100 - line.count * percent < 100
+  }
+}
+
 pub fn pack(bolts: [Bolt], spare_percent: Percent) -> Bag {
   claim matches(result.needed, bolts)
+  claim has_its_spares(result.needed, result.spares, spare_percent)
+  claim is_tidy(result.needed)
 
   var needed = List<Line>()
   for at, bolt in bolts {
-    invariant matches(needed, bolts[..at])
+    invariant matches(needed, bolts[..at]) and is_tidy(needed)
 
     if bolt.choice is some(choice) { add(edit needed, :bolt(bolt.size, choice.length), 1) }
     add(edit needed, :nut(bolt.size), 1)
@@ -55,6 +73,7 @@ fn add(edit lines: List<Line>, item: Item, count: Int) {
     count_of(lines, other) == count_of(old lines, other) + if other == item { count } else { 0 }
   }
 
+  claim if is_tidy(old lines) and count > 0 { is_tidy(lines) }
   claim bolt_count(lines) == bolt_count(old lines) + if item is :bolt(..) { count } else { 0 }
 
   match lines.find_where(line => line.item == item) {
@@ -65,6 +84,8 @@ fn add(edit lines: List<Line>, item: Item, count: Int) {
 
 // Each item's share is rounded up, so even a single bolt has a spare.
 fn spares_for(needed: [Line], percent: Percent) -> List<Line> {
+  claim has_its_spares(needed, result, percent)
+
   if percent == 0 { return [] }
   needed.map(line => Line { item: line.item, count: (line.count * percent).ceil_div(100) })
 }

@@ -2,7 +2,7 @@
 // either takes the stamp off the sheet.
 import json { Json }
 import time
-import ./bag { Bag, bolt_count, matches, pack }
+import ./bag { Bag, bolt_count, has_its_spares, is_tidy, matches, pack }
 import ./entered { is_true_to }
 import ./joint { Joint, Name }
 import ./promises { can_be_assembled, has_best_length, has_true_grip }
@@ -41,6 +41,8 @@ pub fn sheet_for(joint: Joint, shop: Shop, releases: Releases) -> Sheet {
       and releases.signatures.size > 0
       and releases.latest == Checked { joint, shop })
   claim matches(result.bag.needed, result.review.bolts)
+  claim has_its_spares(result.bag.needed, result.bag.spares, shop.spare_percent)
+  claim is_tidy(result.bag.needed)
   claim if result.status != :held { bolt_count(result.bag.needed) == result.review.bolts.size }
 
   checked = review(joint, shop)
