@@ -18,8 +18,20 @@ pub fn issues_of(findings: [Finding]) -> List<Issue> {
 
 // Writes bolts' numbers, which are in order, as in "B1–B3, B7".
 pub fn marks_of(numbers: [Int]) -> Text {
+  runs_of(numbers)
+    .map(((first, last)) => if first == last { "B{first}" } else { "B{first}–B{last}" })
+    .join(", ")
+}
+
+// The first and last of each run of consecutive numbers.
+fn runs_of(numbers: [Int]) -> List<(Int, Int)> {
+  claim result.flat_map(((first, last)) => range_list(first, last + 1)) == numbers
+
   var runs = List<(Int, Int)>()
-  for number in numbers {
+  for at, number in numbers {
+    invariant every run in runs { run.0 <= run.1 }
+    invariant runs.flat_map(((first, last)) => range_list(first, last + 1)) == numbers[..at]
+
     if edit runs.last() is some(run) and run.1 + 1 == number {
       run.1 = number
     } else {
@@ -28,8 +40,6 @@ pub fn marks_of(numbers: [Int]) -> Text {
   }
 
   runs
-    .map(((first, last)) => if first == last { "B{first}" } else { "B{first}–B{last}" })
-    .join(", ")
 }
 
 pub fn headline(fault: Fault) -> Str {

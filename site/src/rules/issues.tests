@@ -1,5 +1,6 @@
 import ./examples { blank_joint, chord_splice, truss_node }
 import ./review { review }
+import ./samples { numbers_in }
 import ./shop { typical_shop }
 
 fn told(joint: Joint) -> List<Text> {
@@ -11,6 +12,11 @@ fn told(joint: Joint) -> List<Text> {
 test "runs of bolts are shortened" {
   expect marks_of([1, 2, 3, 7, 9, 10]) == "B1–B3, B7, B9–B10"
   expect marks_of([]) == ""
+}
+
+test "marks name just the bolts that they were given" (is_given: [Bool; 12]) {
+  numbers = List.filled_by(12, i => i + 1).filter(number => is_given[number - 1])
+  expect numbers_in(marks_of(numbers)) == numbers
 }
 
 test "the truss node has its three mistakes, and no others" {

@@ -33,3 +33,19 @@ pub fn doubler() -> Plate {
     patterns: [Pattern { along: 35 }],
   }
 }
+
+// Reads marks as the crew would, so "B1–B3, B7" is 1, 2, 3 and 7.
+pub fn numbers_in(marks: Str) -> List<Int> {
+  var numbers = List<Int>()
+  if marks.is_empty() { return numbers }
+  for run in marks.split_text(", ") {
+    (first, last) = run.cut_text("–")
+    for number in number_of(first)..=number_of(last else first) { numbers.push(number) }
+  }
+
+  numbers
+}
+
+fn number_of(mark: Str) -> Int {
+  mark.strip_prefix("B")?.to_int() else panic("{mark} isn't a mark")
+}

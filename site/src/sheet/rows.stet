@@ -19,24 +19,69 @@ pub data ScheduleRow {
 
 pub ScheduleRow is fields.Fields
 
+// All that the row says of a bolt is true of this one.
+spec fn is_row_for(row: ScheduleRow, bolt: Bolt, joint: Joint) -> Bool {
+  opaque
+  row.bolt == bolt.description()
+    and row.through == plates_of(bolt, joint)
+    and row.grip == figure(bolt.grip)
+    and row.head_washers == bolt.fitting.head_washers
+    and row.nut_washers == bolt.fitting.nut_washers + (bolt.choice?.packing else 0)
+    and row.nut_side == bolt.fitting.nut_side.label
+}
+
+spec fn lists_its_bolts(row: ScheduleRow, bolts: [Bolt], joint: Joint) -> Bool {
+  own = bolts.filter(bolt => is_row_for(row, bolt, joint))
+  row.count == own.size and row.count > 0 and row.marks == marks_of(own.map(bolt => bolt.number))
+}
+
 // Bolts that are fitted alike, through the same plates, share a row.
 pub fn schedule(bolts: [Bolt], joint: Joint) -> List<ScheduleRow> {
-  var alike = Map<ScheduleRow, List<Int>>()
-  for bolt in bolts {
-    alike.get_or_insert(unmarked_row(bolt, joint), []).push(bolt.number)
+  // Each bolt has one row, and each row names and counts just its own bolts.
+  claim every bolt in bolts { result.count(row => is_row_for(row, bolt, joint)) == 1 }
+  claim every row in result { lists_its_bolts(row, bolts, joint) }
+  claim result.sum(row => row.count) == bolts.size
+
+  alike = bolts.group_by(bolt => unmarked_row(bolt, joint))
+  prove every row, own in alike {
+    own == bolts.filter(bolt => unmarked_row(bolt, joint) == row)
   }
 
-  alike.map((row, numbers) => ScheduleRow { ..row, marks: marks_of(numbers), count: numbers.size })
+  prove every row, _ in alike { row == unmarked(row) }
+  prove every row, own in alike { own == bolts.filter(bolt => is_row_for(row, bolt, joint)) }
+  proof sum_by_groups(bolts, bolt => unmarked_row(bolt, joint), alike, bolt => 1)
+  prove alike.entry_list().sum(it => it.value.size) == bolts.size
+  var rows = List<ScheduleRow>()
+  for row, own in alike {
+    invariant rows.sum(it => it.count) + _rest.entry_list().sum(it => it.value.size) == bolts.size
+    invariant every bolt in bolts {
+      rows.count(it => is_row_for(it, bolt, joint))
+        == if _rest.has(unmarked_row(bolt, joint)) { 0 } else { 1 }
+    }
+
+    invariant every it in rows { lists_its_bolts(it, bolts, joint) }
+
+    rows.push(ScheduleRow { ..row, marks: marks_of(own.map(bolt => bolt.number)), count: own.size })
+  }
+
+  rows
+}
+
+spec fn unmarked(row: ScheduleRow) -> ScheduleRow { ScheduleRow { ..row, marks: "", count: 0 } }
+
+fn plates_of(bolt: Bolt, joint: Joint) -> Text {
+  bolt.plies.map(ply => "{joint.name_of(ply.plate)} ({figure(ply.thickness)})").join(" + ")
 }
 
 fn unmarked_row(bolt: Bolt, joint: Joint) -> ScheduleRow {
+  claim every row: ScheduleRow { is_row_for(row, bolt, joint) == (unmarked(row) == result) }
+  claim result == unmarked(result)
+
   ScheduleRow {
     marks: "",
     count: 0,
     bolt: bolt.description(),
-    through: bolt.plies
-      .map(ply => "{joint.name_of(ply.plate)} ({figure(ply.thickness)})")
-      .join(" + "),
+    through: plates_of(bolt, joint),
     grip: figure(bolt.grip),
     head_washers: bolt.fitting.head_washers,
     nut_washers: bolt.fitting.nut_washers + bolt.packing(),
