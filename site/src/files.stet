@@ -24,7 +24,6 @@ pub fn save_tables() {
   download(json.encode(Contents.shop_tables(desk.shop)), "shop tables.json")
 }
 
-// The file has no stamp to show that it's held, so there's only one for a released joint.
 pub fn save_bag_list() {
   if desk.sheet.status != :released { return }
   revision = desk.folder.releases.signatures.size

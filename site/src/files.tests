@@ -1,12 +1,7 @@
-import test_tabs { BrowserTab, css, open_tab }
-import ./helpers { enter, open_cleared, pick, release }
+import test_tabs { css, open_tab }
+import ./helpers { enter, open_cleared, open_text, pick, release }
 
 with test_tabs
-
-fn open_text(tab: BrowserTab, text: Str) {
-  tab.add_file("file.json", "application/json", text.bytes)
-  tab.type(css("input[type=file]"), "file.json")
-}
 
 fn saved_release() -> Text {
   tab = open_cleared()

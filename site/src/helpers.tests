@@ -35,3 +35,8 @@ pub fn pick(tab: BrowserTab, item: Str) {
   tab.click("Joints")
   tab.click(item)
 }
+
+pub fn open_text(tab: BrowserTab, text: Str) {
+  tab.add_file("file.json", "application/json", text.bytes)
+  tab.type(css("input[type=file]"), "file.json")
+}

@@ -1,5 +1,10 @@
+import json
 import test_tabs { BrowserTab, css, open_tab }
-import ../helpers { enter, open_cleared, release, rows }
+import ../helpers { enter, open_cleared, open_text, release, rows }
+import ../rules/geometry { Outline }
+import ../rules/joint { Fitting, Joint, OwnFitting, Pattern, Plate, Side }
+import ../rules/samples { numbers_in }
+import ../rules/units { Mm }
 
 with test_tabs
 
@@ -98,4 +103,47 @@ test "packing washers are in the schedule, and a bolt that's not in stock is mis
   tab.click("Release sheet")
   expect rows(tab, "Bolt schedule")[0].ends_with("| 75 | 0 | 3 | Near side")
   expect tab.texts(css(".tally")).first() == "14 bolts for 17 holes"
+}
+
+// A gusset and a strap with 400 bolts through them, which is as many as a joint can release.
+fn largest_joint() -> Text {
+  patterns = List.filled_by(4, i => Pattern { along: Mm(50 + i * 700), rows: 10, lines: 10 })
+  gusset = Plate {
+    id: 0,
+    name: "Gusset",
+    thickness: 12,
+    outline: Outline { length: 2900, width: 800 },
+    patterns,
+  }
+
+  var joint = Joint { mark: "L1", plates: [Plate { ..gusset, id: 1, name: "Strap" }, gusset] }
+
+  // There are 50 ways to fit a bolt, and so the schedule has that many rows.
+  for edit pattern in joint.plates[0].patterns {
+    for i, spot in pattern.spots() {
+      fitting = Fitting {
+        nut_side: Side.all[i % 2],
+        head_washers: i / 2 % 5,
+        nut_washers: i / 10 % 5,
+      }
+
+      pattern.fittings.push(OwnFitting { spot, fitting })
+    }
+  }
+
+  "\{\"bolted_joint\":\{\"joint\":{json.encode(joint)}}}"
+}
+
+test "the papers of the largest joint leave no bolt out" {
+  set_time_limit(120s)
+  tab = open_tab("/")
+  open_text(tab, largest_joint())
+  release(tab, 1)
+  for (table, column) in [("Bolt schedule", 0), ("For the joint", 2)] {
+    listed = rows(tab, table).flat_map(row => numbers_in(row.split_text(" | ").list()[column]))
+    expect listed.sorted() == List.filled_by(400, i => i + 1)
+  }
+
+  expect rows(tab, "Bolt schedule").size == 50
+  expect tab.texts(css(".tally")).first() == "400 bolts for 400 holes"
 }

@@ -1,6 +1,6 @@
 // The rows of the sheet's tables, in the words that the crew reads.
 import fields
-import ../rules/bag { Item, Line }
+import ../rules/bag { Item, Line, bolt_count, used_by }
 import ../rules/bolts { Bolt }
 import ../rules/issues { marks_of }
 import ../rules/joint { Joint }
@@ -92,8 +92,21 @@ fn unmarked_row(bolt: Bolt, joint: Joint) -> ScheduleRow {
 pub data BagRow { count: Int, item: Text, marks: Text }
 pub BagRow is fields.Fields
 
-// A bolt's row says which holes it's for. Pass no bolts for the spares, which are for none.
+// There's a row for each line, with its item and its count. A bolt's row names the holes that take
+// it.
+pub spec fn are_rows_for(rows: [BagRow], lines: [Line], bolts: [Bolt], joint: Joint) -> Bool {
+  rows.size == lines.size and every i, line in lines {
+    users = bolts.filter(bolt => line.item is :bolt(..) and used_by(bolt, line.item) > 0)
+    rows[i].count == line.count
+      and rows[i].item == describe(line.item, joint)
+      and rows[i].marks == marks_of(users.map(bolt => bolt.number))
+  }
+}
+
+// Pass no bolts for the spares, which are for no holes.
 pub fn bag_rows(lines: [Line], bolts: [Bolt], joint: Joint) -> List<BagRow> {
+  claim are_rows_for(result, lines, bolts, joint)
+
   lines.map(line => {
     users = bolts.filter(
       bolt => bolt.choice is some(choice) and line.item == :bolt(bolt.size, choice.length)
@@ -106,7 +119,7 @@ pub fn bag_rows(lines: [Line], bolts: [Bolt], joint: Joint) -> List<BagRow> {
   })
 }
 
-fn describe(item: Item, joint: Joint) -> Text {
+pub fn describe(item: Item, joint: Joint) -> Text {
   match item {
     :bolt(size, length) => "Bolt {size.label} × {figure(length)}, grade {joint.grade.label}"
     :nut(size) => "Nut {size.label}"
@@ -116,5 +129,7 @@ fn describe(item: Item, joint: Joint) -> Text {
 
 // The number of bolts among the lines, which leaves out the nuts and washers.
 pub fn bolts_in(lines: [Line]) -> Int {
+  claim result == bolt_count(lines)
+
   lines.sum(line => if line.item is :bolt(..) { line.count } else { 0 })
 }
