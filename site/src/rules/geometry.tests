@@ -1,3 +1,5 @@
+import ./plane { shape_of, slop, xy_of }
+
 const diagonal = Outline { length: 400, width: 100, angle: 90, along: 50, across: 10 }
 
 fn overlap(a: Outline, b: Outline) -> Bool { a.rect().overlaps(b.rect()) }
@@ -63,4 +65,26 @@ test "an outline moves along its own work line, in steps" {
   upright = Outline { length: 100, width: 50, angle: 90, along: 3 }
   expect upright.moved(point(12, 8), step: 5) == Outline { ..upright, along: 13, across: -10 }
   expect upright.moved(point(0, 4997.1)) is none
+}
+
+test "any distance is a plain model's, to the nearest tenth" (
+  outline: Outline,
+  x: Offset,
+  y: Offset,
+) {
+  at = point(x, y)
+  for corner in outline.rect().corners() {
+    expect (F64(distance(at, corner)) - xy_of(at).distance(xy_of(corner))).abs() <= 0.05 + slop
+  }
+
+  expected = shape_of(outline).distance(xy_of(at))
+  expect (F64(outline.rect().distance_to(at)) - expected).abs() <= 0.05 + slop
+}
+
+test "any two outlines overlap just when a plain model has them half a tenth deep" (
+  a: Outline,
+  b: Outline,
+) {
+  depth = plane.overlap(shape_of(a), shape_of(b))
+  if overlap(a, b) { expect depth >= 0.05 - slop } else { expect depth <= 0.05 + slop }
 }

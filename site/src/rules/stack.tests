@@ -1,4 +1,5 @@
 import ./geometry { Outline }
+import ./plane { centre_of, shape_of, slop, xy_of }
 import ./units { Offset, Thickness }
 
 fn strip(id: Int, thickness: Thickness, along: Offset) -> Plate {
@@ -58,4 +59,17 @@ test "legs and obstructions stand away from the base plate" {
   expect solids.map(solid => (solid.low, solid.high)) == [(20, 90), (-56, -6), (32, 62), (-50, -20)]
   expect (solids[0].rect.least, solids[0].rect.most) == (point(0, 32), point(100, 40))
   expect (solids[1].rect.least, solids[1].rect.most) == (point(0, -40), point(100, -34))
+}
+
+test "any pattern's holes are where a plain model has them, and as far from the edges" (
+  outline: Outline,
+  pattern: Pattern,
+) {
+  shape = shape_of(outline)
+  for hole in holes_in(Plate { ..gusset, outline, patterns: [pattern] }) {
+    centre = centre_of(outline, pattern, hole.spot)
+    expect xy_of(hole.at).distance(centre) <= slop
+    expect (F64(hole.margins.end) - shape.end_margin(centre)).abs() <= 0.05 + slop
+    expect (F64(hole.margins.side) - shape.side_margin(centre)).abs() <= 0.05 + slop
+  }
 }
