@@ -1,5 +1,7 @@
+import ./examples { blank_joint, chord_splice, truss_node }
 import ./geometry { Outline }
 import ./joint { Obstruction, Pattern, Plate, Spot }
+import ./model { verdict_of, verdict_on }
 import ./samples { doubler, lap_joint }
 import ./shop { typical_shop }
 
@@ -95,4 +97,10 @@ test "lax tables don't pass a hole that breaks out, or a bolt that can't go thro
   joint = lap_joint()
   joint.plates[0].outline.across = 1.1
   expect not review(joint, shop).is_clear()
+}
+
+test "the examples get the plain model's verdict" {
+  for joint in [truss_node("N4"), chord_splice("S1"), blank_joint("J1"), lap_joint()] {
+    expect verdict_on(joint, typical_shop()) == verdict_of(review(joint, typical_shop()))
+  }
 }
