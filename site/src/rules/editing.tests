@@ -2,6 +2,7 @@ import ./joint { Pattern, Spot, is_well_formed }
 import ./review { Review, review }
 import ./samples { lap_joint }
 import ./shop { typical_shop }
+import ./workshop { made_up }
 
 fn reviewed(joint: Joint) -> Review { review(joint, typical_shop()) }
 
@@ -58,4 +59,23 @@ test "a hole that's drilled again doesn't bring back washers that its bolt has s
         == [joint.fitting, choice else joint.fitting]
     }
   }
+}
+
+test "washers that are entered for a bolt go to that bolt, and to no other" (
+  seed: Int,
+  place: u8,
+  own: Fitting?,
+) {
+  (joint, shop) = made_up(seed)
+  before = review(joint, shop)
+  if not before.is_clear() { return }
+  chosen = before.bolts[Int(place) % before.bolts.size]
+  var changed = copy joint
+  set_fitting(edit changed, chosen, own)
+  expect review(changed, shop).bolts.map(bolt => bolt.fitting)
+    == before.bolts.map(bolt => if bolt.number == chosen.number {
+      own else joint.fitting
+    } else {
+      bolt.fitting
+    })
 }

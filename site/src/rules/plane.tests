@@ -41,8 +41,9 @@ fn start_of(outline: Outline) -> Xy {
 // The part of an outline that's between two distances to the left of its centre line.
 pub fn strip_of(outline: Outline, right: F64, left: F64) -> Shape {
   length = F64(outline.length)
-  corners = [(0.0, right), (length, right), (length, left), (0.0, left)]
-    .map(((along, across)) => start_of(outline).walk(F64(outline.angle), along, across))
+  corners = [(0.0, right), (length, right), (length, left), (0.0, left)].map(
+    ((along, across)) => start_of(outline).walk(F64(outline.angle), along, across)
+  )
   Shape { edges: List.filled_by(4, i => Edge { from: corners[i], to: corners[(i + 1) % 4] }) }
 }
 

@@ -1,5 +1,5 @@
 import ./geometry { Outline }
-import ./joint { Fitting, Pattern, Plate, Spot, is_well_formed }
+import ./joint { Fitting, Obstruction, Pattern, Plate, Spot, is_well_formed }
 import ./issues { explain, issues_of }
 import ./remedies { remedy_for }
 import ./samples { lap_joint }
@@ -125,11 +125,18 @@ test "strips at any angle agree with a plain model" (
 
 test "any joint that could be entered is reviewed and explained, under any tables" (
   plates: List<Plate>,
+  obstructions: List<Obstruction>,
+  fitting: Fitting,
   shop: Shop,
 ) {
   joint = Joint {
     mark: "",
     plates: List.filled_by(min(plates.size, 4), id => Plate { ..plates[id], id }),
+    obstructions: List.filled_by(min(obstructions.size, 2), i => Obstruction {
+      ..obstructions[i],
+      id: 4 + i,
+    }),
+    fitting,
   }
 
   if not is_well_formed(joint) { return }

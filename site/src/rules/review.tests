@@ -4,6 +4,7 @@ import ./joint { Obstruction, Pattern, Plate, Spot }
 import ./model { verdict_of, verdict_on }
 import ./samples { doubler, lap_joint }
 import ./shop { typical_shop }
+import ./workshop { made_up }
 
 fn findings(joint: Joint) -> List<Finding> { review(joint, typical_shop()).findings }
 
@@ -102,5 +103,34 @@ test "lax tables don't pass a hole that breaks out, or a bolt that can't go thro
 test "the examples get the plain model's verdict" {
   for joint in [truss_node("N4"), chord_splice("S1"), blank_joint("J1"), lap_joint()] {
     expect verdict_on(joint, typical_shop()) == verdict_of(review(joint, typical_shop()))
+  }
+}
+
+test "a made-up joint gets the plain model's bolts and faults" (seed: Int) {
+  (joint, shop) = made_up(seed)
+  if verdict_on(joint, shop) is some(expected) {
+    expect verdict_of(review(joint, shop)) == expected
+  }
+}
+
+test "a thousand made-up joints agree with the model, and have many of every verdict" {
+  set_time_limit(120s)
+  var verdicts = List<List<Text>>()
+  for seed in 0..1000 {
+    (joint, shop) = made_up(seed)
+    expected = verdict_on(joint, shop) else continue
+    checked = review(joint, shop)
+    expect verdict_of(checked) == expected
+    expect checked.is_clear() == expected.faults.is_empty()
+    verdicts.push(expected.faults)
+  }
+
+  expect verdicts.size >= 980 and verdicts.count(found => found.is_empty()) >= 150
+  kinds = [
+    "missing", "size", "alignment", "end_distance", "edge_distance", "spacing", "wrench", "spanner",
+    "entry", "shank", "gap", "single", "length", "stray", "unbolted", "clash", "leg",
+  ]
+  for kind in kinds {
+    expect verdicts.count(found => found.any(fault => fault.contains(kind))) >= 10
   }
 }
