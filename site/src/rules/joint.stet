@@ -118,19 +118,7 @@ pub fn Pattern.spots(self) -> List<Spot> {
 
   var spots = List<Spot>()
   for row in 0..@rows {
-    invariant every spot: Spot {
-      spots.has(spot) == (0 <= spot.row < row and 0 <= spot.line < @lines)
-    }
-
-    for line in 0..@lines {
-      invariant every spot: Spot {
-        spots.has(spot)
-          == (0 <= spot.row < row and 0 <= spot.line < @lines
-            or spot.row == row and 0 <= spot.line < line)
-      }
-
-      spots.push(Spot { row, line })
-    }
+    for line in 0..@lines { spots.push(Spot { row, line }) }
   }
 
   spots

@@ -85,7 +85,6 @@ pub fn holes_in(plate: Plate) -> List<Hole> {
 
     spots = pattern.spots()
     for at, spot in spots {
-      invariant every done in 0..index { entered.has_each_spot(holes, done, plate.patterns[done]) }
       invariant every done in spots[..at] {
         pattern.undrilled.has(done)
           or any hole in holes { hole.pattern == index and hole.spot == done }
