@@ -20,23 +20,26 @@ Everything is saved in the browser as you go, and Ctrl+Z undoes an edit. A joint
 
 ## The rules that it keeps
 
-These are **proved**, for every joint and every set of tables. Most are stated in site/src/rules/promises.stet, and claimed by `sheet_for` in release.stet.
+These are **proved**, for every joint and every set of tables. Most are claimed by `sheet_for` in site/src/rules/release.stet. Beside it, promises.stet states what a joint has to meet, and entered.stet ties the holes, plies, washers and steel that are checked to the joint as it was entered.
 
-- **A bolt's length accounts for just what it passes through.** Its grip is the sum of the plates that lie over it, and no others. A joint is held unless each bolt is a stock length that shows enough thread past its nut with all of its washers on, without the nut running out of thread. The length that's chosen uses the fewest packing washers, and is the shortest that fits with those.
-- **A missing or misaligned hole blocks release.** A joint is held unless every plate over a bolt has a hole of that bolt's size within the shop's tolerance, and every hole has a bolt. However lax the tables are, the shank has to fit through each hole, and the hole has to be inside its plate.
-- **The bag list matches the bolts.** For each item, it has just the number that go into the holes, whatever share of spares is asked for. Unless the joint is held, it has exactly as many bolts as the joint does.
-- **The shop's tables are met.** A joint is also held unless each bolt has its end and edge distances and its spacing, clamps two or more plates with no gap, and has room for the wrench, for the spanner and to be slid in.
-- **A release is for what was checked.** A joint only counts as released while it has no issues, and while it and the tables are the same as those that were last signed.
+- **A bolt's length accounts for just what it passes through.** Its grip is the sum of the plates that lie over it, and no others. Its washers and direction are those that were entered for it, or else the joint's. A joint is held unless each bolt is a stock length that shows enough thread past its nut with all of its washers on, without the nut running out of thread. The length that's chosen uses the fewest packing washers, within the shop's limit, and is the shortest that fits with those.
+- **A missing or misaligned hole blocks release.** A plate's holes are just the drilled spots of its patterns. A joint is held unless every plate over a bolt has a hole of that bolt's size within the shop's tolerance, and every hole has a bolt. However lax the tables are, the shank has to fit through each hole, and the hole has to be inside its plate.
+- **The bag list matches the bolts.** Each item has one line, with just the number that go into the holes. Unless the joint is held, it has exactly as many bolts as the joint does. The spares are a list of their own, with the shop's share of each item rounded up.
+- **The crew's rows give those figures.** Each bolt is in just one row of the schedule, which has its length, grip, washers and direction, and each row counts just its own bolts. The bag list's rows and the CSV's records give each line's own count, and the CSV is only made for a released joint. These are claimed in site/src/sheet.
+- **The shop's tables are met.** A joint is also held unless each bolt has its end and edge distances and its spacing, and clamps two or more plates with no gap. The wrench, the spanner, the shank and the bolt's way in have to be clear of every leg, every obstruction and every plate but the bolt's own, at the levels that the stack gives them. No two parts may run through each other, unless both are obstructions.
+- **A release is for what was checked.** A joint counts as released just while it has no issues, has a signature, and is the same, with its tables, as when it was last signed. Signing records the signature, the joint and the tables, and changes no other joint's releases.
 
-Those proofs take the geometry as given, and say nothing of a call that panics. These are **only tested**:
+The proofs say nothing of a call that panics, and they stop short of these, which are **only tested**:
 
-- The geometry: where a pattern's holes fall, whether a plate lies over a point, the distances, and the levels of plates, legs and obstructions.
-- That a sound joint isn't held. It's compared with a plain model, on generated stacks at any angle.
-- Clashes between parts, steel beside a bolt's shank, plates with no bolts, and the remedies.
-- The number of spares, and that they're listed apart.
-- All that the page shows and does: the drawings, the sheets' rows, the form, saving, undo and files.
+- The plane geometry, which the proofs take as given: where a spot of a pattern falls, whether a plate lies over a point or overlaps another, and the distances. It's compared with a plain model, on generated outlines and patterns.
+- That a sound joint isn't held, which fault is blamed, and which hole sets a bolt's axis. So are plates with no bolts, and two holes drilled in one place. Whole reviews are compared with a plain model, on made-up joints with members at any angle on both sides, every bolt size, legs, obstructions, slips and varied tables. About one in a hundred is left out, since a measure in it falls too near half a tenth to call.
+- The rows' wording, such as "B1–B3" and "M20 × 65", and the writing of the CSV's records as text. Tests read them back.
+- That washers entered for one bolt are stored at that bolt's holes, and the other edits.
+- All that the page shows and does: the drawings, putting the rows on the papers, the form, saving, undo and files.
 
-Printing was looked at by hand, and has no test.
+Two things are **checked as it runs**. Each edit and each file has to leave a joint with a base plate, distinct parts and no more than the largest size. A remedy is only offered once a full review shows that it clears its issue and brings no new one.
+
+Printing was looked at by hand, and has no test. The bolts' own dimensions and the starting tables haven't been checked against a standard.
 
 ## What was decided
 
@@ -47,13 +50,13 @@ The brief left these open.
 - Plates are stacked out from one base plate. Each lies against the outermost one that it overlaps, so members side by side all lie on the gusset. Any gap in a bolt's stack holds the joint until it's packed.
 - A bolt's axis is the centre of its hole in the base plate, or else in the plate nearest the near side that has one. The tolerance is measured from that axis. A hole that's a bolt's diameter out or more counts as another bolt's.
 - A tool needs a clear cylinder on the bolt's axis. The swing of a handle isn't checked, so make the tables' diameters allow for it.
-- A bolt that's been given its own washers or direction keeps them all when the joint's are changed.
+- A bolt that's been given its own washers or direction keeps them all when the joint's are changed. They're kept with its holes, so moving a plate can bring two different sets to one bolt. Then the set nearest the near side counts.
 - Spares are a percentage of each item, rounded up.
 - A signature is only a typed name. A joint from a file is always checked afresh, but nothing shows who really signed it.
 
 ## The code
 
-site/src/rules/ has the rules, with no vars or views. desk.stet has the page's state, and drawings/, form/, panels/, tables/ and sheet/ have its views.
+site/src/rules/ has the rules, with no vars or views. Among its tests, plane.tests and model.tests are the plain models, and workshop.tests makes up the joints. desk.stet has the page's state, and drawings/, form/, panels/, tables/ and sheet/ have its views.
 
 It uses Stet's look, icons, data_table, sortable and its dragging, zoomable, undo, uploads, tabs, menus, dialog, toasts, tooltips and shortcuts. Two parts that might have fitted were left:
 
