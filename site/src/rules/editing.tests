@@ -61,6 +61,15 @@ test "a hole that's drilled again doesn't bring back washers that its bolt has s
   }
 }
 
+test "a plate that's moved back doesn't quietly overrule the washers that its bolt has since had" {
+  var joint = lap_joint()
+  set_fitting(edit joint, reviewed(joint).bolts[1], Fitting { head_washers: 4 })
+  joint.plates[0].outline.across = 25
+  set_fitting(edit joint, reviewed(joint).bolts[1], Fitting { head_washers: 1 })
+  joint.plates[0].outline.across = 0
+  expect reviewed(joint).bolts.map(it => reviewed(joint).is_faulty(it)) == [false, true]
+}
+
 test "washers that are entered for a bolt go to that bolt, and to no other" (
   seed: Int,
   place: u8,
