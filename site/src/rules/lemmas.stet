@@ -11,6 +11,7 @@ pub spec fn is_sound(bolt: Bolt, bolts: [Bolt], solids: [Solid], shop: Shop) -> 
   opaque
   bolt.choice is not none
     and has_every_hole(bolt, shop)
+    and promises.has_no_other_fitting(bolt)
     and promises.clamps_solid_steel(bolt)
     and promises.is_spaced(bolt, bolts, shop)
     and promises.can_be_reached(bolt, solids, shop)

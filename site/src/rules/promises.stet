@@ -68,6 +68,13 @@ pub spec fn has_no_empty_hole(plate: Plate, bolts: [Bolt], shop: Shop) -> Bool {
   }
 }
 
+// No washers or direction that were entered at one of the bolt's holes have been passed over.
+pub spec fn has_no_other_fitting(bolt: Bolt) -> Bool {
+  every ply in bolt.plies {
+    if ply.hole?.fitting is some(own) { own == bolt.fitting }
+  }
+}
+
 // The bolt joins two plates or more, and each lies hard against the next.
 pub spec fn clamps_solid_steel(bolt: Bolt) -> Bool {
   bolt.plies.size >= 2 and every i in 1..bolt.plies.size {
@@ -164,6 +171,7 @@ pub spec fn can_be_assembled(joint: Joint, bolts: [Bolt], solids: [Solid], shop:
       has_true_grip(bolt, joint)
         and has_right_length(bolt, shop)
         and is_drilled_through(bolt, joint, shop)
+        and has_no_other_fitting(bolt)
         and clamps_solid_steel(bolt)
         and is_spaced(bolt, bolts, shop)
         and can_be_reached(bolt, solids, shop)
