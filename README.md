@@ -22,7 +22,7 @@ Everything is saved in the browser as you go, and Ctrl+Z undoes an edit. A joint
 
 These are **proved**, for every joint and every set of tables. Most are claimed by `sheet_for` in site/src/rules/release.stet. Beside it, promises.stet states what a joint has to meet, and entered.stet ties the holes, plies, washers and steel that are checked to the joint as it was entered.
 
-- **A bolt's length accounts for just what it passes through.** Its grip is the sum of the plates that lie over it, and no others. Its washers and direction are those that were entered for it, or else the joint's. A joint is held unless each bolt is a stock length that shows enough thread past its nut with all of its washers on, without the nut running out of thread. The length that's chosen uses the fewest packing washers, within the shop's limit, and is the shortest that fits with those.
+- **A bolt's length accounts for just what it passes through.** Its grip is the sum of the plates that lie over it, and no others. Its washers and direction are those that were entered for it, or else the joint's, and a joint is held if two different sets were entered at one bolt's holes. It's also held unless each bolt is a stock length that shows enough thread past its nut with all of its washers on, without the nut running out of thread. The length that's chosen uses the fewest packing washers, within the shop's limit, and is the shortest that fits with those.
 - **A missing or misaligned hole blocks release.** A plate's holes are just the drilled spots of its patterns. A joint is held unless every plate over a bolt has a hole of that bolt's size within the shop's tolerance, and every hole has a bolt. However lax the tables are, the shank has to fit through each hole, and the hole has to be inside its plate.
 - **The bag list matches the bolts.** Each item has one line, with just the number that go into the holes. Unless the joint is held, it has exactly as many bolts as the joint does. The spares are a list of their own, with the shop's share of each item rounded up.
 - **The crew's rows give those figures.** Each bolt is in just one row of the schedule, which has its length, grip, washers and direction, and each row counts just its own bolts. The bag list's rows and the CSV's records give each line's own count, and the CSV is only made for a released joint. These are claimed in site/src/sheet.
@@ -50,7 +50,7 @@ The brief left these open.
 - Plates are stacked out from one base plate. Each lies against the outermost one that it overlaps, so members side by side all lie on the gusset. Any gap in a bolt's stack holds the joint until it's packed.
 - A bolt's axis is the centre of its hole in the base plate, or else in the plate nearest the near side that has one. The tolerance is measured from that axis. A hole that's a bolt's diameter out or more counts as another bolt's.
 - A tool needs a clear cylinder on the bolt's axis. The swing of a handle isn't checked, so make the tables' diameters allow for it.
-- A bolt that's been given its own washers or direction keeps them all when the joint's are changed. They're kept with its holes, so moving a plate can bring two different sets to one bolt. Then the set nearest the near side counts.
+- A bolt that's been given its own washers or direction keeps them all when the joint's are changed. They're kept with its holes, so moving a plate can bring two different sets to one bolt. That holds the joint until one is chosen.
 - Spares are a percentage of each item, rounded up.
 - A signature is only a typed name. A joint from a file is always checked afresh, but nothing shows who really signed it.
 

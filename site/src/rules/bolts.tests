@@ -56,7 +56,7 @@ test "the joint's washers and direction go to every bolt that has none of its ow
     == [(bare, 45), (joint.fitting, 60)]
 }
 
-test "where a bolt's holes disagree about its washers, the nearest to the near side counts" {
+test "where a bolt's holes disagree about its washers, the nearest to the near side is shown" {
   var joint = lap_joint()
   for position, head_washers in [2, 4] {
     joint.plates[position].patterns[0].fittings = [

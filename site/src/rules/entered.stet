@@ -230,7 +230,7 @@ pub spec fn is_ply_of(ply: Ply, layer: Layer, axis: Point, size: BoltSize) -> Bo
 }
 
 // The bolt has the washers and the direction that were entered at one of its holes, or the joint's
-// if there are none. Should its holes disagree, the one nearest the near side counts.
+// if there are none. Should its holes disagree, the one nearest the near side is shown.
 pub spec fn has_entered_fitting(bolt: Bolt, usual: Fitting) -> Bool {
   opaque
   match bolt.plies.first_where(ply => ply.hole?.fitting is not none) {

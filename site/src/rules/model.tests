@@ -46,6 +46,7 @@ fn words_for(finding: Finding) -> Text {
     :out_of_limits(reading) => "{reading.check.name} {name_of(reading.subject)}"
     :gap(nearer, farther, width) => "gap {nearer} {farther} {width.units}"
     :single_ply => "single"
+    :fittings_differ => "fittings"
     :no_length(..) => "length"
     :stray_hole(plate, _) => "stray {plate}"
     :unbolted(plate) => "unbolted {plate}"
@@ -263,6 +264,7 @@ fn Model.stack_faults(self, axis: Drilled, passed: [Int], own: [Drilled]) -> Lis
   bore = axis.size.diameter.units + entries.clearance.units
   var faults = List<Text>()
   if passed.size < 2 { faults.push("single") }
+  if Set.of(own.filter_map(hole => hole.fitting)).size > 1 { faults.push("fittings") }
   for i, plate in passed {
     id = @joint.plates[plate].id
     if i > 0 and @low(passed[i - 1]) != @high(plate) {

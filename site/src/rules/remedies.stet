@@ -27,6 +27,7 @@ fn guess(issue: Issue, bolts: [Bolt], joint: Joint, shop: Shop) -> Remedy? {
   match issue.fault {
     :missing_hole(plate) => drill(joint, plate, bolts)
     :gap(nearer, farther, width) => pack_gap(joint, nearer, farther, width, bolts, shop)
+    :fittings_differ => keep_fittings(joint, bolts)
     :out_of_limits(reading) => match (reading.check, reading.subject) {
       (:alignment, :part(plate)) => line_up(joint, plate, try bolts.first())
       (:wrench | :spanner | :entry, _) => turn_round(joint, bolts)
@@ -47,6 +48,11 @@ fn line_up(take joint: Joint, id: Int, bolt: Bolt) -> Remedy? {
   edit plate = try joint.plate(id)
   plate.outline = try plate.outline.moved(bolt.at.minus(hole.at))
   Remedy { label, joint }
+}
+
+fn keep_fittings(take joint: Joint, bolts: [Bolt]) -> Remedy {
+  for bolt in bolts { set_fitting(edit joint, bolt, bolt.fitting) }
+  Remedy { label: "Keep those shown", joint }
 }
 
 fn turn_round(take joint: Joint, bolts: [Bolt]) -> Remedy {

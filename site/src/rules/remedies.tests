@@ -1,6 +1,6 @@
 import ./examples { chord_splice, truss_node }
 import ./issues { issues_of }
-import ./joint { Obstruction }
+import ./joint { Obstruction, OwnFitting, Spot }
 import ./samples { lap_joint }
 import ./shop { typical_shop }
 
@@ -46,4 +46,18 @@ test "moving a plate isn't offered if that would put its other holes out" {
   joint.plates[0].patterns[0].pitch = 75
   expect not review(joint, typical_shop()).is_clear()
   expect remedies(joint).is_empty()
+}
+
+test "a bolt with two sets of washers can keep the one that's shown" {
+  var joint = lap_joint()
+  for position, head_washers in [2, 4] {
+    joint.plates[position].patterns[0].fittings = [
+      OwnFitting { spot: Spot { row: 1, line: 0 }, fitting: Fitting { head_washers } },
+    ]
+  }
+
+  [remedy] = remedies(joint) else panic("there's one issue")
+  after = review(remedy.joint, typical_shop())
+  expect remedy.label == "Keep those shown" and after.is_clear()
+  expect after.bolts.map(bolt => bolt.fitting.head_washers) == [0, 2]
 }

@@ -15,6 +15,7 @@ pub type Fault =
   | out_of_limits(Reading)
   | gap(nearer: Int, farther: Int, width: Mm)
   | single_ply
+  | fittings_differ
   | no_length(size: BoltSize, needed: Mm)
   | stray_hole(plate: Int, is_on_plate: Bool)
   | unbolted(plate: Int)
@@ -82,6 +83,7 @@ fn faults_of(bolt: Bolt, bolts: [Bolt], solids: [Solid], shop: Shop) -> List<Fau
   var faults =
     hole_faults(bolt) + gaps(bolt.plies) + failed.map(reading => Fault.out_of_limits(reading))
   if bolt.plies.size < 2 { faults.push(:single_ply) }
+  if has_rival_fittings(bolt) { faults.push(:fittings_differ) }
   if bolt.choice is none { faults.push(:no_length(bolt.size, length_of(bolt, shop))) }
 
   faults
@@ -100,6 +102,11 @@ fn hole_faults(bolt: Bolt) -> List<Fault> {
   }
 
   faults
+}
+
+// Fittings are kept with the holes, so moving a plate can bring two of them to one bolt.
+fn has_rival_fittings(bolt: Bolt) -> Bool {
+  bolt.plies.any(ply => ply.hole?.fitting is some(own) and own != bolt.fitting)
 }
 
 // A bolt's length has no allowance for air, so any gap has to be packed.

@@ -128,7 +128,7 @@ test "a thousand made-up joints agree with the model, and have many of every ver
   expect verdicts.size >= 980 and verdicts.count(found => found.is_empty()) >= 150
   kinds = [
     "missing", "size", "alignment", "end_distance", "edge_distance", "spacing", "wrench", "spanner",
-    "entry", "shank", "gap", "single", "length", "stray", "unbolted", "clash", "leg",
+    "entry", "shank", "gap", "single", "length", "stray", "unbolted", "clash", "leg", "fittings",
   ]
   for kind in kinds {
     expect verdicts.count(found => found.any(fault => fault.contains(kind))) >= 10
