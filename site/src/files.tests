@@ -1,5 +1,5 @@
 import test_tabs { css, open_tab }
-import ./helpers { enter, open_cleared, open_text, pick, release }
+import ./helpers { enter, issues, open_cleared, open_text, pick, release }
 
 with test_tabs
 
@@ -32,6 +32,25 @@ test "a file whose signatures were taken out isn't released" {
   other.click("Release sheet")
   expect other.texts(css(".stamp strong")) == ["Unsigned", "Unsigned"]
   expect other.is_visible("Release as Rev 1") and not other.is_visible("Bag list as CSV")
+}
+
+test "a file whose signature has no name isn't released, and can be signed" {
+  other = open_tab("/", browser: "other")
+  open_text(other, saved_release().replace(`"by":"Ines"`, `"by":" "`))
+  other.click("Release sheet")
+  expect other.texts(css(".stamp strong")) == ["Unsigned", "Unsigned"]
+  expect other.texts(css(".release aside > p")) == ["Every check passes."]
+  release(other, 2)
+  expect other.texts(css(".stamp strong")) == ["Released", "Released"]
+}
+
+test "a file whose joint has no mark is held until it's given one" {
+  other = open_tab("/", browser: "other")
+  open_text(other, saved_release().replace(`"mark":"N4"`, `"mark":""`))
+  expect issues(other) == ["No mark"]
+  other.click("Mark, bolt grade and washers")
+  enter(other, "Joint mark", "N5")
+  expect other.is_visible("Go to release")
 }
 
 test "a file that isn't a usable joint changes nothing" {

@@ -69,8 +69,11 @@ test "a tab whose joint is deleted in another goes to one that's left" {
 test "a joint has to have a mark" {
   tab = open_tab("/")
   tab.click("Mark, bolt grade and washers")
-  enter(tab, "Joint mark", " ")
-  expect tab.value("Joint mark") == "N4"
+  for blank in [" ", "\u{a0}"] {
+    enter(tab, "Joint mark", blank)
+    expect tab.value("Joint mark") == "N4"
+  }
+
   enter(tab, "Joint mark", "N5")
   expect mark(tab) == "N5"
 }
