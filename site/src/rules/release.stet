@@ -35,10 +35,12 @@ pub fn sheet_for(joint: Joint, shop: Shop, releases: Releases) -> Sheet {
     can_be_assembled(joint, result.review.bolts, result.review.solids, shop)
   }
 
+  claim if joint.mark.is_blank() { result.status == :held }
   claim (result.status == :held) == not result.review.is_clear()
   claim (result.status == :released)
     == (result.review.is_clear()
-      and releases.signatures.size > 0
+      and releases.signatures.last() is some(last)
+      and not last.by.is_blank()
       and releases.latest == Checked { joint, shop })
   claim matches(result.bag.needed, result.review.bolts)
   claim has_its_spares(result.bag.needed, result.bag.spares, shop.spare_percent)
@@ -61,7 +63,8 @@ pub fn sheet_for(joint: Joint, shop: Shop, releases: Releases) -> Sheet {
 
 // Returns false, and changes nothing, if the joint is held or is already released as it stands.
 pub fn Releases.sign(edit self, joint: Joint, shop: Shop, signature: Signature) -> Bool {
-  claim result == (sheet_for(joint, shop, old self).status == :ready)
+  claim result
+    == (sheet_for(joint, shop, old self).status == :ready and not signature.by.is_blank())
   claim if result {
     @signatures == old @signatures + [signature] and @latest == Checked { joint, shop }
   } else {
