@@ -27,7 +27,7 @@ These are **proved**, for every joint and every set of tables. Most are claimed 
 - **The bag list matches the bolts.** Each item has one line, with just the number that go into the holes. Unless the joint is held, it has exactly as many bolts as the joint does. The spares are a list of their own, with the shop's share of each item rounded up.
 - **The crew's rows give those figures.** Each bolt is in just one row of the schedule, which has its length, grip, washers and direction, and each row counts just its own bolts. The bag list's rows and the CSV's records give each line's own count, and the CSV is only made for a released joint. These are claimed in site/src/sheet.
 - **The shop's tables are met.** A joint is also held unless each bolt has its end and edge distances and its spacing, and clamps two or more plates with no gap. The wrench, the spanner, the shank and the bolt's way in have to be clear of every leg, every obstruction and every plate but the bolt's own, at the levels that the stack gives them. No two parts may run through each other, unless both are obstructions.
-- **A release is for what was checked.** A joint counts as released just while it has no issues, has a signature, and is the same, with its tables, as when it was last signed. Signing records the signature, the joint and the tables, and changes no other joint's releases.
+- **A release is for what was checked.** A joint counts as released just while it has a mark and no issues, has a name on its last signature, and is the same, with its tables, as when it was last signed. Signing records the signature, the joint and the tables, and changes no other joint's releases.
 
 The proofs say nothing of a call that panics, and they stop short of these, which are **only tested**:
 

@@ -17,7 +17,7 @@ pub view Form() {
 
 view JointFields() {
   fn set_mark(mark: Name) {
-    if mark.is_empty() { return refuse("The crew needs a mark to find the joint by.") }
+    if mark.is_blank() { return refuse("The crew needs a mark to find the joint by.") }
     desk.change(it => it.mark = copy mark)
   }
 

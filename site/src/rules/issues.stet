@@ -64,6 +64,7 @@ pub fn headline(fault: Fault) -> Str {
     :unbolted(_) => "Plate isn't bolted"
     :clash(..) => "Parts clash"
     :no_bolts => "No bolts yet"
+    :no_mark => "No mark"
   }
 }
 
@@ -82,6 +83,7 @@ pub fn explain(fault: Fault, joint: Joint) -> Text {
     :unbolted(plate) => "No bolt passes through {joint.name_of(plate)}."
     :clash(a, b) => "{name_of(a, joint)} runs through {name_of(b, joint)}."
     :no_bolts => "Overlap two plates, and give them holes."
+    :no_mark => "The crew needs a mark to find the joint by."
   }
 }
 

@@ -52,6 +52,7 @@ fn words_for(finding: Finding) -> Text {
     :unbolted(plate) => "unbolted {plate}"
     :clash(a, b) => clash_of(name_of(a), name_of(b))
     :no_bolts => "empty"
+    :no_mark => "unmarked"
   }
 
   if finding.bolt is some(number) { "B{number} {fault}" } else { fault }
@@ -222,6 +223,7 @@ fn Model.verdict(self) -> Verdict {
     if not filled.has(hole.id) { faults.push("stray {@joint.plates[hole.plate].id}") }
   }
 
+  if @joint.mark.is_blank() { faults.push("unmarked") }
   if bolts.is_empty() {
     faults.push("empty")
   } else {

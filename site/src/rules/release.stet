@@ -49,7 +49,9 @@ pub fn sheet_for(joint: Joint, shop: Shop, releases: Releases) -> Sheet {
 
   checked = review(joint, shop)
   bag = pack(checked.bolts, shop.spare_percent)
-  is_signed = releases.latest == Checked { joint, shop } and not releases.signatures.is_empty()
+  is_signed = releases.latest == Checked { joint, shop }
+    and releases.signatures.last() is some(last)
+    and not last.by.is_blank()
   status: Status = if not checked.is_clear() {
     :held
   } else if is_signed {
@@ -61,7 +63,8 @@ pub fn sheet_for(joint: Joint, shop: Shop, releases: Releases) -> Sheet {
   Sheet { review: checked, bag, status }
 }
 
-// Returns false, and changes nothing, if the joint is held or is already released as it stands.
+// Returns false, and changes nothing, if the joint is held or is already released as it stands, or
+// if the signature has no name.
 pub fn Releases.sign(edit self, joint: Joint, shop: Shop, signature: Signature) -> Bool {
   claim result
     == (sheet_for(joint, shop, old self).status == :ready and not signature.by.is_blank())
@@ -73,7 +76,7 @@ pub fn Releases.sign(edit self, joint: Joint, shop: Shop, signature: Signature) 
 
   claim if result { sheet_for(joint, shop, self).status == :released }
 
-  if sheet_for(joint, shop, self).status != :ready { return false }
+  if signature.by.is_blank() or sheet_for(joint, shop, self).status != :ready { return false }
   @signatures.push(signature)
   @latest = Checked { joint, shop }
   true

@@ -114,7 +114,7 @@ test "strips at any angle agree with a plain model" (
 
   var plates = List.filled_by(4, id => stack[id].plate(id, angle))
   if is_near { plates.reverse() }
-  joint = Joint { mark: "", plates, fitting: Fitting { nut_washers: washers } }
+  joint = Joint { mark: "S1", plates, fitting: Fitting { nut_washers: washers } }
   sheet = sheet_for(joint, typical_shop(), Releases {})
   lengths = grips.map(grip => model_length(grip, washers))
   is_sound = tops == grips and plies.all(count => count >= 2) and lengths.all(it => it is not none)

@@ -21,6 +21,7 @@ pub type Fault =
   | unbolted(plate: Int)
   | clash(Subject, Subject)
   | no_bolts
+  | no_mark
 
 // `bolt` is the number of the bolt that has the fault, if it's one bolt's.
 pub data Finding { fault: Fault, bolt: Int? = none }
@@ -44,13 +45,15 @@ pub fn review(joint: Joint, shop: Shop) -> Review {
 
   claim if result.is_clear() {
     promises.can_be_assembled(joint, result.bolts, result.solids, shop)
+      and not joint.mark.is_blank()
   }
 
   layers = lay_out(joint.plates)
   solids = solids_of(joint, layers)
   bolts = find_bolts(layers, joint.fitting, shop)
-  findings = bolt_findings(bolts, solids, shop)
+  var findings = bolt_findings(bolts, solids, shop)
     + joint_faults(layers, bolts, solids).map(fault => Finding { fault })
+  if joint.mark.is_blank() { findings.push(Finding { fault: :no_mark }) }
   prove every bolt in bolts { promises.has_true_grip(bolt, joint) } by {
     lemmas.grip_is_the_plates(bolt, layers, joint.plates)
   }

@@ -38,7 +38,15 @@ test "the file has every line of both bags, each with its own count" {
 }
 
 fn expect_counts_in_place(mark: Name) {
-  records = file_for(Joint { ..lap_joint(), mark }, Shop { ..typical_shop(), spare_percent: 0 })
+  (joint, shop) = (Joint { ..lap_joint(), mark }, Shop { ..typical_shop(), spare_percent: 0 })
+
+  // A joint with no mark has no file.
+  if mark.is_blank() {
+    expect sheet_for(joint, shop, Releases {}).status == :held
+    return
+  }
+
+  records = file_for(joint, shop)
   expect records[1..].map(cells => (cells.size, cells[0], cells[3]))
     == List.filled(3, (6, mark, Text("2")))
 }

@@ -3,6 +3,7 @@ import icons { Icon }
 import ../desk
 import ../files
 import ../rules/joint { Name, longest_name }
+import ../rules/release { Checked }
 import ./papers { BagList, ReleaseSheet }
 
 pub view ReleaseScreen() {
@@ -36,11 +37,12 @@ view SignOff() {
   <h2>"Ready to release"</h2>
   <p>
     "Every check passes."
-    if revision > 1 {
+    if revision > 1
+        and desk.folder.releases.latest != (Checked { joint: desk.joint, shop: desk.shop }) {
       " The joint or the shop's tables have changed since Rev {revision - 1}."
     }
   </p>
-  <form on.submit={if @signer is some(by) and not by.is_empty() { desk.release(by) }}>
+  <form on.submit={if @signer is some(by) { desk.release(by) }}>
     <label>
       "Checked by" <input autocomplete="name" maxlength={longest_name} value={edit @name}/>
     </label>

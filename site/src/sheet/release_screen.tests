@@ -44,6 +44,8 @@ test "a change takes the stamp off, until it's undone or released in its turn" {
   expect stamps(tab) == ["Released", "Released"]
   tab.click("Shop tables")
   enter(tab, "Spares", "10")
+  tab.click("Release sheet")
+  expect tab.has_text(css(".release aside > p"), "have changed since Rev 1.")
   release(tab, 2)
   expect tab.texts(css(".revisions b")) == ["Rev 1", "Rev 2"]
   expect tab.texts(css(".stamp span")).map(line => line.first_bytes(5)) == ["Rev 2", "Rev 2"]
