@@ -100,6 +100,29 @@ test "lax tables don't pass a hole that breaks out, or a bolt that can't go thro
   expect not review(joint, shop).is_clear()
 }
 
+test "lax tables don't pass a washer that can't lie flat" {
+  // The socket's radius has been entered for its diameter, and a leg is inside the washer's 18.5
+  // mm.
+  var shop = typical_shop()
+  shop.m20.socket_diameter = 27
+  var joint = lap_joint()
+  joint.plates[0].section = :angle_left
+  joint.plates[0].outline.width = 57
+  expect review(joint, shop).is_clear()
+  joint.plates[0].outline.width = 56.8
+  expect not review(joint, shop).is_clear()
+}
+
+test "lax tables don't pass two bolts whose washers overlap" {
+  var shop = typical_shop()
+  (shop.m20.spacing, shop.m20.socket_diameter, shop.m20.spanner_diameter) = (1, 1, 1)
+  var joint = lap_joint()
+  for edit plate in joint.plates { plate.patterns[0].pitch = 37 }
+  expect review(joint, shop).is_clear()
+  for edit plate in joint.plates { plate.patterns[0].pitch = 36.9 }
+  expect not review(joint, shop).is_clear()
+}
+
 test "the examples get the plain model's verdict" {
   for joint in [truss_node("N4"), chord_splice("S1"), blank_joint("J1"), lap_joint()] {
     expect verdict_on(joint, typical_shop()) == verdict_of(review(joint, typical_shop()))
