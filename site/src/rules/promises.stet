@@ -91,19 +91,21 @@ pub spec fn is_spaced(bolt: Bolt, bolts: [Bolt], shop: Shop) -> Bool {
   every other in bolts { other.number == bolt.number or are_apart(bolt, other, shop) }
 }
 
-// However close the shop's spacing is, each of a bolt's tools has to clear the other's washer.
+// However lax the tables are, a bolt's washer and each of its tools have to clear the other's
+// washer.
 spec fn are_apart(bolt: Bolt, other: Bolt, shop: Shop) -> Bool {
   entries = shop.table_for(bolt.size)
   apart = distance(bolt.at, other.at).units
   to_washer = apart * 2 - other.size.washer_diameter.units
   apart >= entries.spacing.units
+    and to_washer >= bolt.size.washer_diameter.units
     and to_washer >= entries.socket_diameter.units
     and to_washer >= entries.spanner_diameter.units
 }
 
 // No steel but the bolt's own plies is in the way of the wrench on the nut's side, which has to go
 // over the bolt's end, of the spanner on the head and its washers, of the bolt as it's slid in, or
-// of its shank.
+// of its shank. However slim the tables' socket is, the nut's washers have to go over the end too.
 pub spec fn can_be_reached(bolt: Bolt, solids: [Solid], shop: Shop) -> Bool {
   (size, entries) = (bolt.size, shop.table_for(bolt.size))
   is_nut_near = bolt.fitting.nut_side == :near
@@ -112,6 +114,13 @@ pub spec fn can_be_reached(bolt: Bolt, solids: [Solid], shop: Shop) -> Bool {
   head = size.head_height.units + entries.washer.units * bolt.fitting.head_washers
   whole_bolt = choice.length.units + size.head_height.units
   has_room(bolt, solids, is_nut_near, entries.socket_diameter.units, wrench)
+    and has_room(
+      bolt,
+      solids,
+      is_nut_near,
+      size.washer_diameter.units,
+      choice.length.units - bolt.grip.units,
+    )
     and has_room(bolt, solids, not is_nut_near, entries.spanner_diameter.units, head)
     and has_room(bolt, solids, not is_nut_near, size.washer_diameter.units, whole_bolt)
     and has_shank_room(bolt, solids, size.diameter.units + entries.clearance.units)
