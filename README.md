@@ -26,7 +26,7 @@ These are **proved**, for every joint and every set of tables. Most are claimed 
 - **A missing or misaligned hole blocks release.** A plate's holes are just the drilled spots of its patterns. A joint is held unless every plate over a bolt has a hole of that bolt's size within the shop's tolerance, and every hole has a bolt. However lax the tables are, the shank has to fit through each hole, and the hole has to be inside its plate.
 - **The bag list matches the bolts.** Each item has one line, with just the number that go into the holes. Unless the joint is held, it has exactly as many bolts as the joint does. The spares are a list of their own, with the shop's share of each item rounded up.
 - **The crew's rows give those figures.** Each bolt is in just one row of the schedule, which has its length, grip, washers and direction, and each row counts just its own bolts. The bag list's rows and the CSV's records give each line's own count, and the CSV is only made for a released joint. These are claimed in site/src/sheet.
-- **The shop's tables are met.** A joint is also held unless each bolt has its end and edge distances and its spacing, and clamps two or more plates with no gap. The wrench, the spanner, the shank and the bolt's way in have to be clear of every leg, every obstruction and every plate but the bolt's own, at the levels that the stack gives them. No two parts may run through each other, unless both are obstructions.
+- **The shop's tables are met.** A joint is also held unless each bolt has its end and edge distances and its spacing, and clamps two or more plates with no gap. The wrench, the spanner, the shank and the bolt's way in have to be clear of every leg, every obstruction and every plate but the bolt's own, at the levels that the stack gives them. However lax the tables are, each bolt's washers have to be clear of those too, and of the other bolts' washers. No two parts may run through each other, unless both are obstructions.
 - **A release is for what was checked.** A joint counts as released just while it has a mark and no issues, has a name on its last signature, and is the same, with its tables, as when it was last signed. Signing records the signature, the joint and the tables, and changes no other joint's releases.
 
 The proofs say nothing of a call that panics, and they stop short of these, which are **only tested**:
@@ -49,7 +49,7 @@ The brief left these open.
 - A plate is a rectangle on a line through the work point, with legs if it's an angle or a channel. Holes are round, so there are no slots. A joint can have 30 parts and 800 holes.
 - Plates are stacked out from one base plate. Each lies against the outermost one that it overlaps, so members side by side all lie on the gusset. Any gap in a bolt's stack holds the joint until it's packed.
 - A bolt's axis is the centre of its hole in the base plate, or else in the plate nearest the near side that has one. The tolerance is measured from that axis. A hole that's a bolt's diameter out or more counts as another bolt's.
-- A tool needs a clear cylinder on the bolt's axis. The swing of a handle isn't checked, so make the tables' diameters allow for it.
+- A tool needs a clear cylinder on the bolt's axis. The swing of a handle isn't checked, so make the tables' diameters allow for it. A socket is never taken as narrower than the bolt's washer.
 - A bolt that's been given its own washers or direction keeps them all when the joint's are changed. They're kept with its holes, so moving a plate can bring two different sets to one bolt. That holds the joint until one is chosen.
 - Spares are a percentage of each item, rounded up.
 - A signature is only a typed name. A joint from a file is always checked afresh, but nothing shows who really signed it.

@@ -54,7 +54,7 @@ pub view Plan(
       <BoltMark
         bolt={each}
         is_faulty={review.is_faulty(each)}
-        socket={if each.number == bolt { shop.table_for(each.size).socket_diameter } else { none }}
+        socket={if each.number == bolt { shop.wrench_diameter(each.size) } else { none }}
         on.click={on.bolt(each.number)}
       />
     }

@@ -296,7 +296,8 @@ fn Model.stack_faults(self, axis: Drilled, passed: [Int], own: [Drilled]) -> Lis
 
 fn Model.spacing_faults(self, axis: Drilled, axes: [Drilled]) -> List<Text> {
   entries = @entries(axis.size)
-  tool = max(entries.socket_diameter.units, entries.spanner_diameter.units)
+  tool =
+    max(max(entries.socket_diameter, entries.spanner_diameter), axis.size.washer_diameter).units
   axes
     .filter(other => {
       apart = @apart(axis.at, other.at)
@@ -332,7 +333,7 @@ fn Model.room_faults(
   rooms = [
     (
       "wrench",
-      entries.socket_diameter.units,
+      max(entries.socket_diameter, size.washer_diameter).units,
       nut_face,
       out * max(entries.wrench_length.units, length - bolt.grip),
     ),

@@ -90,7 +90,7 @@ pub data Envelope { check: Check, radius: Mm, low: Mm, high: Mm }
 pub fn wrench_envelope(bolt: Bolt, shop: Shop) -> Envelope {
   entries = shop.table_for(bolt.size)
   height = max(entries.wrench_length, length_of(bolt, shop) - bolt.grip)
-  standing(bolt, :wrench, bolt.fitting.nut_side, entries.socket_diameter, height)
+  standing(bolt, :wrench, bolt.fitting.nut_side, shop.wrench_diameter(bolt.size), height)
 }
 
 pub fn spanner_envelope(bolt: Bolt, shop: Shop) -> Envelope {

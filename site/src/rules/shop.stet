@@ -79,10 +79,15 @@ pub fn Shop.most_offset(self, size: BoltSize) -> Mm {
   min(@tolerance, @table_for(size).clearance.div(2, :down))
 }
 
+// However slim the shop's socket is, the nut's washers have to get down to the plate.
+pub fn Shop.wrench_diameter(self, size: BoltSize) -> Mm {
+  max(@table_for(size).socket_diameter, size.washer_diameter)
+}
+
 // However close the shop's spacing is, a socket still has to clear the next bolt's washer.
 pub fn Shop.least_spacing(self, size: BoltSize, neighbour: BoltSize) -> Mm {
   own = @table_for(size)
-  tool = max(own.socket_diameter, own.spanner_diameter)
+  tool = max(@wrench_diameter(size), own.spanner_diameter)
   max(own.spacing, (tool + neighbour.washer_diameter).div(2, :up))
 }
 

@@ -60,9 +60,9 @@ fn any_entries(edit rng: Rng, typical: SizeTable) -> SizeTable {
     end_distance: between(edit rng, 5, typical.end_distance + 10),
     edge_distance: between(edit rng, 5, typical.edge_distance + 10),
     spacing: between(edit rng, 20, typical.spacing + 20),
-    socket_diameter: typical.socket_diameter + between(edit rng, -8, 8),
+    socket_diameter: typical.socket_diameter + between(edit rng, -25, 8),
     wrench_length: between(edit rng, 10, 200),
-    spanner_diameter: typical.spanner_diameter + between(edit rng, -8, 8),
+    spanner_diameter: typical.spanner_diameter + between(edit rng, -25, 8),
     washer: between(edit rng, 2, 5),
     nut: typical.nut + between(edit rng, -2, 2),
     stick_out: between(edit rng, 0, 6),
@@ -131,7 +131,7 @@ fn any_node(edit rng: Rng, shop: Shop) -> Joint {
 fn add_member(edit rng: Rng, edit joint: Joint, shop: Shop, angle: Angle) {
   size = one_of(edit rng, BoltSize.all)
   entries = shop.table_for(size)
-  tool = max(entries.socket_diameter, entries.spanner_diameter)
+  tool = max(max(entries.socket_diameter, entries.spanner_diameter), size.washer_diameter)
   spacing = max(entries.spacing, (tool + size.washer_diameter).div(2, :up))
   radius = (size.diameter + entries.clearance).div(2, :up)
   holes = Pattern {

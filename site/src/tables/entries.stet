@@ -7,7 +7,7 @@ pub table Entry    | label: Str            | range: Range | meaning: Str {
   end_distance     | "End distance"        | :span        | "Least, from a hole's centre to a plate's end"
   edge_distance    | "Edge distance"       | :span        | "Least, from a hole's centre to a plate's side"
   spacing          | "Spacing"             | :span        | "Least, between the centres of two bolts"
-  socket_diameter  | "Socket diameter"     | :span        | "The width that the wrench needs round the nut"
+  socket_diameter  | "Socket diameter"     | :span        | "The width that the wrench needs, and never less than a washer's"
   wrench_length    | "Wrench length"       | :span        | "The room that it needs out from the plate"
   spanner_diameter | "Spanner diameter"    | :span        | "The width that's needed to hold the head"
   washer           | "Washer thickness"    | :thickness   | "Of one washer"
