@@ -33,3 +33,13 @@ test "drilling leaves out the holes that would miss the plate" {
   undrilled: List<Spot> = [Spot { row: 0, line: 0 }]
   expect joint.plates[0].patterns == [Pattern { along: -30, rows: 2, undrilled }]
 }
+
+test "a hole that was left out for one of another size is drilled at that size" {
+  var joint = lap_joint()
+  joint.plates[0].patterns[0].undrilled = [Spot { row: 1, line: 0 }]
+  joint.plates[0].patterns.push(Pattern { size: :m16, along: 110 })
+  joint.plates[1].patterns.clear()
+  drill_for(edit joint, 0, reviewed(joint).bolts)
+  expect reviewed(joint).bolts.map(bolt => bolt.size) == [:m20, :m16]
+  expect reviewed(joint).findings == []
+}
