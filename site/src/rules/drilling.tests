@@ -2,7 +2,8 @@ import ./examples { truss_node }
 import ./joint { Spot }
 import ./review { Review, review }
 import ./samples { lap_joint }
-import ./shop { typical_shop }
+import ./shop { BoltSize, typical_shop }
+import ./workshop { made_up }
 
 fn reviewed(joint: Joint) -> Review { review(joint, typical_shop()) }
 
@@ -42,4 +43,27 @@ test "a hole that was left out for one of another size is drilled at that size" 
   drill_for(edit joint, 0, reviewed(joint).bolts)
   expect reviewed(joint).bolts.map(bolt => bolt.size) == [:m20, :m16]
   expect reviewed(joint).findings == []
+}
+
+test "a plate that loses its holes gets the same ones back, whatever spots were left undrilled" (
+  seed: Int,
+  place: u8,
+  size: BoltSize,
+) {
+  (sound, shop) = made_up(seed)
+  before = review(sound, shop)
+  if not before.is_clear() { return }
+  var joint = copy sound
+  chosen = Int(place) % joint.plates.size
+  for i, plate in sound.plates {
+    unused = plate.patterns.map(it => Pattern { ..it, size, undrilled: it.spots() })
+    joint.plates[i].patterns = if i == chosen { unused } else { unused + plate.patterns }
+  }
+
+  drill_for(edit joint, sound.plates[chosen].id, review(joint, shop).bolts)
+  (wanted, drilled) = (before.layers[chosen].holes, review(joint, shop).layers[chosen].holes)
+  expect drilled.size == wanted.size
+  for hole in wanted {
+    expect drilled.any(it => it.size == hole.size and distance(it.at, hole.at) <= 0.3)
+  }
 }
