@@ -1,7 +1,7 @@
 // Drills a plate to match the rest of the stack, which saves working out a member's holes again on
 // the gusset.
 import ./bolts { Bolt }
-import ./geometry { Outline, Point, distance, point, to_mm }
+import ./geometry { Outline, distance, point, to_mm }
 import ./joint { Joint, Pattern, base_id }
 import ./stack { place_of }
 import ./units { Angle, Degrees, Offset }
@@ -10,8 +10,7 @@ import ./units { Angle, Degrees, Offset }
 // is used if there is one, and otherwise a pattern is copied from another plate.
 pub fn drill_for(edit joint: Joint, id: Int, bolts: [Bolt]) {
   position = joint.position_of(id) else return
-  blocked = bolts.filter(bolt => bolt.plies.any(ply => ply.plate == id and ply.hole is none))
-  var wanted = blocked.map(bolt => bolt.at)
+  var wanted = bolts.filter(bolt => bolt.plies.any(ply => ply.plate == id and ply.hole is none))
   var plate = copy joint.plates[position]
   for edit pattern in plate.patterns {
     drill_at(edit pattern, joint.plates[position].outline, edit wanted)
@@ -28,12 +27,13 @@ pub fn drill_for(edit joint: Joint, id: Int, bolts: [Bolt]) {
   joint.plates[position] = plate
 }
 
-// Drills each undrilled spot that's at a wanted point, and crosses that point off.
-fn drill_at(edit pattern: Pattern, outline: Outline, edit wanted: List<Point>) {
+// Drills each undrilled spot that has a wanted bolt's place and size, and crosses that bolt off.
+fn drill_at(edit pattern: Pattern, outline: Outline, edit wanted: List<Bolt>) {
   for spot in pattern.spots() {
     if pattern.is_drilled(spot) { continue }
     at = outline.to_plan(place_of(pattern, spot))
-    found = wanted.find_where(it => distance(it, at) <= 0.2) else continue
+    found = wanted.find_where(bolt => bolt.size == pattern.size and distance(bolt.at, at) <= 0.2)
+      else continue
     _ = wanted.swap_remove(found)
     pattern.toggle(spot)
   }

@@ -45,7 +45,7 @@ test "a hole that was left out for one of another size is drilled at that size" 
   expect reviewed(joint).findings == []
 }
 
-test "a plate that loses its holes gets the same ones back, whatever spots were left undrilled" (
+test "a plate that loses its holes is drilled for just its bolts, whatever spots were left out" (
   seed: Int,
   place: u8,
   size: BoltSize,
@@ -60,10 +60,11 @@ test "a plate that loses its holes gets the same ones back, whatever spots were 
     joint.plates[i].patterns = if i == chosen { unused } else { unused + plate.patterns }
   }
 
-  drill_for(edit joint, sound.plates[chosen].id, review(joint, shop).bolts)
-  (wanted, drilled) = (before.layers[chosen].holes, review(joint, shop).layers[chosen].holes)
-  expect drilled.size == wanted.size
-  for hole in wanted {
-    expect drilled.any(it => it.size == hole.size and distance(it.at, hole.at) <= 0.3)
+  (id, bolts) = (sound.plates[chosen].id, review(joint, shop).bolts)
+  drill_for(edit joint, id, bolts)
+  drilled = review(joint, shop).layers[chosen].holes
+  expect drilled.size == before.layers[chosen].holes.size
+  for bolt in bolts.filter(bolt => bolt.plies.any(ply => ply.plate == id)) {
+    expect drilled.any(hole => hole.size == bolt.size and distance(hole.at, bolt.at) <= 0.2)
   }
 }
