@@ -1,6 +1,6 @@
 import ./examples { chord_splice, truss_node }
 import ./issues { issues_of }
-import ./joint { Obstruction, OwnFitting, Spot }
+import ./joint { Obstruction, OwnFitting, Side, Spot }
 import ./samples { lap_joint }
 import ./shop { typical_shop }
 
@@ -60,4 +60,32 @@ test "a bolt with two sets of washers can keep the one that's shown" {
   after = review(remedy.joint, typical_shop())
   expect remedy.label == "Keep those shown" and after.is_clear()
   expect after.bolts.map(bolt => bolt.fitting.head_washers) == [0, 2]
+}
+
+// The lap joint with flanges that stop a wrench, but not a bolt, over some of its two bolts.
+fn under_flanges(near: [Int], far: [Int], nut_sides: [Side]) -> Joint {
+  var joint = lap_joint()
+  for (side, covered) in [(Side.near, near), (Side.far, far)] {
+    (first, last) = (covered.first() else continue, covered.last() else continue)
+    outline = Outline {
+      length: Mm(40 + 70 * (last - first)),
+      width: 40,
+      along: Mm(10 + 70 * first),
+    }
+
+    joint.obstructions.push(Obstruction { id: joint.free_id(), name: "", outline, side, gap: 100 })
+  }
+
+  for i, bolt in review(joint, typical_shop()).bolts {
+    set_fitting(edit joint, bolt, Fitting { nut_side: nut_sides[i] })
+  }
+
+  joint
+}
+
+test "turning a bolt isn't offered if it would then have its neighbour's fault" {
+  joint = under_flanges([1], [1, 2], [:near, :far])
+  before = review(joint, typical_shop())
+  first = issues_of(before.findings)[0]
+  expect first.bolts == [1] and remedy_for(first, joint, before, typical_shop()) is none
 }
