@@ -89,3 +89,15 @@ test "turning a bolt isn't offered if it would then have its neighbour's fault" 
   first = issues_of(before.findings)[0]
   expect first.bolts == [1] and remedy_for(first, joint, before, typical_shop()) is none
 }
+
+test "turning is offered just when each of the issue's bolts can be reached from its other side" {
+  choices: List<List<Int>> = [[], [1], [2], [1, 2]]
+  (near, far) = (choices[each(0..4)], choices[each(0..4)])
+  sides = [each(Side.near, Side.far), each(Side.near, Side.far)]
+  joint = under_flanges(near, far, sides)
+  before = review(joint, typical_shop())
+  for issue in issues_of(before.findings) {
+    is_open = issue.bolts.all(bolt => not (near.has(bolt) and far.has(bolt)))
+    expect (remedy_for(issue, joint, before, typical_shop()) is not none) == is_open
+  }
+}
