@@ -6,7 +6,7 @@ import ./editing { set_fitting }
 import ./geometry { Outline, distance, to_mm }
 import ./issues { Issue }
 import ./joint { Fitting, Joint, Plate, base_id, is_well_formed }
-import ./review { Review, review }
+import ./review { Finding, Review, review }
 import ./shop { Shop }
 import ./units { Mm, Offset, Span, Thickness, figure }
 
@@ -16,11 +16,22 @@ pub fn remedy_for(issue: Issue, joint: Joint, before: Review, shop: Shop) -> Rem
   bolts = before.bolts.filter(bolt => issue.bolts.has(bolt.number))
   remedy = try guess(issue, bolts, joint, shop)
   if not is_well_formed(remedy.joint) { return none }
-  is_better = review(remedy.joint, shop).findings.all(left => {
-    left.fault != issue.fault and before.findings.any(it => it.fault == left.fault)
+  after = review(remedy.joint, shop)
+  is_cleared = after.findings.all(left => left.fault != issue.fault)
+  if is_cleared and has_no_new_fault(after, before) { remedy } else { none }
+}
+
+// Each bolt is compared with the one that was in its place, since a remedy can renumber them.
+fn has_no_new_fault(after: Review, before: Review) -> Bool {
+  known = Set.of(before.findings)
+  old_numbers = after.bolts.map(bolt => {
+    before.bolts.first_where(it => distance(it.at, bolt.at) < it.size.diameter)?.number
   })
 
-  if is_better { remedy } else { none }
+  after.findings.all(left => {
+    number = left.bolt else return known.has(left)
+    old_numbers[number - 1] is some(bolt) and known.has(Finding { ..left, bolt })
+  })
 }
 
 fn guess(issue: Issue, bolts: [Bolt], joint: Joint, shop: Shop) -> Remedy? {
