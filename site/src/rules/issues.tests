@@ -1,6 +1,6 @@
 import ./examples { blank_joint, chord_splice, truss_node }
 import ./review { review }
-import ./samples { numbers_in }
+import ./samples { lap_joint, numbers_in }
 import ./shop { typical_shop }
 
 fn told(joint: Joint) -> List<Text> {
@@ -34,4 +34,13 @@ test "the splice needs a packer on its thin side" {
 
 test "a blank joint says what to do first" {
   expect told(blank_joint("J1")) == [": No bolts yet. Overlap two plates, and give them holes."]
+}
+
+test "a bolt that's midway between a channel's legs is named once" {
+  var joint = lap_joint()
+  joint.plates[0].section = :channel
+  joint.plates[0].outline.width = 70
+  expect told(joint) == [
+    "B1–B2: Wrench can't reach. Strap's leg is 25 mm from the bolt's axis. The wrench needs 27 mm clear all round.",
+  ]
 }
