@@ -6,7 +6,20 @@ import ./units { figure }
 
 pub data Issue { fault: Fault, bolts: List<Int> }
 
+spec fn names_its_bolts(fault: Fault, bolts: [Int], findings: [Finding]) -> Bool {
+  every number: Int {
+    bolts.count(it => it == number)
+      == if findings.any(it => it.fault == fault and it.bolt == number) { 1 } else { 0 }
+  }
+}
+
 pub fn issues_of(findings: [Finding]) -> List<Issue> {
+  // The page says that every check passes when there are no issues.
+  claim result.is_empty() == findings.is_empty()
+
+  // An issue names each bolt that has its fault once, and no others.
+  claim every issue in result { names_its_bolts(issue.fault, issue.bolts, findings) }
+
   var bolts_by_fault = Map<Fault, List<Int>>()
   for finding in findings {
     edit bolts = bolts_by_fault.get_or_insert(finding.fault, [])
