@@ -21,9 +21,15 @@ pub fn issues_of(findings: [Finding]) -> List<Issue> {
   claim every issue in result { names_its_bolts(issue.fault, issue.bolts, findings) }
 
   var bolts_by_fault = Map<Fault, List<Int>>()
-  for finding in findings {
+  for at, finding in findings {
+    invariant bolts_by_fault.is_empty() == (at == 0)
+    invariant every done in findings[..at] { bolts_by_fault.has(done.fault) }
+    invariant every fault, bolts in bolts_by_fault { names_its_bolts(fault, bolts, findings[..at]) }
+
     edit bolts = bolts_by_fault.get_or_insert(finding.fault, [])
-    if finding.bolt is some(number) { bolts.push(number) }
+
+    // A bolt can have one fault twice, as from both legs of a channel.
+    if finding.bolt is some(number) and not bolts.has(number) { bolts.push(number) }
   }
 
   bolts_by_fault.map((fault, bolts) => Issue { fault, bolts })
