@@ -97,3 +97,18 @@ test "the bag list's file keeps the spares apart" {
   expect lines.has("N4,1,Joint,8,Bolt M20 × 65, grade 8.8,B1–B8")
   expect lines.has("N4,1,Spares,1,Bolt M20 × 65, grade 8.8,")
 }
+
+test "tables that a file replaced can be brought back after a joint is opened" {
+  tab = open_tab("/")
+  tab.click("Shop tables")
+  tab.click("Save as a file")
+  pick(tab, "Save this joint as a file")
+  other = open_tab("/", browser: "other")
+  other.click("Shop tables")
+  enter(other, "Spares", "12")
+  for file in tab.downloads() { open_text(other, file.text()) }
+  other.click("Shop tables")
+  expect other.value("Spares") == "5" and not other.is_disabled("Undo")
+  other.click("Undo")
+  expect other.value("Spares") == "12"
+}
