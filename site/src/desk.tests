@@ -1,5 +1,5 @@
 import test_tabs { css, open_tab }
-import ./helpers { issues, open_cleared }
+import ./helpers { enter, issues, open_cleared, pick }
 
 with test_tabs
 
@@ -23,6 +23,32 @@ test "a change can be undone and redone, by the buttons or the keys" {
   expect issues(tab).size == 2
   tab.press("ctrl+z")
   expect issues(tab).size == 3
+}
+
+test "however a joint is left, Undo goes back over each change to the tables, and over nothing else" {
+  way_out =
+    each("Joint N4", "New joint", "Copy this joint", "Example: chord splice", "Delete this joint…")
+  tab = open_tab("/")
+  pick(tab, "New joint")
+  for figure in ["20", "30"] {
+    tab.click("Shop tables")
+    enter(tab, "Spares", figure)
+    tab.click("Joint")
+    enter(tab, "Thickness", figure)
+  }
+
+  pick(tab, way_out)
+  if tab.is_visible("Delete") { tab.click("Delete") }
+  thickness = tab.value("Thickness")
+  tab.click("Shop tables")
+  var undone = List<Text>()
+  while not tab.is_disabled("Undo") {
+    tab.click("Undo")
+    undone.push(tab.value("Spares"))
+  }
+
+  tab.click("Joint")
+  expect undone == ["20", "5"] and tab.value("Thickness") == thickness
 }
 
 test "a double click applies one remedy, and not the one that takes its place" {
