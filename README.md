@@ -16,7 +16,7 @@ The first visit opens a truss node with three mistakes in it. Each issue says wh
 2. **Shop tables.** Put in your shop's limits, tools and stock. The figures that it starts with are typical ones for M12 to M30, and aren't any one standard's.
 3. **Release sheet.** Once nothing holds the joint, sign it, and print both sheets or save the bag list as CSV.
 
-Everything is saved in the browser as you go, and Ctrl+Z undoes an edit. A joint or the tables can be saved as a file, and opened at another desk.
+Everything is saved in the browser as you go, and Undo takes back an edit, as Ctrl+Z does outside a text field. Going to another joint leaves just the changes to the tables in Undo, and a reload or a change in another tab empties it. A joint or the tables can be saved as a file, and opened at another desk.
 
 ## The rules that it keeps
 

@@ -91,14 +91,24 @@ pub fn select_bolt(number: Int) {
 }
 
 pub fn open(id: Int) {
-  if id != @folder.id {
-    cancel_drag()
-    @history.clear()
-    (@chosen_part, @chosen_pattern, @bolt_place) = (base_id, 0, none)
-  }
-
+  is_another = id != @folder.id
   @open_id = id
   @store.change(drawer => drawer.last_opened = id)
+  if is_another { start_on_joint() }
+}
+
+// Undo doesn't carry from one joint to another. But the tables are every joint's, so it keeps the
+// steps that changed those.
+fn start_on_joint() {
+  cancel_drag()
+  (@chosen_part, @chosen_pattern, @bolt_place) = (base_id, 0, none)
+  var step = copy @version, shops: List<Shop> = [@shop]
+  while @history.undo(edit step) {
+    if shops.last() != step.shop { shops.push(step.shop) }
+  }
+
+  @history.clear()
+  for shop in reverse shops[1..] { @history.record(Version { ..@version, shop }) }
 }
 
 pub fn add_joint(joint: WellFormed, releases: Releases = Releases {}) {
@@ -114,7 +124,7 @@ pub fn free_mark(prefix: Str) -> Name { @store.value.free_mark(prefix) }
 
 pub fn delete_joint(id: Int) {
   @store.change(drawer => drawer.delete(id))
-  @history.clear()
+  start_on_joint()
 }
 
 pub fn change(make_change: fn(edit Joint)) {
