@@ -129,6 +129,17 @@ test "the bolts' numbers can be read on the sheet when a member is entered at it
   expect_legible_plan(tab)
 }
 
+test "nor does any other part crowd the numbers out, however large or far off it is" {
+  tab = open_cleared()
+  tab.click(
+    "Edit {each("Chord far", "Diagonal D1 near", "Vertical V1", "Gusset", "Tie beam flange")}"
+  )
+  enter(tab, each("Length", "Width"), "5000")
+  tab.click("Add an obstruction")
+  enter(tab, "Offset across", each("0", "-5000"))
+  expect_legible_plan(tab)
+}
+
 // A gusset and a strap with 400 bolts through them, which is as many as a joint can release.
 fn largest_joint() -> Text {
   patterns = List.filled_by(4, i => Pattern { along: Mm(50 + i * 700), rows: 10, lines: 10 })
