@@ -8,10 +8,33 @@ import ../rules/stack { Layer, legs_of }
 import ../rules/units { Mm, figure }
 import ./pen { Dot, Frame, dot, frame_round, hexagon, points, tint_of }
 
-pub fn plan_frame(review: Review, aspect: F64 = 1.45) -> Frame {
-  corners = review.solids.flat_map(solid => solid.rect.corners())
-  holes = review.layers.flat_map(layer => layer.holes.map(hole => hole.at))
-  frame_round((corners + holes).map(dot), aspect)
+// How far past the outermost holes the paper's plan has to go, in millimetres.
+const paper_reach = 150.0
+
+pub fn plan_frame(review: Review) -> Frame { frame_round(corners_of(review) + holes_of(review), 1.45) }
+
+// A paper can't be zoomed, so long parts run off its plan, and the bolts' numbers stay readable.
+pub fn paper_frame(review: Review) -> Frame {
+  holes = holes_of(review)
+  corners = corners_of(review).map(corner => Dot {
+    x: within_reach(corner.x, holes.map(it => it.x)),
+    y: within_reach(corner.y, holes.map(it => it.y)),
+  })
+
+  frame_round(corners + holes, 1.7)
+}
+
+fn within_reach(place: F64, holes: [F64]) -> F64 {
+  (least, most) = (holes.min() else place, holes.max() else place)
+  place.clamp(least - paper_reach, most + paper_reach)
+}
+
+fn corners_of(review: Review) -> List<Dot> {
+  review.solids.flat_map(solid => solid.rect.corners()).map(dot)
+}
+
+fn holes_of(review: Review) -> List<Dot> {
+  review.layers.flat_map(layer => layer.holes.map(hole => dot(hole.at)))
 }
 
 // `part` and `bolt` are what's selected, if anything is. A click on one is only a shortcut, since

@@ -3,7 +3,7 @@ import fields
 import extra/data_table { Column, Query }
 import ../desk
 import ../drawings/pen { tint_of }
-import ../drawings/plan { Plan, plan_frame }
+import ../drawings/plan { Plan, paper_frame }
 import ../rules/issues { explain, headline, marks_of }
 import ../rules/units { figure }
 import ./rows { bag_rows, bolts_in, schedule }
@@ -17,7 +17,7 @@ pub view ReleaseSheet() {
         joint={desk.joint}
         review={desk.review}
         shop={desk.shop}
-        frame={plan_frame(desk.review, aspect: 1.7)}
+        frame={paper_frame(desk.review)}
       />
       <Legend/>
     </figure>
@@ -93,7 +93,7 @@ view Legend() {
         <li><span class="swatch"></span>{desk.joint.name_of(obstruction.id)}</li>
       }
     </ul>
-    "Seen from the near side. Dashed parts are on the far side. Sizes are in millimetres."
+    "Seen from the near side. Dashed parts are on the far side, and long ones may run off the drawing. Sizes are in millimetres."
   </figcaption>
 }
 
