@@ -11,7 +11,9 @@ import ./pen { Dot, Frame, dot, frame_round, hexagon, points, tint_of }
 // How far past the outermost holes the paper's plan has to go, in millimetres.
 const paper_reach = 150.0
 
-pub fn plan_frame(review: Review) -> Frame { frame_round(corners_of(review) + holes_of(review), 1.45) }
+pub fn plan_frame(review: Review) -> Frame {
+  frame_round(corners_of(review) + holes_of(review), 1.45)
+}
 
 // A paper can't be zoomed, so long parts run off its plan, and the bolts' numbers stay readable.
 pub fn paper_frame(review: Review) -> Frame {

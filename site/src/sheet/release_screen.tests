@@ -140,6 +140,17 @@ test "nor does any other part crowd the numbers out, however large or far off it
   expect_legible_plan(tab)
 }
 
+test "a long name with no spaces doesn't push the schedule's last columns off the paper" {
+  tab = open_cleared()
+  tab.resize(1400, 900)
+  enter(tab, "Name", "W".repeat(60))
+  tab.click("Release sheet")
+  (paper, table) =
+    (tab.bounding_box(css("#release-sheet")), tab.bounding_box(css("#release-sheet table")))
+  expect table.x + table.width <= paper.x + paper.width
+  expect not tab.overflows_horizontally(css("#release-sheet"))
+}
+
 // A gusset and a strap with 400 bolts through them, which is as many as a joint can release.
 fn largest_joint() -> Text {
   patterns = List.filled_by(4, i => Pattern { along: Mm(50 + i * 700), rows: 10, lines: 10 })
