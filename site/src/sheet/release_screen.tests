@@ -151,6 +151,30 @@ test "a long name with no spaces doesn't push the schedule's last columns off th
   expect not tab.overflows_horizontally(css("#release-sheet"))
 }
 
+test "nothing runs off either paper when every name is as wide as it can be, held or released" {
+  (tab, name) = (open_cleared(), "W".repeat(60))
+  tab.resize(920, 900)
+  tab.click("Mark, bolt grade and washers")
+  for field in ["Joint mark", "Description", "Name"] { enter(tab, field, name) }
+  is_held = each(false, true)
+  if is_held { tab.click("Row 1, line 1") }
+  tab.click("Release sheet")
+  if not is_held {
+    tab.type("Checked by", name)
+    tab.click("Release as Rev 1")
+  }
+
+  for id in ["#release-sheet", "#bag-list"] {
+    paper = tab.bounding_box(css(id))
+    for part in ["hgroup", ".stamp", "section:first-of-type table"] {
+      box = tab.bounding_box(css("{id} {part}"))
+      expect paper.x <= box.x and box.x + box.width <= paper.x + paper.width
+    }
+
+    expect not tab.overflows_horizontally(css(id))
+  }
+}
+
 // A gusset and a strap with 400 bolts through them, which is as many as a joint can release.
 fn largest_joint() -> Text {
   patterns = List.filled_by(4, i => Pattern { along: Mm(50 + i * 700), rows: 10, lines: 10 })
