@@ -17,6 +17,10 @@ figcaption, footer { font-size: 0.78rem; color: var(--muted-foreground) }
 figcaption { text-align: center }
 .legend { display: flex; flex-wrap: wrap; justify-content: center; gap: 0.1rem 0.9rem; margin: 0 0 0.2rem; padding: 0; list-style: none; color: var(--foreground); --tint: var(--obstruction) }
 .legend .swatch { margin-inline-end: 0.3rem; print-color-adjust: exact }
+
+/* A name may have no spaces to break at. */
+.holds, .legend, #release-sheet :global(td:nth-child(4)) { overflow-wrap: anywhere }
+
 .tally { margin-top: -0.5rem; font-weight: 700 }
 
 .paper :global(:is(th, td)) { font-size: 0.85rem }

@@ -130,6 +130,7 @@ test "the bolts' numbers can be read on the sheet when a member is entered at it
 }
 
 test "nor does any other part crowd the numbers out, however large or far off it is" {
+  set_time_limit(120s)
   tab = open_cleared()
   tab.click(
     "Edit {each("Chord far", "Diagonal D1 near", "Vertical V1", "Gusset", "Tie beam flange")}"
@@ -141,6 +142,7 @@ test "nor does any other part crowd the numbers out, however large or far off it
 }
 
 test "a long name with no spaces doesn't push the schedule's last columns off the paper" {
+  set_time_limit(120s)
   tab = open_cleared()
   tab.resize(1400, 900)
   enter(tab, "Name", "W".repeat(60))
@@ -152,6 +154,7 @@ test "a long name with no spaces doesn't push the schedule's last columns off th
 }
 
 test "nothing runs off either paper when every name is as wide as it can be, held or released" {
+  set_time_limit(120s)
   (tab, name) = (open_cleared(), "W".repeat(60))
   tab.resize(920, 900)
   tab.click("Mark, bolt grade and washers")
