@@ -1,4 +1,4 @@
-import test_tabs { BrowserTab, css, open_tab }
+import test_tabs { BrowserTab, css, open_tab, wait }
 import ../helpers { enter, issues, open_cleared, pick }
 
 with test_tabs
@@ -59,6 +59,22 @@ test "the readings are the tightest of each kind" {
   tab.click("B11–B13")
   expect lines(tab, ".readings .fails") == ["Hole offset: 3 max 1"]
   expect extent(tab, ".misaligned") == ["-20", "8"]
+}
+
+test "the keyboard can find out which part each reading was taken to" {
+  tab = open_tab("/")
+  tab.focus("Next bolt")
+  var parts = List<Text>()
+  for _ in 0..7 {
+    tab.press("tab")
+    wait(1s)
+    parts.append(tab.texts(css("[role=tooltip]")))
+  }
+
+  expect parts == [
+    "Chord near", "Gusset", "Chord near", "The next bolt", "Tie beam flange", "Chord far's leg",
+    "Chord far's leg",
+  ]
 }
 
 test "the section draws the bolt to scale, and the way round that it goes" {
