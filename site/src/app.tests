@@ -27,6 +27,16 @@ test "the plan draws a plate and its holes where they were entered" {
   expect tab.texts(css(".dimensions text")) == ["300", "80"]
 }
 
+test "everything that has a tip can take the focus, on every screen" {
+  tab = open_tab("/")
+  tab.click("Edit Vertical V1")
+  for screen in ["Plan", "Stack", "Shop tables", "Release sheet"] {
+    tab.click(screen)
+    expect tab.count(css("[data-tip]")) > 0
+    expect tab.texts(css("[data-tip]:not(button, input, [tabindex='0'])")) == []
+  }
+}
+
 test "every screen fits a phone" {
   tab = open_tab("/")
   tab.resize(360, 740)
