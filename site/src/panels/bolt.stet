@@ -103,6 +103,7 @@ view ReadingLine(check: Check, reading: Reading?) {
     <Verdict
       label={check.label}
       passes={found.passes()}
+      tabindex="0"
       data-tip={name_of(found.subject, desk.joint)}
     >
       "{figure(found.measured)} "
