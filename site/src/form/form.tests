@@ -49,6 +49,15 @@ test "the arrow keys step a measure, within its range" {
   expect tab.value("Thickness") == "3"
 }
 
+test "an arrow key steps a typed figure, even back to what it was" {
+  tab = open_tab("/")
+  tab.type("Thickness", "11")
+  tab.press("up")
+  expect tab.value("Thickness") == "12"
+  tab.press("tab")
+  expect tab.value("Thickness") == "12" and tab.is_disabled("Undo")
+}
+
 test "an entry that's left for another part stays with its own" {
   tab = open_tab("/")
   tab.type("Thickness", "15")
