@@ -58,6 +58,19 @@ test "an arrow key steps a typed figure, even back to what it was" {
   expect tab.value("Thickness") == "12" and tab.is_disabled("Undo")
 }
 
+test "after any step, the field shows the figure that's checked, and follows Undo" {
+  (key, step) = each(("up", 1), ("down", -1), ("shift+up", 10))
+  typed = each(2, 11, 12, 13)
+  tab = open_tab("/")
+  tab.type("Thickness", "{typed}")
+  tab.press(key)
+  expect tab.value("Thickness") == "{typed + step}"
+  expect tab.texts(css(".part .figure"))[4] == "{typed + step} mm"
+  tab.press("tab")
+  if typed + step != 12 { tab.click("Undo") }
+  expect tab.value("Thickness") == "12" and tab.is_disabled("Undo")
+}
+
 test "an entry that's left for another part stays with its own" {
   tab = open_tab("/")
   tab.type("Thickness", "15")
