@@ -24,7 +24,12 @@ pub view AngleField(label: Str, angle: Angle, on.change: Angle) {
 
 // The up and down keys step it by 1, or by 10 with Shift.
 pub view MeasureInput(label: Str, measure: Mm, range: Range, on.change: Mm) {
+  // What's been typed and not yet entered. Without it, a step back to `measure` would change
+  // nothing that's drawn, and so would leave the typed figure showing.
+  var draft: Text? = none
+
   fn enter(typed: Str) {
+    @draft = none
     match range.read(typed) {
       some(entered) => on.change(entered)
       none =>
@@ -41,7 +46,10 @@ pub view MeasureInput(label: Str, measure: Mm, range: Range, on.change: Mm) {
 
     key.prevent_default()
     stepped = (range.read(typed) else measure) + Mm(direction * if key.shift { 10 } else { 1 })
-    if range.least <= stepped <= range.most { on.change(stepped) }
+    if range.least <= stepped <= range.most {
+      @draft = none
+      on.change(stepped)
+    }
   }
 
   <input
@@ -49,7 +57,8 @@ pub view MeasureInput(label: Str, measure: Mm, range: Range, on.change: Mm) {
     aria-label={label}
     inputmode={if range.least < 0 { "text" } else { "decimal" }}
     autocomplete="off"
-    value={figure(measure)}
+    value={@draft else figure(measure)}
+    on.input={@draft = if value == figure(measure) { none } else { value }}
     on.change={enter(value)}
     on.keydown={step(event, value)}
   />
