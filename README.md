@@ -8,6 +8,19 @@ It's a web page with no server, written in Stet. Stet's pages are experimental, 
     stet test
     stet prove
 
+## Open questions for the owner
+
+The brief doesn't settle these. Each says what the page does today, and what it could do instead.
+
+1. **Can two joints have one mark?** They can, and opening a file always adds a joint. So two different sheets can both be stamped "N4 Rev 1", and an old file brings back a revision that's been superseded. A mark that's in use could hold the joint, but then two jobs couldn't share one.
+2. **Should a bolt's own washers follow its holes?** They do. Turning a member's pattern end for end gives them to a second bolt. If a bolt is set back to the joint's washers while a member is moved off it, moving that back brings its old ones back. The sheet is true to what results, but nothing warns of it. A bolt could be held unless all of its holes agree, but then so would one that's just been drilled through another plate.
+3. **Should turning a bolt round fix its washers too?** It does, so a washer that's added for the whole joint afterwards misses that bolt. The direction could be kept apart from the washers.
+4. **Is the tolerance from the axis, or between any two holes?** It's from the axis. With 1 mm, holes on either side of a gusset can be 2 mm from each other, though the bolt still goes through.
+5. **Must a joint be one piece?** Each plate needs a bolt, but two plates that are bolted only to each other don't hold it.
+6. **Should a plate be able to butt against the base plate?** None can lie level with it. So a splice's base has to be a cover, and with a chord as its base it's held for gaps that aren't there.
+7. **Should replacing the tables ask first?** A file or *Reset to typical* replaces them at once, and after a reload Undo can't bring them back.
+8. **Should the bag list grade the nuts and washers?** It only grades the bolts.
+
 ## Using it
 
 The first visit opens a truss node with three mistakes in it. Each issue says what's wrong, and offers a remedy.
@@ -26,6 +39,7 @@ These are **proved**, for every joint and every set of tables. Most are claimed 
 - **A missing or misaligned hole blocks release.** A plate's holes are just the drilled spots of its patterns. A joint is held unless every plate over a bolt has a hole of that bolt's size within the shop's tolerance, and every hole has a bolt. However lax the tables are, the shank has to fit through each hole, and the hole has to be inside its plate.
 - **The bag list matches the bolts.** Each item has one line, with just the number that go into the holes. Unless the joint is held, it has exactly as many bolts as the joint does. The spares are a list of their own, with the shop's share of each item rounded up.
 - **The crew's rows give those figures.** Each bolt is in just one row of the schedule, which has its length, grip, washers and direction, and each row counts just its own bolts. The bag list's rows and the CSV's records give each line's own count, and the CSV is only made for a released joint. These are claimed in site/src/sheet.
+- **The issues are the review's.** There are none just when nothing was found, and each names the bolts that have its fault, once each. This is claimed in rules/issues.stet.
 - **The shop's tables are met.** A joint is also held unless each bolt has its end and edge distances and its spacing, and clamps two or more plates with no gap. The wrench, the spanner, the shank and the bolt's way in have to be clear of every leg, every obstruction and every plate but the bolt's own, at the levels that the stack gives them. However lax the tables are, each bolt's washers have to be clear of those too, and of the other bolts' washers. No two parts may run through each other, unless both are obstructions.
 - **A release is for what was checked.** A joint counts as released just while it has a mark and no issues, has a name on its last signature, and is the same, with its tables, as when it was last signed. Signing records the signature, the joint and the tables, and changes no other joint's releases.
 
@@ -34,23 +48,24 @@ The proofs say nothing of a call that panics, and they stop short of these, whic
 - The plane geometry, which the proofs take as given: where a spot of a pattern falls, whether a plate lies over a point or overlaps another, and the distances. It's compared with a plain model, on generated outlines and patterns.
 - That a sound joint isn't held, which fault is blamed, and which hole sets a bolt's axis. So are plates with no bolts, and two holes drilled in one place. Whole reviews are compared with a plain model, on made-up joints with members at any angle on both sides, every bolt size, legs, obstructions, slips and varied tables. About one in a hundred is left out, since a measure in it falls too near half a tenth to call.
 - The rows' wording, such as "B1–B3" and "M20 × 65", and the writing of the CSV's records as text. Tests read them back.
-- That washers entered for one bolt are stored at that bolt's holes, and the other edits.
+- That washers entered for one bolt are stored at that bolt's holes, *Drill to match*, and the other edits.
 - All that the page shows and does: the drawings, putting the rows on the papers, the form, saving, undo and files.
 
-Two things are **checked as it runs**. Each edit and each file has to leave a joint with a base plate, distinct parts and no more than the largest size. A remedy is only offered once a full review shows that it clears its issue and brings no new one.
+Two things are **checked as it runs**. Each edit and each file has to leave a joint with a base plate, distinct parts and no more than the largest size. A remedy is only offered once a full review shows that it clears its issue, and gives neither the joint nor any bolt a fault that it didn't have.
 
-Printing was looked at by hand, and has no test. The bolts' own dimensions and the starting tables haven't been checked against a standard.
+The papers' width and the size of the bolts' numbers are tested on the screen. Printing itself was looked at by hand, and has no test. The bolts' own dimensions and the starting tables haven't been checked against a standard.
 
 ## What was decided
 
 The brief left these open.
 
 - Sizes are metric. They're entered, measured and compared to 0.1 mm.
-- A plate is a rectangle on a line through the work point, with legs if it's an angle or a channel. Holes are round, so there are no slots. A joint can have 30 parts and 800 holes.
+- A plate is a rectangle on a line through the work point, with legs if it's an angle or a channel. Holes are round, so there are no slots. A joint can have 30 parts and 800 holes, counting those that are unticked.
 - Plates are stacked out from one base plate. Each lies against the outermost one that it overlaps, so members side by side all lie on the gusset. Any gap in a bolt's stack holds the joint until it's packed.
 - A bolt's axis is the centre of its hole in the base plate, or else in the plate nearest the near side that has one. The tolerance is measured from that axis. A hole that's a bolt's diameter out or more counts as another bolt's.
 - A tool needs a clear cylinder on the bolt's axis. The swing of a handle isn't checked, so make the tables' diameters allow for it. A socket is never taken as narrower than the bolt's washer.
 - A bolt that's been given its own washers or direction keeps them all when the joint's are changed. They're kept with its holes, so moving a plate can bring two different sets to one bolt. That holds the joint until one is chosen.
+- The release sheet's plan is framed on the holes, so long parts run off it. The bolts' numbers get small if the holes themselves are metres apart.
 - Spares are a percentage of each item, rounded up.
 - A signature is only a typed name. A joint from a file is always checked afresh, but nothing shows who really signed it.
 
