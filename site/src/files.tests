@@ -1,4 +1,4 @@
-import test_tabs { css, open_tab }
+import test_tabs { BrowserTab, css, open_tab }
 import ./helpers { enter, issues, open_cleared, open_text, pick, release }
 
 with test_tabs
@@ -9,6 +9,13 @@ fn saved_release() -> Text {
   pick(tab, "Save this joint as a file")
   expect tab.downloads()[0].name == "joint N4.json"
   tab.downloads()[0].text()
+}
+
+fn joints(tab: BrowserTab) -> List<Text> {
+  tab.click("Joints")
+  listed = tab.texts(css("[role=menuitemradio]"))
+  tab.press("escape")
+  listed
 }
 
 test "a joint's file brings its release to another desk" {
@@ -111,4 +118,26 @@ test "tables that a file replaced can be brought back after a joint is opened" {
   expect other.value("Spares") == "5" and not other.is_disabled("Undo")
   other.click("Undo")
   expect other.value("Spares") == "12"
+}
+
+test "a file that's the same as a joint here adds nothing, and an older one holds them both" {
+  tab = open_cleared()
+  release(tab, 1)
+  pick(tab, "Save this joint as a file")
+  file = tab.downloads()[0].text()
+  open_text(tab, file)
+  expect tab.is_visible("See Rev 1") and joints(tab) == ["Joint N4"]
+
+  tab.click("Mark, bolt grade and washers")
+  enter(tab, "Description", "Node 4")
+  release(tab, 2)
+  open_text(tab, file)
+  expect joints(tab) == ["Joint N4", "Joint N4"]
+  expect tab.texts(css(".issue p")) == [
+    "Another joint has the mark N4. This one is at Rev 1, and the other is at Rev 2. Rename or delete all but one.",
+  ]
+
+  pick(tab, "Delete this joint…")
+  tab.click("Delete")
+  expect tab.is_visible("See Rev 2") and joints(tab) == ["Joint N4"]
 }

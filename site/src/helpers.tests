@@ -18,6 +18,11 @@ pub fn enter(tab: BrowserTab, field: Str, text: Str) {
   tab.press("enter")
 }
 
+pub fn set_mark(tab: BrowserTab, mark: Str) {
+  if not tab.is_visible("Joint mark") { tab.click("Mark, bolt grade and washers") }
+  enter(tab, "Joint mark", mark)
+}
+
 pub fn release(tab: BrowserTab, revision: Int) {
   tab.click("Release sheet")
   tab.type("Checked by", "Ines")

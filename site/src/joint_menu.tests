@@ -1,5 +1,5 @@
 import test_tabs { BrowserTab, css, open_tab }
-import ./helpers { enter, issues, open_cleared, pick, release, rows }
+import ./helpers { enter, issues, open_cleared, pick, release, rows, set_mark }
 
 with test_tabs
 
@@ -76,4 +76,32 @@ test "a joint has to have a mark" {
 
   enter(tab, "Joint mark", "N5")
   expect mark(tab) == "N5"
+}
+
+test "joints that share a mark are both held, until one is given another" {
+  tab = open_cleared()
+  release(tab, 1)
+  pick(tab, "Copy this joint")
+  set_mark(tab, "n4")
+  for joint in ["Joint n4", "Joint N4"] {
+    pick(tab, joint)
+    expect issues(tab) == ["Mark is shared"]
+    tab.click("Release sheet")
+    expect tab.texts(css(".stamp strong")) == ["Held", "Held"]
+    expect tab.texts(css(".release aside button")) == ["Go to the issues"]
+    tab.click("Joint")
+  }
+
+  pick(tab, "Joint n4")
+  set_mark(tab, "N5")
+  expect tab.is_visible("Go to release")
+  pick(tab, "Joint N4")
+  expect tab.is_visible("See Rev 1")
+}
+
+test "a mark that the page makes up isn't one that's in use in other capitals" {
+  tab = open_tab("/")
+  set_mark(tab, "j1")
+  pick(tab, "New joint")
+  expect mark(tab) == "J2" and issues(tab) == ["No bolts yet"]
 }
