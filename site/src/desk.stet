@@ -9,7 +9,7 @@ import ./rules/editing { with_outline }
 import ./rules/geometry { Outline, Point, distance }
 import ./rules/issues { issues_of }
 import ./rules/joint { Joint, Name, Plate, WellFormed, base_id, most_holes, most_parts }
-import ./rules/release { Releases, Signature, sheet_for }
+import ./rules/release { Releases, Signature }
 import ./rules/shop { Shop }
 
 // What Undo goes back over. Releases aren't part of it, since a sheet that's gone out can't be
@@ -46,7 +46,7 @@ pub live joint: Joint = if @dragged is some((id, outline)) {
 
 pub live is_dragging = @dragged is not none
 pub live shop = @store.value.shop
-pub live sheet = sheet_for(@joint, @shop, @folder.releases)
+pub live sheet = @store.value.sheet(@open_id, @joint)
 pub live review = @sheet.review
 pub live issues = issues_of(@review.findings)
 pub live can_undo = @history.can_undo()

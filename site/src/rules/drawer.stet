@@ -1,8 +1,9 @@
 // Everything that the page saves: the shop's tables, and a folder for each joint.
 import json { Json }
+import unicode
 import ./examples { blank_joint, truss_node }
 import ./joint { Joint, Name, WellFormed }
-import ./release { Checked, Releases, Signature }
+import ./release { Checked, Releases, Sheet, Signature, sheet_for }
 import ./shop { Shop, typical_shop }
 
 pub data Folder { key id: Int, joint: WellFormed, releases: Releases = Releases {} }
@@ -27,6 +28,21 @@ pub fn Drawer.folder(self, id: Int) -> read Folder { @folders[@position_of(id) e
 
 fn Drawer.position_of(self, id: Int) -> Size? { @folders.find_where(it => it.id == id) }
 
+// The sheet of a folder, with `joint` for its joint, since that may have a part that's being
+// dragged.
+pub fn Drawer.sheet(self, id: Int, joint: Joint) -> Sheet {
+  claim if result.status != :held { @is_only_one(@position_of(id) else 0, joint.mark) }
+
+  sheet_for(joint, @shop, @folder(id).releases)
+}
+
+// No folder has the mark, in any capitals, unless it's the one at that position.
+spec fn Drawer.is_only_one(self, position: Int, mark: Str) -> Bool {
+  every at, other in @folders {
+    at == position or unicode.name_key(other.joint.mark) != unicode.name_key(mark)
+  }
+}
+
 pub fn Drawer.set_joint(edit self, id: Int, joint: WellFormed) {
   if @position_of(id) is some(at) { @folders[at].joint = joint }
 }
@@ -39,6 +55,7 @@ pub fn Drawer.sign(edit self, id: Int, joint: Joint, shop: Shop, signature: Sign
     @folders[at] == before
       or (@folders[at] == Folder { id, joint: before.joint, releases: signed }
         and before.id == id
+        and (old self).is_only_one(at, joint.mark)
         and signed.signatures == before.releases.signatures + [signature]
         and signed.latest == Checked { joint, shop })
   }
@@ -63,6 +80,10 @@ pub fn Drawer.delete(edit self, id: Int) {
 
 // The first of "J1", "J2" and so on that no joint has.
 pub fn Drawer.free_mark(self, prefix: Str) -> Name {
+  claim every folder in @folders {
+    unicode.name_key(folder.joint.mark) != unicode.name_key(result)
+  }
+
   // This leaves room in a Name for the number.
   stem = prefix.first_bytes(50)
   var number = 1
