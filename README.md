@@ -12,7 +12,6 @@ It's a web page with no server, written in Stet. Stet's pages are experimental, 
 
 The brief doesn't settle these. Each says what the page does today, and what it could do instead.
 
-1. **Can two joints have one mark?** They can, and opening a file always adds a joint. So two different sheets can both be stamped "N4 Rev 1", and an old file brings back a revision that's been superseded. A mark that's in use could hold the joint, but then two jobs couldn't share one.
 2. **Should a bolt's own washers follow its holes?** They do. Turning a member's pattern end for end gives them to a second bolt. If a bolt is set back to the joint's washers while a member is moved off it, moving that back brings its old ones back. The sheet is true to what results, but nothing warns of it. A bolt could be held unless all of its holes agree, but then so would one that's just been drilled through another plate.
 3. **Should turning a bolt round fix its washers too?** It does, so a washer that's added for the whole joint afterwards misses that bolt. The direction could be kept apart from the washers.
 4. **Is the tolerance from the axis, or between any two holes?** It's from the axis. With 1 mm, holes on either side of a gusset can be 2 mm from each other, though the bolt still goes through.
@@ -41,6 +40,7 @@ These are **proved**, for every joint and every set of tables. Most are claimed 
 - **The crew's rows give those figures.** Each bolt is in just one row of the schedule, which has its length, grip, washers and direction, and each row counts just its own bolts. The bag list's rows and the CSV's records give each line's own count, and the CSV is only made for a released joint. These are claimed in site/src/sheet.
 - **The issues are the review's.** There are none just when nothing was found, and each names the bolts that have its fault, once each. This is claimed in rules/issues.stet.
 - **The shop's tables are met.** A joint is also held unless each bolt has its end and edge distances and its spacing, and clamps two or more plates with no gap. The wrench, the spanner, the shank and the bolt's way in have to be clear of every leg, every obstruction and every plate but the bolt's own, at the levels that the stack gives them. However lax the tables are, each bolt's washers have to be clear of those too, and of the other bolts' washers. No two parts may run through each other, unless both are obstructions.
+- **A mark names one joint.** No joint is released, or can be signed, while another in the page has its mark. Marks that differ only in capitals, or in spaces at their ends, are the same. Once the others are renamed or deleted, a joint is as it was, stamp and all. A mark that the page makes up isn't one that's in use, and a file that's just the same as a joint here, releases too, adds nothing. These are claimed in rules/drawer.stet.
 - **A release is for what was checked.** A joint counts as released just while it has a mark and no issues, has a name on its last signature, and is the same, with its tables, as when it was last signed. Signing records the signature, the joint and the tables, and changes no other joint's releases.
 
 The proofs say nothing of a call that panics, and they stop short of these, which are **only tested**:
@@ -59,6 +59,7 @@ The papers' width and the size of the bolts' numbers are tested on the screen. P
 
 The brief left these open.
 
+- The page holds one job. It can't know the marks of joints that were deleted or are at other desks, so it can't stop one of those from being used again.
 - Sizes are metric. They're entered, measured and compared to 0.1 mm.
 - A plate is a rectangle on a line through the work point, with legs if it's an angle or a channel. Holes are round, so there are no slots. A joint can have 30 parts and 800 holes, counting those that are unticked.
 - Plates are stacked out from one base plate. Each lies against the outermost one that it overlaps, so members side by side all lie on the gusset. Any gap in a bolt's stack holds the joint until it's packed.

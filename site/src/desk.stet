@@ -112,7 +112,7 @@ fn start_on_joint() {
 }
 
 pub fn add_joint(joint: WellFormed, releases: Releases = Releases {}) {
-  open(@store.change(drawer => drawer.add(joint, releases)))
+  open(@store.change(drawer => drawer.find_or_add(joint, releases)))
   @screen = :joint
 }
 

@@ -1,5 +1,5 @@
 import test_tabs { BrowserTab, css, open_tab }
-import ./helpers { enter, issues, open_cleared, open_text, pick, release }
+import ./helpers { enter, issues, open_cleared, open_text, pick, release, set_mark }
 
 with test_tabs
 
@@ -11,6 +11,13 @@ fn saved_release() -> Text {
   tab.downloads()[0].text()
 }
 
+// Its own example is given another mark, so that it doesn't hold the file's N4.
+fn other_desk() -> BrowserTab {
+  tab = open_tab("/", browser: "other")
+  set_mark(tab, "X1")
+  tab
+}
+
 fn joints(tab: BrowserTab) -> List<Text> {
   tab.click("Joints")
   listed = tab.texts(css("[role=menuitemradio]"))
@@ -19,13 +26,13 @@ fn joints(tab: BrowserTab) -> List<Text> {
 }
 
 test "a joint's file brings its release to another desk" {
-  other = open_tab("/", browser: "other")
+  other = other_desk()
   open_text(other, saved_release())
   expect other.is_visible("See Rev 1")
 }
 
 test "a file that was changed after its release is checked like any other joint" {
-  other = open_tab("/", browser: "other")
+  other = other_desk()
   open_text(other, saved_release().replace(`"along":45.0`, `"along":49.0`))
   other.click("Release sheet")
   expect other.texts(css(".stamp strong")) == ["Held", "Held"]
@@ -34,7 +41,7 @@ test "a file that was changed after its release is checked like any other joint"
 test "a file whose signatures were taken out isn't released" {
   (start, rest) = saved_release().cut_text(`"signatures":[`)
   (_, end) = (rest else panic("the file has its signatures")).cut(']')
-  other = open_tab("/", browser: "other")
+  other = other_desk()
   open_text(other, "{start}\"signatures\":[]{end else ""}")
   other.click("Release sheet")
   expect other.texts(css(".stamp strong")) == ["Unsigned", "Unsigned"]
@@ -42,7 +49,7 @@ test "a file whose signatures were taken out isn't released" {
 }
 
 test "a file whose signature has no name isn't released, and can be signed" {
-  other = open_tab("/", browser: "other")
+  other = other_desk()
   open_text(other, saved_release().replace(`"by":"Ines"`, `"by":" "`))
   other.click("Release sheet")
   expect other.texts(css(".stamp strong")) == ["Unsigned", "Unsigned"]
@@ -52,11 +59,10 @@ test "a file whose signature has no name isn't released, and can be signed" {
 }
 
 test "a file whose joint has no mark is held until it's given one" {
-  other = open_tab("/", browser: "other")
+  other = other_desk()
   open_text(other, saved_release().replace(`"mark":"N4"`, `"mark":""`))
   expect issues(other) == ["No mark"]
-  other.click("Mark, bolt grade and washers")
-  enter(other, "Joint mark", "N5")
+  set_mark(other, "N5")
   expect other.is_visible("Go to release")
 }
 

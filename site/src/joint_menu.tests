@@ -105,3 +105,14 @@ test "a mark that the page makes up isn't one that's in use in other capitals" {
   pick(tab, "New joint")
   expect mark(tab) == "J2" and issues(tab) == ["No bolts yet"]
 }
+
+test "a joint is held as soon as another tab gives its mark to a second one" {
+  first = open_cleared()
+  release(first, 1)
+  second = open_tab("/")
+  pick(second, "New joint")
+  set_mark(second, "N4")
+  expect first.texts(css(".stamp strong")) == ["Held", "Held"]
+  second.click("Undo")
+  expect first.texts(css(".stamp strong")) == ["Released", "Released"]
+}

@@ -33,7 +33,28 @@ fn Drawer.position_of(self, id: Int) -> Size? { @folders.find_where(it => it.id 
 pub fn Drawer.sheet(self, id: Int, joint: Joint) -> Sheet {
   claim if result.status != :held { @is_only_one(@position_of(id) else 0, joint.mark) }
 
-  sheet_for(joint, @shop, @folder(id).releases)
+  // Once the mark is its own again, the other joints make no difference to it.
+  claim if @is_only_one(@position_of(id) else 0, joint.mark) {
+    result == sheet_for(joint, @shop, @folder(id).releases, [])
+  }
+
+  sheet_for(joint, @shop, @folder(id).releases, @namesakes(@position_of(id) else 0, joint.mark))
+}
+
+// The latest revision of each joint that has the mark, but for the one at that position.
+fn Drawer.namesakes(self, position: Int, mark: Str) -> List<Int> {
+  claim result.is_empty() == @is_only_one(position, mark)
+
+  var revisions = List<Int>()
+  for at, other in @folders {
+    if at != position and other.has_mark(mark) { revisions.push(other.releases.signatures.size) }
+  }
+
+  revisions
+}
+
+fn Folder.has_mark(self, mark: Str) -> Bool {
+  unicode.name_key(@joint.mark) == unicode.name_key(mark)
 }
 
 // No folder has the mark, in any capitals, unless it's the one at that position.
@@ -60,15 +81,28 @@ pub fn Drawer.sign(edit self, id: Int, joint: Joint, shop: Shop, signature: Sign
         and signed.latest == Checked { joint, shop })
   }
 
-  if @position_of(id) is some(at) { _ = @folders[at].releases.sign(joint, shop, signature) }
+  at = @position_of(id) else return
+  namesakes = @namesakes(at, joint.mark)
+  _ = @folders[at].releases.sign(joint, shop, namesakes, signature)
 }
 
 // Returns the new folder's id.
-pub fn Drawer.add(edit self, joint: WellFormed, releases: Releases) -> Int {
+fn Drawer.add(edit self, joint: WellFormed, releases: Releases) -> Int {
   id = @next_id
   @next_id += 1
   @folders.push(Folder { id, joint, releases })
   id
+}
+
+// Returns the id of a folder that has just this joint and these releases, which it adds if need be.
+pub fn Drawer.find_or_add(edit self, joint: WellFormed, releases: Releases) -> Int {
+  claim @folders.has(Folder { id: result, joint, releases })
+  claim if any folder in old @folders { folder.joint == joint and folder.releases == releases } {
+    identical(self, old self)
+  }
+
+  same = @folders.first_where(it => it.joint == joint and it.releases == releases)?.id
+  same else @add(joint, releases)
 }
 
 // There's always a joint to show, so deleting the last one leaves a blank one.
@@ -87,6 +121,6 @@ pub fn Drawer.free_mark(self, prefix: Str) -> Name {
   // This leaves room in a Name for the number.
   stem = prefix.first_bytes(50)
   var number = 1
-  while @folders.any(it => it.joint.mark == "{stem}{number}") { number += 1 }
+  while @folders.any(it => it.has_mark("{stem}{number}")) { number += 1 }
   "{stem}{number}"
 }

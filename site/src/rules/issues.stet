@@ -84,6 +84,7 @@ pub fn headline(fault: Fault) -> Str {
     :clash(..) => "Parts clash"
     :no_bolts => "No bolts yet"
     :no_mark => "No mark"
+    :shared_mark(..) => "Mark is shared"
   }
 }
 
@@ -103,7 +104,29 @@ pub fn explain(fault: Fault, joint: Joint) -> Text {
     :clash(a, b) => "{name_of(a, joint)} runs through {name_of(b, joint)}."
     :no_bolts => "Overlap two plates, and give them holes."
     :no_mark => "The crew needs a mark to find the joint by."
+    :shared_mark(own, others) => explain_shared(joint.mark, own, others)
   }
+}
+
+fn explain_shared(mark: Str, own: Int, others: [Int]) -> Text {
+  (some_have, they_are) = if others.size == 1 {
+    ("Another joint has", "the other is")
+  } else {
+    ("Other joints have", "the others are")
+  }
+
+  revisions = "This one is {at_revision(own)}, and {they_are} {in_a_list(others.map(at_revision))}."
+  "{some_have} the mark {mark}. {revisions} Rename or delete all but one."
+}
+
+fn at_revision(number: Int) -> Text {
+  if number == 0 { "unreleased" } else { "at Rev {number}" }
+}
+
+// Writes "A", "A and B" or "A, B and C".
+fn in_a_list(words: [Text]) -> Text {
+  if words.size < 2 { return words.join("") }
+  "{words[..words.size - 1].join(", ")} and {words[words.size - 1]}"
 }
 
 fn explain_reading(reading: Reading, name: Str) -> Text {

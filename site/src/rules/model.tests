@@ -53,6 +53,7 @@ fn words_for(finding: Finding) -> Text {
     :clash(a, b) => clash_of(name_of(a), name_of(b))
     :no_bolts => "empty"
     :no_mark => "unmarked"
+    :shared_mark(..) => "shared"
   }
 
   if finding.bolt is some(number) { "B{number} {fault}" } else { fault }

@@ -6,7 +6,7 @@ import ./bag { Bag, bolt_count, has_its_spares, is_tidy, matches, pack }
 import ./entered { is_true_to }
 import ./joint { Joint, Name }
 import ./promises { can_be_assembled, has_best_length, has_true_grip }
-import ./review { Review, review }
+import ./review { Finding, Review, review }
 import ./shop { Shop }
 
 pub data Signature { by: Name, on: time.Date }
@@ -24,8 +24,8 @@ pub type Status = held | ready | released
 pub data Sheet { review: Review, bag: Bag, status: Status }
 
 // Every sheet comes from here. The joint is checked afresh, even if it has a release, since that
-// may have come from a file.
-pub fn sheet_for(joint: Joint, shop: Shop, releases: Releases) -> Sheet {
+// may have come from a file. `namesakes` has the latest revision of each other joint with its mark.
+pub fn sheet_for(joint: Joint, shop: Shop, releases: Releases, namesakes: [Int]) -> Sheet {
   claim is_true_to(result.review, joint)
   claim every bolt in result.review.bolts {
     has_true_grip(bolt, joint) and has_best_length(bolt, shop)
@@ -35,7 +35,7 @@ pub fn sheet_for(joint: Joint, shop: Shop, releases: Releases) -> Sheet {
     can_be_assembled(joint, result.review.bolts, result.review.solids, shop)
   }
 
-  claim if joint.mark.is_blank() { result.status == :held }
+  claim if joint.mark.is_blank() or not namesakes.is_empty() { result.status == :held }
   claim (result.status == :held) == not result.review.is_clear()
   claim (result.status == :released)
     == (result.review.is_clear()
@@ -47,7 +47,11 @@ pub fn sheet_for(joint: Joint, shop: Shop, releases: Releases) -> Sheet {
   claim is_tidy(result.bag.needed)
   claim if result.status != :held { bolt_count(result.bag.needed) == result.review.bolts.size }
 
-  checked = review(joint, shop)
+  var checked = review(joint, shop)
+  if not namesakes.is_empty() and not joint.mark.is_blank() {
+    checked.findings.push(Finding { fault: :shared_mark(releases.signatures.size, namesakes) })
+  }
+
   bag = pack(checked.bolts, shop.spare_percent)
   is_signed = releases.latest == Checked { joint, shop }
     and releases.signatures.last() is some(last)
@@ -65,18 +69,28 @@ pub fn sheet_for(joint: Joint, shop: Shop, releases: Releases) -> Sheet {
 
 // Returns false, and changes nothing, if the joint is held or is already released as it stands, or
 // if the signature has no name.
-pub fn Releases.sign(edit self, joint: Joint, shop: Shop, signature: Signature) -> Bool {
+pub fn Releases.sign(
+  edit self,
+  joint: Joint,
+  shop: Shop,
+  namesakes: [Int],
+  signature: Signature,
+) -> Bool {
   claim result
-    == (sheet_for(joint, shop, old self).status == :ready and not signature.by.is_blank())
+    == (sheet_for(joint, shop, old self, namesakes).status == :ready
+      and not signature.by.is_blank())
   claim if result {
     @signatures == old @signatures + [signature] and @latest == Checked { joint, shop }
   } else {
     identical(self, old self)
   }
 
-  claim if result { sheet_for(joint, shop, self).status == :released }
+  claim if result { sheet_for(joint, shop, self, namesakes).status == :released }
 
-  if signature.by.is_blank() or sheet_for(joint, shop, self).status != :ready { return false }
+  if signature.by.is_blank() or sheet_for(joint, shop, self, namesakes).status != :ready {
+    return false
+  }
+
   @signatures.push(signature)
   @latest = Checked { joint, shop }
   true

@@ -13,19 +13,19 @@ fn signature() -> Signature {
 test "a clear joint is released once" {
   (joint, shop) = (lap_joint(), typical_shop())
   var releases = Releases {}
-  expect sheet_for(joint, shop, releases).status == :ready
-  expect releases.sign(joint, shop, signature())
-  expect sheet_for(joint, shop, releases).status == :released
-  expect not releases.sign(joint, shop, signature())
+  expect sheet_for(joint, shop, releases, []).status == :ready
+  expect releases.sign(joint, shop, [], signature())
+  expect sheet_for(joint, shop, releases, []).status == :released
+  expect not releases.sign(joint, shop, [], signature())
   expect releases.signatures.size == 1
 }
 
 test "a change to the joint or to the tables needs a new release" {
   (joint, shop) = (lap_joint(), typical_shop())
   var releases = Releases {}
-  expect releases.sign(joint, shop, signature())
-  expect sheet_for(Joint { ..joint, grade: :g10_9 }, shop, releases).status == :ready
-  expect sheet_for(joint, Shop { ..shop, spare_percent: 10 }, releases).status == :ready
+  expect releases.sign(joint, shop, [], signature())
+  expect sheet_for(Joint { ..joint, grade: :g10_9 }, shop, releases, []).status == :ready
+  expect sheet_for(joint, Shop { ..shop, spare_percent: 10 }, releases, []).status == :ready
 }
 
 test "a missing hole blocks release, even if a file says that it was signed" {
@@ -33,9 +33,9 @@ test "a missing hole blocks release, even if a file says that it was signed" {
   joint.plates[1].patterns[0].undrilled = [Spot { row: 0, line: 0 }]
   shop = typical_shop()
   var releases = Releases {}
-  expect not releases.sign(joint, shop, signature())
+  expect not releases.sign(joint, shop, [], signature())
   forged = Releases { signatures: [signature()], latest: Checked { joint, shop } }
-  expect sheet_for(joint, shop, forged).status == :held
+  expect sheet_for(joint, shop, forged, []).status == :held
 }
 
 test "a release takes both a signature and a record of what was signed" {
@@ -45,10 +45,10 @@ test "a release takes both a signature and a record of what was signed" {
     Releases { signatures: [signature()] },
   ] {
     var releases = copy partial
-    expect sheet_for(joint, shop, releases).status == :ready
-    expect releases.sign(joint, shop, signature())
+    expect sheet_for(joint, shop, releases, []).status == :ready
+    expect releases.sign(joint, shop, [], signature())
     expect releases.latest == Checked { joint, shop }
-    expect sheet_for(joint, shop, releases).status == :released
+    expect sheet_for(joint, shop, releases, []).status == :released
   }
 }
 
@@ -56,8 +56,9 @@ test "a new revision takes the stamp off the one before" {
   (first, shop) = (lap_joint(), typical_shop())
   second = Joint { ..first, grade: :g10_9 }
   var releases = Releases {}
-  expect releases.sign(first, shop, signature()) and releases.sign(second, shop, signature())
-  expect [first, second].map(joint => sheet_for(joint, shop, releases).status)
+  expect releases.sign(first, shop, [], signature())
+    and releases.sign(second, shop, [], signature())
+  expect [first, second].map(joint => sheet_for(joint, shop, releases, []).status)
     == [:ready, :released]
 }
 
@@ -115,7 +116,7 @@ test "strips at any angle agree with a plain model" (
   var plates = List.filled_by(4, id => stack[id].plate(id, angle))
   if is_near { plates.reverse() }
   joint = Joint { mark: "S1", plates, fitting: Fitting { nut_washers: washers } }
-  sheet = sheet_for(joint, typical_shop(), Releases {})
+  sheet = sheet_for(joint, typical_shop(), Releases {}, [])
   lengths = grips.map(grip => model_length(grip, washers))
   is_sound = tops == grips and plies.all(count => count >= 2) and lengths.all(it => it is not none)
   expect sheet.review.bolts.map(bolt => bolt.grip) == grips.map(grip => Mm(grip))
@@ -140,7 +141,7 @@ test "any joint that could be entered is reviewed and explained, under any table
   }
 
   if not is_well_formed(joint) { return }
-  sheet = sheet_for(joint, shop, Releases {})
+  sheet = sheet_for(joint, shop, Releases {}, [])
   for i, issue in issues_of(sheet.review.findings) {
     expect not explain(issue.fault, joint).is_empty()
     if i < 2 { _ = remedy_for(issue, joint, sheet.review, shop) }

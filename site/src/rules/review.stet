@@ -22,6 +22,8 @@ pub type Fault =
   | clash(Subject, Subject)
   | no_bolts
   | no_mark
+  // These are the joints' latest revisions, with 0 for one that has never been released.
+  | shared_mark(own: Int, others: List<Int>)
 
 // `bolt` is the number of the bolt that has the fault, if it's one bolt's.
 pub data Finding { fault: Fault, bolt: Int? = none }

@@ -8,8 +8,8 @@ import ../rules/shop { Shop, typical_shop }
 fn file_for(joint: Joint, shop: Shop) -> List<List<Text>> {
   var releases = Releases {}
   today = time.Date.of(2027, 1, 9) else panic("that's a date")
-  expect releases.sign(joint, shop, Signature { by: "Ines", on: today })
-  sheet = sheet_for(joint, shop, releases)
+  expect releases.sign(joint, shop, [], Signature { by: "Ines", on: today })
+  sheet = sheet_for(joint, shop, releases, [])
   if sheet.status != :released { panic("it was just signed") }
   csv.rows(bag_csv(joint, sheet, 3), ',')
     .map(cells => cells.map(cell => csv.unescape_formula(cell)))
@@ -42,7 +42,7 @@ fn expect_counts_in_place(mark: Name) {
 
   // A joint with no mark has no file.
   if mark.is_blank() {
-    expect sheet_for(joint, shop, Releases {}).status == :held
+    expect sheet_for(joint, shop, Releases {}, []).status == :held
     return
   }
 

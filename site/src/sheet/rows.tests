@@ -31,7 +31,7 @@ test "the schedule has each bolt once, as the model has it" (seed: Int) {
   (joint, shop) = made_up(seed)
   expected = verdict_on(joint, shop) else return
   var listed = List<(Int, ScheduleRow)>()
-  for row in schedule(sheet_for(joint, shop, Releases {}).review.bolts, joint) {
+  for row in schedule(sheet_for(joint, shop, Releases {}, []).review.bolts, joint) {
     expect row.count == numbers_in(row.marks).size
     for number in numbers_in(row.marks) {
       listed.push((number, ScheduleRow { ..row, marks: "", count: 0 }))
@@ -62,7 +62,7 @@ test "the bag list has just what the model's bolts take, and its spares apart" (
     }
   }
 
-  sheet = sheet_for(joint, shop, Releases {})
+  sheet = sheet_for(joint, shop, Releases {}, [])
   needed = bag_rows(sheet.bag.needed, sheet.review.bolts, joint)
   expect needed.map(row => (row.item, row.count, numbers_in(row.marks))).sorted()
     == heaps.map((name, count) => (name, count, tags.get(name) else List<Int>())).sorted()

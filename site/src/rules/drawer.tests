@@ -1,0 +1,80 @@
+import time
+import ./issues { explain }
+import ./release { Status }
+import ./samples { lap_joint }
+
+fn drawer_of(marks: [Name]) -> Drawer {
+  folders =
+    List.filled_by(marks.size, id => Folder { id, joint: Joint { ..lap_joint(), mark: marks[id] } })
+  Drawer { shop: typical_shop(), folders, last_opened: 0, next_id: marks.size }
+}
+
+fn sign(edit drawer: Drawer, id: Int) {
+  today = time.Date.of(2027, 1, 9) else panic("that's a date")
+  (joint, shop) = (copy drawer.folder(id).joint, copy drawer.shop)
+  drawer.sign(id, joint, shop, Signature { by: "Ines", on: today })
+}
+
+fn mark(edit drawer: Drawer, id: Int, mark: Name) {
+  drawer.set_joint(id, Joint { ..drawer.folder(id).joint, mark })
+}
+
+fn statuses(drawer: Drawer) -> List<Status> {
+  drawer.folders.map(it => drawer.sheet(it.id, it.joint).status)
+}
+
+fn told(drawer: Drawer, id: Int) -> List<Text> {
+  joint = drawer.folder(id).joint
+  drawer.sheet(id, joint).review.findings.map(it => explain(it.fault, joint))
+}
+
+test "marks that differ only in capitals, or in spaces at their ends, are the same" {
+  for other in ["Ü 4", "ü 4", " Ü 4  ", "\u{a0}ü 4\u{3000}"] {
+    expect statuses(drawer_of(["Ü 4", "N5", other])) == [:held, :ready, :held]
+  }
+
+  for other in ["Ü4", "U 4", "Ü 40"] {
+    expect statuses(drawer_of(["Ü 4", other])) == [:ready, :ready]
+  }
+}
+
+test "a signature that comes just after another tab has taken the mark isn't recorded" {
+  var drawer = drawer_of(["N4", "n4"])
+  sign(edit drawer, 0)
+  expect drawer == drawer_of(["N4", "n4"])
+}
+
+test "the issue gives each joint's latest revision, and deleting the others brings the stamp back" {
+  var drawer = drawer_of(["N4", "A", "B"])
+  sign(edit drawer, 0)
+  sign(edit drawer, 2)
+  mark(edit drawer, 2, "C")
+  sign(edit drawer, 2)
+  for id in [1, 2] { mark(edit drawer, id, "N4") }
+  expect told(drawer, 0) == [
+    "Other joints have the mark N4. This one is at Rev 1, and the others are unreleased and at Rev 2. Rename or delete all but one.",
+  ]
+  drawer.delete(2)
+  expect told(drawer, 1) == [
+    "Another joint has the mark N4. This one is unreleased, and the other is at Rev 1. Rename or delete all but one.",
+  ]
+  drawer.delete(1)
+  expect statuses(drawer) == [:released]
+}
+
+test "joints with no mark are only told that they need one" {
+  expect told(drawer_of(["", " "]), 0) == ["The crew needs a mark to find the joint by."]
+}
+
+test "a joint is added unless one here has both it and its releases" {
+  var drawer = drawer_of(["N4"])
+  unsigned = copy drawer.folders[0]
+  sign(edit drawer, 0)
+  signed = copy drawer.folders[0]
+  for _ in 0..2 {
+    expect drawer.find_or_add(signed.joint, signed.releases) == 0
+    expect drawer.find_or_add(unsigned.joint, unsigned.releases) == 1
+  }
+
+  expect statuses(drawer) == [:held, :held]
+}
