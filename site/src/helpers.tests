@@ -1,5 +1,8 @@
 // Steps and questions that the page tests share.
-import test_tabs { BrowserTab, css, open_tab }
+import json
+import test_tabs { BrowserTab, css, open_blank_tab, open_tab }
+import ./rules/drawer { Drawer, Folder, first_drawer }
+import ./rules/joint { WellFormed }
 
 pub fn issues(tab: BrowserTab) -> List<Text> { tab.texts(css(".issue h3")) }
 
@@ -10,6 +13,18 @@ pub fn open_cleared() -> BrowserTab {
     tab.click(remedy)
   }
 
+  tab
+}
+
+// A page that has just this joint.
+pub fn open_joint(joint: WellFormed) -> BrowserTab {
+  open_saved(json.encode(Drawer { ..first_drawer(), folders: [Folder { id: 1, joint }] }))
+}
+
+pub fn open_saved(drawer: Str) -> BrowserTab {
+  tab = open_blank_tab()
+  tab.store(:local, "drawer", drawer)
+  tab.visit("/")
   tab
 }
 

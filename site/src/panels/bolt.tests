@@ -1,5 +1,6 @@
 import test_tabs { BrowserTab, css, open_tab, wait }
-import ../helpers { enter, issues, open_cleared, pick }
+import ../helpers { enter, issues, open_cleared, open_joint, pick, rows }
+import ../rules/samples { wide_lap }
 
 with test_tabs
 
@@ -124,4 +125,42 @@ test "a bolt that's set back to the joint's washers follows those again" {
   tab.click("Mark, bolt grade and washers")
   tab.type(css("details [aria-label='Nut washers']"), "3")
   expect lines(tab, ".ledger").has("3 washers: 9")
+}
+
+fn set_own(tab: BrowserTab, field: Str, choice: Str) {
+  tab.type(css(".own-fitting [aria-label='{field}']"), choice)
+}
+
+fn set_usual(tab: BrowserTab, field: Str, choice: Str) {
+  if not tab.is_visible("Joint mark") { tab.click("Mark, bolt grade and washers") }
+  tab.type(css("details [aria-label='{field}']"), choice)
+}
+
+// The schedule's rows without their plates, and then the bag's last line.
+fn schedule_and_washers(tab: BrowserTab) -> List<Text> {
+  tab.click("Release sheet")
+  schedule = rows(tab, "Bolt schedule").map(row => {
+    cells = row.split_text(" | ").list()
+    [cells[0], cells[2], cells[5], cells[6], cells[7]].join(" | ")
+  })
+
+  washers = rows(tab, "For the joint").last() else ""
+  tab.click("Joint")
+  schedule + [washers]
+}
+
+test "bolts that were turned round get the joint's washers" {
+  tab = open_cleared()
+  set_usual(tab, "Head washers", "1")
+  listed = schedule_and_washers(tab)
+  expect listed[1] == "B5–B6 | M20 × 65 | 1 | 1 | Far side"
+    and listed.last() == "28 | Washer M20 | "
+}
+
+test "a bolt with its own washers is turned round with the joint's" {
+  tab = open_joint(wide_lap())
+  set_own(tab, "Head washers", "2")
+  set_usual(tab, "Nut on", "Far side")
+  expect schedule_and_washers(tab)
+    == ["B1 | M20 × 55 | 2 | 1 | Far side", "B2 | M20 × 50 | 0 | 1 | Far side", "4 | Washer M20 | "]
 }

@@ -23,6 +23,14 @@ pub fn lap_joint() -> Joint {
   Joint { mark: "T1", plates: [strap, gusset] }
 }
 
+// The same, with a longer gusset and a wider strap.
+pub fn wide_lap() -> Joint {
+  var joint = lap_joint()
+  joint.plates[0].outline.width = 100
+  joint.plates[1].outline.length = 300
+  joint
+}
+
 // An 8 mm plate that lies over the lap joint's second bolt alone, and is drilled for it.
 pub fn doubler() -> Plate {
   Plate {
