@@ -1,5 +1,6 @@
 import test_tabs { BrowserTab, css, open_tab, wait }
 import ../helpers { enter, issues, open_cleared, open_joint, pick, rows }
+import ../rules/joint { Side }
 import ../rules/samples { wide_lap }
 
 with test_tabs
@@ -163,4 +164,51 @@ test "a bolt with its own washers is turned round with the joint's" {
   set_usual(tab, "Nut on", "Far side")
   expect schedule_and_washers(tab)
     == ["B1 | M20 × 55 | 2 | 1 | Far side", "B2 | M20 × 50 | 0 | 1 | Far side", "4 | Washer M20 | "]
+}
+
+// With so few choices, a bolt is often set back to what the joint has.
+type Count = Int where 0 <= it <= 2
+type Choice = nut_on(Side) | head_washers(Count) | nut_washers(Count)
+
+test "whatever is chosen for a bolt and its joint, it follows the joint in all that it wasn't given" (
+  steps: [(Bool, Choice); 8],
+) {
+  set_time_limit(120s)
+  tab = open_joint(wide_lap())
+  var usual_side = Side.near, usual_washers = (0, 1)
+  var own_side: Side? = none, own_washers: (Int, Int)? = none
+  for (is_own, choice) in steps {
+    was = if is_own {
+      (own_side else usual_side, own_washers else usual_washers)
+    } else {
+      (usual_side, usual_washers)
+    }
+
+    (field, text, side, washers) = match choice {
+      :nut_on(chosen) => ("Nut on", Text(chosen.label), chosen, was.1)
+      :head_washers(count) => ("Head washers", "{count}", was.0, (Int(count), was.1.1))
+      :nut_washers(count) => ("Nut washers", "{count}", was.0, (was.1.0, Int(count)))
+    }
+
+    if (side, washers) == was { continue }
+    if is_own {
+      set_own(tab, field, text)
+      if side != was.0 {
+        own_side = if side == usual_side { none } else { side }
+      }
+
+      if washers != was.1 {
+        own_washers = if washers == usual_washers { none } else { washers }
+      }
+    } else {
+      set_usual(tab, field, text)
+      (usual_side, usual_washers) = (side, washers)
+    }
+
+    (head, nut) = own_washers else usual_washers
+    shown = ["Nut on", "Head washers", "Nut washers"].map(
+      label => tab.value(css(".own-fitting [aria-label='{label}']"))
+    )
+    expect shown == [Text((own_side else usual_side).name), "{head}", "{nut}"]
+  }
 }
