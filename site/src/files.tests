@@ -1,5 +1,9 @@
+import json
 import test_tabs { BrowserTab, css, open_tab }
-import ./helpers { enter, issues, open_cleared, open_text, pick, release, set_mark }
+import ./helpers {
+  enter, issues, open_cleared, open_saved, open_text, pick, release, rows, set_mark,
+}
+import ./rules/shop { typical_shop }
 
 with test_tabs
 
@@ -146,4 +150,70 @@ test "a file that's the same as a joint here adds nothing, and an older one hold
   pick(tab, "Delete this joint…")
   tab.click("Delete")
   expect tab.is_visible("See Rev 2") and joints(tab) == ["Joint N4"]
+}
+
+// A lap as the first version of the page wrote it. B1's washers are at both of its holes, and B2
+// was turned round before the gusset was drilled for it.
+const first_lap = `
+  {"mark":"L1","title":"","grade":"g8_8",
+  "fitting":{"nut_side":"near","head_washers":0,"nut_washers":1},"obstructions":[],"plates":[
+  {"id":1,"name":"Strap","thickness":10.0,"section":"flat","leg":80.0,
+    "outline":{"length":400.0,"width":100.0,"angle":0.0,"along":60.0,"across":0.0},
+    "patterns":[{"size":"m20","along":40.0,"across":0.0,"angle":0.0,"rows":2,"lines":1,
+      "pitch":70.0,"gauge":70.0,"undrilled":[],"fittings":[
+      {"spot":{"row":0,"line":0},"fitting":{"nut_side":"near","head_washers":2,"nut_washers":1}},
+      {"spot":{"row":1,"line":0},"fitting":{"nut_side":"far","head_washers":0,"nut_washers":1}}]}]},
+  {"id":0,"name":"Gusset","thickness":12.0,"section":"flat","leg":80.0,
+    "outline":{"length":300.0,"width":200.0,"angle":0.0,"along":0.0,"across":0.0},
+    "patterns":[{"size":"m20","along":100.0,"across":0.0,"angle":0.0,"rows":2,"lines":1,
+      "pitch":70.0,"gauge":70.0,"undrilled":[],"fittings":[
+      {"spot":{"row":0,"line":0},"fitting":{"nut_side":"near","head_washers":2,"nut_washers":1}}]}]}]}
+  `
+
+const first_rows: List<Text> = [
+  "B1 | 1 | M20 × 55 | Strap (10) + Gusset (12) | 22 | 2 | 1 | Near side",
+  "B2 | 1 | M20 × 50 | Strap (10) + Gusset (12) | 22 | 0 | 1 | Far side",
+]
+
+fn filled(template: Str) -> Text {
+  releases = `{"signatures":[{"by":"Ines","on":"2027-01-02"}],"latest":{"joint":LAP,"shop":SHOP}}`
+  template
+    .replace("RELEASES", releases)
+    .replace("LAP", first_lap)
+    .replace("SHOP", json.encode(typical_shop()))
+}
+
+fn first_file() -> Text { filled(`{"bolted_joint":{"joint":LAP,"releases":RELEASES}}`) }
+
+// Opens that lap, released, from what the first version left in the browser or from its file.
+fn open_first_lap(is_from_a_file: Bool) -> BrowserTab {
+  if not is_from_a_file {
+    return open_saved(
+      filled(
+        `{"shop":SHOP,"last_opened":1,"next_id":2,"folders":[{"id":1,"joint":LAP,"releases":RELEASES}]}`
+      )
+    )
+  }
+
+  tab = open_tab("/")
+  open_text(tab, first_file())
+  tab
+}
+
+test "what the first version saved keeps its stamp, and its bolts keep both direction and washers" {
+  tab = open_first_lap(each(false, true))
+  listed = joints(tab)
+  open_text(tab, first_file())
+  expect tab.is_visible("See Rev 1") and joints(tab) == listed
+  tab.click("Release sheet")
+  expect rows(tab, "Bolt schedule") == first_rows
+  tab.click("Joint")
+  tab.click("Mark, bolt grade and washers")
+  for (field, choice) in [("Nut on", "Far side"), ("Nut washers", "3")] {
+    tab.type(css("details [aria-label='{field}']"), choice)
+  }
+
+  tab.reload()
+  tab.click("Release sheet")
+  expect rows(tab, "Bolt schedule") == first_rows
 }

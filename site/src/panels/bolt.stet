@@ -129,9 +129,7 @@ view Verdict(label: Str, passes: Bool, children: view(), ...div) {
 view OwnFitting(bolt: Bolt) {
   fn refit(fitting: Fitting) {
     desk.select_bolt(bolt.number)
-    desk.change(
-      joint => set_fitting(edit joint, bolt, if fitting == joint.fitting { none } else { fitting })
-    )
+    desk.change(joint => set_fitting(edit joint, bolt, fitting))
   }
 
   <div class="fields own-fitting" role="group" aria-label="This bolt's fitting">

@@ -2,7 +2,7 @@
 // to pass through every plate that lies over that point, drilled or not.
 import ./entered { has_entered_fitting, has_true_plies, is_ply_of }
 import ./geometry { Point, distance }
-import ./joint { Fitting, base_id }
+import ./joint { Fitting, Own, base_id }
 import ./length { Choice, choose }
 import ./promises { are_numbered, has_best_length }
 import ./shop { BoltSize, Shop }
@@ -25,6 +25,9 @@ pub data Bolt {
   // This is none if nothing in stock fits.
   choice: Choice?,
 }
+
+// Should a bolt's holes disagree, this is what the one nearest the near side was given.
+pub fn own_of(plies: [Ply]) -> Own { plies.filter_map(ply => ply.hole?.own).first() else Own {} }
 
 pub fn Bolt.mark(self) -> Text { "B{@number}" }
 
@@ -97,7 +100,7 @@ fn bolt_through(leader: Hole, number: Int, layers: [Layer], usual: Fitting, shop
   passed = layers.filter(layer => layer.rect.covers(at))
   plies = passed.map(layer => ply_at(layer, at, size))
   grip = passed.sum(layer => layer.plate.thickness)
-  fitting = plies.filter_map(ply => ply.hole?.fitting).first() else usual
+  fitting = own_of(plies).over(usual)
   washers = fitting.head_washers + fitting.nut_washers
   choice = choose(shop.table_for(size), grip, washers, shop.most_packing)
   Bolt { number, at, size, plies, grip, fitting, choice }

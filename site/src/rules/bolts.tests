@@ -1,6 +1,6 @@
 import ./geometry { point }
-import ./joint { Joint, OwnFitting, Plate, Spot }
-import ./samples { doubler, lap_joint }
+import ./joint { Joint, Plate, Spot }
+import ./samples { doubler, fitted, lap_joint }
 import ./shop { typical_shop }
 import ./stack { lay_out }
 
@@ -37,7 +37,7 @@ test "a hole that's a little out belongs to the gusset's bolt, and one far out n
 test "a bolt's own washers lengthen that bolt alone" {
   var joint = lap_joint()
   fitting = Fitting { head_washers: 2, nut_washers: 2 }
-  joint.plates[0].patterns[0].fittings = [OwnFitting { spot: Spot { row: 1, line: 0 }, fitting }]
+  joint.plates[0].patterns[0].fittings = [fitted(Spot { row: 1, line: 0 }, fitting)]
   expect bolts_of(joint).map(bolt => (bolt.washers(), bolt.choice?.length else 0))
     == [(1, 50), (4, 60)]
 }
@@ -49,9 +49,7 @@ test "the joint's washers and direction go to every bolt that has none of its ow
   }
 
   bare = Fitting { nut_washers: 0 }
-  joint.plates[1].patterns[0].fittings = [
-    OwnFitting { spot: Spot { row: 0, line: 0 }, fitting: bare },
-  ]
+  joint.plates[1].patterns[0].fittings = [fitted(Spot { row: 0, line: 0 }, bare)]
   expect bolts_of(joint).map(bolt => (bolt.fitting, bolt.choice?.length else 0))
     == [(bare, 45), (joint.fitting, 60)]
 }
@@ -60,7 +58,7 @@ test "where a bolt's holes disagree about its washers, the nearest to the near s
   var joint = lap_joint()
   for position, head_washers in [2, 4] {
     joint.plates[position].patterns[0].fittings = [
-      OwnFitting { spot: Spot { row: 0, line: 0 }, fitting: Fitting { head_washers } },
+      fitted(Spot { row: 0, line: 0 }, Fitting { head_washers }),
     ]
   }
 

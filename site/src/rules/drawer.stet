@@ -12,7 +12,7 @@ pub Folder is Json
 pub type Folders = List<Folder> where not it.is_empty()
 
 pub data Drawer { shop: Shop, folders: Folders, last_opened: Int, next_id: Int }
-pub Drawer is Json
+pub Drawer is Json { is_saved = true }
 
 pub fn first_drawer() -> Drawer {
   Drawer {

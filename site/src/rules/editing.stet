@@ -1,7 +1,7 @@
 // The changes that a detailer makes to a joint, beyond typing a figure.
-import ./bolts { Bolt }
+import ./bolts { Bolt, own_of }
 import ./geometry { Outline }
-import ./joint { Fitting, Joint, Name, Obstruction, OwnFitting, Plate, base_id }
+import ./joint { Fitting, Joint, Name, Obstruction, Own, OwnFitting, Plate, base_id }
 
 pub fn add_plate(edit joint: Joint) {
   id = joint.free_id()
@@ -38,15 +38,15 @@ pub fn with_outline(take joint: Joint, id: Int, outline: Outline) -> Joint {
 }
 
 // A bolt's own fitting is kept with each of its holes, so it lasts as long as any of them does.
-// With none, the bolt goes back to the joint's.
-pub fn set_fitting(edit joint: Joint, bolt: Bolt, fitting: Fitting?) {
+pub fn set_fitting(edit joint: Joint, bolt: Bolt, fitting: Fitting) {
+  own = own_of(bolt.plies).changed_to(fitting, joint.fitting)
   forget_undrilled_fittings(edit joint)
   for ply in bolt.plies {
     hole = ply.hole else continue
     edit plate = joint.plate(ply.plate) else continue
     edit fittings = plate.patterns[hole.pattern].fittings
     fittings.retain(it => it.spot != hole.spot)
-    if fitting is some(own) { fittings.push(OwnFitting { spot: hole.spot, fitting: own }) }
+    if own != (Own {}) { fittings.push(OwnFitting { spot: hole.spot, own }) }
   }
 }
 

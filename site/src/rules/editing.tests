@@ -35,13 +35,13 @@ test "a bolt keeps its own fitting when a plate is removed, until that's cleared
   set_fitting(edit joint, reviewed(joint).bolts[1], own)
   remove(edit joint, 1)
   expect reviewed(joint).bolts.map(it => it.fitting) == [joint.fitting, own]
-  set_fitting(edit joint, reviewed(joint).bolts[1], none)
+  set_fitting(edit joint, reviewed(joint).bolts[1], Fitting {})
   expect reviewed(joint).bolts.all(it => it.fitting == joint.fitting)
 }
 
 test "a hole that's drilled again doesn't bring back washers that its bolt has since given up" {
   (earlier, later) = (Fitting { head_washers: 4 }, Fitting { nut_washers: 2 })
-  for choice in [some(later), none] {
+  for choice in [later, Fitting {}] {
     // The strap loses its second hole by having it unticked, or by losing a row.
     for is_unticked in [true, false] {
       var joint = lap_joint()
@@ -55,8 +55,7 @@ test "a hole that's drilled again doesn't bring back washers that its bolt has s
       set_fitting(edit joint, reviewed(joint).bolts[1], choice)
       joint.plates[0].patterns[0].undrilled = []
       joint.plates[0].patterns[0].rows = 2
-      expect reviewed(joint).bolts.map(it => it.fitting)
-        == [joint.fitting, choice else joint.fitting]
+      expect reviewed(joint).bolts.map(it => it.fitting) == [joint.fitting, choice]
     }
   }
 }
@@ -80,7 +79,7 @@ test "washers that are entered for a bolt go to that bolt, and to no other" (
   if not before.is_clear() { return }
   chosen = before.bolts[Int(place) % before.bolts.size]
   var changed = copy joint
-  set_fitting(edit changed, chosen, own)
+  set_fitting(edit changed, chosen, own else joint.fitting)
   expect review(changed, shop).bolts.map(bolt => bolt.fitting)
     == before.bolts.map(bolt => if bolt.number == chosen.number {
       own else joint.fitting

@@ -189,7 +189,7 @@ pub spec fn is_hole_of(hole: Hole, plate: Plate) -> Bool {
   pattern = plate.patterns.get(hole.pattern) else return false
   is_drilled(pattern, hole.spot)
     and hole.size == pattern.size
-    and hole.fitting == pattern.fittings.first_where(own => own.spot == hole.spot)?.fitting
+    and hole.own == pattern.fittings.first_where(it => it.spot == hole.spot)?.own
     and hole.at == plate.outline.to_plan(place_of(pattern, hole.spot))
     and hole.margins == plate.outline.margins(place_of(pattern, hole.spot))
 }
@@ -229,12 +229,12 @@ pub spec fn is_ply_of(ply: Ply, layer: Layer, axis: Point, size: BoltSize) -> Bo
     }
 }
 
-// The bolt has the washers and the direction that were entered at one of its holes, or the joint's
-// if there are none. Should its holes disagree, the one nearest the near side is shown.
+// The bolt has the direction that was entered at one of its holes, or else the joint's, and the
+// same goes for its washers. Should its holes disagree, the one nearest the near side is shown.
 pub spec fn has_entered_fitting(bolt: Bolt, usual: Fitting) -> Bool {
   opaque
-  match bolt.plies.first_where(ply => ply.hole?.fitting is not none) {
-    some(ply) => ply.hole?.fitting == bolt.fitting
-    none => bolt.fitting == usual
-  }
+  own = bolt.plies.first_where(ply => ply.hole?.own is not none)?.hole?.own
+  bolt.fitting.nut_side == (own?.nut_side else usual.nut_side)
+    and bolt.fitting.head_washers == (own?.washers?.head else usual.head_washers)
+    and bolt.fitting.nut_washers == (own?.washers?.nut else usual.nut_washers)
 }

@@ -39,12 +39,72 @@ pub data Fitting {
 
 pub Fitting is Json
 
+pub data Washers { head: WasherCount, nut: WasherCount }
+pub Washers is Json
+
+pub fn Fitting.washers(self) -> Washers { Washers { head: @head_washers, nut: @nut_washers } }
+
+// What one bolt has been given. Whichever is none follows the joint's.
+pub data Own { nut_side: Side? = none, washers: Washers? = none }
+pub Own is Json
+
+pub fn Own.over(self, usual: Fitting) -> Fitting {
+  washers = @washers else usual.washers()
+  Fitting {
+    nut_side: @nut_side else usual.nut_side,
+    head_washers: washers.head,
+    nut_washers: washers.nut,
+  }
+}
+
+// What a bolt has of its own once it's been changed to `wanted`.
+pub fn Own.changed_to(self, wanted: Fitting, usual: Fitting) -> Own {
+  claim result.over(usual) == wanted
+
+  // The half that wasn't changed stays as it was, and one that's set back to the joint's follows
+  // it.
+  claim if wanted.nut_side == @over(usual).nut_side {
+    result.nut_side == @nut_side
+  } else {
+    (result.nut_side is none) == (wanted.nut_side == usual.nut_side)
+  }
+
+  claim if wanted.washers() == @over(usual).washers() {
+    result.washers == @washers
+  } else {
+    (result.washers is none) == (wanted.washers() == usual.washers())
+  }
+
+  shown = @over(usual)
+  var own = copy self
+  if wanted.nut_side != shown.nut_side {
+    own.nut_side = if wanted.nut_side == usual.nut_side { none } else { wanted.nut_side }
+  }
+
+  if wanted.washers() != shown.washers() {
+    own.washers = if wanted.washers() == usual.washers() { none } else { wanted.washers() }
+  }
+
+  own
+}
+
 // A place in a pattern. Rows are counted along it and lines across it, both from 0.
 pub data Spot { row: Int, line: Int }
 pub Spot is Json
 
-pub data OwnFitting { spot: Spot, fitting: Fitting }
-pub OwnFitting is Json
+pub data OwnFitting { spot: Spot, own: Own }
+
+pub OwnFitting is Json {
+  version = 2
+  fn upgrade(take old: OwnFittingV1) -> OwnFitting {
+    own = Own { nut_side: old.fitting.nut_side, washers: old.fitting.washers() }
+    OwnFitting { spot: old.spot, own }
+  }
+}
+
+// A bolt that was saved like this has both its direction and its washers as its own.
+data OwnFittingV1 { spot: Spot, fitting: Fitting }
+pub OwnFittingV1 is Json
 
 // A grid of holes. `along` and `across` place the middle of its first row, from the middle of the
 // plate's starting end, and `angle` turns it about that point.
@@ -102,7 +162,7 @@ pub data Joint {
   mark: Name,
   title: Name = "",
   grade: Grade = :g8_8,
-  // This is for each bolt that doesn't have a fitting of its own.
+  // Each bolt follows this in whatever it hasn't been given itself.
   fitting: Fitting = Fitting {},
   // These are in order from the near side to the far side.
   plates: List<Plate>,

@@ -1,6 +1,6 @@
 // A slow, plain model of a whole review, written from the rules in README.md. It calls none of the
 // code that it checks. Its measures are in tenths of a millimetre.
-import ./joint { Fitting, Joint, Plate, Section, Spot }
+import ./joint { Fitting, Joint, Own, Plate, Section, Spot }
 import ./plane { Shape, Xy, centre_of, overlap, shape_of, slop, strip_of }
 import ./review { Finding, Review }
 import ./readings { Subject }
@@ -75,7 +75,7 @@ fn clash_of(a: Str, b: Str) -> Text {
 data Model { joint: Joint, shop: Shop, bias: F64 }
 
 // `plate` is a position in the stack, and `id` tells a hole from another in the same place.
-data Drilled { id: Int, plate: Int, at: Xy, size: BoltSize, fitting: Fitting? }
+data Drilled { id: Int, plate: Int, at: Xy, size: BoltSize, fitting: Own? }
 
 data Block {
   owner: Int,
@@ -177,7 +177,7 @@ fn Model.holes(self) -> List<Drilled> {
           spot = Spot { row, line }
           if pattern.undrilled.has(spot) { continue }
           at = centre_of(plate.outline, pattern, spot)
-          fitting = pattern.fittings.first_where(it => it.spot == spot)?.fitting
+          fitting = pattern.fittings.first_where(it => it.spot == spot)?.own
           holes.push(Drilled { id: holes.size, plate: i, at, size: pattern.size, fitting })
         }
       }
@@ -238,7 +238,14 @@ fn Model.verdict(self) -> Verdict {
 
 fn Model.fastener(self, size: BoltSize, passed: [Int], own: [Drilled]) -> Fastener {
   entries = @entries(size)
-  fitting = own.filter_map(hole => hole.fitting).first() else @joint.fitting
+  var fitting = copy @joint.fitting
+  if own.filter_map(hole => hole.fitting).first() is some(given) {
+    if given.nut_side is some(side) { fitting.nut_side = side }
+    if given.washers is some(washers) {
+      (fitting.head_washers, fitting.nut_washers) = (washers.head, washers.nut)
+    }
+  }
+
   grip = passed.sum(plate => @thickness(plate))
   var fits = List<(Int, Int)>()
   for length in entries.stock {

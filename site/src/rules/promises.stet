@@ -71,7 +71,9 @@ pub spec fn has_no_empty_hole(plate: Plate, bolts: [Bolt], shop: Shop) -> Bool {
 // No washers or direction that were entered at one of the bolt's holes have been passed over.
 pub spec fn has_no_other_fitting(bolt: Bolt) -> Bool {
   every ply in bolt.plies {
-    if ply.hole?.fitting is some(own) { own == bolt.fitting }
+    every other in bolt.plies {
+      if ply.hole?.own is some(own) and other.hole?.own is some(rival) { own == rival }
+    }
   }
 }
 

@@ -1,7 +1,7 @@
 import ./examples { chord_splice, truss_node }
 import ./issues { issues_of }
-import ./joint { Obstruction, OwnFitting, Side, Spot }
-import ./samples { lap_joint }
+import ./joint { Obstruction, Side, Spot }
+import ./samples { fitted, lap_joint }
 import ./shop { typical_shop }
 
 fn remedies(joint: Joint) -> List<Remedy> {
@@ -52,7 +52,7 @@ test "a bolt with two sets of washers can keep the one that's shown" {
   var joint = lap_joint()
   for position, head_washers in [2, 4] {
     joint.plates[position].patterns[0].fittings = [
-      OwnFitting { spot: Spot { row: 1, line: 0 }, fitting: Fitting { head_washers } },
+      fitted(Spot { row: 1, line: 0 }, Fitting { head_washers }),
     ]
   }
 

@@ -1,5 +1,5 @@
 // Works a joint out, and lists everything that would stop it from being assembled.
-import ./bolts { Bolt, Ply, find_bolts }
+import ./bolts { Bolt, Ply, find_bolts, own_of }
 import ./entered
 import ./joint { Joint }
 import ./lemmas
@@ -111,7 +111,8 @@ fn hole_faults(bolt: Bolt) -> List<Fault> {
 
 // Fittings are kept with the holes, so moving a plate can bring two of them to one bolt.
 fn has_rival_fittings(bolt: Bolt) -> Bool {
-  bolt.plies.any(ply => ply.hole?.fitting is some(own) and own != bolt.fitting)
+  shown = own_of(bolt.plies)
+  bolt.plies.any(ply => ply.hole?.own is some(own) and own != shown)
 }
 
 // A bolt's length has no allowance for air, so any gap has to be packed.

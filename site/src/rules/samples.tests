@@ -1,6 +1,6 @@
 // A small joint for tests to spoil in one way at a time.
 import ./geometry { Outline }
-import ./joint { Joint, Pattern, Plate }
+import ./joint { Fitting, Joint, Own, OwnFitting, Pattern, Plate, Spot }
 
 // Two M20s, at x = 100 and x = 170, join a 10 mm strap to the near side of a 12 mm gusset.
 pub fn lap_joint() -> Joint {
@@ -40,6 +40,11 @@ pub fn doubler() -> Plate {
     outline: Outline { length: 80, width: 80, along: 135 },
     patterns: [Pattern { along: 35 }],
   }
+}
+
+// A spot that's been given both a direction and washers.
+pub fn fitted(spot: Spot, fitting: Fitting) -> OwnFitting {
+  OwnFitting { spot, own: Own { nut_side: fitting.nut_side, washers: fitting.washers() } }
 }
 
 // Reads marks as the crew would, so "B1–B3, B7" is 1, 2, 3 and 7.

@@ -2,7 +2,7 @@
 // far face of the base plate.
 import ./entered
 import ./geometry { Margins, Point, Rect, point }
-import ./joint { Fitting, Joint, Obstruction, Pattern, Plate, Side, Spot, base_id }
+import ./joint { Joint, Obstruction, Own, Pattern, Plate, Side, Spot, base_id }
 import ./shop { BoltSize }
 import ./units { Mm }
 
@@ -13,7 +13,7 @@ pub data Hole {
   size: BoltSize,
   at: Point,
   margins: Margins,
-  fitting: Fitting?,
+  own: Own?,
 }
 
 pub data Layer { plate: Plate, rect: Rect, holes: List<Hole>, low: Mm, side: Side }
@@ -98,7 +98,7 @@ pub fn holes_in(plate: Plate) -> List<Hole> {
         size: pattern.size,
         at: plate.outline.to_plan(local),
         margins: plate.outline.margins(local),
-        fitting: pattern.fittings.first_where(own => own.spot == spot)?.fitting,
+        own: pattern.fittings.first_where(it => it.spot == spot)?.own,
       })
     }
   }

@@ -3,7 +3,7 @@
 import random { Rng }
 import ./geometry { Outline }
 import ./joint {
-  Fitting, Grade, Joint, Obstruction, OwnFitting, Pattern, Plate, Section, Side, Spot, base_id,
+  Fitting, Grade, Joint, Obstruction, Own, OwnFitting, Pattern, Plate, Section, Side, Spot, base_id,
 }
 import ./plane { Xy, centre_of, origin }
 import ./shop { BoltSize, Shop, SizeTable, typical_shop }
@@ -86,6 +86,15 @@ fn any_fitting(edit rng: Rng) -> Fitting {
   }
 }
 
+fn any_own(edit rng: Rng) -> Own {
+  fitting = any_fitting(edit rng)
+  match rng.below(3) {
+    0 => Own { nut_side: fitting.nut_side }
+    1 => Own { washers: fitting.washers() }
+    else => Own { nut_side: fitting.nut_side, washers: fitting.washers() }
+  }
+}
+
 fn any_spot(edit rng: Rng, pattern: Pattern) -> Spot {
   Spot { row: rng.below(pattern.rows), line: rng.below(pattern.lines) }
 }
@@ -119,7 +128,7 @@ fn any_node(edit rng: Rng, shop: Shop) -> Joint {
       if rng.chance(0.2) {
         pattern.fittings.push(OwnFitting {
           spot: any_spot(edit rng, pattern),
-          fitting: any_fitting(edit rng),
+          own: any_own(edit rng),
         })
       }
     }

@@ -1,9 +1,8 @@
-import json
 import test_tabs { BrowserTab, css, open_tab }
-import ../helpers { enter, open_cleared, open_text, release, rows }
+import ../helpers { enter, open_cleared, open_joint, release, rows }
 import ../rules/geometry { Outline }
-import ../rules/joint { Fitting, Joint, OwnFitting, Pattern, Plate, Side }
-import ../rules/samples { numbers_in }
+import ../rules/joint { Fitting, Joint, Pattern, Plate, Side }
+import ../rules/samples { fitted, numbers_in }
 import ../rules/units { Mm }
 
 with test_tabs
@@ -79,8 +78,6 @@ test "the bag has a bolt for each hole, and its spares are apart" {
   tab.type("Bolt grade", "10.9")
   tab.type(css("details [aria-label='Head washers']"), "1")
   tab.click("Release sheet")
-
-  // B5 and B6 were turned round before this, and so they keep their own washers.
   expect rows(tab, "For the joint") == [
     "3 | Bolt M16 × 45, grade 10.9 | B15–B17",
     "3 | Nut M16 | ",
@@ -89,7 +86,7 @@ test "the bag has a bolt for each hole, and its spares are apart" {
     "3 | Bolt M20 × 60, grade 10.9 | B9–B11",
     "8 | Bolt M20 × 65, grade 10.9 | B1–B8",
     "14 | Nut M20 | ",
-    "26 | Washer M20 | ",
+    "28 | Washer M20 | ",
   ]
   expect rows(tab, "Spares, bagged separately").map(row => row.first_bytes(1)).join("")
     == "11111112"
@@ -179,7 +176,7 @@ test "nothing runs off either paper when every name is as wide as it can be, hel
 }
 
 // A gusset and a strap with 400 bolts through them, which is as many as a joint can release.
-fn largest_joint() -> Text {
+fn largest_joint() -> Joint {
   patterns = List.filled_by(4, i => Pattern { along: Mm(50 + i * 700), rows: 10, lines: 10 })
   gusset = Plate {
     id: 0,
@@ -200,17 +197,16 @@ fn largest_joint() -> Text {
         nut_washers: i / 10 % 5,
       }
 
-      pattern.fittings.push(OwnFitting { spot, fitting })
+      pattern.fittings.push(fitted(spot, fitting))
     }
   }
 
-  "\{\"bolted_joint\":\{\"joint\":{json.encode(joint)}}}"
+  joint
 }
 
 test "the papers of the largest joint leave no bolt out" {
   set_time_limit(120s)
-  tab = open_tab("/")
-  open_text(tab, largest_joint())
+  tab = open_joint(largest_joint())
   release(tab, 1)
   for (table, column) in [("Bolt schedule", 0), ("For the joint", 2)] {
     listed = rows(tab, table).flat_map(row => numbers_in(row.split_text(" | ").list()[column]))
