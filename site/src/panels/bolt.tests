@@ -212,3 +212,33 @@ test "whatever is chosen for a bolt and its joint, it follows the joint in all t
     expect shown == [Text((own_side else usual_side).name), "{head}", "{nut}"]
   }
 }
+
+const first_has_two: List<Text> = [
+  "B1 | M20 × 55 | 2 | 1 | Near side",
+  "B2 | M20 × 50 | 0 | 1 | Near side",
+  "4 | Washer M20 | ",
+]
+
+// The lap, with two head washers on B1 and its strap in the form.
+fn open_with_washers() -> BrowserTab {
+  tab = open_joint(wide_lap())
+  set_own(tab, "Head washers", "2")
+  tab.click("Edit Strap")
+  tab
+}
+
+test "turning a member's pattern end for end doesn't give a bolt's washers to another" {
+  tab = open_with_washers()
+  enter(tab, "Turned", "180")
+  enter(tab, "From the end", "110")
+  expect tab.is_visible("Go to release") and schedule_and_washers(tab) == first_has_two
+}
+
+test "washers that were taken off while a member was away don't come back with it" {
+  tab = open_with_washers()
+  enter(tab, "Offset across", "300")
+  set_own(tab, "Head washers", "0")
+  enter(tab, "Offset across", "0")
+  expect tab.is_visible("Go to release")
+  expect schedule_and_washers(tab) == ["B1–B2 | M20 × 50 | 0 | 1 | Near side", "2 | Washer M20 | "]
+}
