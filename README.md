@@ -12,7 +12,6 @@ It's a web page with no server, written in Stet. Stet's pages are experimental, 
 
 The brief doesn't settle these. Each says what the page does today, and what it could do instead.
 
-2. **Should a bolt's own washers follow its holes?** They do. Turning a member's pattern end for end gives them to a second bolt. If a bolt is set back to the joint's washers while a member is moved off it, moving that back brings its old ones back. The sheet is true to what results, but nothing warns of it. A bolt could be held unless all of its holes agree, but then so would one that's just been drilled through another plate.
 4. **Is the tolerance from the axis, or between any two holes?** It's from the axis. With 1 mm, holes on either side of a gusset can be 2 mm from each other, though the bolt still goes through.
 5. **Must a joint be one piece?** Each plate needs a bolt, but two plates that are bolted only to each other don't hold it.
 6. **Should a plate be able to butt against the base plate?** None can lie level with it. So a splice's base has to be a cover, and with a chord as its base it's held for gaps that aren't there.
@@ -33,7 +32,7 @@ Everything is saved in the browser as you go, and Undo takes back an edit, as Ct
 
 These are **proved**, for every joint and every set of tables. Most are claimed by `sheet_for` in site/src/rules/release.stet. Beside it, promises.stet states what a joint has to meet, and entered.stet ties the holes, plies, washers and steel that are checked to the joint as it was entered.
 
-- **A bolt's length accounts for just what it passes through.** Its grip is the sum of the plates that lie over it, and no others. Its direction is the one that was entered for it, or else the joint's, and so are its washers. Setting either back to the joint's makes it follow again, and leaves the other as it was. A joint is held if two different sets were entered at one bolt's holes. It's also held unless each bolt is a stock length that shows enough thread past its nut with all of its washers on, without the nut running out of thread. The length that's chosen uses the fewest packing washers, within the shop's limit, and is the shortest that fits with those.
+- **A bolt's length accounts for just what it passes through.** Its grip is the sum of the plates that lie over it, and no others. Its direction is the one that was entered for it, or else the joint's, and so are its washers. Setting either back to the joint's makes it follow again, and leaves the other as it was. A joint is held if one bolt's holes have two different sets, or a set that's marked as in doubt. It's also held unless each bolt is a stock length that shows enough thread past its nut with all of its washers on, without the nut running out of thread. The length that's chosen uses the fewest packing washers, within the shop's limit, and is the shortest that fits with those.
 - **A missing or misaligned hole blocks release.** A plate's holes are just the drilled spots of its patterns. A joint is held unless every plate over a bolt has a hole of that bolt's size within the shop's tolerance, and every hole has a bolt. However lax the tables are, the shank has to fit through each hole, and the hole has to be inside its plate.
 - **The bag list matches the bolts.** Each item has one line, with just the number that go into the holes. Unless the joint is held, it has exactly as many bolts as the joint does. The spares are a list of their own, with the shop's share of each item rounded up.
 - **The crew's rows give those figures.** Each bolt is in just one row of the schedule, which has its length, grip, washers and direction, and each row counts just its own bolts. The bag list's rows and the CSV's records give each line's own count, and the CSV is only made for a released joint. These are claimed in site/src/sheet.
@@ -47,7 +46,7 @@ The proofs say nothing of a call that panics, and they stop short of these, whic
 - The plane geometry, which the proofs take as given: where a spot of a pattern falls, whether a plate lies over a point or overlaps another, and the distances. It's compared with a plain model, on generated outlines and patterns.
 - That a sound joint isn't held, which fault is blamed, and which hole sets a bolt's axis. So are plates with no bolts, and two holes drilled in one place. Whole reviews are compared with a plain model, on made-up joints with members at any angle on both sides, every bolt size, legs, obstructions, slips and varied tables. About one in a hundred is left out, since a measure in it falls too near half a tenth to call.
 - The rows' wording, such as "B1–B3" and "M20 × 65", and the writing of the CSV's records as text. Tests read them back.
-- That washers entered for one bolt are stored at that bolt's holes, *Drill to match*, and the other edits.
+- That what's entered for one bolt is stored at that bolt's holes, and is tracked to the right bolt, or marked as in doubt, as they move. That's tried on generated runs of moves, turns and drilling. *Drill to match* and the other edits are only tested too.
 - All that the page shows and does: the drawings, putting the rows on the papers, the form, saving, undo and files.
 
 Two things are **checked as it runs**. Each edit and each file has to leave a joint with a base plate, distinct parts and no more than the largest size. A remedy is only offered once a full review shows that it clears its issue, and gives neither the joint nor any bolt a fault that it didn't have.
@@ -64,7 +63,12 @@ The brief left these open.
 - Plates are stacked out from one base plate. Each lies against the outermost one that it overlaps, so members side by side all lie on the gusset. Any gap in a bolt's stack holds the joint until it's packed.
 - A bolt's axis is the centre of its hole in the base plate, or else in the plate nearest the near side that has one. The tolerance is measured from that axis. A hole that's a bolt's diameter out or more counts as another bolt's.
 - A tool needs a clear cylinder on the bolt's axis. The swing of a handle isn't checked, so make the tables' diameters allow for it. A socket is never taken as narrower than the bolt's washer.
-- A bolt's head and nut washers go together, so one that's been given either keeps both when the joint's are changed. A bolt's own are kept with its holes, so moving a plate can bring two different sets to one bolt. That holds the joint until one is chosen.
+- A bolt's head and nut washers go together, so one that's been given either keeps both when the joint's are changed. A bolt that was saved before its direction was kept apart has both as its own.
+- A bolt keeps its own washers and direction while a member is moved or its pattern is turned, through *Drill to match*, and when it's drilled through one more plate. No other bolt gains them. A bolt is known by its place and its holes, and not by its number, which turning a pattern can change:
+  - While any of its holes stays where it was, to within half its diameter, it's the bolt in that place.
+  - Once they've all left, it goes with them, if they're together again and with no other bolt's hole. One hole by itself isn't enough while a bolt still stands in the old place.
+  - Otherwise the page can't tell. It shows them on one bolt, and holds the joint until you keep them there or enter others. It does the same when two bolts with different sets become one.
+  - **The limit:** they're kept with the bolt's holes, which are those that it had when they were given or when every hole last lined up, and any drilled to match since. If all of those are removed, the bolt is gone, and one that's drilled there later follows the joint's.
 - The release sheet's plan is framed on the holes, so long parts run off it. The bolts' numbers get small if the holes themselves are metres apart.
 - Spares are a percentage of each item, rounded up.
 - A signature is only a typed name. A joint from a file is always checked afresh, but nothing shows who really signed it.

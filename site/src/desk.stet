@@ -4,13 +4,14 @@ import storage
 import extra/undo { History }
 import widgets/toasts
 import ./rules/bolts { Bolt }
-import ./rules/drawer { first_drawer }
+import ./rules/drawer { first_drawer, read_drawer }
 import ./rules/editing { with_outline }
 import ./rules/geometry { Outline, Point, distance }
 import ./rules/issues { issues_of }
 import ./rules/joint { Joint, Name, Plate, WellFormed, base_id, most_holes, most_parts }
 import ./rules/release { Releases, Signature }
 import ./rules/shop { Shop }
+import ./rules/tracking { track_fittings }
 
 // What Undo goes back over. Releases aren't part of it, since a sheet that's gone out can't be
 // unsent.
@@ -27,7 +28,12 @@ pub var screen = Screen.joint
 var history = History<Version>.new(max_steps: 200)
 
 // Undo mustn't erase what another tab has done.
-live store = storage.slot("drawer", first_drawer(), on.outside_change: @history.clear())
+live store = storage.slot(
+  "drawer",
+  first_drawer(),
+  from_text: read_drawer,
+  on.outside_change: @history.clear(),
+)
 
 var open_id = @store.value.last_opened
 
@@ -39,7 +45,9 @@ pub live folders = @store.value.folders
 pub live folder = @store.value.folder(@open_id)
 
 pub live joint: Joint = if @dragged is some((id, outline)) {
-  with_outline(@folder.joint, id, outline)
+  var moved = with_outline(@folder.joint, id, outline)
+  track_fittings(edit moved)
+  moved
 } else {
   @folder.joint
 }
@@ -130,6 +138,7 @@ pub fn delete_joint(id: Int) {
 pub fn change(make_change: fn(edit Joint)) {
   var changed: Joint = copy @folder.joint
   make_change(edit changed)
+  track_fittings(edit changed)
   if WellFormed.of(changed) is some(valid) {
     step_to(Version { ..@version, joint: valid })
   } else {

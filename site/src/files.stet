@@ -3,6 +3,7 @@ import browser
 import json { Json }
 import widgets/toasts
 import ./desk
+import ./rules/drawer { caught_up }
 import ./rules/joint { WellFormed }
 import ./rules/release { Releases }
 import ./rules/shop { Shop }
@@ -40,7 +41,10 @@ pub action open_file(file: File) {
 
   text = (await Files.read_text(file)) else ""
   match json.try_decode<Contents>(text) {
-    some(:bolted_joint(saved)) => desk.add_joint(saved.joint, saved.releases)
+    some(:bolted_joint(saved)) => {
+      (joint, releases) = caught_up(saved.joint, saved.releases)
+      desk.add_joint(joint, releases)
+    }
     some(:shop_tables(shop)) => {
       desk.change_shop(it => it = copy shop)
       desk.show(:tables)

@@ -217,3 +217,20 @@ test "what the first version saved keeps its stamp, and its bolts keep both dire
   tab.click("Release sheet")
   expect rows(tab, "Bolt schedule") == first_rows
 }
+
+test "its bolts stay as they were when a member is moved or turned, and its stamp comes back" {
+  tab = open_first_lap(each(false, true))
+  tab.click("Edit Strap")
+  for (field, text) in [
+    ("Offset across", "300"), ("Turned", "180"), ("From the end", "110"), ("Offset across", "0"),
+  ] {
+    enter(tab, field, text)
+  }
+
+  tab.click("Go to release")
+  expect rows(tab, "Bolt schedule") == first_rows
+  tab.click("Joint")
+  enter(tab, "Turned", "0")
+  enter(tab, "From the end", "40")
+  expect tab.is_visible("See Rev 1")
+}

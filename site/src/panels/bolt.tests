@@ -242,3 +242,16 @@ test "washers that were taken off while a member was away don't come back with i
   expect tab.is_visible("Go to release")
   expect schedule_and_washers(tab) == ["B1–B2 | M20 × 50 | 0 | 1 | Near side", "2 | Washer M20 | "]
 }
+
+test "the joint is held, with a choice, when the page can't tell which bolt washers were for" {
+  tab = open_joint(wide_lap())
+  tab.click("Edit Strap")
+  enter(tab, "Offset across", "300")
+  tab.click(css("[data-bolt='3']"))
+  set_own(tab, "Head washers", "2")
+  enter(tab, "Offset across", "0")
+  expect issues(tab) == ["Two sets of washers"] and tab.texts(css(".issue .marks")) == ["B1"]
+  tab.reload()
+  tab.click("Keep those shown")
+  expect tab.is_visible("Go to release") and schedule_and_washers(tab) == first_has_two
+}

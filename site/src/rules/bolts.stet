@@ -27,7 +27,13 @@ pub data Bolt {
 }
 
 // Should a bolt's holes disagree, this is what the one nearest the near side was given.
-pub fn own_of(plies: [Ply]) -> Own { plies.filter_map(ply => ply.hole?.own).first() else Own {} }
+pub fn own_of(plies: [Ply]) -> Own { plies.filter_map(ply => ply.hole?.own()).first() else Own {} }
+
+// Moving a plate can make one bolt of two that were each given something.
+pub fn has_rival_fittings(plies: [Ply]) -> Bool {
+  shown = own_of(plies)
+  plies.any(ply => ply.hole?.own() is some(own) and own != shown)
+}
 
 pub fn Bolt.mark(self) -> Text { "B{@number}" }
 
@@ -70,6 +76,17 @@ pub fn find_bolts(layers: [Layer], usual: Fitting, shop: Shop) -> List<Bolt> {
   }
 
   bolts
+}
+
+// Where a bolt is and what it goes through, which don't depend on the shop's tables.
+pub data Bore { at: Point, size: BoltSize, plies: List<Ply> }
+
+pub fn find_bores(layers: [Layer]) -> List<Bore> {
+  leading_holes(layers).map(leader => {
+    Hole { at, size, .. } = leader
+    passed = layers.filter(layer => layer.rect.covers(at))
+    Bore { at, size, plies: passed.map(layer => ply_at(layer, at, size)) }
+  })
 }
 
 // One hole for each bolt, which sets its axis and its size. The base plate's holes come first, so a

@@ -2,9 +2,10 @@
 import json { Json }
 import unicode
 import ./examples { blank_joint, truss_node }
-import ./joint { Joint, Name, WellFormed }
+import ./joint { Joint, Name, WellFormed, is_well_formed }
 import ./release { Checked, Releases, Sheet, Signature, sheet_for }
 import ./shop { Shop, typical_shop }
+import ./tracking { catch_up }
 
 pub data Folder { key id: Int, joint: WellFormed, releases: Releases = Releases {} }
 pub Folder is Json
@@ -21,6 +22,25 @@ pub fn first_drawer() -> Drawer {
     last_opened: 1,
     next_id: 2,
   }
+}
+
+pub fn read_drawer(text: Str) -> Drawer? {
+  var drawer = try json.try_decode<Drawer>(text)
+  for edit folder in drawer.folders {
+    (folder.joint, folder.releases) = caught_up(folder.joint, folder.releases)
+  }
+
+  drawer
+}
+
+// What was signed is caught up along with the joint, so that the two still match.
+pub fn caught_up(take joint: Joint, take releases: Releases) -> (WellFormed, Releases) {
+  catch_up(edit joint)
+  if edit releases.latest is some(signed) and is_well_formed(signed.joint) {
+    catch_up(edit signed.joint)
+  }
+
+  (joint, releases)
 }
 
 // Another tab may have deleted the folder, and then the first one stands in.

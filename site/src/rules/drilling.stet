@@ -2,7 +2,7 @@
 // the gusset.
 import ./bolts { Bolt }
 import ./geometry { Outline, distance, point, to_mm }
-import ./joint { Joint, Pattern, base_id }
+import ./joint { Joint, OwnFitting, Pattern, base_id }
 import ./stack { place_of }
 import ./units { Angle, Degrees, Offset }
 
@@ -34,9 +34,16 @@ fn drill_at(edit pattern: Pattern, outline: Outline, edit wanted: List<Bolt>) {
     at = outline.to_plan(place_of(pattern, spot))
     found = wanted.find_where(bolt => bolt.size == pattern.size and distance(bolt.at, at) <= 0.2)
       else continue
-    _ = wanted.swap_remove(found)
+    bolt = wanted.swap_remove(found)
     pattern.toggle(spot)
+    if fitting_kept_by(bolt) is some(kept) { pattern.keep(OwnFitting { ..kept, spot }) }
   }
+}
+
+// A new hole goes with those that it's drilled to match, but it doesn't settle a doubt.
+fn fitting_kept_by(bolt: Bolt) -> OwnFitting? {
+  kept = bolt.plies.filter_map(ply => ply.hole?.fitting).filter(it => it.standing != :doubtful)
+  kept.min_by(it => it.standing == :aside)
 }
 
 // The same grid as it falls on another plate, with nothing drilled yet.

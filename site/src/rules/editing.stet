@@ -38,28 +38,34 @@ pub fn with_outline(take joint: Joint, id: Int, outline: Outline) -> Joint {
 }
 
 // A bolt's own fitting is kept with each of its holes, so it lasts as long as any of them does.
+// Those that have been moved off it are changed too, or they could bring the old one back.
 pub fn set_fitting(edit joint: Joint, bolt: Bolt, fitting: Fitting) {
   own = own_of(bolt.plies).changed_to(fitting, joint.fitting)
-  forget_undrilled_fittings(edit joint)
+  earlier = bolt.plies.filter_map(ply => ply.hole?.fitting).filter(it => it.standing != :aside)
+  id = earlier.first_where(it => it.standing == :sure)?.id else free_fitting_id(joint)
   for ply in bolt.plies {
     hole = ply.hole else continue
     edit plate = joint.plate(ply.plate) else continue
-    edit fittings = plate.patterns[hole.pattern].fittings
-    fittings.retain(it => it.spot != hole.spot)
-    if own != (Own {}) { fittings.push(OwnFitting { spot: hole.spot, own }) }
+    plate.patterns[hole.pattern].keep(OwnFitting { spot: hole.spot, own, id })
+  }
+
+  overruled = earlier.filter_map(it => it.id).filter(other => other != id)
+  for edit plate in joint.plates {
+    for edit pattern in plate.patterns {
+      for edit kept in pattern.fittings {
+        if kept.id == id { (kept.own, kept.home) = (own, bolt.at) }
+      }
+
+      pattern.fittings.retain(
+        it => it.own != (Own {}) and not overruled.any(other => it.id == other)
+      )
+    }
   }
 }
 
-// A fitting that's left at a spot with no hole would miss this change, and then overrule it if the
-// hole were drilled again.
-fn forget_undrilled_fittings(edit joint: Joint) {
-  for edit plate in joint.plates {
-    for edit pattern in plate.patterns {
-      pattern.fittings.retain(it => {
-        it.spot.row < pattern.rows
-          and it.spot.line < pattern.lines
-          and not pattern.undrilled.has(it.spot)
-      })
-    }
-  }
+fn free_fitting_id(joint: Joint) -> Int {
+  taken = Set.of(joint.fittings().filter_map(it => it.id))
+  var id = 0
+  while taken.has(id) { id += 1 }
+  id
 }

@@ -1,9 +1,8 @@
-import ./drilling { drill_for }
 import ./joint { Pattern, Spot, is_well_formed }
 import ./review { Review, review }
 import ./samples { lap_joint }
 import ./shop { typical_shop }
-import ./units { Offset }
+import ./tracking { track_fittings }
 import ./workshop { made_up }
 
 fn reviewed(joint: Joint) -> Review { review(joint, typical_shop()) }
@@ -62,13 +61,16 @@ test "a hole that's drilled again doesn't bring back washers that its bolt has s
   }
 }
 
-test "a plate that's moved back doesn't quietly overrule the washers that its bolt has since had" {
+test "a plate that's moved back doesn't overrule the washers that its bolt has since had" {
   var joint = lap_joint()
   set_fitting(edit joint, reviewed(joint).bolts[1], Fitting { head_washers: 4 })
   joint.plates[0].outline.across = 25
+  track_fittings(edit joint)
   set_fitting(edit joint, reviewed(joint).bolts[1], Fitting { head_washers: 1 })
   joint.plates[0].outline.across = 0
-  expect reviewed(joint).bolts.map(it => reviewed(joint).is_faulty(it)) == [false, true]
+  track_fittings(edit joint)
+  expect reviewed(joint).bolts.map(it => it.fitting.head_washers) == [0, 1]
+  expect reviewed(joint).is_clear()
 }
 
 test "washers that are entered for a bolt go to that bolt, and to no other" (
@@ -88,111 +90,4 @@ test "washers that are entered for a bolt go to that bolt, and to no other" (
     } else {
       bolt.fitting
     })
-}
-
-// Makes one edit, as the page does.
-fn change(edit joint: Joint, make_change: fn(edit Joint)) { make_change(edit joint) }
-
-// Three plates with three bolts through them. Any of them can be the base plate, or none.
-fn sandwich(base: Int) -> Joint {
-  outline = Outline { length: 800, width: 200 }
-  patterns: List<Pattern> = [Pattern { along: 300, rows: 3 }]
-  var plates = List.filled_by(3, i => Plate {
-    id: if i == base { 0 } else { i + 1 },
-    name: "",
-    thickness: 8,
-    outline,
-    patterns,
-  })
-
-  if base == 3 {
-    plates.push(Plate { id: 0, name: "", thickness: 8, outline: Outline { length: 50, width: 50 } })
-  }
-
-  Joint { mark: "S1", plates }
-}
-
-type Third = Int where 0 <= it <= 2
-type Base = Int where 0 <= it <= 3
-
-// A pitch is 70, so some of these take a hole to the next bolt.
-table Shift | along: Offset | across: Offset {
-  back      | 0             | 0
-  between   | 35            | 0
-  nearly_on | 65            | 0
-  on_one    | 70            | 0
-  back_one  | -70           | 0
-  beside    | 0             | 25
-  away      | 0             | 300
-}
-
-type Step =
-  | give(bolt: Third, Fitting)
-  | move(plate: Third, Shift)
-  | turn(plate: Third)
-  | remove_holes(plate: Third)
-  | drill(plate: Third)
-  | twin(plate: Third)
-
-fn move(edit joint: Joint, id: Int, shift: Shift) {
-  outline = Outline { length: 800, width: 200, along: shift.along, across: shift.across }
-  change(edit joint, it => it = with_outline(it, id, outline))
-}
-
-// It takes two edits to turn a pattern end for end.
-fn turn(edit joint: Joint, id: Int) {
-  at = joint.position_of(id) else return
-  was = copy joint.plates[at].patterns.first() else return
-  length = was.pitch * (was.rows - 1)
-  change(edit joint, it => it.plates[at].patterns[0].angle = 180 - was.angle)
-  change(
-    edit joint,
-    it => it.plates[at].patterns[0].along += if was.angle == 0 { length } else { -length },
-  )
-}
-
-fn remove_holes(edit joint: Joint, id: Int) {
-  change(edit joint, it => if edit it.plate(id) is some(plate) { plate.patterns.clear() })
-}
-
-fn drill(edit joint: Joint, id: Int) {
-  bolts = reviewed(joint).bolts
-  change(edit joint, it => drill_for(edit it, id, bolts))
-}
-
-// Which of a plate's first three holes the bolt goes through.
-fn row_in(bolt: Bolt, id: Int) -> Int? {
-  hole = try bolt.plies.first_where(ply => ply.plate == id)?.hole
-  if hole.pattern == 0 { hole.spot.row } else { none }
-}
-
-test "whatever is done to the other plates, a bolt has just what it was last given, and no other has" (
-  base: Base,
-  still: Third,
-  steps: [Step; 12],
-) {
-  var joint = sandwich(base), given = List.filled(3, Fitting {})
-  ids = joint.ids()
-  for step in steps {
-    match step {
-      :give(row, fitting) => {
-        bolt = reviewed(joint).bolts.first_where(it => row_in(it, ids[still]) == row)
-          else panic("each hole has a bolt")
-        change(edit joint, it => set_fitting(edit it, bolt, fitting))
-        given[row] = fitting
-      }
-      :move(plate, shift) => if plate != still { move(edit joint, ids[plate], shift) }
-      :turn(plate) => if plate != still { turn(edit joint, ids[plate]) }
-      :remove_holes(plate) => if plate != still { remove_holes(edit joint, ids[plate]) }
-      :drill(plate) => drill(edit joint, ids[plate])
-      :twin(plate) => change(edit joint, it => add_twin(edit it, ids[plate]))
-    }
-
-    after = reviewed(joint)
-    expect not after.findings.any(it => it.fault is :fittings_differ)
-    for bolt in after.bolts {
-      expect bolt.fitting
-        == if row_in(bolt, ids[still]) is some(row) { given[row] } else { joint.fitting }
-    }
-  }
 }

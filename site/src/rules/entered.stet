@@ -189,7 +189,7 @@ pub spec fn is_hole_of(hole: Hole, plate: Plate) -> Bool {
   pattern = plate.patterns.get(hole.pattern) else return false
   is_drilled(pattern, hole.spot)
     and hole.size == pattern.size
-    and hole.own == pattern.fittings.first_where(it => it.spot == hole.spot)?.own
+    and hole.fitting == pattern.fittings.first_where(it => it.spot == hole.spot)
     and hole.at == plate.outline.to_plan(place_of(pattern, hole.spot))
     and hole.margins == plate.outline.margins(place_of(pattern, hole.spot))
 }
@@ -233,8 +233,13 @@ pub spec fn is_ply_of(ply: Ply, layer: Layer, axis: Point, size: BoltSize) -> Bo
 // same goes for its washers. Should its holes disagree, the one nearest the near side is shown.
 pub spec fn has_entered_fitting(bolt: Bolt, usual: Fitting) -> Bool {
   opaque
-  own = bolt.plies.first_where(ply => ply.hole?.own is not none)?.hole?.own
+  own = bolt.plies.first_where(has_given_fitting)?.hole?.fitting?.own
   bolt.fitting.nut_side == (own?.nut_side else usual.nut_side)
     and bolt.fitting.head_washers == (own?.washers?.head else usual.head_washers)
     and bolt.fitting.nut_washers == (own?.washers?.nut else usual.nut_washers)
+}
+
+// A fitting that the hole keeps for a bolt that it's been moved off isn't this bolt's.
+pub spec fn has_given_fitting(ply: Ply) -> Bool {
+  ply.hole?.fitting is some(kept) and kept.standing != :aside
 }

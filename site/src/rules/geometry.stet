@@ -9,6 +9,7 @@ import ./units { Angle, Degrees, Mm, Offset, Span }
 const microns_per_tenth = 100
 
 pub data Point { x: Int, y: Int }
+pub Point is Json
 
 pub fn point(x: Mm, y: Mm) -> Point {
   Point { x: x.units * microns_per_tenth, y: y.units * microns_per_tenth }

@@ -77,7 +77,7 @@ pub fn headline(fault: Fault) -> Str {
     }
     :gap(..) => "Gap in the stack"
     :single_ply => "Nothing to bolt to"
-    :fittings_differ => "Two sets of washers"
+    :fittings_differ | :fitting_in_doubt => "Two sets of washers"
     :no_length(..) => "No stock length"
     :stray_hole(..) => "Stray hole"
     :unbolted(_) => "Plate isn't bolted"
@@ -96,6 +96,7 @@ pub fn explain(fault: Fault, joint: Joint) -> Text {
     :gap(nearer, farther, width) => "There's {figure(width)} mm of air between {joint.name_of(nearer)} and {joint.name_of(farther)}."
     :single_ply => "Only one plate lies over this hole."
     :fittings_differ => "The holes here were given different washers or directions. Keep those that the bolt shows, or enter others."
+    :fitting_in_doubt => "The holes have moved, so these washers and this direction may have been meant for another bolt. Keep those that the bolt shows, or enter others."
     :no_length(size, needed) =>
       "No {size.label} in stock fits. It needs to be {figure(needed)} mm long, or a little over."
     :stray_hole(plate, true) => "A hole in {joint.name_of(plate)} runs into another hole."

@@ -1,6 +1,6 @@
 // A joint as the detailer enters it. Nothing here is worked out or checked.
 import json { Json }
-import ./geometry { Outline }
+import ./geometry { Outline, Point }
 import ./shop { BoltSize, WasherCount }
 import ./units { Allowance, Angle, Offset, Span, Thickness }
 
@@ -92,7 +92,20 @@ pub fn Own.changed_to(self, wanted: Fitting, usual: Fitting) -> Own {
 pub data Spot { row: Int, line: Int }
 pub Spot is Json
 
-pub data OwnFitting { spot: Spot, own: Own }
+// A hole is `aside` if it's been moved off the bolt that it keeps a fitting for. That fitting then
+// counts for nothing at the hole, and only shows where its bolt has gone should the rest follow.
+pub type Standing = sure | doubtful | aside
+pub Standing is Json
+
+// What a bolt has been given is kept at each of its holes. tracking.stet looks after the rest.
+pub data OwnFitting {
+  spot: Spot,
+  own: Own,
+  // One bolt's holes share an id, and `home` is where that bolt last stood.
+  id: Int? = none,
+  home: Point? = none,
+  standing: Standing = :sure,
+}
 
 pub OwnFitting is Json {
   version = 2
@@ -190,6 +203,11 @@ pub fn Pattern.toggle(edit self, spot: Spot) {
   if @is_drilled(spot) { @undrilled.push(spot) } else { @undrilled.retain(it => it != spot) }
 }
 
+pub fn Pattern.keep(edit self, fitting: OwnFitting) {
+  @fittings.retain(it => it.spot != fitting.spot)
+  @fittings.push(fitting)
+}
+
 // These keep the checks quick enough to run at every edit.
 pub const most_parts = 30
 pub const most_holes = 800
@@ -217,6 +235,10 @@ pub fn Joint.free_id(self) -> Int {
   var id = base_id + 1
   while ids.has(id) { id += 1 }
   id
+}
+
+pub fn Joint.fittings(self) -> List<OwnFitting> {
+  @plates.flat_map(plate => plate.patterns.flat_map(pattern => pattern.fittings))
 }
 
 pub fn Joint.plate(self, id: Int) -> edit Plate? { @plates.first_where(it => it.id == id) }

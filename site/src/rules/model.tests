@@ -47,6 +47,7 @@ fn words_for(finding: Finding) -> Text {
     :gap(nearer, farther, width) => "gap {nearer} {farther} {width.units}"
     :single_ply => "single"
     :fittings_differ => "fittings"
+    :fitting_in_doubt => "doubt"
     :no_length(..) => "length"
     :stray_hole(plate, _) => "stray {plate}"
     :unbolted(plate) => "unbolted {plate}"
@@ -75,7 +76,7 @@ fn clash_of(a: Str, b: Str) -> Text {
 data Model { joint: Joint, shop: Shop, bias: F64 }
 
 // `plate` is a position in the stack, and `id` tells a hole from another in the same place.
-data Drilled { id: Int, plate: Int, at: Xy, size: BoltSize, fitting: Own? }
+data Drilled { id: Int, plate: Int, at: Xy, size: BoltSize, fitting: Own?, is_in_doubt: Bool }
 
 data Block {
   owner: Int,
@@ -177,8 +178,17 @@ fn Model.holes(self) -> List<Drilled> {
           spot = Spot { row, line }
           if pattern.undrilled.has(spot) { continue }
           at = centre_of(plate.outline, pattern, spot)
-          fitting = pattern.fittings.first_where(it => it.spot == spot)?.own
-          holes.push(Drilled { id: holes.size, plate: i, at, size: pattern.size, fitting })
+          kept = pattern.fittings.first_where(it => it.spot == spot)
+          fitting = if kept?.standing == :aside { none } else { kept?.own }
+          is_in_doubt = kept?.standing == :doubtful
+          holes.push(Drilled {
+            id: holes.size,
+            plate: i,
+            at,
+            size: pattern.size,
+            fitting,
+            is_in_doubt,
+          })
         }
       }
     }
@@ -274,7 +284,12 @@ fn Model.stack_faults(self, axis: Drilled, passed: [Int], own: [Drilled]) -> Lis
   bore = axis.size.diameter.units + entries.clearance.units
   var faults = List<Text>()
   if passed.size < 2 { faults.push("single") }
-  if Set.of(own.filter_map(hole => hole.fitting)).size > 1 { faults.push("fittings") }
+  if Set.of(own.filter_map(hole => hole.fitting)).size > 1 {
+    faults.push("fittings")
+  } else if own.any(hole => hole.is_in_doubt) {
+    faults.push("doubt")
+  }
+
   for i, plate in passed {
     id = @joint.plates[plate].id
     if i > 0 and @low(passed[i - 1]) != @high(plate) {

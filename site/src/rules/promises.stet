@@ -1,5 +1,6 @@
 // What a review promises, in terms of the joint as it was entered. These are only for proofs.
 import ./bolts { Bolt }
+import ./entered { has_given_fitting }
 import ./geometry { distance }
 import ./joint { Joint, Plate }
 import ./length { fits }
@@ -68,11 +69,14 @@ pub spec fn has_no_empty_hole(plate: Plate, bolts: [Bolt], shop: Shop) -> Bool {
   }
 }
 
-// No washers or direction that were entered at one of the bolt's holes have been passed over.
+// No washers or direction that were entered at one of the bolt's holes have been passed over, and
+// none are in doubt.
 pub spec fn has_no_other_fitting(bolt: Bolt) -> Bool {
   every ply in bolt.plies {
-    every other in bolt.plies {
-      if ply.hole?.own is some(own) and other.hole?.own is some(rival) { own == rival }
+    ply.hole?.fitting?.standing != :doubtful and every other in bolt.plies {
+      if has_given_fitting(ply) and has_given_fitting(other) {
+        ply.hole?.fitting?.own == other.hole?.fitting?.own
+      }
     }
   }
 }

@@ -8,14 +8,16 @@ import ./issues { Issue }
 import ./joint { Fitting, Joint, Plate, base_id, is_well_formed }
 import ./review { Finding, Review, review }
 import ./shop { Shop }
+import ./tracking { track_fittings }
 import ./units { Mm, Offset, Span, Thickness, figure }
 
 pub data Remedy { label: Text, joint: Joint }
 
 pub fn remedy_for(issue: Issue, joint: Joint, before: Review, shop: Shop) -> Remedy? {
   bolts = before.bolts.filter(bolt => issue.bolts.has(bolt.number))
-  remedy = try guess(issue, bolts, joint, shop)
+  var remedy = try guess(issue, bolts, joint, shop)
   if not is_well_formed(remedy.joint) { return none }
+  track_fittings(edit remedy.joint)
   after = review(remedy.joint, shop)
   is_cleared = after.findings.all(left => left.fault != issue.fault)
   if is_cleared and has_no_new_fault(after, before) { remedy } else { none }
@@ -38,7 +40,7 @@ fn guess(issue: Issue, bolts: [Bolt], joint: Joint, shop: Shop) -> Remedy? {
   match issue.fault {
     :missing_hole(plate) => drill(joint, plate, bolts)
     :gap(nearer, farther, width) => pack_gap(joint, nearer, farther, width, bolts, shop)
-    :fittings_differ => keep_fittings(joint, bolts)
+    :fittings_differ | :fitting_in_doubt => keep_fittings(joint, bolts)
     :out_of_limits(reading) => match (reading.check, reading.subject) {
       (:alignment, :part(plate)) => line_up(joint, plate, try bolts.first())
       (:wrench | :spanner | :entry, _) => turn_round(joint, bolts)

@@ -1,5 +1,5 @@
 // Works a joint out, and lists everything that would stop it from being assembled.
-import ./bolts { Bolt, Ply, find_bolts, own_of }
+import ./bolts { Bolt, Ply, find_bolts, has_rival_fittings }
 import ./entered
 import ./joint { Joint }
 import ./lemmas
@@ -16,6 +16,7 @@ pub type Fault =
   | gap(nearer: Int, farther: Int, width: Mm)
   | single_ply
   | fittings_differ
+  | fitting_in_doubt
   | no_length(size: BoltSize, needed: Mm)
   | stray_hole(plate: Int, is_on_plate: Bool)
   | unbolted(plate: Int)
@@ -88,7 +89,12 @@ fn faults_of(bolt: Bolt, bolts: [Bolt], solids: [Solid], shop: Shop) -> List<Fau
   var faults =
     hole_faults(bolt) + gaps(bolt.plies) + failed.map(reading => Fault.out_of_limits(reading))
   if bolt.plies.size < 2 { faults.push(:single_ply) }
-  if has_rival_fittings(bolt) { faults.push(:fittings_differ) }
+  if has_rival_fittings(bolt.plies) {
+    faults.push(:fittings_differ)
+  } else if bolt.plies.any(ply => ply.hole?.fitting?.standing == :doubtful) {
+    faults.push(:fitting_in_doubt)
+  }
+
   if bolt.choice is none { faults.push(:no_length(bolt.size, length_of(bolt, shop))) }
 
   faults
@@ -107,12 +113,6 @@ fn hole_faults(bolt: Bolt) -> List<Fault> {
   }
 
   faults
-}
-
-// Fittings are kept with the holes, so moving a plate can bring two of them to one bolt.
-fn has_rival_fittings(bolt: Bolt) -> Bool {
-  shown = own_of(bolt.plies)
-  bolt.plies.any(ply => ply.hole?.own is some(own) and own != shown)
 }
 
 // A bolt's length has no allowance for air, so any gap has to be packed.

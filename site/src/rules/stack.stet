@@ -2,7 +2,7 @@
 // far face of the base plate.
 import ./entered
 import ./geometry { Margins, Point, Rect, point }
-import ./joint { Joint, Obstruction, Own, Pattern, Plate, Side, Spot, base_id }
+import ./joint { Joint, Obstruction, Own, OwnFitting, Pattern, Plate, Side, Spot, base_id }
 import ./shop { BoltSize }
 import ./units { Mm }
 
@@ -13,7 +13,12 @@ pub data Hole {
   size: BoltSize,
   at: Point,
   margins: Margins,
-  own: Own?,
+  fitting: OwnFitting?,
+}
+
+// What the hole says that its bolt has been given.
+pub fn Hole.own(self) -> Own? {
+  if @fitting?.standing == :aside { none } else { @fitting?.own }
 }
 
 pub data Layer { plate: Plate, rect: Rect, holes: List<Hole>, low: Mm, side: Side }
@@ -98,7 +103,7 @@ pub fn holes_in(plate: Plate) -> List<Hole> {
         size: pattern.size,
         at: plate.outline.to_plan(local),
         margins: plate.outline.margins(local),
-        own: pattern.fittings.first_where(it => it.spot == spot)?.own,
+        fitting: pattern.fittings.first_where(it => it.spot == spot),
       })
     }
   }

@@ -3,7 +3,8 @@
 import random { Rng }
 import ./geometry { Outline }
 import ./joint {
-  Fitting, Grade, Joint, Obstruction, Own, OwnFitting, Pattern, Plate, Section, Side, Spot, base_id,
+  Fitting, Grade, Joint, Obstruction, Own, OwnFitting, Pattern, Plate, Section, Side, Spot,
+  Standing, base_id,
 }
 import ./plane { Xy, centre_of, origin }
 import ./shop { BoltSize, Shop, SizeTable, typical_shop }
@@ -129,6 +130,11 @@ fn any_node(edit rng: Rng, shop: Shop) -> Joint {
         pattern.fittings.push(OwnFitting {
           spot: any_spot(edit rng, pattern),
           own: any_own(edit rng),
+          standing: if rng.chance(0.1) {
+            one_of(edit rng, [Standing.doubtful, :aside])
+          } else {
+            :sure
+          },
         })
       }
     }

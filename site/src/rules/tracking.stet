@@ -1,0 +1,155 @@
+// Keeps what a bolt was given with that bolt, as its holes are moved. Nobody enters bolts, so after
+// each edit this has to work out which of them each fitting was given to.
+import ./bolts { Bore, find_bores }
+import ./geometry { Point, distance }
+import ./joint { Joint, Own, OwnFitting, Spot, Standing }
+import ./shop { BoltSize }
+import ./stack { Hole, lay_out }
+
+// A spot in one of a plate's patterns.
+data Seat { plate: Int, pattern: Int, spot: Spot }
+
+// A hole that has a bolt in it. `bore` is that bolt's position among the bores.
+data Filled { bore: Int, at: Point }
+
+data Tracker { bores: List<Bore>, filled: Map<Seat, Filled>, kept: Map<Seat, OwnFitting> }
+
+pub fn track_fittings(edit joint: Joint) {
+  if joint.fittings().is_empty() { return }
+  var tracker = Tracker(joint)
+  tracker.give_ids()
+  for _, seats in tracker.kept.keys().group_by(seat => tracker.kept.get(seat)?.id) {
+    tracker.follow(seats)
+  }
+
+  if tracker.bores.all(bore => is_lined_up(bore) and tracker.is_agreed(bore)) {
+    tracker.start_afresh()
+  }
+
+  tracker.write_to(edit joint)
+}
+
+// The first version of the page didn't track fittings, so a joint from that has to be started off.
+pub fn catch_up(edit joint: Joint) {
+  if joint.fittings().any(it => it.id is none) { track_fittings(edit joint) }
+}
+
+fn Tracker.new(joint: Joint) -> Tracker {
+  bores = find_bores(lay_out(joint.plates))
+  var filled = Map<Seat, Filled>(), kept = Map<Seat, OwnFitting>()
+  for position, bore in bores {
+    for (seat, hole) in holes_of(bore) {
+      _ = filled.get_or_insert(seat, Filled { bore: position, at: hole.at })
+    }
+  }
+
+  for plate in joint.plates {
+    for position, pattern in plate.patterns {
+      for fitting in pattern.fittings {
+        seat = Seat { plate: plate.id, pattern: position, spot: fitting.spot }
+        _ = kept.get_or_insert(seat, fitting)
+      }
+    }
+  }
+
+  Tracker { bores, filled, kept }
+}
+
+fn holes_of(bore: Bore) -> List<(Seat, Hole)> {
+  bore.plies.filter_map(ply => {
+    hole = try ply.hole
+    (Seat { plate: ply.plate, pattern: hole.pattern, spot: hole.spot }, hole)
+  })
+}
+
+fn is_at(at: Point, place: Point?, size: BoltSize) -> Bool {
+  place is some(there) and distance(at, there) * 2 < size.diameter
+}
+
+fn is_lined_up(bore: Bore) -> Bool {
+  bore.plies.size >= 2 and bore.plies.all(ply => is_at(bore.at, ply.hole?.at, bore.size))
+}
+
+// A fitting with no id belongs to the bolt that it's at, as do any just like it there.
+fn Tracker.give_ids(edit self) {
+  var taken = Set.of(@kept.values().filter_map(it => it.id)), id = 0
+  var ids = Map<(Int, Own), Int>()
+  for seat, edit fitting in @kept {
+    if fitting.id is not none { continue }
+    while taken.has(id) { id += 1 }
+    taken.add(id)
+    fitting.id = id
+    hole = @filled.get(seat) else continue
+    (fitting.id, fitting.home) = (ids.get_or_insert((hole.bore, fitting.own), id), hole.at)
+  }
+}
+
+// Finds the bolt that these holes' fitting was given to, and sets aside those that aren't in it.
+fn Tracker.follow(edit self, seats: [Seat]) {
+  var given = copy @kept.get(seats[0]) else return
+  holes = seats.filter_map(seat => @filled.get(seat))
+  stayed = holes.first_where(hole => is_at(hole.at, given.home, @bores[hole.bore].size))
+  bore = stayed?.bore else holes.map(hole => hole.bore).min() else return
+  var standing = Standing.sure
+  if stayed is none {
+    if @has_moved_to(bore, given, holes) {
+      given.home = @bores[bore].at
+    } else {
+      standing = :doubtful
+    }
+  }
+
+  for seat in seats {
+    is_in_it = @filled.get(seat)?.bore == bore
+    @kept[seat] = OwnFitting {
+      ..given,
+      spot: seat.spot,
+      standing: if is_in_it { standing } else { :aside },
+    }
+  }
+}
+
+// A bolt has plainly moved if its holes are all together again, and with none that was another
+// bolt's. One hole by itself isn't enough if there's still a bolt in the old place.
+fn Tracker.has_moved_to(self, bore: Int, given: OwnFitting, holes: [Filled]) -> Bool {
+  holes.all(hole => hole.bore == bore)
+    and holes_of(@bores[bore]).all(((seat, _)) => @kept.get(seat)?.own == given.own)
+    and (holes.size >= 2 or not @bores.any(other => is_at(other.at, given.home, other.size)))
+}
+
+fn Tracker.given_to(self, bore: Bore) -> List<OwnFitting> {
+  holes_of(bore).filter_map(((seat, _)) => @kept.get(seat)).filter(it => it.standing != :aside)
+}
+
+fn Tracker.is_agreed(self, bore: Bore) -> Bool {
+  given = @given_to(bore)
+  given.all(it => it.standing == :sure and it.own == given[0].own)
+}
+
+// Once every hole lines up, a bolt's holes are just those that it goes through.
+fn Tracker.start_afresh(edit self) {
+  given = @bores.map(bore => @given_to(bore))
+  found = Set.of(given.flat_map(fittings => fittings.map(it => it.id)))
+  @kept.retain((_, fitting) => not found.has(fitting.id))
+  for position, bore in @bores {
+    fitting = given[position].first() else continue
+    for (seat, _) in holes_of(bore) {
+      @kept[seat] = OwnFitting { ..fitting, spot: seat.spot, home: bore.at }
+    }
+  }
+}
+
+// They're put in order, so a joint that's been changed and changed back is as it was signed.
+fn Tracker.write_to(self, edit joint: Joint) {
+  for edit plate in joint.plates {
+    for edit pattern in plate.patterns { pattern.fittings.clear() }
+  }
+
+  for (seat, fitting) in @kept
+      .map((seat, fitting) => (seat, fitting))
+      .sorted_by(it => (it.0.spot.row, it.0.spot.line)) {
+    if edit joint.plate(seat.plate) is some(plate) {
+      plate.patterns[seat.pattern].fittings.push(fitting)
+    }
+  }
+}
