@@ -1,6 +1,8 @@
 import ./examples { blank_joint, chord_splice, truss_node }
+import ./geometry { Outline }
+import ./joint { Pattern, Plate }
 import ./review { review }
-import ./samples { lap_joint, numbers_in }
+import ./samples { lap_joint, numbers_in, wide_lap }
 import ./shop { typical_shop }
 
 fn told(joint: Joint) -> List<Text> {
@@ -43,4 +45,40 @@ test "a bolt that's midway between a channel's legs is named once" {
   expect told(joint) == [
     "B1–B2: Wrench can't reach. Strap's leg is 25 mm from the bolt's axis. The wrench needs 27 mm clear all round.",
   ]
+}
+
+test "two plates that are bolted only to each other hold the joint" {
+  var joint = wide_lap()
+  outline = Outline { length: 300, width: 100, angle: 90, along: 500 }
+  for (id, name) in [(2, "Post"), (3, "Packer")] {
+    joint.plates.insert(0, Plate {
+      id,
+      name,
+      thickness: 8,
+      outline,
+      patterns: [Pattern { along: 50, rows: 2 }],
+    })
+  }
+
+  expect told(joint) == [
+    ": Joint is in pieces. No bolts join Post and Packer to Gusset, directly or through other plates.",
+  ]
+}
+
+test "a plate that's joined to the base plate through another doesn't" {
+  var joint = wide_lap()
+  joint.plates[0].outline.length = 460
+  joint.plates[0].patterns.push(Pattern { along: 340, rows: 2 })
+  outline = Outline { length: 300, width: 100, along: 350 }
+  joint.plates.insert(0, Plate {
+    id: 2,
+    name: "Tie",
+    thickness: 8,
+    outline,
+    patterns: [Pattern { along: 50, rows: 2 }],
+  })
+
+  expect told(joint) == []
+  expect review(joint, typical_shop()).bolts.map(bolt => bolt.description())
+    == ["M20 × 50", "M20 × 50", "M20 × 45", "M20 × 45"]
 }
