@@ -2,7 +2,7 @@
 import ./bolts { Bolt }
 import ./entered { has_given_fitting }
 import ./geometry { distance }
-import ./joint { Joint, Plate }
+import ./joint { Joint, Plate, base_id }
 import ./length { fits }
 import ./shop { Shop }
 import ./stack { Hole, Solid, holes_in }
@@ -175,6 +175,21 @@ pub spec fn are_clear(a: Solid, b: Solid) -> Bool {
     or a.high <= b.low
     or b.high <= a.low
     or not a.rect.overlaps(b.rect)
+}
+
+// However the plates are split into the base plate's piece and the rest, a bolt joins the two.
+pub spec fn is_one_piece(joint: Joint, bolts: [Bolt]) -> Bool {
+  opaque
+  every piece: Set<Int> {
+    if piece.has(base_id) and any plate in joint.plates { not piece.has(plate.id) } {
+      any bolt in bolts { crosses(bolt, joint, piece) }
+    }
+  }
+}
+
+pub spec fn crosses(bolt: Bolt, joint: Joint, piece: Set<Int>) -> Bool {
+  (any plate in joint.plates { passes_through(bolt, plate) and piece.has(plate.id) })
+    and any plate in joint.plates { passes_through(bolt, plate) and not piece.has(plate.id) }
 }
 
 pub spec fn can_be_assembled(joint: Joint, bolts: [Bolt], solids: [Solid], shop: Shop) -> Bool {

@@ -5,7 +5,7 @@ import time
 import ./bag { Bag, bolt_count, has_its_spares, is_tidy, matches, pack }
 import ./entered { is_true_to }
 import ./joint { Joint, Name }
-import ./promises { can_be_assembled, has_best_length, has_true_grip }
+import ./promises { can_be_assembled, has_best_length, has_true_grip, is_one_piece }
 import ./review { Finding, Review, review }
 import ./shop { Shop }
 
@@ -35,6 +35,7 @@ pub fn sheet_for(joint: Joint, shop: Shop, releases: Releases, namesakes: [Int])
     can_be_assembled(joint, result.review.bolts, result.review.solids, shop)
   }
 
+  claim if result.status != :held { is_one_piece(joint, result.review.bolts) }
   claim if joint.mark.is_blank() or not namesakes.is_empty() { result.status == :held }
   claim (result.status == :held) == not result.review.is_clear()
   claim (result.status == :released)

@@ -51,6 +51,8 @@ pub fn review(joint: Joint, shop: Shop) -> Review {
       and not joint.mark.is_blank()
   }
 
+  claim if result.is_clear() { promises.is_one_piece(joint, result.bolts) }
+
   layers = lay_out(joint.plates)
   solids = solids_of(joint, layers)
   bolts = find_bolts(layers, joint.fitting, shop)
