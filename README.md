@@ -13,7 +13,6 @@ It's a web page with no server, written in Stet. Stet's pages are experimental, 
 The brief doesn't settle these. Each says what the page does today, and what it could do instead.
 
 4. **Is the tolerance from the axis, or between any two holes?** It's from the axis. With 1 mm, holes on either side of a gusset can be 2 mm from each other, though the bolt still goes through.
-5. **Must a joint be one piece?** Each plate needs a bolt, but two plates that are bolted only to each other don't hold it.
 6. **Should a plate be able to butt against the base plate?** None can lie level with it. So a splice's base has to be a cover, and with a chord as its base it's held for gaps that aren't there.
 7. **Should replacing the tables ask first?** A file or *Reset to typical* replaces them at once, and after a reload Undo can't bring them back.
 8. **Should the bag list grade the nuts and washers?** It only grades the bolts.
@@ -34,6 +33,7 @@ These are **proved**, for every joint and every set of tables. Most are claimed 
 
 - **A bolt's length accounts for just what it passes through.** Its grip is the sum of the plates that lie over it, and no others. Its direction is the one that was entered for it, or else the joint's, and so are its washers. Setting either back to the joint's makes it follow again, and leaves the other as it was. A joint is held if one bolt's holes have two different sets, or a set that's marked as in doubt. It's also held unless each bolt is a stock length that shows enough thread past its nut with all of its washers on, without the nut running out of thread. The length that's chosen uses the fewest packing washers, within the shop's limit, and is the shortest that fits with those.
 - **A missing or misaligned hole blocks release.** A plate's holes are just the drilled spots of its patterns. A joint is held unless every plate over a bolt has a hole of that bolt's size within the shop's tolerance, and every hole has a bolt. However lax the tables are, the shank has to fit through each hole, and the hole has to be inside its plate.
+- **A released joint is one piece.** It's held unless bolts join every plate to the base plate, directly or through other plates.
 - **The bag list matches the bolts.** Each item has one line, with just the number that go into the holes. Unless the joint is held, it has exactly as many bolts as the joint does. The spares are a list of their own, with the shop's share of each item rounded up.
 - **The crew's rows give those figures.** Each bolt is in just one row of the schedule, which has its length, grip, washers and direction, and each row counts just its own bolts. The bag list's rows and the CSV's records give each line's own count, and the CSV is only made for a released joint. These are claimed in site/src/sheet.
 - **The issues are the review's.** There are none just when nothing was found, and each names the bolts that have its fault, once each. This is claimed in rules/issues.stet.
@@ -44,7 +44,7 @@ These are **proved**, for every joint and every set of tables. Most are claimed 
 The proofs say nothing of a call that panics, and they stop short of these, which are **only tested**:
 
 - The plane geometry, which the proofs take as given: where a spot of a pattern falls, whether a plate lies over a point or overlaps another, and the distances. It's compared with a plain model, on generated outlines and patterns.
-- That a sound joint isn't held, which fault is blamed, and which hole sets a bolt's axis. So are plates with no bolts, and two holes drilled in one place. Whole reviews are compared with a plain model, on made-up joints with members at any angle on both sides, every bolt size, legs, obstructions, slips and varied tables. About one in a hundred is left out, since a measure in it falls too near half a tenth to call.
+- That a sound joint isn't held, which fault is blamed, and which hole sets a bolt's axis. So are which plates an issue names as loose or unbolted, and two holes drilled in one place. Whole reviews are compared with a plain model, on made-up joints with members at any angle on both sides, every bolt size, legs, obstructions, slips and varied tables. About one in a hundred is left out, since a measure in it falls too near half a tenth to call.
 - The rows' wording, such as "B1–B3" and "M20 × 65", and the writing of the CSV's records as text. Tests read them back.
 - That what's entered for one bolt is stored at that bolt's holes, and is tracked to the right bolt, or marked as in doubt, as they move. That's tried on generated runs of moves, turns and drilling. *Drill to match* and the other edits are only tested too.
 - All that the page shows and does: the drawings, putting the rows on the papers, the form, saving, undo and files.

@@ -1,5 +1,5 @@
 // Puts a review's findings into words. Bolts that have the same fault share one issue.
-import ./joint { Joint }
+import ./joint { Joint, base_id }
 import ./readings { Reading, Subject }
 import ./review { Fault, Finding }
 import ./units { figure }
@@ -81,6 +81,7 @@ pub fn headline(fault: Fault) -> Str {
     :no_length(..) => "No stock length"
     :stray_hole(..) => "Stray hole"
     :unbolted(_) => "Plate isn't bolted"
+    :loose(_) => "Joint is in pieces"
     :clash(..) => "Parts clash"
     :no_bolts => "No bolts yet"
     :no_mark => "No mark"
@@ -102,6 +103,10 @@ pub fn explain(fault: Fault, joint: Joint) -> Text {
     :stray_hole(plate, true) => "A hole in {joint.name_of(plate)} runs into another hole."
     :stray_hole(plate, false) => "A hole in {joint.name_of(plate)} is off the edge of the plate."
     :unbolted(plate) => "No bolt passes through {joint.name_of(plate)}."
+    :loose(plates) => {
+      names = in_a_list(plates.map(id => joint.name_of(id)))
+      "No bolts join {names} to {joint.name_of(base_id)}, directly or through other plates."
+    }
     :clash(a, b) => "{name_of(a, joint)} runs through {name_of(b, joint)}."
     :no_bolts => "Overlap two plates, and give them holes."
     :no_mark => "The crew needs a mark to find the joint by."

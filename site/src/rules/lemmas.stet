@@ -2,6 +2,7 @@
 import ./bolts { Bolt, is_made_up, ply_at }
 import ./entered { is_laid_out }
 import ./joint { Joint, Plate }
+import ./pieces { is_a_whole_piece, leads_out_of }
 import ./promises
 import ./shop { Shop }
 import ./stack { Layer, Solid }
@@ -72,5 +73,33 @@ pub proof fn sound_bolts_assemble(
   prove every bolt in bolts { has_every_hole(bolt, shop) }
   prove every bolt in bolts { promises.is_drilled_through(bolt, joint, shop) } by {
     sound_bolt_goes_through(bolt, joint, layers, shop)
+  }
+}
+
+pub spec fn are_all_joined(layers: [Layer], bolts: [Bolt]) -> Bool {
+  opaque
+  every piece: Set<Int> {
+    if is_a_whole_piece(piece, bolts) {
+      every layer in layers { piece.has(layer.plate.id) }
+    }
+  }
+}
+
+proof fn plies_cross(bolt: Bolt, joint: Joint, layers: [Layer], shop: Shop, piece: Set<Int>) {
+  require is_laid_out(layers, joint.plates), is_made_up(bolt, layers, shop)
+  claim if leads_out_of(bolt, piece) { promises.crosses(bolt, joint, piece) }
+}
+
+pub proof fn joined_layers_are_one_piece(joint: Joint, layers: [Layer], bolts: [Bolt], shop: Shop) {
+  require is_laid_out(layers, joint.plates), are_all_joined(layers, bolts)
+  require every bolt in bolts { is_made_up(bolt, layers, shop) }
+  claim promises.is_one_piece(joint, bolts)
+
+  prove every piece: Set<Int> {
+    every bolt in bolts {
+      if leads_out_of(bolt, piece) { promises.crosses(bolt, joint, piece) }
+    }
+  } by {
+    plies_cross(bolt, joint, layers, shop, piece)
   }
 }

@@ -51,6 +51,7 @@ fn words_for(finding: Finding) -> Text {
     :no_length(..) => "length"
     :stray_hole(plate, _) => "stray {plate}"
     :unbolted(plate) => "unbolted {plate}"
+    :loose(plates) => "loose {plates.map(id => "{id}").join(" ")}"
     :clash(a, b) => clash_of(name_of(a), name_of(b))
     :no_bolts => "empty"
     :no_mark => "unmarked"
@@ -243,7 +244,21 @@ fn Model.verdict(self) -> Verdict {
     }
   }
 
+  loose = loose_among(bolts)
+  if not loose.is_empty() { faults.push("loose {loose.map(id => "{id}").join(" ")}") }
   Verdict { bolts, faults: Set.of(faults + @clashes(blocks)).keys().sorted() }
+}
+
+// Each bolt makes one heap of all those that have one of its plates.
+fn loose_among(bolts: [Fastener]) -> List<Int> {
+  var heaps = List<List<Int>>()
+  for bolt in bolts {
+    met = heaps.filter(heap => heap.any(id => bolt.plates.has(id)))
+    heaps.retain(heap => not met.has(heap))
+    heaps.push(Set.of(met.flat_map(heap => heap) + bolt.plates).keys())
+  }
+
+  heaps.filter(heap => not heap.has(0)).flat_map(heap => heap).sorted()
 }
 
 fn Model.fastener(self, size: BoltSize, passed: [Int], own: [Drilled]) -> Fastener {

@@ -2,6 +2,7 @@ import ./geometry { Outline }
 import ./joint { Fitting, Obstruction, Pattern, Plate, Spot, is_well_formed }
 import ./issues { explain, issues_of }
 import ./remedies { remedy_for }
+import ./review { Fault }
 import ./samples { lap_joint }
 import ./shop { WasherCount, typical_shop }
 import ./units { Angle, Mm }
@@ -122,6 +123,28 @@ test "strips at any angle agree with a plain model" (
   expect sheet.review.bolts.map(bolt => bolt.grip) == grips.map(grip => Mm(grip))
   expect sheet.review.bolts.map(bolt => bolt.choice.map(it => Mm.units(it.length.units))) == lengths
   expect (sheet.status == :ready) == is_sound
+}
+
+// Strips that share a bay share a bolt, so they can make a chain of any length, in any order.
+test "strips are loose just when no chain of them reaches the base plate" (
+  strips: [Strip; 5],
+  order: u8,
+) {
+  var plates = List.filled_by(5, id => strips[id].plate(id, 0))
+  plates.swap(0, Int(order) % 5)
+  var reached = [0, 1, 2, 3, 4].filter(bay => strips[0].covers(bay))
+  for _ in 0..5 {
+    for strip in strips {
+      if reached.any(bay => strip.covers(bay)) {
+        reached = [0, 1, 2, 3, 4].filter(bay => reached.has(bay) or strip.covers(bay))
+      }
+    }
+  }
+
+  loose = [0, 1, 2, 3, 4].filter(id => not reached.has(strips[id].from))
+  found = review(Joint { mark: "S1", plates }, typical_shop()).findings.map(it => it.fault)
+  expect found.filter(fault => fault is :loose(_))
+    == if loose.is_empty() { [] } else { [Fault.loose(loose)] }
 }
 
 test "any joint that could be entered is reviewed and explained, under any tables" (

@@ -3,6 +3,7 @@ import ./bolts { Bolt, Ply, find_bolts, has_rival_fittings }
 import ./entered
 import ./joint { Joint }
 import ./lemmas
+import ./pieces { joined_to_base }
 import ./promises
 import ./readings { Reading, Subject, length_of, readings_of, subject_of }
 import ./shop { BoltSize, Shop }
@@ -20,6 +21,7 @@ pub type Fault =
   | no_length(size: BoltSize, needed: Mm)
   | stray_hole(plate: Int, is_on_plate: Bool)
   | unbolted(plate: Int)
+  | loose(plates: List<Int>)
   | clash(Subject, Subject)
   | no_bolts
   | no_mark
@@ -65,6 +67,7 @@ pub fn review(joint: Joint, shop: Shop) -> Review {
 
   proof if findings.is_empty() {
     lemmas.sound_bolts_assemble(joint, layers, bolts, solids, shop)
+    lemmas.joined_layers_are_one_piece(joint, layers, bolts, shop)
   }
 
   Review { layers, solids, bolts, findings }
@@ -137,16 +140,41 @@ fn joint_faults(layers: [Layer], bolts: [Bolt], solids: [Solid]) -> List<Fault> 
     bolts.size > 0
       and promises.has_no_clash(solids)
       and every layer in layers { lemmas.is_filled(layer, bolts) }
+      and lemmas.are_all_joined(layers, bolts)
   }
 
   var faults = clashes(solids)
-  for layer in layers { faults.append(layer_faults(layer, bolts)) }
+  for at, layer in layers {
+    invariant if faults.is_empty() and bolts.size > 0 {
+      every done in layers[..at] { is_bolted(done.plate.id, bolts) }
+    }
+
+    faults.append(layer_faults(layer, bolts))
+  }
+
   if bolts.is_empty() { faults.push(:no_bolts) }
+  loose = loose_plates(layers, bolts)
+  if not loose.is_empty() { faults.push(:loose(loose.sorted())) }
   faults
+}
+
+// A plate with no bolt at all is left out, since it has a fault of its own.
+fn loose_plates(layers: [Layer], bolts: [Bolt]) -> List<Int> {
+  claim if result.is_empty() and every layer in layers { is_bolted(layer.plate.id, bolts) } {
+    lemmas.are_all_joined(layers, bolts)
+  }
+
+  joined = joined_to_base(bolts)
+  layers.map(it => it.plate.id).filter(id => not joined.has(id) and is_bolted(id, bolts))
+}
+
+fn is_bolted(plate: Int, bolts: [Bolt]) -> Bool {
+  bolts.any(bolt => bolt.plies.any(ply => ply.plate == plate))
 }
 
 fn layer_faults(layer: Layer, bolts: [Bolt]) -> List<Fault> {
   claim if result.is_empty() { lemmas.is_filled(layer, bolts) }
+  claim if result.is_empty() and bolts.size > 0 { is_bolted(layer.plate.id, bolts) }
 
   id = layer.plate.id
   var faults = List<Fault>()
@@ -156,8 +184,7 @@ fn layer_faults(layer: Layer, bolts: [Bolt]) -> List<Fault> {
     }
   }
 
-  is_bolted = bolts.any(bolt => bolt.plies.any(ply => ply.plate == id))
-  if not is_bolted and not bolts.is_empty() { faults.push(:unbolted(id)) }
+  if not is_bolted(id, bolts) and not bolts.is_empty() { faults.push(:unbolted(id)) }
   faults
 }
 

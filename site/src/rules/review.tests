@@ -152,7 +152,7 @@ test "a thousand made-up joints agree with the model, and have many of every ver
   kinds = [
     "missing", "size", "alignment", "end_distance", "edge_distance", "spacing", "wrench", "spanner",
     "entry", "shank", "gap", "single", "length", "stray", "unbolted", "clash", "leg", "fittings",
-    "doubt",
+    "doubt", "loose",
   ]
   for kind in kinds {
     expect verdicts.count(found => found.any(fault => fault.contains(kind))) >= 10

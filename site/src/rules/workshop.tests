@@ -273,6 +273,7 @@ fn add_obstruction(edit rng: Rng, edit joint: Joint, hole: Xy, size: BoltSize, e
 // Makes one of the slips that a detailer might.
 fn spoil(edit rng: Rng, edit joint: Joint) {
   if rng.chance(0.2) { return rng.shuffle(edit joint.plates) }
+  if rng.chance(0.1) { return pull_out(edit rng, edit joint) }
   edit plate = joint.plates[rng.below(joint.plates.size)]
   at = rng.below(plate.patterns.size)
   pattern = copy plate.patterns[at]
@@ -295,5 +296,13 @@ fn spoil(edit rng: Rng, edit joint: Joint) {
       plate.patterns.clear()
       if rng.chance(0.5) { plate.outline.along += 2000 }
     }
+  }
+}
+
+// Takes a member's plates off the gusset together, so that they're bolted only to each other.
+fn pull_out(edit rng: Rng, edit joint: Joint) {
+  angle = joint.plates[rng.below(joint.plates.size)].outline.angle
+  for edit plate in joint.plates {
+    if plate.id != base_id and plate.outline.angle == angle { plate.outline.along += 2000 }
   }
 }
