@@ -14,7 +14,6 @@ The brief doesn't settle these. Each says what the page does today, and what it 
 
 4. **Is the tolerance from the axis, or between any two holes?** It's from the axis. With 1 mm, holes on either side of a gusset can be 2 mm from each other, though the bolt still goes through.
 6. **Should a plate be able to butt against the base plate?** None can lie level with it. So a splice's base has to be a cover, and with a chord as its base it's held for gaps that aren't there.
-7. **Should replacing the tables ask first?** A file or *Reset to typical* replaces them at once, and after a reload Undo can't bring them back.
 8. **Should the bag list grade the nuts and washers?** It only grades the bolts.
 
 ## Using it
@@ -22,7 +21,7 @@ The brief doesn't settle these. Each says what the page does today, and what it 
 The first visit opens a truss node with three mistakes in it. Each issue says what's wrong, and offers a remedy.
 
 1. **Joint.** Enter the plates, near side first, with their hole patterns and any obstructions. You don't enter bolts: there's one wherever a plate has a hole. *Drill to match* copies a member's holes onto the gusset. Click a bolt to see a section through it, how its length adds up, and to give it its own washers or turn it round. *Stack* shows the plates pulled apart.
-2. **Shop tables.** Put in your shop's limits, tools and stock. The figures that it starts with are typical ones for M12 to M30, and aren't any one standard's.
+2. **Shop tables.** Put in your shop's limits, tools and stock. The figures that it starts with are typical ones for M12 to M30, and aren't any one standard's. A file of tables, or *Reset to typical*, asks first, and says how many released joints would lose their stamps. Tables that are the same as yours need no question.
 3. **Release sheet.** Once nothing holds the joint, sign it, and print both sheets or save the bag list as CSV.
 
 Everything is saved in the browser as you go, and Undo takes back an edit, as Ctrl+Z does outside a text field. Going to another joint leaves just the changes to the tables in Undo, and a reload or a change in another tab empties it. A joint or the tables can be saved as a file, and opened at another desk.
@@ -39,7 +38,7 @@ These are **proved**, for every joint and every set of tables. Most are claimed 
 - **The issues are the review's.** There are none just when nothing was found, and each names the bolts that have its fault, once each. This is claimed in rules/issues.stet.
 - **The shop's tables are met.** A joint is also held unless each bolt has its end and edge distances and its spacing, and clamps two or more plates with no gap. The wrench, the spanner, the shank and the bolt's way in have to be clear of every leg, every obstruction and every plate but the bolt's own, at the levels that the stack gives them. However lax the tables are, each bolt's washers have to be clear of those too, and of the other bolts' washers. No two parts may run through each other, unless both are obstructions.
 - **A mark names one joint.** No joint is released, or can be signed, while another in the page has its mark. Marks that differ only in capitals, or in spaces at their ends, are the same. Once the others are renamed or deleted, a joint is as it was, stamp and all. A mark that the page makes up isn't one that's in use, and a file that's just the same as a joint here, releases too, adds nothing. These are claimed in rules/drawer.stet.
-- **A release is for what was checked.** A joint counts as released just while it has a mark and no issues, has a name on its last signature, and is the same, with its tables, as when it was last signed. Signing records the signature, the joint and the tables, and changes no other joint's releases.
+- **A release is for what was checked.** A joint counts as released just while it has a mark and no issues, has a name on its last signature, and is the same, with its tables, as when it was last signed. Signing records the signature, the joint and the tables, and changes no other joint's releases. The count of stamps that other tables would cost is just the joints that are released now and wouldn't be then.
 
 The proofs say nothing of a call that panics, and they stop short of these, which are **only tested**:
 

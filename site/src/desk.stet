@@ -159,6 +159,10 @@ pub fn change_shop(make_change: fn(edit Shop)) {
   step_to(next)
 }
 
+pub fn stamps_lost_to(shop: Shop) -> Int { @store.value.stamps_lost_to(shop) }
+
+pub fn replace_shop(shop: Shop) { change_shop(it => it = copy shop) }
+
 pub fn drag_to(part: Int, outline: Outline) { @dragged = (part, outline) }
 
 pub fn cancel_drag() { @dragged = none }

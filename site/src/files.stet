@@ -8,6 +8,7 @@ import ./rules/joint { WellFormed }
 import ./rules/release { Releases }
 import ./rules/shop { Shop }
 import ./sheet/bag_file { bag_csv }
+import ./tables/replacing { ask_to_replace }
 
 data JointFile { joint: WellFormed, releases: Releases = Releases {} }
 JointFile is Json
@@ -45,11 +46,17 @@ pub action open_file(file: File) {
       (joint, releases) = caught_up(saved.joint, saved.releases)
       desk.add_joint(joint, releases)
     }
-    some(:shop_tables(shop)) => {
-      desk.change_shop(it => it = copy shop)
-      desk.show(:tables)
-      toasts.show("The shop's tables were replaced. Undo brings back the old ones.")
-    }
+    some(:shop_tables(shop)) => await open_tables(shop)
     none => toasts.show("That file isn't a joint or a set of tables from this page.", kind: :error)
+  }
+}
+
+fn open_tables(shop: Shop) {
+  if shop == desk.shop {
+    desk.show(:tables)
+    toasts.show("The tables in that file are the same as the shop's.")
+  } else if await ask_to_replace(shop, "Replace the shop's tables with the file's?", "Replace") {
+    desk.show(:tables)
+    toasts.show("The shop's tables were replaced. Undo brings back the old ones.")
   }
 }

@@ -96,9 +96,27 @@ test "the shop's tables go to another desk, where they can be undone" {
   tab.click("Save as a file")
   other = open_tab("/", browser: "other")
   open_text(other, tab.downloads()[0].text())
+  expect other.is_visible("No released joint would lose its stamp.")
+  other.click("Replace")
   expect other.value("Spares") == "12"
   other.click("Undo")
   expect other.value("Spares") == "5"
+}
+
+test "a file of tables changes nothing if it's cancelled, and needs no question if it's the same" {
+  tab = open_cleared()
+  release(tab, 1)
+  tab.click("Shop tables")
+  tab.click("Save as a file")
+  tab.click("Joint")
+  (same, saved) = (tab.downloads()[0].text(), tab.stored(:local, "drawer"))
+  open_text(tab, same.replace(`"spare_percent":5`, `"spare_percent":6`))
+  expect tab.is_visible("1 released joint would lose its stamp.")
+  tab.click("Cancel")
+  expect tab.is_visible("See Rev 1") and tab.stored(:local, "drawer") == saved
+  open_text(tab, same)
+  expect not tab.is_visible("Cancel") and tab.stored(:local, "drawer") == saved
+  expect tab.is_visible("The tables in that file are the same as the shop's.")
 }
 
 test "the bag list's file keeps the spares apart" {
@@ -123,7 +141,9 @@ test "tables that a file replaced can be brought back after a joint is opened" {
   other = open_tab("/", browser: "other")
   other.click("Shop tables")
   enter(other, "Spares", "12")
-  for file in tab.downloads() { open_text(other, file.text()) }
+  open_text(other, tab.downloads()[0].text())
+  other.click("Replace")
+  open_text(other, tab.downloads()[1].text())
   other.click("Shop tables")
   expect other.value("Spares") == "5" and not other.is_disabled("Undo")
   other.click("Undo")

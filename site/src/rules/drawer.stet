@@ -61,6 +61,16 @@ pub fn Drawer.sheet(self, id: Int, joint: Joint) -> Sheet {
   sheet_for(joint, @shop, @folder(id).releases, @namesakes(@position_of(id) else 0, joint.mark))
 }
 
+// How many joints are released now, and wouldn't be under these tables.
+pub fn Drawer.stamps_lost_to(self, shop: Shop) -> Int {
+  claim result
+    == @folders.count(it => @is_released(it.id) and not Drawer { ..self, shop }.is_released(it.id))
+
+  if shop == @shop { 0 } else { @folders.count(it => @is_released(it.id)) }
+}
+
+fn Drawer.is_released(self, id: Int) -> Bool { @sheet(id, @folder(id).joint).status == :released }
+
 // The latest revision of each joint that has the mark, but for the one at that position.
 fn Drawer.namesakes(self, position: Int, mark: Str) -> List<Int> {
   claim result.is_empty() == @is_only_one(position, mark)

@@ -78,3 +78,12 @@ test "a joint is added unless one here has both it and its releases" {
 
   expect statuses(drawer) == [:held, :held]
 }
+
+test "only the joints that have a stamp now can lose it" {
+  var drawer = drawer_of(["Signed", "Also signed", "Changed", "Shared", "Unsigned"])
+  for id in 0..4 { sign(edit drawer, id) }
+  mark(edit drawer, 2, "Changed since")
+  mark(edit drawer, 4, "shared")
+  expect drawer.stamps_lost_to(Shop { ..typical_shop(), spare_percent: 6 }) == 2
+  expect drawer.stamps_lost_to(typical_shop()) == 0
+}

@@ -6,6 +6,13 @@ import ../files
 import ../form/inputs { CountField, MeasureField, MeasureInput, refuse }
 import ../rules/shop { BoltSize, Percent, typical_shop }
 import ./entries { Entry, read_stock, stock_text }
+import ./replacing { ask_to_replace }
+
+action reset() {
+  skip if running
+
+  _ = await ask_to_replace(typical_shop(), "Reset the shop's tables to the typical ones?", "Reset")
+}
 
 pub view ShopTables() {
   <div class="shop">
@@ -16,12 +23,7 @@ pub view ShopTables() {
           "Every joint is checked against these, in millimetres. They start as typical figures for metric structural bolts, so put in your own shop's before you rely on a sheet."
         </p>
       </hgroup>
-      <button
-        disabled={desk.shop == typical_shop()}
-        on.click={desk.change_shop(it => it = typical_shop())}
-      >
-        "Reset to typical"
-      </button>
+      <button disabled={desk.shop == typical_shop()} on.click={reset()}>"Reset to typical"</button>
       <button on.click={files.save_tables()}>"Save as a file"</button>
     </header>
     <SizeTables/>

@@ -1,5 +1,5 @@
-import test_tabs { BrowserTab, css }
-import ../helpers { enter, issues, open_cleared }
+import test_tabs { BrowserTab, css, open_tab }
+import ../helpers { enter, issues, open_cleared, pick, release }
 
 with test_tabs
 
@@ -48,5 +48,44 @@ test "a mistyped entry is put back, and the tables are saved and can be reset" {
   tab.click("Shop tables")
   expect (tab.value("Hole tolerance"), tab.value("Packing washers")) == ("0.5", "1")
   tab.click("Reset to typical")
+  tab.click("Reset")
   expect tab.value("Hole tolerance") == "1"
+}
+
+fn spares_and_stamp(tab: BrowserTab) -> List<Text> {
+  tab.click("Release sheet")
+  stamp = tab.texts(css("#bag-list .stamp strong"))
+  tab.click("Shop tables")
+  [tab.value("Spares")] + stamp
+}
+
+test "a reset asks first, says how many stamps it would cost, and can be undone" {
+  tab = open_cleared()
+  set_entry(tab, "Spares", "10")
+  release(tab, 1)
+  tab.click("Shop tables")
+  tab.click("Reset to typical")
+  expect tab.is_visible("1 released joint would lose its stamp.")
+  tab.click("Cancel")
+  expect spares_and_stamp(tab) == ["10", "Released"]
+  tab.click("Reset to typical")
+  tab.click("Reset")
+  expect spares_and_stamp(tab) == ["5", "Unsigned"]
+  tab.click("Undo")
+  expect spares_and_stamp(tab) == ["10", "Released"]
+}
+
+test "it asks again if another tab releases a joint before the answer" {
+  first = open_cleared()
+  set_entry(first, "Spares", "10")
+  release(first, 1)
+  first.click("Shop tables")
+  first.click("Reset to typical")
+  second = open_tab("/")
+  pick(second, "Copy this joint")
+  release(second, 1)
+  first.click("Reset")
+  expect first.is_visible("2 released joints would lose their stamps.")
+  first.click("Cancel")
+  expect spares_and_stamp(first) == ["10", "Released"]
 }
