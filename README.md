@@ -14,7 +14,6 @@ The brief doesn't settle these. Each says what the page does today, and what it 
 
 4. **Is the tolerance from the axis, or between any two holes?** It's from the axis. With 1 mm, holes on either side of a gusset can be 2 mm from each other, though the bolt still goes through.
 6. **Should a plate be able to butt against the base plate?** None can lie level with it. So a splice's base has to be a cover, and with a chord as its base it's held for gaps that aren't there.
-8. **Should the bag list grade the nuts and washers?** It only grades the bolts.
 
 ## Using it
 
@@ -69,6 +68,7 @@ The brief left these open.
   - Otherwise the page can't tell. It shows them on one bolt, and holds the joint until you keep them there or enter others. It does the same when two bolts with different sets become one.
   - **The limit:** they're kept with the bolt's holes, which are those that it had when they were given or when every hole last lined up, and any drilled to match since. If all of those are removed, the bolt is gone, and one that's drilled there later follows the joint's.
 - The release sheet's plan is framed on the holes, so long parts run off it. The bolts' numbers get small if the holes themselves are metres apart.
+- Nuts are grade 8 for 8.8 bolts and grade 10 for 10.9, on the bag list, in the spares and in the CSV. Washers have no grade.
 - Spares are a percentage of each item, rounded up.
 - A signature is only a typed name. A joint from a file is always checked afresh, but nothing shows who really signed it.
 

@@ -28,8 +28,12 @@ test "the splice is cleared by a packer" {
   through = "Near cover (12) + Right chord (20) + Packer (5) + Far cover (12)"
   expect rows(tab, "Bolt schedule")[1]
     == "B7–B12 | 6 | M24 × 90 | {through} | 49 | 1 | 1 | Near side"
-  expect rows(tab, "For the joint")
-    == ["12 | Bolt M24 × 90, grade 10.9 | B1–B12", "12 | Nut M24 | ", "24 | Washer M24 | "]
+  expect rows(tab, "For the joint") == [
+    "12 | Bolt M24 × 90, grade 10.9 | B1–B12",
+    "12 | Nut M24, grade 10 | ",
+    "24 | Washer M24 | ",
+  ]
+  expect rows(tab, "Spares, bagged separately")[1..] == ["1 | Nut M24, grade 10", "2 | Washer M24"]
 }
 
 test "a copy isn't released, and Undo doesn't carry from one joint to another" {

@@ -28,11 +28,11 @@ test "the file has every line of both bags, each with its own count" {
       "Joint|Rev|Bag|Qty|Item|Holes",
       "T1|3|Joint|1|Bolt M20 × 55, grade 10.9|B1",
       "T1|3|Joint|1|Bolt M20 × 65, grade 10.9|B2",
-      "T1|3|Joint|2|Nut M20|",
+      "T1|3|Joint|2|Nut M20, grade 10|",
       "T1|3|Joint|6|Washer M20|",
       "T1|3|Spares|1|Bolt M20 × 55, grade 10.9|",
       "T1|3|Spares|1|Bolt M20 × 65, grade 10.9|",
-      "T1|3|Spares|1|Nut M20|",
+      "T1|3|Spares|1|Nut M20, grade 10|",
       "T1|3|Spares|3|Washer M20|",
     ]
 }

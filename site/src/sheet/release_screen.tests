@@ -80,18 +80,25 @@ test "the bag has a bolt for each hole, and its spares are apart" {
   tab.click("Release sheet")
   expect rows(tab, "For the joint") == [
     "3 | Bolt M16 × 45, grade 10.9 | B15–B17",
-    "3 | Nut M16 | ",
+    "3 | Nut M16, grade 10 | ",
     "6 | Washer M16 | ",
     "3 | Bolt M20 × 50, grade 10.9 | B12–B14",
     "3 | Bolt M20 × 60, grade 10.9 | B9–B11",
     "8 | Bolt M20 × 65, grade 10.9 | B1–B8",
-    "14 | Nut M20 | ",
+    "14 | Nut M20, grade 10 | ",
     "28 | Washer M20 | ",
   ]
   expect rows(tab, "Spares, bagged separately").map(row => row.first_bytes(1)).join("")
     == "11111112"
   expect tab.texts(css(".tally"))
     == ["17 bolts for 17 holes", "4 spare bolts, at 5% of each item rounded up"]
+}
+
+test "the nuts for 8.8 bolts are grade 8" {
+  tab = open_cleared()
+  tab.click("Release sheet")
+  expect rows(tab, "For the joint").filter(row => row.contains("Nut"))
+    == ["3 | Nut M16, grade 8 | ", "14 | Nut M20, grade 8 | "]
 }
 
 test "packing washers are in the schedule, and a bolt that's not in stock is missing from the tally" {

@@ -3,7 +3,7 @@ import fields
 import ../rules/bag { Item, Line, bolt_count, used_by }
 import ../rules/bolts { Bolt }
 import ../rules/issues { marks_of }
-import ../rules/joint { Joint }
+import ../rules/joint { Grade, Joint }
 import ../rules/units { figure }
 
 pub data ScheduleRow {
@@ -122,9 +122,14 @@ pub fn bag_rows(lines: [Line], bolts: [Bolt], joint: Joint) -> List<BagRow> {
 pub fn describe(item: Item, joint: Joint) -> Text {
   match item {
     :bolt(size, length) => "Bolt {size.label} × {figure(length)}, grade {joint.grade.label}"
-    :nut(size) => "Nut {size.label}"
+    :nut(size) => "Nut {size.label}, grade {nut_grade(joint.grade)}"
     :washer(size) => "Washer {size.label}"
   }
+}
+
+table nut_grade(bolt_grade: Grade) -> Str {
+  :g8_8  => "8"
+  :g10_9 => "10"
 }
 
 // The number of bolts among the lines, which leaves out the nuts and washers.

@@ -45,7 +45,7 @@ test "the schedule has each bolt once, as the model has it" (seed: Int) {
 test "the bag list has just what the model's bolts take, and its spares apart" (seed: Int) {
   (joint, shop) = made_up(seed)
   expected = verdict_on(joint, shop) else return
-  grade = if joint.grade == :g8_8 { "8.8" } else { "10.9" }
+  (grade, nuts) = if joint.grade == :g8_8 { ("8.8", "8") } else { ("10.9", "10") }
 
   // Each piece goes in a heap of its kind, and a bolt is tagged with its hole's number.
   var heaps = Map<Text, Int>(), tags = Map<Text, List<Int>>()
@@ -56,7 +56,7 @@ test "the bag list has just what the model's bolts take, and its spares apart" (
       tags.get_or_insert(name, []).push(i + 1)
     }
 
-    heaps.get_or_insert("Nut {size_of(bolt)}", 0) += 1
+    heaps.get_or_insert("Nut {size_of(bolt)}, grade {nuts}", 0) += 1
     for _ in 0..bolt.fitting.head_washers + bolt.fitting.nut_washers + bolt.packing {
       heaps.get_or_insert("Washer {size_of(bolt)}", 0) += 1
     }
