@@ -8,13 +8,6 @@ It's a web page with no server, written in Stet. Stet's pages are experimental, 
     stet test
     stet prove
 
-## Open questions for the owner
-
-The brief doesn't settle these. Each says what the page does today, and what it could do instead.
-
-4. **Is the tolerance from the axis, or between any two holes?** It's from the axis. With 1 mm, holes on either side of a gusset can be 2 mm from each other, though the bolt still goes through.
-6. **Should a plate be able to butt against the base plate?** None can lie level with it. So a splice's base has to be a cover, and with a chord as its base it's held for gaps that aren't there.
-
 ## Using it
 
 The first visit opens a truss node with three mistakes in it. Each issue says what's wrong, and offers a remedy.
@@ -36,14 +29,15 @@ These are **proved**, for every joint and every set of tables. Most are claimed 
 - **The crew's rows give those figures.** Each bolt is in just one row of the schedule, which has its length, grip, washers and direction, and each row counts just its own bolts. The bag list's rows and the CSV's records give each line's own count, and the CSV is only made for a released joint. These are claimed in site/src/sheet.
 - **The issues are the review's.** There are none just when nothing was found, and each names the bolts that have its fault, once each. This is claimed in rules/issues.stet.
 - **The shop's tables are met.** A joint is also held unless each bolt has its end and edge distances and its spacing, and clamps two or more plates with no gap. The wrench, the spanner, the shank and the bolt's way in have to be clear of every leg, every obstruction and every plate but the bolt's own, at the levels that the stack gives them. However lax the tables are, each bolt's washers have to be clear of those too, and of the other bolts' washers. No two parts may run through each other, unless both are obstructions.
-- **A mark names one joint.** No joint is released, or can be signed, while another in the page has its mark. Marks that differ only in capitals, or in spaces at their ends, are the same. Once the others are renamed or deleted, a joint is as it was, stamp and all. A mark that the page makes up isn't one that's in use, and a file that's just the same as a joint here, releases too, adds nothing. These are claimed in rules/drawer.stet.
+- **A mark names one joint.** No joint is released, or can be signed, while another in the page has its mark. Once the others are renamed or deleted, a joint is as it was, stamp and all. A mark that the page makes up isn't one that's in use, and a file that's just the same as a joint here, releases too, adds nothing. These are claimed in rules/drawer.stet.
 - **A release is for what was checked.** A joint counts as released just while it has a mark and no issues, has a name on its last signature, and is the same, with its tables, as when it was last signed. Signing records the signature, the joint and the tables, and changes no other joint's releases. The count of stamps that other tables would cost is just the joints that are released now and wouldn't be then.
 
 The proofs say nothing of a call that panics, and they stop short of these, which are **only tested**:
 
 - The plane geometry, which the proofs take as given: where a spot of a pattern falls, whether a plate lies over a point or overlaps another, and the distances. It's compared with a plain model, on generated outlines and patterns.
-- That a sound joint isn't held, which fault is blamed, and which hole sets a bolt's axis. So are which plates an issue names as loose or unbolted, and two holes drilled in one place. Whole reviews are compared with a plain model, on made-up joints with members at any angle on both sides, every bolt size, legs, obstructions, slips and varied tables. About one in a hundred is left out, since a measure in it falls too near half a tenth to call.
-- The rows' wording, such as "B1–B3" and "M20 × 65", and the writing of the CSV's records as text. Tests read them back.
+- That a sound joint isn't held, which fault is blamed, and which hole sets a bolt's axis. So are the plates that an issue names as loose or unbolted, and two holes drilled in one place. Whole reviews are compared with a plain model, on made-up joints with members at any angle on both sides, every bolt size, legs, obstructions, slips and varied tables. About one in a hundred is left out, since a measure in it falls too near half a tenth to call.
+- That marks which differ only in capitals, or in spaces at their ends, are the same. The proofs take Stet's `unicode.name_key` as saying so. The revisions that the issue gives are only tested too.
+- The rows' wording, such as "B1–B3", "M20 × 65" and the nuts' grades, and the writing of the CSV's records as text. Tests read them back.
 - That what's entered for one bolt is stored at that bolt's holes, and is tracked to the right bolt, or marked as in doubt, as they move. That's tried on generated runs of moves, turns and drilling. *Drill to match* and the other edits are only tested too.
 - All that the page shows and does: the drawings, putting the rows on the papers, the form, saving, undo and files.
 
@@ -51,15 +45,15 @@ Two things are **checked as it runs**. Each edit and each file has to leave a jo
 
 The papers' width and the size of the bolts' numbers are tested on the screen. Printing itself was looked at by hand, and has no test. The bolts' own dimensions and the starting tables haven't been checked against a standard.
 
-## What was decided
+## Other rules, and limits
 
-The brief left these open.
-
-- The page holds one job. It can't know the marks of joints that were deleted or are at other desks, so it can't stop one of those from being used again.
+- The page holds one job. The issue for a shared mark gives each joint's latest revision, to help you tell which to keep. The page can't know of joints that were deleted or are at other desks, so it can't stop their marks from being used again.
 - Sizes are metric. They're entered, measured and compared to 0.1 mm.
 - A plate is a rectangle on a line through the work point, with legs if it's an angle or a channel. Holes are round, so there are no slots. A joint can have 30 parts and 800 holes, counting those that are unticked.
 - Plates are stacked out from one base plate. Each lies against the outermost one that it overlaps, so members side by side all lie on the gusset. Any gap in a bolt's stack holds the joint until it's packed.
-- A bolt's axis is the centre of its hole in the base plate, or else in the plate nearest the near side that has one. The tolerance is measured from that axis. A hole that's a bolt's diameter out or more counts as another bolt's.
+- No plate can butt against the base plate, since none lies level with it. So a splice's base is a cover. With a chord as its base, it's held for gaps that aren't there.
+- A plate that has bolts but isn't joined to the base plate is named as loose, even if its bolts go through nothing else. One with no bolt at all has an issue of its own instead.
+- A bolt's axis is the centre of its hole in the base plate, or else in the plate nearest the near side that has one. The tolerance is measured from that axis, so with 1 mm, holes on either side of a gusset can be 2 mm from each other. A hole that's a bolt's diameter out or more counts as another bolt's.
 - A tool needs a clear cylinder on the bolt's axis. The swing of a handle isn't checked, so make the tables' diameters allow for it. A socket is never taken as narrower than the bolt's washer.
 - A bolt's head and nut washers go together, so one that's been given either keeps both when the joint's are changed. A bolt that was saved before its direction was kept apart has both as its own.
 - A bolt keeps its own washers and direction while a member is moved or its pattern is turned, through *Drill to match*, and when it's drilled through one more plate. No other bolt gains them. A bolt is known by its place and its holes, and not by its number, which turning a pattern can change:
@@ -70,11 +64,12 @@ The brief left these open.
 - The release sheet's plan is framed on the holes, so long parts run off it. The bolts' numbers get small if the holes themselves are metres apart.
 - Nuts are grade 8 for 8.8 bolts and grade 10 for 10.9, on the bag list, in the spares and in the CSV. Washers have no grade.
 - Spares are a percentage of each item, rounded up.
+- Joints and files from the first version of the page open as they were, and keep their stamps unless they share a mark or are in pieces. That version can't read a joint that this one has saved, if a bolt has its own washers or direction.
 - A signature is only a typed name. A joint from a file is always checked afresh, but nothing shows who really signed it.
 
 ## The code
 
-site/src/rules/ has the rules, with no vars or views. Among its tests, plane.tests and model.tests are the plain models, and workshop.tests makes up the joints. desk.stet has the page's state, and drawings/, form/, panels/, tables/ and sheet/ have its views.
+site/src/rules/ has the rules, with no vars or views. tracking.stet runs after each edit, and keeps each bolt's own washers and direction with it. Among the tests there, plane.tests and model.tests are the plain models, and workshop.tests makes up the joints. desk.stet has the page's state, and drawings/, form/, panels/, tables/ and sheet/ have its views.
 
 It uses Stet's look, icons, data_table, sortable and its dragging, zoomable, undo, uploads, tabs, menus, dialog, toasts, tooltips and shortcuts. Two parts that might have fitted were left:
 
