@@ -15,8 +15,9 @@ The first visit opens a truss node with three mistakes in it. Each issue says wh
 1. **Joint.** Enter the plates, near side first, with their hole patterns and any obstructions. You don't enter bolts: there's one wherever a plate has a hole. *Drill to match* copies a member's holes onto the gusset. Click a bolt to see a section through it, how its length adds up, and to give it its own washers or turn it round. *Stack* shows the plates pulled apart.
 2. **Shop tables.** Put in your shop's limits, tools and stock. The figures that it starts with are typical ones for M12 to M30, and aren't any one standard's. A file of tables, or *Reset to typical*, asks first, and says how many released joints would lose their stamps. Tables that are the same as yours need no question.
 3. **Release sheet.** Once nothing holds the joint, sign it, and print both sheets or save the bag list as CSV.
+4. **Job.** Name the job, and give each joint its count in the register, where a row opens its joint. The bolt order adds up the released joints, and names those that it leaves out. Print the two together, or save the order as CSV.
 
-Everything is saved in the browser as you go, and Undo takes back an edit, as Ctrl+Z does outside a text field. Going to another joint leaves just the changes to the tables in Undo, and a reload or a change in another tab empties it. A joint or the tables can be saved as a file, and opened at another desk.
+Everything is saved in the browser as you go, and Undo takes back an edit, as Ctrl+Z does outside a text field. Going to another joint leaves just the changes to the tables, the counts and the job's name in Undo. A reload, another job or a change in another tab empties it. A joint, the tables or the whole job can be saved as a file, and opened at another desk.
 
 ## The rules that it keeps
 
@@ -63,9 +64,18 @@ The papers' width and the size of the bolts' numbers are tested on the screen. P
   - **The limit:** they're kept with the bolt's holes, which are those that it had when they were given or when every hole last lined up, and any drilled to match since. If all of those are removed, the bolt is gone, and one that's drilled there later follows the joint's.
 - The release sheet's plan is framed on the holes, so long parts run off it. The bolts' numbers get small if the holes themselves are metres apart.
 - Nuts are grade 8 for 8.8 bolts and grade 10 for 10.9, on the bag list, in the spares and in the CSV. Washers have no grade.
-- Spares are a percentage of each item, rounded up.
+- Spare bolts are the shop's share of each line, rounded up, and each gets one spare nut. Where a size needs washers, its spares are the share rounded up, or one for each spare bolt of that size, in either grade, if that's more. An order's spares are worked out once, on its totals, and replace those on the joints' bag lists.
+- A joint that's as it was signed stays released while it passes today's tables, each bolt has the length and the number of washers that were signed, and the tolerance, the share of spares and the hole clearance of each size that it uses are as they were.
 - Joints and files from the first version of the page open as they were, and keep their stamps unless they share a mark or are in pieces. That version can't read a joint that this one has saved, if a bolt has its own washers or direction.
 - A signature is only a typed name. A joint from a file is always checked afresh, but nothing shows who really signed it.
+
+## The job
+
+- A count is a whole number from 0 to 999. It isn't signed, and isn't in a joint's own file or on its papers. A joint that's new, copied or opened from its own file counts 1. A file that's just the same as a joint here adds nothing, so that joint keeps its count.
+- A joint is *Held* if it has an issue, whatever was signed. One that's clear and has no stamp is *Unsigned* if nobody has put a name to it, and otherwise *Changed since* its last revision. Its own papers are stamped "Unsigned" in both cases.
+- The register goes by mark, ignoring capitals and accents, with N2 before N10.
+- The order covers the released joints whose counts are above 0. Any other joint with a count above 0 is left out, which makes it a part order. A joint with a count of 0 is only in the register. With no joint covered there's no order, and nothing to print or save.
+- Opening a job's file replaces the job and the tables. *New job* leaves one blank joint and no name, and keeps the tables. Both ask first, and ask again if another tab changes the number of joints meanwhile. Neither can be undone. A file with any damage in it is refused whole.
 
 ## The code
 
