@@ -33,7 +33,7 @@ view Cleared() {
   <p class="muted">"The holes line up, each bolt is in stock, and the tools can reach them all."</p>
   <ul class="bolts">
     for line in desk.sheet.bag.needed key line.item {
-      if line.item is :bolt(size, length) {
+      if line.item is :bolt(size, length, _) {
         <li>
           <span class="figure">"{size.label} × {figure(length)}"</span>
           {line.count.with_noun("bolt", "bolts")}

@@ -1,20 +1,31 @@
 // The bag list: what the erection crew needs for a joint, and the spares that go with it.
 import ./bolts { Bolt }
+import ./joint { Grade }
 import ./shop { BoltSize, Percent }
 import ./units { Mm }
 
-pub type Item = bolt(size: BoltSize, length: Mm) | nut(size: BoltSize) | washer(size: BoltSize)
+// A nut's grade is that of the bolts that it's for. Washers have none.
+pub type Item =
+  | bolt(size: BoltSize, length: Mm, grade: Grade)
+  | nut(size: BoltSize, grade: Grade)
+  | washer(size: BoltSize)
 
 pub data Line { item: Item, count: Int }
 
 pub data Bag { needed: List<Line>, spares: List<Line> }
 
-// How many of an item go into one hole.
-pub spec fn used_by(bolt: Bolt, item: Item) -> Int {
+// How many of an item go into one hole, in a joint of that grade.
+pub spec fn used_by(bolt: Bolt, grade: Grade, item: Item) -> Int {
   washers = bolt.fitting.head_washers + bolt.fitting.nut_washers + (bolt.choice?.packing else 0)
   match item {
-    :bolt(size, length) => if size == bolt.size and bolt.choice?.length == length { 1 } else { 0 }
-    :nut(size) => if size == bolt.size { 1 } else { 0 }
+    :bolt(size, length, its_grade) => if size == bolt.size
+        and bolt.choice?.length == length
+        and its_grade == grade {
+      1
+    } else {
+      0
+    }
+    :nut(size, its_grade) => if size == bolt.size and its_grade == grade { 1 } else { 0 }
     :washer(size) => if size == bolt.size { washers } else { 0 }
   }
 }
@@ -28,9 +39,9 @@ pub spec fn bolt_count(lines: [Line]) -> Int {
 }
 
 // What's needed is just what goes into the holes, whatever share of spares is asked for.
-pub spec fn matches(lines: [Line], bolts: [Bolt]) -> Bool {
+pub spec fn matches(lines: [Line], bolts: [Bolt], grade: Grade) -> Bool {
   (every item: Item {
-    count_of(lines, item) == bolts.sum(bolt => used_by(bolt, item))
+    count_of(lines, item) == bolts.sum(bolt => used_by(bolt, grade, item))
   }) and bolt_count(lines) == bolts.count(bolt => bolt.choice is not none)
 }
 
@@ -49,17 +60,17 @@ pub spec fn has_its_spares(needed: [Line], spares: [Line], percent: Percent) -> 
   }
 }
 
-pub fn pack(bolts: [Bolt], spare_percent: Percent) -> Bag {
-  claim matches(result.needed, bolts)
+pub fn pack(bolts: [Bolt], grade: Grade, spare_percent: Percent) -> Bag {
+  claim matches(result.needed, bolts, grade)
   claim has_its_spares(result.needed, result.spares, spare_percent)
   claim is_tidy(result.needed)
 
   var needed = List<Line>()
   for at, bolt in bolts {
-    invariant matches(needed, bolts[..at]) and is_tidy(needed)
+    invariant matches(needed, bolts[..at], grade) and is_tidy(needed)
 
-    if bolt.choice is some(choice) { add(edit needed, :bolt(bolt.size, choice.length), 1) }
-    add(edit needed, :nut(bolt.size), 1)
+    if bolt.choice is some(choice) { add(edit needed, :bolt(bolt.size, choice.length, grade), 1) }
+    add(edit needed, :nut(bolt.size, grade), 1)
     if bolt.washers() > 0 { add(edit needed, :washer(bolt.size), bolt.washers()) }
   }
 
@@ -90,10 +101,10 @@ fn spares_for(needed: [Line], percent: Percent) -> List<Line> {
   needed.map(line => Line { item: line.item, count: (line.count * percent).ceil_div(100) })
 }
 
-fn order_of(item: Item) -> (Int, Int, Int) {
+fn order_of(item: Item) -> (Int, Int, Int, Int) {
   match item {
-    :bolt(size, length) => (Int(size), 0, length.units)
-    :nut(size) => (Int(size), 1, 0)
-    :washer(size) => (Int(size), 2, 0)
+    :bolt(size, length, grade) => (Int(size), 0, length.units, Int(grade))
+    :nut(size, grade) => (Int(size), 1, 0, Int(grade))
+    :washer(size) => (Int(size), 2, 0, 0)
   }
 }

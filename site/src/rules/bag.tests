@@ -12,23 +12,23 @@ test "like items share a line, in order of size, and packing washers are counted
   long = sample(:m20, Choice { length: 100, packing: 2 })
   short = sample(:m20, Choice { length: 55, packing: 0 })
   small = sample(:m16, Choice { length: 55, packing: 0 })
-  expect counts(pack([long, short, small, short], 5).needed) == [
-    (:bolt(:m16, 55), 1),
-    (:nut(:m16), 1),
+  expect counts(pack([long, short, small, short], :g8_8, 5).needed) == [
+    (:bolt(:m16, 55, :g8_8), 1),
+    (:nut(:m16, :g8_8), 1),
     (:washer(:m16), 1),
-    (:bolt(:m20, 55), 2),
-    (:bolt(:m20, 100), 1),
-    (:nut(:m20), 3),
+    (:bolt(:m20, 55, :g8_8), 2),
+    (:bolt(:m20, 100, :g8_8), 1),
+    (:nut(:m20, :g8_8), 3),
     (:washer(:m20), 5),
   ]
 }
 
 test "spares are rounded up, and there are none at 0%" {
   bolt = sample(:m20, Choice { length: 55, packing: 0 })
-  expect pack(List.filled(20, bolt), 5).spares.map(line => line.count) == [1, 1, 1]
-  expect pack(List.filled(21, bolt), 5).spares.map(line => line.count) == [2, 2, 2]
-  expect pack([bolt], 0).spares == []
-  expect pack([], 5) == Bag { needed: [], spares: [] }
+  expect pack(List.filled(20, bolt), :g8_8, 5).spares.map(line => line.count) == [1, 1, 1]
+  expect pack(List.filled(21, bolt), :g8_8, 5).spares.map(line => line.count) == [2, 2, 2]
+  expect pack([bolt], :g8_8, 0).spares == []
+  expect pack([], :g8_8, 5) == Bag { needed: [], spares: [] }
 }
 
 test "a bolt with no washers puts none in the bag" {
@@ -37,5 +37,6 @@ test "a bolt with no washers puts none in the bag" {
     fitting: Fitting { nut_washers: 0 },
   }
 
-  expect counts(pack([bare], 5).needed) == [(:bolt(:m20, 55), 1), (:nut(:m20), 1)]
+  expect counts(pack([bare], :g8_8, 5).needed)
+    == [(:bolt(:m20, 55, :g8_8), 1), (:nut(:m20, :g8_8), 1)]
 }

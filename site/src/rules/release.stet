@@ -43,7 +43,7 @@ pub fn sheet_for(joint: Joint, shop: Shop, releases: Releases, namesakes: [Int])
       and releases.signatures.last() is some(last)
       and not last.by.is_blank()
       and releases.latest == Checked { joint, shop })
-  claim matches(result.bag.needed, result.review.bolts)
+  claim matches(result.bag.needed, result.review.bolts, joint.grade)
   claim has_its_spares(result.bag.needed, result.bag.spares, shop.spare_percent)
   claim is_tidy(result.bag.needed)
   claim if result.status != :held { bolt_count(result.bag.needed) == result.review.bolts.size }
@@ -53,7 +53,7 @@ pub fn sheet_for(joint: Joint, shop: Shop, releases: Releases, namesakes: [Int])
     checked.findings.push(Finding { fault: :shared_mark(releases.signatures.size, namesakes) })
   }
 
-  bag = pack(checked.bolts, shop.spare_percent)
+  bag = pack(checked.bolts, joint.grade, shop.spare_percent)
   is_signed = releases.latest == Checked { joint, shop }
     and releases.signatures.last() is some(last)
     and not last.by.is_blank()

@@ -24,7 +24,7 @@ spec fn is_record_of(cells: [Text], line: Line, bag: Str, joint: Joint, revision
     and cells[1] == "{revision}"
     and cells[2] == bag
     and cells[3] == "{line.count}"
-    and cells[4] == describe(line.item, joint)
+    and cells[4] == describe(line.item)
 }
 
 fn records_of(joint: Joint, sheet: Sheet, revision: Int) -> List<List<Text>> {

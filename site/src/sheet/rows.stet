@@ -96,9 +96,10 @@ pub BagRow is fields.Fields
 // it.
 pub spec fn are_rows_for(rows: [BagRow], lines: [Line], bolts: [Bolt], joint: Joint) -> Bool {
   rows.size == lines.size and every i, line in lines {
-    users = bolts.filter(bolt => line.item is :bolt(..) and used_by(bolt, line.item) > 0)
+    users =
+      bolts.filter(bolt => line.item is :bolt(..) and used_by(bolt, joint.grade, line.item) > 0)
     rows[i].count == line.count
-      and rows[i].item == describe(line.item, joint)
+      and rows[i].item == describe(line.item)
       and rows[i].marks == marks_of(users.map(bolt => bolt.number))
   }
 }
@@ -109,20 +110,21 @@ pub fn bag_rows(lines: [Line], bolts: [Bolt], joint: Joint) -> List<BagRow> {
 
   lines.map(line => {
     users = bolts.filter(
-      bolt => bolt.choice is some(choice) and line.item == :bolt(bolt.size, choice.length)
+      bolt => bolt.choice is some(choice)
+        and line.item == :bolt(bolt.size, choice.length, joint.grade)
     )
     BagRow {
       count: line.count,
-      item: describe(line.item, joint),
+      item: describe(line.item),
       marks: marks_of(users.map(bolt => bolt.number)),
     }
   })
 }
 
-pub fn describe(item: Item, joint: Joint) -> Text {
+pub fn describe(item: Item) -> Text {
   match item {
-    :bolt(size, length) => "Bolt {size.label} × {figure(length)}, grade {joint.grade.label}"
-    :nut(size) => "Nut {size.label}, grade {nut_grade(joint.grade)}"
+    :bolt(size, length, grade) => "Bolt {size.label} × {figure(length)}, grade {grade.label}"
+    :nut(size, grade) => "Nut {size.label}, grade {nut_grade(grade)}"
     :washer(size) => "Washer {size.label}"
   }
 }
