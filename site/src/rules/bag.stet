@@ -51,12 +51,32 @@ pub spec fn is_tidy(lines: [Line]) -> Bool {
     and every item: Item { lines.count(line => line.item == item) <= 1 }
 }
 
-// Each line that's needed has a line of spares, with the least whole number that makes up the
-// shop's share. If that share is 0, there are none.
+// The least whole number that makes up the shop's share.
+spec fn share_of(count: Int, percent: Percent) -> Int { (count * percent + 99) / 100 }
+
+// The number of bolts of one size and grade, whatever their lengths.
+spec fn bolts_of(lines: [Line], size: BoltSize, grade: Grade) -> Int {
+  lines.sum(line => if is_bolt_of(line.item, size, grade) { line.count } else { 0 })
+}
+
+spec fn is_bolt_of(item: Item, size: BoltSize, grade: Grade) -> Bool {
+  item is :bolt(its_size, _, its_grade) and its_size == size and its_grade == grade
+}
+
+// Spare bolts are the shop's share of each line, and each has one nut. Where a size needs washers,
+// its spares are the share, or one for each spare bolt of that size if that's more.
 pub spec fn has_its_spares(needed: [Line], spares: [Line], percent: Percent) -> Bool {
-  if percent == 0 { return spares.is_empty() }
-  spares.size == needed.size and every i, line in needed {
-    spares[i].item == line.item and 0 <= spares[i].count * 100 - line.count * percent < 100
+  is_tidy(spares) and every item: Item {
+    share = share_of(count_of(needed, item), percent)
+    count_of(spares, item) == match item {
+      :bolt(..) => share
+      :nut(size, grade) => bolts_of(spares, size, grade)
+      :washer(size) => if count_of(needed, item) == 0 {
+        0
+      } else {
+        max(share, bolts_of(spares, size, :g8_8) + bolts_of(spares, size, :g10_9))
+      }
+    }
   }
 }
 
@@ -93,12 +113,33 @@ fn add(edit lines: List<Line>, item: Item, count: Int) {
   }
 }
 
-// Each item's share is rounded up, so even a single bolt has a spare.
+// Each share is rounded up, so even a single bolt has a spare.
 fn spares_for(needed: [Line], percent: Percent) -> List<Line> {
+  proved require is_tidy(needed)
   claim has_its_spares(needed, result, percent)
 
-  if percent == 0 { return [] }
-  needed.map(line => Line { item: line.item, count: (line.count * percent).ceil_div(100) })
+  var spares = List<Line>()
+  if percent == 0 { return spares }
+  for line in needed {
+    :bolt(size, _, grade) = line.item else continue
+    share = (line.count * percent).ceil_div(100)
+    add(edit spares, line.item, share)
+    add(edit spares, :nut(size, grade), share)
+  }
+
+  for line in needed {
+    :washer(size) = line.item else continue
+    bolts = spares.sum(it => if it.item is :bolt(its_size, ..) and its_size == size {
+      it.count
+    } else {
+      0
+    })
+
+    add(edit spares, line.item, max((line.count * percent).ceil_div(100), bolts))
+  }
+
+  spares.sort_by(line => order_of(line.item))
+  spares
 }
 
 fn order_of(item: Item) -> (Int, Int, Int, Int) {

@@ -32,7 +32,7 @@ test "the file has every line of both bags, each with its own count" {
       "T1|3|Joint|6|Washer M20|",
       "T1|3|Spares|1|Bolt M20 × 55, grade 10.9|",
       "T1|3|Spares|1|Bolt M20 × 65, grade 10.9|",
-      "T1|3|Spares|1|Nut M20, grade 10|",
+      "T1|3|Spares|2|Nut M20, grade 10|",
       "T1|3|Spares|3|Washer M20|",
     ]
 }

@@ -8,6 +8,8 @@ import ../rules/issues { explain, headline, marks_of }
 import ../rules/units { figure }
 import ./rows { bag_rows, bolts_in, schedule }
 
+const spares_note = "Each spare bolt has a spare nut, and at least one spare washer if its size takes any."
+
 pub view ReleaseSheet() {
   <article class="paper light" id="release-sheet">
     <TitleBlock heading="Release sheet"/>
@@ -66,6 +68,7 @@ pub view BagList() {
     <p class="tally">
       "{bolts_in(bag.spares).with_noun("spare bolt", "spare bolts")}, at {desk.shop.spare_percent}% of each item rounded up"
     </p>
+    <footer>{spares_note}</footer>
   </article>
 }
 

@@ -89,7 +89,7 @@ test "the bag has a bolt for each hole, and its spares are apart" {
     "28 | Washer M20 | ",
   ]
   expect rows(tab, "Spares, bagged separately").map(row => row.first_bytes(1)).join("")
-    == "11111112"
+    == "11111133"
   expect tab.texts(css(".tally"))
     == ["17 bolts for 17 holes", "4 spare bolts, at 5% of each item rounded up"]
 }

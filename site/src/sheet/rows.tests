@@ -66,7 +66,27 @@ test "the bag list has just what the model's bolts take, and its spares apart" (
   needed = bag_rows(sheet.bag.needed, sheet.review.bolts, joint)
   expect needed.map(row => (row.item, row.count, numbers_in(row.marks))).sorted()
     == heaps.map((name, count) => (name, count, tags.get(name) else List<Int>())).sorted()
-  spares = heaps.map((name, count) => (name, (count * shop.spare_percent + 99) / 100))
+
+  // A nut and a washer are laid beside each spare bolt, and then the washers are made up to their
+  // share.
+  var laid_out = Map<Text, Int>()
+  for name, count in heaps {
+    if not name.starts_with("Bolt") { continue }
+    size = name.words().list()[1]
+    for _ in 0..(count * shop.spare_percent + 99) / 100 {
+      laid_out.get_or_insert(name, 0) += 1
+      laid_out.get_or_insert("Nut {size}, grade {nuts}", 0) += 1
+      if heaps.has("Washer {size}") { laid_out.get_or_insert("Washer {size}", 0) += 1 }
+    }
+  }
+
+  for name, count in heaps {
+    while name.starts_with("Washer")
+        and (laid_out.get(name) else 0) * 100 < count * shop.spare_percent {
+      laid_out.get_or_insert(name, 0) += 1
+    }
+  }
+
   expect bag_rows(sheet.bag.spares, [], joint).map(row => (row.item, row.count)).sorted()
-    == spares.filter(it => it.1 > 0).sorted()
+    == laid_out.map((name, count) => (name, count)).sorted()
 }

@@ -132,6 +132,6 @@ view Allowances() {
         />
       </span>
     </label>
-    <p class="hint">"Added for each item in the bag, rounded up, and listed separately."</p>
+    <p class="hint">"Added for each line of bolts or washers, rounded up, and listed separately. Each spare bolt gets a nut, and a washer if its size takes any."</p>
   </div>
 }
