@@ -16,7 +16,7 @@ import ./top_bar { TopBar, commands, run }
 // A deleted joint is gone for good, so that always takes a yes.
 claim before desk.delete_joint(_) { dialog.confirm returned true }
 
-// So does replacing the tables, which takes the stamp off every released joint.
+// So does replacing the tables, which can take the stamp off every released joint.
 claim before desk.replace_shop(_) { dialog.confirm returned true }
 
 view Page() {

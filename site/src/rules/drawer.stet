@@ -66,7 +66,8 @@ pub fn Drawer.stamps_lost_to(self, shop: Shop) -> Int {
   claim result
     == @folders.count(it => @is_released(it.id) and not Drawer { ..self, shop }.is_released(it.id))
 
-  if shop == @shop { 0 } else { @folders.count(it => @is_released(it.id)) }
+  changed = Drawer { ..self, shop }
+  @folders.count(it => @is_released(it.id) and not changed.is_released(it.id))
 }
 
 fn Drawer.is_released(self, id: Int) -> Bool { @sheet(id, @folder(id).joint).status == :released }

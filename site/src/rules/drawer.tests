@@ -87,3 +87,13 @@ test "only the joints that have a stamp now can lose it" {
   expect drawer.stamps_lost_to(Shop { ..typical_shop(), spare_percent: 6 }) == 2
   expect drawer.stamps_lost_to(typical_shop()) == 0
 }
+
+test "tables that don't reach a joint cost it no stamp, and one that they bring back isn't counted" {
+  var drawer = drawer_of(["Signed at 5%", "Signed at 6%"]), shop = typical_shop()
+  sign(edit drawer, 0)
+  shop.m30.stock = []
+  expect drawer.stamps_lost_to(shop) == 0
+  drawer.shop.spare_percent = 6
+  sign(edit drawer, 1)
+  expect drawer.stamps_lost_to(shop) == 1
+}

@@ -1,8 +1,10 @@
-// Releasing a joint. A release is for the very joint and tables that were checked, so a change to
-// either takes the stamp off the sheet.
+// Releasing a joint. A release is for the very joint that was checked, and for what its papers
+// said, so a change to the joint takes the stamp off, and so does one to the tables that reaches
+// those.
 import json { Json }
 import time
 import ./bag { Bag, bolt_count, has_its_spares, is_tidy, matches, pack }
+import ./bolts { find_bolts }
 import ./entered { is_true_to }
 import ./joint { Joint, Name }
 import ./promises { can_be_assembled, has_best_length, has_true_grip, is_one_piece }
@@ -23,6 +25,18 @@ pub type Status = held | ready | released
 
 pub data Sheet { review: Review, bag: Bag, status: Status }
 
+// Today's tables give the joint the bolts that it was signed with, each with the same length and
+// washers. The tolerance, the share of spares and its sizes' clearances are as they were too.
+spec fn is_as_signed(joint: Joint, shop: Shop, signed: Checked) -> Bool {
+  signed.joint == joint
+    and review(joint, shop).bolts == review(signed.joint, signed.shop).bolts
+    and shop.tolerance == signed.shop.tolerance
+    and shop.spare_percent == signed.shop.spare_percent
+    and every bolt in review(joint, shop).bolts {
+      shop.table_for(bolt.size).clearance == signed.shop.table_for(bolt.size).clearance
+    }
+}
+
 // Every sheet comes from here. The joint is checked afresh, even if it has a release, since that
 // may have come from a file. `namesakes` has the latest revision of each other joint with its mark.
 pub fn sheet_for(joint: Joint, shop: Shop, releases: Releases, namesakes: [Int]) -> Sheet {
@@ -42,7 +56,19 @@ pub fn sheet_for(joint: Joint, shop: Shop, releases: Releases, namesakes: [Int])
     == (result.review.is_clear()
       and releases.signatures.last() is some(last)
       and not last.by.is_blank()
-      and releases.latest == Checked { joint, shop })
+      and releases.latest is some(signed)
+      and is_as_signed(joint, shop, signed))
+
+  // A revision never has two different bag lists.
+  claim if result.status == :released {
+    releases.latest is some(signed)
+      and result.bag == pack(
+        review(signed.joint, signed.shop).bolts,
+        signed.joint.grade,
+        signed.shop.spare_percent,
+      )
+  }
+
   claim matches(result.bag.needed, result.review.bolts, joint.grade)
   claim has_its_spares(result.bag.needed, result.bag.spares, shop.spare_percent)
   claim is_tidy(result.bag.needed)
@@ -54,7 +80,9 @@ pub fn sheet_for(joint: Joint, shop: Shop, releases: Releases, namesakes: [Int])
   }
 
   bag = pack(checked.bolts, joint.grade, shop.spare_percent)
-  is_signed = releases.latest == Checked { joint, shop }
+  is_signed = releases.latest is some(signed)
+    and signed.joint == joint
+    and (signed.shop == shop or gives_the_same(signed.shop, shop, joint, checked))
     and releases.signatures.last() is some(last)
     and not last.by.is_blank()
   status: Status = if not checked.is_clear() {
@@ -66,6 +94,14 @@ pub fn sheet_for(joint: Joint, shop: Shop, releases: Releases, namesakes: [Int])
   }
 
   Sheet { review: checked, bag, status }
+}
+
+// `checked` is the joint's review under today's tables.
+fn gives_the_same(then: Shop, today: Shop, joint: Joint, checked: Review) -> Bool {
+  then.tolerance == today.tolerance
+    and then.spare_percent == today.spare_percent
+    and checked.bolts.all(bolt => then.hole_diameter(bolt.size) == today.hole_diameter(bolt.size))
+    and find_bolts(checked.layers, joint.fitting, then) == checked.bolts
 }
 
 // Returns false, and changes nothing, if the joint is held or is already released as it stands, or

@@ -1,11 +1,13 @@
 import ./geometry { Outline }
 import ./joint { Fitting, Obstruction, Pattern, Plate, Spot, is_well_formed }
 import ./issues { explain, issues_of }
+import ./model { verdict_on }
 import ./remedies { remedy_for }
 import ./review { Fault }
 import ./samples { lap_joint }
-import ./shop { WasherCount, typical_shop }
+import ./shop { BoltSize, WasherCount, typical_shop }
 import ./units { Angle, Mm }
+import ./workshop { made_up }
 
 fn signature() -> Signature {
   Signature { by: "Ines", on: time.Date.of(2027, 1, 9) else panic("that's a date") }
@@ -21,7 +23,7 @@ test "a clear joint is released once" {
   expect releases.signatures.size == 1
 }
 
-test "a change to the joint or to the tables needs a new release" {
+test "a change to the joint or to the share of spares needs a new release" {
   (joint, shop) = (lap_joint(), typical_shop())
   var releases = Releases {}
   expect releases.sign(joint, shop, [], signature())
@@ -61,6 +63,77 @@ test "a new revision takes the stamp off the one before" {
     and releases.sign(second, shop, [], signature())
   expect [first, second].map(joint => sheet_for(joint, shop, releases, []).status)
     == [:ready, :released]
+}
+
+fn status_under(joint: Joint, then: Shop, change: fn(edit Shop)) -> Status {
+  var releases = Releases {}, today = copy then
+  expect releases.sign(joint, then, [], signature())
+  change(edit today)
+  sheet_for(joint, today, releases, []).status
+}
+
+test "the stamp outlasts a change to the tables that leaves the joint's papers as they were" {
+  (joint, shop) = (lap_joint(), typical_shop())
+  expect status_under(joint, shop, it => it.m30.stock = []) == :released
+  expect status_under(joint, shop, it => it.m16.clearance = 3) == :released
+  expect status_under(joint, shop, it => it.m20.stock = [50]) == :released
+  expect status_under(joint, shop, it => it.m20.washer = 4) == :released
+  expect status_under(joint, shop, it => it.most_packing = 0) == :released
+  expect status_under(joint, shop, it => it.m20.end_distance = 40) == :released
+  expect status_under(joint, shop, it => it.m20.end_distance = 40.1) == :held
+}
+
+test "it comes off if a bolt's length or washers would change, or a figure that was signed" {
+  (joint, shop) = (lap_joint(), typical_shop())
+  expect status_under(joint, shop, it => it.m20.stock = [55]) == :ready
+  expect status_under(joint, shop, it => it.m20.stock.push(48)) == :ready
+  expect status_under(joint, shop, it => it.m20.clearance = 3) == :ready
+  expect status_under(joint, shop, it => it.tolerance = 2) == :ready
+
+  // The bolts are M20 × 55 either way, but with less thread they need a packing washer.
+  var long = copy shop
+  long.m20.stock = [55]
+  expect status_under(joint, long, it => it.m20.thread = 30) == :released
+  expect status_under(joint, long, it => it.m20.thread = 29) == :ready
+}
+
+type Tweak = clearance | end_distance | washer | thread | stock | tolerance | packing | spares
+
+fn tweak(edit shop: Shop, size: BoltSize, change: Tweak) {
+  match change {
+    :clearance => shop.table_for(size).clearance += 1
+    :end_distance => shop.table_for(size).end_distance += 8
+    :washer => shop.table_for(size).washer += 1
+    :thread => shop.table_for(size).thread -= 4
+    :stock => shop.table_for(size).stock.retain(length => length.units % 100 == 0)
+    :tolerance => shop.tolerance += 0.5
+    :packing => shop.most_packing = 0
+    :spares => shop.spare_percent = 7
+  }
+}
+
+test "a made-up joint keeps its stamp under other tables just when the model says so" (
+  seed: Int,
+  changes: [(BoltSize, Tweak); 2],
+) {
+  (joint, then) = made_up(seed)
+  var releases = Releases {}, today = copy then
+  if not releases.sign(joint, then, [], signature()) { return }
+  for (size, change) in changes { tweak(edit today, size, change) }
+  (some(signed), some(now)) = (verdict_on(joint, then), verdict_on(joint, today)) else return
+  is_same = (then.tolerance, then.spare_percent) == (today.tolerance, today.spare_percent)
+    and signed.bolts.map(it => (it.length, it.packing))
+      == now.bolts.map(it => (it.length, it.packing))
+    and now.bolts.all(it => then.table_for(it.size).clearance == today.table_for(it.size).clearance)
+  expected: Status = if not now.faults.is_empty() {
+    :held
+  } else if is_same {
+    :released
+  } else {
+    :ready
+  }
+
+  expect sheet_for(joint, today, releases, []).status == expected
 }
 
 type Bay = Int where 0 <= it <= 4

@@ -132,6 +132,8 @@ view Allowances() {
         />
       </span>
     </label>
-    <p class="hint">"Added for each line of bolts or washers, rounded up, and listed separately. Each spare bolt gets a nut, and a washer if its size takes any."</p>
+    <p class="hint">
+      "Added for each line of bolts or washers, rounded up, and listed separately. Each spare bolt gets a nut, and a washer if its size takes any."
+    </p>
   </div>
 }
