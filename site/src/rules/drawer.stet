@@ -1,4 +1,4 @@
-// Everything that the page saves: the shop's tables, and a folder for each joint.
+// Everything that the page saves: the job's name, the shop's tables, and a folder for each joint.
 import json { Json }
 import unicode
 import ./examples { blank_joint, truss_node }
@@ -7,12 +7,23 @@ import ./release { Checked, Releases, Sheet, Signature, sheet_for }
 import ./shop { Shop, typical_shop }
 import ./tracking { catch_up }
 
-pub data Folder { key id: Int, joint: WellFormed, releases: Releases = Releases {} }
+pub const most_count = 999
+
+// How many times a joint is built in the job. It's kept beside the joint, so it isn't signed.
+pub type Count = Int where 0 <= it <= most_count
+
+pub data Folder {
+  key id: Int,
+  joint: WellFormed,
+  releases: Releases = Releases {},
+  count: Count = 1,
+}
+
 pub Folder is Json
 
 pub type Folders = List<Folder> where not it.is_empty()
 
-pub data Drawer { shop: Shop, folders: Folders, last_opened: Int, next_id: Int }
+pub data Drawer { name: Text = "", shop: Shop, folders: Folders, last_opened: Int, next_id: Int }
 pub Drawer is Json { is_saved = true }
 
 pub fn first_drawer() -> Drawer {
@@ -99,13 +110,24 @@ pub fn Drawer.set_joint(edit self, id: Int, joint: WellFormed) {
   if @position_of(id) is some(at) { @folders[at].joint = joint }
 }
 
+pub fn Drawer.set_count(edit self, id: Int, count: Count) {
+  // No joint, release or table changes, and so no stamp does.
+  claim @shop == old @shop and @folders.size == old @folders.size
+  claim every at, before in old @folders {
+    @folders[at]
+      == if (old self).position_of(id) == at { Folder { ..before, count } } else { before }
+  }
+
+  if @position_of(id) is some(at) { @folders[at].count = count }
+}
+
 pub fn Drawer.sign(edit self, id: Int, joint: Joint, shop: Shop, signature: Signature) {
   // A folder either stays as it was, or is the one that's named and records just what was signed.
   claim @shop == old @shop and @folders.size == old @folders.size
   claim every at, before in old @folders {
     signed = @folders[at].releases
     @folders[at] == before
-      or (@folders[at] == Folder { id, joint: before.joint, releases: signed }
+      or (@folders[at] == Folder { ..before, releases: signed }
         and before.id == id
         and (old self).is_only_one(at, joint.mark)
         and signed.signatures == before.releases.signatures + [signature]
@@ -127,7 +149,12 @@ fn Drawer.add(edit self, joint: WellFormed, releases: Releases) -> Int {
 
 // Returns the id of a folder that has just this joint and these releases, which it adds if need be.
 pub fn Drawer.find_or_add(edit self, joint: WellFormed, releases: Releases) -> Int {
-  claim @folders.has(Folder { id: result, joint, releases })
+  claim any folder in @folders {
+    folder.id == result and folder.joint == joint and folder.releases == releases
+  }
+
+  claim identical(self, old self)
+    or @folders == old @folders + [Folder { id: result, joint, releases, count: 1 }]
   claim if any folder in old @folders { folder.joint == joint and folder.releases == releases } {
     identical(self, old self)
   }

@@ -1,19 +1,6 @@
-import time
 import ./issues { explain }
 import ./release { Status }
-import ./samples { lap_joint }
-
-fn drawer_of(marks: [Name]) -> Drawer {
-  folders =
-    List.filled_by(marks.size, id => Folder { id, joint: Joint { ..lap_joint(), mark: marks[id] } })
-  Drawer { shop: typical_shop(), folders, last_opened: 0, next_id: marks.size }
-}
-
-fn sign(edit drawer: Drawer, id: Int) {
-  today = time.Date.of(2027, 1, 9) else panic("that's a date")
-  (joint, shop) = (copy drawer.folder(id).joint, copy drawer.shop)
-  drawer.sign(id, joint, shop, Signature { by: "Ines", on: today })
-}
+import ./samples { drawer_of, sign }
 
 fn mark(edit drawer: Drawer, id: Int, mark: Name) {
   drawer.set_joint(id, Joint { ..drawer.folder(id).joint, mark })

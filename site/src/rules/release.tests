@@ -4,14 +4,10 @@ import ./issues { explain, issues_of }
 import ./model { verdict_on }
 import ./remedies { remedy_for }
 import ./review { Fault }
-import ./samples { lap_joint }
+import ./samples { lap_joint, signature }
 import ./shop { BoltSize, WasherCount, typical_shop }
 import ./units { Angle, Mm }
 import ./workshop { made_up }
-
-fn signature() -> Signature {
-  Signature { by: "Ines", on: time.Date.of(2027, 1, 9) else panic("that's a date") }
-}
 
 test "a clear joint is released once" {
   (joint, shop) = (lap_joint(), typical_shop())

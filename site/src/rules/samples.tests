@@ -1,6 +1,10 @@
 // A small joint for tests to spoil in one way at a time.
+import time
+import ./drawer { Drawer, Folder }
 import ./geometry { Outline }
-import ./joint { Fitting, Joint, Own, OwnFitting, Pattern, Plate, Spot }
+import ./joint { Fitting, Joint, Name, Own, OwnFitting, Pattern, Plate, Spot }
+import ./release { Signature }
+import ./shop { typical_shop }
 
 // Two M20s, at x = 100 and x = 170, join a 10 mm strap to the near side of a 12 mm gusset.
 pub fn lap_joint() -> Joint {
@@ -45,6 +49,22 @@ pub fn doubler() -> Plate {
 // A spot that's been given both a direction and washers.
 pub fn fitted(spot: Spot, fitting: Fitting) -> OwnFitting {
   OwnFitting { spot, own: Own { nut_side: fitting.nut_side, washers: fitting.washers() } }
+}
+
+// A job that has the lap joint under each mark. Their ids count from 0.
+pub fn drawer_of(marks: [Name]) -> Drawer {
+  folders =
+    List.filled_by(marks.size, id => Folder { id, joint: Joint { ..lap_joint(), mark: marks[id] } })
+  Drawer { shop: typical_shop(), folders, last_opened: 0, next_id: marks.size }
+}
+
+pub fn signature() -> Signature {
+  Signature { by: "Ines", on: time.Date.of(2027, 1, 9) else panic("that's a date") }
+}
+
+pub fn sign(edit drawer: Drawer, id: Int) {
+  (joint, shop) = (copy drawer.folder(id).joint, copy drawer.shop)
+  drawer.sign(id, joint, shop, signature())
 }
 
 // Reads marks as the crew would, so "B1–B3, B7" is 1, 2, 3 and 7.

@@ -1,0 +1,81 @@
+// The job's register: each joint, how many times it's built, and how far it has got.
+import extra/text_order
+import ./bag { Line, is_tidy }
+import ./drawer { Count, Drawer, Folder }
+import ./release { Releases, Signature, Status }
+
+pub type Stage =
+  | held
+  | unsigned
+  | changed(since: Int)
+  | released(revision: Int, signature: Signature)
+
+// `bolts` and `needed` are for one joint.
+pub data Entry {
+  key id: Int,
+  mark: Text,
+  title: Text,
+  count: Count,
+  bolts: Int,
+  needed: List<Line>,
+  stage: Stage,
+}
+
+// The entry says just what the joint's own sheet does.
+pub spec fn is_entry_for(entry: Entry, folder: Folder, drawer: Drawer) -> Bool {
+  sheet = drawer.sheet(folder.id, folder.joint)
+  (entry.id, entry.count) == (folder.id, folder.count)
+    and (entry.mark, entry.title) == (folder.joint.mark, folder.joint.title)
+    and entry.bolts == sheet.review.bolts.size
+    and entry.needed == sheet.bag.needed
+    and is_stage_of(entry.stage, sheet.status, drawer.folder(folder.id).releases.signatures)
+}
+
+spec fn is_stage_of(stage: Stage, status: Status, signatures: [Signature]) -> Bool {
+  was_signed = any signature in signatures { not signature.by.is_blank() }
+  match stage {
+    :held => status == :held
+    :unsigned => status == :ready and not was_signed
+    :changed(since) => status == :ready and was_signed and since == signatures.size
+    :released(revision, signature) =>
+      status == :released and revision == signatures.size and signatures.last() == signature
+  }
+}
+
+// The entries go by mark, ignoring capitals, with N2 before N10.
+pub fn register_of(drawer: Drawer) -> List<Entry> {
+  claim is_permutation(result, drawer.folders.map(folder => entry_for(folder, drawer)))
+
+  drawer.folders
+    .map(folder => entry_for(folder, drawer))
+    .sorted_by(entry => text_order.sort_key(entry.mark))
+}
+
+fn entry_for(folder: Folder, drawer: Drawer) -> Entry {
+  claim is_entry_for(result, folder, drawer) and is_tidy(result.needed)
+
+  sheet = drawer.sheet(folder.id, folder.joint)
+  Entry {
+    id: folder.id,
+    mark: folder.joint.mark,
+    title: folder.joint.title,
+    count: folder.count,
+    bolts: sheet.review.bolts.size,
+    needed: sheet.bag.needed,
+    stage: stage_of(sheet.status, drawer.folder(folder.id).releases),
+  }
+}
+
+// A file may have a signature with no name, which never released anything.
+fn stage_of(status: Status, releases: Releases) -> Stage {
+  revision = releases.signatures.size
+  match status {
+    :held => :held
+    :ready => if releases.signatures.all(it => it.by.is_blank()) {
+      :unsigned
+    } else {
+      :changed(revision)
+    }
+    :released => :released(revision, releases.signatures.last() else panic("a release is signed"))
+  }
+}
