@@ -102,6 +102,31 @@ h1, h2, h3, p { margin: 0 }
 .drill-map fieldset div { display: flex; gap: 0.3rem }
 .drill-map input { margin: 0 }
 
+/* The papers, and the panel beside them. */
+.with-papers { display: flex; flex-wrap: wrap; justify-content: center; align-items: start; gap: 1.5rem; padding: 1.5rem 1rem 3rem }
+.with-papers > aside { display: grid; flex: 1 1 17rem; gap: 0.75rem; max-width: 52rem; padding: 1rem; border: 1px solid var(--border); border-radius: var(--radius); background: var(--card) }
+.with-papers > aside p { color: var(--muted-foreground) }
+.papers { display: grid; flex: 0 1 52rem; grid-template-columns: minmax(0, 1fr); gap: 1.5rem; min-width: 0 }
+.paper { display: grid; grid-template-columns: minmax(0, 1fr); align-content: start; gap: 1rem; padding: clamp(1rem, 4vw, 2.25rem); border: 1px solid var(--border); background: white; color: var(--foreground); box-shadow: 0 2px 12px rgb(16 38 63 / 10%); --paper: white }
+.paper header { display: flex; flex-wrap: wrap; justify-content: space-between; align-items: center; gap: 1rem; padding-bottom: 0.9rem; border-bottom: 2px solid var(--foreground) }
+.paper hgroup { flex: 1 1 14rem; overflow-wrap: anywhere }
+.paper :is(h2, h3) { font-size: 0.78rem; letter-spacing: 0.09em; text-transform: uppercase }
+.paper h3 { margin-bottom: 0.25rem }
+.paper .mark { font-size: 1.9rem; font-weight: 700; line-height: 1.2; color: var(--foreground) }
+.paper footer { font-size: 0.78rem; color: var(--muted-foreground) }
+.paper :is(th, td) { font-size: 0.85rem }
+.paper table { --row-background: white }
+
+/* On a narrow screen a wide table's rows are cards, which have a layout of their own. */
+@media print, (min-width: 900px) {
+  .paper :is(th, td) { height: auto; padding: 0.35rem 0.5rem; white-space: normal }
+}
+
+@media screen and (min-width: 1100px) {
+  .with-papers { flex-wrap: nowrap }
+  .with-papers > aside { position: sticky; top: 1.5rem; flex: 0 0 17rem }
+}
+
 /* On a wide screen the workbench fills the window, and each of its panels scrolls by itself. */
 @media screen and (min-width: 1100px) and (min-height: 620px) {
   .app { display: flex; flex-direction: column; height: 100dvh }
@@ -121,5 +146,8 @@ h1, h2, h3, p { margin: 0 }
 }
 
 @media print {
-  .top-bar { display: none }
+  .top-bar, .with-papers > aside { display: none }
+  .with-papers, .papers { display: block; padding: 0 }
+  .paper { display: block; padding: 0.6rem; border: 0; box-shadow: none }
+  .paper > * + * { margin-top: 0.9rem }
 }

@@ -1,11 +1,3 @@
-.paper { display: grid; grid-template-columns: minmax(0, 1fr); align-content: start; gap: 1rem; padding: clamp(1rem, 4vw, 2.25rem); border: 1px solid var(--border); background: white; color: var(--foreground); box-shadow: 0 2px 12px rgb(16 38 63 / 10%); --paper: white }
-
-header { display: flex; flex-wrap: wrap; justify-content: space-between; align-items: center; gap: 1rem; padding-bottom: 0.9rem; border-bottom: 2px solid var(--foreground) }
-hgroup { flex: 1 1 14rem; overflow-wrap: anywhere }
-h2, h3 { font-size: 0.78rem; letter-spacing: 0.09em; text-transform: uppercase }
-h3 { margin-bottom: 0.25rem }
-.mark { font-size: 1.9rem; font-weight: 700; line-height: 1.2; color: var(--foreground) }
-
 .stamp { display: grid; max-width: 19rem; padding: 0.35rem 0.9rem; border: 4px double; border-radius: 6px; font-family: var(--figures); font-size: 0.8rem; color: var(--warning); text-align: center; overflow-wrap: anywhere; rotate: -3deg }
 .stamp strong { font-size: 1.6rem; line-height: 1.2; letter-spacing: 0.14em; text-transform: uppercase }
 .stamp[data-status="held"] { color: var(--destructive) }
@@ -13,8 +5,7 @@ h3 { margin-bottom: 0.25rem }
 
 .holds { margin: 0; padding: 0.6rem 0.9rem 0.6rem 1.8rem; border: 1px solid var(--destructive); background: var(--destructive-soft); font-size: 0.85rem }
 figure { margin: 0; pointer-events: none; break-inside: avoid }
-figcaption, footer { font-size: 0.78rem; color: var(--muted-foreground) }
-figcaption { text-align: center }
+figcaption { font-size: 0.78rem; color: var(--muted-foreground); text-align: center }
 .legend { display: flex; flex-wrap: wrap; justify-content: center; gap: 0.1rem 0.9rem; margin: 0 0 0.2rem; padding: 0; list-style: none; color: var(--foreground); --tint: var(--obstruction) }
 .legend .swatch { margin-inline-end: 0.3rem; print-color-adjust: exact }
 
@@ -22,20 +13,13 @@ figcaption { text-align: center }
 .holds, .legend, #release-sheet :global(td:nth-child(4)) { overflow-wrap: anywhere }
 
 .tally { margin-top: -0.5rem; font-weight: 700 }
-
-.paper :global(:is(th, td)) { font-size: 0.85rem }
-.paper :global(table) { --row-background: white }
 #bag-list :global(:is(th, td):first-child) { width: 3.5rem; padding-inline-end: 1.25rem; font-weight: 700 }
 
-/* On a narrow screen the schedule's rows are cards, which have a layout of their own. */
 @media print, (min-width: 900px) {
-  .paper :global(:is(th, td)) { height: auto; padding: 0.35rem 0.5rem; white-space: normal }
   #release-sheet :global(td:is(:nth-child(3), :last-child)) { white-space: nowrap }
 }
 
 @media print {
-  .paper { display: block; padding: 0.6rem; border: 0; box-shadow: none }
-  .paper > * + * { margin-top: 0.9rem }
   .paper > .tally { margin-top: 0.4rem }
   #bag-list { break-before: page }
 }

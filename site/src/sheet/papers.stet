@@ -1,14 +1,14 @@
 // The two papers that go to site: the release sheet and the bag list.
-import fields
-import extra/data_table { Column, Query }
 import ../desk
 import ../drawings/pen { tint_of }
 import ../drawings/plan { Plan, paper_frame }
 import ../rules/issues { explain, headline, marks_of }
 import ../rules/units { figure }
+import ./listing { Listing, number, words }
 import ./rows { bag_rows, bolts_in, schedule }
 
-const spares_note = "Each spare bolt has a spare nut, and at least one spare washer if its size takes any."
+const spares_note =
+  "Each spare bolt has a spare nut, and at least one spare washer if its size takes any."
 
 pub view ReleaseSheet() {
   <article class="paper light" id="release-sheet">
@@ -123,25 +123,4 @@ view Holds() {
       <li><b>"{headline(issue.fault)}{where}. "</b>{explain(issue.fault, desk.joint)}</li>
     }
   </ul>
-}
-
-fn words(field: Str, label: Str) -> Column { data_table.column(field, label, sortable: false) }
-
-fn number(field: Str, label: Str) -> Column {
-  data_table.column(field, label, sortable: false, numeric: true)
-}
-
-// A paper shows all of its rows, so they go on one page that's larger than any joint could fill.
-view Listing<T: fields.Fields + Owned + Copy>(
-  label: Str,
-  rows: List<T>,
-  id: fn(T) -> Text,
-  columns: [Column],
-) {
-  live table = data_table.table(rows, id, columns, Query { page_size: 1000 })
-
-  <section aria-label={label}>
-    <h3>{label}</h3>
-    <data_table.Table table={@table} label={label} empty="None" cards={columns.size > 3}/>
-  </section>
 }

@@ -7,7 +7,7 @@ import ../rules/release { Checked }
 import ./papers { BagList, ReleaseSheet }
 
 pub view ReleaseScreen() {
-  <div class="release">
+  <div class="release with-papers">
     <aside aria-label="Release">
       match desk.sheet.status {
         :held => <Held/>
@@ -54,7 +54,9 @@ view SignOff() {
 
 view Released() {
   <h2 class="success" tabindex="-1" id="released">"Released for erection"</h2>
-  <p>"A change to the joint takes the stamp off again. So does a change to the shop's tables, if it fails a check or alters what was signed."</p>
+  <p>
+    "A change to the joint takes the stamp off again. So does a change to the shop's tables, if it fails a check or alters what was signed."
+  </p>
   <button class="primary" on.click={Window.print()}>
     <Icon name={icons.printer}/>"Print both sheets"
   </button>
