@@ -6,6 +6,7 @@ import widgets/toasts
 import widgets/tooltips
 import ./desk
 import ./form/form { Form }
+import ./job/job_screen { JobScreen }
 import ./panels/board { Board }
 import ./panels/bolt { BoltPanel }
 import ./panels/checks { Checks }
@@ -35,6 +36,7 @@ view Page() {
           :joint => <Workbench/>
           :tables => <ShopTables/>
           :sheet => <ReleaseScreen/>
+          :job => <JobScreen/>
         }
       </tabs.Panel>
     </main>

@@ -30,7 +30,7 @@ test "the plan draws a plate and its holes where they were entered" {
 test "everything that has a tip can take the focus, on every screen" {
   tab = open_tab("/")
   tab.click("Edit Vertical V1")
-  for screen in ["Plan", "Stack", "Shop tables", "Release sheet"] {
+  for screen in ["Plan", "Stack", "Shop tables", "Release sheet", "Job"] {
     tab.click(screen)
     expect tab.count(css("[data-tip]")) > 0
     expect tab.texts(css("[data-tip]:not(button, input, [tabindex='0'])")) == []
@@ -40,7 +40,7 @@ test "everything that has a tip can take the focus, on every screen" {
 test "every screen fits a phone" {
   tab = open_tab("/")
   tab.resize(360, 740)
-  for screen in ["Stack", "Shop tables", "Release sheet"] {
+  for screen in ["Stack", "Shop tables", "Release sheet", "Job"] {
     tab.click(screen)
     expect not tab.overflows_horizontally(css("html"))
   }

@@ -4,23 +4,25 @@ import storage
 import extra/undo { History }
 import widgets/toasts
 import ./rules/bolts { Bolt }
-import ./rules/drawer { first_drawer, read_drawer }
+import ./rules/drawer { Count, first_drawer, read_drawer }
 import ./rules/editing { with_outline }
 import ./rules/geometry { Outline, Point, distance }
 import ./rules/issues { issues_of }
 import ./rules/joint { Joint, Name, Plate, WellFormed, base_id, most_holes, most_parts }
+import ./rules/register { Entry, register_of }
 import ./rules/release { Releases, Signature }
 import ./rules/shop { Shop }
 import ./rules/tracking { track_fittings }
 
 // What Undo goes back over. Releases aren't part of it, since a sheet that's gone out can't be
 // unsent.
-data Version { joint: WellFormed, shop: Shop }
+data Version { joint: WellFormed, shop: Shop, job_name: Text, counts: Map<Int, Count> }
 
 pub table Screen | label: Str {
   joint          | "Joint"
   tables         | "Shop tables"
   sheet          | "Release sheet"
+  job            | "Job"
 }
 
 pub var screen = Screen.joint
@@ -41,6 +43,7 @@ var open_id = @store.value.last_opened
 // saved until it's dropped.
 var dragged: (Int, Outline)? = none
 
+pub live job_name = @store.value.name
 pub live folders = @store.value.folders
 pub live folder = @store.value.folder(@open_id)
 
@@ -61,7 +64,12 @@ pub live can_undo = @history.can_undo()
 pub live can_redo = @history.can_redo()
 pub live is_save_unreadable = @store.is_unreadable
 
-live version = Version { joint: @folder.joint, shop: @shop }
+live version = Version {
+  joint: @folder.joint,
+  shop: @shop,
+  job_name: @job_name,
+  counts: Map.of(@folders, it => (it.id, it.count)),
+}
 
 var chosen_part = base_id
 
@@ -105,23 +113,30 @@ pub fn open(id: Int) {
   if is_another { start_on_joint() }
 }
 
-// Undo doesn't carry from one joint to another. But the tables are every joint's, so it keeps the
-// steps that changed those.
+pub fn go_to(id: Int) {
+  open(id)
+  show(:joint)
+}
+
+// Undo doesn't carry from one joint to another. But the tables, the counts and the name are the
+// whole job's, so it keeps the steps that changed those.
 fn start_on_joint() {
   cancel_drag()
   (@chosen_part, @chosen_pattern, @bolt_place) = (base_id, 0, none)
-  var step = copy @version, shops: List<Shop> = [@shop]
+  var step = copy @version, kept: List<Version> = [@version]
   while @history.undo(edit step) {
-    if shops.last() != step.shop { shops.push(step.shop) }
+    // A joint may have been added or deleted since that step.
+    counts = Map.of(@folders, it => (it.id, step.counts.get(it.id) else it.count))
+    earlier = Version { ..step, joint: @folder.joint, counts }
+    if kept.last() != earlier { kept.push(earlier) }
   }
 
   @history.clear()
-  for shop in reverse shops[1..] { @history.record(Version { ..@version, shop }) }
+  for earlier in reverse kept[1..] { @history.record(earlier) }
 }
 
 pub fn add_joint(joint: WellFormed, releases: Releases = Releases {}) {
-  open(@store.change(drawer => drawer.find_or_add(joint, releases)))
-  @screen = :joint
+  go_to(@store.change(drawer => drawer.find_or_add(joint, releases)))
 }
 
 pub fn add_copy() {
@@ -163,6 +178,16 @@ pub fn stamps_lost_to(shop: Shop) -> Int { @store.value.stamps_lost_to(shop) }
 
 pub fn replace_shop(shop: Shop) { change_shop(it => it = copy shop) }
 
+pub fn name_job(job_name: Str) { step_to(Version { ..@version, job_name }) }
+
+pub fn set_count(id: Int, count: Count) {
+  var next = copy @version
+  if edit next.counts.get(id) is some(kept) { kept = count }
+  step_to(next)
+}
+
+pub fn register() -> List<Entry> { register_of(@store.value) }
+
 pub fn drag_to(part: Int, outline: Outline) { @dragged = (part, outline) }
 
 pub fn cancel_drag() { @dragged = none }
@@ -188,9 +213,14 @@ pub fn redo() {
   if @history.redo(edit later) { go_back_to(later) }
 }
 
-// The tables are every joint's, so they mustn't change out of sight.
+// The tables, the counts and the name are the whole job's, so they mustn't change out of sight.
 fn go_back_to(version: Version) {
   if version.shop != @shop and @screen != :tables { toasts.show("That changed the shop's tables.") }
+  if @screen != :job {
+    if version.counts != @version.counts { toasts.show("That changed a joint's count.") }
+    if version.job_name != @job_name { toasts.show("That changed the job's name.") }
+  }
+
   save(version)
 }
 
@@ -205,9 +235,13 @@ pub fn release(by: Name) {
 }
 
 fn save(next: Version) {
-  id = @folder.id
+  (id, seen) = (@folder.id, @version)
   @store.change(drawer => {
     drawer.set_joint(id, next.joint)
     drawer.shop = next.shop
+    if next.job_name != seen.job_name { drawer.name = next.job_name }
+    for counted, count in next.counts {
+      if seen.counts.get(counted) != count { drawer.set_count(counted, count) }
+    }
   })
 }

@@ -60,3 +60,38 @@ pub fn open_text(tab: BrowserTab, text: Str) {
   tab.add_file("file.json", "application/json", text.bytes)
   tab.type(css("input[type=file]"), "file.json")
 }
+
+// The register's rows, with a released joint's date left off.
+pub fn register(tab: BrowserTab) -> List<Text> {
+  tab.click("Job")
+  rows(tab, "Register").map(row => {
+    cells = row.split_text(" | ").list()
+    count = tab.value("Count of {cells[0]}")
+    "{cells[0]} | {cells[1]} | {count} | {cells[3]} | {cells[4].cut_text(" · 20").0}"
+  })
+}
+
+pub fn set_count(tab: BrowserTab, mark: Str, count: Str) {
+  tab.click("Job")
+  enter(tab, "Count of {mark}", count)
+}
+
+// N4 is released, and there are twelve of it.
+pub fn open_twelve() -> BrowserTab {
+  tab = open_cleared()
+  release(tab, 1)
+  set_count(tab, "N4", "12")
+  tab
+}
+
+// N4 and S1 are both released, once the tables have been given these M20 lengths.
+pub fn open_both(m20_stock: Str) -> BrowserTab {
+  tab = open_cleared()
+  tab.click("Shop tables")
+  enter(tab, "M20 lengths in stock", m20_stock)
+  release(tab, 1)
+  pick(tab, "Example: chord splice")
+  tab.click("Add a 5 mm packer")
+  release(tab, 1)
+  tab
+}
