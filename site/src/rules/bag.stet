@@ -30,7 +30,7 @@ pub spec fn used_by(bolt: Bolt, grade: Grade, item: Item) -> Int {
   }
 }
 
-spec fn count_of(lines: [Line], item: Item) -> Int {
+pub spec fn count_of(lines: [Line], item: Item) -> Int {
   lines.sum(line => if line.item == item { line.count } else { 0 })
 }
 
@@ -94,9 +94,28 @@ pub fn pack(bolts: [Bolt], grade: Grade, spare_percent: Percent) -> Bag {
     if bolt.washers() > 0 { add(edit needed, :washer(bolt.size), bolt.washers()) }
   }
 
+  bag_of(needed, spare_percent)
+}
+
+// Puts the lines in order, and works out their spares.
+pub fn bag_of(take needed: List<Line>, spare_percent: Percent) -> Bag {
+  proved require is_tidy(needed)
+  claim is_permutation(result.needed, old needed) and is_tidy(result.needed)
+  claim has_its_spares(result.needed, result.spares, spare_percent)
+
   needed.sort_by(line => order_of(line.item))
   spares = spares_for(needed, spare_percent)
   Bag { needed, spares }
+}
+
+pub fn add_times(edit lines: List<Line>, more: [Line], times: Int) {
+  claim every item: Item {
+    count_of(lines, item) == count_of(old lines, item) + times * count_of(more, item)
+  }
+
+  claim if is_tidy(old lines) and is_tidy(more) and times > 0 { is_tidy(lines) }
+
+  for line in more { add(edit lines, line.item, times * line.count) }
 }
 
 fn add(edit lines: List<Line>, item: Item, count: Int) {

@@ -11,15 +11,16 @@ pub type Stage =
   | released(revision: Int, signature: Signature)
 
 // `bolts` and `needed` are for one joint.
-pub data Entry {
-  key id: Int,
-  mark: Text,
-  title: Text,
-  count: Count,
-  bolts: Int,
-  needed: List<Line>,
-  stage: Stage,
+pub type Entry {
+  pub readonly id: Int,
+  pub readonly mark: Text,
+  pub readonly title: Text,
+  pub readonly count: Count,
+  pub readonly bolts: Int,
+  pub readonly needed: List<Line>,
+  pub readonly stage: Stage,
 }
+  claim is_tidy(@needed)
 
 // The entry says just what the joint's own sheet does.
 pub spec fn is_entry_for(entry: Entry, folder: Folder, drawer: Drawer) -> Bool {
@@ -52,7 +53,7 @@ pub fn register_of(drawer: Drawer) -> List<Entry> {
 }
 
 fn entry_for(folder: Folder, drawer: Drawer) -> Entry {
-  claim is_entry_for(result, folder, drawer) and is_tidy(result.needed)
+  claim is_entry_for(result, folder, drawer)
 
   sheet = drawer.sheet(folder.id, folder.joint)
   Entry {
