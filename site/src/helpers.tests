@@ -1,8 +1,10 @@
 // Steps and questions that the page tests share.
 import json
 import test_tabs { BrowserTab, css, open_blank_tab, open_tab }
-import ./rules/drawer { Drawer, Folder, first_drawer }
-import ./rules/joint { WellFormed }
+import ./rules/drawer { Drawer, Folder, first_drawer, read_drawer }
+import ./rules/joint { Grade, Joint, Name, WellFormed }
+import ./rules/release { Checked, Releases, Signature }
+import ./rules/samples { signature, wide_lap }
 
 pub fn issues(tab: BrowserTab) -> List<Text> { tab.texts(css(".issue h3")) }
 
@@ -82,6 +84,47 @@ pub fn open_twelve() -> BrowserTab {
   release(tab, 1)
   set_count(tab, "N4", "12")
   tab
+}
+
+// The lap is added and released under this mark, and given its count.
+pub fn add_lap(tab: BrowserTab, mark: Name, grade: Grade, count: Str) {
+  joint = json.encode(Joint { ..wide_lap(), mark, grade })
+  open_text(tab, `{"bolted_joint":{"joint":JOINT}}`.replace("JOINT", joint))
+  release(tab, 1)
+  set_count(tab, mark, count)
+}
+
+// To the twelve N4s are added five laps in grade 8.8 and three in 10.9.
+pub fn open_mixed() -> BrowserTab {
+  tab = open_twelve()
+  add_lap(tab, "L1", :g8_8, "5")
+  add_lap(tab, "L2", :g10_9, "3")
+  tab
+}
+
+// A saved job of released copies of N4, with a count of 999 each. `name` is their description and
+// their signer's, and each mark is `stem` and a number.
+pub fn copies_of_n4(copies: Int, stem: Str, name: Name) -> Drawer {
+  saved = open_cleared().stored(:local, "drawer") else panic("the remedies were saved")
+  var drawer = read_drawer(saved) else panic("the page can read its own save")
+  n4 = copy drawer.folders[0].joint
+  drawer.folders = List.filled_by(copies, i => {
+    joint = Joint { ..n4, mark: "{stem}{i + 1}", title: name }
+    signatures: List<Signature> = [Signature { ..signature(), by: name }]
+    releases = Releases { signatures, latest: Checked { joint, shop: drawer.shop } }
+    Folder { id: i + 1, joint, releases, count: 999 }
+  })
+
+  drawer.next_id = copies + 1
+  drawer
+}
+
+// The order's heading, the joints that it covers and those that it leaves out.
+pub fn scope(tab: BrowserTab) -> Text {
+  tab.click("Job")
+  ["h2", "[aria-label='Covers'] li", "[aria-label='Left out'] li"]
+    .map(part => tab.texts(css("#order {part}")).join("; "))
+    .join(" | ")
 }
 
 // N4 and S1 are both released, once the tables have been given these M20 lengths.

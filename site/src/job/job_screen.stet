@@ -1,10 +1,14 @@
 // The screen for the whole job.
+import icons { Icon }
 import ../desk
-import ./papers { Register }
+import ../rules/order { order_for }
+import ./papers { BoltOrder, NoOrder, Register }
+import ./job_rows { why_no_order }
 
 pub view JobScreen() {
   // This checks every joint, so it's only worked out while this screen is showing.
   live entries = desk.register()
+  live order = order_for(@entries, desk.shop.spare_percent)
 
   <div class="job with-papers">
     <aside aria-label="Job">
@@ -12,9 +16,21 @@ pub view JobScreen() {
         "Job name"
         <input autocomplete="off" value={desk.job_name} on.change={desk.name_job(value.trim())}/>
       </label>
+      if @order is some(order) {
+        <p>
+          "The order covers {order.covered.size.with_noun("joint", "joints")}"
+          if order.is_complete() { "." } else { ", and leaves out {order.left_out.size}." }
+        </p>
+        <button class="primary" on.click={Window.print()}>
+          <Icon name={icons.printer}/>"Print register and order"
+        </button>
+      } else {
+        <p>{why_no_order(@entries)}</p>
+      }
     </aside>
     <div class="papers">
       <Register entries={@entries}/>
+      if @order is some(order) { <BoltOrder order={order}/> } else { <NoOrder entries={@entries}/> }
     </div>
   </div>
 }

@@ -3,9 +3,15 @@ import extra/data_table
 import ../desk
 import ../form/inputs { refuse }
 import ../rules/drawer { Count, most_count }
+import ../rules/order { Order }
 import ../rules/register { Entry }
-import ../sheet/listing { number, one_page, words }
-import ./rows { RegisterRow, register_row }
+import ../sheet/listing { Listing, number, one_page, words }
+import ../sheet/papers { spares_note }
+import ../sheet/rows { bolts_in }
+import ./job_rows {
+  RegisterRow, erection_rows, heading_of, register_row, shown_mark, spares_rows, status_of,
+  why_no_order,
+}
 
 pub view Register(entries: List<Entry>) {
   live table = data_table.table(
@@ -27,10 +33,18 @@ pub view Register(entries: List<Entry>) {
       <data_table.Table table={@table} label="Register">
         view cell(row, field) {
           match field {
-            "mark" => <button class="link row-link" aria-label="Open {row.mark}" on.click={desk.go_to(row.id)}>{row.mark}</button>
+            "mark" => <button
+              class="link row-link"
+              aria-label="Open {row.mark}"
+              on.click={desk.go_to(row.id)}
+            >
+              {row.mark}
+            </button>
             "count" => <CountCell row={row}/>
             "status" => <span class="progress">
-              <b class.success={row.stamp != ""} class.danger={row.status == "Held"}>{row.status}</b>
+              <b class.success={row.stamp != ""} class.danger={row.status == "Held"}>
+                {row.status}
+              </b>
               if row.stamp != "" { " " <small>{row.stamp}</small> }
             </span>
             else => "{@table.cell_text(row, field)}"
@@ -57,6 +71,61 @@ view CountCell(row: RegisterRow) {
     on.change={enter(value)}
   />
   <span class="printed">"{row.count}"</span>
+}
+
+pub view BoltOrder(order: Order) {
+  (bolts, spares) = (bolts_in(order.bag.needed), bolts_in(order.bag.spares))
+
+  <article class="paper light" class.part-order={not order.is_complete()} id="order">
+    <TitleBlock
+      heading={heading_of(order)}
+      summary="{bolts.with_noun("bolt", "bolts")} for erection, and {spares.with_noun("spare", "spares")}"
+    />
+    if not order.is_complete() {
+      <section aria-label="Left out" class="left-out">
+        <h3>"Left out"</h3>
+        <ul>
+          for entry in order.left_out key entry.id {
+            <li>"{entry.count} × " <b>{shown_mark(entry.mark)}</b> ", {status_of(entry.stage)}"</li>
+          }
+        </ul>
+      </section>
+    }
+    <section aria-label="Covers">
+      <h3>"Covers"</h3>
+      <ul>
+        for entry in order.covered key entry.id {
+          if entry.stage is :released(revision, _) {
+            <li>"{entry.count} × " <b>{entry.mark}</b> ", Rev {revision}"</li>
+          }
+        }
+      </ul>
+    </section>
+    <Listing
+      label="For erection"
+      rows={erection_rows(order)}
+      id={row => row.item}
+      columns={[number("count", "Qty"), words("item", "Item"), words("joints", "Joints")]}
+    />
+    <Listing
+      label="Spares"
+      rows={spares_rows(order)}
+      id={row => row.item}
+      columns={[number("count", "Qty"), words("item", "Item")]}
+    />
+    <footer>
+      <p><b>"These spares replace those on the joints' bag lists."</b></p>
+      <p>"They're {desk.shop.spare_percent}% of the order's totals, rounded up. {spares_note}"</p>
+    </footer>
+  </article>
+}
+
+// It's a paper, so that a register that's printed by itself says why too.
+pub view NoOrder(entries: List<Entry>) {
+  <article class="paper light" id="no-order">
+    <h2>"No order"</h2>
+    <p>{why_no_order(entries)}</p>
+  </article>
 }
 
 view TitleBlock(heading: Str, summary: Str) {

@@ -7,7 +7,7 @@ import ../rules/units { figure }
 import ./listing { Listing, number, words }
 import ./rows { bag_rows, bolts_in, schedule }
 
-const spares_note =
+pub const spares_note =
   "Each spare bolt has a spare nut, and at least one spare washer if its size takes any."
 
 pub view ReleaseSheet() {
