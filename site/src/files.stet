@@ -3,8 +3,11 @@ import browser
 import json { Json }
 import widgets/toasts
 import ./desk
+import ./job/job_rows { heading_of }
+import ./job/order_file { order_csv }
 import ./rules/drawer { caught_up }
 import ./rules/joint { WellFormed }
+import ./rules/order { Order }
 import ./rules/release { Releases }
 import ./rules/shop { Shop }
 import ./sheet/bag_file { bag_csv }
@@ -34,6 +37,13 @@ pub fn save_bag_list() {
     "bag list {desk.joint.mark} rev {revision}.csv",
   )
 }
+
+// The heading is in the file's name, since its rows have no place for it.
+pub fn save_order(order: Order) {
+  download(order_csv(desk.job_name, order), "{named(heading_of(order).lower_ascii())}.csv")
+}
+
+fn named(kind: Str) -> Text { "{kind} {desk.job_name}".trim() }
 
 fn download(text: Str, name: Str) { Files.download(File([text], name)) }
 

@@ -1,6 +1,7 @@
 // The screen for the whole job.
 import icons { Icon }
 import ../desk
+import ../files
 import ../rules/order { order_for }
 import ./papers { BoltOrder, NoOrder, Register }
 import ./job_rows { why_no_order }
@@ -24,6 +25,7 @@ pub view JobScreen() {
         <button class="primary" on.click={Window.print()}>
           <Icon name={icons.printer}/>"Print register and order"
         </button>
+        <button on.click={files.save_order(order)}><Icon name={icons.download}/>"Order as CSV"</button>
       } else {
         <p>{why_no_order(@entries)}</p>
       }

@@ -37,6 +37,7 @@ fn expect_just_the_twelve(tab: BrowserTab) {
 fn expect_no_order(tab: BrowserTab, reason: Str) {
   tab.click("Job")
   expect tab.count(css("#order")) == 0 and not tab.is_visible("Print register and order")
+  expect not tab.is_visible("Order as CSV")
   expect tab.texts(css("#no-order p")) == ["There's nothing to order, since {reason}."]
 }
 
@@ -55,6 +56,13 @@ test "a counted joint is named as left out until it's released" {
   set_count(tab, "S1", "4")
   expect scope(tab) == "Part order | 12 × N4, Rev 1 | 4 × S1, Held"
   expect_just_the_twelve(tab)
+  enter(tab, "Job name", "Depot roof")
+  tab.click("Order as CSV")
+  file = tab.downloads()[0]
+  lines = file.text().replace(`"`, "").lines().map(line => Text(line.trim()))
+  expect file.name == "part order Depot roof.csv" and lines.size == 18
+  expect lines.has("Depot roof,Erection,96,Bolt M20 × 65, grade 8.8,96 for N4")
+  expect lines[16..] == ["Depot roof,Spares,9,Washer M20,", "Depot roof,Left out,,Held,S1"]
   tab.click("Open S1")
   tab.click("Add a 5 mm packer")
   expect scope(tab) == "Part order | 12 × N4, Rev 1 | 4 × S1, Unsigned"
