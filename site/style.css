@@ -106,6 +106,7 @@ h1, h2, h3, p { margin: 0 }
 .with-papers { display: flex; flex-wrap: wrap; justify-content: center; align-items: start; gap: 1.5rem; padding: 1.5rem 1rem 3rem }
 .with-papers > aside { display: grid; flex: 1 1 17rem; gap: 0.75rem; max-width: 52rem; padding: 1rem; border: 1px solid var(--border); border-radius: var(--radius); background: var(--card) }
 .with-papers > aside p { color: var(--muted-foreground) }
+.with-papers > aside hr { width: 100%; margin: 0 }
 .papers { display: grid; flex: 0 1 52rem; grid-template-columns: minmax(0, 1fr); gap: 1.5rem; min-width: 0 }
 .paper { display: grid; grid-template-columns: minmax(0, 1fr); align-content: start; gap: 1rem; padding: clamp(1rem, 4vw, 2.25rem); border: 1px solid var(--border); background: white; color: var(--foreground); box-shadow: 0 2px 12px rgb(16 38 63 / 10%); --paper: white }
 .paper header { display: flex; flex-wrap: wrap; justify-content: space-between; align-items: center; gap: 1rem; padding-bottom: 0.9rem; border-bottom: 2px solid var(--foreground) }

@@ -20,6 +20,10 @@ claim before desk.delete_joint(_) { dialog.confirm returned true }
 // So does replacing the tables, which can take the stamp off every released joint.
 claim before desk.replace_shop(_) { dialog.confirm returned true }
 
+// So does putting the whole job away.
+claim before desk.open_job(_) { dialog.confirm returned true }
+claim before desk.start_job() { dialog.confirm returned true }
+
 view Page() {
   var listener = shortcuts.Listener()
 

@@ -4,7 +4,7 @@ import storage
 import extra/undo { History }
 import widgets/toasts
 import ./rules/bolts { Bolt }
-import ./rules/drawer { Count, first_drawer, read_drawer }
+import ./rules/drawer { Count, Job, blank_job, first_drawer, read_drawer }
 import ./rules/editing { with_outline }
 import ./rules/geometry { Outline, Point, distance }
 import ./rules/issues { issues_of }
@@ -187,6 +187,25 @@ pub fn set_count(id: Int, count: Count) {
 }
 
 pub fn register() -> List<Entry> { register_of(@store.value) }
+
+pub fn job() -> Job { @store.value.job() }
+
+pub fn open_job(job: Job) {
+  @store.change(drawer => drawer.replace_job(job))
+  start_on_job()
+}
+
+pub fn start_job() {
+  @store.change(drawer => drawer.replace_job(blank_job(drawer.shop)))
+  start_on_job()
+}
+
+fn start_on_job() {
+  @history.clear()
+  @open_id = @store.value.last_opened
+  start_on_joint()
+  show(:job)
+}
 
 pub fn drag_to(part: Int, outline: Outline) { @dragged = (part, outline) }
 

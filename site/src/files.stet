@@ -1,11 +1,13 @@
-// Saving to files and opening them, which is how a joint or a shop's tables get to another desk.
+// Saving to files and opening them, which is how a job, a joint or a shop's tables get to another
+// desk.
 import browser
 import json { Json }
 import widgets/toasts
 import ./desk
+import ./job/changeover { ask_to_open }
 import ./job/job_rows { heading_of }
 import ./job/order_file { order_csv }
-import ./rules/drawer { caught_up }
+import ./rules/drawer { Job, caught_up }
 import ./rules/joint { WellFormed }
 import ./rules/order { Order }
 import ./rules/release { Releases }
@@ -16,7 +18,7 @@ import ./tables/replacing { ask_to_replace }
 data JointFile { joint: WellFormed, releases: Releases = Releases {} }
 JointFile is Json
 
-type Contents = bolted_joint(JointFile) | shop_tables(Shop)
+type Contents = bolted_joint(JointFile) | shop_tables(Shop) | job(Job)
 Contents is Json { is_saved = true }
 
 pub fn save_joint() {
@@ -27,6 +29,10 @@ pub fn save_joint() {
 
 pub fn save_tables() {
   download(json.encode(Contents.shop_tables(desk.shop)), "shop tables.json")
+}
+
+pub fn save_job() {
+  download(json.encode(Contents.job(desk.job())), "{named("job")}.json")
 }
 
 pub fn save_bag_list() {
@@ -57,7 +63,9 @@ pub action open_file(file: File) {
       desk.add_joint(joint, releases)
     }
     some(:shop_tables(shop)) => await open_tables(shop)
-    none => toasts.show("That file isn't a joint or a set of tables from this page.", kind: :error)
+    some(:job(job)) => await ask_to_open(job)
+    none =>
+      toasts.show("That file isn't a job, a joint or a set of tables from this page.", kind: :error)
   }
 }
 

@@ -85,7 +85,7 @@ test "a file that isn't a usable joint changes nothing" {
 
   expect other.has_text(
     css(".toasts"),
-    "That file isn't a joint or a set of tables from this page.",
+    "That file isn't a job, a joint or a set of tables from this page.",
   )
 }
 

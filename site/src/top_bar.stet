@@ -39,7 +39,7 @@ pub view TopBar() {
       <uploads.FileButton
         class="ghost icon"
         aria-label="Open a file"
-        data-tip="Open a joint or shop tables"
+        data-tip="Open a job, a joint or shop tables"
         accept=".json"
         on.files={for file in value { files.open_file(file) }}
       >

@@ -4,6 +4,7 @@ import ../desk
 import ../files
 import ../rules/order { order_for }
 import ./papers { BoltOrder, NoOrder, Register }
+import ./changeover
 import ./job_rows { why_no_order }
 
 pub view JobScreen() {
@@ -29,6 +30,9 @@ pub view JobScreen() {
       } else {
         <p>{why_no_order(@entries)}</p>
       }
+      <hr/>
+      <button on.click={files.save_job()}><Icon name={icons.save}/>"Save the job as a file"</button>
+      <button on.click={changeover.ask_to_start()}><Icon name={icons.file_plus}/>"New job"</button>
     </aside>
     <div class="papers">
       <Register entries={@entries}/>

@@ -26,6 +26,20 @@ pub type Folders = List<Folder> where not it.is_empty()
 pub data Drawer { name: Text = "", shop: Shop, folders: Folders, last_opened: Int, next_id: Int }
 pub Drawer is Json { is_saved = true }
 
+// A job as it goes from one desk to another. Nothing has a default, so a file that has lost a count
+// is refused.
+pub data Job { name: Text, shop: Shop, joints: JobJoints }
+pub Job is Json
+
+pub type JobJoints = List<JobJoint> where not it.is_empty()
+
+pub data JobJoint { joint: WellFormed, releases: Releases, count: Count }
+pub JobJoint is Json
+
+pub fn blank_job(shop: Shop) -> Job {
+  Job { name: "", shop, joints: [JobJoint { joint: blank_joint("J1"), releases: Releases {}, count: 1 }] }
+}
+
 pub fn first_drawer() -> Drawer {
   Drawer {
     shop: typical_shop(),
@@ -168,6 +182,28 @@ pub fn Drawer.delete(edit self, id: Int) {
   at = @position_of(id) else return
   if @folders.size == 1 { _ = @add(blank_joint("J1"), Releases {}) }
   _ = @folders.remove(at)
+}
+
+pub fn Drawer.job(self) -> Job {
+  joints = @folders.map(it => JobJoint { joint: it.joint, releases: it.releases, count: it.count })
+  Job { name: @name, shop: @shop, joints }
+}
+
+// The new joints get ids that haven't been used, so nothing that another tab meant for one of the
+// old joints can land on them.
+pub fn Drawer.replace_job(edit self, job: Job) {
+  claim @name == job.name and @shop == job.shop and @folders.size == job.joints.size
+  claim every i, it in job.joints {
+    @folders[i] == Folder { id: old @next_id + i, joint: it.joint, releases: it.releases, count: it.count }
+  }
+
+  first = @next_id
+  folders = List.filled_by(job.joints.size, i => {
+    JobJoint { joint, releases, count } = job.joints[i]
+    Folder { id: first + i, joint, releases, count }
+  })
+
+  self = Drawer { name: job.name, shop: job.shop, folders, last_opened: first, next_id: first + folders.size }
 }
 
 // The first of "J1", "J2" and so on that no joint has.
