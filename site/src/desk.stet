@@ -9,7 +9,6 @@ import ./rules/editing { with_outline }
 import ./rules/geometry { Outline, Point, distance }
 import ./rules/issues { issues_of }
 import ./rules/joint { Joint, Name, Plate, WellFormed, base_id, most_holes, most_parts }
-import ./rules/register { Entry, register_of }
 import ./rules/release { Releases, Signature }
 import ./rules/shop { Shop }
 import ./rules/tracking { track_fittings }
@@ -43,6 +42,7 @@ var open_id = @store.value.last_opened
 // saved until it's dropped.
 var dragged: (Int, Outline)? = none
 
+pub live drawer = @store.value
 pub live job_name = @store.value.name
 pub live folders = @store.value.folders
 pub live folder = @store.value.folder(@open_id)
@@ -185,10 +185,6 @@ pub fn set_count(id: Int, count: Count) {
   if edit next.counts.get(id) is some(kept) { kept = count }
   step_to(next)
 }
-
-pub fn register() -> List<Entry> { register_of(@store.value) }
-
-pub fn job() -> Job { @store.value.job() }
 
 pub fn open_job(job: Job) {
   @store.change(drawer => drawer.replace_job(job))

@@ -32,7 +32,7 @@ pub fn save_tables() {
 }
 
 pub fn save_job() {
-  download(json.encode(Contents.job(desk.job())), "{named("job")}.json")
+  download(json.encode(Contents.job(desk.drawer.job())), "{named("job")}.json")
 }
 
 pub fn save_bag_list() {

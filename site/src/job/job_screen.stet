@@ -3,13 +3,17 @@ import icons { Icon }
 import ../desk
 import ../files
 import ../rules/order { order_for }
+import ../rules/register { entries_of, register_of }
 import ./papers { BoltOrder, NoOrder, Register }
 import ./changeover
 import ./job_rows { why_no_order }
 
 pub view JobScreen() {
-  // This checks every joint, so it's only worked out while this screen is showing.
-  live entries = desk.register()
+  // The joints are only checked while this screen is showing, and not again for a count or the
+  // name.
+  live uncounted = desk.drawer.uncounted()
+  live checked = entries_of(@uncounted)
+  live entries = register_of(desk.drawer, @checked)
   live order = order_for(@entries, desk.shop.spare_percent)
 
   <div class="job with-papers">
@@ -26,7 +30,9 @@ pub view JobScreen() {
         <button class="primary" on.click={Window.print()}>
           <Icon name={icons.printer}/>"Print register and order"
         </button>
-        <button on.click={files.save_order(order)}><Icon name={icons.download}/>"Order as CSV"</button>
+        <button on.click={files.save_order(order)}>
+          <Icon name={icons.download}/>"Order as CSV"
+        </button>
       } else {
         <p>{why_no_order(@entries)}</p>
       }

@@ -1,13 +1,11 @@
 import ../rules/drawer { Drawer }
 import ../rules/joint { Name }
 import ../rules/order { order_for }
-import ../rules/register { register_of }
-import ../rules/samples { drawer_of, sign }
+import ../rules/samples { drawer_of, listed, sign }
 
 // Reads the file as the stores would.
 fn file_for(job: Str, drawer: Drawer) -> List<List<Text>> {
-  order =
-    order_for(register_of(drawer), drawer.shop.spare_percent) else panic("a joint is released")
+  order = order_for(listed(drawer), drawer.shop.spare_percent) else panic("a joint is released")
   csv.rows(order_csv(job, order), ',').map(cells => cells.map(cell => csv.unescape_formula(cell)))
 }
 

@@ -86,6 +86,11 @@ pub fn Drawer.sheet(self, id: Int, joint: Joint) -> Sheet {
   sheet_for(joint, @shop, @folder(id).releases, @namesakes(@position_of(id) else 0, joint.mark))
 }
 
+// Just what the joints' sheets depend on, which is the same whatever the name and the counts are.
+pub fn Drawer.uncounted(self) -> Drawer {
+  Drawer { ..self, name: "", last_opened: 0, folders: @folders.map(it => Folder { ..it, count: 1 }) }
+}
+
 // How many joints are released now, and wouldn't be under these tables.
 pub fn Drawer.stamps_lost_to(self, shop: Shop) -> Int {
   claim result

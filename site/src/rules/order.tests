@@ -1,11 +1,10 @@
 import ./drawer { Drawer }
 import ./joint { Fitting, Grade, Joint }
-import ./register { register_of }
-import ./samples { doubler, drawer_of, sign }
+import ./samples { doubler, drawer_of, listed, sign }
 import ./shop { BoltSize }
 import ./units { Mm }
 
-fn order_of(drawer: Drawer) -> Order? { order_for(register_of(drawer), drawer.shop.spare_percent) }
+fn order_of(drawer: Drawer) -> Order? { order_for(listed(drawer), drawer.shop.spare_percent) }
 
 fn marks(entries: [Entry]) -> List<Text> { entries.map(entry => entry.mark) }
 

@@ -43,12 +43,22 @@ spec fn is_stage_of(stage: Stage, status: Status, signatures: [Signature]) -> Bo
   }
 }
 
-// The entries go by mark, ignoring capitals, with N2 before N10.
-pub fn register_of(drawer: Drawer) -> List<Entry> {
-  claim is_permutation(result, drawer.folders.map(folder => entry_for(folder, drawer)))
+// This checks every joint, which is slow if they're large.
+pub fn entries_of(drawer: Drawer) -> List<Entry> {
+  claim result.size == drawer.folders.size
+  claim every i, folder in drawer.folders { is_entry_for(result[i], folder, drawer) }
 
-  drawer.folders
-    .map(folder => entry_for(folder, drawer))
+  drawer.folders.map(folder => entry_for(folder, drawer))
+}
+
+// The entries go by mark, ignoring capitals, with N2 before N10. `checked` is those of the drawer
+// without its counts, so the page needn't check every joint again when a count is changed.
+pub fn register_of(drawer: Drawer, checked: [Entry]) -> List<Entry> {
+  require checked.size == drawer.folders.size
+  claim if checked == entries_of(drawer.uncounted()) { is_permutation(result, entries_of(drawer)) }
+
+  List
+    .filled_by(checked.size, i => Entry { ..checked[i], count: drawer.folders[i].count })
     .sorted_by(entry => text_order.sort_key(entry.mark))
 }
 

@@ -1,14 +1,14 @@
 import json
 import ./drawer { read_drawer }
 import ./joint { Joint }
-import ./samples { drawer_of, sign, signature }
+import ./samples { drawer_of, listed, sign, signature }
 
-fn stages(drawer: Drawer) -> List<Stage> { register_of(drawer).map(entry => entry.stage) }
+fn stages(drawer: Drawer) -> List<Stage> { listed(drawer).map(entry => entry.stage) }
 
 test "the register goes by mark, ignoring capitals, with N2 before N10" {
-  expect register_of(drawer_of(["N10", "S1", "n2", "N4"])).map(entry => entry.mark)
+  expect listed(drawer_of(["N10", "S1", "n2", "N4"])).map(entry => entry.mark)
     == ["n2", "N4", "N10", "S1"]
-  expect register_of(drawer_of(["N4-10", "N40", "b", "N4-2", "N4", "A"])).map(entry => entry.mark)
+  expect listed(drawer_of(["N4-10", "N40", "b", "N4-2", "N4", "A"])).map(entry => entry.mark)
     == ["A", "b", "N4", "N4-2", "N4-10", "N40"]
 }
 
@@ -33,7 +33,7 @@ test "a count changes neither the stamp nor the bolts in one joint" (count: Coun
   var drawer = drawer_of(["B", "A"])
   sign(edit drawer, 0)
   drawer.set_count(0, count)
-  expect register_of(drawer).map(entry => (entry.count, entry.bolts)) == [(1, 2), (count, 2)]
+  expect listed(drawer).map(entry => (entry.count, entry.bolts)) == [(1, 2), (count, 2)]
   expect stages(drawer) == [:unsigned, :released(1, signature())]
 }
 

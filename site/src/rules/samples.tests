@@ -3,6 +3,7 @@ import time
 import ./drawer { Drawer, Folder }
 import ./geometry { Outline }
 import ./joint { Fitting, Joint, Name, Own, OwnFitting, Pattern, Plate, Spot }
+import ./register { Entry, entries_of, register_of }
 import ./release { Signature }
 import ./shop { typical_shop }
 
@@ -66,6 +67,9 @@ pub fn sign(edit drawer: Drawer, id: Int) {
   (joint, shop) = (copy drawer.folder(id).joint, copy drawer.shop)
   drawer.sign(id, joint, shop, signature())
 }
+
+// The register, as the page works it out.
+pub fn listed(drawer: Drawer) -> List<Entry> { register_of(drawer, entries_of(drawer.uncounted())) }
 
 // Reads marks as the crew would, so "B1–B3, B7" is 1, 2, 3 and 7.
 pub fn numbers_in(marks: Str) -> List<Int> {
