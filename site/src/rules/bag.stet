@@ -67,14 +67,14 @@ spec fn is_bolt_of(item: Item, size: BoltSize, grade: Grade) -> Bool {
 // its spares are the share, or one for each spare bolt of that size if that's more.
 pub spec fn has_its_spares(needed: [Line], spares: [Line], percent: Percent) -> Bool {
   is_tidy(spares) and every item: Item {
-    share = share_of(count_of(needed, item), percent)
+    due = share_of(count_of(needed, item), percent)
     count_of(spares, item) == match item {
-      :bolt(..) => share
+      :bolt(..) => due
       :nut(size, grade) => bolts_of(spares, size, grade)
       :washer(size) => if count_of(needed, item) == 0 {
         0
       } else {
-        max(share, bolts_of(spares, size, :g8_8) + bolts_of(spares, size, :g10_9))
+        max(due, bolts_of(spares, size, :g8_8) + bolts_of(spares, size, :g10_9))
       }
     }
   }
@@ -125,6 +125,12 @@ fn add(edit lines: List<Line>, item: Item, count: Int) {
 
   claim if is_tidy(old lines) and count > 0 { is_tidy(lines) }
   claim bolt_count(lines) == bolt_count(old lines) + if item is :bolt(..) { count } else { 0 }
+  claim every size: BoltSize {
+    every grade: Grade {
+      bolts_of(lines, size, grade)
+        == bolts_of(old lines, size, grade) + if is_bolt_of(item, size, grade) { count } else { 0 }
+    }
+  }
 
   match lines.find_where(line => line.item == item) {
     some(at) => lines[at].count += count
@@ -132,33 +138,86 @@ fn add(edit lines: List<Line>, item: Item, count: Int) {
   }
 }
 
-// Each share is rounded up, so even a single bolt has a spare.
 fn spares_for(needed: [Line], percent: Percent) -> List<Line> {
   proved require is_tidy(needed)
   claim has_its_spares(needed, result, percent)
 
-  var spares = List<Line>()
-  if percent == 0 { return spares }
-  for line in needed {
-    :bolt(size, _, grade) = line.item else continue
-    share = (line.count * percent).ceil_div(100)
-    add(edit spares, line.item, share)
-    add(edit spares, :nut(size, grade), share)
-  }
+  if percent == 0 { return [] }
+  var spares = spare_bolts_and_nuts(needed, percent)
+  spec first = spares
+  for at, line in needed {
+    invariant is_tidy(spares)
+    invariant every size: BoltSize {
+      every grade: Grade {
+        bolts_of(spares, size, grade) == bolts_of(first, size, grade)
+      }
+    }
 
-  for line in needed {
+    invariant every item: Item {
+      count_of(spares, item)
+        == if item is :washer(size) and count_of(needed[..at], item) > 0 {
+          max(
+            share_of(count_of(needed, item), percent),
+            bolts_of(first, size, :g8_8) + bolts_of(first, size, :g10_9),
+          )
+        } else {
+          count_of(first, item)
+        }
+    }
+
+    proof is_the_only_line(needed, at)
     :washer(size) = line.item else continue
-    bolts = spares.sum(it => if it.item is :bolt(its_size, ..) and its_size == size {
-      it.count
-    } else {
-      0
-    })
-
-    add(edit spares, line.item, max((line.count * percent).ceil_div(100), bolts))
+    add(edit spares, line.item, max(share(line, percent), bolts_in_size(spares, size)))
   }
 
   spares.sort_by(line => order_of(line.item))
   spares
+}
+
+fn spare_bolts_and_nuts(needed: [Line], percent: Percent) -> List<Line> {
+  proved require is_tidy(needed) and percent > 0
+  claim are_spare_bolts_and_nuts(result, needed, percent)
+
+  var spares = List<Line>()
+  for at, line in needed {
+    invariant are_spare_bolts_and_nuts(spares, needed[..at], percent)
+
+    proof is_the_only_line(needed, at)
+    :bolt(size, _, grade) = line.item else continue
+    add(edit spares, line.item, share(line, percent))
+    add(edit spares, :nut(size, grade), share(line, percent))
+  }
+
+  spares
+}
+
+spec fn are_spare_bolts_and_nuts(spares: [Line], needed: [Line], percent: Percent) -> Bool {
+  is_tidy(spares) and every item: Item {
+    count_of(spares, item) == match item {
+      :bolt(..) => share_of(count_of(needed, item), percent)
+      :nut(size, grade) => bolts_of(spares, size, grade)
+      :washer(_) => 0
+    }
+  }
+}
+
+proof fn is_the_only_line(lines: [Line], at: Int) {
+  require is_tidy(lines), 0 <= at < lines.size
+  claim count_of(lines[..at], lines[at].item) == 0
+  claim count_of(lines, lines[at].item) == lines[at].count
+}
+
+// It's rounded up, so even a single bolt has a spare.
+fn share(line: Line, percent: Percent) -> Int {
+  claim if line.count > 0 and percent > 0 { result == share_of(line.count, percent) and result > 0 }
+
+  (line.count * percent).ceil_div(100)
+}
+
+fn bolts_in_size(lines: [Line], size: BoltSize) -> Int {
+  claim result == bolts_of(lines, size, :g8_8) + bolts_of(lines, size, :g10_9)
+
+  lines.sum(line => if line.item is :bolt(own, ..) and own == size { line.count } else { 0 })
 }
 
 fn order_of(item: Item) -> (Int, Int, Int, Int) {

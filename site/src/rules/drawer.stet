@@ -37,7 +37,11 @@ pub data JobJoint { joint: WellFormed, releases: Releases, count: Count }
 pub JobJoint is Json
 
 pub fn blank_job(shop: Shop) -> Job {
-  Job { name: "", shop, joints: [JobJoint { joint: blank_joint("J1"), releases: Releases {}, count: 1 }] }
+  Job {
+    name: "",
+    shop,
+    joints: [JobJoint { joint: blank_joint("J1"), releases: Releases {}, count: 1 }],
+  }
 }
 
 pub fn first_drawer() -> Drawer {
@@ -88,7 +92,22 @@ pub fn Drawer.sheet(self, id: Int, joint: Joint) -> Sheet {
 
 // Just what the joints' sheets depend on, which is the same whatever the name and the counts are.
 pub fn Drawer.uncounted(self) -> Drawer {
-  Drawer { ..self, name: "", last_opened: 0, folders: @folders.map(it => Folder { ..it, count: 1 }) }
+  Drawer {
+    ..self,
+    name: "",
+    last_opened: 0,
+    folders: @folders.map(it => Folder { ..it, count: 1 }),
+  }
+}
+
+pub proof fn counts_change_no_sheet(drawer: Drawer, uncounted: Drawer, id: Int, joint: Joint) {
+  require uncounted == drawer.uncounted()
+  claim uncounted.folder(id).releases == drawer.folder(id).releases
+  claim uncounted.sheet(id, joint) == drawer.sheet(id, joint)
+
+  prove uncounted.position_of(id) == drawer.position_of(id)
+
+  same_revisions(uncounted.folders, drawer.folders, drawer.position_of(id) else 0, joint.mark)
 }
 
 // How many joints are released now, and wouldn't be under these tables.
@@ -105,13 +124,34 @@ fn Drawer.is_released(self, id: Int) -> Bool { @sheet(id, @folder(id).joint).sta
 // The latest revision of each joint that has the mark, but for the one at that position.
 fn Drawer.namesakes(self, position: Int, mark: Str) -> List<Int> {
   claim result.is_empty() == @is_only_one(position, mark)
+  claim result == revisions_of(@folders, position, mark)
 
   var revisions = List<Int>()
   for at, other in @folders {
+    invariant revisions == revisions_of(@folders[..at], position, mark)
+
     if at != position and other.has_mark(mark) { revisions.push(other.releases.signatures.size) }
   }
 
   revisions
+}
+
+spec fn revisions_of(folders: [Folder], position: Int, mark: Str) -> [Int] {
+  last = folders.last() else return []
+  at = folders.size - 1
+  is_namesake = at != position and unicode.name_key(last.joint.mark) == unicode.name_key(mark)
+  revisions_of(folders[..at], position, mark)
+    + if is_namesake { [last.releases.signatures.size] } else { [] }
+}
+
+proof fn same_revisions(a: [Folder], b: [Folder], position: Int, mark: Str) {
+  require a.size == b.size
+  require every i in 0..a.size { a[i].joint == b[i].joint and a[i].releases == b[i].releases }
+  claim revisions_of(a, position, mark) == revisions_of(b, position, mark)
+
+  if a.size > 0 {
+    same_revisions(a[..a.size - 1], b[..b.size - 1], position, mark)
+  }
 }
 
 fn Folder.has_mark(self, mark: Str) -> Bool {
@@ -199,7 +239,8 @@ pub fn Drawer.job(self) -> Job {
 pub fn Drawer.replace_job(edit self, job: Job) {
   claim @name == job.name and @shop == job.shop and @folders.size == job.joints.size
   claim every i, it in job.joints {
-    @folders[i] == Folder { id: old @next_id + i, joint: it.joint, releases: it.releases, count: it.count }
+    @folders[i]
+      == Folder { id: old @next_id + i, joint: it.joint, releases: it.releases, count: it.count }
   }
 
   first = @next_id
@@ -208,7 +249,13 @@ pub fn Drawer.replace_job(edit self, job: Job) {
     Folder { id: first + i, joint, releases, count }
   })
 
-  self = Drawer { name: job.name, shop: job.shop, folders, last_opened: first, next_id: first + folders.size }
+  self = Drawer {
+    name: job.name,
+    shop: job.shop,
+    folders,
+    last_opened: first,
+    next_id: first + folders.size,
+  }
 }
 
 // The first of "J1", "J2" and so on that no joint has.

@@ -1,4 +1,3 @@
-import ./drawer { Drawer }
 import ./joint { Fitting, Grade, Joint }
 import ./samples { doubler, drawer_of, listed, sign }
 import ./shop { BoltSize }

@@ -1,7 +1,7 @@
 // The job's register: each joint, how many times it's built, and how far it has got.
 import extra/text_order
 import ./bag { Line, is_tidy }
-import ./drawer { Count, Drawer, Folder }
+import ./drawer { Count, Drawer, Folder, counts_change_no_sheet }
 import ./release { Releases, Signature, Status }
 
 pub type Stage =
@@ -32,6 +32,11 @@ pub spec fn is_entry_for(entry: Entry, folder: Folder, drawer: Drawer) -> Bool {
     and is_stage_of(entry.stage, sheet.status, drawer.folder(folder.id).releases.signatures)
 }
 
+pub spec fn are_entries_of(entries: [Entry], drawer: Drawer) -> Bool {
+  entries.size == drawer.folders.size
+    and every i, folder in drawer.folders { is_entry_for(entries[i], folder, drawer) }
+}
+
 spec fn is_stage_of(stage: Stage, status: Status, signatures: [Signature]) -> Bool {
   was_signed = any signature in signatures { not signature.by.is_blank() }
   match stage {
@@ -45,8 +50,8 @@ spec fn is_stage_of(stage: Stage, status: Status, signatures: [Signature]) -> Bo
 
 // This checks every joint, which is slow if they're large.
 pub fn entries_of(drawer: Drawer) -> List<Entry> {
-  claim result.size == drawer.folders.size
-  claim every i, folder in drawer.folders { is_entry_for(result[i], folder, drawer) }
+  claim are_entries_of(result, drawer)
+  claim every folder in drawer.folders { drawer.sheet(folder.id, folder.joint) returns _ }
 
   drawer.folders.map(folder => entry_for(folder, drawer))
 }
@@ -54,12 +59,34 @@ pub fn entries_of(drawer: Drawer) -> List<Entry> {
 // The entries go by mark, ignoring capitals, with N2 before N10. `checked` is those of the drawer
 // without its counts, so the page needn't check every joint again when a count is changed.
 pub fn register_of(drawer: Drawer, checked: [Entry]) -> List<Entry> {
-  require checked.size == drawer.folders.size
-  claim if checked == entries_of(drawer.uncounted()) { is_permutation(result, entries_of(drawer)) }
+  claim is_permutation(result, recounted(drawer, checked))
 
-  List
-    .filled_by(checked.size, i => Entry { ..checked[i], count: drawer.folders[i].count })
-    .sorted_by(entry => text_order.sort_key(entry.mark))
+  recounted(drawer, checked).sorted_by(entry => text_order.sort_key(entry.mark))
+}
+
+pub fn recounted(drawer: Drawer, checked: [Entry]) -> List<Entry> {
+  List.filled_by(drawer.folders.size, i => Entry { ..checked[i], count: drawer.folders[i].count })
+}
+
+// Putting the counts back gives just what checking every joint afresh would.
+pub proof fn nothing_is_stale(
+  drawer: Drawer,
+  uncounted: Drawer,
+  checked: [Entry],
+  entries: [Entry],
+) {
+  require uncounted == drawer.uncounted(),
+    are_entries_of(checked, uncounted),
+    entries == recounted(drawer, checked)
+  require every folder in drawer.folders { drawer.sheet(folder.id, folder.joint) returns _ }
+  require every folder in uncounted.folders { uncounted.sheet(folder.id, folder.joint) returns _ }
+  claim are_entries_of(entries, drawer)
+
+  prove every i, folder in drawer.folders { is_entry_for(entries[i], folder, drawer) } by {
+    prove uncounted.folders[i].id == folder.id and uncounted.folders[i].joint == folder.joint
+    prove is_entry_for(checked[i], uncounted.folders[i], uncounted)
+    counts_change_no_sheet(drawer, uncounted, folder.id, folder.joint)
+  }
 }
 
 fn entry_for(folder: Folder, drawer: Drawer) -> Entry {

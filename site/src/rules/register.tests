@@ -1,6 +1,5 @@
 import json
 import ./drawer { read_drawer }
-import ./joint { Joint }
 import ./samples { drawer_of, listed, sign, signature }
 
 fn stages(drawer: Drawer) -> List<Stage> { listed(drawer).map(entry => entry.stage) }

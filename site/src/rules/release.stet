@@ -4,7 +4,7 @@
 import json { Json }
 import time
 import ./bag { Bag, bolt_count, has_its_spares, is_tidy, matches, pack }
-import ./bolts { find_bolts }
+import ./bolts { Bolt, find_bolts }
 import ./entered { is_true_to }
 import ./joint { Joint, Name }
 import ./promises { can_be_assembled, has_best_length, has_true_grip, is_one_piece }
@@ -25,15 +25,13 @@ pub type Status = held | ready | released
 
 pub data Sheet { review: Review, bag: Bag, status: Status }
 
-// Today's tables give the joint the bolts that it was signed with, each with the same length and
-// washers. The tolerance, the share of spares and its sizes' clearances are as they were too.
-spec fn is_as_signed(joint: Joint, shop: Shop, signed: Checked) -> Bool {
-  signed.joint == joint
-    and review(joint, shop).bolts == review(signed.joint, signed.shop).bolts
-    and shop.tolerance == signed.shop.tolerance
-    and shop.spare_percent == signed.shop.spare_percent
-    and every bolt in review(joint, shop).bolts {
-      shop.table_for(bolt.size).clearance == signed.shop.table_for(bolt.size).clearance
+// The tolerance, the share of spares and the hole clearance of each of the bolts' sizes are as they
+// were.
+spec fn has_same_figures(then: Shop, today: Shop, bolts: [Bolt]) -> Bool {
+  then.tolerance == today.tolerance
+    and then.spare_percent == today.spare_percent
+    and every bolt in bolts {
+      then.table_for(bolt.size).clearance == today.table_for(bolt.size).clearance
     }
 }
 
@@ -52,21 +50,23 @@ pub fn sheet_for(joint: Joint, shop: Shop, releases: Releases, namesakes: [Int])
   claim if result.status != :held { is_one_piece(joint, result.review.bolts) }
   claim if joint.mark.is_blank() or not namesakes.is_empty() { result.status == :held }
   claim (result.status == :held) == not result.review.is_clear()
+
   claim (result.status == :released)
     == (result.review.is_clear()
       and releases.signatures.last() is some(last)
       and not last.by.is_blank()
       and releases.latest is some(signed)
-      and is_as_signed(joint, shop, signed))
+      and signed.joint == joint
+      and result.review.bolts == find_bolts(result.review.layers, joint.fitting, signed.shop)
+      and has_same_figures(signed.shop, shop, result.review.bolts))
 
-  // A revision never has two different bag lists.
-  claim if result.status == :released {
-    releases.latest is some(signed)
-      and result.bag == pack(
-        review(signed.joint, signed.shop).bolts,
-        signed.joint.grade,
-        signed.shop.spare_percent,
-      )
+  // A stamped joint has the very bolts, washers and bag list that were on the papers that were
+  // signed.
+  claim if result.status == :released
+      and releases.latest is some(signed)
+      and review(signed.joint, signed.shop) returns then {
+    result.review.bolts == then.bolts
+      and result.bag == pack(then.bolts, signed.joint.grade, signed.shop.spare_percent)
   }
 
   claim matches(result.bag.needed, result.review.bolts, joint.grade)
@@ -98,9 +98,15 @@ pub fn sheet_for(joint: Joint, shop: Shop, releases: Releases, namesakes: [Int])
 
 // `checked` is the joint's review under today's tables.
 fn gives_the_same(then: Shop, today: Shop, joint: Joint, checked: Review) -> Bool {
+  claim result
+    == (has_same_figures(then, today, checked.bolts)
+      and find_bolts(checked.layers, joint.fitting, then) == checked.bolts)
+
   then.tolerance == today.tolerance
     and then.spare_percent == today.spare_percent
-    and checked.bolts.all(bolt => then.hole_diameter(bolt.size) == today.hole_diameter(bolt.size))
+    and checked.bolts.all(
+      bolt => then.table_for(bolt.size).clearance == today.table_for(bolt.size).clearance
+    )
     and find_bolts(checked.layers, joint.fitting, then) == checked.bolts
 }
 

@@ -44,6 +44,8 @@ pub fn Review.is_faulty(self, bolt: Bolt) -> Bool { @findings.any(it => it.bolt 
 
 pub fn review(joint: Joint, shop: Shop) -> Review {
   claim entered.is_true_to(result, joint)
+  claim result.layers == lay_out(joint.plates)
+  claim result.bolts == find_bolts(result.layers, joint.fitting, shop)
   claim every bolt in result.bolts {
     promises.has_true_grip(bolt, joint) and promises.has_best_length(bolt, shop)
   }
