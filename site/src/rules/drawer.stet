@@ -128,8 +128,6 @@ fn Drawer.namesakes(self, position: Int, mark: Str) -> List<Int> {
 
   var revisions = List<Int>()
   for at, other in @folders {
-    invariant revisions == revisions_of(@folders[..at], position, mark)
-
     if at != position and other.has_mark(mark) { revisions.push(other.releases.signatures.size) }
   }
 

@@ -83,7 +83,6 @@ pub proof fn nothing_is_stale(
   claim are_entries_of(entries, drawer)
 
   prove every i, folder in drawer.folders { is_entry_for(entries[i], folder, drawer) } by {
-    prove uncounted.folders[i].id == folder.id and uncounted.folders[i].joint == folder.joint
     prove is_entry_for(checked[i], uncounted.folders[i], uncounted)
     counts_change_no_sheet(drawer, uncounted, folder.id, folder.joint)
   }
