@@ -4,9 +4,9 @@ import ../desk
 import ../files
 import ../rules/order { order_for }
 import ../rules/register { entries_of, register_of }
-import ./papers { BoltOrder, NoOrder, Register }
 import ./changeover
 import ./job_rows { why_no_order }
+import ./papers { BoltOrder, NoOrder, Register }
 
 pub view JobScreen() {
   // The joints are only checked while this screen is showing, and not again for a count or the
@@ -15,6 +15,11 @@ pub view JobScreen() {
   live checked = entries_of(@uncounted)
   live entries = register_of(desk.drawer, @checked)
   live order = order_for(@entries, desk.shop.spare_percent)
+
+  // A count that was entered by this very click may not have been drawn yet.
+  fn save_order() {
+    if @order is some(order) { files.save_order(order) }
+  }
 
   <div class="job with-papers">
     <aside aria-label="Job">
@@ -30,7 +35,7 @@ pub view JobScreen() {
         <button class="primary" on.click={Window.print()}>
           <Icon name={icons.printer}/>"Print register and order"
         </button>
-        <button on.click={files.save_order(order)}>
+        <button on.click={save_order()}>
           <Icon name={icons.download}/>"Order as CSV"
         </button>
       } else {

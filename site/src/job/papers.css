@@ -34,6 +34,6 @@ li { margin: 0 }
   input { display: none }
   .printed { display: inline }
   #order { break-before: page }
-  h3 { break-after: avoid }
-  li, footer, .paper :global(tr) { break-inside: avoid }
+  .paper :global(h3) { break-after: avoid }
+  li, footer, .paper :global(:is(tr, [aria-label="Spares"])) { break-inside: avoid }
 }

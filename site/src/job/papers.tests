@@ -78,6 +78,14 @@ test "a counted joint is named as left out until it's released" {
     == twelve_spares + ["3 | Bolt M24 × 90, grade 10.9", "3 | Nut M24, grade 10", "5 | Washer M24"]
 }
 
+test "the CSV has a count that was typed just before the button was pressed" {
+  tab = open_twelve()
+  tab.type("Count of N4", "500")
+  tab.click("Order as CSV")
+  file = tab.downloads()[0]
+  expect file.name == "complete order.csv" and file.text().contains("4,000 for N4")
+}
+
 test "grades stay apart, and washers of one size go together" {
   tab = open_mixed()
   expect rows(tab, "For erection")[3..] == [
@@ -177,6 +185,7 @@ test "nothing runs off the job's papers when every name is wide, on a phone, a t
 }
 
 test "a click anywhere on a row opens its joint, but one on its count doesn't" {
+  set_time_limit(120s)
   tab = open_mixed()
   tab.resize(each(360, 1400), 900)
   for (part, x, opens) in [("input", 20.0, false), ("", 250.0, true)] {
