@@ -1,6 +1,6 @@
 # Bolted Joint Release Sheet
 
-A steel detailer's form that checks whether a truss joint can be put together: its holes line up, its bolts are the right length, and a wrench can reach them. It makes a release sheet and a bag list for the erection crew. It checks fit alone, and says nothing about strength.
+A steel detailer's form that checks whether a truss joint can be put together: its holes line up, its bolts are the right length, and a wrench can reach them. It makes a release sheet and a bag list for the erection crew, and a register and a bolt order for the whole job. It checks fit alone, and says nothing about strength.
 
 It's a web page with no server, written in Stet. Stet's pages are experimental, and this one has only been tried in Chromium.
 
@@ -26,25 +26,29 @@ These are **proved**, for every joint and every set of tables. Most are claimed 
 - **A bolt's length accounts for just what it passes through.** Its grip is the sum of the plates that lie over it, and no others. Its direction is the one that was entered for it, or else the joint's, and so are its washers. Setting either back to the joint's makes it follow again, and leaves the other as it was. A joint is held if one bolt's holes have two different sets, or a set that's marked as in doubt. It's also held unless each bolt is a stock length that shows enough thread past its nut with all of its washers on, without the nut running out of thread. The length that's chosen uses the fewest packing washers, within the shop's limit, and is the shortest that fits with those.
 - **A missing or misaligned hole blocks release.** A plate's holes are just the drilled spots of its patterns. A joint is held unless every plate over a bolt has a hole of that bolt's size within the shop's tolerance, and every hole has a bolt. However lax the tables are, the shank has to fit through each hole, and the hole has to be inside its plate.
 - **A released joint is one piece.** It's held unless bolts join every plate to the base plate, directly or through other plates.
-- **The bag list matches the bolts.** Each item has one line, with just the number that go into the holes. Unless the joint is held, it has exactly as many bolts as the joint does. The spares are a list of their own, with the shop's share of each item rounded up.
+- **The bag list matches the bolts.** Each item has one line, with just the number that go into the holes. Unless the joint is held, it has exactly as many bolts as the joint does. The spares are a list of their own. It has the shop's share of each line of bolts, rounded up, and a nut for each of those. Where a size needs washers, it has their share, or one for each spare bolt of that size if that's more.
 - **The crew's rows give those figures.** Each bolt is in just one row of the schedule, which has its length, grip, washers and direction, and each row counts just its own bolts. The bag list's rows and the CSV's records give each line's own count, and the CSV is only made for a released joint. These are claimed in site/src/sheet.
 - **The issues are the review's.** There are none just when nothing was found, and each names the bolts that have its fault, once each. This is claimed in rules/issues.stet.
 - **The shop's tables are met.** A joint is also held unless each bolt has its end and edge distances and its spacing, and clamps two or more plates with no gap. The wrench, the spanner, the shank and the bolt's way in have to be clear of every leg, every obstruction and every plate but the bolt's own, at the levels that the stack gives them. However lax the tables are, each bolt's washers have to be clear of those too, and of the other bolts' washers. No two parts may run through each other, unless both are obstructions.
 - **A mark names one joint.** No joint is released, or can be signed, while another in the page has its mark. Once the others are renamed or deleted, a joint is as it was, stamp and all. A mark that the page makes up isn't one that's in use, and a file that's just the same as a joint here, releases too, adds nothing. These are claimed in rules/drawer.stet.
-- **A release is for what was checked.** A joint counts as released just while it has a mark and no issues, has a name on its last signature, and is the same, with its tables, as when it was last signed. Signing records the signature, the joint and the tables, and changes no other joint's releases. The count of stamps that other tables would cost is just the joints that are released now and wouldn't be then.
+- **A release is for what was checked.** A joint counts as released just while it has a mark and no issues, has a name on its last signature, and is the same as when it was last signed, and today's tables give it the same bolts, tolerance, share of spares and hole clearances for its sizes as the signed ones did. So a stamped joint passes today's tables, with the very bolts, washers and bag list that were signed. Signing records the signature, the joint and the tables, and changes no other joint's releases. The count of stamps that other tables would cost is just the joints that are released now and wouldn't be then.
+- **The order is the released joints' needs times their counts.** Each item has one line, with just the number that go into the holes of the joints whose own sheets are stamped, times their counts. Every other joint with a count above 0 is listed as left out, and the order is then not complete. There's no order just when no released joint has a count. Its spares follow the bag list's rule, on the totals, and each mark's share of a line is its own need times its count. These are claimed in rules/order.stet, which follows the steps from the saved job to the order.
+- **The register says what each joint's own sheet does.** It has one entry for each joint, with its count, bolts, status and last signature. No joint's sheet depends on a count or on the job's name. These are claimed in rules/register.stet. The order's rows and its CSV's records give each line's own count, and the CSV has a record for each joint that's left out, as site/src/job claims.
+- **A job is only replaced after a yes,** and then has just the name, tables, joints, releases and counts that it was given.
 
 The proofs say nothing of a call that panics, and they stop short of these, which are **only tested**:
 
 - The plane geometry, which the proofs take as given: where a spot of a pattern falls, whether a plate lies over a point or overlaps another, and the distances. It's compared with a plain model, on generated outlines and patterns.
+- That a change to the tables which leaves each bolt's length and washers alone leaves the rest of the bolt alone too, and so keeps the stamp. It's compared with the plain model, under varied tables.
 - That a sound joint isn't held, which fault is blamed, and which hole sets a bolt's axis. So are the plates that an issue names as loose or unbolted, and two holes drilled in one place. Whole reviews are compared with a plain model, on made-up joints with members at any angle on both sides, every bolt size, legs, obstructions, slips and varied tables. About one in a hundred is left out, since a measure in it falls too near half a tenth to call.
 - That marks which differ only in capitals, or in spaces at their ends, are the same. The proofs take Stet's `unicode.name_key` as saying so. The revisions that the issue gives are only tested too.
-- The rows' wording, such as "B1–B3", "M20 × 65" and the nuts' grades, and the writing of the CSV's records as text. Tests read them back.
+- The rows' wording, such as "B1–B3", "M20 × 65", "36 for N4", the nuts' grades, the statuses and the order's heading, and the writing of the CSVs' records as text. Tests read them back. So is the register's order by mark.
 - That what's entered for one bolt is stored at that bolt's holes, and is tracked to the right bolt, or marked as in doubt, as they move. That's tried on generated runs of moves, turns and drilling. *Drill to match* and the other edits are only tested too.
-- All that the page shows and does: the drawings, putting the rows on the papers, the form, saving, undo and files.
+- All that the page shows and does: the drawings, putting the rows on the papers, the form, saving, undo and files. That includes the Job screen's taking the same steps to the order as its proof does.
 
 Two things are **checked as it runs**. Each edit and each file has to leave a joint with a base plate, distinct parts and no more than the largest size. A remedy is only offered once a full review shows that it clears its issue, and gives neither the joint nor any bolt a fault that it didn't have.
 
-The papers' width and the size of the bolts' numbers are tested on the screen. Printing itself was looked at by hand, and has no test. The bolts' own dimensions and the starting tables haven't been checked against a standard.
+The papers' width and the size of the bolts' numbers are tested on the screen. The job's papers are also tested with the print styles on, with 100 joints. Splitting any paper into pages was looked at by hand, and has no test. The bolts' own dimensions and the starting tables haven't been checked against a standard.
 
 ## Other rules, and limits
 
@@ -75,13 +79,16 @@ The papers' width and the size of the bolts' numbers are tested on the screen. P
 - A joint is *Held* if it has an issue, whatever was signed. One that's clear and has no stamp is *Unsigned* if nobody has put a name to it, and otherwise *Changed since* its last revision. Its own papers are stamped "Unsigned" in both cases.
 - The register goes by mark, ignoring capitals and accents, with N2 before N10.
 - The order covers the released joints whose counts are above 0. Any other joint with a count above 0 is left out, which makes it a part order. A joint with a count of 0 is only in the register. With no joint covered there's no order, and nothing to print or save.
-- Opening a job's file replaces the job and the tables. *New job* leaves one blank joint and no name, and keeps the tables. Both ask first, and ask again if another tab changes the number of joints meanwhile. Neither can be undone. A file with any damage in it is refused whole.
+- Opening a job's file replaces the job and the tables. *New job* leaves one blank joint and no name, and keeps the tables. Both ask first, and ask again if another tab changes the number of joints meanwhile. Neither can be undone. A job's file is refused whole if any part of it can't be read, and its joints are checked afresh.
+- The order's CSV has no row for the heading, so that's in the file's name, as in "part order Depot roof.csv". A joint with no mark is named "No mark".
+- Every joint is checked when the Job screen opens, but not again for a count. With 100 joints like the example, that takes about 0.2 s, and a count or an edit to a joint about 0.05 s. With 100 joints of 400 bolts each, opening takes about 7 s.
+- A page from before there were jobs can't open a job's file, and drops the name and the counts if it saves in the same browser.
 
 ## The code
 
-site/src/rules/ has the rules, with no vars or views. tracking.stet runs after each edit, and keeps each bolt's own washers and direction with it. Among the tests there, plane.tests and model.tests are the plain models, and workshop.tests makes up the joints. desk.stet has the page's state, and drawings/, form/, panels/, tables/ and sheet/ have its views.
+site/src/rules/ has the rules, with no vars or views. tracking.stet runs after each edit, and keeps each bolt's own washers and direction with it. Among the tests there, plane.tests and model.tests are the plain models, and workshop.tests makes up the joints. desk.stet has the page's state, and drawings/, form/, panels/, tables/, sheet/ and job/ have its views.
 
 It uses Stet's look, icons, data_table, sortable and its dragging, zoomable, undo, uploads, tabs, menus, dialog, toasts, tooltips and shortcuts. Two parts that might have fitted were left:
 
 - extra/panes keeps its panes side by side and scrolls when they don't fit, where the workbench has to become one column on a phone.
-- extra/data_table's grid checks an edit by its row's type. In the shop's tables each row has a different range, so their cells are the form's own fields in a plain data table.
+- extra/data_table's grid checks an edit by its row's type. In the shop's tables each row has a different range, so their cells are the form's own fields in a plain data table. The register's counts are too, since the grid only draws the rows that are in view, and a paper needs them all.
