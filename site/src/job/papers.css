@@ -36,4 +36,7 @@ li { margin: 0 }
   #order { break-before: page }
   .paper :global(h3) { break-after: avoid }
   li, footer, .paper :global(:is(tr, [aria-label="Spares"])) { break-inside: avoid }
+
+  /* A long first row would otherwise go to the next page, and leave its heading behind. */
+  #order :global(tbody tr:first-child) { break-inside: auto }
 }
