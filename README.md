@@ -33,8 +33,8 @@ These are **proved**, for every joint and every set of tables. Most are claimed 
 - **A mark names one joint.** No joint is released, or can be signed, while another in the page has its mark. Once the others are renamed or deleted, a joint is as it was, stamp and all. A mark that the page makes up isn't one that's in use, and a file that's just the same as a joint here, releases too, adds nothing. These are claimed in rules/drawer.stet.
 - **A release is for what was checked.** A joint counts as released just while it has a mark and no issues, has a name on its last signature, and is the same as when it was last signed, and today's tables give it the same bolts, tolerance, share of spares and hole clearances for its sizes as the signed ones did. So a stamped joint passes today's tables, with the very bolts, washers and bag list that were signed. Signing records the signature, the joint and the tables, and changes no other joint's releases. The count of stamps that other tables would cost is just the joints that are released now and wouldn't be then.
 - **The order is the released joints' needs times their counts.** Each item has one line, with just the number that go into the holes of the joints whose own sheets are stamped, times their counts. Every other joint with a count above 0 is listed as left out, and the order is then not complete. There's no order just when no released joint has a count. Its spares follow the bag list's rule, on the totals, and each mark's share of a line is its own need times its count. These are claimed in rules/order.stet, which follows the steps from the saved job to the order.
-- **The register says what each joint's own sheet does.** It has one entry for each joint, with its count, bolts, status and last signature. No joint's sheet depends on a count or on the job's name. These are claimed in rules/register.stet. The order's rows and its CSV's records give each line's own count, and the CSV has a record for each joint that's left out, as site/src/job claims.
-- **A job is only replaced after a yes,** and then has just the name, tables, joints, releases and counts that it was given.
+- **The register says what each joint's own sheet does.** It has one entry for each joint, with its count, bolts and status, and its revision and signature if it's released. No joint's sheet depends on a count or on the job's name. These are claimed in rules/register.stet and rules/drawer.stet. The order's rows and its CSV's records give each line's own count, and the CSV has a record for each joint that's left out, as site/src/job claims.
+- **Opening a job and *New job* wait for a yes.** The job is then just the name, tables, joints, releases and counts that it was given. Writing those to a file and reading them back is only tested.
 
 The proofs say nothing of a call that panics, and they stop short of these, which are **only tested**:
 
