@@ -2,12 +2,12 @@
 // to pass through every plate that lies over that point, drilled or not.
 import ./entered { has_entered_fitting, has_true_plies, is_ply_of }
 import ./geometry { Point, distance }
-import ./joint { Fitting, Own, base_id }
-import ./length { Choice, choose }
+import ./joint { Fitting, Joint, Own, base_id }
+import ./length { Choice, choose, lengthen, most_length }
 import ./promises { are_numbered, has_best_length }
 import ./shop { BoltSize, Shop }
 import ./stack { Hole, Layer }
-import ./units { Mm, figure }
+import ./units { Mm, Span, figure }
 
 // A plate that a bolt has to pass through, and the hole that it has for that, if it has one.
 pub data Ply { plate: Int, thickness: Mm, low: Mm, hole: Hole? }
@@ -22,7 +22,7 @@ pub data Bolt {
   plies: List<Ply>,
   grip: Mm,
   fitting: Fitting,
-  // This is none if nothing in stock fits.
+  // This is none if nothing in stock fits. It may be too long if it's the one length for its size.
   choice: Choice?,
 }
 
@@ -46,6 +46,10 @@ pub fn Bolt.packing(self) -> Int { @choice?.packing else 0 }
 
 pub fn Bolt.washers(self) -> Int { @fitting.head_washers + @fitting.nut_washers + @packing() }
 
+pub fn Bolt.is_too_long(self, shop: Shop) -> Bool {
+  @choice is some(choice) and choice.length > most_length(shop.table_for(@size), @grip, @washers())
+}
+
 // The levels of the faces that the bolt clamps.
 pub fn Bolt.near_face(self) -> Mm { @plies.first()?.high() else 0 }
 
@@ -60,7 +64,12 @@ pub spec fn is_made_up(bolt: Bolt, layers: [Layer], shop: Shop) -> Bool {
     and bolt.choice == choose(shop.table_for(bolt.size), bolt.grip, washers, shop.most_packing)
 }
 
-pub fn find_bolts(layers: [Layer], usual: Fitting, shop: Shop) -> List<Bolt> {
+pub fn find_bolts(layers: [Layer], joint: Joint, shop: Shop) -> List<Bolt> {
+  bolts = at_own_lengths(layers, joint.fitting, shop)
+  if joint.has_one_length { at_one_length(bolts, shop) } else { bolts }
+}
+
+fn at_own_lengths(layers: [Layer], usual: Fitting, shop: Shop) -> List<Bolt> {
   claim every bolt in result { is_made_up(bolt, layers, shop) }
   claim every bolt in result {
     has_true_plies(bolt, layers)
@@ -76,6 +85,28 @@ pub fn find_bolts(layers: [Layer], usual: Fitting, shop: Shop) -> List<Bolt> {
   }
 
   bolts
+}
+
+fn at_one_length(bolts: [Bolt], shop: Shop) -> List<Bolt> {
+  longest = longest_lengths(bolts)
+  bolts.map(bolt => {
+    // Nothing in stock fits a bolt that has no length, and so the others' wouldn't.
+    own = bolt.choice else return copy bolt
+    length = longest.get(bolt.size) else panic("this bolt has a length")
+    washers = bolt.fitting.head_washers + bolt.fitting.nut_washers
+    choice = lengthen(own, length, shop.table_for(bolt.size), bolt.grip, washers, shop.most_packing)
+    Bolt { ..bolt, choice }
+  })
+}
+
+fn longest_lengths(bolts: [Bolt]) -> Map<BoltSize, Span> {
+  var longest = Map<BoltSize, Span>()
+  for bolt in bolts {
+    length = bolt.choice?.length else continue
+    longest[bolt.size] = max(length, longest.get(bolt.size) else length)
+  }
+
+  longest
 }
 
 // Where a bolt is and what it goes through, which don't depend on the shop's tables.

@@ -4,9 +4,7 @@ import ./samples { doubler, fitted, lap_joint }
 import ./shop { typical_shop }
 import ./stack { lay_out }
 
-fn bolts_of(joint: Joint) -> List<Bolt> {
-  find_bolts(lay_out(joint.plates), joint.fitting, typical_shop())
-}
+fn bolts_of(joint: Joint) -> List<Bolt> { find_bolts(lay_out(joint.plates), joint, typical_shop()) }
 
 test "each bolt grips only the plates that lie over it" {
   var joint = lap_joint()

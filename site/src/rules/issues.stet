@@ -79,6 +79,7 @@ pub fn headline(fault: Fault) -> Str {
     :single_ply => "Nothing to bolt to"
     :fittings_differ | :fitting_in_doubt => "Two sets of washers"
     :no_length(..) => "No stock length"
+    :too_long(..) => "Bolt too long"
     :stray_hole(..) => "Stray hole"
     :unbolted(_) => "Plate isn't bolted"
     :loose(_) => "Joint is in pieces"
@@ -100,6 +101,7 @@ pub fn explain(fault: Fault, joint: Joint) -> Text {
     :fitting_in_doubt => "The holes have moved, so these washers and this direction may have been meant for another bolt. Keep those that the bolt shows, or enter others."
     :no_length(size, needed) =>
       "No {size.label} in stock fits. It needs to be {figure(needed)} mm long, or a little over."
+    :too_long(size, length) => "The nut would run out of thread on an {size.label} × {figure(length)}, and no packing that the shop allows makes it fit. Untick “One length for each size”, or add washers here."
     :stray_hole(plate, true) => "A hole in {joint.name_of(plate)} runs into another hole."
     :stray_hole(plate, false) => "A hole in {joint.name_of(plate)} is off the edge of the plate."
     :unbolted(plate) => "No bolt passes through {joint.name_of(plate)}."

@@ -177,6 +177,8 @@ pub data Joint {
   grade: Grade = :g8_8,
   // Each bolt follows this in whatever it hasn't been given itself.
   fitting: Fitting = Fitting {},
+  // If so, the bolts of each size all take the longest length that any of them would have had.
+  has_one_length: Bool = false,
   // These are in order from the near side to the far side.
   plates: List<Plate>,
   obstructions: List<Obstruction> = [],

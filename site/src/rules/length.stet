@@ -10,6 +10,11 @@ pub fn needed_length(entries: SizeTable, grip: Mm, washers: Int) -> Mm {
   grip + entries.washer * washers + entries.nut + entries.stick_out
 }
 
+// Past this length, the nut would run out of thread before it was tight.
+pub fn most_length(entries: SizeTable, grip: Mm, washers: Int) -> Mm {
+  grip + entries.washer * washers + entries.thread
+}
+
 // A bolt fits if enough of it shows past the nut, and the nut tightens before its thread ends.
 pub spec fn fits(entries: SizeTable, grip: Mm, washers: Int, length: Mm) -> Bool {
   past_the_washers = length.units - grip.units - entries.washer.units * washers
@@ -42,6 +47,20 @@ pub fn choose(entries: SizeTable, grip: Mm, washers: Int, most_packing: WasherCo
   none
 }
 
+// Gives a bolt a longer length than it was chosen, with as few packing washers as will do. If none
+// will, it keeps those that it had, and so it's too long.
+pub fn lengthen(
+  choice: Choice,
+  length: Span,
+  entries: SizeTable,
+  grip: Mm,
+  washers: Int,
+  most_packing: WasherCount,
+) -> Choice {
+  choose(SizeTable { ..entries, stock: [length] }, grip, washers, most_packing)
+    else Choice { ..choice, length }
+}
+
 fn shortest_fit(entries: SizeTable, grip: Mm, washers: Int) -> Span? {
   claim if result is some(length) {
     entries.stock.has(length) and fits(entries, grip, washers, length)
@@ -52,6 +71,6 @@ fn shortest_fit(entries: SizeTable, grip: Mm, washers: Int) -> Span? {
   }
 
   shortest = needed_length(entries, grip, washers)
-  longest = grip + entries.washer * washers + entries.thread
+  longest = most_length(entries, grip, washers)
   entries.stock.filter(length => shortest <= length <= longest).min()
 }

@@ -49,6 +49,7 @@ fn words_for(finding: Finding) -> Text {
     :fittings_differ => "fittings"
     :fitting_in_doubt => "doubt"
     :no_length(..) => "length"
+    :too_long(..) => "overlong"
     :stray_hole(plate, _) => "stray {plate}"
     :unbolted(plate) => "unbolted {plate}"
     :loose(plates) => "loose {plates.map(id => "{id}").join(" ")}"
@@ -211,8 +212,7 @@ fn Model.verdict(self) -> Verdict {
     }
   }
 
-  var bolts = List<Fastener>(), faults = List<Text>(), filled = Set<Int>()
-  for i, axis in axes {
+  stacks = axes.map(axis => {
     passed =
       List.filled_by(@joint.plates.size, plate => plate).filter(plate => @covers(plate, axis.at))
     own = passed.filter_map(plate => {
@@ -221,13 +221,20 @@ fn Model.verdict(self) -> Verdict {
         .min_by(it => @apart(it.at, axis.at))
     })
 
+    (passed, own, @fastener(axis.size, passed, own))
+  })
+
+  var bolts = List<Fastener>(), faults = List<Text>(), filled = Set<Int>()
+  for i, axis in axes {
+    (passed, own, unticked) = stacks[i]
     for hole in own { filled.add(hole.id) }
-    bolt = @fastener(axis.size, passed, own)
+    bolt = if @joint.has_one_length { @ticked(unticked, stacks.map(it => it.2)) } else { unticked }
     found = @stack_faults(axis, passed, own)
       + @room_faults(axis, bolt, passed, blocks)
       + @spacing_faults(axis, axes)
     for fault in found { faults.push("B{i + 1} {fault}") }
     if bolt.length == 0 { faults.push("B{i + 1} length") }
+    if bolt.length > 0 and not @is_tight(bolt) { faults.push("B{i + 1} overlong") }
     bolts.push(bolt)
   }
 
@@ -292,6 +299,31 @@ fn Model.fastener(self, size: BoltSize, passed: [Int], own: [Drilled]) -> Fasten
     length,
     packing,
   }
+}
+
+// The bolt takes the longest length of its size, and then the first packing that lets it be done
+// up.
+fn Model.ticked(self, bolt: Fastener, unticked: [Fastener]) -> Fastener {
+  if bolt.length == 0 { return bolt }
+  var longer = copy bolt
+  for other in unticked {
+    if other.size == bolt.size and other.length > longer.length { longer.length = other.length }
+  }
+
+  for packing in 0..=@shop.most_packing {
+    if @is_tight(Fastener { ..longer, packing }) { return Fastener { ..longer, packing } }
+  }
+
+  longer
+}
+
+fn Model.is_tight(self, bolt: Fastener) -> Bool {
+  entries = @entries(bolt.size)
+  washers = bolt.fitting.head_washers + bolt.fitting.nut_washers + bolt.packing
+  under_nut = bolt.grip + washers * entries.washer.units
+  thread_starts = bolt.length - entries.thread.units
+  thread_starts <= under_nut
+    and under_nut + entries.nut.units + entries.stick_out.units <= bolt.length
 }
 
 fn Model.stack_faults(self, axis: Drilled, passed: [Int], own: [Drilled]) -> List<Text> {

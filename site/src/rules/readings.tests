@@ -8,7 +8,7 @@ import ./stack { lay_out, solids_of }
 // The figures and limits of one kind for the first bolt, which is at x = 100.
 fn read(joint: Joint, check: Check) -> List<(Mm, Mm)> {
   layers = lay_out(joint.plates)
-  bolts = find_bolts(layers, joint.fitting, typical_shop())
+  bolts = find_bolts(layers, joint, typical_shop())
   readings = readings_of(bolts[0], bolts, solids_of(joint, layers), typical_shop())
   readings.filter(it => it.check == check).map(it => (it.measured, it.limit))
 }

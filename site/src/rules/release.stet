@@ -57,7 +57,7 @@ pub fn sheet_for(joint: Joint, shop: Shop, releases: Releases, namesakes: [Int])
       and not last.by.is_blank()
       and releases.latest is some(signed)
       and signed.joint == joint
-      and result.review.bolts == find_bolts(result.review.layers, joint.fitting, signed.shop)
+      and result.review.bolts == find_bolts(result.review.layers, joint, signed.shop)
       and has_same_figures(signed.shop, shop, result.review.bolts))
 
   // A stamped joint has the very bolts, washers and bag list that were on the papers that were
@@ -100,14 +100,14 @@ pub fn sheet_for(joint: Joint, shop: Shop, releases: Releases, namesakes: [Int])
 fn gives_the_same(then: Shop, today: Shop, joint: Joint, checked: Review) -> Bool {
   claim result
     == (has_same_figures(then, today, checked.bolts)
-      and find_bolts(checked.layers, joint.fitting, then) == checked.bolts)
+      and find_bolts(checked.layers, joint, then) == checked.bolts)
 
   then.tolerance == today.tolerance
     and then.spare_percent == today.spare_percent
     and checked.bolts.all(
       bolt => then.table_for(bolt.size).clearance == today.table_for(bolt.size).clearance
     )
-    and find_bolts(checked.layers, joint.fitting, then) == checked.bolts
+    and find_bolts(checked.layers, joint, then) == checked.bolts
 }
 
 // Returns false, and changes nothing, if the joint is held or is already released as it stands, or

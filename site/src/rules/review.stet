@@ -19,6 +19,7 @@ pub type Fault =
   | fittings_differ
   | fitting_in_doubt
   | no_length(size: BoltSize, needed: Mm)
+  | too_long(size: BoltSize, length: Mm)
   | stray_hole(plate: Int, is_on_plate: Bool)
   | unbolted(plate: Int)
   | loose(plates: List<Int>)
@@ -45,7 +46,7 @@ pub fn Review.is_faulty(self, bolt: Bolt) -> Bool { @findings.any(it => it.bolt 
 pub fn review(joint: Joint, shop: Shop) -> Review {
   claim entered.is_true_to(result, joint)
   claim result.layers == lay_out(joint.plates)
-  claim result.bolts == find_bolts(result.layers, joint.fitting, shop)
+  claim result.bolts == find_bolts(result.layers, joint, shop)
   claim every bolt in result.bolts {
     promises.has_true_grip(bolt, joint) and promises.has_best_length(bolt, shop)
   }
@@ -59,7 +60,7 @@ pub fn review(joint: Joint, shop: Shop) -> Review {
 
   layers = lay_out(joint.plates)
   solids = solids_of(joint, layers)
-  bolts = find_bolts(layers, joint.fitting, shop)
+  bolts = find_bolts(layers, joint, shop)
   var findings = bolt_findings(bolts, solids, shop)
     + joint_faults(layers, bolts, solids).map(fault => Finding { fault })
   if joint.mark.is_blank() { findings.push(Finding { fault: :no_mark }) }
@@ -103,6 +104,7 @@ fn faults_of(bolt: Bolt, bolts: [Bolt], solids: [Solid], shop: Shop) -> List<Fau
   }
 
   if bolt.choice is none { faults.push(:no_length(bolt.size, length_of(bolt, shop))) }
+  if bolt.is_too_long(shop) { faults.push(:too_long(bolt.size, length_of(bolt, shop))) }
 
   faults
 }

@@ -2,8 +2,9 @@ import ./examples { blank_joint, chord_splice, truss_node }
 import ./geometry { Outline }
 import ./joint { Obstruction, Pattern, Plate, Spot }
 import ./model { verdict_of, verdict_on }
-import ./samples { doubler, lap_joint }
+import ./samples { doubler, lap_joint, pair }
 import ./shop { typical_shop }
+import ./units { Thickness }
 import ./workshop { made_up }
 
 fn findings(joint: Joint) -> List<Finding> { review(joint, typical_shop()).findings }
@@ -152,9 +153,71 @@ test "a thousand made-up joints agree with the model, and have many of every ver
   kinds = [
     "missing", "size", "alignment", "end_distance", "edge_distance", "spacing", "wrench", "spanner",
     "entry", "shank", "gap", "single", "length", "stray", "unbolted", "clash", "leg", "fittings",
-    "doubt", "loose",
+    "doubt", "loose", "overlong",
   ]
   for kind in kinds {
     expect verdicts.count(found => found.any(fault => fault.contains(kind))) >= 10
   }
+}
+
+// The pair with one length for each size, and Strap B this thick.
+fn ticked_pair(thickness: Thickness) -> Joint {
+  var joint = Joint { ..pair(), has_one_length: true }
+  joint.plates[1].thickness = thickness
+  joint
+}
+
+// The lengths and the packing of a bolt in Strap A and of one in Strap B.
+fn choices(joint: Joint, shop: Shop) -> List<(Int, Int)?> {
+  review(joint, shop).bolts[..2]
+    .map(bolt => bolt.choice.map(it => (it.length.to_int(:down), it.packing)))
+}
+
+test "a bolt that goes up is packed just as far as its nut needs" {
+  // Strap A's bolts take up 25 mm with their washer, and have 36 mm of thread.
+  var shop = typical_shop()
+  expect choices(ticked_pair(20), shop) == [some((60, 0)), some((60, 0))]
+  expect choices(ticked_pair(25), shop) == [some((65, 2)), some((65, 0))]
+  expect findings(ticked_pair(25)) == []
+  shop.m20.thread = 37
+  expect choices(ticked_pair(25), shop) == [some((65, 1)), some((65, 0))]
+}
+
+test "the joint is held if the shop's packing can't keep that bolt's nut on its thread" {
+  var shop = typical_shop()
+  joint = ticked_pair(30)
+  expect choices(joint, shop) == [some((70, 0)), some((70, 0))]
+  expect findings(joint) == [1, 3].map(bolt => Finding { fault: :too_long(:m20, 70), bolt })
+  expect findings(Joint { ..joint, has_one_length: false }) == []
+  shop.most_packing = 3
+  expect choices(joint, shop) == [some((70, 3)), some((70, 0))] and review(joint, shop).is_clear()
+  shop.m20.thread = 35.9
+  expect not review(joint, shop).is_clear()
+}
+
+test "it's held too if the packing that the nut needs would leave too little thread showing" {
+  // Past one washer a 55 has 27 mm to spare, and past two it has 21, where it needs 23 to 26.
+  var shop = typical_shop()
+  (shop.m20.washer, shop.m20.thread, shop.m20.stock) = (6, 26, [51, 55])
+  joint = ticked_pair(14)
+  expect choices(joint, shop) == [some((55, 0)), some((55, 0))]
+  expect review(joint, shop).findings.map(it => it.fault) == [:too_long(:m20, 55); 2]
+}
+
+test "a bolt that nothing in stock fits neither takes the others' length nor sets it" {
+  expect choices(ticked_pair(150), typical_shop()) == [some((50, 0)), none]
+  var shop = typical_shop()
+  shop.m20.stock = [140]
+  expect choices(ticked_pair(100), shop) == [none, some((140, 0))]
+  expect review(ticked_pair(100), shop).findings.map(it => it.fault) == [:no_length(:m20, 48); 2]
+}
+
+test "the way in is checked for the longer bolt" {
+  // With its head, a 50 stands 62.5 mm off the gusset's far face, and a 55 stands 67.5.
+  outline = Outline { length: 200, width: 60, along: 50, across: 100 }
+  block = Obstruction { id: 3, name: "Purlin", outline, side: :far, gap: 65 }
+  expect findings(Joint { ..pair(), obstructions: [block] }) == []
+  expect verdict_of(
+    review(Joint { ..ticked_pair(15), obstructions: [block] }, typical_shop())
+  ).faults == ["B1 entry 3", "B3 entry 3"]
 }

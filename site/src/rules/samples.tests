@@ -36,6 +36,32 @@ pub fn wide_lap() -> Joint {
   joint
 }
 
+// Strap A, 10 thick, is over the gusset's B1 and B3, and Strap B, 15 thick, is over B2 and B4.
+pub fn pair() -> Joint {
+  outline = Outline { length: 400, width: 100, along: 60, across: 100 }
+  patterns: List<Pattern> = [Pattern { along: 40, rows: 2 }]
+  Joint {
+    mark: "P1",
+    plates: [
+      Plate { id: 1, name: "Strap A", thickness: 10, outline, patterns },
+      Plate {
+        id: 2,
+        name: "Strap B",
+        thickness: 15,
+        outline: Outline { ..outline, across: -100 },
+        patterns,
+      },
+      Plate {
+        id: 0,
+        name: "Gusset",
+        thickness: 12,
+        outline: Outline { length: 300, width: 400 },
+        patterns: [Pattern { along: 100, rows: 2, lines: 2, gauge: 200 }],
+      },
+    ],
+  }
+}
+
 // An 8 mm plate that lies over the lap joint's second bolt alone, and is drilled for it.
 pub fn doubler() -> Plate {
   Plate {

@@ -15,6 +15,7 @@ pub fn made_up(seed: Int) -> (Joint, Shop) {
   shop = any_shop(edit rng)
   var joint = any_node(edit rng, shop)
   if rng.chance(0.5) { spoil(edit rng, edit joint) }
+  joint.has_one_length = rng.chance(0.3)
   (joint, shop)
 }
 
