@@ -75,6 +75,7 @@ h1, h2, h3, p { margin: 0 }
 .field.wide { grid-column: span 2 }
 .field:has(.whole-row) { grid-column: 1 / -1 }
 .field :is(input, select) { width: 100%; min-width: 0; font-size: 0.875rem; color: var(--foreground) }
+.fields .tick { grid-column: 1 / -1; font-size: 0.875rem }
 .measure, .figure { font-family: var(--figures); font-variant-numeric: tabular-nums }
 .with-unit { position: relative; display: block }
 .with-unit input { padding-inline-end: 1.9rem }

@@ -168,6 +168,11 @@ pub fn change_plate(id: Int, make_change: fn(edit Plate)) {
   change(joint => if edit joint.plate(id) is some(plate) { make_change(edit plate) })
 }
 
+// This moves no hole, so the fittings aren't tracked again, and unticking gives back the very joint.
+pub fn set_one_length(has_one_length: Bool) {
+  step_to(Version { ..@version, joint: Joint { ..@folder.joint, has_one_length } })
+}
+
 pub fn change_shop(make_change: fn(edit Shop)) {
   var next = copy @version
   make_change(edit next.shop)

@@ -1,7 +1,7 @@
 import json
 import test_tabs { BrowserTab, css, open_tab }
 import ./helpers {
-  enter, issues, open_cleared, open_saved, open_text, pick, release, rows, set_mark,
+  enter, is_ticked, issues, open_cleared, open_saved, open_text, pick, release, rows, set_mark,
 }
 import ./rules/shop { typical_shop }
 
@@ -337,7 +337,7 @@ test "an N4 that was released before there was a tick keeps its stamp and its fo
     }
   }
 
-  expect tab.is_visible("See Rev 1")
+  expect tab.is_visible("See Rev 1") and not is_ticked(tab)
   expect tab.texts(css(".checks .bolts li"))
     == ["M16 × 45 3 bolts", "M20 × 50 3 bolts", "M20 × 55 3 bolts", "M20 × 65 8 bolts"]
 }

@@ -35,9 +35,26 @@ pub fn enter(tab: BrowserTab, field: Str, text: Str) {
   tab.press("enter")
 }
 
-pub fn set_mark(tab: BrowserTab, mark: Str) {
+fn show_joint_fields(tab: BrowserTab) {
   if not tab.is_visible("Joint mark") { tab.click("Mark, bolt grade and washers") }
+}
+
+pub fn set_mark(tab: BrowserTab, mark: Str) {
+  show_joint_fields(tab)
   enter(tab, "Joint mark", mark)
+}
+
+pub const one_length = "One length for each size"
+
+pub fn is_ticked(tab: BrowserTab) -> Bool {
+  tab.click("Joint")
+  show_joint_fields(tab)
+  tab.is_checked(one_length)
+}
+
+pub fn set_ticked(tab: BrowserTab, wanted: Bool) {
+  expect is_ticked(tab) != wanted
+  tab.click(one_length)
 }
 
 pub fn release(tab: BrowserTab, revision: Int) {

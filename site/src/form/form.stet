@@ -45,6 +45,14 @@ view JointFields() {
         fitting={desk.joint.fitting}
         on.change={desk.change(it => it.fitting = value)}
       />
+      <label class="tick">
+        <input
+          type="checkbox"
+          checked={desk.joint.has_one_length}
+          on.change={desk.set_one_length(checked)}
+        />
+        "One length for each size"
+      </label>
     </div>
   </details>
 }

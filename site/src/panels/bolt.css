@@ -8,6 +8,7 @@ header { display: flex; grid-column: 1 / -1; align-items: center }
 h2 { flex: 1; font-size: 1.05rem }
 h2 .figure { margin-inline-start: 0.5rem }
 h2 .figure:not(.danger) { color: var(--primary-text) }
+.gone-up { font-size: 0.82rem; font-weight: 400; color: var(--foreground) }
 .own-fitting { grid-column: 1 / -1 }
 
 dl { display: block; margin: 0; font-size: 0.82rem; line-height: 1.5 }

@@ -39,6 +39,12 @@ view Heading(bolt: Bolt) {
     <h2>
       "Bolt {bolt.mark()} "
       <span class="figure" class.danger={bolt.choice is none}>{bolt.description()}</span>
+      if bolt.gone_up_from(desk.shop) is some(own) {
+        <small class="gone-up">
+          " has gone up from {figure(own)}"
+          if bolt.is_too_long(desk.shop) { ", and is " <b class="danger">"too long"</b> }
+        </small>
+      }
     </h2>
     <button class="small ghost icon" aria-label="Previous bolt" on.click={step(-1)}>
       <Icon name={icons.chevron_left}/>

@@ -46,6 +46,14 @@ pub fn Bolt.packing(self) -> Int { @choice?.packing else 0 }
 
 pub fn Bolt.washers(self) -> Int { @fitting.head_washers + @fitting.nut_washers + @packing() }
 
+// The length that the bolt would have had by itself, if it's been given a longer one. That isn't
+// kept in the bolt, since it's on no paper, and so a change to it mustn't take a stamp off.
+pub fn Bolt.gone_up_from(self, shop: Shop) -> Span? {
+  washers = @fitting.head_washers + @fitting.nut_washers
+  own = try choose(shop.table_for(@size), @grip, washers, shop.most_packing)
+  if own.length < try @choice?.length { own.length } else { none }
+}
+
 pub fn Bolt.is_too_long(self, shop: Shop) -> Bool {
   @choice is some(choice) and choice.length > most_length(shop.table_for(@size), @grip, @washers())
 }

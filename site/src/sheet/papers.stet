@@ -38,6 +38,7 @@ pub view ReleaseSheet() {
         words("nut_side", "Nut on"),
       ]}
     />
+    if desk.joint.has_one_length { <p class="tally">"One length for each size"</p> }
     <footer>
       "The checks are for fit alone: hole alignment within {figure(desk.shop.tolerance)} mm, edge and end distances, spacing, tool room and bolt length. They say nothing about the joint's strength."
     </footer>
