@@ -168,7 +168,8 @@ pub fn change_plate(id: Int, make_change: fn(edit Plate)) {
   change(joint => if edit joint.plate(id) is some(plate) { make_change(edit plate) })
 }
 
-// This moves no hole, so the fittings aren't tracked again, and unticking gives back the very joint.
+// This moves no hole, so the fittings aren't tracked again, and unticking gives back the very
+// joint.
 pub fn set_one_length(has_one_length: Bool) {
   step_to(Version { ..@version, joint: Joint { ..@folder.joint, has_one_length } })
 }

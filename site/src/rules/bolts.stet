@@ -4,7 +4,7 @@ import ./entered { has_entered_fitting, has_true_plies, is_ply_of }
 import ./geometry { Point, distance }
 import ./joint { Fitting, Joint, Own, base_id }
 import ./length { Choice, choose, lengthen, most_length }
-import ./promises { are_numbered, has_best_length }
+import ./promises { are_at_one_length, are_numbered, has_best_length, has_right_length }
 import ./shop { BoltSize, Shop }
 import ./stack { Hole, Layer }
 import ./units { Mm, Span, figure }
@@ -63,22 +63,40 @@ pub fn Bolt.near_face(self) -> Mm { @plies.first()?.high() else 0 }
 
 pub fn Bolt.far_face(self) -> Mm { @plies.last()?.low else 0 }
 
-// The bolt goes through just the layers that cover it, and its length is chosen for just those.
+// The bolt goes through just the layers that cover it, and its length fits just those, unless it's
+// known to be too long.
 pub spec fn is_made_up(bolt: Bolt, layers: [Layer], shop: Shop) -> Bool {
   passed = layers.filter(layer => layer.rect.covers(bolt.at))
-  washers = bolt.fitting.head_washers + bolt.fitting.nut_washers
   bolt.plies == passed.map(layer => ply_at(layer, bolt.at, bolt.size))
     and bolt.grip == passed.sum(layer => layer.plate.thickness)
-    and bolt.choice == choose(shop.table_for(bolt.size), bolt.grip, washers, shop.most_packing)
+    and (bolt.choice is none or has_right_length(bolt, shop) or bolt.is_too_long(shop))
+}
+
+pub spec fn has_own_length(bolt: Bolt, shop: Shop) -> Bool {
+  washers = bolt.fitting.head_washers + bolt.fitting.nut_washers
+  bolt.choice == choose(shop.table_for(bolt.size), bolt.grip, washers, shop.most_packing)
 }
 
 pub fn find_bolts(layers: [Layer], joint: Joint, shop: Shop) -> List<Bolt> {
+  claim every bolt in result { is_made_up(bolt, layers, shop) }
+  claim every bolt in result {
+    has_true_plies(bolt, layers) and has_entered_fitting(bolt, joint.fitting)
+  }
+
+  claim are_numbered(result)
+  claim if not joint.has_one_length {
+    every bolt in result { has_best_length(bolt, shop) }
+  }
+
   bolts = at_own_lengths(layers, joint.fitting, shop)
   if joint.has_one_length { at_one_length(bolts, shop) } else { bolts }
 }
 
 fn at_own_lengths(layers: [Layer], usual: Fitting, shop: Shop) -> List<Bolt> {
-  claim every bolt in result { is_made_up(bolt, layers, shop) }
+  claim every bolt in result {
+    is_made_up(bolt, layers, shop) and has_own_length(bolt, shop)
+  }
+
   claim every bolt in result {
     has_true_plies(bolt, layers)
       and has_entered_fitting(bolt, usual)
@@ -96,6 +114,12 @@ fn at_own_lengths(layers: [Layer], usual: Fitting, shop: Shop) -> List<Bolt> {
 }
 
 fn at_one_length(bolts: [Bolt], shop: Shop) -> List<Bolt> {
+  proved require every bolt in bolts { has_own_length(bolt, shop) }
+  claim are_at_one_length(result, bolts, shop)
+  claim every bolt in result {
+    bolt.choice is none or has_right_length(bolt, shop) or bolt.is_too_long(shop)
+  }
+
   longest = longest_lengths(bolts)
   bolts.map(bolt => {
     // Nothing in stock fits a bolt that has no length, and so the others' wouldn't.
@@ -108,13 +132,28 @@ fn at_one_length(bolts: [Bolt], shop: Shop) -> List<Bolt> {
 }
 
 fn longest_lengths(bolts: [Bolt]) -> Map<BoltSize, Span> {
+  claim are_the_longest(result, bolts)
+
   var longest = Map<BoltSize, Span>()
-  for bolt in bolts {
+  for at, bolt in bolts {
+    invariant are_the_longest(longest, bolts[..at])
+
     length = bolt.choice?.length else continue
     longest[bolt.size] = max(length, longest.get(bolt.size) else length)
   }
 
   longest
+}
+
+spec fn are_the_longest(longest: Map<BoltSize, Span>, bolts: [Bolt]) -> Bool {
+  (every size, length in longest {
+    any bolt in bolts { bolt.size == size and bolt.choice?.length == length }
+  })
+    and every bolt in bolts {
+      if bolt.choice is some(own) {
+        longest.get(bolt.size) is some(length) and own.length <= length
+      }
+    }
 }
 
 // Where a bolt is and what it goes through, which don't depend on the shop's tables.
@@ -150,7 +189,7 @@ fn is_meant_for(hole: Hole, axis: Point, size: BoltSize) -> Bool {
 fn bolt_through(leader: Hole, number: Int, layers: [Layer], usual: Fitting, shop: Shop) -> Bolt {
   claim is_made_up(result, layers, shop) and result.number == number
   claim has_true_plies(result, layers) and has_entered_fitting(result, usual)
-  claim has_best_length(result, shop)
+  claim has_own_length(result, shop) and has_best_length(result, shop)
 
   Hole { at, size, .. } = leader
   passed = layers.filter(layer => layer.rect.covers(at))

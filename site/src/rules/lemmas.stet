@@ -11,6 +11,7 @@ import ./stack { Layer, Solid }
 pub spec fn is_sound(bolt: Bolt, bolts: [Bolt], solids: [Solid], shop: Shop) -> Bool {
   opaque
   bolt.choice is not none
+    and not bolt.is_too_long(shop)
     and has_every_hole(bolt, shop)
     and promises.has_no_other_fitting(bolt)
     and promises.clamps_solid_steel(bolt)

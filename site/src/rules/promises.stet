@@ -41,6 +41,39 @@ pub spec fn has_best_length(bolt: Bolt, shop: Shop) -> Bool {
   }
 }
 
+// `unticked` is the same bolts at their own lengths. Each goes to the longest of its size, and
+// nothing else about it changes but its packing. One that had no length still has none.
+pub spec fn are_at_one_length(bolts: [Bolt], unticked: [Bolt], shop: Shop) -> Bool {
+  bolts.size == unticked.size and every i, own in unticked {
+    bolts[i] == Bolt { ..own, choice: bolts[i].choice }
+      and (bolts[i].choice is none) == (own.choice is none)
+      and has_longest_length(bolts[i], unticked)
+      and has_least_packing(bolts[i], shop)
+  }
+}
+
+pub spec fn has_longest_length(bolt: Bolt, unticked: [Bolt]) -> Bool {
+  choice = bolt.choice else return true
+  (any other in unticked {
+    other.size == bolt.size and other.choice?.length == choice.length
+  })
+    and every other in unticked {
+      if other.size == bolt.size and other.choice is some(own) { own.length <= choice.length }
+    }
+}
+
+// If any packing that the shop allows makes the bolt's length fit, it has the least that does.
+pub spec fn has_least_packing(bolt: Bolt, shop: Shop) -> Bool {
+  choice = bolt.choice else return true
+  entries = shop.table_for(bolt.size)
+  washers = bolt.fitting.head_washers + bolt.fitting.nut_washers
+  choice.packing <= shop.most_packing and every packing in 0..=shop.most_packing {
+    if fits(entries, bolt.grip, washers + packing, choice.length) {
+      choice.packing <= packing and has_right_length(bolt, shop)
+    }
+  }
+}
+
 // The hole is the right size, on the bolt's axis, and far enough in from its plate's edges. However
 // lax the tables are, the shank is wholly inside the hole, and the hole inside its plate.
 pub spec fn takes(hole: Hole, bolt: Bolt, shop: Shop) -> Bool {

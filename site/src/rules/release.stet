@@ -3,11 +3,13 @@
 // those.
 import json { Json }
 import time
-import ./bag { Bag, bolt_count, has_its_spares, is_tidy, matches, pack }
+import ./bag { Bag, bolt_count, count_of, has_its_spares, is_tidy, matches, pack }
 import ./bolts { Bolt, find_bolts }
 import ./entered { is_true_to }
 import ./joint { Joint, Name }
-import ./promises { can_be_assembled, has_best_length, has_true_grip, is_one_piece }
+import ./promises {
+  are_at_one_length, can_be_assembled, has_best_length, has_true_grip, is_one_piece,
+}
 import ./review { Finding, Review, review }
 import ./shop { Shop }
 
@@ -39,8 +41,11 @@ spec fn has_same_figures(then: Shop, today: Shop, bolts: [Bolt]) -> Bool {
 // may have come from a file. `namesakes` has the latest revision of each other joint with its mark.
 pub fn sheet_for(joint: Joint, shop: Shop, releases: Releases, namesakes: [Int]) -> Sheet {
   claim is_true_to(result.review, joint)
-  claim every bolt in result.review.bolts {
-    has_true_grip(bolt, joint) and has_best_length(bolt, shop)
+  claim every bolt in result.review.bolts { has_true_grip(bolt, joint) }
+
+  // `ticking_gives_the_longest` says what the lengths are otherwise.
+  claim if not joint.has_one_length {
+    every bolt in result.review.bolts { has_best_length(bolt, shop) }
   }
 
   claim if result.status != :held {
@@ -94,6 +99,52 @@ pub fn sheet_for(joint: Joint, shop: Shop, releases: Releases, namesakes: [Int])
   }
 
   Sheet { review: checked, bag, status }
+}
+
+// Compares a joint's sheets with and without one length for each size.
+pub proof fn ticking_gives_the_longest(
+  joint: Joint,
+  shop: Shop,
+  releases: Releases,
+  namesakes: [Int],
+  ticked: Sheet,
+  unticked: Sheet,
+) {
+  require ticked == sheet_for(Joint { ..joint, has_one_length: true }, shop, releases, namesakes)
+  require unticked == sheet_for(Joint { ..joint, has_one_length: false }, shop, releases, namesakes)
+  claim are_at_one_length(ticked.review.bolts, unticked.review.bolts, shop)
+
+  // No bolt gets shorter or loses its length, and its panel gives the one that it has gone up from.
+  claim every i, own in unticked.review.bolts {
+    if own.choice is some(before) {
+      ticked.review.bolts[i].choice is some(after)
+        and after.length >= before.length
+        and ticked.review.bolts[i].gone_up_from(shop)
+          == if after.length > before.length { some(before.length) } else { none }
+    }
+  }
+
+  // The crew never finds two lengths of one size in the bag.
+  claim every a in ticked.bag.needed {
+    every b in ticked.bag.needed {
+      if a.item is :bolt(size, length, _) and b.item is :bolt(other_size, other_length, _) {
+        size != other_size or length == other_length
+      }
+    }
+  }
+
+  // Without the tick, no bolt is said to have gone up, or holds the joint for being too long.
+  claim every bolt in unticked.review.bolts {
+    bolt.gone_up_from(shop) is none and not bolt.is_too_long(shop)
+  }
+
+  prove every line in ticked.bag.needed {
+    if line.item is :bolt(size, length, _) {
+      any bolt in ticked.review.bolts { bolt.size == size and bolt.choice?.length == length }
+    }
+  } by {
+    prove count_of(ticked.bag.needed, line.item) > 0
+  }
 }
 
 // `checked` is the joint's review under today's tables.

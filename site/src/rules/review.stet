@@ -47,8 +47,9 @@ pub fn review(joint: Joint, shop: Shop) -> Review {
   claim entered.is_true_to(result, joint)
   claim result.layers == lay_out(joint.plates)
   claim result.bolts == find_bolts(result.layers, joint, shop)
-  claim every bolt in result.bolts {
-    promises.has_true_grip(bolt, joint) and promises.has_best_length(bolt, shop)
+  claim every bolt in result.bolts { promises.has_true_grip(bolt, joint) }
+  claim if not joint.has_one_length {
+    every bolt in result.bolts { promises.has_best_length(bolt, shop) }
   }
 
   claim if result.is_clear() {
