@@ -135,9 +135,7 @@ fn longest_lengths(bolts: [Bolt]) -> Map<BoltSize, Span> {
   claim are_the_longest(result, bolts)
 
   var longest = Map<BoltSize, Span>()
-  for at, bolt in bolts {
-    invariant are_the_longest(longest, bolts[..at])
-
+  for bolt in bolts {
     length = bolt.choice?.length else continue
     longest[bolt.size] = max(length, longest.get(bolt.size) else length)
   }

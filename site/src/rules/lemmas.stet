@@ -89,6 +89,11 @@ pub spec fn are_all_joined(layers: [Layer], bolts: [Bolt]) -> Bool {
 proof fn plies_cross(bolt: Bolt, joint: Joint, layers: [Layer], shop: Shop, piece: Set<Int>) {
   require is_laid_out(layers, joint.plates), is_made_up(bolt, layers, shop)
   claim if leads_out_of(bolt, piece) { promises.crosses(bolt, joint, piece) }
+
+  // The proof is much quicker with this step.
+  prove every ply in bolt.plies {
+    any layer in layers { layer.rect.covers(bolt.at) and layer.plate.id == ply.plate }
+  }
 }
 
 pub proof fn joined_layers_are_one_piece(joint: Joint, layers: [Layer], bolts: [Bolt], shop: Shop) {
