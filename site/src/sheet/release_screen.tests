@@ -1,8 +1,11 @@
+import json
 import test_tabs { BrowserTab, css, open_tab }
-import ../helpers { enter, open_cleared, open_joint, release, rows }
+import ../helpers { enter, open_cleared, open_joint, open_saved, release, rows, set_ticked }
+import ../rules/drawer { Drawer, Folder, first_drawer }
 import ../rules/geometry { Outline }
 import ../rules/joint { Fitting, Joint, Pattern, Plate, Side }
 import ../rules/samples { fitted, numbers_in }
+import ../rules/shop { typical_shop }
 import ../rules/units { Mm }
 
 with test_tabs
@@ -222,4 +225,21 @@ test "the papers of the largest joint leave no bolt out" {
 
   expect rows(tab, "Bolt schedule").size == 50
   expect tab.texts(css(".tally")).first() == "400 bolts for 400 holes"
+}
+
+test "ticked, the largest joint has one line for all its bolts" {
+  set_time_limit(120s)
+
+  // The bolts with eight washers take an 80, and those with none need 56 mm of thread on that.
+  var shop = typical_shop()
+  shop.m20.thread = 56
+  folders: List<Folder> = [Folder { id: 1, joint: largest_joint() }]
+  tab = open_saved(json.encode(Drawer { ..first_drawer(), shop, folders }))
+  set_ticked(tab, true)
+  release(tab, 1)
+  expect rows(tab, "For the joint") == [
+    "400 | Bolt M20 × 80, grade 8.8 | B1–B400",
+    "400 | Nut M20, grade 8 | ",
+    "1600 | Washer M20 | ",
+  ]
 }
