@@ -16,7 +16,7 @@ It's a web page with no server, written in Stet. Stet's pages are experimental, 
 
 The first visit opens a truss node with three mistakes in it. Each issue says what's wrong, and offers a remedy.
 
-1. **Joint.** Enter the plates, near side first, with their hole patterns and any obstructions. You don't enter bolts: there's one wherever a plate has a hole. *Drill to match* copies a member's holes onto the gusset. Click a bolt to see a section through it, how its length adds up, and to give it its own washers or turn it round. *Stack* shows the plates pulled apart.
+1. **Joint.** Enter the plates, near side first, with their hole patterns and any obstructions. You don't enter bolts: there's one wherever a plate has a hole. *Drill to match* copies a member's holes onto the gusset. Click a bolt to see a section through it, how its length adds up, and to give it its own washers or turn it round. Tick *One length for each size* to send the joint out with just its longest bolt of each size. *Stack* shows the plates pulled apart.
 2. **Shop tables.** Put in your shop's limits, tools and stock. The figures that it starts with are typical ones for M12 to M30, and aren't any one standard's. A file of tables, or *Reset to typical*, asks first, and says how many released joints would lose their stamps. Tables that are the same as yours need no question.
 3. **Release sheet.** Once nothing holds the joint, sign it, and print both sheets or save the bag list as CSV.
 4. **Job.** Name the job, and give each joint its count in the register, where a row opens its joint. The bolt order adds up the released joints, and names those that it leaves out. Print the two together, or save the order as CSV.
@@ -27,7 +27,8 @@ Everything is saved in the browser as you go, and Undo takes back an edit, as Ct
 
 These are **proved**, for every joint and every set of tables. Most are claimed by `sheet_for` in site/src/rules/release.stet. Beside it, promises.stet states what a joint has to meet, and entered.stet ties the holes, plies, washers and steel that are checked to the joint as it was entered.
 
-- **A bolt's length accounts for just what it passes through.** Its grip is the sum of the plates that lie over it, and no others. Its direction is the one that was entered for it, or else the joint's, and so are its washers. Setting either back to the joint's makes it follow again, and leaves the other as it was. A joint is held if one bolt's holes have two different sets, or a set that's marked as in doubt. It's also held unless each bolt is a stock length that shows enough thread past its nut with all of its washers on, without the nut running out of thread. The length that's chosen uses the fewest packing washers, within the shop's limit, and is the shortest that fits with those.
+- **A bolt's length accounts for just what it passes through.** Its grip is the sum of the plates that lie over it, and no others. Its direction is the one that was entered for it, or else the joint's, and so are its washers. Setting either back to the joint's makes it follow again, and leaves the other as it was. A joint is held if one bolt's holes have two different sets, or a set that's marked as in doubt. It's also held unless each bolt is a stock length that shows enough thread past its nut with all of its washers on, without the nut running out of thread. Unless the joint has one length for each size, the length that's chosen uses the fewest packing washers, within the shop's limit, and is the shortest that fits with those.
+- **Ticking *One length for each size* never makes a bolt shorter.** Each bolt that has a length takes the longest that any of its size has unticked, with the least packing that makes it fit, if any does. Nothing else about it changes, and the bag has one length of each size. The figure that it's said to have gone up from is its unticked length. Without the tick, no bolt has gone up or is too long. These are claimed by `ticking_gives_the_longest` in rules/release.stet, and the other rules here hold ticked or not.
 - **A missing or misaligned hole blocks release.** A plate's holes are just the drilled spots of its patterns. A joint is held unless every plate over a bolt has a hole of that bolt's size within the shop's tolerance, and every hole has a bolt. However lax the tables are, the shank has to fit through each hole, and the hole has to be inside its plate.
 - **A released joint is one piece.** It's held unless bolts join every plate to the base plate, directly or through other plates.
 - **The bag list matches the bolts.** Each item has one line, with just the number that go into the holes. Unless the joint is held, it has exactly as many bolts as the joint does. The spares are a list of their own. It has the shop's share of each line of bolts, rounded up, and a nut for each of those. Where a size needs washers, it has their share, or one for each spare bolt of that size if that's more.
@@ -44,11 +45,11 @@ The proofs say nothing of a call that panics, and they stop short of these, whic
 
 - The plane geometry, which the proofs take as given: where a spot of a pattern falls, whether a plate lies over a point or overlaps another, and the distances. It's compared with a plain model, on generated outlines and patterns.
 - That a change to the tables which leaves each bolt's length and washers alone leaves the rest of the bolt alone too, and so keeps the stamp. It's compared with the plain model, under varied tables.
-- That a sound joint isn't held, which fault is blamed, and which hole sets a bolt's axis. So are the plates that an issue names as loose or unbolted, and two holes drilled in one place. Whole reviews are compared with a plain model, on made-up joints with members at any angle on both sides, every bolt size, legs, obstructions, slips and varied tables. About one in a hundred is left out, since a measure in it falls too near half a tenth to call.
+- That a sound joint isn't held, which fault is blamed, and which hole sets a bolt's axis. So are the plates that an issue names as loose or unbolted, and two holes drilled in one place. Whole reviews are compared with a plain model, on made-up joints with members at any angle on both sides, every bolt size, legs, obstructions, slips and varied tables, ticked and unticked. About one in a hundred is left out, since a measure in it falls too near half a tenth to call.
 - That marks which differ only in capitals, or in spaces at their ends, are the same. The proofs take Stet's `unicode.name_key` as saying so. The revisions that the issue gives are only tested too.
 - The rows' wording, such as "B1–B3", "M20 × 65", "36 for N4", the nuts' grades, the statuses and the order's heading, and the writing of the CSVs' records as text. Tests read them back. So is the register's order by mark.
 - That what's entered for one bolt is stored at that bolt's holes, and is tracked to the right bolt, or marked as in doubt, as they move. That's tried on generated runs of moves, turns and drilling. *Drill to match* and the other edits are only tested too.
-- All that the page shows and does: the drawings, putting the rows on the papers, the form, saving, undo and files. That includes the Job screen's taking the same steps to the order as its proof does.
+- All that the page shows and does: the drawings, putting the rows on the papers, the form, saving, undo and files. That includes the Job screen's taking the same steps to the order as its proof does, and the tick box's changing nothing but the tick, so that unticking gives back the same papers.
 
 Two things are **checked as it runs**. Each edit and each file has to leave a joint with a base plate, distinct parts and no more than the largest size. A remedy is only offered once a full review shows that it clears its issue, and gives neither the joint nor any bolt a fault that it didn't have.
 
@@ -85,6 +86,7 @@ The papers' width and the size of the bolts' numbers are tested on the screen. T
 - The wrench's room and the bolt's way in are checked for the longer bolt, so those can hold a ticked joint too.
 - A bolt that nothing in stock fits still has no length, holds the joint, and doesn't count toward the longest.
 - The length that a bolt has gone up from is only on its panel. It isn't signed, so a change to the tables that alters nothing else keeps the stamp.
+- A page from before there was a tick drops it without a word. It shows a ticked joint at its unticked lengths, and still stamped, so every desk needs this version.
 
 ## The job
 
