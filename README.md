@@ -25,31 +25,40 @@ Everything is saved in the browser as you go, and Undo takes back an edit, as Ct
 
 ## The rules that it keeps
 
-These are **proved**, for every joint and every set of tables. Most are claimed by `sheet_for` in site/src/rules/release.stet. Beside it, promises.stet states what a joint has to meet, and entered.stet ties the holes, plies, washers and steel that are checked to the joint as it was entered.
+These are **proved**, for every joint and every set of tables, with or without *One length for each size*. What the proofs leave out is listed after them.
 
-- **A bolt's length accounts for just what it passes through.** Its grip is the sum of the plates that lie over it, and no others. Its direction is the one that was entered for it, or else the joint's, and so are its washers. Setting either back to the joint's makes it follow again, and leaves the other as it was. A joint is held if one bolt's holes have two different sets, or a set that's marked as in doubt. It's also held unless each bolt is a stock length that shows enough thread past its nut with all of its washers on, without the nut running out of thread. Unless the joint has one length for each size, the length that's chosen uses the fewest packing washers, within the shop's limit, and is the shortest that fits with those.
-- **Ticking *One length for each size* never makes a bolt shorter.** Each bolt that has a length takes the longest that any of its size has unticked, with the least packing that makes it fit, if any does. Nothing else about it changes, and the bag has one length of each size. The figure that it's said to have gone up from is its unticked length. Without the tick, no bolt has gone up or is too long. These are claimed by `ticking_gives_the_longest` in rules/release.stet, and the other rules here hold ticked or not.
-- **A missing or misaligned hole blocks release.** A plate's holes are just the drilled spots of its patterns. A joint is held unless every plate over a bolt has a hole of that bolt's size within the shop's tolerance, and every hole has a bolt. However lax the tables are, the shank has to fit through each hole, and the hole has to be inside its plate.
+- **A bolt's length accounts for just what it passes through.** Its grip is the sum of the plates that lie over it, and no others. A joint is held unless each bolt is a stock length that shows enough thread past its nut with all of its washers on, without the nut running out of thread. Unticked, a bolt has the fewest packing washers that will do, within the shop's limit, and the shortest length that fits with those.
+- **A bolt has the washers and direction that you gave it, or else the joint's.** Only part of this is proved: a bolt uses what's stored at its holes, and the joint is held if those disagree or are marked as in doubt. Setting the washers or the direction back to the joint's makes that one follow the joint again, and leaves the other alone. Keeping them at the right holes as you edit isn't proved.
+- **Ticking *One length for each size* never makes a bolt shorter.** Each bolt that has a length takes the longest that any of its size has unticked, so the bag has one length of each size. It gets the least packing that makes it fit, if any within the shop's limit does, and nothing else about it changes. The length that it has "gone up from" is its unticked length. Without the tick, no bolt has gone up or is too long.
+- **A missing or misaligned hole blocks release.** A plate's holes are just the drilled spots of its patterns. A joint is held unless every hole has a bolt, and every plate over a bolt has a hole of that bolt's size, within the shop's tolerance of its axis. However lax the tables are, the shank has to fit through each hole, and the hole has to be inside its plate.
+- **The shop's tables are met.** A joint is held unless each bolt has its end and edge distances and its spacing, and clamps two or more plates with no gap. The wrench, the spanner, the shank and the bolt's way in have to be clear of every leg, every obstruction and every plate but the bolt's own. However lax the tables are, each bolt's washers have to be clear of those too, and of the other bolts' washers. No two parts may run through each other, unless both are obstructions.
 - **A released joint is one piece.** It's held unless bolts join every plate to the base plate, directly or through other plates.
-- **The bag list matches the bolts.** Each item has one line, with just the number that go into the holes. Unless the joint is held, it has exactly as many bolts as the joint does. The spares are a list of their own. It has the shop's share of each line of bolts, rounded up, and a nut for each of those. Where a size needs washers, it has their share, or one for each spare bolt of that size if that's more.
-- **The crew's rows give those figures.** Each bolt is in just one row of the schedule, which has its length, grip, washers and direction, and each row counts just its own bolts. The bag list's rows and the CSV's records give each line's own count, and the CSV is only made for a released joint. These are claimed in site/src/sheet.
-- **The issues are the review's.** There are none just when nothing was found, and each names the bolts that have its fault, once each. This is claimed in rules/issues.stet.
-- **The shop's tables are met.** A joint is also held unless each bolt has its end and edge distances and its spacing, and clamps two or more plates with no gap. The wrench, the spanner, the shank and the bolt's way in have to be clear of every leg, every obstruction and every plate but the bolt's own, at the levels that the stack gives them. However lax the tables are, each bolt's washers have to be clear of those too, and of the other bolts' washers. No two parts may run through each other, unless both are obstructions.
-- **A mark names one joint.** No joint is released, or can be signed, while another in the page has its mark. Once the others are renamed or deleted, a joint is as it was, stamp and all. A mark that the page makes up isn't one that's in use, and a file that's just the same as a joint here, releases too, adds nothing. These are claimed in rules/drawer.stet.
-- **A release is for what was checked.** A joint counts as released just while it has a mark and no issues, has a name on its last signature, and is the same as when it was last signed, and today's tables give it the same bolts, tolerance, share of spares and hole clearances for its sizes as the signed ones did. So a stamped joint passes today's tables, with the very bolts, washers and bag list that were signed. Signing records the signature, the joint and the tables, and changes no other joint's releases. The count of stamps that other tables would cost is just the joints that are released now and wouldn't be then.
-- **The order is the released joints' needs times their counts.** Each item has one line, with just the number that go into the holes of the joints whose own sheets are stamped, times their counts. Every other joint with a count above 0 is listed as left out, and the order is then not complete. There's no order just when no released joint has a count. Its spares follow the bag list's rule, on the totals, and each mark's share of a line is its own need times its count. These are claimed in rules/order.stet, which follows the steps from the saved job to the order.
-- **The register says what each joint's own sheet does.** It has one entry for each joint, with its count, bolts and status, and its revision and signature if it's released. No joint's sheet depends on a count or on the job's name. These are claimed in rules/register.stet and rules/drawer.stet. The order's rows and its CSV's records give each line's own count, and the CSV has a record for each joint that's left out, as site/src/job claims.
-- **Opening a job and *New job* wait for a yes.** The job is then just the name, tables, joints, releases and counts that it was given. Writing those to a file and reading them back is only tested.
+- **A held joint shows an issue, and a clear one shows none.** Each issue names just the bolts that were found to have its fault, once each.
+- **The bag list matches the bolts.** Each item has one line, with just the number that go into the holes. Unless the joint is held, the bag has exactly as many bolts as the joint does.
+- **Spares are listed apart.** Spare bolts are the shop's share of each line, rounded up, and each has a spare nut. Where a size needs washers, its spares are the share, or one for each spare bolt of that size if that's more.
+- **A mark names one joint.** No joint is released, or can be signed, while another in the page has its mark. Once the others are renamed or deleted, it's as it was, stamp and all. A mark that the page makes up isn't in use. A file that's just the same as a joint here, releases too, adds nothing.
+- **A release is for what was checked.** Signing records the name, the joint and the tables, and changes no other joint's releases. The joint then has its stamp just while all of these hold:
+  - It has a mark and no issues under today's tables, and its last signature has a name.
+  - It's the same as when it was last signed.
+  - Today's tables give it the very bolts, washers and bag list that were signed.
+  - The tolerance, the share of spares and the hole clearances of its sizes are as they were then.
+- **The warning before replacing the tables counts the right joints.** Those are the ones that are released now, and wouldn't be then.
+- **The register says what each joint's own sheet does.** It has one entry for each joint, with its count, bolts and status, and its revision and signature if it's released. No joint's sheet depends on a count or on the job's name.
+- **The order is the released joints' needs times their counts.** Each item has one line, and each mark's share of it is that joint's need times its count. The spares follow the rule above, on the totals. Every other joint with a count above 0 is listed as left out, which makes it a part order. There's an order whenever a released joint has a count above 0, and not otherwise.
+- **The papers' rows give those counts.** Each bolt is in just one row of the schedule, with the bolts that are fitted like it, and each row counts just its own bolts. The bag list, the order and both CSVs have a row for each line, with that line's count. The order's CSV also has one for each joint that's left out. The bag list's CSV is only made for a released joint.
+- **Opening a job and *New job* wait for a yes.** The job is then just the name, tables, joints, releases and counts that it was given.
+
+Most of the claims are on `sheet_for` in site/src/rules/release.stet. Beside it, promises.stet states what a joint has to meet, and entered.stet ties what's checked to the joint as it was entered. The others are in release.stet, joint.stet, issues.stet, drawer.stet, register.stet and order.stet there, and in site/src/sheet, site/src/job and site/src/app.stet.
 
 The proofs say nothing of a call that panics, and they stop short of these, which are **only tested**:
 
-- The plane geometry, which the proofs take as given: where a spot of a pattern falls, whether a plate lies over a point or overlaps another, and the distances. It's compared with a plain model, on generated outlines and patterns.
-- That a change to the tables which leaves each bolt's length and washers alone leaves the rest of the bolt alone too, and so keeps the stamp. It's compared with the plain model, under varied tables.
-- That a sound joint isn't held, which fault is blamed, and which hole sets a bolt's axis. So are the plates that an issue names as loose or unbolted, and two holes drilled in one place. Whole reviews are compared with a plain model, on made-up joints with members at any angle on both sides, every bolt size, legs, obstructions, slips and varied tables, ticked and unticked. About one in a hundred is left out, since a measure in it falls too near half a tenth to call.
-- That marks which differ only in capitals, or in spaces at their ends, are the same. The proofs take Stet's `unicode.name_key` as saying so. The revisions that the issue gives are only tested too.
-- The rows' wording, such as "B1–B3", "M20 × 65", "36 for N4", the nuts' grades, the statuses and the order's heading, and the writing of the CSVs' records as text. Tests read them back. So is the register's order by mark.
-- That what's entered for one bolt is stored at that bolt's holes, and is tracked to the right bolt, or marked as in doubt, as they move. That's tried on generated runs of moves, turns and drilling. *Drill to match* and the other edits are only tested too.
-- All that the page shows and does: the drawings, putting the rows on the papers, the form, saving, undo and files. That includes the Job screen's taking the same steps to the order as its proof does, and the tick box's changing nothing but the tick, so that unticking gives back the same papers.
+- **Keeping a bolt's own washers and direction with that bolt as you edit.** It's tried on generated runs of moves, turns and drilling. It's known to go wrong, with no warning, when a pattern's rows or lines are changed, or a bolt's holes are unticked and drilled again (REVIEWS.md). Check the schedule after those edits.
+- **Which marks count as the same.** Capitals, and spaces at the ends, are ignored. Marks that differ in the spaces inside them count as different, even where they look alike on the papers.
+- **The plane geometry:** where a pattern's holes fall, whether a plate lies over a point or overlaps another, and the distances. It's compared with a plain model, which is a second, simpler working of the same rules, on generated outlines and patterns.
+- **That a sound joint isn't held, and that the issues name every fault and blame the right part.** This includes which hole sets a bolt's axis, and two holes drilled in one place. The checks are compared with a plain model, on made-up joints with members at any angle on both sides, every bolt size, legs, obstructions, slips and varied tables, ticked and unticked. About one in a hundred is left out, since a measure in it is too near a rounding point to call.
+- **That a stamp outlasts a change to the tables** which leaves each bolt's length and washers alone, and meets the rest of the rule above. It's compared with the plain model, under varied tables.
+- **Writing the figures out.** That's each length, grip, grade and run of holes on a paper, as in "M20 × 65", "B1–B3" and "36 for N4". It's also the statuses, the order's heading, the revisions that an issue gives, the register's order and the CSVs' text. Tests read them back.
+- **All that the page shows and does:** the drawings, the form, *Drill to match* and the other edits, putting the rows on the papers, saving, Undo, and writing and reading files. That includes the Job screen's making the order by the steps that are proved, and that unticking gives back the same papers.
 
 Two things are **checked as it runs**. Each edit and each file has to leave a joint with a base plate, distinct parts and no more than the largest size. A remedy is only offered once a full review shows that it clears its issue, and gives neither the joint nor any bolt a fault that it didn't have.
 
