@@ -38,3 +38,36 @@ I saw each of these. README.md allows them or is silent, but they could hurt.
 - **A hole can be wider than its washer.** Type the hole's diameter, 22, as the M20 *Hole clearance*. The lap is ready to release with 42 mm holes under 37 mm washers and 30 mm heads.
 - **The wrench's handle isn't checked.** The lap is ready to release with its nuts at the bottom of a slot 54 wide and 300 deep.
 - **Undo can change a joint out of sight.** Change a thickness, go to *Shop tables* and press Undo. The thickness goes back with no message, where an unseen change to the tables or a count gets one.
+
+## 2027-01-09, second review, at adb8a9b
+
+I looked where the review above didn't, with the built site in Chromium. I tried typing mixed with the arrow keys, dragging, the remedies and Ctrl+Z, and dragging while zoomed. I tried the browser's Back button, a tab that was asleep while another saved, a damaged save, far time zones, odd figures and marks through a reload and the CSVs, printing to Letter in dark mode, jobs of up to 1,100 joints, and a 30-plate joint with 720 bolts.
+
+In about 2,100 random clicks and entries nothing panicked, the part's fields always matched what was saved, and 54 reloads gave back the same papers. No proved rule failed. The slowest edit took under 3 s, on the 30-plate joint in *Stack*. The code hasn't changed since the review above, so its three bugs are still open.
+
+The tables below are the typical ones. "N4" is the opening example after its three remedies.
+
+### Bugs, worst first
+
+**1. Dragging a part throws away the length, width or angle that was just typed for it.**
+
+- **Input:** In N4, select the Tie beam flange, and type 250 over its *Length* of 110. Without pressing Enter or Tab, drag its handle on the plan 10 mm to the left.
+- **Right answer:** The flange is 250 long and has moved, and the joint is held with *Wrench can't reach* at B7–B8. That's what happens if Enter is pressed before the drag. A click elsewhere enters a typed figure, and a drag only moves a part.
+- **What it did:** The flange moved, and its length went back to 110, with no message. Every check passed, and the joint was released as Rev 1, though no wrench fits on two of its nuts under the flange that was entered. One Undo shows the flange 250 long, in its old place.
+- **Also seen:** A plate's *Width* and *Angle* are lost in the same way. An obstruction's *Depth* isn't.
+
+**2. A field can show one figure while the checks and the papers use another.**
+
+- **Input:** In N4, click the Gusset's *Thickness*, which is 12. Type 7 over it, and press the up arrow, which makes it 8. Without leaving the field, type 12 over that, and press Enter and then Tab.
+- **Right answer:** The Gusset is 12 thick, as last entered, and B1–B8 are M20 × 65.
+- **What it did:** The field went on showing 12, but the Gusset stayed 8 thick, which the list of parts showed in small print. The joint was released with all 17 bolts 5 mm too short for a 12 mm gusset, and B1–B8 as M20 × 60.
+- **Also seen:** The 12 stays in the field on going to another joint, whose base plate was 16 thick. In *Shop tables*, 39, the up arrow and 54 in the M20 *Socket diameter* leave it showing 54, with 40 saved for every joint's checks.
+
+### For the owner to decide
+
+I saw each of these. README.md allows them or is silent, but they could hurt.
+
+- **The bolts' numbers on the release sheet get too small to read.** README.md warns of holes that are "metres apart". At A4's width, with M16 holes spread 0.6 m up the page, the numbers are about 5 pt, and at 1.2 m about 3 pt. The sheet is stamped all the same, and only those numbers tell the crew which hole takes which bolt.
+- **Just looking at a joint in another tab empties Undo.** Remove a plate in one tab. In a second tab, pick another joint from the menu, and change nothing. The first tab's Undo is now off, so the plate can't be brought back.
+- **A decimal comma in the stock adds lengths that the shop doesn't have.** "45, 52,5, 60" is taken as 5, 45, 52 and 60, with no message. The other fields refuse "12,5".
+- **A job with a very long name isn't saved as a file.** The name has no limit. With 240 Latin letters, or 80 Japanese ones, *Save the job as a file* gave no file in Chromium on Linux, and the page said nothing.
