@@ -8,10 +8,6 @@ It's a web page with no server, written in Stet. Stet's pages are experimental, 
     stet test
     stet prove
 
-## Open question
-
-**What should *One length for each size* do when the longest length is too long for one of the bolts?** The ticket doesn't say. A nut that runs out of thread clamps nothing, so that bolt gets packing washers, as any other would, and if the shop's limit on those isn't enough, the joint is held. Letting the bolt keep its own length would release the joint, but with two lengths in a bag whose sheet says one.
-
 ## Using it
 
 The first visit opens a truss node with three mistakes in it. Each issue says what's wrong, and offers a remedy.
@@ -90,8 +86,9 @@ The papers' width and the size of the bolts' numbers are tested on the screen. T
 ## One length for each size
 
 - The tick box is with the joint's mark, grade and washers. While it's ticked, the joint's bolts of each size all take the longest length that any of them would have unticked. It's part of the joint, so changing it takes the stamp off. New joints, the examples and all that was saved before start unticked.
-- A bolt that has gone up takes the fewest packing washers that keep its nut on the thread, and those are in the schedule, the bag list and the order. Ticked, N4's three M20 × 50s become M20 × 65s with two more washers each.
-- If no packing within the shop's limit makes it fit, the bolt still shows the one length, with just the washers that it had, and the joint is held with *Bolt too long*.
+- A bolt that goes up to the one length is packed within the shop's limit, or else holds the joint. It never keeps its own length, which would put two lengths in a bag whose sheet says one.
+- It takes the fewest packing washers that keep its nut on the thread, and those are in the schedule, the bag list and the order. Ticked, N4's three M20 × 50s become M20 × 65s with two more washers each.
+- If no packing within the shop's limit makes it fit, the bolt still shows the one length, with just the washers that it had, and the issue is *Bolt too long*.
 - The wrench's room and the bolt's way in are checked for the longer bolt, so those can hold a ticked joint too.
 - A bolt that nothing in stock fits still has no length, holds the joint, and doesn't count toward the longest.
 - The length that a bolt has gone up from is only on its panel. It isn't signed, so a change to the tables that alters nothing else keeps the stamp.
