@@ -1,5 +1,6 @@
-import test_tabs { BrowserTab, css }
-import ../helpers { open_cleared, rows }
+import test_tabs { BrowserTab, css, open_tab }
+import ../helpers { enter, open_cleared, open_joint, rows }
+import ../rules/samples { wide_lap }
 
 with test_tabs
 
@@ -36,4 +37,71 @@ test "a figure that's typed back in the shop's tables is the one that's saved" {
   tab.reload()
   tab.click("Shop tables")
   expect tab.value("Socket diameter, M20") == "54"
+}
+
+// Each way that a field is made. Only a measure takes the arrow keys.
+table Field | screen: Str   | label: Str             | is_measure: Bool {
+  thickness | "Joint"       | "Thickness"            | true
+  turned    | "Joint"       | "Turned"               | true
+  name      | "Joint"       | "Name"                 | false
+  socket    | "Shop tables" | "Socket diameter, M20" | true
+  stock     | "Shop tables" | "M20 lengths in stock" | false
+  spares    | "Shop tables" | "Spares"               | false
+  count     | "Job"         | "Count of T1"          | false
+}
+
+// With so few figures, one is often typed that the field has had before.
+type Figure = Int where 20 <= it <= 22
+type Stroke = figure(Figure) | nonsense | up | down | enter
+type Ending = enter | shift_enter | tab | click
+
+test "however a figure got into a field, it's shown and saved once it's entered, or else refused" (
+  field: Field,
+  strokes: [Stroke; 5],
+  ending: Ending,
+) {
+  set_time_limit(120s)
+  tab = open_joint(wide_lap())
+  tab.click(field.screen)
+  enter(tab, field.label, "21")
+
+  // `typed` is none while the field has something that can't be used.
+  var entered = 21, typed: Int? = 21
+  for stroke in strokes {
+    match stroke {
+      :figure(number) => {
+        tab.type(field.label, "{number}")
+        typed = number
+      }
+      :nonsense => {
+        tab.type(field.label, "x".repeat(61))
+        typed = none
+      }
+      :up | :down => if field.is_measure {
+        tab.press(if stroke == :up { "up" } else { "down" })
+        entered = (typed else entered) + if stroke == :up { 1 } else { -1 }
+        typed = entered
+      }
+      :enter => {
+        tab.press("enter")
+        entered = typed else entered
+        typed = entered
+      }
+    }
+  }
+
+  match ending {
+    :enter => tab.press("enter")
+    :shift_enter => tab.press("shift+enter")
+    :tab => tab.press("tab")
+    :click => tab.click(css("h1"))
+  }
+
+  if typed is none { expect tab.has_text(css(".toasts"), "Not changed.") }
+  expect tab.value(field.label) == "{typed else entered}"
+
+  // A second tab shows what's saved, and doesn't make the first leave its field.
+  other = open_tab("/")
+  other.click(field.screen)
+  expect other.value(field.label) == "{typed else entered}"
 }
