@@ -24,12 +24,12 @@ pub view AngleField(label: Str, angle: Angle, on.change: Angle) {
 
 // The up and down keys step it by 1, or by 10 with Shift.
 pub view MeasureInput(label: Str, measure: Mm, range: Range, on.change: Mm) {
-  // What's been typed and not yet entered. Without it, a step back to `measure` would change
-  // nothing that's drawn, and so would leave the typed figure showing.
+  // What's been typed and not yet entered. The browser's change event can't be left to tell, since
+  // it isn't sent for text that ends as it began, even if a step has changed the measure since.
   var draft: Text? = none
 
-  fn enter(typed: Str) {
-    @draft = none
+  fn enter() {
+    typed = @draft.take() else return
     match range.read(typed) {
       some(entered) => on.change(entered)
       none =>
@@ -59,8 +59,9 @@ pub view MeasureInput(label: Str, measure: Mm, range: Range, on.change: Mm) {
     autocomplete="off"
     value={@draft else figure(measure)}
     on.input={@draft = if value == figure(measure) { none } else { value }}
-    on.change={enter(value)}
-    on.keydown={step(event, value)}
+    on.change={enter()}
+    on.blur={enter()}
+    on.keydown={if event.key == "Enter" { enter() } else { step(event, value) }}
   />
 }
 
