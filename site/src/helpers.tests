@@ -30,6 +30,12 @@ pub fn open_saved(drawer: Str) -> BrowserTab {
   tab
 }
 
+// The first joint, as the browser has it saved.
+pub fn saved_joint(tab: BrowserTab) -> Joint {
+  saved = tab.stored(:local, "drawer") else panic("something has been saved")
+  read_drawer(saved)?.folders[0].joint else panic("the page can read its own save")
+}
+
 pub fn enter(tab: BrowserTab, field: Str, text: Str) {
   tab.type(field, text)
   tab.press("enter")

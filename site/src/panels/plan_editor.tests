@@ -1,5 +1,11 @@
+import json
 import test_tabs { BrowserTab, css, open_tab }
-import ../helpers { issues, open_cleared }
+import ../helpers { issues, open_cleared, open_joint, saved_joint }
+import ../rules/drawer { first_drawer }
+import ../rules/editing { with_outline }
+import ../rules/geometry { Outline }
+import ../rules/joint { Joint }
+import ../rules/samples { wide_lap }
 
 with test_tabs
 
@@ -98,4 +104,70 @@ test "Escape ends the drag, and keeps the length that was typed" {
   tab.press("escape")
   tab.pointer_up()
   expect length_and_offset(tab) == "250 at 20"
+}
+
+fn let_go(tab: BrowserTab, pointer: Pointer) {
+  if pointer == :mouse { tab.pointer_up() } else { tab.finger_up() }
+}
+
+fn open_strap() -> BrowserTab {
+  tab = open_joint(wide_lap())
+  tab.resize(1400, 900)
+  tab.click("Edit Strap")
+  tab
+}
+
+// The strap is further to the left, and nothing else differs.
+fn expect_only_moved(before: Joint, take after: Joint) {
+  (was, now) = (before.plates[0].outline, copy after.plates[0].outline)
+  expect now.along < was.along
+  (after.plates[0].outline.along, after.plates[0].outline.across) = (was.along, was.across)
+  expect after == before
+}
+
+test "a drag by mouse or finger enters whatever is typed, and then only moves the part" {
+  set_time_limit(120s)
+  pointer = each(Pointer.mouse, :finger)
+  (field, text) = each(
+    ("Name", "Tie"),
+    ("Thickness", "9"),
+    ("Length", "380"),
+    ("Width", "120"),
+    ("Angle", "5"),
+    ("Offset along", "30"),
+    ("Offset across", "15"),
+    ("Row pitch", "80"),
+  )
+  tab = open_strap()
+  tab.type(field, text)
+  pull(tab, pointer, 60.0)
+  entered = saved_joint(tab)
+  let_go(tab, pointer)
+  expect_only_moved(entered, saved_joint(tab))
+  tab.click("Undo")
+  expect tab.value(field) == text and saved_joint(tab) == entered
+  tab.click("Undo")
+  expect saved_joint(tab) == wide_lap() and tab.is_disabled("Undo")
+}
+
+test "so it does a figure that's typed back after an arrow key" {
+  pointer = each(Pointer.mouse, :finger)
+  tab = open_strap()
+  tab.type("Width", "7")
+  tab.press("up")
+  tab.type("Width", "100")
+  pull(tab, pointer, 60.0)
+  let_go(tab, pointer)
+  expect_only_moved(wide_lap(), saved_joint(tab))
+}
+
+test "a drop keeps what another tab has entered during the drag" {
+  tab = open_strap()
+  pull(tab, :mouse, 60.0)
+  var drawer = first_drawer()
+  drawer.folders[0].joint =
+    with_outline(wide_lap(), 1, Outline { length: 380, width: 120, along: 60 })
+  tab.store(:local, "drawer", json.encode(drawer))
+  let_go(tab, :mouse)
+  expect_only_moved(drawer.folders[0].joint, saved_joint(tab))
 }
