@@ -5,8 +5,8 @@ import extra/undo { History }
 import widgets/toasts
 import ./rules/bolts { Bolt }
 import ./rules/drawer { Count, Job, blank_job, first_drawer, read_drawer }
-import ./rules/editing { with_outline }
-import ./rules/geometry { Outline, Point, distance }
+import ./rules/editing { drag_part, dragged_outline }
+import ./rules/geometry { Point, distance }
 import ./rules/issues { issues_of }
 import ./rules/joint { Joint, Name, Plate, WellFormed, base_id, most_holes, most_parts }
 import ./rules/release { Releases, Signature }
@@ -38,17 +38,18 @@ live store = storage.slot(
 
 var open_id = @store.value.last_opened
 
-// The part that's being dragged, and where it has got to. That's checked and drawn, but it isn't
-// saved until it's dropped.
-var dragged: (Int, Outline)? = none
+// The part that's being dragged, and how far. That's checked and drawn, but it isn't saved until
+// it's dropped.
+var dragged: (Int, Point)? = none
 
 pub live drawer = @store.value
 pub live job_name = @store.value.name
 pub live folders = @store.value.folders
 pub live folder = @store.value.folder(@open_id)
 
-pub live joint: Joint = if @dragged is some((id, outline)) {
-  var moved = with_outline(@folder.joint, id, outline)
+pub live joint: Joint = if @dragged is some((id, by)) {
+  var moved: Joint = copy @folder.joint
+  drag_part(edit moved, id, by)
   track_fittings(edit moved)
   moved
 } else {
@@ -209,13 +210,16 @@ fn start_on_job() {
   show(:job)
 }
 
-pub fn drag_to(part: Int, outline: Outline) { @dragged = (part, outline) }
+// A part that's dragged too far stays where it last could be.
+pub fn drag_by(part: Int, by: Point) {
+  if dragged_outline(@folder.joint, part, by) is not none { @dragged = (part, by) }
+}
 
 pub fn cancel_drag() { @dragged = none }
 
 pub fn drop() {
-  (id, outline) = @dragged.take() else return
-  change(joint => joint = with_outline(joint, id, outline))
+  (id, by) = @dragged.take() else return
+  change(joint => drag_part(edit joint, id, by))
 }
 
 fn step_to(next: Version) {

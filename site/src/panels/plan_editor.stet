@@ -1,35 +1,36 @@
 // The plan as it's shown on the board, where parts can be selected and dragged.
+import browser
 import page
 import extra/sortable/dragging
 import ../desk
 import ../drawings/pen { Frame, dot }
 import ../drawings/plan { Plan, plan_frame }
 import ../rules/geometry { Outline, Point }
-import ../rules/units { Mm }
-
-const drag_step: Mm = 5
 
 // A drag that may be under way. It keeps the frame that it began in, or the drawing would slide
 // about under the pointer.
-data Grab { part: Int, outline: Outline, x: F64, y: F64, frame: Frame, microns_per_pixel: F64 }
+data Grab { part: Int, x: F64, y: F64, frame: Frame, microns_per_pixel: F64 }
 
 pub view PlanEditor() {
   var grab: Grab? = none
-  live drag =
-    dragging.drag<Int>(on.follow: follow(), on.drop: desk.drop(), on.cancel: desk.cancel_drag())
+  live drag = dragging.drag<Int>(
+    on.lift: leave_field(),
+    on.follow: follow(),
+    on.drop: desk.drop(),
+    on.cancel: desk.cancel_drag(),
+  )
   live frame = if desk.is_dragging and @grab is some(held) {
     held.frame
   } else {
     plan_frame(desk.review)
   }
 
-  fn press(outline: Outline, event: PointerEvent) {
+  fn press(event: PointerEvent) {
     // The drawing is fitted inside its box, so the tighter of the two sides sets its scale.
     box = page.rect(".board .plan") else return
     microns_per_pixel = 1000.0 * max(@frame.width / box.width, @frame.height / box.height)
     @grab = Grab {
       part: desk.part,
-      outline,
       x: event.client_x,
       y: event.client_y,
       frame: @frame,
@@ -44,9 +45,7 @@ pub view PlanEditor() {
     held = @grab else return
     x = ((@drag.pointer.x - held.x) * held.microns_per_pixel).to_int() else return
     y = ((held.y - @drag.pointer.y) * held.microns_per_pixel).to_int() else return
-    if held.outline.moved(Point { x, y }, step: drag_step) is some(moved) {
-      desk.drag_to(held.part, moved)
-    }
+    desk.drag_by(held.part, Point { x, y })
   }
 
   task cancel_on_escape {
@@ -69,9 +68,19 @@ pub view PlanEditor() {
   >
     <PatternRings/>
     if desk.joint.outline_of(desk.part) is some(outline) {
-      <Handle outline={outline} unit={@frame.unit()} on.pointerdown={press(outline, event)}/>
+      <Handle
+        outline={outline}
+        unit={@frame.unit()}
+        on.pointerdown={press(event)}
+        on.touchmove={if @drag.is_lifted { event.prevent_default() }}
+      />
     }
   </Plan>
+}
+
+// This enters what's typed there. A mouse's press leaves a field by itself, but a finger's doesn't.
+fn leave_field() {
+  if browser.document.active_element is some(focused) { focused.blur() }
 }
 
 // The handle is on a corner, where it can't cover a bolt.

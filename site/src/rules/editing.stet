@@ -1,7 +1,10 @@
 // The changes that a detailer makes to a joint, beyond typing a figure.
 import ./bolts { Bolt, own_of }
-import ./geometry { Outline }
+import ./geometry { Outline, Point }
 import ./joint { Fitting, Joint, Name, Obstruction, Own, OwnFitting, Plate, base_id }
+import ./units { Mm }
+
+const drag_step: Mm = 5
 
 pub fn add_plate(edit joint: Joint) {
   id = joint.free_id()
@@ -35,6 +38,15 @@ pub fn with_outline(take joint: Joint, id: Int, outline: Outline) -> Joint {
   if edit joint.plate(id) is some(plate) { plate.outline = outline }
   if edit joint.obstruction(id) is some(obstruction) { obstruction.outline = outline }
   joint
+}
+
+// This is none if the part would be too far from the work point.
+pub fn dragged_outline(joint: Joint, id: Int, by: Point) -> Outline? {
+  (try joint.outline_of(id)).moved(by, step: drag_step)
+}
+
+pub fn drag_part(edit joint: Joint, id: Int, by: Point) {
+  if dragged_outline(joint, id, by) is some(outline) { joint = with_outline(joint, id, outline) }
 }
 
 // A bolt's own fitting is kept with each of its holes, so it lasts as long as any of them does.
