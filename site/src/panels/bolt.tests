@@ -255,3 +255,54 @@ test "the joint is held, with a choice, when the page can't tell which bolt wash
   tab.click("Keep those shown")
   expect tab.is_visible("Go to release") and schedule_and_washers(tab) == first_has_two
 }
+
+// Makes the entries for the gusset's pattern, and then for the strap's.
+fn on_both(tab: BrowserTab, gusset: [(Str, Str)], strap: [(Str, Str)]) {
+  for (plate, entries) in [("Gusset", gusset), ("Strap", strap)] {
+    tab.click("Edit {plate}")
+    for (field, text) in entries {
+      tab.type(field, text)
+      tab.press("tab")
+    }
+  }
+}
+
+fn set_on_both(tab: BrowserTab, field: Str, text: Str) {
+  on_both(tab, [(field, text)], [(field, text)])
+}
+
+fn give_washers(tab: BrowserTab, bolt: Int) {
+  tab.click(css("[data-bolt='{bolt}']"))
+  set_own(tab, "Head washers", "2")
+}
+
+test "a bolt keeps its washers and direction when a line is added to each side of it" {
+  tab = open_with_washers()
+  set_own(tab, "Nut on", "Far side")
+  on_both(tab, [("Width", "300")], [("Width", "200")])
+  set_on_both(tab, "Lines", "3")
+  expect tab.is_visible("Go to release")
+  expect schedule_and_washers(tab) == [
+    "B1, B3–B6 | M20 × 50 | 0 | 1 | Near side",
+    "B2 | M20 × 55 | 2 | 1 | Far side",
+    "8 | Washer M20 | ",
+  ]
+}
+
+test "taking off the first row leaves washers where they were, and asks if that was meant" {
+  tab = open_joint(wide_lap())
+  set_on_both(tab, "Rows", "3")
+  give_washers(tab, 2)
+  on_both(tab, [("Rows", "2"), ("From the end", "170")], [("Rows", "2"), ("From the end", "110")])
+  enter(tab, "Thickness", "10.5")
+  tab.reload()
+  expect issues(tab) == ["Two sets of washers"] and tab.texts(css(".issue .marks")) == ["B1"]
+  tab.click("Keep those shown")
+  expect tab.is_visible("Go to release") and schedule_and_washers(tab) == first_has_two
+}
+
+test "washers go with a pattern that's moved on both plates, with no question" {
+  tab = open_with_washers()
+  on_both(tab, [("From the end", "120")], [("From the end", "60")])
+  expect tab.is_visible("Go to release") and schedule_and_washers(tab) == first_has_two
+}
