@@ -71,11 +71,10 @@ The papers' width and the size of the bolts' numbers are tested on the screen. T
 - A bolt's axis is the centre of its hole in the base plate, or else in the plate nearest the near side that has one. The tolerance is measured from that axis, so with 1 mm, holes on either side of a gusset can be 2 mm from each other. A hole that's a bolt's diameter out or more counts as another bolt's.
 - A tool needs a clear cylinder on the bolt's axis. The swing of a handle isn't checked, so make the tables' diameters allow for it. A socket is never taken as narrower than the bolt's washer.
 - A bolt's head and nut washers go together, so one that's been given either keeps both when the joint's are changed. A bolt that was saved before its direction was kept apart has both as its own.
-- A bolt keeps its own washers and direction while a member is moved or its pattern is turned, through *Drill to match*, and when it's drilled through one more plate. No other bolt gains them. A bolt is known by its place and its holes, and not by its number, which turning a pattern can change:
-  - While any of its holes stays where it was, to within half its diameter, it's the bolt in that place.
-  - Once they've all left, it goes with them, if they're together again and with no other bolt's hole. One hole by itself isn't enough while a bolt still stands in the old place.
-  - Otherwise the page can't tell. It shows them on one bolt, and holds the joint until you keep them there or enter others. It does the same when two bolts with different sets become one.
-  - **The limit:** they're kept with the bolt's holes, which are those that it had when they were given or when every hole last lined up, and any drilled to match since. If all of those are removed, the bolt is gone, and one that's drilled there later follows the joint's.
+- **A bolt's own washers and direction never go to another place while any bolt still stands in the old one, unless you choose that.** A bolt is known by its place, to within half its diameter, and not by its number, which an edit can change. So it keeps them while a member is moved or its pattern is turned, when lines are added to each side of it, through *Drill to match*, and when it's drilled through one more plate.
+  - Once no bolt stands in the old place, they go with its holes, if those are together again and none has become another bolt's.
+  - Where the page can't tell what you meant, it holds the joint until you keep them on the bolt that shows them, or enter others. That's the bolt in the old place, if there is one. It asks when a pattern is moved by a whole pitch or gauge, which is just how taking off its first row looks, and when two bolts with different sets become one.
+  - **The limit:** the page sees one edit at a time. An edit that leaves no bolt in the place, and the bolt's holes together somewhere new, is a move, whatever you do next. So going from one line to two on each plate takes the washers along with the first line, and they don't come back when you add a third.
 - The release sheet's plan is framed on the holes, so long parts run off it. The bolts' numbers get small if the holes themselves are metres apart.
 - Nuts are grade 8 for 8.8 bolts and grade 10 for 10.9, on the bag list, in the spares and in the CSV. Washers have no grade.
 - Spare bolts are the shop's share of each line, rounded up, and each gets one spare nut. Where a size needs washers, its spares are the share rounded up, or one for each spare bolt of that size, in either grade, if that's more. An order's spares are worked out once, on its totals, and replace those on the joints' bag lists.

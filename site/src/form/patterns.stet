@@ -3,6 +3,7 @@ import icons { Icon }
 import widgets/tabs
 import ../desk
 import ../rules/drilling { drill_for }
+import ../rules/editing { remove_pattern }
 import ../rules/joint { Pattern, Plate, Spot }
 import ../rules/shop { BoltSize }
 import ./inputs { AngleField, CountField, MeasureField }
@@ -84,7 +85,7 @@ view PatternFields(plate: Int, position: Int, pattern: Pattern) {
       count={pattern.lines}
       least={1}
       most={12}
-      on.change={change(it => it.lines = value)}
+      on.change={change(it => it.set_lines(value))}
     />
     <AngleField label="Turned" angle={pattern.angle} on.change={change(it => it.angle = value)}/>
     <MeasureField
@@ -119,7 +120,7 @@ view PatternFields(plate: Int, position: Int, pattern: Pattern) {
       class="small ghost"
       on.click={
         if event.click_count < 2 {
-          desk.change_plate(plate, it => _ = it.patterns.remove(position))
+          desk.change(joint => remove_pattern(edit joint, plate, position))
         }
       }
     >

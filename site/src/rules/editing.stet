@@ -2,6 +2,7 @@
 import ./bolts { Bolt, own_of }
 import ./geometry { Outline, Point }
 import ./joint { Fitting, Joint, Name, Obstruction, Own, OwnFitting, Plate, base_id }
+import ./tracking { track_fittings }
 import ./units { Mm }
 
 const drag_step: Mm = 5
@@ -30,8 +31,25 @@ pub fn add_twin(edit joint: Joint, id: Int) {
 // The base plate stays, since everything else is placed from it.
 pub fn remove(edit joint: Joint, id: Int) {
   if id == base_id { return }
+  empty_out(edit joint, id, _ => true)
   joint.plates.retain(it => it.id != id)
   joint.obstructions.retain(it => it.id != id)
+}
+
+pub fn remove_pattern(edit joint: Joint, id: Int, position: Int) {
+  empty_out(edit joint, id, it => it == position)
+  if edit joint.plate(id) is some(plate) { _ = plate.patterns.remove(position) }
+}
+
+// Patterns that are to go lose their holes first. That passes on the fittings that they keep for
+// any bolt that still stands in another plate's hole.
+fn empty_out(edit joint: Joint, id: Int, is_going: fn(Int) -> Bool) {
+  edit plate = joint.plate(id) else return
+  for position, edit pattern in plate.patterns {
+    if is_going(position) { pattern.undrilled = pattern.spots() }
+  }
+
+  track_fittings(edit joint)
 }
 
 pub fn with_outline(take joint: Joint, id: Int, outline: Outline) -> Joint {

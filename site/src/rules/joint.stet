@@ -105,6 +105,8 @@ pub data OwnFitting {
   id: Int? = none,
   home: Point? = none,
   standing: Standing = :sure,
+  // Where the hole was mixed up with another bolt's. It then can't show where its own bolt is.
+  mixed_at: Point? = none,
 }
 
 pub OwnFitting is Json {
@@ -203,6 +205,17 @@ pub fn Pattern.is_drilled(self, spot: Spot) -> Bool { not @undrilled.has(spot) }
 
 pub fn Pattern.toggle(edit self, spot: Spot) {
   if @is_drilled(spot) { @undrilled.push(spot) } else { @undrilled.retain(it => it != spot) }
+}
+
+// Lines are added and taken off at both sides alike. So if that leaves the rest where they were,
+// they're renumbered, and their fittings have to be too.
+pub fn Pattern.set_lines(edit self, lines: RowCount) {
+  added = lines - @lines
+  if added % 2 == 0 {
+    for edit fitting in @fittings { fitting.spot.line += added / 2 }
+  }
+
+  @lines = lines
 }
 
 pub fn Pattern.keep(edit self, fitting: OwnFitting) {

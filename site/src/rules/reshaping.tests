@@ -2,7 +2,7 @@
 // know a bolt only by its place, as the detailer does.
 import ./bolts { Bolt }
 import ./drilling { drill_for }
-import ./editing { add_twin, remove, set_fitting }
+import ./editing { add_twin, remove, remove_pattern, set_fitting }
 import ./geometry { Outline, Point }
 import ./joint { Fitting, Joint, Pattern, Plate, Spot }
 import ./review { Review, review }
@@ -41,7 +41,7 @@ fn apply(edit joint: Joint, id: Int, change: Edit) {
   at = joint.position_of(id) else return
   match change {
     :remove_pattern => if not joint.plates[at].patterns.is_empty() {
-      _ = joint.plates[at].patterns.remove(0)
+      remove_pattern(edit joint, id, 0)
     }
     :add_pattern(rows) => joint.plates[at].patterns.push(Pattern { along: 700, rows })
     :drill => drill_for(edit joint, id, reviewed(joint).bolts)
@@ -50,7 +50,7 @@ fn apply(edit joint: Joint, id: Int, change: Edit) {
     else => if edit joint.plates[at].patterns.first() is some(pattern) {
       match change {
         :rows(rows) => pattern.rows = rows
-        :lines(lines) => pattern.lines = lines
+        :lines(lines) => pattern.set_lines(lines)
         :along(pitches) => pattern.along += Offset(70 * pitches)
         :across(pitches) => pattern.across += Offset(70 * pitches)
         :nudge => pattern.along += 35

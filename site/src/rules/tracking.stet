@@ -10,7 +10,7 @@ import ./stack { Hole, lay_out }
 data Seat { plate: Int, pattern: Int, spot: Spot }
 
 // A hole that has a bolt in it. `bore` is that bolt's position among the bores.
-data Filled { bore: Int, at: Point }
+data Filled { seat: Seat, bore: Int, at: Point }
 
 data Tracker { bores: List<Bore>, filled: Map<Seat, Filled>, kept: Map<Seat, OwnFitting> }
 
@@ -18,10 +18,8 @@ pub fn track_fittings(edit joint: Joint) {
   if joint.fittings().is_empty() { return }
   var tracker = Tracker(joint)
   tracker.give_ids()
-  for _, seats in tracker.kept.keys().group_by(seat => tracker.kept.get(seat)?.id) {
-    tracker.follow(seats)
-  }
-
+  tracker.leave_in_place()
+  for seats in tracker.seats_by_id() { tracker.follow(seats) }
   if tracker.bores.all(bore => is_lined_up(bore) and tracker.is_agreed(bore)) {
     tracker.start_afresh()
   }
@@ -39,7 +37,7 @@ fn Tracker.new(joint: Joint) -> Tracker {
   var filled = Map<Seat, Filled>(), kept = Map<Seat, OwnFitting>()
   for position, bore in bores {
     for (seat, hole) in holes_of(bore) {
-      _ = filled.get_or_insert(seat, Filled { bore: position, at: hole.at })
+      _ = filled.get_or_insert(seat, Filled { seat, bore: position, at: hole.at })
     }
   }
 
@@ -84,19 +82,72 @@ fn Tracker.give_ids(edit self) {
   }
 }
 
+fn Tracker.seats_by_id(self) -> List<List<Seat>> {
+  @kept.keys().group_by(seat => @kept.get(seat)?.id).values()
+}
+
+fn Tracker.holes_at(self, seats: [Seat]) -> List<Filled> {
+  seats.filter_map(seat => @filled.get(seat))
+}
+
+fn Tracker.is_in_place(self, hole: Filled, place: Point?) -> Bool {
+  is_at(hole.at, place, @bores[hole.bore].size)
+}
+
+fn Tracker.bore_at(self, place: Point?) -> Int? {
+  @bores.find_where(bore => is_at(bore.at, place, bore.size))
+}
+
+// A fitting whose holes have all left its place, and the bolt that stands there in others.
+data Heir { given: OwnFitting, bore: Int, is_plain: Bool }
+
+// A fitting stays with a bolt that stands in its place, whatever holes that has. It's in doubt if
+// it could as well have gone with its old holes, or another could have come with the new ones.
+fn Tracker.leave_in_place(edit self) {
+  heirs = @seats_by_id().filter_map(seats => @heir_of(seats))
+  passed_on = Set.of(heirs.map(it => it.given.id))
+  @kept.retain((_, fitting) => not passed_on.has(fitting.id))
+  for heir in heirs {
+    bore = copy @bores[heir.bore]
+    is_plain = heir.is_plain and not holes_of(bore).any(((seat, _)) => @kept.has(seat))
+    mixed_at = if is_plain { none } else { some(bore.at) }
+    for (seat, _) in holes_of(bore) {
+      @kept[seat] = OwnFitting { ..heir.given, spot: seat.spot, mixed_at }
+    }
+  }
+}
+
+fn Tracker.heir_of(self, seats: [Seat]) -> Heir? {
+  (given, holes) = (try @kept.get(seats[0]), @holes_at(seats))
+  if holes.any(hole => @is_in_place(hole, given.home)) { return none }
+  was_sure = seats.any(seat => @kept.get(seat)?.standing == :sure)
+
+  // Its place has been empty, and its plates are still on their way. A bolt there is just passing.
+  if not was_sure and given.mixed_at is none and holes.any(hole => hole.bore != holes[0].bore) {
+    return none
+  }
+
+  Heir { given, bore: try @bore_at(given.home), is_plain: was_sure and holes.is_empty() }
+}
+
 // Finds the bolt that these holes' fitting was given to, and sets aside those that aren't in it.
 fn Tracker.follow(edit self, seats: [Seat]) {
   var given = copy @kept.get(seats[0]) else return
-  holes = seats.filter_map(seat => @filled.get(seat))
-  stayed = holes.first_where(hole => is_at(hole.at, given.home, @bores[hole.bore].size))
-  bore = stayed?.bore else holes.map(hole => hole.bore).min() else return
-  var standing = Standing.sure
-  if stayed is none {
-    if @has_moved_to(bore, given, holes) {
-      given.home = @bores[bore].at
-    } else {
-      standing = :doubtful
-    }
+  holes = @holes_at(seats)
+  stayed = holes.filter(hole => @is_in_place(hole, given.home))
+  bore = if stayed.is_empty() { holes.map(hole => hole.bore).min() } else { some(stayed[0].bore) }
+  var is_sure = stayed.any(hole => @kept.get(hole.seat)?.mixed_at is none)
+
+  // Once its place is left to a hole that's been mixed up, only the detailer can say where it goes.
+  mixed_at = if is_sure {
+    none
+  } else {
+    seats.filter_map(seat => @kept.get(seat)?.mixed_at).first()
+  }
+
+  if not is_sure and mixed_at is none and bore is some(new) and @has_moved_to(new, given, holes) {
+    given.home = @bores[new].at
+    is_sure = true
   }
 
   for seat in seats {
@@ -104,17 +155,26 @@ fn Tracker.follow(edit self, seats: [Seat]) {
     @kept[seat] = OwnFitting {
       ..given,
       spot: seat.spot,
-      standing: if is_in_it { standing } else { :aside },
+      standing: if not is_in_it { :aside } else if is_sure { :sure } else { :doubtful },
+      mixed_at: if is_sure and not is_in_it { @place_in_another_bolt(seat) } else { mixed_at },
     }
   }
 }
 
-// A bolt has plainly moved if its holes are all together again, and with none that was another
-// bolt's. One hole by itself isn't enough if there's still a bolt in the old place.
+// A hole that has lined up with another bolt's is that bolt's for as long as it stays there.
+fn Tracker.place_in_another_bolt(self, seat: Seat) -> Point? {
+  (hole, fitting) = (try @filled.get(seat), try @kept.get(seat))
+  has_met_another = holes_of(@bores[hole.bore])
+    .any(((other, it)) => @kept.get(other)?.id != fitting.id and @is_in_place(hole, it.at))
+  if has_met_another or @is_in_place(hole, fitting.mixed_at) { hole.at } else { none }
+}
+
+// A bolt has plainly moved if its holes are all together again, with none that was another bolt's,
+// and no bolt stands in the old place.
 fn Tracker.has_moved_to(self, bore: Int, given: OwnFitting, holes: [Filled]) -> Bool {
   holes.all(hole => hole.bore == bore)
     and holes_of(@bores[bore]).all(((seat, _)) => @kept.get(seat)?.own == given.own)
-    and (holes.size >= 2 or not @bores.any(other => is_at(other.at, given.home, other.size)))
+    and @bore_at(given.home) is none
 }
 
 fn Tracker.given_to(self, bore: Bore) -> List<OwnFitting> {

@@ -1,6 +1,6 @@
 import ./bolts { Bolt }
 import ./drilling { drill_for }
-import ./editing { add_twin, remove, set_fitting, with_outline }
+import ./editing { add_twin, remove, remove_pattern, set_fitting, with_outline }
 import ./geometry { Outline, to_mm }
 import ./issues { issues_of }
 import ./joint { Fitting, Pattern, Plate }
@@ -52,6 +52,8 @@ table Shift | along: Offset | across: Offset {
   beside    | 0             | 25
   away      | 0             | 300
 }
+
+fn Shift.reaches_next_bolt(self) -> Bool { self is :nearly_on | :on_one | :back_one }
 
 type Step =
   | give(bolt: Third, Fitting)
@@ -129,25 +131,34 @@ fn give(edit joint: Joint, number: Int, fitting: Fitting) {
   change(edit joint, it => set_fitting(edit it, bolt, fitting))
 }
 
+fn has_question(joint: Joint) -> Bool {
+  reviewed(joint).findings.any(it => it.fault is :fittings_differ | :fitting_in_doubt)
+}
+
 test "bolts that are moved a plate at a time never spread what they were given, and arrive with it" (
   base: Base,
   moves: [(Third, Shift); 5],
   last: Shift,
+  may_reach_next_bolt: Bool,
 ) {
   var joint = sandwich(base)
   given: List<Fitting> = [Fitting { head_washers: 2 }, Fitting { nut_side: :far }, Fitting {}]
   for i, fitting in given { give(edit joint, i + 1, fitting) }
   (signed, ids) = (copy joint, joint.ids())
   for (plate, shift) in moves {
+    if shift.reaches_next_bolt() and not may_reach_next_bolt { continue }
     move(edit joint, ids[plate], shift)
     bolts = reviewed(joint).bolts
     for fitting in given[..2] { expect bolts.count(it => it.fitting == fitting) <= 1 }
   }
 
   for shift in [last, :back] {
+    if shift.reaches_next_bolt() and not may_reach_next_bolt { continue }
     for id in ids[..3] { move(edit joint, id, shift) }
-    expect reviewed(joint).bolts.map(it => it.fitting) == given
-    expect not reviewed(joint).findings.any(it => it.fault is :fittings_differ | :fitting_in_doubt)
+
+    // A move of a whole pitch leaves a bolt in the old place, and so the page may have to ask.
+    if may_reach_next_bolt and has_question(joint) { return }
+    expect reviewed(joint).bolts.map(it => it.fitting) == given and not has_question(joint)
   }
 
   expect joint == signed
@@ -252,6 +263,39 @@ test "a member that's nudged away a millimetre at a time leaves the washers behi
   }
 }
 
+test "bolts whose plates are each nudged past the next bolt arrive with their washers" {
+  (number, place) = each((1, "200"), (2, "270"))
+  (first, second) = each((strap, gusset), (gusset, strap))
+  var joint = lap_with_washers(number)
+  for id in [first, second] {
+    for _ in 0..10 { slide(edit joint, id, 10) }
+  }
+
+  expect washered(joint) == [Text(place)] and reviewed(joint).is_clear()
+}
+
+test "the first row's washers aren't passed to the next unasked, though it's a hole short meanwhile" {
+  var joint = lap_with_washers(1)
+  for at in [1, 0] {
+    change(edit joint, it => it.plates[at].patterns[0].rows = 1)
+    change(edit joint, it => it.plates[at].patterns[0].along += 70)
+  }
+
+  expect washered(joint) == ["170?"]
+}
+
+test "a bolt keeps its washers when it has been given new holes one plate at a time" {
+  // The gusset's stray hole keeps the joint from ever lining up.
+  var joint = lap_with_washers(2)
+  change(edit joint, it => it.plates[1].patterns.push(Pattern { along: 270 }))
+  for id in [strap, gusset] {
+    pattern = copy wide_lap().plate(id)?.patterns[0] else panic("the lap has both")
+    change(edit joint, it => remove_pattern(edit it, id, 0))
+    change(edit joint, it => if edit it.plate(id) is some(plate) { plate.patterns.push(pattern) })
+    expect washered(joint) == ["170"]
+  }
+}
+
 test "washers that can't be placed hold the joint until they're kept or taken off" {
   // The strap has B2's only hole, and turning it leaves a bolt in each place.
   var joint = lap_with_washers(2)
@@ -264,8 +308,8 @@ test "washers that can't be placed hold the joint until they're kept or taken of
   before = reviewed(joint)
   [issue] = issues_of(before.findings) else panic("there's one issue")
   remedy = remedy_for(issue, joint, before, typical_shop()) else panic("it has a remedy")
-  expect washered(joint) == ["100?"] and remedy.label == "Keep those shown"
-  expect washered(remedy.joint) == ["100"] and reviewed(remedy.joint).is_clear()
+  expect washered(joint) == ["170?"] and remedy.label == "Keep those shown"
+  expect washered(remedy.joint) == ["170"] and reviewed(remedy.joint).is_clear()
   give(edit joint, issue.bolts[0], Fitting {})
   expect joint.fittings().is_empty() and reviewed(joint).is_clear()
 }
