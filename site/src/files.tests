@@ -306,38 +306,74 @@ const earlier_n4 = `
 
 type Source = browser | own_file | job_file
 
-test "an N4 that was released before there was a tick keeps its stamp and its four lengths" {
-  tab = match each(Source.browser, :own_file, :job_file) {
-    :browser => open_saved(
+// Opens a released joint from what an earlier page left in the browser, or from one of its files.
+fn open_released(source: Source, joint: Str, mark: Str) -> BrowserTab {
+  if source == :browser {
+    return open_saved(
       filled(
         `{"name":"","shop":SHOP,"folders":[{"id":1,"joint":JOINT,"releases":RELEASES,"count":1}],"last_opened":1,"next_id":2}`,
-        joint: earlier_n4,
+        joint: joint,
       )
     )
-    :own_file => {
-      other = other_desk()
-      open_text(
-        other,
-        filled(`{"bolted_joint":{"joint":JOINT,"releases":RELEASES}}`, joint: earlier_n4),
-      )
-      other
-    }
-    :job_file => {
-      other = other_desk()
-      open_text(
-        other,
-        filled(
-          `{"job":{"name":"","shop":SHOP,"joints":[{"joint":JOINT,"releases":RELEASES,"count":1}]}}`,
-          joint: earlier_n4,
-        ),
-      )
-      other.click("Open")
-      other.click("Open N4")
-      other
-    }
   }
 
+  tab = other_desk()
+  if source == :own_file {
+    open_text(tab, filled(`{"bolted_joint":{"joint":JOINT,"releases":RELEASES}}`, joint: joint))
+  } else {
+    open_text(
+      tab,
+      filled(
+        `{"job":{"name":"","shop":SHOP,"joints":[{"joint":JOINT,"releases":RELEASES,"count":1}]}}`,
+        joint: joint,
+      ),
+    )
+    tab.click("Open")
+    tab.click("Open {mark}")
+  }
+
+  tab
+}
+
+test "an N4 that was released before there was a tick keeps its stamp and its four lengths" {
+  tab = open_released(each(Source.browser, :own_file, :job_file), earlier_n4, "N4")
   expect tab.is_visible("See Rev 1") and not is_ticked(tab)
   expect tab.texts(css(".checks .bolts li"))
     == ["M16 × 45 3 bolts", "M20 × 50 3 bolts", "M20 × 55 3 bolts", "M20 × 65 8 bolts"]
+}
+
+// A lap of one bolt, from a page that kept the washers of a second after its row was removed.
+const lap_with_leftovers = `
+  {"mark":"L1","title":"","grade":"g8_8","has_one_length":false,
+  "fitting":{"nut_side":"near","head_washers":0,"nut_washers":1},"obstructions":[],"plates":[
+  {"id":1,"name":"Strap","thickness":10.0,"section":"flat","leg":80.0,
+    "outline":{"length":400.0,"width":100.0,"angle":0.0,"along":60.0,"across":0.0},
+    "patterns":[{"size":"m20","along":40.0,"across":0.0,"angle":0.0,"rows":1,"lines":1,
+      "pitch":70.0,"gauge":70.0,"undrilled":[],"fittings":[
+      {"stet_version":2,"spot":{"row":1,"line":0},"own":{"washers":{"head":2,"nut":1}},"id":0,
+      "home":{"x":170000,"y":0},"standing":"sure"}]}]},
+  {"id":0,"name":"Gusset","thickness":12.0,"section":"flat","leg":80.0,
+    "outline":{"length":300.0,"width":200.0,"angle":0.0,"along":0.0,"across":0.0},
+    "patterns":[{"size":"m20","along":100.0,"across":0.0,"angle":0.0,"rows":1,"lines":1,
+      "pitch":70.0,"gauge":70.0,"undrilled":[],"fittings":[
+      {"stet_version":2,"spot":{"row":1,"line":0},"own":{"washers":{"head":2,"nut":1}},"id":0,
+      "home":{"x":170000,"y":0},"standing":"aside"}]}]}]}
+  `
+
+test "a joint that was saved with a removed bolt's washers keeps its stamp, and not the washers" {
+  tab = open_released(each(Source.browser, :own_file, :job_file), lap_with_leftovers, "L1")
+  expect tab.is_visible("See Rev 1")
+
+  // The very first edit may be the one that drills the hole.
+  edits: List<(Str, Str)> = [("Row pitch", "140"), ("Rows", "2")]
+  for (field, text) in if each(false, true) { edits.reversed() } else { edits } {
+    for plate in ["Gusset", "Strap"] {
+      tab.click("Edit {plate}")
+      tab.type(field, text)
+    }
+  }
+
+  tab.click("Go to release")
+  expect rows(tab, "Bolt schedule")
+    == ["B1–B2 | 2 | M20 × 50 | Strap (10) + Gusset (12) | 22 | 0 | 1 | Near side"]
 }

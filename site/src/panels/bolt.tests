@@ -1,5 +1,5 @@
 import test_tabs { BrowserTab, css, open_tab, wait }
-import ../helpers { enter, issues, open_cleared, open_joint, pick, rows }
+import ../helpers { enter, issues, open_cleared, open_joint, pick, release, rows }
 import ../rules/joint { Side }
 import ../rules/samples { wide_lap }
 
@@ -240,7 +240,7 @@ test "washers that were taken off while a member was away don't come back with i
   set_own(tab, "Head washers", "0")
   enter(tab, "Offset across", "0")
   expect tab.is_visible("Go to release")
-  expect schedule_and_washers(tab) == ["B1–B2 | M20 × 50 | 0 | 1 | Near side", "2 | Washer M20 | "]
+  expect schedule_and_washers(tab) == neither_has_any
 }
 
 test "the joint is held, with a choice, when the page can't tell which bolt washers were for" {
@@ -305,4 +305,52 @@ test "washers go with a pattern that's moved on both plates, with no question" {
   tab = open_with_washers()
   on_both(tab, [("From the end", "120")], [("From the end", "60")])
   expect tab.is_visible("Go to release") and schedule_and_washers(tab) == first_has_two
+}
+
+const neither_has_any: List<Text> = ["B1–B2 | M20 × 50 | 0 | 1 | Near side", "2 | Washer M20 | "]
+
+const second_has_two: List<Text> = [
+  "B1 | M20 × 50 | 0 | 1 | Near side",
+  "B2 | M20 × 55 | 2 | 1 | Near side",
+  "4 | Washer M20 | ",
+]
+
+fn open_with_second() -> BrowserTab {
+  tab = open_joint(wide_lap())
+  give_washers(tab, 2)
+  tab
+}
+
+fn toggle_second(tab: BrowserTab, plates: [Str]) {
+  for plate in plates {
+    tab.click("Edit {plate}")
+    tab.click("Row 2, line 1")
+  }
+}
+
+test "the washers of a row that was removed don't come back on one that's added elsewhere" {
+  tab = open_with_second()
+  set_on_both(tab, "Rows", "1")
+  release(tab, 1)
+  tab.reload()
+  set_on_both(tab, "Row pitch", "140")
+  set_on_both(tab, "Rows", "2")
+  expect tab.is_visible("Go to release") and schedule_and_washers(tab) == neither_has_any
+}
+
+test "nor do those of a bolt that's unticked in both plates and drilled again" {
+  tab = open_with_second()
+  toggle_second(tab, ["Gusset", "Strap", "Strap"])
+  tab.click("Edit Gusset")
+  tab.click("Drill to match")
+  expect tab.is_visible("Go to release") and schedule_and_washers(tab) == neither_has_any
+}
+
+test "a bolt keeps its washers while it has one hole, and Undo brings back a removed one's" {
+  tab = open_with_second()
+  toggle_second(tab, ["Strap", "Strap"])
+  expect schedule_and_washers(tab) == second_has_two
+  set_on_both(tab, "Rows", "1")
+  for _ in 0..2 { tab.click("Undo") }
+  expect tab.is_visible("Go to release") and schedule_and_washers(tab) == second_has_two
 }
