@@ -178,7 +178,7 @@ spec fn is_obstruction(solid: Solid, obstruction: Obstruction, near_face: Int) -
     and solid.high.units - solid.low.units == obstruction.depth.units
 }
 
-spec fn is_drilled(pattern: Pattern, spot: Spot) -> Bool {
+pub spec fn is_drilled(pattern: Pattern, spot: Spot) -> Bool {
   0 <= spot.row < pattern.rows
     and 0 <= spot.line < pattern.lines
     and not pattern.undrilled.has(spot)

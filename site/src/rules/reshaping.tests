@@ -148,3 +148,41 @@ test "unless the page asks, a fitting never leaves a bolt that stands in its pla
     }
   }
 }
+
+// These take holes out or put them back, and move none. One line is left where the middle one was.
+type Cut = rows(Count) | one_line | toggle(row: Index, line: Index) | remove_pattern | remove_plate
+
+test "once a bolt's last hole is removed, no later edit gives any bolt its fitting" (
+  rows: Count,
+  has_three_lines: Bool,
+  cuts: [(Plates, Cut); 3],
+  later: [(Plates, Edit); 4],
+) {
+  var joint = grid(rows, if has_three_lines { 3 } else { 1 }, [true; 9]), gone = Set<Fitting>()
+  first = reviewed(joint).bolts
+  for (plates, cut) in cuts {
+    for id in plates.ids {
+      apply(edit joint, id, match cut {
+        :rows(count) => :rows(count)
+        :one_line => :lines(1)
+        :toggle(row, line) => :toggle(row, line)
+        :remove_pattern => :remove_pattern
+        :remove_plate => :remove_plate
+      })
+
+      bolts = reviewed(joint).bolts
+      for bolt in first {
+        if not bolts.any(it => it.at == bolt.at) { gone.add(bolt.fitting) }
+      }
+
+      expect not bolts.any(it => gone.has(it.fitting))
+    }
+  }
+
+  for (plates, change) in later {
+    for id in plates.ids {
+      apply(edit joint, id, change)
+      expect not reviewed(joint).bolts.any(it => gone.has(it.fitting))
+    }
+  }
+}

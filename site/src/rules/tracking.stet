@@ -1,6 +1,7 @@
 // Keeps what a bolt was given with that bolt, as its holes are moved. Nobody enters bolts, so after
 // each edit this has to work out which of them each fitting was given to.
 import ./bolts { Bore, find_bores }
+import ./entered
 import ./geometry { Point, distance }
 import ./joint { Joint, Own, OwnFitting, Spot, Standing }
 import ./shop { BoltSize }
@@ -14,7 +15,18 @@ data Filled { seat: Seat, bore: Int, at: Point }
 
 data Tracker { bores: List<Bore>, filled: Map<Seat, Filled>, kept: Map<Seat, OwnFitting> }
 
+// Nothing is kept for a spot that has no hole, where a bolt that's drilled later could find it.
+spec fn has_no_leftovers(joint: Joint) -> Bool {
+  every plate in joint.plates {
+    every pattern in plate.patterns {
+      every fitting in pattern.fittings { entered.is_drilled(pattern, fitting.spot) }
+    }
+  }
+}
+
 pub fn track_fittings(edit joint: Joint) {
+  claim has_no_leftovers(joint)
+
   if joint.fittings().is_empty() { return }
   var tracker = Tracker(joint)
   tracker.give_ids()
@@ -29,6 +41,8 @@ pub fn track_fittings(edit joint: Joint) {
 
 // The first version of the page didn't track fittings, so a joint from that has to be started off.
 pub fn catch_up(edit joint: Joint) {
+  claim has_no_leftovers(joint)
+
   if joint.fittings().any(it => it.id is none) { track_fittings(edit joint) }
 }
 
