@@ -74,6 +74,7 @@ The papers' width and the size of the bolts' numbers are tested on the screen. T
 - **A bolt's own washers and direction never go to another place while any bolt still stands in the old one, unless you choose that.** A bolt is known by its place, to within half its diameter, and not by its number, which an edit can change. So it keeps them while a member is moved or its pattern is turned, when lines are added to each side of it, through *Drill to match*, and when it's drilled through one more plate.
   - Once no bolt stands in the old place, they go with its holes, if those are together again and none has become another bolt's.
   - Where the page can't tell what you meant, it holds the joint until you keep them on the bolt that shows them, or enter others. That's the bolt in the old place, if there is one. It asks when a pattern is moved by a whole pitch or gauge, which is just how taking off its first row looks, and when two bolts with different sets become one.
+  - Once a bolt's last hole is removed, in whatever way, they're gone, and only Undo brings them back. A bolt that's drilled later follows the joint's. A hole that has only been moved, even off its plate, hasn't been removed.
   - **The limit:** the page sees one edit at a time. An edit that leaves no bolt in the place, and the bolt's holes together somewhere new, is a move, whatever you do next. So going from one line to two on each plate takes the washers along with the first line, and they don't come back when you add a third.
 - The release sheet's plan is framed on the holes, so long parts run off it. The bolts' numbers get small if the holes themselves are metres apart.
 - Nuts are grade 8 for 8.8 bolts and grade 10 for 10.9, on the bag list, in the spares and in the CSV. Washers have no grade.

@@ -63,7 +63,7 @@ pub action open_file(file: File) {
       desk.add_joint(joint, releases)
     }
     some(:shop_tables(shop)) => await open_tables(shop)
-    some(:job(job)) => await ask_to_open(job)
+    some(:job(job)) => await ask_to_open(job.caught_up())
     none =>
       toasts.show("That file isn't a job, a joint or a set of tables from this page.", kind: :error)
   }

@@ -370,6 +370,7 @@ test "a joint that was saved with a removed bolt's washers keeps its stamp, and 
     for plate in ["Gusset", "Strap"] {
       tab.click("Edit {plate}")
       tab.type(field, text)
+      tab.press("tab")
     }
   }
 

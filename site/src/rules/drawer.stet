@@ -62,6 +62,14 @@ pub fn read_drawer(text: Str) -> Drawer? {
   drawer
 }
 
+pub fn Job.caught_up(take self) -> Job {
+  for edit each in @joints {
+    (each.joint, each.releases) = caught_up(each.joint, each.releases)
+  }
+
+  self
+}
+
 // What was signed is caught up along with the joint, so that the two still match.
 pub fn caught_up(take joint: Joint, take releases: Releases) -> (WellFormed, Releases) {
   catch_up(edit joint)

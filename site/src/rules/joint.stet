@@ -203,6 +203,10 @@ pub fn Pattern.spots(self) -> List<Spot> {
 
 pub fn Pattern.is_drilled(self, spot: Spot) -> Bool { not @undrilled.has(spot) }
 
+pub fn Pattern.has_hole(self, spot: Spot) -> Bool {
+  0 <= spot.row < @rows and 0 <= spot.line < @lines and @is_drilled(spot)
+}
+
 pub fn Pattern.toggle(edit self, spot: Spot) {
   if @is_drilled(spot) { @undrilled.push(spot) } else { @undrilled.retain(it => it != spot) }
 }

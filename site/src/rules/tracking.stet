@@ -27,7 +27,30 @@ spec fn has_no_leftovers(joint: Joint) -> Bool {
 pub fn track_fittings(edit joint: Joint) {
   claim has_no_leftovers(joint)
 
-  if joint.fittings().is_empty() { return }
+  if not joint.fittings().is_empty() { follow_bolts(edit joint) }
+  forget_removed_holes(edit joint)
+}
+
+// Earlier versions of the page kept the fittings of holes that had been removed. The first didn't
+// track fittings at all, so a joint from that has to be started off.
+pub fn catch_up(edit joint: Joint) {
+  claim has_no_leftovers(joint)
+
+  forget_removed_holes(edit joint)
+  if joint.fittings().any(it => it.id is none) { track_fittings(edit joint) }
+}
+
+fn forget_removed_holes(edit joint: Joint) {
+  claim has_no_leftovers(joint)
+
+  for edit plate in joint.plates {
+    for edit pattern in plate.patterns {
+      pattern.fittings = pattern.fittings.filter(it => pattern.has_hole(it.spot))
+    }
+  }
+}
+
+fn follow_bolts(edit joint: Joint) {
   var tracker = Tracker(joint)
   tracker.give_ids()
   tracker.leave_in_place()
@@ -37,13 +60,6 @@ pub fn track_fittings(edit joint: Joint) {
   }
 
   tracker.write_to(edit joint)
-}
-
-// The first version of the page didn't track fittings, so a joint from that has to be started off.
-pub fn catch_up(edit joint: Joint) {
-  claim has_no_leftovers(joint)
-
-  if joint.fittings().any(it => it.id is none) { track_fittings(edit joint) }
 }
 
 fn Tracker.new(joint: Joint) -> Tracker {
