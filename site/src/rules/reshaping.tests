@@ -100,14 +100,16 @@ fn is_whole(bolt: Bolt) -> Bool {
 }
 
 // `known` has the fitting of each place where a bolt has stood ever since that was settled. The
-// joint's own is settled in a clear joint, and lasts while the bolt has all of its holes.
+// joint's own is settled in a clear joint, and lasts while the bolt has all of its holes and no
+// fitting is in question, since one that's on its way from an empty place may arrive at any bolt.
 fn expect_in_place(joint: Joint, edit known: Map<Point, Fitting>) {
   checked = reviewed(joint)
-  known.retain(
-    (at, fitting) => checked.bolts.any(
-      bolt => bolt.at == at and (fitting != joint.fitting or is_whole(bolt))
-    )
-  )
+  has_question = checked.bolts.any(bolt => is_asked_about(bolt, checked))
+  known.retain((at, fitting) => {
+    bolt = checked.bolts.first_where(it => it.at == at) else return false
+    fitting != joint.fitting or (is_whole(bolt) and not has_question)
+  })
+
   for bolt in checked.bolts {
     if is_asked_about(bolt, checked) { continue }
     if known.get(bolt.at) is some(fitting) { expect bolt.fitting == fitting }

@@ -282,6 +282,18 @@ test "the first row's washers aren't passed to the next unasked, though it's a h
   }
 
   expect washered(joint) == ["170?"]
+
+  // No later edit answers the question.
+  for id in [strap, gusset] { slide(edit joint, id, 30) }
+  remove_holes(edit joint, gusset)
+  drill(edit joint, gusset)
+  expect washered(joint) == ["200?"]
+}
+
+test "washers whose place is empty go with holes that come together, wherever that is" {
+  var joint = lap_with_washers(1)
+  for (id, by) in [(gusset, 35), (strap, 70), (gusset, 35)] { slide(edit joint, id, Offset(by)) }
+  expect washered(joint) == ["170"] and reviewed(joint).is_clear()
 }
 
 test "a bolt keeps its washers when it has been given new holes one plate at a time" {
