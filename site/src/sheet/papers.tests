@@ -2,6 +2,8 @@ import test_tabs { BoundingBox, BrowserTab, css }
 import ../helpers { open_cleared, open_joint, rows }
 import ../rules/geometry { Outline }
 import ../rules/joint { Joint, Pattern, Plate }
+import ../rules/shop { BoltSize }
+import ../rules/units { Angle, Mm }
 
 with test_tabs
 
@@ -74,4 +76,82 @@ test "with no room for the numbers, the sheet says so and lists each bolt's plac
     "B1 | 100 | 60", "B2 | 100 | 0", "B3 | 100 | -60",
     "B4 | 4900 | 60", "B5 | 4900 | 0", "B6 | 4900 | -60",
   ]
+}
+
+test "numbers of three digits can be read, where the holes are close for their spread" {
+  set_time_limit(120s)
+  tab = open_joint(covered(Outline { length: 1900, width: 1700, angle: 90 }, [
+    Pattern { size: :m12, along: 50, rows: 12, lines: 9, pitch: 160, gauge: 80 },
+  ]))
+  expect_readable_in_print(tab, 108)
+}
+
+type Few = Int where 1 <= it <= 4
+
+// These run from the least spacing to holes that are nearly 5 m apart.
+table Spacing | mm: Int {
+  tight       | 60
+  usual       | 90
+  wide        | 250
+  wider       | 500
+  far         | 1000
+  farthest    | 1600
+}
+
+test "wherever the holes are, each has a number of 7 pt that's clear of the rest, or its place is listed" (
+  count: (Few, Few),
+  pitch: Spacing,
+  gauge: Spacing,
+  angle: Angle,
+  size: BoltSize,
+) {
+  set_time_limit(120s)
+  pattern = Pattern {
+    size,
+    along: 100,
+    rows: count.0,
+    lines: count.1,
+    pitch: Mm(pitch.mm),
+    gauge: Mm(gauge.mm),
+  }
+
+  tab = open_joint(covered(Outline { length: 5000, width: 5000, angle }, [pattern]))
+  tab.click("Release sheet")
+  (sin, cos) = (F64(angle).to_radians().sin(), F64(angle).to_radians().cos())
+  places = pattern.spots().map(spot => {
+    along = F64(100 + spot.row * pitch.mm)
+    left = F64((count.1 - 1 - 2 * spot.line) * gauge.mm) / 2.0
+    (along * cos - left * sin, along * sin + left * cos)
+  })
+
+  if has_places(tab) {
+    // There's always room for holes that span 1.8 m or less each way.
+    expect places.any(a => places.any(b => max(a.0 - b.0, a.1 - b.1) > 1800.0))
+    listed = rows(tab, "Bolt places").map(row => row.split_text(" | ").list())
+    expect listed.size == places.size
+    for i, (right, up) in places {
+      [x, y] = listed[i][1..].filter_map(it => it.to_float()) else panic("it has two figures")
+      expect listed[i][0] == "B{i + 1}" and (x - right).abs() < 0.06 and (y - up).abs() < 0.06
+    }
+
+    return
+  }
+
+  // The plan is 170 mm wide between margins of 20, and has to fit on the page with its heading.
+  [left, top, width, height] = figures(tab, ".plan", "viewBox") else panic("it has four figures")
+  expect height / width <= 1.12
+  var boxes = List<BoundingBox>()
+  for i, (right, up) in places {
+    [x, y, em] = ["x", "y", "font-size"].flat_map(
+      name => figures(tab, "[data-bolt='{i + 1}'] text", name)
+    ) else panic("it's drawn")
+    expect (x - right).abs() < 0.01 and (y + up).abs() < 0.01
+    expect em / width * 170.0 >= 7.0 * 25.4 / 72.0
+    wide = em * 0.6 * F64("{i + 1}".size)
+    box = BoundingBox { x: x - wide / 2.0, y: y - em * 0.6, width: wide, height: em * 1.2 }
+    expect left < box.x and box.x + box.width < left + width
+    expect top < box.y and box.y + box.height < top + height
+    expect boxes.all(other => are_apart(box, other))
+    boxes.push(box)
+  }
 }
