@@ -76,7 +76,8 @@ The papers' width and the size of the bolts' numbers are tested on the screen. T
   - Where the page can't tell what you meant, it holds the joint until you keep them on the bolt that shows them, or enter others. That's the bolt in the old place, if there is one. It asks when a pattern is moved by a whole pitch or gauge, which is just how taking off its first row looks, and when two bolts with different sets become one.
   - Once a bolt's last hole is removed, in whatever way, they're gone, and only Undo brings them back. A bolt that's drilled later follows the joint's. A hole that has only been moved, even off its plate, hasn't been removed.
   - **The limit:** the page sees one edit at a time. An edit that leaves no bolt in the place, and the bolt's holes together somewhere new, is a move, whatever you do next. So going from one line to two on each plate takes the washers along with the first line, and they don't come back when you add a third.
-- The release sheet's plan is framed on the holes, so long parts run off it. The bolts' numbers get small if the holes themselves are metres apart.
+- The release sheet's plan is framed on the holes, so long parts run off it. On A4, with margins of up to about 18 mm, each bolt's number is 7 pt or more. It's written on the bolt's head, which is drawn larger than life if need be. If two heads would then overlap, the plan is framed more tightly, and grows to as much as about 200 mm tall.
+- **If two heads would overlap even so, the sheet says that the plan has no room, and lists each bolt's place** in millimetres from the work point, to the right and up as the plan is drawn. That takes holes that are close together in a joint that's large. It never happens while the holes are 60 mm apart or more and span no more than 1.8 m each way, or 1.4 m with 100 bolts or more.
 - Nuts are grade 8 for 8.8 bolts and grade 10 for 10.9, on the bag list, in the spares and in the CSV. Washers have no grade.
 - Spare bolts are the shop's share of each line, rounded up, and each gets one spare nut. Where a size needs washers, its spares are the share rounded up, or one for each spare bolt of that size, in either grade, if that's more. An order's spares are worked out once, on its totals, and replace those on the joints' bag lists.
 - A joint that's as it was signed stays released while it passes today's tables, each bolt has the length and the number of washers that were signed, and the tolerance, the share of spares and the hole clearance of each size that it uses are as they were.

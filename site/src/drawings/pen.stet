@@ -24,14 +24,29 @@ pub fn hexagon(centre: Dot, across_flats: F64) -> List<Dot> {
 // The part of the paper that a drawing shows.
 pub data Frame { left: F64, top: F64, width: F64, height: F64 }
 
-// A frame of the given proportions that has all the dots in it, with a margin.
-pub fn frame_round(dots: [Dot], aspect: F64) -> Frame {
+fn bounds_of(dots: [Dot]) -> Frame {
   (xs, ys) = (dots.map(it => it.x), dots.map(it => it.y))
-  (left, right) = (xs.min() else 0.0, xs.max() else 0.0)
-  (top, bottom) = (ys.min() else 0.0, ys.max() else 0.0)
-  width = max(max(right - left, (bottom - top) * aspect), 100.0) * 1.14
+  (left, top) = (xs.min() else 0.0, ys.min() else 0.0)
+  Frame { left, top, width: (xs.max() else 0.0) - left, height: (ys.max() else 0.0) - top }
+}
+
+// How many times wider than tall the dots are spread.
+pub fn aspect_of(dots: [Dot]) -> F64 {
+  bounds = bounds_of(dots)
+  bounds.width / max(bounds.height, 1.0)
+}
+
+// A frame of the given proportions that has all the dots in it. `margin` is the share that's added.
+pub fn frame_round(dots: [Dot], aspect: F64, margin: F64 = 0.14) -> Frame {
+  bounds = bounds_of(dots)
+  width = max(max(bounds.width, bounds.height * aspect), 100.0) * (1.0 + margin)
   height = width / aspect
-  Frame { left: (left + right - width) / 2.0, top: (top + bottom - height) / 2.0, width, height }
+  Frame {
+    left: bounds.left + (bounds.width - width) / 2.0,
+    top: bounds.top + (bounds.height - height) / 2.0,
+    width,
+    height,
+  }
 }
 
 // Lettering is sized in hundredths of the frame's width, so it reads the same for any size of

@@ -16,11 +16,13 @@ pub view Listing<T: fields.Fields + Owned + Copy>(
   rows: List<T>,
   id: fn(T) -> Text,
   columns: [Column],
+  children: view() = view() {},
 ) {
   live table = data_table.table(rows, id, columns, one_page(rows.size))
 
   <section aria-label={label}>
     <h3>{label}</h3>
+    children()
     <data_table.Table table={@table} label={label} empty="None" cards={columns.size > 3}/>
   </section>
 }

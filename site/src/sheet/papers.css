@@ -9,6 +9,9 @@ figcaption { font-size: 0.78rem; color: var(--muted-foreground); text-align: cen
 .legend { display: flex; flex-wrap: wrap; justify-content: center; gap: 0.1rem 0.9rem; margin: 0 0 0.2rem; padding: 0; list-style: none; color: var(--foreground); --tint: var(--obstruction) }
 .legend .swatch { margin-inline-end: 0.3rem; print-color-adjust: exact }
 
+.no-room, .places p { font-size: 0.85rem }
+.places :global(table) { max-width: 24rem }
+
 /* A name may have no spaces to break at. */
 .holds, .legend, #release-sheet :global(td:nth-child(4)) { overflow-wrap: anywhere }
 
@@ -22,4 +25,5 @@ figcaption { font-size: 0.78rem; color: var(--muted-foreground); text-align: cen
 @media print {
   .paper > .tally { margin-top: 0.4rem }
   #bag-list { break-before: page }
+  .places :global(h3), .places p { break-after: avoid }
 }

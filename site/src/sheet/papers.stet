@@ -1,16 +1,18 @@
 // The two papers that go to site: the release sheet and the bag list.
 import ../desk
 import ../drawings/pen { tint_of }
-import ../drawings/plan { Plan, paper_frame }
+import ../drawings/plan { Plan, paper_plan }
 import ../rules/issues { explain, headline, marks_of }
 import ../rules/units { figure }
 import ./listing { Listing, number, words }
-import ./rows { bag_rows, bolts_in, schedule }
+import ./rows { bag_rows, bolts_in, place_rows, schedule }
 
 pub const spares_note =
   "Each spare bolt has a spare nut, and at least one spare washer if its size takes any."
 
 pub view ReleaseSheet() {
+  live plan = paper_plan(desk.review)
+
   <article class="paper light" id="release-sheet">
     <TitleBlock heading="Release sheet"/>
     if not desk.issues.is_empty() { <Holds/> }
@@ -19,10 +21,17 @@ pub view ReleaseSheet() {
         joint={desk.joint}
         review={desk.review}
         shop={desk.shop}
-        frame={paper_frame(desk.review)}
+        frame={@plan.frame}
+        least_font_size={@plan.least_font_size}
       />
       <Legend/>
     </figure>
+    if @plan.least_font_size is none {
+      <p class="no-room">
+        <b>"The plan has no room for numbers that can be read. "</b>
+        "Find each hole by the list of bolt places, which follows the schedule."
+      </p>
+    }
     <Listing
       label="Bolt schedule"
       rows={schedule(desk.review.bolts, desk.joint)}
@@ -39,10 +48,26 @@ pub view ReleaseSheet() {
       ]}
     />
     if desk.joint.has_one_length { <p class="tally">"One length for each size"</p> }
+    if @plan.least_font_size is none { <Places/> }
     <footer>
       "The checks are for fit alone: hole alignment within {figure(desk.shop.tolerance)} mm, edge and end distances, spacing, tool room and bolt length. They say nothing about the joint's strength."
     </footer>
   </article>
+}
+
+view Places() {
+  <div class="places">
+    <Listing
+      label="Bolt places"
+      rows={place_rows(desk.review.bolts)}
+      id={row => row.mark}
+      columns={[words("mark", "Hole"), number("right", "To the right, mm"), number("up", "Up, mm")]}
+    >
+      <p>
+        "Each is measured from the work point, the small ring on the plan, as the plan is drawn. A minus sign means to the left, or down."
+      </p>
+    </Listing>
+  </div>
 }
 
 pub view BagList() {

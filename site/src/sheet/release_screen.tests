@@ -218,7 +218,7 @@ test "the papers of the largest joint leave no bolt out" {
   set_time_limit(120s)
   tab = open_joint(largest_joint())
   release(tab, 1)
-  for (table, column) in [("Bolt schedule", 0), ("For the joint", 2)] {
+  for (table, column) in [("Bolt schedule", 0), ("Bolt places", 0), ("For the joint", 2)] {
     listed = rows(tab, table).flat_map(row => numbers_in(row.split_text(" | ").list()[column]))
     expect listed.sorted() == List.filled_by(400, i => i + 1)
   }

@@ -2,6 +2,7 @@
 import fields
 import ../rules/bag { Item, Line, bolt_count, used_by }
 import ../rules/bolts { Bolt }
+import ../rules/geometry { to_mm }
 import ../rules/issues { marks_of }
 import ../rules/joint { Grade, Joint }
 import ../rules/units { figure }
@@ -87,6 +88,17 @@ fn unmarked_row(bolt: Bolt, joint: Joint) -> ScheduleRow {
     nut_washers: bolt.fitting.nut_washers + bolt.packing(),
     nut_side: bolt.fitting.nut_side.label,
   }
+}
+
+pub data PlaceRow { mark: Text, right: Text, up: Text }
+pub PlaceRow is fields.Fields
+
+pub fn place_rows(bolts: [Bolt]) -> List<PlaceRow> {
+  bolts.map(bolt => PlaceRow {
+    mark: bolt.mark(),
+    right: figure(to_mm(bolt.at.x)),
+    up: figure(to_mm(bolt.at.y)),
+  })
 }
 
 pub data BagRow { count: Int, item: Text, marks: Text }
