@@ -24,7 +24,7 @@ Everything is saved in the browser as you go, and Undo takes back an edit, as Ct
 These are **proved**, for every joint and every set of tables, with or without *One length for each size*. What the proofs leave out is listed after them.
 
 - **A bolt's length accounts for just what it passes through.** Its grip is the sum of the plates that lie over it, and no others. A joint is held unless each bolt is a stock length that shows enough thread past its nut with all of its washers on, without the nut running out of thread. Unticked, a bolt has the fewest packing washers that will do, within the shop's limit, and the shortest length that fits with those.
-- **A bolt has the washers and direction that you gave it, or else the joint's.** Only part of this is proved: a bolt uses what's stored at its holes, and the joint is held if those disagree or are marked as in doubt. Setting the washers or the direction back to the joint's makes that one follow the joint again, and leaves the other alone. Keeping them at the right holes as you edit isn't proved.
+- **A bolt has the washers and direction that you gave it, or else the joint's.** Only part of this is proved: a bolt uses what's stored at its holes, and the joint is held if those disagree or are marked as in doubt. Setting the washers or the direction back to the joint's makes that one follow the joint again, and leaves the other alone. The step that follows an edit, or opens a saved joint, leaves none stored for a hole that isn't there. Keeping them at the right holes as you edit isn't proved.
 - **Ticking *One length for each size* never makes a bolt shorter.** Each bolt that has a length takes the longest that any of its size has unticked, so the bag has one length of each size. It gets the least packing that makes it fit, if any within the shop's limit does, and nothing else about it changes. The length that it has "gone up from" is its unticked length. Without the tick, no bolt has gone up or is too long.
 - **A missing or misaligned hole blocks release.** A plate's holes are just the drilled spots of its patterns. A joint is held unless every hole has a bolt, and every plate over a bolt has a hole of that bolt's size, within the shop's tolerance of its axis. However lax the tables are, the shank has to fit through each hole, and the hole has to be inside its plate.
 - **The shop's tables are met.** A joint is held unless each bolt has its end and edge distances and its spacing, and clamps two or more plates with no gap. The wrench, the spanner, the shank and the bolt's way in have to be clear of every leg, every obstruction and every plate but the bolt's own. However lax the tables are, each bolt's washers have to be clear of those too, and of the other bolts' washers. No two parts may run through each other, unless both are obstructions.
@@ -44,25 +44,26 @@ These are **proved**, for every joint and every set of tables, with or without *
 - **The papers' rows give those counts.** Each bolt is in just one row of the schedule, with the bolts that are fitted like it, and each row counts just its own bolts. The bag list, the order and both CSVs have a row for each line, with that line's count. The order's CSV also has one for each joint that's left out. The bag list's CSV is only made for a released joint.
 - **Opening a job and *New job* wait for a yes.** The job is then just the name, tables, joints, releases and counts that it was given.
 
-Most of the claims are on `sheet_for` in site/src/rules/release.stet. Beside it, promises.stet states what a joint has to meet, and entered.stet ties what's checked to the joint as it was entered. The others are in release.stet, joint.stet, issues.stet, drawer.stet, register.stet and order.stet there, and in site/src/sheet, site/src/job and site/src/app.stet.
+Most of the claims are on `sheet_for` in site/src/rules/release.stet. Beside it, promises.stet states what a joint has to meet, and entered.stet ties what's checked to the joint as it was entered. The others are in release.stet, joint.stet, tracking.stet, issues.stet, drawer.stet, register.stet and order.stet there, and in site/src/sheet, site/src/job and site/src/app.stet.
 
 The proofs say nothing of a call that panics, and they stop short of these, which are **only tested**:
 
-- **Keeping a bolt's own washers and direction with that bolt as you edit.** It's tried on generated runs of moves, turns and drilling. It's known to go wrong, with no warning, when a pattern's rows or lines are changed, or a bolt's holes are unticked and drilled again (REVIEWS.md). Check the schedule after those edits.
+- **Keeping a bolt's own washers and direction with that bolt as you edit.** It's tried on generated runs of moves, turns and drilling, of changes to rows, lines and ticks, and of patterns and plates that are added and removed. Those runs also check that a removed bolt's washers never come back. That each edit and each kind of file goes through the step that's proved is only tested too.
 - **Which marks count as the same.** Capitals, and spaces at the ends, are ignored. Marks that differ in the spaces inside them count as different, even where they look alike on the papers.
 - **The plane geometry:** where a pattern's holes fall, whether a plate lies over a point or overlaps another, and the distances. It's compared with a plain model, which is a second, simpler working of the same rules, on generated outlines and patterns.
 - **That a sound joint isn't held, and that the issues name every fault and blame the right part.** This includes which hole sets a bolt's axis, and two holes drilled in one place. The checks are compared with a plain model, on made-up joints with members at any angle on both sides, every bolt size, legs, obstructions, slips and varied tables, ticked and unticked. About one in a hundred is left out, since a measure in it is too near a rounding point to call.
 - **That a stamp outlasts a change to the tables** which leaves each bolt's length and washers alone, and meets the rest of the rule above. It's compared with the plain model, under varied tables.
-- **Writing the figures out.** That's each length, grip, grade and run of holes on a paper, as in "M20 × 65", "B1–B3" and "36 for N4". It's also the statuses, the order's heading, the revisions that an issue gives, the register's order and the CSVs' text. Tests read them back.
-- **All that the page shows and does:** the drawings, the form, *Drill to match* and the other edits, putting the rows on the papers, saving, Undo, and writing and reading files. That includes the Job screen's making the order by the steps that are proved, and that unticking gives back the same papers.
+- **Writing the figures out.** That's each length, grip, grade and run of holes on a paper, as in "M20 × 65", "B1–B3" and "36 for N4". It's also the list of bolt places, the statuses, the order's heading, the revisions that an issue gives, the register's order and the CSVs' text. Tests read them back.
+- **All that the page shows and does:** the drawings, the form and its entering what's typed, dragging, *Drill to match* and the other edits, putting the rows on the papers, saving, Undo, and writing and reading files. That includes the Job screen's making the order by the steps that are proved, and that unticking gives back the same papers.
 
 Two things are **checked as it runs**. Each edit and each file has to leave a joint with a base plate, distinct parts and no more than the largest size. A remedy is only offered once a full review shows that it clears its issue, and gives neither the joint nor any bolt a fault that it didn't have.
 
-The papers' width and the size of the bolts' numbers are tested on the screen. The job's papers are also tested with the print styles on, with 100 joints. Splitting any paper into pages was looked at by hand, and has no test. The bolts' own dimensions and the starting tables haven't been checked against a standard.
+The papers' width is tested on the screen. The size and the room of the bolts' numbers are tested on generated joints, and on three with the print styles on. The job's papers are also tested with the print styles on, with 100 joints. Splitting any paper into pages was looked at by hand, and has no test. The bolts' own dimensions and the starting tables haven't been checked against a standard.
 
 ## Other rules, and limits
 
 - The page holds one job. The issue for a shared mark gives each joint's latest revision, to help you tell which to keep. The page can't know of joints that were deleted or are at other desks, so it can't stop their marks from being used again.
+- What a field shows is entered when you press Enter, leave it or start to drag a part on the plan, and an entry that can't be used is put back. The arrow keys step a measure, and enter it at once. A drag only moves its part, and is a step of its own in Undo.
 - Sizes are metric. They're entered, measured and compared to 0.1 mm.
 - A plate is a rectangle on a line through the work point, with legs if it's an angle or a channel. Holes are round, so there are no slots. A joint can have 30 parts and 800 holes, counting those that are unticked.
 - Plates are stacked out from one base plate. Each lies against the outermost one that it overlaps, so members side by side all lie on the gusset. Any gap in a bolt's stack holds the joint until it's packed.
@@ -75,13 +76,13 @@ The papers' width and the size of the bolts' numbers are tested on the screen. T
   - Once no bolt stands in the old place, they go with its holes, if those are together again and none has become another bolt's.
   - Where the page can't tell what you meant, it holds the joint until you keep them on the bolt that shows them, or enter others. That's the bolt in the old place, if there is one. It asks when a pattern is moved by a whole pitch or gauge, which is just how taking off its first row looks, and when two bolts with different sets become one.
   - Once a bolt's last hole is removed, in whatever way, they're gone, and only Undo brings them back. A bolt that's drilled later follows the joint's. A hole that has only been moved, even off its plate, hasn't been removed.
-  - **The limit:** the page sees one edit at a time. An edit that leaves no bolt in the place, and the bolt's holes together somewhere new, is a move, whatever you do next. So going from one line to two on each plate takes the washers along with the first line, and they don't come back when you add a third.
+  - **The limit:** the page sees one edit at a time. An edit that leaves no bolt in the place, and the bolt's holes together somewhere new, is a move, whatever you do next. So going from one line to two on each plate takes the washers along with the first line, and they don't come back when you add a third. If only one plate has holes, or the plates get there by different steps, the new place can be one where another bolt stood.
 - The release sheet's plan is framed on the holes, so long parts run off it. On A4, with margins of up to about 18 mm, each bolt's number is 7 pt or more. It's written on the bolt's head, which is drawn larger than life if need be. If two heads would then overlap, the plan is framed more tightly, and grows to as much as about 200 mm tall.
 - **If two heads would overlap even so, the sheet says that the plan has no room, and lists each bolt's place** in millimetres from the work point, to the right and up as the plan is drawn. That takes holes that are close together in a joint that's large. It never happens while the holes are 60 mm apart or more and span no more than 1.8 m each way, or 1.4 m with 100 bolts or more.
 - Nuts are grade 8 for 8.8 bolts and grade 10 for 10.9, on the bag list, in the spares and in the CSV. Washers have no grade.
 - Spare bolts are the shop's share of each line, rounded up, and each gets one spare nut. Where a size needs washers, its spares are the share rounded up, or one for each spare bolt of that size, in either grade, if that's more. An order's spares are worked out once, on its totals, and replace those on the joints' bag lists.
 - A joint that's as it was signed stays released while it passes today's tables, each bolt has the length and the number of washers that were signed, and the tolerance, the share of spares and the hole clearance of each size that it uses are as they were.
-- Joints and files from the first version of the page open as they were, and keep their stamps unless they share a mark or are in pieces. That version can't read a joint that this one has saved, if a bolt has its own washers or direction.
+- Joints and files from the first version of the page open as they were, and keep their stamps unless they share a mark or are in pieces. That version can't read a joint that this one has saved, if a bolt has its own washers or direction. What a later one saved opens with the same bolts and stamps, less any washers that it kept for a hole that's gone.
 - A signature is only a typed name. A joint from a file is always checked afresh, but nothing shows who really signed it.
 
 ## One length for each size

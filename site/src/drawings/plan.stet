@@ -35,7 +35,10 @@ pub fn paper_plan(review: Review) -> PaperPlan {
   }
 
   // The crew will have to measure from the work point.
-  PaperPlan { frame: frame_round(usual + [Dot { x: 0.0, y: 0.0 }], paper_aspect), least_font_size: none }
+  PaperPlan {
+    frame: frame_round(usual + [Dot { x: 0.0, y: 0.0 }], paper_aspect),
+    least_font_size: none,
+  }
 }
 
 // The holes, and as much of the parts as is within reach of them.

@@ -3,7 +3,7 @@
 import ./bolts { Bore, find_bores }
 import ./entered
 import ./geometry { Point, distance }
-import ./joint { Joint, Own, OwnFitting, Spot, Standing }
+import ./joint { Joint, Own, OwnFitting, Spot }
 import ./shop { BoltSize }
 import ./stack { Hole, lay_out }
 

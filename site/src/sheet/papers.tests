@@ -137,7 +137,7 @@ test "wherever the holes are, each has a number of 7 pt that's clear of the rest
     return
   }
 
-  // The plan is 170 mm wide between margins of 20, and has to fit on the page with its heading.
+  // The plan is 170 mm wide between margins of 18, and has to fit on the page with its heading.
   [left, top, width, height] = figures(tab, ".plan", "viewBox") else panic("it has four figures")
   expect height / width <= 1.12
   var boxes = List<BoundingBox>()
