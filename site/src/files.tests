@@ -1,7 +1,8 @@
 import json
 import test_tabs { BrowserTab, css, open_tab }
 import ./helpers {
-  enter, is_ticked, issues, open_cleared, open_saved, open_text, pick, release, rows, set_mark,
+  enter, is_ticked, issues, open_cleared, open_saved, open_text, pick, release, rows,
+  set_description, set_mark, set_on_both, set_usual, stamps,
 }
 import ./rules/shop { typical_shop }
 
@@ -38,8 +39,7 @@ test "a joint's file brings its release to another desk" {
 test "a file that was changed after its release is checked like any other joint" {
   other = other_desk()
   open_text(other, saved_release().replace(`"along":45.0`, `"along":49.0`))
-  other.click("Release sheet")
-  expect other.texts(css(".stamp strong")) == ["Held", "Held"]
+  expect stamps(other) == ["Held", "Held"]
 }
 
 test "a file whose signatures were taken out isn't released" {
@@ -47,19 +47,17 @@ test "a file whose signatures were taken out isn't released" {
   (_, end) = (rest else panic("the file has its signatures")).cut(']')
   other = other_desk()
   open_text(other, "{start}\"signatures\":[]{end else ""}")
-  other.click("Release sheet")
-  expect other.texts(css(".stamp strong")) == ["Unsigned", "Unsigned"]
+  expect stamps(other) == ["Unsigned", "Unsigned"]
   expect other.is_visible("Release as Rev 1") and not other.is_visible("Bag list as CSV")
 }
 
 test "a file whose signature has no name isn't released, and can be signed" {
   other = other_desk()
   open_text(other, saved_release().replace(`"by":"Ines"`, `"by":" "`))
-  other.click("Release sheet")
-  expect other.texts(css(".stamp strong")) == ["Unsigned", "Unsigned"]
+  expect stamps(other) == ["Unsigned", "Unsigned"]
   expect other.texts(css(".release aside > p")) == ["Every check passes."]
   release(other, 2)
-  expect other.texts(css(".stamp strong")) == ["Released", "Released"]
+  expect stamps(other) == ["Released", "Released"]
 }
 
 test "a file whose joint has no mark is held until it's given one" {
@@ -158,8 +156,7 @@ test "a file that's the same as a joint here adds nothing, and an older one hold
   open_text(tab, file)
   expect tab.is_visible("See Rev 1") and joints(tab) == ["Joint N4"]
 
-  tab.click("Mark, bolt grade and washers")
-  enter(tab, "Description", "Node 4")
+  set_description(tab, "Node 4")
   release(tab, 2)
   open_text(tab, file)
   expect joints(tab) == ["Joint N4", "Joint N4"]
@@ -230,9 +227,8 @@ test "what the first version saved keeps its stamp, and its bolts keep both dire
   tab.click("Release sheet")
   expect rows(tab, "Bolt schedule") == first_rows
   tab.click("Joint")
-  tab.click("Mark, bolt grade and washers")
   for (field, choice) in [("Nut on", "Far side"), ("Nut washers", "3")] {
-    tab.type(css("details [aria-label='{field}']"), choice)
+    set_usual(tab, field, choice)
   }
 
   tab.reload()
@@ -367,11 +363,7 @@ test "a joint that was saved with a removed bolt's washers keeps its stamp, and 
   // The very first edit may be the one that drills the hole.
   edits: List<(Str, Str)> = [("Row pitch", "140"), ("Rows", "2")]
   for (field, text) in if each(false, true) { edits.reversed() } else { edits } {
-    for plate in ["Gusset", "Strap"] {
-      tab.click("Edit {plate}")
-      tab.type(field, text)
-      tab.press("tab")
-    }
+    set_on_both(tab, field, text)
   }
 
   tab.click("Go to release")

@@ -8,6 +8,12 @@ import ./rules/samples { signature, wide_lap }
 
 pub fn issues(tab: BrowserTab) -> List<Text> { tab.texts(css(".issue h3")) }
 
+// What the release sheet and the bag list are stamped with.
+pub fn stamps(tab: BrowserTab) -> List<Text> {
+  tab.click("Release sheet")
+  tab.texts(css(".stamp strong"))
+}
+
 // The example joint, with its three mistakes put right.
 pub fn open_cleared() -> BrowserTab {
   tab = open_tab("/")
@@ -41,13 +47,51 @@ pub fn enter(tab: BrowserTab, field: Str, text: Str) {
   tab.press("enter")
 }
 
-fn show_joint_fields(tab: BrowserTab) {
+pub fn show_joint_fields(tab: BrowserTab) {
   if not tab.is_visible("Joint mark") { tab.click("Mark, bolt grade and washers") }
 }
 
 pub fn set_mark(tab: BrowserTab, mark: Str) {
   show_joint_fields(tab)
   enter(tab, "Joint mark", mark)
+}
+
+pub fn set_description(tab: BrowserTab, description: Str) {
+  show_joint_fields(tab)
+  enter(tab, "Description", description)
+}
+
+// Sets the washers or the direction that the joint gives its bolts.
+pub fn set_usual(tab: BrowserTab, field: Str, choice: Str) {
+  show_joint_fields(tab)
+  tab.type(css("details [aria-label='{field}']"), choice)
+}
+
+pub fn select_bolt(tab: BrowserTab, number: Int) { tab.click(css("[data-bolt='{number}']")) }
+
+// Sets the washers or the direction of the bolt that's selected.
+pub fn set_own(tab: BrowserTab, field: Str, choice: Str) {
+  tab.type(css(".own-fitting [aria-label='{field}']"), choice)
+}
+
+pub fn give_two_head_washers(tab: BrowserTab, bolt: Int) {
+  select_bolt(tab, bolt)
+  set_own(tab, "Head washers", "2")
+}
+
+// Makes the entries for the lap's gusset, and then for its strap.
+pub fn on_both(tab: BrowserTab, gusset: [(Str, Str)], strap: [(Str, Str)]) {
+  for (plate, entries) in [("Gusset", gusset), ("Strap", strap)] {
+    tab.click("Edit {plate}")
+    for (field, text) in entries {
+      tab.type(field, text)
+      tab.press("tab")
+    }
+  }
+}
+
+pub fn set_on_both(tab: BrowserTab, field: Str, text: Str) {
+  on_both(tab, [(field, text)], [(field, text)])
 }
 
 pub const one_length = "One length for each size"
@@ -74,6 +118,19 @@ pub fn rows(tab: BrowserTab, table: Str) -> List<Text> {
   section = "section[aria-label='{table}']"
   cells = tab.texts(css("{section} tbody :is(th, td)"))
   cells.chunks(tab.count(css("{section} thead th"))).map(row => row.join(" | "))
+}
+
+// The schedule's rows without their plates, and then the bag's last line.
+pub fn schedule_and_washers(tab: BrowserTab) -> List<Text> {
+  tab.click("Release sheet")
+  schedule = rows(tab, "Bolt schedule").map(row => {
+    cells = row.split_text(" | ").list()
+    [cells[0], cells[2], cells[5], cells[6], cells[7]].join(" | ")
+  })
+
+  washers = rows(tab, "For the joint").last() else ""
+  tab.click("Joint")
+  schedule + [washers]
 }
 
 pub fn pick(tab: BrowserTab, item: Str) {

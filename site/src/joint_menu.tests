@@ -1,5 +1,7 @@
 import test_tabs { BrowserTab, css, open_tab }
-import ./helpers { enter, issues, open_cleared, pick, release, rows, set_mark }
+import ./helpers {
+  enter, issues, open_cleared, pick, release, rows, set_mark, show_joint_fields, stamps,
+}
 
 with test_tabs
 
@@ -72,7 +74,7 @@ test "a tab whose joint is deleted in another goes to one that's left" {
 
 test "a joint has to have a mark" {
   tab = open_tab("/")
-  tab.click("Mark, bolt grade and washers")
+  show_joint_fields(tab)
   for blank in [" ", "\u{a0}"] {
     enter(tab, "Joint mark", blank)
     expect tab.value("Joint mark") == "N4"
@@ -90,8 +92,7 @@ test "joints that share a mark are both held, until one is given another" {
   for joint in ["Joint n4", "Joint N4"] {
     pick(tab, joint)
     expect issues(tab) == ["Mark is shared"]
-    tab.click("Release sheet")
-    expect tab.texts(css(".stamp strong")) == ["Held", "Held"]
+    expect stamps(tab) == ["Held", "Held"]
     expect tab.texts(css(".release aside button")) == ["Go to the issues"]
     tab.click("Joint")
   }
@@ -116,7 +117,7 @@ test "a joint is held as soon as another tab gives its mark to a second one" {
   second = open_tab("/")
   pick(second, "New joint")
   set_mark(second, "N4")
-  expect first.texts(css(".stamp strong")) == ["Held", "Held"]
+  expect stamps(first) == ["Held", "Held"]
   second.click("Undo")
-  expect first.texts(css(".stamp strong")) == ["Released", "Released"]
+  expect stamps(first) == ["Released", "Released"]
 }

@@ -2,7 +2,7 @@
 import test_tabs { BrowserTab, css, open_tab }
 import ../helpers {
   add_lap, enter, is_ticked, issues, one_length, open_cleared, open_joint, open_text, pick,
-  register, release, rows, scope, set_count, set_mark, set_ticked,
+  register, release, rows, scope, select_bolt, set_count, set_mark, set_own, set_ticked, stamps,
 }
 import ../rules/samples { pair }
 
@@ -29,7 +29,7 @@ fn lengths(tab: BrowserTab) -> List<Text> {
 fn notes(tab: BrowserTab) -> List<Text> {
   tab.click("Joint")
   [1, 2, 3, 4].map(number => {
-    tab.click(css("[data-bolt='{number}']"))
+    select_bolt(tab, number)
     tab.texts(css(".gone-up")).join("")
   })
 }
@@ -71,7 +71,7 @@ test "ticked, the pair has one line of bolts, and unticked, the papers that it h
     and tab.is_visible("length 55")
   tab.click("Release sheet")
   expect tab.has_text(css("#release-sheet"), one_length)
-  expect tab.texts(css(".stamp strong")) == ["Unsigned", "Unsigned"]
+  expect stamps(tab) == ["Unsigned", "Unsigned"]
   expect rows(tab, "Bolt schedule") == [
     "B1, B3 | 2 | M20 × 55 | Strap A (10) + Gusset (12) | 22 | 0 | 1 | Near side",
     "B2, B4 | 2 | M20 × 55 | Strap B (15) + Gusset (12) | 27 | 0 | 1 | Near side",
@@ -91,7 +91,7 @@ test "the length follows the longest up and down, and a bolt's own washers" {
   expect lengths(tab) == ["M20 × 60 4 bolts"]
   set_thickness(tab, "Strap B", "10")
   expect lengths(tab) == ["M20 × 50 4 bolts"] and notes(tab) == ["", "", "", ""]
-  tab.type(css(".own-fitting [aria-label='Head washers']"), "2")
+  set_own(tab, "Head washers", "2")
   expect lengths(tab) == ["M20 × 55 4 bolts"] and notes(tab) == [from_50, from_50, from_50, ""]
   tab.click("Release sheet")
   expect rows(tab, "For the joint").last() == "6 | Washer M20 | "
@@ -115,7 +115,7 @@ test "one size has no effect on another, nor one joint on another" {
 test "the packing washers that a longer bolt needs are on its panel and on the papers" {
   tab = open_cleared()
   set_ticked(tab, true)
-  tab.click(css("[data-bolt='12']"))
+  select_bolt(tab, 12)
   expect tab.is_visible(from_50) and tab.is_visible("3 washers, 2 as packing")
   release(tab, 1)
   expect rows(tab, "Bolt schedule")
@@ -132,14 +132,13 @@ test "a bolt that's too long holds the joint, until it's given washers or the ti
     "The nut would run out of thread on an M20 × 70, and no packing that the shop allows makes it fit. Untick “One length for each size”, or add washers here.",
   ]
   expect notes(tab)[..2] == ["{from_50}, and is too long", ""]
-  tab.click("Release sheet")
-  expect tab.texts(css(".stamp strong")) == ["Held", "Held"]
+  expect stamps(tab) == ["Held", "Held"]
   set_ticked(tab, false)
   expect lengths(tab) == ["M20 × 50 2 bolts", "M20 × 70 2 bolts"]
   set_ticked(tab, true)
   for number in [1, 3] {
-    tab.click(css("[data-bolt='{number}']"))
-    tab.type(css(".own-fitting [aria-label='Nut washers']"), "2")
+    select_bolt(tab, number)
+    set_own(tab, "Nut washers", "2")
   }
 
   expect lengths(tab) == ["M20 × 70 4 bolts"]

@@ -2,7 +2,7 @@ import json
 import test_tabs { BrowserTab, css }
 import ../helpers {
   copies_of_n4, enter, open_both, open_mixed, open_saved, open_twelve, pick, register, release,
-  rows, scope, set_count, set_mark,
+  rows, scope, set_count, set_description, set_mark,
 }
 import ../rules/drawer { Drawer }
 
@@ -111,8 +111,7 @@ test "grades stay apart, and washers of one size go together" {
 test "there's no order while its one joint is changed, is held or has no count" {
   tab = open_twelve()
   tab.click("Open N4")
-  tab.click("Mark, bolt grade and washers")
-  enter(tab, "Description", "Node 4")
+  set_description(tab, "Node 4")
   expect register(tab) == ["N4 | Node 4 | 12 | 17 | Changed since Rev 1"]
   expect_no_order(tab, "no joint is released")
   tab.click("Undo")

@@ -1,5 +1,8 @@
 import test_tabs { BrowserTab, css, open_tab, wait }
-import ../helpers { enter, issues, open_cleared, open_joint, pick, release, rows }
+import ../helpers {
+  enter, give_two_head_washers, issues, on_both, open_cleared, open_joint, pick, release, rows,
+  schedule_and_washers, select_bolt, set_on_both, set_own, set_usual,
+}
 import ../rules/joint { Side }
 import ../rules/samples { wide_lap }
 
@@ -30,7 +33,7 @@ test "the ledger adds up just what the bolt passes through" {
     "Thread past the nut: 5",
     "Least length, mm: 62",
   ]
-  tab.click(css("[data-bolt='14']"))
+  select_bolt(tab, 14)
   expect heading(tab) == "Bolt B14 M16 × 45"
   expect lines(tab, ".ledger") == [
     "Vertical V1: 8",
@@ -92,8 +95,7 @@ test "the section draws the bolt to scale, and the way round that it goes" {
 
 test "washers on one bolt lengthen that bolt alone" {
   tab = open_cleared()
-  tab.click(css("[data-bolt='2']"))
-  tab.type(css(".own-fitting [aria-label='Head washers']"), "2")
+  give_two_head_washers(tab, 2)
   expect heading(tab) == "Bolt B2 M20 × 70"
   tab.click("Previous bolt")
   expect heading(tab) == "Bolt B1 M20 × 65"
@@ -119,35 +121,10 @@ test "a bolt over a gap doesn't read as passing" {
 
 test "a bolt that's set back to the joint's washers follows those again" {
   tab = open_cleared()
-  for count in ["2", "1"] {
-    tab.type(css(".own-fitting [aria-label='Nut washers']"), count)
-  }
+  for count in ["2", "1"] { set_own(tab, "Nut washers", count) }
 
-  tab.click("Mark, bolt grade and washers")
-  tab.type(css("details [aria-label='Nut washers']"), "3")
+  set_usual(tab, "Nut washers", "3")
   expect lines(tab, ".ledger").has("3 washers: 9")
-}
-
-fn set_own(tab: BrowserTab, field: Str, choice: Str) {
-  tab.type(css(".own-fitting [aria-label='{field}']"), choice)
-}
-
-fn set_usual(tab: BrowserTab, field: Str, choice: Str) {
-  if not tab.is_visible("Joint mark") { tab.click("Mark, bolt grade and washers") }
-  tab.type(css("details [aria-label='{field}']"), choice)
-}
-
-// The schedule's rows without their plates, and then the bag's last line.
-fn schedule_and_washers(tab: BrowserTab) -> List<Text> {
-  tab.click("Release sheet")
-  schedule = rows(tab, "Bolt schedule").map(row => {
-    cells = row.split_text(" | ").list()
-    [cells[0], cells[2], cells[5], cells[6], cells[7]].join(" | ")
-  })
-
-  washers = rows(tab, "For the joint").last() else ""
-  tab.click("Joint")
-  schedule + [washers]
 }
 
 test "bolts that were turned round get the joint's washers" {
@@ -247,33 +224,12 @@ test "the joint is held, with a choice, when the page can't tell which bolt wash
   tab = open_joint(wide_lap())
   tab.click("Edit Strap")
   enter(tab, "Offset across", "300")
-  tab.click(css("[data-bolt='3']"))
-  set_own(tab, "Head washers", "2")
+  give_two_head_washers(tab, 3)
   enter(tab, "Offset across", "0")
   expect issues(tab) == ["Two sets of washers"] and tab.texts(css(".issue .marks")) == ["B1"]
   tab.reload()
   tab.click("Keep those shown")
   expect tab.is_visible("Go to release") and schedule_and_washers(tab) == first_has_two
-}
-
-// Makes the entries for the gusset's pattern, and then for the strap's.
-fn on_both(tab: BrowserTab, gusset: [(Str, Str)], strap: [(Str, Str)]) {
-  for (plate, entries) in [("Gusset", gusset), ("Strap", strap)] {
-    tab.click("Edit {plate}")
-    for (field, text) in entries {
-      tab.type(field, text)
-      tab.press("tab")
-    }
-  }
-}
-
-fn set_on_both(tab: BrowserTab, field: Str, text: Str) {
-  on_both(tab, [(field, text)], [(field, text)])
-}
-
-fn give_washers(tab: BrowserTab, bolt: Int) {
-  tab.click(css("[data-bolt='{bolt}']"))
-  set_own(tab, "Head washers", "2")
 }
 
 test "a bolt keeps its washers and direction when a line is added to each side of it" {
@@ -292,7 +248,7 @@ test "a bolt keeps its washers and direction when a line is added to each side o
 test "taking off the first row leaves washers where they were, and asks if that was meant" {
   tab = open_joint(wide_lap())
   set_on_both(tab, "Rows", "3")
-  give_washers(tab, 2)
+  give_two_head_washers(tab, 2)
   on_both(tab, [("Rows", "2"), ("From the end", "170")], [("Rows", "2"), ("From the end", "110")])
   enter(tab, "Thickness", "10.5")
   tab.reload()
@@ -317,7 +273,7 @@ const second_has_two: List<Text> = [
 
 fn open_with_second() -> BrowserTab {
   tab = open_joint(wide_lap())
-  give_washers(tab, 2)
+  give_two_head_washers(tab, 2)
   tab
 }
 

@@ -9,20 +9,45 @@ import ../rules/samples { wide_lap }
 
 with test_tabs
 
-// Takes hold of the tie beam's flange, and moves it up the drawing by 200 mm without letting go.
-fn lift_flange() -> BrowserTab {
-  tab = open_tab("/")
-  tab.resize(1400, 900)
-  tab.click("Edit Tie beam flange")
-  flange = tab.bounding_box(css(".plan .block polygon"))
-  handle = tab.bounding_box(css(".handle circle"))
-  board = tab.bounding_box(css(".board"))
+type Pointer = mouse | finger
+
+// Takes hold of the selected part, and moves it by this many pixels without letting go. It gets
+// there in two moves, since the first may only start the drag.
+fn pull(tab: BrowserTab, pointer: Pointer, left: F64 = 0.0, up: F64 = 0.0) {
+  (handle, board) = (tab.bounding_box(css(".handle circle")), tab.bounding_box(css(".board")))
   x = handle.x + handle.width / 2.0 - board.x
   y = handle.y + handle.height / 2.0 - board.y
-  tab.point_at(css(".board"), x, y)
-  tab.pointer_down()
-  tab.point_at(css(".board"), x, y - 20.0)
-  tab.point_at(css(".board"), x, y - flange.height * 200.0 / 190.0)
+  if pointer == :mouse {
+    tab.point_at(css(".board"), x, y)
+    tab.pointer_down()
+  } else {
+    tab.finger_down(css(".board"), x, y)
+  }
+
+  for (to_x, to_y) in [(x - 30.0, y), (x - left, y - up)] {
+    if pointer == :mouse {
+      tab.point_at(css(".board"), to_x, to_y)
+    } else {
+      tab.finger_move(css(".board"), to_x, to_y)
+    }
+  }
+}
+
+fn let_go(tab: BrowserTab, pointer: Pointer) {
+  if pointer == :mouse { tab.pointer_up() } else { tab.finger_up() }
+}
+
+// Selects N4's flange, and returns the plan's pixels to a millimetre. The flange is 110 long.
+fn select_flange(tab: BrowserTab) -> F64 {
+  tab.resize(1400, 900)
+  tab.click("Edit Tie beam flange")
+  tab.bounding_box(css(".plan .block polygon")).width / 110.0
+}
+
+// Moves the flange up the drawing by 200 mm without letting go.
+fn lift_flange() -> BrowserTab {
+  tab = open_tab("/")
+  pull(tab, :mouse, up: 200.0 * select_flange(tab))
   tab
 }
 
@@ -51,36 +76,12 @@ test "a drag that's cut short by a change of screen leaves the joint as it was" 
   expect tab.value("Offset across") == "0" and issues(tab).size == 3
 }
 
-type Pointer = mouse | finger
-
-// Takes hold of the selected part, and moves it to the left by this many pixels without letting go.
-fn pull(tab: BrowserTab, pointer: Pointer, pixels: F64) {
-  (handle, board) = (tab.bounding_box(css(".handle circle")), tab.bounding_box(css(".board")))
-  x = handle.x + handle.width / 2.0 - board.x
-  y = handle.y + handle.height / 2.0 - board.y
-  if pointer == :mouse {
-    tab.point_at(css(".board"), x, y)
-    tab.pointer_down()
-  } else {
-    tab.finger_down(css(".board"), x, y)
-  }
-
-  for left in [30.0, pixels] {
-    if pointer == :mouse {
-      tab.point_at(css(".board"), x - left, y)
-    } else {
-      tab.finger_move(css(".board"), x - left, y)
-    }
-  }
-}
-
 // Types 250 as the length of N4's flange, and moves it 10 mm to the left without letting go.
 fn type_and_pull_flange() -> BrowserTab {
   tab = open_cleared()
-  tab.resize(1400, 900)
-  tab.click("Edit Tie beam flange")
+  scale = select_flange(tab)
   tab.type("Length", "250")
-  pull(tab, :mouse, tab.bounding_box(css(".plan .block polygon")).width * 10.0 / 110.0)
+  pull(tab, :mouse, left: 10.0 * scale)
   tab
 }
 
@@ -104,10 +105,6 @@ test "Escape ends the drag, and keeps the length that was typed" {
   tab.press("escape")
   tab.pointer_up()
   expect length_and_offset(tab) == "250 at 20"
-}
-
-fn let_go(tab: BrowserTab, pointer: Pointer) {
-  if pointer == :mouse { tab.pointer_up() } else { tab.finger_up() }
 }
 
 fn open_strap() -> BrowserTab {
@@ -140,7 +137,7 @@ test "a drag by mouse or finger enters whatever is typed, and then only moves th
   )
   tab = open_strap()
   tab.type(field, text)
-  pull(tab, pointer, 60.0)
+  pull(tab, pointer, left: 60.0)
   entered = saved_joint(tab)
   let_go(tab, pointer)
   expect_only_moved(entered, saved_joint(tab))
@@ -156,14 +153,14 @@ test "so it does a figure that's typed back after an arrow key" {
   tab.type("Width", "7")
   tab.press("up")
   tab.type("Width", "100")
-  pull(tab, pointer, 60.0)
+  pull(tab, pointer, left: 60.0)
   let_go(tab, pointer)
   expect_only_moved(wide_lap(), saved_joint(tab))
 }
 
 test "a drop keeps what another tab has entered during the drag" {
   tab = open_strap()
-  pull(tab, :mouse, 60.0)
+  pull(tab, :mouse, left: 60.0)
   var drawer = first_drawer()
   drawer.folders[0].joint =
     with_outline(wide_lap(), 1, Outline { length: 380, width: 120, along: 60 })

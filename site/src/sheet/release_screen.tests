@@ -1,6 +1,9 @@
 import json
 import test_tabs { BrowserTab, css, open_tab }
-import ../helpers { enter, open_cleared, open_joint, open_saved, release, rows, set_ticked }
+import ../helpers {
+  enter, open_cleared, open_joint, open_saved, release, rows, set_ticked, set_usual,
+  show_joint_fields, stamps,
+}
 import ../rules/drawer { Drawer, Folder, first_drawer }
 import ../rules/geometry { Outline }
 import ../rules/joint { Fitting, Joint, Pattern, Plate, Side }
@@ -10,11 +13,8 @@ import ../rules/units { Mm }
 
 with test_tabs
 
-fn stamps(tab: BrowserTab) -> List<Text> { tab.texts(css(".stamp strong")) }
-
 test "a held joint can't be released, and both papers say so" {
   tab = open_tab("/")
-  tab.click("Release sheet")
   expect stamps(tab) == ["Held", "Held"]
   expect tab.texts(css(".holds b")).last() == "Hole missing at B17."
   expect tab.count(css(".holds li")) == 3 and not tab.is_visible("Release as Rev 1")
@@ -30,7 +30,6 @@ test "a release needs a name, stamps both papers, and is saved" {
   expect tab.is_disabled("Release as Rev 1")
   release(tab, 1)
   tab.reload()
-  tab.click("Release sheet")
   expect stamps(tab) == ["Released", "Released"]
   expect tab.texts(css("#bag-list .stamp span"))[0].starts_with("Rev 1 · Ines · 20")
 }
@@ -40,7 +39,6 @@ test "a change takes the stamp off, until it's undone or released in its turn" {
   release(tab, 1)
   tab.click("Joint")
   enter(tab, "Thickness", "15")
-  tab.click("Release sheet")
   expect stamps(tab) == ["Unsigned", "Unsigned"]
   tab.click("Undo")
   expect stamps(tab) == ["Released", "Released"]
@@ -77,9 +75,9 @@ test "the schedule gives each hole its bolt" {
 
 test "the bag has a bolt for each hole, and its spares are apart" {
   tab = open_cleared()
-  tab.click("Mark, bolt grade and washers")
+  show_joint_fields(tab)
   tab.type("Bolt grade", "10.9")
-  tab.type(css("details [aria-label='Head washers']"), "1")
+  set_usual(tab, "Head washers", "1")
   tab.click("Release sheet")
   expect rows(tab, "For the joint") == [
     "3 | Bolt M16 × 45, grade 10.9 | B15–B17",
@@ -164,7 +162,7 @@ test "nothing runs off either paper when every name is as wide as it can be, hel
   set_time_limit(120s)
   (tab, name) = (open_cleared(), "W".repeat(60))
   tab.resize(920, 900)
-  tab.click("Mark, bolt grade and washers")
+  show_joint_fields(tab)
   for field in ["Joint mark", "Description", "Name"] { enter(tab, field, name) }
   is_held = each(false, true)
   if is_held { tab.click("Row 1, line 1") }

@@ -1,5 +1,5 @@
 import test_tabs { BrowserTab, css, open_tab }
-import ../helpers { enter, issues, open_cleared, pick, release }
+import ../helpers { enter, issues, open_cleared, pick, release, stamps }
 
 with test_tabs
 
@@ -53,10 +53,9 @@ test "a mistyped entry is put back, and the tables are saved and can be reset" {
 }
 
 fn spares_and_stamp(tab: BrowserTab) -> List<Text> {
-  tab.click("Release sheet")
-  stamp = tab.texts(css("#bag-list .stamp strong"))
+  stamp = stamps(tab)[1]
   tab.click("Shop tables")
-  [tab.value("Spares")] + stamp
+  [tab.value("Spares"), stamp]
 }
 
 test "a reset asks first, says how many stamps it would cost, and can be undone" {
