@@ -236,7 +236,7 @@ test "what the first version saved keeps its stamp, and its bolts keep both dire
   expect rows(tab, "Bolt schedule") == first_rows
 }
 
-test "its bolts stay as they were when a member is moved or turned, and its stamp comes back" {
+test "the first version's bolts stay as they were when a member is moved or turned, and the stamp comes back" {
   tab = open_first_lap(each(false, true))
   tab.click("Edit Strap")
   for (field, text) in [

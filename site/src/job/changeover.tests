@@ -112,7 +112,7 @@ test "a new job has one blank joint and no name, and keeps the tables" {
   expect tab.is_disabled("Undo") and spares(tab) == "10"
 }
 
-test "it asks again if another tab adds a joint before the answer" {
+test "New job asks again if another tab adds a joint before the answer" {
   first = open_twelve()
   first.click("New job")
   second = open_tab("/")

@@ -43,6 +43,6 @@ test "no job's name or mark can push a count out of its column" (name: Name) {
   expect_cells_in_place(name)
 }
 
-test "nor can one that's written like CSV or a formula" {
+test "a job's name or a mark that's written like CSV or a formula stays in its cell of the order" {
   expect_cells_in_place(each("N4,9", `N"4`, "N4\r\n1", "=1+1", "007", ""))
 }

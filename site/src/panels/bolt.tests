@@ -294,7 +294,7 @@ test "the washers of a row that was removed don't come back on one that's added 
   expect tab.is_visible("Go to release") and schedule_and_washers(tab) == neither_has_any
 }
 
-test "nor do those of a bolt that's unticked in both plates and drilled again" {
+test "the washers of a bolt that's unticked in both plates don't come back when it's drilled again" {
   tab = open_with_second()
   toggle_second(tab, ["Gusset", "Strap", "Strap"])
   tab.click("Edit Gusset")

@@ -147,7 +147,7 @@ test "a drag by mouse or finger enters whatever is typed, and then only moves th
   expect saved_joint(tab) == wide_lap() and tab.is_disabled("Undo")
 }
 
-test "so it does a figure that's typed back after an arrow key" {
+test "a drag enters a figure that's typed back after an arrow key" {
   pointer = each(Pointer.mouse, :finger)
   tab = open_strap()
   tab.type("Width", "7")

@@ -79,7 +79,7 @@ test "the stamp outlasts a change to the tables that leaves the joint's papers a
   expect status_under(joint, shop, it => it.m20.end_distance = 40.1) == :held
 }
 
-test "it comes off if a bolt's length or washers would change, or a figure that was signed" {
+test "the stamp comes off if a bolt's length or washers would change, or a figure that was signed" {
   (joint, shop) = (lap_joint(), typical_shop())
   expect status_under(joint, shop, it => it.m20.stock = [55]) == :ready
   expect status_under(joint, shop, it => it.m20.stock.push(48)) == :ready

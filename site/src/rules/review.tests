@@ -183,7 +183,7 @@ test "a bolt that goes up is packed just as far as its nut needs" {
   expect choices(ticked_pair(25), shop) == [some((65, 1)), some((65, 0))]
 }
 
-test "the joint is held if the shop's packing can't keep that bolt's nut on its thread" {
+test "the joint is held if the shop's packing can't keep a longer bolt's nut on its thread" {
   var shop = typical_shop()
   joint = ticked_pair(30)
   expect choices(joint, shop) == [some((70, 0)), some((70, 0))]
@@ -195,7 +195,7 @@ test "the joint is held if the shop's packing can't keep that bolt's nut on its 
   expect not review(joint, shop).is_clear()
 }
 
-test "it's held too if the packing that the nut needs would leave too little thread showing" {
+test "the joint is held if the packing that a longer bolt's nut needs would leave too little thread showing" {
   // Past one washer a 55 has 27 mm to spare, and past two it has 21, where it needs 23 to 26.
   var shop = typical_shop()
   (shop.m20.washer, shop.m20.thread, shop.m20.stock) = (6, 26, [51, 55])

@@ -53,6 +53,6 @@ fn expect_counts_in_place(mark: Name) {
 
 test "no mark can push a count out of its column" (mark: Name) { expect_counts_in_place(mark) }
 
-test "nor can a mark that's written like CSV or a formula" {
+test "a mark that's written like CSV or a formula stays in its cell of the bag list" {
   expect_counts_in_place(each("N4,9", `N"4`, "N4\r\n1", "=1+1", "007", ""))
 }

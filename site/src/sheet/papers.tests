@@ -59,7 +59,7 @@ test "the numbers of holes that are spread 1.2 m up the page can be read" {
   expect rows(tab, "For the joint")[0] == "7 | Bolt M16 × 45, grade 8.8 | B1–B7"
 }
 
-test "so can N4's, on a release sheet that fits one page" {
+test "N4's numbers can be read, on a release sheet that fits one page" {
   set_time_limit(120s)
   tab = open_cleared()
   expect_readable_in_print(tab, 17)

@@ -134,7 +134,7 @@ test "the bolts' numbers can be read on the sheet when a member is entered at it
   expect_legible_plan(tab)
 }
 
-test "nor does any other part crowd the numbers out, however large or far off it is" {
+test "no part crowds the bolts' numbers out of the sheet's plan, however large or far off it is" {
   set_time_limit(120s)
   tab = open_cleared()
   tab.click(

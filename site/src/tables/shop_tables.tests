@@ -74,7 +74,7 @@ test "a reset asks first, says how many stamps it would cost, and can be undone"
   expect spares_and_stamp(tab) == ["10", "Released"]
 }
 
-test "it asks again if another tab releases a joint before the answer" {
+test "a reset asks again if another tab releases a joint before the answer" {
   first = open_cleared()
   set_entry(first, "Spares", "10")
   release(first, 1)
