@@ -1,5 +1,5 @@
 import test_tabs { BoundingBox, BrowserTab, css }
-import ../helpers { open_cleared, open_joint, rows }
+import ../helpers { enter, open_cleared, open_joint, rows }
 import ../rules/geometry { Outline }
 import ../rules/joint { Joint, Pattern, Plate }
 import ../rules/shop { BoltSize }
@@ -86,6 +86,51 @@ test "numbers of three digits can be read, where the holes are close for their s
   expect_readable_in_print(tab, 108)
 }
 
+// Where a bolt's number is written, and the size of its font.
+fn number_on_plan(tab: BrowserTab, bolt: Int) -> (F64, F64, F64) {
+  [x, y, em] = ["x", "y", "font-size"].flat_map(
+    name => figures(tab, "[data-bolt='{bolt}'] text", name)
+  ) else panic("it's drawn")
+  (x, y, em)
+}
+
+// Each number is 7 pt or more, well inside the plan and clear of the rest. The plan is 170 mm wide
+// between A4's margins of 18, and has to fit on the page with its heading.
+fn expect_legible_plan(tab: BrowserTab, bolts: Int) {
+  tab.click("Release sheet")
+  [left, top, width, height] = figures(tab, ".plan", "viewBox") else panic("it has four figures")
+  expect height / width <= 1.12
+  var boxes = List<BoundingBox>()
+  for bolt in 1..=bolts {
+    (x, y, em) = number_on_plan(tab, bolt)
+    expect em / width * 170.0 >= 7.0 * 25.4 / 72.0
+    expect left + em < x < left + width - em and top + em < y < top + height - em
+    wide = em * 0.6 * F64("{bolt}".size)
+    box = BoundingBox { x: x - wide / 2.0, y: y - em * 0.6, width: wide, height: em * 1.2 }
+    expect boxes.all(other => are_apart(box, other))
+    boxes.push(box)
+  }
+}
+
+test "the bolts' numbers can be read on the sheet when a member is entered at its full length" {
+  tab = open_cleared()
+  tab.click("Edit Diagonal D2")
+  enter(tab, "Length", "2500")
+  expect_legible_plan(tab, 17)
+}
+
+test "no part crowds the bolts' numbers out of the sheet's plan, however large or far off it is" {
+  set_time_limit(120s)
+  tab = open_cleared()
+  tab.click(
+    "Edit {each("Chord far", "Diagonal D1 near", "Vertical V1", "Gusset", "Tie beam flange")}"
+  )
+  enter(tab, each("Length", "Width"), "5000")
+  tab.click("Add an obstruction")
+  enter(tab, "Offset across", each("0", "-5000"))
+  expect_legible_plan(tab, 17)
+}
+
 type Few = Int where 1 <= it <= 4
 
 // These run from the least spacing to holes that are nearly 5 m apart.
@@ -137,21 +182,9 @@ test "wherever the holes are, each has a number of 7 pt that's clear of the rest
     return
   }
 
-  // The plan is 170 mm wide between margins of 18, and has to fit on the page with its heading.
-  [left, top, width, height] = figures(tab, ".plan", "viewBox") else panic("it has four figures")
-  expect height / width <= 1.12
-  var boxes = List<BoundingBox>()
+  expect_legible_plan(tab, places.size)
   for i, (right, up) in places {
-    [x, y, em] = ["x", "y", "font-size"].flat_map(
-      name => figures(tab, "[data-bolt='{i + 1}'] text", name)
-    ) else panic("it's drawn")
+    (x, y, _) = number_on_plan(tab, i + 1)
     expect (x - right).abs() < 0.01 and (y + up).abs() < 0.01
-    expect em / width * 170.0 >= 7.0 * 25.4 / 72.0
-    wide = em * 0.6 * F64("{i + 1}".size)
-    box = BoundingBox { x: x - wide / 2.0, y: y - em * 0.6, width: wide, height: em * 1.2 }
-    expect left < box.x and box.x + box.width < left + width
-    expect top < box.y and box.y + box.height < top + height
-    expect boxes.all(other => are_apart(box, other))
-    boxes.push(box)
   }
 }

@@ -112,40 +112,6 @@ test "packing washers are in the schedule, and a bolt that's not in stock is mis
   expect tab.texts(css(".tally")).first() == "14 bolts for 17 holes"
 }
 
-// Each bolt's number is inside the sheet's plan, and 2 mm high or more across an A4 page.
-fn expect_legible_plan(tab: BrowserTab) {
-  tab.click("Release sheet")
-  box = tab.attribute(css(".paper .plan"), "viewBox") else ""
-  [left, top, width, height] =
-    box.words().list().filter_map(word => word.to_float()) else panic("it has four numbers")
-  for bolt in 1..=17 {
-    [x, y, size] = ["x", "y", "font-size"].filter_map(
-      name => tab.attribute(css(".paper [data-bolt='{bolt}'] text"), name)?.to_float()
-    ) else panic("it's drawn")
-    expect left + size < x < left + width - size and top + size < y < top + height - size
-    expect size / width * 185.0 >= 2.0
-  }
-}
-
-test "the bolts' numbers can be read on the sheet when a member is entered at its full length" {
-  tab = open_cleared()
-  tab.click("Edit Diagonal D2")
-  enter(tab, "Length", "2500")
-  expect_legible_plan(tab)
-}
-
-test "no part crowds the bolts' numbers out of the sheet's plan, however large or far off it is" {
-  set_time_limit(120s)
-  tab = open_cleared()
-  tab.click(
-    "Edit {each("Chord far", "Diagonal D1 near", "Vertical V1", "Gusset", "Tie beam flange")}"
-  )
-  enter(tab, each("Length", "Width"), "5000")
-  tab.click("Add an obstruction")
-  enter(tab, "Offset across", each("0", "-5000"))
-  expect_legible_plan(tab)
-}
-
 test "a long name with no spaces doesn't push the schedule's last columns off the paper" {
   set_time_limit(120s)
   tab = open_cleared()
