@@ -143,6 +143,20 @@ pub fn open_text(tab: BrowserTab, text: Str) {
   tab.type(css("input[type=file]"), "file.json")
 }
 
+// A fresh desk. Its own example is given another mark, so that it doesn't hold a file's N4.
+pub fn other_desk() -> BrowserTab {
+  tab = open_tab("/", browser: "other")
+  set_mark(tab, "X1")
+  tab
+}
+
+pub fn joints(tab: BrowserTab) -> List<Text> {
+  tab.click("Joints")
+  listed = tab.texts(css("[role=menuitemradio]"))
+  tab.press("escape")
+  listed
+}
+
 // The register's rows, with a released joint's date left off.
 pub fn register(tab: BrowserTab) -> List<Text> {
   tab.click("Job")

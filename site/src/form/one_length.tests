@@ -2,7 +2,7 @@
 import test_tabs { BrowserTab, css, open_tab }
 import ../helpers {
   add_lap, enter, is_ticked, issues, one_length, open_cleared, open_joint, open_text, pick,
-  register, release, rows, scope, select_bolt, set_count, set_mark, set_own, set_ticked, stamps,
+  register, release, rows, scope, select_bolt, set_count, set_own, set_ticked, stamps,
 }
 import ../rules/samples { pair }
 

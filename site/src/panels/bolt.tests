@@ -1,6 +1,6 @@
 import test_tabs { BrowserTab, css, open_tab, wait }
 import ../helpers {
-  enter, give_two_head_washers, issues, on_both, open_cleared, open_joint, pick, release, rows,
+  enter, give_two_head_washers, issues, on_both, open_cleared, open_joint, pick, release,
   schedule_and_washers, select_bolt, set_on_both, set_own, set_usual,
 }
 import ../rules/joint { Side }

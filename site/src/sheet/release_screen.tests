@@ -1,5 +1,5 @@
 import json
-import test_tabs { BrowserTab, css, open_tab }
+import test_tabs { css, open_tab }
 import ../helpers {
   enter, open_cleared, open_joint, open_saved, release, rows, set_ticked, set_usual,
   show_joint_fields, stamps,
