@@ -1,11 +1,9 @@
 import ./examples { truss_node }
 import ./joint { Spot }
-import ./review { Review, review }
-import ./samples { lap_joint }
-import ./shop { BoltSize, typical_shop }
+import ./review { review }
+import ./samples { lap_joint, reviewed }
+import ./shop { BoltSize }
 import ./workshop { made_up }
-
-fn reviewed(joint: Joint) -> Review { review(joint, typical_shop()) }
 
 test "drilling uses a plate's own pattern where it can" {
   var joint = truss_node("N4")

@@ -1,11 +1,8 @@
+import ./edits { change_plate }
 import ./joint { Pattern, Spot, is_well_formed }
-import ./review { Review, review }
-import ./samples { lap_joint }
-import ./shop { typical_shop }
-import ./tracking { track_fittings }
+import ./review { review }
+import ./samples { lap_joint, reviewed }
 import ./workshop { made_up }
-
-fn reviewed(joint: Joint) -> Review { review(joint, typical_shop()) }
 
 test "a twin goes on the other side, and the base plate can't be removed" {
   var joint = lap_joint()
@@ -64,11 +61,9 @@ test "a hole that's drilled again doesn't bring back washers that its bolt has s
 test "a plate that's moved back doesn't overrule the washers that its bolt has since had" {
   var joint = lap_joint()
   set_fitting(edit joint, reviewed(joint).bolts[1], Fitting { head_washers: 4 })
-  joint.plates[0].outline.across = 25
-  track_fittings(edit joint)
+  change_plate(edit joint, 1, it => it.outline.across = 25)
   set_fitting(edit joint, reviewed(joint).bolts[1], Fitting { head_washers: 1 })
-  joint.plates[0].outline.across = 0
-  track_fittings(edit joint)
+  change_plate(edit joint, 1, it => it.outline.across = 0)
   expect reviewed(joint).bolts.map(it => it.fitting.head_washers) == [0, 1]
   expect reviewed(joint).is_clear()
 }

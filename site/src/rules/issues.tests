@@ -1,12 +1,10 @@
 import ./examples { blank_joint, chord_splice, truss_node }
 import ./geometry { Outline }
 import ./joint { Pattern, Plate }
-import ./review { review }
-import ./samples { lap_joint, numbers_in, wide_lap }
-import ./shop { typical_shop }
+import ./samples { lap_joint, numbers_in, reviewed, wide_lap }
 
 fn told(joint: Joint) -> List<Text> {
-  issues_of(review(joint, typical_shop()).findings).map(issue => {
+  issues_of(reviewed(joint).findings).map(issue => {
     "{marks_of(issue.bolts)}: {headline(issue.fault)}. {explain(issue.fault, joint)}"
   })
 }
@@ -79,6 +77,6 @@ test "a plate that's joined to the base plate through another doesn't" {
   })
 
   expect told(joint) == []
-  expect review(joint, typical_shop()).bolts.map(bolt => bolt.description())
+  expect reviewed(joint).bolts.map(bolt => bolt.description())
     == ["M20 × 50", "M20 × 50", "M20 × 45", "M20 × 45"]
 }

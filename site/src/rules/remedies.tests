@@ -1,11 +1,11 @@
 import ./examples { chord_splice, truss_node }
 import ./issues { issues_of }
 import ./joint { Obstruction, Side, Spot }
-import ./samples { fitted, lap_joint }
+import ./samples { fitted, lap_joint, reviewed }
 import ./shop { typical_shop }
 
 fn remedies(joint: Joint) -> List<Remedy> {
-  before = review(joint, typical_shop())
+  before = reviewed(joint)
   issues_of(before.findings).filter_map(issue => remedy_for(issue, joint, before, typical_shop()))
 }
 
@@ -14,7 +14,7 @@ test "the truss node's three remedies clear it" {
   expect remedies(joint).map(it => it.label)
     == ["Turn the bolts round", "Move the plate 3 mm", "Drill the hole"]
   for _ in 0..3 { joint = remedies(joint)[0].joint }
-  expect review(joint, typical_shop()).is_clear()
+  expect reviewed(joint).is_clear()
 }
 
 test "a packer fills the gap on either side, and adds to the grip" {
@@ -23,7 +23,7 @@ test "a packer fills the gap on either side, and adds to the grip" {
     if is_reversed { joint.plates.reverse() }
     [remedy] = remedies(joint) else panic("there's one issue")
     expect remedy.label == "Add a 5 mm packer"
-    after = review(remedy.joint, typical_shop())
+    after = reviewed(remedy.joint)
     expect after.is_clear() and after.bolts.size == 12
     expect after.bolts.all(bolt => bolt.grip == 49)
   }
@@ -44,7 +44,7 @@ test "turning a bolt isn't offered if it then couldn't go in" {
 test "moving a plate isn't offered if that would put its other holes out" {
   var joint = lap_joint()
   joint.plates[0].patterns[0].pitch = 75
-  expect not review(joint, typical_shop()).is_clear()
+  expect not reviewed(joint).is_clear()
   expect remedies(joint).is_empty()
 }
 
@@ -57,7 +57,7 @@ test "a bolt with two sets of washers can keep the one that's shown" {
   }
 
   [remedy] = remedies(joint) else panic("there's one issue")
-  after = review(remedy.joint, typical_shop())
+  after = reviewed(remedy.joint)
   expect remedy.label == "Keep those shown" and after.is_clear()
   expect after.bolts.map(bolt => bolt.fitting.head_washers) == [0, 2]
 }
@@ -76,7 +76,7 @@ fn under_flanges(near: [Int], far: [Int], nut_sides: [Side]) -> Joint {
     joint.obstructions.push(Obstruction { id: joint.free_id(), name: "", outline, side, gap: 100 })
   }
 
-  for i, bolt in review(joint, typical_shop()).bolts {
+  for i, bolt in reviewed(joint).bolts {
     set_fitting(edit joint, bolt, Fitting { nut_side: nut_sides[i] })
   }
 
@@ -85,7 +85,7 @@ fn under_flanges(near: [Int], far: [Int], nut_sides: [Side]) -> Joint {
 
 test "turning a bolt isn't offered if it would then have its neighbour's fault" {
   joint = under_flanges([1], [1, 2], [:near, :far])
-  before = review(joint, typical_shop())
+  before = reviewed(joint)
   first = issues_of(before.findings)[0]
   expect first.bolts == [1] and remedy_for(first, joint, before, typical_shop()) is none
 }
@@ -95,7 +95,7 @@ test "turning is offered just when each of the issue's bolts can be reached from
   (near, far) = (choices[each(0..4)], choices[each(0..4)])
   sides = [each(Side.near, Side.far), each(Side.near, Side.far)]
   joint = under_flanges(near, far, sides)
-  before = review(joint, typical_shop())
+  before = reviewed(joint)
   for issue in issues_of(before.findings) {
     is_open = issue.bolts.all(bolt => not (near.has(bolt) and far.has(bolt)))
     expect (remedy_for(issue, joint, before, typical_shop()) is not none) == is_open

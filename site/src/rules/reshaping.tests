@@ -1,22 +1,14 @@
 // What becomes of the bolts' own washers and directions as their patterns are reshaped. These tests
 // know a bolt only by its place, as the detailer does.
 import ./bolts { Bolt }
-import ./drilling { drill_for }
-import ./editing { add_twin, remove, remove_pattern, set_fitting }
+import ./editing { remove, remove_pattern, set_fitting }
+import ./edits {
+  change, change_pattern, change_plate, drill, give, has_question, is_asked_about, twin,
+}
 import ./geometry { Outline, Point }
 import ./joint { Fitting, Joint, Pattern, Plate, Spot }
-import ./review { Review, review }
-import ./shop { typical_shop }
-import ./tracking { track_fittings }
+import ./samples { reviewed }
 import ./units { Offset }
-
-fn reviewed(joint: Joint) -> Review { review(joint, typical_shop()) }
-
-fn is_asked_about(bolt: Bolt, checked: Review) -> Bool {
-  checked.findings.any(
-    it => it.bolt == bolt.number and it.fault is :fittings_differ | :fitting_in_doubt
-  )
-}
 
 type Count = Int where 1 <= it <= 3
 type Index = Int where 0 <= it <= 2
@@ -37,31 +29,23 @@ type Edit =
   | twin
   | remove_plate
 
-fn apply(edit joint: Joint, id: Int, change: Edit) {
-  at = joint.position_of(id) else return
-  match change {
-    :remove_pattern => if not joint.plates[at].patterns.is_empty() {
-      remove_pattern(edit joint, id, 0)
-    }
-    :add_pattern(rows) => joint.plates[at].patterns.push(Pattern { along: 700, rows })
-    :drill => drill_for(edit joint, id, reviewed(joint).bolts)
-    :twin => add_twin(edit joint, id)
-    :remove_plate => remove(edit joint, id)
-    else => if edit joint.plates[at].patterns.first() is some(pattern) {
-      match change {
-        :rows(rows) => pattern.rows = rows
-        :lines(lines) => pattern.set_lines(lines)
-        :along(pitches) => pattern.along += Offset(70 * pitches)
-        :across(pitches) => pattern.across += Offset(70 * pitches)
-        :nudge => pattern.along += 35
-        :turn => pattern.angle = 180 - pattern.angle
-        :toggle(row, line) => pattern.toggle(Spot { row, line })
-        else => {}
-      }
-    }
+fn apply(edit joint: Joint, id: Int, chosen: Edit) {
+  has_pattern = not (joint.plate(id)?.patterns.is_empty() else return)
+  match chosen {
+    :rows(rows) => change_pattern(edit joint, id, it => it.rows = rows)
+    :lines(lines) => change_pattern(edit joint, id, it => it.set_lines(lines))
+    :along(pitches) => change_pattern(edit joint, id, it => it.along += Offset(70 * pitches))
+    :across(pitches) => change_pattern(edit joint, id, it => it.across += Offset(70 * pitches))
+    :nudge => change_pattern(edit joint, id, it => it.along += 35)
+    :turn => change_pattern(edit joint, id, it => it.angle = 180 - it.angle)
+    :toggle(row, line) => change_pattern(edit joint, id, it => it.toggle(Spot { row, line }))
+    :remove_pattern => change(edit joint, it => if has_pattern { remove_pattern(edit it, id, 0) })
+    :add_pattern(rows) =>
+      change_plate(edit joint, id, it => it.patterns.push(Pattern { along: 700, rows }))
+    :drill => drill(edit joint, id)
+    :twin => twin(edit joint, id)
+    :remove_plate => change(edit joint, it => remove(edit it, id))
   }
-
-  track_fittings(edit joint)
 }
 
 // A strap on a gusset. Each bolt that `is_given` picks has a fitting that no other has.
@@ -76,10 +60,10 @@ fn grid(rows: Count, lines: Count, is_given: [Bool]) -> Joint {
   }
 
   var joint = Joint { mark: "G1", plates: [Plate { ..gusset, id: 1 }, gusset] }
-  for i, bolt in reviewed(joint).bolts {
-    if not is_given[i] { continue }
-    set_fitting(edit joint, bolt, Fitting { head_washers: 1 + i % 3, nut_washers: i / 3 })
-    track_fittings(edit joint)
+  for i in 0..rows * lines {
+    if is_given[i] {
+      give(edit joint, i + 1, Fitting { head_washers: 1 + i % 3, nut_washers: i / 3 })
+    }
   }
 
   joint
@@ -104,10 +88,10 @@ fn is_whole(bolt: Bolt) -> Bool {
 // fitting is in question, since one that's on its way from an empty place may arrive at any bolt.
 fn expect_in_place(joint: Joint, edit known: Map<Point, Fitting>) {
   checked = reviewed(joint)
-  has_question = checked.bolts.any(bolt => is_asked_about(bolt, checked))
+  is_settled = not has_question(checked)
   known.retain((at, fitting) => {
     bolt = checked.bolts.first_where(it => it.at == at) else return false
-    fitting != joint.fitting or (is_whole(bolt) and not has_question)
+    fitting != joint.fitting or (is_whole(bolt) and is_settled)
   })
 
   for bolt in checked.bolts {
@@ -127,24 +111,21 @@ test "unless the page asks, a fitting never leaves a bolt that stands in its pla
   expect_in_place(joint, edit known)
   for step in steps {
     (plates, changes): (Plates, List<Edit>) = match step {
-      :change(plates, change) => (plates, [change])
+      :change(plates, only) => (plates, [only])
       :change_two(plates, first, second) => (plates, [first, second])
       :keep_those_shown => {
         checked = reviewed(joint)
-        for bolt in checked.bolts.filter(bolt => is_asked_about(bolt, checked)) {
-          set_fitting(edit joint, bolt, bolt.fitting)
-          known[bolt.at] = bolt.fitting
-        }
-
-        track_fittings(edit joint)
+        asked = checked.bolts.filter(bolt => is_asked_about(bolt, checked))
+        change(edit joint, it => for bolt in asked { set_fitting(edit it, bolt, bolt.fitting) })
+        for bolt in asked { known[bolt.at] = bolt.fitting }
         expect_in_place(joint, edit known)
         continue
       }
     }
 
     for id in plates.ids {
-      for change in changes {
-        apply(edit joint, id, change)
+      for chosen in changes {
+        apply(edit joint, id, chosen)
         expect_in_place(joint, edit known)
       }
     }
@@ -181,9 +162,9 @@ test "once a bolt's last hole is removed, no later edit gives any bolt its fitti
     }
   }
 
-  for (plates, change) in later {
+  for (plates, chosen) in later {
     for id in plates.ids {
-      apply(edit joint, id, change)
+      apply(edit joint, id, chosen)
       expect not reviewed(joint).bolts.any(it => gone.has(it.fitting))
     }
   }

@@ -2,12 +2,12 @@ import ./examples { blank_joint, chord_splice, truss_node }
 import ./geometry { Outline }
 import ./joint { Obstruction, Pattern, Plate, Spot }
 import ./model { verdict_of, verdict_on }
-import ./samples { doubler, lap_joint, pair }
+import ./samples { doubler, lap_joint, pair, reviewed }
 import ./shop { typical_shop }
 import ./units { Thickness }
 import ./workshop { made_up }
 
-fn findings(joint: Joint) -> List<Finding> { review(joint, typical_shop()).findings }
+fn findings(joint: Joint) -> List<Finding> { reviewed(joint).findings }
 
 fn faults(joint: Joint) -> List<Fault> { findings(joint).map(finding => finding.fault) }
 
@@ -126,7 +126,7 @@ test "lax tables don't pass two bolts whose washers overlap" {
 
 test "the examples get the plain model's verdict" {
   for joint in [truss_node("N4"), chord_splice("S1"), blank_joint("J1"), lap_joint()] {
-    expect verdict_on(joint, typical_shop()) == verdict_of(review(joint, typical_shop()))
+    expect verdict_on(joint, typical_shop()) == verdict_of(reviewed(joint))
   }
 }
 

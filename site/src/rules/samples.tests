@@ -5,6 +5,7 @@ import ./geometry { Outline }
 import ./joint { Fitting, Joint, Name, Own, OwnFitting, Pattern, Plate, Spot }
 import ./register { Entry, entries_of, register_of }
 import ./release { Signature }
+import ./review { Review, review }
 import ./shop { typical_shop }
 
 // Two M20s, at x = 100 and x = 170, join a 10 mm strap to the near side of a 12 mm gusset.
@@ -72,6 +73,8 @@ pub fn doubler() -> Plate {
     patterns: [Pattern { along: 35 }],
   }
 }
+
+pub fn reviewed(joint: Joint) -> Review { review(joint, typical_shop()) }
 
 // A spot that's been given both a direction and washers.
 pub fn fitted(spot: Spot, fitting: Fitting) -> OwnFitting {

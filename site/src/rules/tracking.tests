@@ -1,24 +1,16 @@
 import ./bolts { Bolt }
-import ./drilling { drill_for }
-import ./editing { add_twin, remove, remove_pattern, set_fitting, with_outline }
+import ./editing { remove, remove_pattern }
+import ./edits { change, change_pattern, change_plate, drill, give, has_question, twin }
 import ./geometry { Outline, to_mm }
 import ./issues { issues_of }
 import ./joint { Fitting, Pattern, Plate }
 import ./model { verdict_of }
 import ./remedies { remedy_for }
-import ./review { Fault, Finding, Review, review }
-import ./samples { wide_lap }
+import ./review { Fault, Finding, review }
+import ./samples { reviewed, wide_lap }
 import ./shop { typical_shop }
 import ./units { Offset, figure }
 import ./workshop { made_up }
-
-fn reviewed(joint: Joint) -> Review { review(joint, typical_shop()) }
-
-// Makes one edit, as the page does.
-fn change(edit joint: Joint, make_change: fn(edit Joint)) {
-  make_change(edit joint)
-  track_fittings(edit joint)
-}
 
 // Three plates with three bolts through them. Any of them can be the base plate, or none.
 fn sandwich(base: Int) -> Joint {
@@ -65,28 +57,19 @@ type Step =
 
 fn move(edit joint: Joint, id: Int, shift: Shift) {
   outline = Outline { length: 800, width: 200, along: shift.along, across: shift.across }
-  change(edit joint, it => it = with_outline(it, id, outline))
+  change_plate(edit joint, id, it => it.outline = outline)
 }
 
 // It takes two edits to turn a pattern end for end.
 fn turn(edit joint: Joint, id: Int) {
-  at = joint.position_of(id) else return
-  was = copy joint.plates[at].patterns.first() else return
+  was = copy joint.plate(id)?.patterns.first() else return
   length = was.pitch * (was.rows - 1)
-  change(edit joint, it => it.plates[at].patterns[0].angle = 180 - was.angle)
-  change(
-    edit joint,
-    it => it.plates[at].patterns[0].along += if was.angle == 0 { length } else { -length },
-  )
+  change_pattern(edit joint, id, it => it.angle = 180 - was.angle)
+  change_pattern(edit joint, id, it => it.along += if was.angle == 0 { length } else { -length })
 }
 
 fn remove_holes(edit joint: Joint, id: Int) {
-  change(edit joint, it => if edit it.plate(id) is some(plate) { plate.patterns.clear() })
-}
-
-fn drill(edit joint: Joint, id: Int) {
-  bolts = reviewed(joint).bolts
-  change(edit joint, it => drill_for(edit it, id, bolts))
+  change_plate(edit joint, id, it => it.patterns.clear())
 }
 
 // Which of a plate's first three holes the bolt goes through.
@@ -107,32 +90,23 @@ test "whatever is done to the other plates, a bolt has just what it was last giv
       :give(row, fitting) => {
         bolt = reviewed(joint).bolts.first_where(it => row_in(it, ids[still]) == row)
           else panic("each hole has a bolt")
-        change(edit joint, it => set_fitting(edit it, bolt, fitting))
+        give(edit joint, bolt.number, fitting)
         given[row] = fitting
       }
       :move(plate, shift) => if plate != still { move(edit joint, ids[plate], shift) }
       :turn(plate) => if plate != still { turn(edit joint, ids[plate]) }
       :remove_holes(plate) => if plate != still { remove_holes(edit joint, ids[plate]) }
       :drill(plate) => drill(edit joint, ids[plate])
-      :twin(plate) => change(edit joint, it => add_twin(edit it, ids[plate]))
+      :twin(plate) => twin(edit joint, ids[plate])
     }
 
     after = reviewed(joint)
-    expect not after.findings.any(it => it.fault is :fittings_differ | :fitting_in_doubt)
+    expect not has_question(after)
     for bolt in after.bolts {
       expect bolt.fitting
         == if row_in(bolt, ids[still]) is some(row) { given[row] } else { joint.fitting }
     }
   }
-}
-
-fn give(edit joint: Joint, number: Int, fitting: Fitting) {
-  bolt = reviewed(joint).bolts[number - 1]
-  change(edit joint, it => set_fitting(edit it, bolt, fitting))
-}
-
-fn has_question(joint: Joint) -> Bool {
-  reviewed(joint).findings.any(it => it.fault is :fittings_differ | :fitting_in_doubt)
 }
 
 test "bolts that are moved a plate at a time never spread what they were given, and arrive with it" (
@@ -157,8 +131,9 @@ test "bolts that are moved a plate at a time never spread what they were given, 
     for id in ids[..3] { move(edit joint, id, shift) }
 
     // A move of a whole pitch leaves a bolt in the old place, and so the page may have to ask.
-    if may_reach_next_bolt and has_question(joint) { return }
-    expect reviewed(joint).bolts.map(it => it.fitting) == given and not has_question(joint)
+    if may_reach_next_bolt and has_question(reviewed(joint)) { return }
+    expect reviewed(joint).bolts.map(it => it.fitting) == given
+      and not has_question(reviewed(joint))
   }
 
   expect joint == signed
@@ -192,7 +167,7 @@ fn lap_with_washers(number: Int) -> Joint {
 }
 
 fn slide(edit joint: Joint, id: Int, by: Offset) {
-  change(edit joint, it => if edit it.plate(id) is some(plate) { plate.outline.along += by })
+  change_plate(edit joint, id, it => it.outline.along += by)
 }
 
 // How far along each bolt with head washers is, with a question mark if it's in doubt.
@@ -227,7 +202,7 @@ test "a bolt goes with its member when the gusset is drilled to match, before or
     if is_drilled_first { drill(edit joint, gusset) }
     give(edit joint, 2, Fitting { head_washers: 1 })
     expect washered(joint) == ["170"]
-    change(edit joint, it => _ = it.plates[1].patterns.remove(0))
+    change_plate(edit joint, gusset, it => _ = it.patterns.remove(0))
     drill(edit joint, gusset)
     expect washered(joint) == ["200"] and reviewed(joint).is_clear()
     expect reviewed(joint).bolts[1].fitting.head_washers == 1
@@ -276,9 +251,9 @@ test "bolts whose plates are each nudged past the next bolt arrive with their wa
 
 test "the first row's washers aren't passed to the next unasked, though it's a hole short meanwhile" {
   var joint = lap_with_washers(1)
-  for at in [1, 0] {
-    change(edit joint, it => it.plates[at].patterns[0].rows = 1)
-    change(edit joint, it => it.plates[at].patterns[0].along += 70)
+  for id in [gusset, strap] {
+    change_pattern(edit joint, id, it => it.rows = 1)
+    change_pattern(edit joint, id, it => it.along += 70)
   }
 
   expect washered(joint) == ["170?"]
@@ -299,11 +274,11 @@ test "washers whose place is empty go with holes that come together, wherever th
 test "a bolt keeps its washers when it has been given new holes one plate at a time" {
   // The gusset's stray hole keeps the joint from ever lining up.
   var joint = lap_with_washers(2)
-  change(edit joint, it => it.plates[1].patterns.push(Pattern { along: 270 }))
+  change_plate(edit joint, gusset, it => it.patterns.push(Pattern { along: 270 }))
   for id in [strap, gusset] {
     pattern = copy wide_lap().plate(id)?.patterns[0] else panic("the lap has both")
     change(edit joint, it => remove_pattern(edit it, id, 0))
-    change(edit joint, it => if edit it.plate(id) is some(plate) { plate.patterns.push(pattern) })
+    change_plate(edit joint, id, it => it.patterns.push(pattern))
     expect washered(joint) == ["170"]
   }
 }
@@ -312,10 +287,7 @@ test "washers that can't be placed hold the joint until they're kept or taken of
   // The strap has B2's only hole, and turning it leaves a bolt in each place.
   var joint = lap_with_washers(2)
   remove_holes(edit joint, gusset)
-  change(edit joint, it => {
-    (it.plates[0].patterns[0].angle, it.plates[0].patterns[0].along) = (180, 110)
-  })
-
+  change_pattern(edit joint, strap, it => it = Pattern { ..it, angle: 180, along: 110 })
   drill(edit joint, gusset)
   before = reviewed(joint)
   [issue] = issues_of(before.findings) else panic("there's one issue")
