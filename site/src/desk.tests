@@ -1,5 +1,7 @@
+import json
 import test_tabs { css, open_tab }
 import ./helpers { enter, issues, open_cleared, pick }
+import ./rules/drawer { Drawer, first_drawer, read_drawer }
 
 with test_tabs
 
@@ -49,6 +51,30 @@ test "however a joint is left, Undo goes back over each change to the tables, an
 
   tab.click("Joint")
   expect undone == ["20", "5"] and tab.value("Thickness") == thickness
+}
+
+test "going to another joint ends Redo, and leaves nothing to undo of a name that was undone" {
+  tab = open_tab("/")
+  tab.click("Job")
+  enter(tab, "Job name", "Depot roof")
+  pick(tab, "New joint")
+  tab.click("Undo")
+  expect tab.is_visible("That changed the job's name.") and not tab.is_disabled("Redo")
+  pick(tab, "Joint N4")
+  expect tab.is_disabled("Undo") and tab.is_disabled("Redo")
+  tab.click("Job")
+  expect tab.value("Job name") == ""
+}
+
+test "an edit in a tab that's behind keeps the name and the count that another tab has saved" {
+  tab = open_tab("/")
+  var theirs = Drawer { ..first_drawer(), name: "Depot roof" }
+  theirs.set_count(1, 12)
+  tab.store(:local, "drawer", json.encode(theirs), is_heard: false)
+  tab.click("Drill the hole")
+  saved = read_drawer(tab.stored(:local, "drawer") else "") else panic("it can be read")
+  expect saved.name == "Depot roof" and saved.folders[0].count == 12
+  expect issues(tab).size == 2
 }
 
 test "a double click applies one remedy, and not the one that takes its place" {

@@ -133,6 +133,13 @@ pub fn schedule_and_washers(tab: BrowserTab) -> List<Text> {
   schedule + [washers]
 }
 
+// The joint is held just by a question about B1, which shows two head washers.
+pub fn expect_asked_about_first(tab: BrowserTab) {
+  expect issues(tab) == ["Two sets of washers"] and tab.texts(css(".issue .marks")) == ["B1"]
+  tab.click("B1")
+  expect tab.value(css(".own-fitting [aria-label='Head washers']")) == "2"
+}
+
 pub fn pick(tab: BrowserTab, item: Str) {
   tab.click("Joints")
   tab.click(item)

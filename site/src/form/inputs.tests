@@ -39,6 +39,28 @@ test "a figure that's typed back in the shop's tables is the one that's saved" {
   expect tab.value("Socket diameter, M20") == "54"
 }
 
+test "a count and the spares take a whole number however it's written, and no arrow keys" {
+  (field, largest) = each((Field.count, "999"), (Field.spares, "100"))
+  tab = open_joint(wide_lap())
+  tab.click(field.screen)
+  for (typed, shown) in [
+    (largest, largest),
+    ("0", "0"),
+    (" 7 ", "7"),
+    ("012", "12"),
+    ("-1", "12"),
+    ("7.0", "12"),
+    ("7%", "12"),
+  ] {
+    enter(tab, field.label, typed)
+    expect tab.value(field.label) == shown
+  }
+
+  tab.press_in(field.label, "up")
+  expect tab.value(field.label) == "12"
+  expect tab.has_text(css(".toasts"), "a whole number from 0 to {largest}.")
+}
+
 // Each way that a field is made. Only a measure takes the arrow keys.
 table Field | screen: Str   | label: Str             | is_measure: Bool {
   thickness | "Joint"       | "Thickness"            | true

@@ -2,7 +2,8 @@
 import test_tabs { BrowserTab, css, open_tab }
 import ../helpers {
   add_lap, enter, is_ticked, issues, one_length, open_cleared, open_joint, open_text, pick,
-  register, release, rows, scope, select_bolt, set_count, set_own, set_ticked, stamps,
+  register, release, rows, schedule_and_washers, scope, select_bolt, set_count, set_own, set_ticked,
+  stamps,
 }
 import ../rules/samples { pair }
 
@@ -122,6 +123,29 @@ test "the packing washers that a longer bolt needs are on its panel and on the p
     .has("B12–B14 | 3 | M20 × 65 | Diagonal D2 (8) + Gusset (12) | 20 | 0 | 3 | Near side")
   expect rows(tab, "For the joint")[3..]
     == ["14 | Bolt M20 × 65, grade 8.8 | B1–B14", "14 | Nut M20, grade 8 | ", "20 | Washer M20 | "]
+}
+
+test "a bolt that has the longest length unticked hasn't gone up, however it's packed" {
+  tab = open_joint(pair())
+  set_thickness(tab, "Strap A", "63")
+  set_thickness(tab, "Strap B", "80")
+  for is_to_be_ticked in [false, true] {
+    if is_to_be_ticked { set_ticked(tab, true) }
+    expect lengths(tab) == ["M20 × 120 4 bolts"] and notes(tab) == ["", "", "", ""]
+    for number in [1, 3] {
+      select_bolt(tab, number)
+      expect tab.is_visible("3 washers, 2 as packing")
+    }
+
+    expect schedule_and_washers(tab).last() == "8 | Washer M20 | "
+  }
+
+  set_thickness(tab, "Strap A", "66")
+  expect schedule_and_washers(tab) == [
+    "B1, B3 | M20 × 120 | 0 | 2 | Near side",
+    "B2, B4 | M20 × 120 | 0 | 1 | Near side",
+    "6 | Washer M20 | ",
+  ]
 }
 
 test "a bolt that's too long holds the joint, until it's given washers or the tick comes off" {

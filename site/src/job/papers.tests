@@ -1,10 +1,11 @@
 import json
-import test_tabs { BrowserTab, css }
+import test_tabs { BrowserTab, TestFile, css }
 import ../helpers {
   copies_of_n4, enter, open_both, open_mixed, open_saved, open_twelve, pick, register, release,
   rows, scope, set_count, set_description, set_mark,
 }
 import ../rules/drawer { Drawer }
+import ../rules/samples { drawer_of, sign }
 
 with test_tabs
 
@@ -76,6 +77,47 @@ test "a counted joint is named as left out until it's released" {
     ]
   expect rows(tab, "Spares")
     == twelve_spares + ["3 | Bolt M24 × 90, grade 10.9", "3 | Nut M24, grade 10", "5 | Washer M24"]
+}
+
+// A is held, B is unsigned, C is changed since Rev 1, and D is released.
+fn open_depot() -> BrowserTab {
+  var drawer = Drawer { ..drawer_of(["A", "B", "C", "D"]), name: "Dépôt" }
+  for id in [2, 3] { sign(edit drawer, id) }
+  drawer.folders[0].joint.plates[0].patterns[0].rows = 1
+  drawer.folders[2].joint.title = "Another"
+  tab = open_saved(json.encode(drawer))
+  tab.click("Job")
+  tab
+}
+
+test "the register marks just a held joint as a danger, and just a released one as a success" {
+  tab = open_depot()
+  expect tab.texts(css("#register .progress"))
+    == ["Held", "Unsigned", "Changed since Rev 1", "Released Rev 1 · Ines · 2027-01-09"]
+  expect tab.texts(css("#register .danger")) == ["Held"]
+  expect tab.texts(css("#register .success")) == ["Released"]
+}
+
+// These cells of each line. The file has to have one byte-order mark, and CR LF after every line.
+fn cells_in(file: TestFile, columns: [Int]) -> List<Text> {
+  marked = file.body.strip_prefix("\u{feff}") else panic("it begins with the mark")
+  lines = marked.utf8()?.strip_suffix("\r\n") else panic("it ends with CR LF")
+  lines.split_text("\r\n").list().map(line => {
+    expect not ["\r", "\n", "\u{feff}"].any(it => line.contains(it))
+    cells = line.replace(`"`, "").split(',').list()
+    columns.map(column => cells[column]).join(" ")
+  })
+}
+
+test "both CSVs are named for what they hold, and have one byte-order mark and CR LFs" {
+  tab = open_depot()
+  for target in ["Order as CSV", "Open D", "See Rev 1", "Bag list as CSV"] { tab.click(target) }
+  [order, bag] = tab.downloads() else panic("two files were saved")
+  expect order.name == "part order Dépôt.csv" and bag.name == "bag list D rev 1.csv"
+  expect cells_in(order, [1]).join(", ")
+    == "Bag, Erection, Erection, Erection, Spares, Spares, Spares, Left out, Left out, Left out"
+  expect cells_in(order, [0, 4])[7..] == ["Dépôt A", "Dépôt B", "Dépôt C"]
+  expect cells_in(bag, [2]).join(", ") == "Bag, Joint, Joint, Joint, Spares, Spares, Spares"
 }
 
 test "the CSV has a count that was typed just before the button was pressed" {

@@ -2,7 +2,8 @@
 import json
 import test_tabs { BrowserTab, css }
 import ../helpers {
-  enter, is_ticked, joints, open_saved, open_text, other_desk, rows, set_on_both, set_usual,
+  enter, expect_asked_about_first, is_ticked, joints, open_saved, open_text, other_desk, pick, rows,
+  schedule_and_washers, set_description, set_on_both, set_usual,
 }
 import ../rules/shop { typical_shop }
 
@@ -17,6 +18,9 @@ const n4_before_the_tick: Str = embed "n4_before_the_tick.json"
 
 // A lap of one bolt, from a page that kept the washers of a second after its row was removed.
 const lap_with_leftovers: Str = embed "lap_with_leftovers.json"
+
+// A lap's own file. B2 was given two head washers, and then both patterns were moved by a pitch.
+const lap_in_doubt: Str = embed "lap_in_doubt.json"
 
 // Where a joint was saved, and what was written round it there.
 table Source          | wrapping: Str {
@@ -106,4 +110,21 @@ test "a joint that was saved with a removed bolt's washers keeps its stamp, and 
   tab.click("Go to release")
   expect rows(tab, "Bolt schedule")
     == ["B1–B2 | 2 | M20 × 50 | Strap (10) + Gusset (12) | 22 | 0 | 1 | Near side"]
+}
+
+test "a joint that was saved with a question about its washers still asks it, and is saved the same" {
+  tab = other_desk()
+  open_text(tab, lap_in_doubt)
+  expect_asked_about_first(tab)
+  pick(tab, "Save this joint as a file")
+  expect tab.downloads()[0].text() == lap_in_doubt.replace("\n", "")
+  set_description(tab, "Still in doubt")
+  expect_asked_about_first(tab)
+  tab.click("Keep those shown")
+  expect tab.is_visible("Go to release")
+  expect schedule_and_washers(tab) == [
+    "B1 | M20 × 55 | 2 | 1 | Near side",
+    "B2 | M20 × 50 | 0 | 1 | Near side",
+    "4 | Washer M20 | ",
+  ]
 }

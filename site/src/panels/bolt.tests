@@ -1,7 +1,8 @@
 import test_tabs { BrowserTab, css, open_tab, wait }
 import ../helpers {
-  enter, give_two_head_washers, issues, on_both, open_cleared, open_joint, pick, release,
-  schedule_and_washers, select_bolt, set_on_both, set_own, set_usual,
+  enter, expect_asked_about_first, give_two_head_washers, issues, on_both, open_cleared, open_joint,
+  pick, release, schedule_and_washers, select_bolt, set_description, set_on_both, set_own,
+  set_ticked, set_usual,
 }
 import ../rules/joint { Side }
 import ../rules/samples { wide_lap }
@@ -226,7 +227,7 @@ test "the joint is held, with a choice, when the page can't tell which bolt wash
   enter(tab, "Offset across", "300")
   give_two_head_washers(tab, 3)
   enter(tab, "Offset across", "0")
-  expect issues(tab) == ["Two sets of washers"] and tab.texts(css(".issue .marks")) == ["B1"]
+  expect_asked_about_first(tab)
   tab.reload()
   tab.click("Keep those shown")
   expect tab.is_visible("Go to release") and schedule_and_washers(tab) == first_has_two
@@ -245,6 +246,20 @@ test "a bolt keeps its washers and direction when a line is added to each side o
   ]
 }
 
+test "washers go with the first line when one becomes two, and stay on the outer one of three" {
+  tab = open_with_washers()
+  on_both(tab, [("Width", "300")], [("Width", "200")])
+  for (lines, others, washers) in [(2, "B2–B4", 6), (3, "B2–B6", 8)] {
+    set_on_both(tab, "Lines", "{lines}")
+    expect tab.is_visible("Go to release")
+    expect schedule_and_washers(tab) == [
+      "B1 | M20 × 55 | 2 | 1 | Near side",
+      "{others} | M20 × 50 | 0 | 1 | Near side",
+      "{washers} | Washer M20 | ",
+    ]
+  }
+}
+
 test "taking off the first row leaves washers where they were, and asks if that was meant" {
   tab = open_joint(wide_lap())
   set_on_both(tab, "Rows", "3")
@@ -252,7 +267,7 @@ test "taking off the first row leaves washers where they were, and asks if that 
   on_both(tab, [("Rows", "2"), ("From the end", "170")], [("Rows", "2"), ("From the end", "110")])
   enter(tab, "Thickness", "10.5")
   tab.reload()
-  expect issues(tab) == ["Two sets of washers"] and tab.texts(css(".issue .marks")) == ["B1"]
+  expect_asked_about_first(tab)
   tab.click("Keep those shown")
   expect tab.is_visible("Go to release") and schedule_and_washers(tab) == first_has_two
 }
@@ -275,6 +290,15 @@ fn open_with_second() -> BrowserTab {
   tab = open_joint(wide_lap())
   give_two_head_washers(tab, 2)
   tab
+}
+
+test "a question about washers outlasts the tick and a new description" {
+  tab = open_with_second()
+  on_both(tab, [("From the end", "170")], [("From the end", "110")])
+  expect_asked_about_first(tab)
+  for wanted in [true, false] { set_ticked(tab, wanted) }
+  set_description(tab, "Moved by a pitch")
+  expect_asked_about_first(tab)
 }
 
 fn toggle_second(tab: BrowserTab, plates: [Str]) {

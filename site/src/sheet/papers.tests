@@ -3,7 +3,7 @@ import ../helpers { enter, open_cleared, open_joint, rows }
 import ../rules/geometry { Outline }
 import ../rules/joint { Joint, Pattern, Plate }
 import ../rules/shop { BoltSize }
-import ../rules/units { Angle, Mm }
+import ../rules/units { Angle, Mm, Span }
 
 with test_tabs
 
@@ -50,11 +50,34 @@ fn expect_readable_in_print(tab: BrowserTab, bolts: Int) {
   }
 }
 
+// Seven M16s, 200 apart up the page. The cover is 100 wide.
+fn tall_joint(gusset_width: Span) -> Joint {
+  var joint = covered(Outline { length: 1300, width: 100, angle: 90 }, [
+    Pattern { size: :m16, along: 50, rows: 7, pitch: 200 },
+  ])
+  joint.plates[1].outline.width = gusset_width
+  joint
+}
+
+// How far each head on the plan that's showing is across its flats, which are its top and bottom.
+fn head_sizes(tab: BrowserTab) -> List<F64> {
+  List.filled_by(tab.count(css(".plan .bolt")), i => {
+    corners = tab.attribute(css("[data-bolt='{i + 1}'] polygon"), "points") else ""
+    ys = corners.words().list().filter_map(corner => corner.cut(',').1?.to_float())
+    ys[1] - ys[4]
+  })
+}
+
+test "heads are to scale on the Joint screen, and larger on the sheet if their numbers need it" {
+  tab = open_joint(tall_joint(200))
+  expect head_sizes(tab).count(size => (size - 24.0).abs() < 0.01) == 7
+  tab.click("Release sheet")
+  expect head_sizes(tab).count(size => 44.0 < size < 45.0) == 7
+}
+
 test "the numbers of holes that are spread 1.2 m up the page can be read" {
   set_time_limit(120s)
-  tab = open_joint(covered(Outline { length: 1300, width: 100, angle: 90 }, [
-    Pattern { size: :m16, along: 50, rows: 7, pitch: 200 },
-  ]))
+  tab = open_joint(tall_joint(100))
   expect_readable_in_print(tab, 7)
   expect rows(tab, "For the joint")[0] == "7 | Bolt M16 × 45, grade 8.8 | B1–B7"
 }
