@@ -11,7 +11,7 @@ import ./rules/issues { issues_of }
 import ./rules/joint { Joint, Name, Plate, WellFormed, base_id, most_holes, most_parts }
 import ./rules/release { Releases, Signature }
 import ./rules/shop { Shop }
-import ./rules/tracking { track_fittings }
+import ./rules/tracking { edited }
 
 // What Undo goes back over. Releases aren't part of it, since a sheet that's gone out can't be
 // unsent.
@@ -48,10 +48,7 @@ pub live folders = @store.value.folders
 pub live folder = @store.value.folder(@open_id)
 
 pub live joint: Joint = if @dragged is some((id, by)) {
-  var moved: Joint = copy @folder.joint
-  drag_part(edit moved, id, by)
-  track_fittings(edit moved)
-  moved
+  edited(@folder.joint, joint => drag_part(edit joint, id, by))
 } else {
   @folder.joint
 }
@@ -152,10 +149,7 @@ pub fn delete_joint(id: Int) {
 }
 
 pub fn change(make_change: fn(edit Joint)) {
-  var changed: Joint = copy @folder.joint
-  make_change(edit changed)
-  track_fittings(edit changed)
-  if WellFormed.of(changed) is some(valid) {
+  if WellFormed.of(edited(@folder.joint, make_change)) is some(valid) {
     step_to(Version { ..@version, joint: valid })
   } else {
     toasts.show(
@@ -167,12 +161,6 @@ pub fn change(make_change: fn(edit Joint)) {
 
 pub fn change_plate(id: Int, make_change: fn(edit Plate)) {
   change(joint => if edit joint.plate(id) is some(plate) { make_change(edit plate) })
-}
-
-// This moves no hole, so the fittings aren't tracked again, and unticking gives back the very
-// joint.
-pub fn set_one_length(has_one_length: Bool) {
-  step_to(Version { ..@version, joint: Joint { ..@folder.joint, has_one_length } })
 }
 
 pub fn change_shop(make_change: fn(edit Shop)) {

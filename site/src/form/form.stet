@@ -49,7 +49,7 @@ view JointFields() {
         <input
           type="checkbox"
           checked={desk.joint.has_one_length}
-          on.change={desk.set_one_length(checked)}
+          on.change={desk.change(it => it.has_one_length = checked)}
         />
         "One length for each size"
       </label>

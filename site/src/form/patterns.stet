@@ -6,6 +6,7 @@ import ../rules/drilling { drill_for }
 import ../rules/editing { remove_pattern }
 import ../rules/joint { Pattern, Plate, Spot }
 import ../rules/shop { BoltSize }
+import ../rules/tracking { set_lines }
 import ./inputs { AngleField, CountField, MeasureField }
 
 pub view Patterns(plate: Plate) {
@@ -85,7 +86,7 @@ view PatternFields(plate: Int, position: Int, pattern: Pattern) {
       count={pattern.lines}
       least={1}
       most={12}
-      on.change={change(it => it.set_lines(value))}
+      on.change={change(it => set_lines(edit it, value))}
     />
     <AngleField label="Turned" angle={pattern.angle} on.change={change(it => it.angle = value)}/>
     <MeasureField

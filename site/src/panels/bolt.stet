@@ -5,11 +5,11 @@ import ../drawings/pen { tint_of }
 import ../drawings/section { Section }
 import ../form/form { FittingFields }
 import ../rules/bolts { Bolt }
-import ../rules/editing { set_fitting }
 import ../rules/issues { name_of }
 import ../rules/joint { Fitting }
 import ../rules/length { needed_length }
 import ../rules/readings { Check, Reading, readings_of }
+import ../rules/tracking { set_fitting }
 import ../rules/units { Mm, figure }
 
 pub view BoltPanel() {

@@ -2,8 +2,9 @@
 // the gusset.
 import ./bolts { Bolt }
 import ./geometry { Outline, distance, point, to_mm }
-import ./joint { Joint, OwnFitting, Pattern, base_id }
+import ./joint { Joint, Pattern, base_id }
 import ./stack { place_of }
+import ./tracking { copy_to_new_hole }
 import ./units { Angle, Degrees, Offset }
 
 // Drills a plate for those of the bolts that it's in the way of. A spot in one of its own patterns
@@ -36,14 +37,8 @@ fn drill_at(edit pattern: Pattern, outline: Outline, edit wanted: List<Bolt>) {
       else continue
     bolt = wanted.swap_remove(found)
     pattern.toggle(spot)
-    if fitting_kept_by(bolt) is some(kept) { pattern.keep(OwnFitting { ..kept, spot }) }
+    copy_to_new_hole(edit pattern, spot, bolt)
   }
-}
-
-// A new hole goes with those that it's drilled to match, but it doesn't settle a doubt.
-fn fitting_kept_by(bolt: Bolt) -> OwnFitting? {
-  kept = bolt.plies.filter_map(ply => ply.hole?.fitting).filter(it => it.standing != :doubtful)
-  kept.min_by(it => it.standing == :aside)
 }
 
 // The same grid as it falls on another plate, with nothing drilled yet.

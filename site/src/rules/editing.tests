@@ -1,7 +1,8 @@
 import ./edits { change_plate }
-import ./joint { Pattern, Spot, is_well_formed }
+import ./joint { Fitting, Pattern, Spot, is_well_formed }
 import ./review { review }
 import ./samples { lap_joint, reviewed }
+import ./tracking { set_fitting }
 import ./workshop { made_up }
 
 test "a twin goes on the other side, and the base plate can't be removed" {

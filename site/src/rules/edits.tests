@@ -1,16 +1,13 @@
 // Edits to a joint as the page makes them, for the tests of a bolt's own washers and direction.
 import ./bolts { Bolt }
 import ./drilling { drill_for }
-import ./editing { add_twin, set_fitting }
+import ./editing { add_twin }
 import ./joint { Fitting, Joint, Pattern, Plate }
 import ./review { Review }
 import ./samples { reviewed }
-import ./tracking { track_fittings }
+import ./tracking { edited, set_fitting }
 
-pub fn change(edit joint: Joint, make_change: fn(edit Joint)) {
-  make_change(edit joint)
-  track_fittings(edit joint)
-}
+pub fn change(edit joint: Joint, make_change: fn(edit Joint)) { joint = edited(joint, make_change) }
 
 pub fn change_plate(edit joint: Joint, id: Int, make_change: fn(edit Plate)) {
   change(edit joint, it => if edit it.plate(id) is some(plate) { make_change(edit plate) })

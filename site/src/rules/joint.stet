@@ -211,22 +211,6 @@ pub fn Pattern.toggle(edit self, spot: Spot) {
   if @is_drilled(spot) { @undrilled.push(spot) } else { @undrilled.retain(it => it != spot) }
 }
 
-// Lines are added and taken off at both sides alike. So if that leaves the rest where they were,
-// they're renumbered, and their fittings have to be too.
-pub fn Pattern.set_lines(edit self, lines: RowCount) {
-  added = lines - @lines
-  if added % 2 == 0 {
-    for edit fitting in @fittings { fitting.spot.line += added / 2 }
-  }
-
-  @lines = lines
-}
-
-pub fn Pattern.keep(edit self, fitting: OwnFitting) {
-  @fittings.retain(it => it.spot != fitting.spot)
-  @fittings.push(fitting)
-}
-
 // These keep the checks quick enough to run at every edit.
 pub const most_parts = 30
 pub const most_holes = 800

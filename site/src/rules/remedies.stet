@@ -2,22 +2,21 @@
 // and is offered only if it clears its issue and brings no new one.
 import ./bolts { Bolt }
 import ./drilling { drill_for }
-import ./editing { set_fitting }
 import ./geometry { Outline, distance, to_mm }
 import ./issues { Issue }
 import ./joint { Fitting, Joint, Plate, base_id, is_well_formed }
 import ./review { Finding, Review, review }
 import ./shop { Shop }
-import ./tracking { track_fittings }
+import ./tracking { edited, set_fitting }
 import ./units { Mm, Offset, Span, Thickness, figure }
 
 pub data Remedy { label: Text, joint: Joint }
 
 pub fn remedy_for(issue: Issue, joint: Joint, before: Review, shop: Shop) -> Remedy? {
   bolts = before.bolts.filter(bolt => issue.bolts.has(bolt.number))
-  var remedy = try guess(issue, bolts, joint, shop)
-  if not is_well_formed(remedy.joint) { return none }
-  track_fittings(edit remedy.joint)
+  guessed = try guess(issue, bolts, joint, shop)
+  if not is_well_formed(guessed.joint) { return none }
+  remedy = Remedy { label: guessed.label, joint: edited(joint, it => it = guessed.joint) }
   after = review(remedy.joint, shop)
   is_cleared = after.findings.all(left => left.fault != issue.fault)
   if is_cleared and has_no_new_fault(after, before) { remedy } else { none }

@@ -1,13 +1,14 @@
 // What becomes of the bolts' own washers and directions as their patterns are reshaped. These tests
 // know a bolt only by its place, as the detailer does.
 import ./bolts { Bolt }
-import ./editing { remove, remove_pattern, set_fitting }
+import ./editing { remove, remove_pattern }
 import ./edits {
   change, change_pattern, change_plate, drill, give, has_question, is_asked_about, twin,
 }
 import ./geometry { Outline, Point }
 import ./joint { Fitting, Joint, Pattern, Plate, Spot }
 import ./samples { reviewed }
+import ./tracking { edited, set_fitting, set_lines }
 import ./units { Offset }
 
 type Count = Int where 1 <= it <= 3
@@ -33,7 +34,7 @@ fn apply(edit joint: Joint, id: Int, chosen: Edit) {
   has_pattern = not (joint.plate(id)?.patterns.is_empty() else return)
   match chosen {
     :rows(rows) => change_pattern(edit joint, id, it => it.rows = rows)
-    :lines(lines) => change_pattern(edit joint, id, it => it.set_lines(lines))
+    :lines(lines) => change_pattern(edit joint, id, it => set_lines(edit it, lines))
     :along(pitches) => change_pattern(edit joint, id, it => it.along += Offset(70 * pitches))
     :across(pitches) => change_pattern(edit joint, id, it => it.across += Offset(70 * pitches))
     :nudge => change_pattern(edit joint, id, it => it.along += 35)
@@ -166,6 +167,31 @@ test "once a bolt's last hole is removed, no later edit gives any bolt its fitti
     for id in plates.ids {
       apply(edit joint, id, chosen)
       expect not reviewed(joint).bolts.any(it => gone.has(it.fitting))
+    }
+  }
+}
+
+test "after any run of edits, ticking one length for each size changes nothing else" (
+  rows: Count,
+  lines: Count,
+  is_given: [Bool; 9],
+  steps: [(Plates, Edit); 8],
+) {
+  expect_only_ticked(grid(rows, lines, is_given), steps)
+}
+
+test "the tick leaves alone a fitting that any other edit would move to another bolt" {
+  expect_only_ticked(grid(2, 2, [true, false, false, true]), [
+    (:strap, :nudge), (:in_to_out, :turn), (:out_to_in, :nudge),
+  ])
+}
+
+fn expect_only_ticked(take joint: Joint, steps: [(Plates, Edit)]) {
+  for (plates, chosen) in steps {
+    for id in plates.ids {
+      apply(edit joint, id, chosen)
+      expect edited(joint, it => it.has_one_length = true)
+        == Joint { ..joint, has_one_length: true }
     }
   }
 }

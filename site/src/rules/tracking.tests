@@ -151,9 +151,7 @@ test "catching a joint up changes none of its bolts or faults, and a later edit 
   before = verdict_of(review(joint, shop))
   catch_up(edit joint)
   expect verdict_of(review(joint, shop)) == before
-  var again = copy joint
-  track_fittings(edit again)
-  expect again == joint
+  expect edited(joint, _ => {}) == joint
 }
 
 const strap = 1
