@@ -241,5 +241,5 @@ pub spec fn has_entered_fitting(bolt: Bolt, usual: Fitting) -> Bool {
 
 // A fitting that the hole keeps for a bolt that it's been moved off isn't this bolt's.
 pub spec fn has_given_fitting(ply: Ply) -> Bool {
-  ply.hole?.fitting is some(kept) and kept.standing != :aside
+  ply.hole?.fitting is some(kept) and kept.standing is not :aside(_)
 }

@@ -1,6 +1,7 @@
 // A joint as the detailer enters it. Nothing here is worked out or checked.
 import json { Json }
-import ./geometry { Outline, Point }
+import ./geometry { Outline }
+import ./own_fitting { OwnFitting }
 import ./shop { BoltSize, WasherCount }
 import ./units { Allowance, Angle, Offset, Span, Thickness }
 
@@ -91,35 +92,6 @@ pub fn Own.changed_to(self, wanted: Fitting, usual: Fitting) -> Own {
 // A place in a pattern. Rows are counted along it and lines across it, both from 0.
 pub data Spot { row: Int, line: Int }
 pub Spot is Json
-
-// A hole is `aside` if it's been moved off the bolt that it keeps a fitting for. That fitting then
-// counts for nothing at the hole, and only shows where its bolt has gone should the rest follow.
-pub type Standing = sure | doubtful | aside
-pub Standing is Json
-
-// What a bolt has been given is kept at each of its holes. tracking.stet looks after the rest.
-pub data OwnFitting {
-  spot: Spot,
-  own: Own,
-  // One bolt's holes share an id, and `home` is where that bolt last stood.
-  id: Int? = none,
-  home: Point? = none,
-  standing: Standing = :sure,
-  // Where the hole was mixed up with another bolt's. It then can't show where its own bolt is.
-  mixed_at: Point? = none,
-}
-
-pub OwnFitting is Json {
-  version = 2
-  fn upgrade(take old: OwnFittingV1) -> OwnFitting {
-    own = Own { nut_side: old.fitting.nut_side, washers: old.fitting.washers() }
-    OwnFitting { spot: old.spot, own }
-  }
-}
-
-// A bolt that was saved like this has both its direction and its washers as its own.
-data OwnFittingV1 { spot: Spot, fitting: Fitting }
-pub OwnFittingV1 is Json
 
 // A grid of holes. `along` and `across` place the middle of its first row, from the middle of the
 // plate's starting end, and `angle` turns it about that point.

@@ -181,8 +181,8 @@ fn Model.holes(self) -> List<Drilled> {
           if pattern.undrilled.has(spot) { continue }
           at = centre_of(plate.outline, pattern, spot)
           kept = pattern.fittings.first_where(it => it.spot == spot)
-          fitting = if kept?.standing == :aside { none } else { kept?.own }
-          is_in_doubt = kept?.standing == :doubtful
+          fitting = if kept?.standing is some(:aside(_)) { none } else { kept?.own }
+          is_in_doubt = kept?.standing is some(:doubtful(_))
           holes.push(Drilled {
             id: holes.size,
             plate: i,

@@ -106,7 +106,7 @@ pub spec fn has_no_empty_hole(plate: Plate, bolts: [Bolt], shop: Shop) -> Bool {
 // none are in doubt.
 pub spec fn has_no_other_fitting(bolt: Bolt) -> Bool {
   every ply in bolt.plies {
-    ply.hole?.fitting?.standing != :doubtful and every other in bolt.plies {
+    ply.hole?.fitting?.standing is not some(:doubtful(_)) and every other in bolt.plies {
       if has_given_fitting(ply) and has_given_fitting(other) {
         ply.hole?.fitting?.own == other.hole?.fitting?.own
       }

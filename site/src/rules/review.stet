@@ -100,7 +100,7 @@ fn faults_of(bolt: Bolt, bolts: [Bolt], solids: [Solid], shop: Shop) -> List<Fau
   if bolt.plies.size < 2 { faults.push(:single_ply) }
   if has_rival_fittings(bolt.plies) {
     faults.push(:fittings_differ)
-  } else if bolt.plies.any(ply => ply.hole?.fitting?.standing == :doubtful) {
+  } else if bolt.plies.any(ply => ply.hole?.fitting?.standing is some(:doubtful(_))) {
     faults.push(:fitting_in_doubt)
   }
 

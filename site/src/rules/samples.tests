@@ -2,7 +2,8 @@
 import time
 import ./drawer { Drawer, Folder }
 import ./geometry { Outline }
-import ./joint { Fitting, Joint, Name, Own, OwnFitting, Pattern, Plate, Spot }
+import ./joint { Fitting, Joint, Name, Own, Pattern, Plate, Spot }
+import ./own_fitting { OwnFitting }
 import ./register { Entry, entries_of, register_of }
 import ./release { Signature }
 import ./review { Review, review }

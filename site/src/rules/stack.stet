@@ -2,7 +2,8 @@
 // far face of the base plate.
 import ./entered
 import ./geometry { Margins, Point, Rect, point }
-import ./joint { Joint, Obstruction, Own, OwnFitting, Pattern, Plate, Side, Spot, base_id }
+import ./joint { Joint, Obstruction, Own, Pattern, Plate, Side, Spot, base_id }
+import ./own_fitting { OwnFitting }
 import ./shop { BoltSize }
 import ./units { Mm }
 
@@ -18,7 +19,7 @@ pub data Hole {
 
 // What the hole says that its bolt has been given.
 pub fn Hole.own(self) -> Own? {
-  if @fitting?.standing == :aside { none } else { @fitting?.own }
+  if @fitting?.standing is some(:aside(_)) { none } else { @fitting?.own }
 }
 
 pub data Layer { plate: Plate, rect: Rect, holes: List<Hole>, low: Mm, side: Side }

@@ -1,8 +1,9 @@
 // Keeps a bolt's own washers and direction with that bolt. Nobody enters bolts, so that fitting is
-// kept at each of its holes, and only this file and tracker.stet write it there.
+// kept at each of its holes. This file has what edits do to it, and tracker.stet finds its bolt.
 import ./bolts { Bolt, own_of }
 import ./entered
-import ./joint { Fitting, Joint, Own, OwnFitting, Pattern, RowCount, Spot }
+import ./joint { Fitting, Joint, Own, Pattern, RowCount, Spot }
+import ./own_fitting { OwnFitting }
 import ./tracker { FreeIds, follow_bolts }
 
 // Nothing is kept for a spot that has no hole, where a bolt that's drilled later could find it.
@@ -36,7 +37,8 @@ pub fn catch_up(edit joint: Joint) {
 
   forget_removed_holes(edit joint)
   if joint.fittings().any(it => it.id is none) {
-    joint = edited(joint, _ => {})
+    follow_bolts(edit joint)
+    forget_removed_holes(edit joint)
   }
 }
 
@@ -52,11 +54,11 @@ fn forget_removed_holes(edit joint: Joint) {
 
 // The rest of this file is for use inside an edit.
 
-// The holes that have been moved off the bolt are changed too, or they could bring the old one
-// back.
+// Gives a bolt its washers and direction. Holes that have been moved off it are changed too, or
+// they could bring the old ones back.
 pub fn set_fitting(edit joint: Joint, bolt: Bolt, fitting: Fitting) {
   own = own_of(bolt.plies).changed_to(fitting, joint.fitting)
-  earlier = bolt.plies.filter_map(ply => ply.hole?.fitting).filter(it => it.standing != :aside)
+  earlier = bolt.plies.filter_map(ply => ply.hole?.fitting).filter(it => not it.standing.is_aside())
   id = earlier.first_where(it => it.standing == :sure)?.id else FreeIds(joint.fittings()).draw()
   for ply in bolt.plies {
     hole = ply.hole else continue
@@ -80,8 +82,8 @@ pub fn set_fitting(edit joint: Joint, bolt: Bolt, fitting: Fitting) {
 
 // A new hole goes with those that it's drilled to match, but it doesn't settle a doubt.
 pub fn copy_to_new_hole(edit pattern: Pattern, spot: Spot, bolt: Bolt) {
-  kept = bolt.plies.filter_map(ply => ply.hole?.fitting).filter(it => it.standing != :doubtful)
-  if kept.min_by(it => it.standing == :aside) is some(fitting) {
+  kept = bolt.plies.filter_map(ply => ply.hole?.fitting).filter(it => not it.standing.is_doubtful())
+  if kept.min_by(it => it.standing.is_aside()) is some(fitting) {
     keep(edit pattern, OwnFitting { ..fitting, spot })
   }
 }

@@ -3,9 +3,9 @@
 import random { Rng }
 import ./geometry { Outline }
 import ./joint {
-  Fitting, Grade, Joint, Obstruction, Own, OwnFitting, Pattern, Plate, Section, Side, Spot,
-  Standing, base_id,
+  Fitting, Grade, Joint, Obstruction, Own, Pattern, Plate, Section, Side, Spot, base_id,
 }
+import ./own_fitting { OwnFitting, Standing }
 import ./plane { Xy, centre_of, origin }
 import ./shop { BoltSize, Shop, SizeTable, typical_shop }
 import ./units { Angle, Degrees, Mm }
@@ -132,7 +132,7 @@ fn any_node(edit rng: Rng, shop: Shop) -> Joint {
           spot: any_spot(edit rng, pattern),
           own: any_own(edit rng),
           standing: if rng.chance(0.1) {
-            one_of(edit rng, [Standing.doubtful, :aside])
+            one_of(edit rng, [Standing.doubtful(:on_its_way), :aside(none)])
           } else {
             :sure
           },
