@@ -39,9 +39,9 @@ view Heading(bolt: Bolt) {
     <h2>
       "Bolt {bolt.mark()} "
       <span class="figure" class.danger={bolt.choice is none}>{bolt.description()}</span>
-      if bolt.gone_up_from(desk.shop) is some(own) {
+      if bolt.gone_up_from(desk.shop) is some(unticked) {
         <small class="gone-up">
-          " has gone up from {figure(own)}"
+          " has gone up from {figure(unticked)}"
           if bolt.is_too_long(desk.shop) { ", and is " <b class="danger">"too long"</b> }
         </small>
       }

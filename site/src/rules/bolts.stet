@@ -3,7 +3,7 @@
 import ./entered { has_entered_fitting, has_true_plies, is_ply_of }
 import ./geometry { Point, distance }
 import ./joint { Fitting, Joint, Own, base_id }
-import ./length { Choice, choose, lengthen, most_length }
+import ./length { Choice, choose, most_length }
 import ./promises { are_at_one_length, are_numbered, has_best_length, has_right_length }
 import ./shop { BoltSize, Shop }
 import ./stack { Hole, Layer }
@@ -44,14 +44,24 @@ pub fn Bolt.description(self) -> Text {
 
 pub fn Bolt.packing(self) -> Int { @choice?.packing else 0 }
 
-pub fn Bolt.washers(self) -> Int { @fitting.head_washers + @fitting.nut_washers + @packing() }
+fn Bolt.fitted_washers(self) -> Int { @fitting.head_washers + @fitting.nut_washers }
 
-// The length that the bolt would have had by itself, if it's been given a longer one. That isn't
-// kept in the bolt, since it's on no paper, and so a change to it mustn't take a stamp off.
+pub fn Bolt.washers(self) -> Int { @fitted_washers() + @packing() }
+
+fn Bolt.choose_from(self, lengths: [Span], shop: Shop) -> Choice? {
+  choose(lengths, shop.table_for(@size), @grip, @fitted_washers(), shop.most_packing)
+}
+
+// What the bolt takes from stock, unless its joint has one length for each size.
+fn Bolt.unticked_choice(self, shop: Shop) -> Choice? {
+  @choose_from(shop.table_for(@size).stock, shop)
+}
+
+// The bolt's unticked length, if it's been given a longer one. That isn't kept in the bolt, since
+// it's on no paper, and so a change to it mustn't take a stamp off.
 pub fn Bolt.gone_up_from(self, shop: Shop) -> Span? {
-  washers = @fitting.head_washers + @fitting.nut_washers
-  own = try choose(shop.table_for(@size), @grip, washers, shop.most_packing)
-  if own.length < try @choice?.length { own.length } else { none }
+  unticked = try @unticked_choice(shop)
+  if unticked.length < try @choice?.length { unticked.length } else { none }
 }
 
 pub fn Bolt.is_too_long(self, shop: Shop) -> Bool {
@@ -72,9 +82,10 @@ pub spec fn is_made_up(bolt: Bolt, layers: [Layer], shop: Shop) -> Bool {
     and (bolt.choice is none or has_right_length(bolt, shop) or bolt.is_too_long(shop))
 }
 
-pub spec fn has_own_length(bolt: Bolt, shop: Shop) -> Bool {
+pub spec fn has_unticked_length(bolt: Bolt, shop: Shop) -> Bool {
   washers = bolt.fitting.head_washers + bolt.fitting.nut_washers
-  bolt.choice == choose(shop.table_for(bolt.size), bolt.grip, washers, shop.most_packing)
+  entries = shop.table_for(bolt.size)
+  bolt.choice == choose(entries.stock, entries, bolt.grip, washers, shop.most_packing)
 }
 
 pub fn find_bolts(layers: [Layer], joint: Joint, shop: Shop) -> List<Bolt> {
@@ -88,13 +99,13 @@ pub fn find_bolts(layers: [Layer], joint: Joint, shop: Shop) -> List<Bolt> {
     every bolt in result { has_best_length(bolt, shop) }
   }
 
-  bolts = at_own_lengths(layers, joint.fitting, shop)
+  bolts = at_unticked_lengths(layers, joint.fitting, shop)
   if joint.has_one_length { at_one_length(bolts, shop) } else { bolts }
 }
 
-fn at_own_lengths(layers: [Layer], usual: Fitting, shop: Shop) -> List<Bolt> {
+fn at_unticked_lengths(layers: [Layer], usual: Fitting, shop: Shop) -> List<Bolt> {
   claim every bolt in result {
-    is_made_up(bolt, layers, shop) and has_own_length(bolt, shop)
+    is_made_up(bolt, layers, shop) and has_unticked_length(bolt, shop)
   }
 
   claim every bolt in result {
@@ -114,7 +125,7 @@ fn at_own_lengths(layers: [Layer], usual: Fitting, shop: Shop) -> List<Bolt> {
 }
 
 fn at_one_length(bolts: [Bolt], shop: Shop) -> List<Bolt> {
-  proved require every bolt in bolts { has_own_length(bolt, shop) }
+  proved require every bolt in bolts { has_unticked_length(bolt, shop) }
   claim are_at_one_length(result, bolts, shop)
   claim every bolt in result {
     bolt.choice is none or has_right_length(bolt, shop) or bolt.is_too_long(shop)
@@ -123,10 +134,12 @@ fn at_one_length(bolts: [Bolt], shop: Shop) -> List<Bolt> {
   longest = longest_lengths(bolts)
   bolts.map(bolt => {
     // Nothing in stock fits a bolt that has no length, and so the others' wouldn't.
-    own = bolt.choice else return copy bolt
+    unticked = bolt.choice else return copy bolt
     length = longest.get(bolt.size) else panic("this bolt has a length")
-    washers = bolt.fitting.head_washers + bolt.fitting.nut_washers
-    choice = lengthen(own, length, shop.table_for(bolt.size), bolt.grip, washers, shop.most_packing)
+
+    // With only that length to choose from, what's left to choose is the packing. If none makes it
+    // fit, the bolt keeps what it had, and so it's too long.
+    choice = bolt.choose_from([length], shop) else Choice { ..unticked, length }
     Bolt { ..bolt, choice }
   })
 }
@@ -148,8 +161,8 @@ spec fn are_the_longest(longest: Map<BoltSize, Span>, bolts: [Bolt]) -> Bool {
     any bolt in bolts { bolt.size == size and bolt.choice?.length == length }
   })
     and every bolt in bolts {
-      if bolt.choice is some(own) {
-        longest.get(bolt.size) is some(length) and own.length <= length
+      if bolt.choice is some(choice) {
+        longest.get(bolt.size) is some(length) and choice.length <= length
       }
     }
 }
@@ -158,11 +171,13 @@ spec fn are_the_longest(longest: Map<BoltSize, Span>, bolts: [Bolt]) -> Bool {
 pub data Bore { at: Point, size: BoltSize, plies: List<Ply> }
 
 pub fn find_bores(layers: [Layer]) -> List<Bore> {
-  leading_holes(layers).map(leader => {
-    Hole { at, size, .. } = leader
-    passed = layers.filter(layer => layer.rect.covers(at))
-    Bore { at, size, plies: passed.map(layer => ply_at(layer, at, size)) }
-  })
+  leading_holes(layers).map(leader => bore_through(leader, layers))
+}
+
+fn bore_through(leader: Hole, layers: [Layer]) -> Bore {
+  Hole { at, size, .. } = leader
+  passed = layers.filter(layer => layer.rect.covers(at))
+  Bore { at, size, plies: passed.map(layer => ply_at(layer, at, size)) }
 }
 
 // One hole for each bolt, which sets its axis and its size. The base plate's holes come first, so a
@@ -187,16 +202,14 @@ fn is_meant_for(hole: Hole, axis: Point, size: BoltSize) -> Bool {
 fn bolt_through(leader: Hole, number: Int, layers: [Layer], usual: Fitting, shop: Shop) -> Bolt {
   claim is_made_up(result, layers, shop) and result.number == number
   claim has_true_plies(result, layers) and has_entered_fitting(result, usual)
-  claim has_own_length(result, shop) and has_best_length(result, shop)
+  claim has_unticked_length(result, shop) and has_best_length(result, shop)
 
-  Hole { at, size, .. } = leader
-  passed = layers.filter(layer => layer.rect.covers(at))
-  plies = passed.map(layer => ply_at(layer, at, size))
-  grip = passed.sum(layer => layer.plate.thickness)
+  Bore { at, size, plies } = bore_through(leader, layers)
+  grip = plies.sum(ply => ply.thickness)
   fitting = own_of(plies).over(usual)
-  washers = fitting.head_washers + fitting.nut_washers
-  choice = choose(shop.table_for(size), grip, washers, shop.most_packing)
-  Bolt { number, at, size, plies, grip, fitting, choice }
+  var bolt = Bolt { number, at, size, plies, grip, fitting, choice: none }
+  bolt.choice = bolt.unticked_choice(shop)
+  bolt
 }
 
 pub fn ply_at(layer: Layer, axis: Point, size: BoltSize) -> Ply {

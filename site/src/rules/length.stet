@@ -21,16 +21,23 @@ pub spec fn fits(entries: SizeTable, grip: Mm, washers: Int, length: Mm) -> Bool
   entries.nut.units + entries.stick_out.units <= past_the_washers <= entries.thread.units
 }
 
-// Uses as few packing washers as it can, and then the shortest bolt. The stock may be in any order.
-pub fn choose(entries: SizeTable, grip: Mm, washers: Int, most_packing: WasherCount) -> Choice? {
+// Uses as few packing washers as it can, and then the shortest bolt. The lengths may be in any
+// order.
+pub fn choose(
+  lengths: [Span],
+  entries: SizeTable,
+  grip: Mm,
+  washers: Int,
+  most_packing: WasherCount,
+) -> Choice? {
   claim if result is some(choice) {
-    entries.stock.has(choice.length)
+    lengths.has(choice.length)
       and choice.packing <= most_packing
       and fits(entries, grip, washers + choice.packing, choice.length)
   }
 
   claim every packing in 0..=most_packing {
-    every length in entries.stock {
+    every length in lengths {
       if fits(entries, grip, washers + packing, length) {
         result is some(choice)
           and (choice.packing < packing or (choice.packing == packing and choice.length <= length))
@@ -39,7 +46,7 @@ pub fn choose(entries: SizeTable, grip: Mm, washers: Int, most_packing: WasherCo
   }
 
   for packing in 0..=most_packing {
-    if shortest_fit(entries, grip, washers + packing) is some(length) {
+    if shortest_fit(lengths, entries, grip, washers + packing) is some(length) {
       return Choice { length, packing }
     }
   }
@@ -47,30 +54,14 @@ pub fn choose(entries: SizeTable, grip: Mm, washers: Int, most_packing: WasherCo
   none
 }
 
-// Gives a bolt a longer length than it was chosen, with as few packing washers as will do. If none
-// will, it keeps those that it had, and so it's too long.
-pub fn lengthen(
-  choice: Choice,
-  length: Span,
-  entries: SizeTable,
-  grip: Mm,
-  washers: Int,
-  most_packing: WasherCount,
-) -> Choice {
-  choose(SizeTable { ..entries, stock: [length] }, grip, washers, most_packing)
-    else Choice { ..choice, length }
-}
+fn shortest_fit(lengths: [Span], entries: SizeTable, grip: Mm, washers: Int) -> Span? {
+  claim if result is some(length) { lengths.has(length) and fits(entries, grip, washers, length) }
 
-fn shortest_fit(entries: SizeTable, grip: Mm, washers: Int) -> Span? {
-  claim if result is some(length) {
-    entries.stock.has(length) and fits(entries, grip, washers, length)
-  }
-
-  claim every length in entries.stock {
+  claim every length in lengths {
     if fits(entries, grip, washers, length) { result is some(shortest) and shortest <= length }
   }
 
   shortest = needed_length(entries, grip, washers)
   longest = most_length(entries, grip, washers)
-  entries.stock.filter(length => shortest <= length <= longest).min()
+  lengths.filter(length => shortest <= length <= longest).min()
 }

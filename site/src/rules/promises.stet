@@ -41,12 +41,12 @@ pub spec fn has_best_length(bolt: Bolt, shop: Shop) -> Bool {
   }
 }
 
-// `unticked` is the same bolts at their own lengths. Each goes to the longest of its size, and
+// `unticked` is the same bolts without the tick. Each goes to the longest of its size, and
 // nothing else about it changes but its packing. One that had no length still has none.
 pub spec fn are_at_one_length(bolts: [Bolt], unticked: [Bolt], shop: Shop) -> Bool {
-  bolts.size == unticked.size and every i, own in unticked {
-    bolts[i] == Bolt { ..own, choice: bolts[i].choice }
-      and (bolts[i].choice is none) == (own.choice is none)
+  bolts.size == unticked.size and every i, before in unticked {
+    bolts[i] == Bolt { ..before, choice: bolts[i].choice }
+      and (bolts[i].choice is none) == (before.choice is none)
       and has_longest_length(bolts[i], unticked)
       and has_least_packing(bolts[i], shop)
   }
@@ -58,7 +58,7 @@ pub spec fn has_longest_length(bolt: Bolt, unticked: [Bolt]) -> Bool {
     other.size == bolt.size and other.choice?.length == choice.length
   })
     and every other in unticked {
-      if other.size == bolt.size and other.choice is some(own) { own.length <= choice.length }
+      if other.size == bolt.size and other.choice is some(theirs) { theirs.length <= choice.length }
     }
 }
 

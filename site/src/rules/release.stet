@@ -115,8 +115,8 @@ pub proof fn ticking_gives_the_longest(
   claim are_at_one_length(ticked.review.bolts, unticked.review.bolts, shop)
 
   // No bolt gets shorter or loses its length, and its panel gives the one that it has gone up from.
-  claim every i, own in unticked.review.bolts {
-    if own.choice is some(before) {
+  claim every i, bolt in unticked.review.bolts {
+    if bolt.choice is some(before) {
       ticked.review.bolts[i].choice is some(after)
         and after.length >= before.length
         and ticked.review.bolts[i].gone_up_from(shop)
