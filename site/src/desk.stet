@@ -1,14 +1,13 @@
-// The joint on the desk, and what's selected in it. Every change is saved as it's made.
+// The joint on the desk. Every change is saved as it's made.
 import locale
 import storage
 import extra/undo { History }
 import widgets/toasts
-import ./rules/bolts { Bolt }
+import ./desk/drag
+import ./desk/selection
 import ./rules/drawer { Count, Job, blank_job, first_drawer, read_drawer }
-import ./rules/editing { drag_part, dragged_outline }
-import ./rules/geometry { Point, distance }
 import ./rules/issues { issues_of }
-import ./rules/joint { Joint, Name, Plate, WellFormed, base_id, most_holes, most_parts }
+import ./rules/joint { Joint, Name, Plate, WellFormed, most_holes, most_parts }
 import ./rules/release { Releases, Signature }
 import ./rules/shop { Shop }
 import ./rules/tracking { edited }
@@ -38,22 +37,13 @@ live store = storage.slot(
 
 var open_id = @store.value.last_opened
 
-// The part that's being dragged, and how far. That's checked and drawn, but it isn't saved until
-// it's dropped.
-var dragged: (Int, Point)? = none
-
 pub live drawer = @store.value
 pub live job_name = @store.value.name
 pub live folders = @store.value.folders
 pub live folder = @store.value.folder(@open_id)
 
-pub live joint: Joint = if @dragged is some((id, by)) {
-  edited(@folder.joint, joint => drag_part(edit joint, id, by))
-} else {
-  @folder.joint
-}
-
-pub live is_dragging = @dragged is not none
+// This is the joint as it's shown, which differs from the folder's during a drag.
+pub live joint: Joint = drag.moved else @folder.joint
 pub live shop = @store.value.shop
 pub live sheet = @store.value.sheet(@open_id, @joint)
 pub live review = @sheet.review
@@ -69,39 +59,9 @@ live version = Version {
   counts: Map.of(@folders, it => (it.id, it.count)),
 }
 
-var chosen_part = base_id
-
-// The id of the plate or the obstruction that's selected. Undo may have taken the chosen one away.
-pub live part = if @joint.outline_of(@chosen_part) is none { base_id } else { @chosen_part }
-
-var chosen_pattern = 0
-
-// The position of the selected plate's pattern that's shown in the form.
-pub live pattern = max(0, min(@chosen_pattern, (@joint.plate(@part)?.patterns.size else 0) - 1))
-
-// A bolt is remembered by where it is, since an edit can renumber the bolts.
-var bolt_place: Point? = none
-
-// Until one is chosen, this is the first bolt that has a fault.
-pub live bolt: Bolt? = match @bolt_place {
-  some(place) => @review.bolts.min_by(it => distance(it.at, place))
-  none => @review.bolts.min_by(it => not @review.is_faulty(it))
-}
-
 pub fn show(screen: Screen) {
-  cancel_drag()
+  drag.cancel()
   @screen = screen
-}
-
-pub fn select_part(id: Int) {
-  if id != @part { @chosen_pattern = 0 }
-  @chosen_part = id
-}
-
-pub fn select_pattern(position: Int) { @chosen_pattern = position }
-
-pub fn select_bolt(number: Int) {
-  @bolt_place = @review.bolts.first_where(it => it.number == number)?.at
 }
 
 pub fn open(id: Int) {
@@ -119,8 +79,8 @@ pub fn go_to(id: Int) {
 // Undo doesn't carry from one joint to another. But the tables, the counts and the name are the
 // whole job's, so it keeps the steps that changed those.
 fn start_on_joint() {
-  cancel_drag()
-  (@chosen_part, @chosen_pattern, @bolt_place) = (base_id, 0, none)
+  drag.cancel()
+  selection.reset()
   var step = copy @version, kept: List<Version> = [@version]
   while @history.undo(edit step) {
     // A joint may have been added or deleted since that step.
@@ -196,18 +156,6 @@ fn start_on_job() {
   @open_id = @store.value.last_opened
   start_on_joint()
   show(:job)
-}
-
-// A part that's dragged too far stays where it last could be.
-pub fn drag_by(part: Int, by: Point) {
-  if dragged_outline(@folder.joint, part, by) is not none { @dragged = (part, by) }
-}
-
-pub fn cancel_drag() { @dragged = none }
-
-pub fn drop() {
-  (id, by) = @dragged.take() else return
-  change(joint => drag_part(edit joint, id, by))
 }
 
 fn step_to(next: Version) {

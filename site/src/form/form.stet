@@ -1,5 +1,6 @@
 // The form, down the left of the workbench.
 import ../desk
+import ../desk/selection
 import ../rules/joint { Fitting, Grade, Name }
 import ./inputs { CountField, NameField, SideField, refuse }
 import ./part_editor { PartEditor }
@@ -10,8 +11,8 @@ pub view Form() {
   <div class="form">
     <JointFields/>
     <Parts/>
-    <PartEditor key={desk.part} id={desk.part}/>
-    if desk.joint.plate(desk.part) is some(plate) { <Patterns key={plate.id} plate={plate}/> }
+    <PartEditor key={selection.part} id={selection.part}/>
+    if desk.joint.plate(selection.part) is some(plate) { <Patterns key={plate.id} plate={plate}/> }
   </div>
 }
 

@@ -2,6 +2,7 @@
 import icons { Icon }
 import extra/sortable { Sortable }
 import ../desk
+import ../desk/selection
 import ../drawings/pen { tint_of }
 import ../rules/editing
 import ../rules/joint { Joint, Plate, base_id }
@@ -11,7 +12,7 @@ import ../rules/units { figure }
 pub fn add_part(add: fn(edit Joint)) {
   id = desk.joint.free_id()
   desk.change(add)
-  desk.select_part(id)
+  selection.select_part(id)
 }
 
 pub view Parts() {
@@ -58,8 +59,8 @@ view PartButton(id: Int, children: view(), ...button) {
   <button
     class="plain part"
     aria-label="Edit {desk.joint.name_of(id)}"
-    aria-pressed={desk.part == id}
-    on.click={desk.select_part(id)}
+    aria-pressed={selection.part == id}
+    on.click={selection.select_part(id)}
     ...
   >
     <span class="swatch"></span>

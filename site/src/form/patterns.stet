@@ -2,6 +2,7 @@
 import icons { Icon }
 import widgets/tabs
 import ../desk
+import ../desk/selection
 import ../rules/drilling { drill_for }
 import ../rules/editing { remove_pattern }
 import ../rules/joint { Pattern, Plate, Spot }
@@ -15,7 +16,7 @@ pub view Patterns(plate: Plate) {
   fn add_pattern() {
     position = plate.patterns.size
     desk.change_plate(plate.id, it => it.patterns.push(Pattern { along: 50, rows: 2 }))
-    desk.select_pattern(position)
+    selection.select_pattern(position)
   }
 
   <section class="patterns" aria-label="Holes">
@@ -34,13 +35,13 @@ pub view Patterns(plate: Plate) {
         <Icon name={icons.plus}/>"Pattern"
       </button>
     </header>
-    if plate.patterns.get(desk.pattern) is some(pattern) {
+    if plate.patterns.get(selection.pattern) is some(pattern) {
       <tabs.Tabs
         id="patterns"
         aria-label="Patterns"
         items={List.filled_by(plate.patterns.size, i => i)}
-        selected={desk.pattern}
-        on.select={desk.select_pattern(value)}
+        selected={selection.pattern}
+        on.select={selection.select_pattern(value)}
       >
         view label(i) {
           if plate.patterns.get(i) is some(each) { {title_of(each)} }
@@ -48,9 +49,9 @@ pub view Patterns(plate: Plate) {
       </tabs.Tabs>
       <tabs.Panel id="patterns">
         <PatternFields
-          key={desk.pattern}
+          key={selection.pattern}
           plate={plate.id}
-          position={desk.pattern}
+          position={selection.pattern}
           pattern={pattern}
         />
       </tabs.Panel>

@@ -2,6 +2,8 @@
 import extra/zoomable { Zoomable }
 import widgets/tabs
 import ../desk
+import ../desk/drag
+import ../desk/selection
 import ../drawings/exploded { Camera, Exploded }
 import ./plan_editor { PlanEditor }
 
@@ -15,7 +17,7 @@ var turn = 20
 var spread = 170
 
 fn choose(drawing: Drawing) {
-  desk.cancel_drag()
+  drag.cancel()
   @drawing = drawing
 }
 
@@ -55,9 +57,9 @@ view Stack() {
     review={desk.review}
     shop={desk.shop}
     camera={Camera { turn: F64(@turn), spread: F64(@spread) }}
-    part={desk.part}
-    bolt={desk.bolt?.number}
-    on.part={desk.select_part(value)}
-    on.bolt={desk.select_bolt(value)}
+    part={selection.part}
+    bolt={selection.bolt?.number}
+    on.part={selection.select_part(value)}
+    on.bolt={selection.select_bolt(value)}
   />
 }

@@ -1,6 +1,7 @@
 // The selected bolt: its section, how its length adds up, and how it measures against the tables.
 import icons { Icon }
 import ../desk
+import ../desk/selection
 import ../drawings/pen { tint_of }
 import ../drawings/section { Section }
 import ../form/form { FittingFields }
@@ -14,7 +15,7 @@ import ../rules/units { Mm, figure }
 
 pub view BoltPanel() {
   <section class="bolt-panel" aria-label="Selected bolt">
-    if desk.bolt is some(bolt) {
+    if selection.bolt is some(bolt) {
       <figure class="blueprint dark">
         <Section bolt={bolt} solids={desk.review.solids} shop={desk.shop}/>
       </figure>
@@ -32,7 +33,7 @@ pub view BoltPanel() {
 
 view Heading(bolt: Bolt) {
   fn step(by: Int) {
-    desk.select_bolt((bolt.number - 1 + by).floor_mod(desk.review.bolts.size) + 1)
+    selection.select_bolt((bolt.number - 1 + by).floor_mod(desk.review.bolts.size) + 1)
   }
 
   <header>
@@ -134,7 +135,7 @@ view Verdict(label: Str, passes: Bool, children: view(), ...div) {
 
 view OwnFitting(bolt: Bolt) {
   fn refit(fitting: Fitting) {
-    desk.select_bolt(bolt.number)
+    selection.select_bolt(bolt.number)
     desk.change(joint => set_fitting(edit joint, bolt, fitting))
   }
 

@@ -1,6 +1,8 @@
 // What's holding the joint back from release.
 import icons { Icon }
 import ../desk
+import ../desk/drag
+import ../desk/selection
 import ../rules/issues { Issue, explain, headline, marks_of }
 import ../rules/remedies { remedy_for }
 import ../rules/units { figure }
@@ -20,7 +22,7 @@ pub view Checks() {
       </h2>
       <ul tabindex="-1">
         for i, issue in desk.issues key i {
-          <IssueCard issue={issue} seeks_remedy={i < most_remedies and not desk.is_dragging}/>
+          <IssueCard issue={issue} seeks_remedy={i < most_remedies and not drag.is_under_way}/>
         }
       </ul>
     }
@@ -55,15 +57,15 @@ view IssueCard(issue: Issue, seeks_remedy: Bool) {
 
   fn apply() {
     found = @remedy else return
-    if issue.bolts.first() is some(first) { desk.select_bolt(first) }
+    if issue.bolts.first() is some(first) { selection.select_bolt(first) }
     desk.change(joint => joint = found.joint)
   }
 
-  <li class="issue" class.current={desk.bolt is some(bolt) and issue.bolts.has(bolt.number)}>
+  <li class="issue" class.current={selection.bolt is some(bolt) and issue.bolts.has(bolt.number)}>
     <header>
       <h3>{headline(issue.fault)}</h3>
       if issue.bolts.first() is some(first) {
-        <button class="link marks" on.click={desk.select_bolt(first)}>
+        <button class="link marks" on.click={selection.select_bolt(first)}>
           {marks_of(issue.bolts)}
         </button>
       }

@@ -3,6 +3,8 @@ import browser
 import page
 import extra/sortable/dragging
 import ../desk
+import ../desk/drag
+import ../desk/selection
 import ../drawings/pen { Frame, dot }
 import ../drawings/plan { Plan, plan_frame }
 import ../rules/geometry { Outline, Point }
@@ -13,13 +15,13 @@ data Grab { part: Int, x: F64, y: F64, frame: Frame, microns_per_pixel: F64 }
 
 pub view PlanEditor() {
   var grab: Grab? = none
-  live drag = dragging.drag<Int>(
+  live gesture = dragging.drag<Int>(
     on.lift: leave_field(),
     on.follow: follow(),
-    on.drop: desk.drop(),
-    on.cancel: desk.cancel_drag(),
+    on.drop: drag.drop(),
+    on.cancel: drag.cancel(),
   )
-  live frame = if desk.is_dragging and @grab is some(held) {
+  live frame = if drag.is_under_way and @grab is some(held) {
     held.frame
   } else {
     plan_frame(desk.review)
@@ -30,30 +32,30 @@ pub view PlanEditor() {
     box = page.rect(".board .plan") else return
     microns_per_pixel = 1000.0 * max(@frame.width / box.width, @frame.height / box.height)
     @grab = Grab {
-      part: desk.part,
+      part: selection.part,
       x: event.client_x,
       y: event.client_y,
       frame: @frame,
       microns_per_pixel,
     }
 
-    @drag.begin(desk.part, event.handle, on_handle: true)
+    @gesture.begin(selection.part, event.handle, on_handle: true)
     event.stop_propagation()
   }
 
   fn follow() {
     held = @grab else return
-    x = ((@drag.pointer.x - held.x) * held.microns_per_pixel).to_int() else return
-    y = ((held.y - @drag.pointer.y) * held.microns_per_pixel).to_int() else return
-    desk.drag_by(held.part, Point { x, y })
+    x = ((@gesture.pointer.x - held.x) * held.microns_per_pixel).to_int() else return
+    y = ((held.y - @gesture.pointer.y) * held.microns_per_pixel).to_int() else return
+    drag.move(held.part, Point { x, y })
   }
 
   task cancel_on_escape {
-    run while @drag.is_lifted
+    run while @gesture.is_lifted
 
     await Window.wait_for_key("Escape")
-    desk.cancel_drag()
-    @drag.stop()
+    drag.cancel()
+    @gesture.stop()
   }
 
   <Plan
@@ -61,18 +63,18 @@ pub view PlanEditor() {
     review={desk.review}
     shop={desk.shop}
     frame={@frame}
-    part={desk.part}
-    bolt={desk.bolt?.number}
-    on.part={desk.select_part(value)}
-    on.bolt={desk.select_bolt(value)}
+    part={selection.part}
+    bolt={selection.bolt?.number}
+    on.part={selection.select_part(value)}
+    on.bolt={selection.select_bolt(value)}
   >
     <PatternRings/>
-    if desk.joint.outline_of(desk.part) is some(outline) {
+    if desk.joint.outline_of(selection.part) is some(outline) {
       <Handle
         outline={outline}
         unit={@frame.unit()}
         on.pointerdown={press(event)}
-        on.touchmove={if @drag.is_lifted { event.prevent_default() }}
+        on.touchmove={if @gesture.is_lifted { event.prevent_default() }}
       />
     }
   </Plan>
@@ -96,9 +98,9 @@ view Handle(outline: Outline, unit: F64, ...g) {
 
 // Rings the holes of the pattern that's open in the form.
 view PatternRings() {
-  layer = desk.review.layers.first_where(it => it.plate.id == desk.part) else return
+  layer = desk.review.layers.first_where(it => it.plate.id == selection.part) else return
 
-  for i, hole in layer.holes.filter(it => it.pattern == desk.pattern) key i {
+  for i, hole in layer.holes.filter(it => it.pattern == selection.pattern) key i {
     centre = dot(hole.at)
     <circle class="ring" cx={centre.x} cy={centre.y} r={F64(hole.size.diameter) * 1.1}/>
   }
