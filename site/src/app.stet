@@ -5,6 +5,7 @@ import widgets/tabs
 import widgets/toasts
 import widgets/tooltips
 import ./desk
+import ./desk/store
 import ./form/form { Form }
 import ./job/job_screen { JobScreen }
 import ./panels/board { Board }
@@ -15,21 +16,20 @@ import ./tables/shop_tables { ShopTables }
 import ./top_bar { TopBar, commands, run }
 
 // A deleted joint is gone for good, so that always takes a yes.
-claim before desk.delete_joint(_) { dialog.confirm returned true }
+claim before store.delete_joint(_) { dialog.confirm returned true }
 
 // So does replacing the tables, which can take the stamp off every released joint.
 claim before desk.replace_shop(_) { dialog.confirm returned true }
 
 // So does putting the whole job away.
-claim before desk.open_job(_) { dialog.confirm returned true }
-claim before desk.start_job() { dialog.confirm returned true }
+claim before store.replace_job(_) { dialog.confirm returned true }
 
 view Page() {
   var listener = shortcuts.Listener()
 
   <div class="app" on.keydown={if @listener.press(event, commands) is some(id) { run(id) }}>
     <TopBar/>
-    if desk.is_save_unreadable {
+    if store.is_unreadable {
       <p class="alert warning" role="alert">
         "The joints saved in this browser couldn't be read, so this is the example."
       </p>

@@ -4,6 +4,7 @@ import browser
 import json { Json }
 import widgets/toasts
 import ./desk
+import ./desk/store
 import ./job/changeover { ask_to_open }
 import ./job/job_rows { heading_of }
 import ./job/order_file { order_csv }
@@ -32,7 +33,7 @@ pub fn save_tables() {
 }
 
 pub fn save_job() {
-  download(json.encode(Contents.job(desk.drawer.job())), "{named("job")}.json")
+  download(json.encode(Contents.job(store.drawer.job())), "{named("job")}.json")
 }
 
 pub fn save_bag_list() {

@@ -4,6 +4,7 @@ import uploads
 import widgets/shortcuts { Command }
 import widgets/tabs
 import ./desk { Screen }
+import ./desk/history
 import ./files
 import ./joint_menu { JointMenu }
 
@@ -17,8 +18,8 @@ pub const commands: List<Command<Action>> = [
 
 pub fn run(action: Action) {
   match action {
-    :undo => desk.undo()
-    :redo => desk.redo()
+    :undo => history.undo()
+    :redo => history.redo()
   }
 }
 
@@ -49,7 +50,7 @@ pub view TopBar() {
         class="ghost icon"
         aria-label="Undo"
         data-tip="Undo"
-        disabled={not desk.can_undo}
+        disabled={not history.can_undo}
         on.click={run(:undo)}
       >
         <Icon name={icons.undo_2}/>
@@ -58,7 +59,7 @@ pub view TopBar() {
         class="ghost icon"
         aria-label="Redo"
         data-tip="Redo"
-        disabled={not desk.can_redo}
+        disabled={not history.can_redo}
         on.click={run(:redo)}
       >
         <Icon name={icons.redo_2}/>

@@ -1,6 +1,7 @@
 // The screen for the whole job.
 import icons { Icon }
 import ../desk
+import ../desk/store
 import ../files
 import ../rules/order { order_for }
 import ../rules/register { entries_of, register_of }
@@ -11,9 +12,9 @@ import ./papers { BoltOrder, NoOrder, Register }
 pub view JobScreen() {
   // The joints are only checked while this screen is showing, and not again for a count or the
   // name.
-  live uncounted = desk.drawer.uncounted()
+  live uncounted = store.drawer.uncounted()
   live checked = entries_of(@uncounted)
-  live entries = register_of(desk.drawer, @checked)
+  live entries = register_of(store.drawer, @checked)
   live order = order_for(@entries, desk.shop.spare_percent)
 
   // A count that was entered by this very click may not have been drawn yet.

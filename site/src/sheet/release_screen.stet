@@ -1,9 +1,11 @@
 // The screen where a joint is signed off and printed.
 import icons { Icon }
+import locale
 import ../desk
+import ../desk/store
 import ../files
 import ../rules/joint { Name, longest_name }
-import ../rules/release { Checked }
+import ../rules/release { Checked, Signature }
 import ./papers { BagList, ReleaseSheet }
 
 pub view ReleaseScreen() {
@@ -29,6 +31,14 @@ view Held() {
   <button on.click={desk.show(:joint)}>"Go to the issues"</button>
 }
 
+// The signature is for what's on this screen. If another tab has just changed the joint, the
+// release won't match that, and so it won't be stamped.
+fn sign(by: Name) {
+  today = locale.local_date(Clock.now()) else panic("the clock is outside the calendar")
+  store.sign(desk.folder.id, desk.folder.joint, desk.shop, Signature { by, on: today })
+  Window.focus("released")
+}
+
 view SignOff() {
   var name: Text = desk.folder.releases.signatures.last()?.by else ""
   live signer = Name.of(@name.trim())
@@ -42,7 +52,7 @@ view SignOff() {
       " The joint or the shop's tables have changed since Rev {revision - 1}."
     }
   </p>
-  <form on.submit={if @signer is some(by) { desk.release(by) }}>
+  <form on.submit={if @signer is some(by) { sign(by) }}>
     <label>
       "Checked by" <input autocomplete="name" maxlength={longest_name} value={edit @name}/>
     </label>

@@ -1,13 +1,14 @@
 // Replacing all of the shop's tables at once, by a file or by the typical ones.
 import widgets/dialog
 import ../desk
+import ../desk/store
 import ../rules/shop { Shop }
 
 // Returns false if the answer is no. Should another tab change how many stamps would be lost while
 // the question is open, it's asked again.
 pub fn ask_to_replace(shop: Shop, question: Str, accept: Str) -> Bool {
   loop {
-    lost = desk.stamps_lost_to(shop)
+    lost = store.drawer.stamps_lost_to(shop)
     if not await dialog.confirm(
       question,
       detail: cost_of(lost),
@@ -17,7 +18,7 @@ pub fn ask_to_replace(shop: Shop, question: Str, accept: Str) -> Bool {
       return false
     }
 
-    if desk.stamps_lost_to(shop) == lost {
+    if store.drawer.stamps_lost_to(shop) == lost {
       desk.replace_shop(shop)
       return true
     }
