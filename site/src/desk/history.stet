@@ -7,7 +7,8 @@ import ../rules/joint { WellFormed }
 import ../rules/shop { Shop }
 import ./store
 
-// What a step can change. Releases aren't part of it, since a sheet that's gone out can't be unsent.
+// What a step can change. Releases aren't part of it, since a sheet that's gone out can't be
+// unsent.
 pub data Version { joint: WellFormed, shop: Shop, job_name: Text, counts: Map<Int, Count> }
 
 var steps = History<Version>.new(max_steps: 200)
@@ -43,7 +44,10 @@ pub fn redo() {
 
 // The tables, the counts and the name are the whole job's, so they mustn't change out of sight.
 fn go_back_to(version: Version) {
-  if version.shop != @current.shop and desk.screen != :tables { toasts.show("That changed the shop's tables.") }
+  if version.shop != @current.shop and desk.screen != :tables {
+    toasts.show("That changed the shop's tables.")
+  }
+
   if desk.screen != :job {
     if version.counts != @current.counts { toasts.show("That changed a joint's count.") }
     if version.job_name != @current.job_name { toasts.show("That changed the job's name.") }
@@ -56,8 +60,8 @@ fn save(next: Version) { store.save(desk.folder.id, copy @current, next) }
 
 pub fn clear() { @steps.clear() }
 
-// Undo doesn't carry from one joint to another. So this rebuilds it round the joint that's open now,
-// from just the steps that changed the tables, the counts or the name. Redo is left empty.
+// Undo doesn't carry from one joint to another. So this rebuilds it round the joint that's open
+// now, from just the steps that changed the tables, the counts or the name. Redo is left empty.
 pub fn keep_only_job_steps() {
   var undone = copy @current, kept: List<Version> = [@current]
   while @steps.undo(edit undone) {

@@ -8,12 +8,8 @@ import ../rules/shop { Shop }
 import ./history { Version }
 
 // Undo mustn't erase what another tab has done.
-live slot = storage.slot(
-  "drawer",
-  first_drawer(),
-  from_text: read_drawer,
-  on.outside_change: history.clear(),
-)
+live slot =
+  storage.slot("drawer", first_drawer(), from_text: read_drawer, on.outside_change: history.clear())
 
 pub live drawer = @slot.value
 pub live is_unreadable = @slot.is_unreadable

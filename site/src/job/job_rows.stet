@@ -19,17 +19,11 @@ pub fn shown_mark(mark: Str) -> Text {
   if mark.is_blank() { "No mark" } else { mark }
 }
 
-pub data RegisterRow {
-  id: Int,
-  mark: Text,
-  title: Text,
-  count: Int,
-  bolts: Int,
-  status: Text,
-  // This is empty unless the joint is released.
-  stamp: Text,
+pub fn shown_name(job_name: Str) -> Text {
+  if job_name.is_blank() { "Unnamed job" } else { job_name }
 }
 
+pub data RegisterRow { id: Int, mark: Text, title: Text, count: Int, bolts: Int, stage: Stage }
 pub RegisterRow is fields.Fields
 
 pub fn register_row(entry: Entry) -> RegisterRow {
@@ -39,11 +33,7 @@ pub fn register_row(entry: Entry) -> RegisterRow {
     title: entry.title,
     count: entry.count,
     bolts: entry.bolts,
-    status: status_of(entry.stage),
-    stamp: match entry.stage {
-      :released(revision, signature) => "Rev {revision} · {signature.by} · {signature.on}"
-      else => ""
-    },
+    stage: entry.stage,
   }
 }
 

@@ -1,5 +1,5 @@
 // The bolt order as a CSV file, for the stores.
-import csv
+import ../paper/csv_file { csv_file }
 import ../rules/bag { Line }
 import ../rules/order { Order }
 import ../rules/register { Entry }
@@ -7,14 +7,11 @@ import ../sheet/rows { describe }
 import ./job_rows { joints_for, shown_mark, status_of }
 
 pub fn order_csv(job: Str, order: Order) -> Text {
-  var writer = csv.Writer.for_people(',', [:words, :general, :general, :general, :words])
-  writer.write_row(["Job", "Bag", "Qty", "Item", "Joints"])
-  for record in records_of(order) {
-    writer.write_row([job, record.bag, record.count, record.item, record.joints])
-  }
-
-  // Excel needs this mark to read the file as UTF-8.
-  "\u{feff}{writer.take_text()}"
+  csv_file(
+    ["Job", "Bag", "Qty", "Item", "Joints"],
+    [:words, :general, :general, :general, :words],
+    records_of(order).map(it => [Text(job), it.bag, it.count, it.item, it.joints]),
+  )
 }
 
 data Record { bag: Text, count: Text, item: Text, joints: Text }

@@ -1,3 +1,4 @@
+import csv
 import ../rules/drawer { Drawer }
 import ../rules/joint { Name }
 import ../rules/order { order_for }

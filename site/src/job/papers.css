@@ -9,8 +9,8 @@
 input { position: relative; z-index: 1; width: 4.2rem; text-align: end }
 .printed { display: none }
 
-#order h2 { font-size: 1.1rem; color: var(--success) }
-#order.part-order h2 { color: var(--warning) }
+#order :global(h2) { font-size: 1.1rem; color: var(--success) }
+#order.part-order :global(h2) { color: var(--warning) }
 ul { display: grid; grid-template-columns: repeat(auto-fill, minmax(min(100%, 9.5rem), 1fr)); gap: 0.1rem 1rem; margin: 0; padding: 0; font-size: 0.85rem; list-style: none }
 li { margin: 0 }
 .left-out { padding: 0.6rem 0.9rem; border: 1px solid var(--warning); background: var(--warning-soft) }

@@ -2,15 +2,16 @@
 import extra/data_table
 import ../desk
 import ../form/inputs { refuse }
+import ../paper/title_block { TitleBlock }
+import ../paper/wording { release_line, spares_note }
 import ../rules/drawer { Count, most_count }
 import ../rules/order { Order }
-import ../rules/register { Entry }
-import ../sheet/listing { Listing, number, one_page, words }
-import ../sheet/papers { spares_note }
+import ../rules/register { Entry, Stage }
+import ../paper/listing { Listing, number, one_page, words }
 import ../sheet/rows { bolts_in }
 import ./job_rows {
-  RegisterRow, erection_rows, heading_of, register_row, shown_mark, spares_rows, status_of,
-  why_no_order,
+  RegisterRow, erection_rows, heading_of, register_row, shown_mark, shown_name, spares_rows,
+  status_of, why_no_order,
 }
 
 pub view Register(entries: List<Entry>) {
@@ -22,13 +23,17 @@ pub view Register(entries: List<Entry>) {
       words("title", "Description"),
       number("count", "Count"),
       number("bolts", "Bolts in one"),
-      words("status", "Status"),
+      data_table.column("status", "Status", sortable: false, has_data: false),
     ],
     one_page(entries.size),
   )
 
   <article class="paper light" id="register">
-    <TitleBlock heading="Register" summary={entries.size.with_noun("joint", "joints")}/>
+    <TitleBlock
+      heading="Register"
+      name={shown_name(desk.job_name)}
+      details={[entries.size.with_noun("joint", "joints")]}
+    />
     <section aria-label="Register">
       <data_table.Table table={@table} label="Register">
         view cell(row, field) {
@@ -41,18 +46,22 @@ pub view Register(entries: List<Entry>) {
               {row.mark}
             </button>
             "count" => <CountCell row={row}/>
-            "status" => <span class="progress">
-              <b class.success={row.stamp != ""} class.danger={row.status == "Held"}>
-                {row.status}
-              </b>
-              if row.stamp != "" { " " <small>{row.stamp}</small> }
-            </span>
+            "status" => <Progress stage={row.stage}/>
             else => "{@table.cell_text(row, field)}"
           }
         }
       </data_table.Table>
     </section>
   </article>
+}
+
+view Progress(stage: Stage) {
+  <span class="progress">
+    <b class.success={stage is :released(..)} class.danger={stage == :held}>{status_of(stage)}</b>
+    if stage is :released(revision, signature) {
+      " " <small>{release_line(revision, signature)}</small>
+    }
+  </span>
 }
 
 view CountCell(row: RegisterRow) {
@@ -79,7 +88,10 @@ pub view BoltOrder(order: Order) {
   <article class="paper light" class.part-order={not order.is_complete()} id="order">
     <TitleBlock
       heading={heading_of(order)}
-      summary="{bolts.with_noun("bolt", "bolts")} for erection, and {spares.with_noun("spare", "spares")}"
+      name={shown_name(desk.job_name)}
+      details={[
+        "{bolts.with_noun("bolt", "bolts")} for erection, and {spares.with_noun("spare", "spares")}",
+      ]}
     />
     if not order.is_complete() {
       <section aria-label="Left out" class="left-out">
@@ -126,16 +138,4 @@ pub view NoOrder(entries: List<Entry>) {
     <h2>"No order"</h2>
     <p>{why_no_order(entries)}</p>
   </article>
-}
-
-view TitleBlock(heading: Str, summary: Str) {
-  <header>
-    <hgroup>
-      <h2>{heading}</h2>
-      <p class="mark">
-        if desk.job_name.is_blank() { "Unnamed job" } else { {desk.job_name} }
-      </p>
-      <p>{summary}</p>
-    </hgroup>
-  </header>
 }

@@ -1,5 +1,5 @@
 // The bag list as a CSV file, for the stores.
-import csv
+import ../paper/csv_file { csv_file }
 import ../rules/bag { Line }
 import ../rules/joint { Joint }
 import ../rules/release { Sheet }
@@ -9,12 +9,11 @@ pub fn bag_csv(joint: Joint, sheet: Sheet, revision: Int) -> Text {
   // The file has no stamp to show that it's held, so there's only one for a released joint.
   proved require sheet.status == :released
 
-  var writer = csv.Writer.for_people(',', [:words])
-  writer.write_row(["Joint", "Rev", "Bag", "Qty", "Item", "Holes"])
-  for record in records_of(joint, sheet, revision) { writer.write_row(record) }
-
-  // Excel needs this mark to read the file as UTF-8.
-  "\u{feff}{writer.take_text()}"
+  csv_file(
+    ["Joint", "Rev", "Bag", "Qty", "Item", "Holes"],
+    [:words],
+    records_of(joint, sheet, revision),
+  )
 }
 
 // The record has the line's own count and item, and says which bag they go in.

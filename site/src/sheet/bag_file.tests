@@ -1,3 +1,4 @@
+import csv
 import time
 import ../rules/joint { Fitting, Name }
 import ../rules/release { Releases, Signature, sheet_for }

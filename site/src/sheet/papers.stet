@@ -2,19 +2,18 @@
 import ../desk
 import ../drawings/pen { tint_of }
 import ../drawings/plan { Plan, paper_plan }
+import ../paper/title_block { TitleBlock }
+import ../paper/wording { release_line, spares_note }
 import ../rules/issues { explain, headline, marks_of }
 import ../rules/units { figure }
-import ./listing { Listing, number, words }
+import ../paper/listing { Listing, number, words }
 import ./rows { bag_rows, bolts_in, place_rows, schedule }
-
-pub const spares_note =
-  "Each spare bolt has a spare nut, and at least one spare washer if its size takes any."
 
 pub view ReleaseSheet() {
   live plan = paper_plan(desk.review)
 
   <article class="paper light" id="release-sheet">
-    <TitleBlock heading="Release sheet"/>
+    <JointTitle heading="Release sheet"/>
     if not desk.issues.is_empty() { <Holds/> }
     <figure>
       <Plan
@@ -75,7 +74,7 @@ pub view BagList() {
   holes = desk.review.bolts.size
 
   <article class="paper light" id="bag-list">
-    <TitleBlock heading="Bag list"/>
+    <JointTitle heading="Bag list"/>
     <Listing
       label="For the joint"
       rows={bag_rows(bag.needed, desk.review.bolts, desk.joint)}
@@ -98,16 +97,12 @@ pub view BagList() {
   </article>
 }
 
-view TitleBlock(heading: Str) {
-  <header>
-    <hgroup>
-      <h2>{heading}</h2>
-      <p class="mark">"Joint {desk.joint.mark}"</p>
-      <p>{desk.joint.title}</p>
-      <p>"{desk.review.bolts.size.with_noun("bolt", "bolts")}, grade {desk.joint.grade.label}"</p>
-    </hgroup>
+view JointTitle(heading: Str) {
+  bolts = "{desk.review.bolts.size.with_noun("bolt", "bolts")}, grade {desk.joint.grade.label}"
+
+  <TitleBlock heading={heading} name="Joint {desk.joint.mark}" details={[desk.joint.title, bolts]}>
     <Stamp/>
-  </header>
+  </TitleBlock>
 }
 
 view Legend() {
@@ -132,7 +127,7 @@ view Stamp() {
   <p class="stamp" data-status={desk.sheet.status}>
     if desk.sheet.status == :released and signatures.last() is some(signature) {
       <strong>"Released"</strong>
-      <span>"Rev {signatures.size} · {signature.by} · {signature.on}"</span>
+      <span>{release_line(signatures.size, signature)}</span>
     } else {
       <strong>
         if desk.sheet.status == :held { "Held" } else { "Unsigned" }
