@@ -2,7 +2,7 @@
 import ../desk
 import ../desk/selection
 import ../rules/joint { Fitting, Grade, Name }
-import ./inputs { CountField, NameField, SideField, refuse }
+import ./inputs { NameField, NumberSelect, SideField, refuse }
 import ./part_editor { PartEditor }
 import ./parts { Parts }
 import ./patterns { Patterns }
@@ -64,16 +64,16 @@ pub view FittingFields(fitting: Fitting, on.change: Fitting) {
     side={fitting.nut_side}
     on.change={on.change(Fitting { ..fitting, nut_side: value })}
   />
-  <CountField
+  <NumberSelect
     label="Head washers"
-    count={fitting.head_washers}
+    number={fitting.head_washers}
     least={0}
     most={4}
     on.change={on.change(Fitting { ..fitting, head_washers: value })}
   />
-  <CountField
+  <NumberSelect
     label="Nut washers"
-    count={fitting.nut_washers}
+    number={fitting.nut_washers}
     least={0}
     most={4}
     on.change={on.change(Fitting { ..fitting, nut_washers: value })}

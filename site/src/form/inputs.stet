@@ -65,10 +65,37 @@ pub view MeasureInput(label: Str, measure: Mm, range: Range, on.change: Mm) {
   />
 }
 
-pub view CountField(label: Str, count: Int, least: Int, most: Int, on.change: Int) {
+// A whole number that's typed, from 0 to `most`. `refusal` is said of anything else.
+pub view WholeNumberInput(
+  label: Str,
+  number: Int,
+  most: Int,
+  refusal: Str,
+  on.change: Int,
+  ...input,
+) {
+  fn enter(typed: Str) {
+    match typed.trim().to_int() {
+      some(entered) if 0 <= entered <= most => on.change(entered)
+      else => refuse(refusal)
+    }
+  }
+
+  <input
+    class="measure"
+    aria-label={label}
+    inputmode="numeric"
+    value="{number}"
+    on.change={enter(value)}
+    ...
+  />
+}
+
+// A small whole number that's picked from a list.
+pub view NumberSelect(label: Str, number: Int, least: Int, most: Int, on.change: Int) {
   <label class="field">
     {label}
-    <select aria-label={label} value={count} on.change={on.change(value)}>
+    <select aria-label={label} value={number} on.change={on.change(value)}>
       for choice in least..=most { <option value={choice}>"{choice}"</option> }
     </select>
   </label>

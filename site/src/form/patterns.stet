@@ -8,7 +8,7 @@ import ../rules/editing { remove_pattern }
 import ../rules/joint { Pattern, Plate, Spot }
 import ../rules/shop { BoltSize }
 import ../rules/tracking { set_lines }
-import ./inputs { AngleField, CountField, MeasureField }
+import ./inputs { AngleField, MeasureField, NumberSelect }
 
 pub view Patterns(plate: Plate) {
   live is_in_the_way = desk.review.findings.any(it => it.fault == :missing_hole(plate.id))
@@ -75,16 +75,16 @@ view PatternFields(plate: Int, position: Int, pattern: Pattern) {
         for size in BoltSize.all { <option value={size.name}>{size.label}</option> }
       </select>
     </label>
-    <CountField
+    <NumberSelect
       label="Rows"
-      count={pattern.rows}
+      number={pattern.rows}
       least={1}
       most={12}
       on.change={change(it => it.rows = value)}
     />
-    <CountField
+    <NumberSelect
       label="Lines"
-      count={pattern.lines}
+      number={pattern.lines}
       least={1}
       most={12}
       on.change={change(it => set_lines(edit it, value))}

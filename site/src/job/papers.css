@@ -6,7 +6,7 @@
 .progress small { color: var(--muted-foreground) }
 
 /* The link covers its row, so the field has to lie over it. */
-input { position: relative; z-index: 1; width: 4.2rem; text-align: end }
+#register :global(input) { position: relative; z-index: 1; width: 4.2rem; text-align: end }
 .printed { display: none }
 
 #order :global(h2) { font-size: 1.1rem; color: var(--success) }
@@ -31,7 +31,7 @@ li { margin: 0 }
 }
 
 @media print {
-  input { display: none }
+  #register :global(input) { display: none }
   .printed { display: inline }
   #order { break-before: page }
   .paper :global(h3) { break-after: avoid }

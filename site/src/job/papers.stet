@@ -1,7 +1,7 @@
 // The job's papers: its register and its bolt order.
 import extra/data_table
 import ../desk
-import ../form/inputs { refuse }
+import ../form/inputs { WholeNumberInput }
 import ../paper/title_block { TitleBlock }
 import ../paper/wording { release_line, spares_note }
 import ../rules/drawer { Count, most_count }
@@ -65,19 +65,13 @@ view Progress(stage: Stage) {
 }
 
 view CountCell(row: RegisterRow) {
-  fn enter(typed: Str) {
-    count = Count.of(typed.trim().to_int() else -1)
-      else return refuse("A count is a whole number from 0 to {most_count}.")
-    desk.set_count(row.id, count)
-  }
-
-  <input
-    class="measure"
-    aria-label="Count of {row.mark}"
-    inputmode="numeric"
+  <WholeNumberInput
+    label="Count of {row.mark}"
+    number={row.count}
+    most={most_count}
+    refusal="A count is a whole number from 0 to {most_count}."
     autocomplete="off"
-    value="{row.count}"
-    on.change={enter(value)}
+    on.change={desk.set_count(row.id, value)}
   />
   <span class="printed">"{row.count}"</span>
 }

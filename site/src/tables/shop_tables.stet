@@ -3,8 +3,8 @@ import fields
 import extra/data_table
 import ../desk
 import ../files
-import ../form/inputs { CountField, MeasureField, MeasureInput, refuse }
-import ../rules/shop { BoltSize, Percent, typical_shop }
+import ../form/inputs { MeasureField, MeasureInput, NumberSelect, WholeNumberInput, refuse }
+import ../rules/shop { BoltSize, typical_shop }
 import ./entries { Entry, read_stock, stock_text }
 import ./replacing { ask_to_replace }
 
@@ -94,12 +94,6 @@ view Stock(size: BoltSize) {
 }
 
 view Allowances() {
-  fn enter_spares(typed: Str) {
-    percent = Percent.of(typed.trim().to_int() else -1)
-      else return refuse("Spares takes a whole number from 0 to 100.")
-    desk.change_shop(it => it.spare_percent = percent)
-  }
-
   <div class="allowances">
     <MeasureField
       label="Hole tolerance"
@@ -110,9 +104,9 @@ view Allowances() {
     <p class="hint">
       "How far a hole may be from its bolt's axis. It's never taken as more than half the hole's clearance."
     </p>
-    <CountField
+    <NumberSelect
       label="Packing washers"
-      count={desk.shop.most_packing}
+      number={desk.shop.most_packing}
       least={0}
       most={4}
       on.change={desk.change_shop(it => it.most_packing = value)}
@@ -123,12 +117,12 @@ view Allowances() {
     <label class="field">
       "Spares"
       <span class="with-unit" data-unit="%">
-        <input
-          class="measure"
-          aria-label="Spares"
-          inputmode="numeric"
-          value="{desk.shop.spare_percent}"
-          on.change={enter_spares(value)}
+        <WholeNumberInput
+          label="Spares"
+          number={desk.shop.spare_percent}
+          most={100}
+          refusal="Spares takes a whole number from 0 to 100."
+          on.change={desk.change_shop(it => it.spare_percent = value)}
         />
       </span>
     </label>
