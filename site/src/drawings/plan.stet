@@ -1,68 +1,31 @@
 // The joint as it's seen from the near side.
+import ../rules/bolts { Bolt }
 import ../rules/geometry { Outline, point }
 import ../rules/joint { Joint, Obstruction }
 import ../rules/review { Review }
 import ../rules/shop { Shop }
 import ../rules/stack { Layer, legs_of }
 import ../rules/units { Mm, figure }
-import ./numbering { Head, has_room_for_numbers, head_of, least_font_size }
-import ./pen { Dot, Frame, aspect_of, dot, frame_round, hexagon, points, tint_of }
-
-// How far past the outermost holes the paper's plan goes, in millimetres, and how far if it needs
-// the room.
-const paper_reach = 150.0
-const tight_reach = 40.0
-
-// A paper's plan is a landscape. It can grow until it fills a page of A4 below the title block.
-const paper_aspect = 1.7
-const tallest_aspect = 0.9
+import ./pen { Dot, Frame, dot, frame_round, hexagon, points, tint_of }
 
 pub fn plan_frame(review: Review) -> Frame {
   frame_round(corners_of(review) + holes_of(review), 1.45)
 }
 
-// `least_font_size` is none if the bolts' numbers have no room to be read.
-pub data PaperPlan { frame: Frame, least_font_size: F64? }
-
-// A paper can't be zoomed, so long parts run off its plan, and the bolts' numbers stay readable.
-pub fn paper_plan(review: Review) -> PaperPlan {
-  (usual, tight) = (round_holes(review, paper_reach), round_holes(review, tight_reach))
-  largest = frame_round(tight, aspect_of(tight).clamp(tallest_aspect, paper_aspect), margin: 0.06)
-  for frame in [frame_round(usual, paper_aspect), largest] {
-    if has_room_for_numbers(frame, review.bolts) {
-      return PaperPlan { frame, least_font_size: least_font_size(frame) }
-    }
-  }
-
-  // The crew will have to measure from the work point.
-  PaperPlan {
-    frame: frame_round(usual + [Dot { x: 0.0, y: 0.0 }], paper_aspect),
-    least_font_size: none,
-  }
-}
-
-// The holes, and as much of the parts as is within reach of them.
-fn round_holes(review: Review, reach: F64) -> List<Dot> {
-  holes = holes_of(review)
-  corners = corners_of(review).map(corner => Dot {
-    x: within_reach(corner.x, holes.map(it => it.x), reach),
-    y: within_reach(corner.y, holes.map(it => it.y), reach),
-  })
-
-  corners + holes
-}
-
-fn within_reach(place: F64, holes: [F64], reach: F64) -> F64 {
-  (least, most) = (holes.min() else place, holes.max() else place)
-  place.clamp(least - reach, most + reach)
-}
-
-fn corners_of(review: Review) -> List<Dot> {
+pub fn corners_of(review: Review) -> List<Dot> {
   review.solids.flat_map(solid => solid.rect.corners()).map(dot)
 }
 
-fn holes_of(review: Review) -> List<Dot> {
+pub fn holes_of(review: Review) -> List<Dot> {
   review.layers.flat_map(layer => layer.holes.map(hole => dot(hole.at)))
+}
+
+// A bolt's head, with its number written on it, so it's plain which hole that's for.
+pub data Head { centre: Dot, across_flats: F64, font_size: F64 }
+
+pub fn head_to_scale(bolt: Bolt) -> Head {
+  across_flats = F64(bolt.size.across_flats)
+  Head { centre: dot(bolt.at), across_flats, font_size: across_flats * 0.6 }
 }
 
 // `part` and `bolt` are what's selected, if anything is. A click on one is only a shortcut, since
@@ -72,7 +35,7 @@ pub view Plan(
   review: Review,
   shop: Shop,
   frame: Frame,
-  least_font_size: F64? = none,
+  head_of: fn(Bolt) -> Head,
   part: Int? = none,
   bolt: Int? = none,
   on.part: Int,
@@ -105,7 +68,7 @@ pub view Plan(
     for each in review.bolts {
       <BoltMark
         number={each.number}
-        head={head_of(each, least_font_size)}
+        head={head_of(each)}
         is_faulty={review.is_faulty(each)}
         socket={if each.number == bolt { shop.wrench_diameter(each.size) } else { none }}
         on.click={on.bolt(each.number)}

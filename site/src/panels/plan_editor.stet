@@ -6,7 +6,7 @@ import ../desk
 import ../desk/drag
 import ../desk/selection
 import ../drawings/pen { Frame, dot }
-import ../drawings/plan { Plan, plan_frame }
+import ../drawings/plan { Plan, head_to_scale, plan_frame }
 import ../rules/geometry { Outline, Point }
 
 // A drag that may be under way. It keeps the frame that it began in, or the drawing would slide
@@ -63,6 +63,7 @@ pub view PlanEditor() {
     review={desk.review}
     shop={desk.shop}
     frame={@frame}
+    head_of={head_to_scale}
     part={selection.part}
     bolt={selection.bolt?.number}
     on.part={selection.select_part(value)}

@@ -1,7 +1,8 @@
 // The two papers that go to site: the release sheet and the bag list.
 import ../desk
+import ../drawings/paper_plan { paper_plan }
 import ../drawings/pen { tint_of }
-import ../drawings/plan { Plan, paper_plan }
+import ../drawings/plan { Plan }
 import ../paper/title_block { TitleBlock }
 import ../paper/wording { release_line, spares_note }
 import ../rules/issues { explain, headline, marks_of }
@@ -21,11 +22,11 @@ pub view ReleaseSheet() {
         review={desk.review}
         shop={desk.shop}
         frame={@plan.frame}
-        least_font_size={@plan.least_font_size}
+        head_of={bolt => @plan.head_of(bolt)}
       />
       <Legend/>
     </figure>
-    if @plan.least_font_size is none {
+    if @plan.lookup == :by_listed_places {
       <p class="no-room">
         <b>"The plan has no room for numbers that can be read. "</b>
         "Find each hole by the list of bolt places, which follows the schedule."
@@ -47,7 +48,7 @@ pub view ReleaseSheet() {
       ]}
     />
     if desk.joint.has_one_length { <p class="tally">"One length for each size"</p> }
-    if @plan.least_font_size is none { <Places/> }
+    if @plan.lookup == :by_listed_places { <Places/> }
     <footer>
       "The checks are for fit alone: hole alignment within {figure(desk.shop.tolerance)} mm, edge and end distances, spacing, tool room and bolt length. They say nothing about the joint's strength."
     </footer>
