@@ -56,7 +56,7 @@ fn go_back_to(version: Version) {
   save(version)
 }
 
-fn save(next: Version) { store.save(desk.folder.id, copy @current, next) }
+fn save(next: Version) { store.save(desk.folder.id, @current, next) }
 
 pub fn clear() { @steps.clear() }
 

@@ -1,5 +1,5 @@
-// The plan as it's printed on the release sheet. A paper can't be zoomed, so this chooses a frame in
-// which the bolts' numbers can be read, or else leaves the sheet to list their places.
+// The plan as it's printed on the release sheet. A paper can't be zoomed, so this chooses a frame
+// in which the bolts' numbers can be read, or else leaves the sheet to list their places.
 import ../rules/bolts { Bolt }
 import ../rules/review { Review }
 import ./pen { Dot, Frame, aspect_of, frame_round }

@@ -18,14 +18,18 @@ spec fn has_no_leftovers(joint: Joint) -> Bool {
 // The joint as an edit leaves it. Every edit goes through here.
 pub fn edited(joint: Joint, make_change: fn(edit Joint)) -> Joint {
   claim has_no_leftovers(result)
+    or (result.has_one_length != joint.has_one_length and result.plates == joint.plates)
 
   var changed = copy joint
   make_change(edit changed)
 
   // Following the bolts again can rewrite a fitting though no hole has moved, and unticking has to
   // give back the very joint that was signed.
-  is_the_tick = changed.has_one_length != joint.has_one_length and changed.plates == joint.plates
-  if not is_the_tick { follow_bolts(edit changed) }
+  if changed.has_one_length != joint.has_one_length and changed.plates == joint.plates {
+    return changed
+  }
+
+  follow_bolts(edit changed)
   forget_removed_holes(edit changed)
   changed
 }
