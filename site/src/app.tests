@@ -1,4 +1,5 @@
 import test_tabs { css, open_tab }
+import ./helpers { rows, stamps }
 
 with test_tabs
 
@@ -8,6 +9,35 @@ test "the first visit shows a joint that's held, and says why" {
   expect tab.texts(css(".issue h3"))
     == ["Wrench can't reach", "Holes don't line up", "Hole missing"]
   expect tab.texts(css(".issue .marks")) == ["B4–B5", "B11–B13", "B17"]
+}
+
+test "the README's example goes from the opening joint to a signed sheet and its bag list" {
+  tab = open_tab("/")
+  for remedy in ["Turn the bolts round", "Move the plate 3 mm", "Drill the hole"] {
+    tab.click(remedy)
+  }
+
+  expect tab.is_visible("Every check passes")
+  tab.click("Go to release")
+  tab.type("Checked by", "Ines")
+  tab.click("Release as Rev 1")
+  expect stamps(tab) == ["Released", "Released"] and tab.is_visible("Print both sheets")
+  lines = [
+    ("Bolt M16 × 45, grade 8.8", 3, "B15–B17", 1),
+    ("Nut M16, grade 8", 3, "", 1),
+    ("Washer M16", 3, "", 1),
+    ("Bolt M20 × 50, grade 8.8", 3, "B12–B14", 1),
+    ("Bolt M20 × 55, grade 8.8", 3, "B9–B11", 1),
+    ("Bolt M20 × 65, grade 8.8", 8, "B1–B8", 1),
+    ("Nut M20, grade 8", 14, "", 3),
+    ("Washer M20", 14, "", 3),
+  ]
+  expect rows(tab, "For the joint")
+    == lines.map(((item, count, holes, _)) => "{count} | {item} | {holes}")
+  expect rows(tab, "Spares, bagged separately")
+    == lines.map(((item, _, _, spares)) => "{spares} | {item}")
+  tab.click("Bag list as CSV")
+  expect tab.downloads()[0].name == "bag list N4 rev 1.csv"
 }
 
 test "the plan has every bolt, and marks just the faulty ones" {
