@@ -69,10 +69,10 @@ pub fn set_usual(tab: BrowserTab, field: Str, choice: Str) {
 
 pub fn select_bolt(tab: BrowserTab, number: Int) { tab.click(css("[data-bolt='{number}']")) }
 
-// Sets the washers or the direction of the bolt that's selected.
-pub fn set_own(tab: BrowserTab, field: Str, choice: Str) {
-  tab.type(css(".own-fitting [aria-label='{field}']"), choice)
-}
+// A field for the washers or the direction of the bolt that's selected.
+pub fn own_field(label: Str) -> Text { css(".own-fitting [aria-label='{label}']") }
+
+pub fn set_own(tab: BrowserTab, field: Str, choice: Str) { tab.type(own_field(field), choice) }
 
 pub fn give_two_head_washers(tab: BrowserTab, bolt: Int) {
   select_bolt(tab, bolt)
@@ -137,7 +137,7 @@ pub fn schedule_and_washers(tab: BrowserTab) -> List<Text> {
 pub fn expect_asked_about_first(tab: BrowserTab) {
   expect issues(tab) == ["Two sets of washers"] and tab.texts(css(".issue .marks")) == ["B1"]
   tab.click("B1")
-  expect tab.value(css(".own-fitting [aria-label='Head washers']")) == "2"
+  expect tab.value(own_field("Head washers")) == "2"
 }
 
 pub fn pick(tab: BrowserTab, item: Str) {

@@ -2,12 +2,12 @@
 import extra/data_table
 import ../desk
 import ../form/inputs { WholeNumberInput }
+import ../paper/listing { Listing, number, one_page, words }
 import ../paper/title_block { TitleBlock }
 import ../paper/wording { release_line, spares_note }
-import ../rules/drawer { Count, most_count }
+import ../rules/drawer { most_count }
 import ../rules/order { Order }
 import ../rules/register { Entry, Stage }
-import ../paper/listing { Listing, number, one_page, words }
 import ../sheet/rows { bolts_in }
 import ./job_rows {
   RegisterRow, erection_rows, heading_of, register_row, shown_mark, shown_name, spares_rows,

@@ -1,8 +1,8 @@
 import test_tabs { BrowserTab, css, open_tab, wait }
 import ../helpers {
   enter, expect_asked_about_first, give_two_head_washers, issues, on_both, open_cleared, open_joint,
-  pick, release, schedule_and_washers, select_bolt, set_description, set_on_both, set_own,
-  set_ticked, set_usual,
+  own_field, pick, release, schedule_and_washers, select_bolt, set_description, set_on_both,
+  set_own, set_ticked, set_usual,
 }
 import ../rules/joint { Side }
 import ../rules/samples { wide_lap }
@@ -184,9 +184,7 @@ test "whatever is chosen for a bolt and its joint, it follows the joint in all t
     }
 
     (head, nut) = own_washers else usual_washers
-    shown = ["Nut on", "Head washers", "Nut washers"].map(
-      label => tab.value(css(".own-fitting [aria-label='{label}']"))
-    )
+    shown = ["Nut on", "Head washers", "Nut washers"].map(label => tab.value(own_field(label)))
     expect shown == [Text((own_side else usual_side).name), "{head}", "{nut}"]
   }
 }

@@ -3,11 +3,11 @@ import ../desk
 import ../drawings/paper_plan { paper_plan }
 import ../drawings/pen { tint_of }
 import ../drawings/plan { Plan }
+import ../paper/listing { Listing, number, words }
 import ../paper/title_block { TitleBlock }
 import ../paper/wording { release_line, spares_note }
 import ../rules/issues { explain, headline, marks_of }
 import ../rules/units { figure }
-import ../paper/listing { Listing, number, words }
 import ./rows { bag_rows, bolts_in, place_rows, schedule }
 
 pub view ReleaseSheet() {
